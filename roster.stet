@@ -1,0 +1,126 @@
+// Keeps track of what each worker is doing, and decides when to wake one or start another. It
+// touches no thread itself.
+//
+// Two numbers come from outside. `waiting` is the number of jobs in the backlog, and `target` is
+// how many jobs may run at once.
+
+// The number that the runtime gives a thread. It's used again after a worker has left.
+pub type ThreadId = u8
+
+// A worker that's `looking` has no job, and is about to ask for one.
+pub type Activity = absent | looking | running | parked
+
+pub type Roster {
+  pub readonly ceiling: Size,
+  pub readonly activities: [Activity; 256] = [Activity.absent; 256],
+  // A worker counts from the moment that it's decided on, before its thread has arrived.
+  pub readonly starting: Size = 0,
+  pub readonly looking: Size = 0,
+  pub readonly running: Size = 0,
+  // The last to park is the first to be called, so the others stay asleep.
+  pub readonly parked: List<ThreadId> = [],
+}
+  claim @starting + @activities.count(activity => activity is not :absent) <= @ceiling
+  claim @activities.count(activity => activity is not :absent) == @looking + @running + @parked.size
+  claim @looking == @activities.count(activity => activity is :looking)
+  claim @running == @activities.count(activity => activity is :running)
+  claim every id: ThreadId {
+    @parked.count(each => each == id) == Int(@activities[id] is :parked)
+  }
+
+  // `reserve` is the only way to grow.
+  claim every pub method except [reserve] { @size() <= (old self).size() }
+  claim every pub method { @ceiling == old @ceiling }
+
+pub fn Roster.new(ceiling: Size) -> Roster {
+  claim result.ceiling == ceiling and result.size() == 0
+
+  Roster { ceiling }
+}
+
+pub fn Roster.size(self) -> Int {
+  claim result == @starting + @activities.count(activity => activity is not :absent)
+
+  @spare() + @running
+}
+
+// The workers that have no job, and could take one.
+fn Roster.spare(self) -> Int { @starting + @looking + @parked.size }
+
+// Whether a job could run now, and none of the workers that we have can take it.
+pub fn Roster.needs_worker(self, waiting: Size, target: Size) -> Bool {
+  @running + @spare() < target and waiting > @spare() and @size() < @ceiling
+}
+
+// Counts a new worker if one is needed, and then returns true. The caller starts its thread.
+pub fn Roster.reserve(edit self, waiting: Size, target: Size) -> Bool {
+  claim @size() == (old self).size() + Int(result)
+  claim if waiting == 0 { not result }
+
+  if not @needs_worker(waiting, target) { return false }
+  @starting += 1
+  true
+}
+
+// Forgets a reserved worker whose thread couldn't be started.
+pub fn Roster.unreserve(edit self) {
+  require @starting > 0
+
+  @starting -= 1
+}
+
+pub fn Roster.arrive(edit self, id: ThreadId) {
+  require @starting > 0, @activities[id] is :absent
+
+  @starting -= 1
+  @looking += 1
+  @activities[id] = :looking
+}
+
+pub fn Roster.begin_job(edit self, id: ThreadId) {
+  require @activities[id] is :looking
+
+  @looking -= 1
+  @running += 1
+  @activities[id] = :running
+}
+
+// Returns whether the worker had a job.
+pub fn Roster.end_job(edit self, id: ThreadId) -> Bool {
+  if @activities[id] is not :running { return false }
+  @running -= 1
+  @looking += 1
+  @activities[id] = :looking
+  true
+}
+
+pub fn Roster.park(edit self, id: ThreadId) {
+  require @activities[id] is :looking
+
+  @looking -= 1
+  @parked.push(id)
+  @activities[id] = :parked
+}
+
+// Returns a parked worker for the caller to wake, if a job could run now.
+//
+// Only one is on its way at a time, and it calls the next once it has a job. So a burst of jobs
+// costs their submitter one wake, and not one for each job.
+pub fn Roster.call(edit self, waiting: Size, target: Size) -> ThreadId? {
+  if waiting == 0 or @looking > 0 or @running >= target { return none }
+  @unpark_latest()
+}
+
+pub fn Roster.unpark_latest(edit self) -> ThreadId? {
+  id = try @parked.pop()
+  @looking += 1
+  @activities[id] = :looking
+  id
+}
+
+pub fn Roster.leave(edit self, id: ThreadId) {
+  require @activities[id] is :looking
+
+  @looking -= 1
+  @activities[id] = :absent
+}

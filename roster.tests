@@ -1,0 +1,50 @@
+// Returns a roster whose workers 1 to `count` are each running a job.
+fn busy_roster(count: ThreadId, ceiling: Size) -> Roster {
+  var roster = Roster.new(ceiling)
+  for id in 1..=count {
+    if not roster.reserve(waiting: 1, target: ceiling) { panic("there's no room for worker {id}") }
+    roster.arrive(id)
+    roster.begin_job(id)
+  }
+
+  roster
+}
+
+fn Roster.finish_and_park(edit self, id: ThreadId) {
+  _ = @end_job(id)
+  @park(id)
+}
+
+test "it reserves a worker for each waiting job, up to the target and the ceiling" {
+  waiting = each(0..5)
+  target = each(1..5)
+  var roster = Roster.new(3)
+  while roster.reserve(waiting, target) {}
+  expect roster.size() == min(waiting, min(target, 3))
+}
+
+test "a thread that couldn't start gives up its place" {
+  var roster = Roster.new(1)
+  expect roster.reserve(waiting: 1, target: 1)
+  roster.unreserve()
+  expect roster.size() == 0 and roster.needs_worker(waiting: 1, target: 1)
+}
+
+test "a parked worker is used before a new one" {
+  var roster = busy_roster(2, ceiling: 8)
+  roster.finish_and_park(2)
+  expect not roster.needs_worker(waiting: 1, target: 8)
+  expect roster.needs_worker(waiting: 2, target: 8)
+}
+
+test "workers are called one at a time, starting with the last to park" {
+  var roster = busy_roster(3, ceiling: 8)
+  for id in [u8(3), 1, 2] { roster.finish_and_park(id) }
+  expect roster.call(waiting: 0, target: 2) is none
+  expect roster.call(waiting: 9, target: 2) == 2
+  expect roster.call(waiting: 9, target: 2) is none
+  roster.begin_job(2)
+  expect roster.call(waiting: 8, target: 2) == 1
+  roster.begin_job(1)
+  expect roster.call(waiting: 7, target: 2) is none
+}
