@@ -1,5 +1,5 @@
 // The jobs that have been accepted and not yet started, oldest first. A job gets in only by `add`,
-// and out only by `take_oldest` or `close`.
+// and out only by `take_oldest` or `hand_back`.
 
 pub type RefusalReason = closed | full
 
@@ -24,9 +24,8 @@ pub type Backlog<Job: Owned> {
   pub readonly started: Int = 0,
   pub readonly handed_back: Int = 0,
 }
-  // No job is lost or made up, and none is left behind in a closed backlog.
+  // No job is lost or made up.
   claim @accepted == @jobs.size + @started + @handed_back
-  claim @is_open or @jobs.size == 0
 
 // Returns a closed backlog, so that no job is accepted until something is there to run it.
 pub fn Backlog.new(limit: Size?) -> Backlog<Job> {
@@ -43,6 +42,12 @@ pub fn Backlog.open(edit self) {
   claim identical(self, Backlog { ..old self, is_open: true })
 
   @is_open = true
+}
+
+pub fn Backlog.close(edit self) {
+  claim identical(self, Backlog { ..old self, is_open: false })
+
+  @is_open = false
 }
 
 pub fn Backlog.add(edit self, take job: Job) fails Refused<Job> {
@@ -69,12 +74,10 @@ pub fn Backlog.take_oldest(edit self) -> Job? {
   job
 }
 
-// Stops accepting jobs, and returns the ones that were waiting.
-pub fn Backlog.close(edit self) -> List<Job> {
-  claim identical(result[..], (old self).waiting())
-  claim not @is_open and @size() == 0
+// Removes and returns all the jobs that are waiting.
+pub fn Backlog.hand_back(edit self) -> List<Job> {
+  claim identical(result[..], (old self).waiting()) and @size() == 0
 
-  @is_open = false
   @handed_back += @jobs.size
   replace(edit @jobs, Deque()).into_list()
 }

@@ -1,4 +1,4 @@
-type Step = open | add | take_oldest | close
+type Step = open | add | take_oldest | close | hand_back
 type Limit = Size where it <= 3
 
 test "a backlog agrees with a plain list" (limit: Limit?, steps: List<Step>) {
@@ -23,9 +23,12 @@ test "a backlog agrees with a plain list" (limit: Limit?, steps: List<Step>) {
         if not model.is_empty() { model.remove(0) }
       }
       :close => {
-        expect backlog.close() == model
-        model.clear()
+        backlog.close()
         is_open = false
+      }
+      :hand_back => {
+        expect backlog.hand_back() == model
+        model.clear()
       }
     }
 

@@ -1,0 +1,164 @@
+import cores
+import sim
+
+data Job { id: Int, takes: Duration = 0s }
+data Broken {}
+
+locked port Jobs = Pool<Job>
+
+// What happened to the jobs, as seen from outside the pool.
+type Observations {
+  accepted: List<Int> = [],
+  began: List<Int> = [],
+  ended: List<Int> = [],
+  handed_back: List<Int> = [],
+  most_at_once: Int = 0,
+}
+
+fn Observations.accept(edit self, id: Int) { @accepted.push(id) }
+
+fn Observations.begin(edit self, id: Int) {
+  @began.push(id)
+  @most_at_once = max(@most_at_once, @began.size - @ended.size)
+}
+
+fn Observations.end(edit self, id: Int) { @ended.push(id) }
+
+fn Observations.take_back(edit self, jobs: [Job]) { @handed_back.append(jobs.map(job => job.id)) }
+
+fn Observations.all(self) -> Observations { self }
+
+locked port Seen = Observations { accept, begin, end, take_back, all }
+
+with Seen = Observations {}
+
+fn fixed_pool(size: ThreadCount) -> Pool<Job> {
+  Pool.new(Settings { min_threads: size, max_threads: size })
+}
+
+fn do_job(take job: Job) {
+  Seen.begin(job.id)
+  _ = tasks.sleep(job.takes)
+  Seen.end(job.id)
+}
+
+fn run_jobs<E: Copy>(body: concurrent fn() fails E) fails NoThreads | E {
+  run(Jobs, handle: do_job, hand_back: jobs => Seen.take_back(jobs), body: body)
+}
+
+fn submit(job: Job) {
+  Jobs.submit(job)
+  Seen.accept(job.id)
+}
+
+fn submit_jobs(count: Int, takes: Duration) {
+  for id in 0..count { submit(Job { id, takes }) }
+}
+
+fn pause(time: Duration) { _ = tasks.sleep(time) }
+
+fn is_each_job_settled_once() -> Bool {
+  seen = Seen.all()
+  (seen.began + seen.handed_back).sorted() == seen.accepted.sorted()
+}
+
+test "one worker runs the jobs in order" with Jobs = fixed_pool(1) {
+  run_jobs(() => {
+    submit_jobs(5, takes: 1s)
+    expect wait_until_idle(Jobs)
+  })
+
+  expect Seen.all().ended == [0, 1, 2, 3, 4]
+  expect Jobs.stats().completed == 5 and Jobs.stats().threads == 0
+}
+
+test "threads start only for jobs that are waiting" with Jobs = fixed_pool(4) {
+  run_jobs(() => {
+    pause(1s)
+    expect Jobs.stats().threads == 0
+    submit_jobs(2, takes: 2s)
+    pause(1s)
+    expect Jobs.stats().threads == 2
+    submit_jobs(9, takes: 2s)
+    expect wait_until_idle(Jobs)
+  })
+
+  expect Seen.all().most_at_once == 4
+}
+
+test "running jobs finish at shutdown, and the rest come back" with Jobs = fixed_pool(2) {
+  sim.set_max_delay(0ms)
+  run_jobs(() => {
+    submit_jobs(5, takes: 10s)
+    expect not wait_until_idle(Jobs, 1s)
+  })
+
+  expect Seen.all().ended.sorted() == [0, 1] and Seen.all().handed_back == [2, 3, 4]
+}
+
+test "a body that fails loses no job, and cuts none short" with Jobs = fixed_pool(1) {
+  start = Clock.monotonic()
+  expect run_jobs(() => {
+    submit_jobs(3, takes: 10s)
+    pause(1s)
+    fail Broken {}
+  }) fails Broken {}
+
+  expect Seen.all().ended == [0] and Seen.all().handed_back == [1, 2]
+  expect Clock.monotonic() - start >= 10s
+}
+
+test "after a cancel, waiting jobs come back and aren't started" with Jobs = fixed_pool(1) {
+  tasks.limit_waits(1s, () => run_jobs(() => {
+    submit_jobs(3, takes: 10s)
+    expect not wait_until_idle(Jobs)
+  }))
+
+  expect Seen.all().began == [0] and Seen.all().handed_back == [1, 2]
+}
+
+test "jobs are refused unless the pool is running" with Jobs = fixed_pool(1) {
+  for _ in 0..2 {
+    expect Jobs.submit(Job { id: 7 }) fails Refused { job: Job { id: 7, .. }, reason: :closed }
+    run_jobs(() => {
+      submit_jobs(1, takes: 0s)
+      expect wait_until_idle(Jobs)
+    })
+  }
+
+  expect Seen.all().ended == [0, 0]
+}
+
+test "a full pool refuses a job"
+    with Jobs = Pool<Job>.new(Settings { max_threads: 1, max_waiting: 1 }) {
+  run_jobs(() => {
+    submit(Job { id: 0, takes: 10s })
+    pause(1s)
+    submit(Job { id: 1 })
+    expect Jobs.submit(Job { id: 2 }) fails Refused { reason: :full, .. }
+  })
+
+  expect is_each_job_settled_once()
+}
+
+test "jobs that submit more as the pool shuts down lose none" with Jobs = fixed_pool(3) {
+  simulate(
+    () => run(
+      Jobs,
+      handle: job => {
+        for child in 1..=2 {
+          submit(Job { id: job.id * 2 + child, takes: 2ms }) catch _ {}
+        }
+
+        do_job(job)
+      },
+      hand_back: jobs => Seen.take_back(jobs),
+      body: () => {
+        submit(Job { id: 0 })
+        pause(1ms * Sim.below(20))
+      },
+    )
+  )
+
+  expect is_each_job_settled_once() and Seen.all().most_at_once <= 3
+}

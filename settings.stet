@@ -1,0 +1,23 @@
+import cores
+
+// The runtime has a fixed number of threads to give, and the supervisor takes one of them.
+pub const most_threads = cores.most_threads - 1
+
+pub type ThreadCount = Int where 1 <= it <= most_threads
+
+pub data Settings {
+  // The pool never aims for fewer threads than this.
+  min_threads: ThreadCount = 1,
+  // The ceiling on workers.
+  max_threads: ThreadCount = 64,
+  // The pool's first target. If it's none, that's the number of cores, within the two limits above.
+  initial_threads: ThreadCount? = none,
+  // While this many jobs are waiting, more are refused. If it's none, there's no limit.
+  max_waiting: Size? = none,
+}
+  where min_threads <= max_threads,
+    initial_threads is not some(initial) or min_threads <= initial <= max_threads
+
+internal fn Settings.first_target(self) -> ThreadCount {
+  @initial_threads else cores.count().clamp(@min_threads, @max_threads)
+}

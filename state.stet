@@ -1,0 +1,137 @@
+// All that the pool's threads share, behind one lock. Each method is one short step that can't
+// wait. Submitting a job takes the lock once, and so does finishing one and taking the next.
+
+part of pool
+
+pub port type Pool<Job: Owned> {
+  settings: Settings,
+  backlog: Backlog<Job>,
+  roster: Roster,
+  target: ThreadCount,
+  completed: Size = 0,
+  // Each thread has its own, so that waking one leaves the others asleep.
+  worker_signals: List<Notify>,
+  supervisor_signal: Notify,
+  // While this is true the supervisor is going to look at the roster, so it needs no second wake.
+  is_supervisor_called: Bool = false,
+  went_idle: Notify,
+}
+
+// A view of the pool at one moment.
+pub data Stats {
+  // How many jobs the pool lets run at once.
+  target: Int,
+  // All the workers, whatever they're doing.
+  threads: Int,
+  // Each accepted job is counted in exactly one of the fields that follow this one.
+  accepted: Int,
+  waiting: Int,
+  running: Int,
+  completed: Int,
+  handed_back: Int,
+}
+
+// What a worker is to do next.
+internal type Order<Job> = run(Job) | park(Notify) | leave
+
+pub fn Pool.new(settings: Settings = Settings {}) -> Pool<Job> uses tasks {
+  Pool {
+    settings,
+    backlog: Backlog.new(settings.max_waiting),
+    roster: Roster.new(settings.max_threads),
+    target: settings.first_target(),
+    worker_signals: List.filled_by(256, _ => Notify.new()),
+    supervisor_signal: Notify.new(),
+    went_idle: Notify.new(),
+  }
+}
+
+// Accepts a job, or fails and gives it back if the pool is full or isn't running. It never waits.
+pub fn Pool.submit(edit self, take job: Job) fails Refused<Job> uses tasks {
+  @backlog.add(job)
+  @dispatch()
+}
+
+pub fn Pool.stats(self) -> Stats {
+  Stats {
+    target: @target,
+    threads: @roster.size(),
+    accepted: @backlog.accepted,
+    waiting: @backlog.size(),
+    running: @roster.running,
+    completed: @completed,
+    handed_back: @backlog.handed_back,
+  }
+}
+
+// Whether no job is waiting or running.
+pub fn Pool.is_idle(self) -> Bool { @backlog.size() == 0 and @roster.running == 0 }
+
+internal fn Pool.idle_signal(self) -> Notify { @went_idle }
+
+internal fn Pool.settings(self) -> Settings { @settings }
+
+// Finds a worker for a job that could run now. Each method that may leave such a job ends with
+// this.
+fn Pool.dispatch(edit self) {
+  if @roster.call(@backlog.size(), @target) is some(id) { @worker_signals[id].wake_all() }
+  if not @is_supervisor_called and @roster.needs_worker(@backlog.size(), @target) {
+    @is_supervisor_called = true
+    @supervisor_signal.wake_all()
+  }
+}
+
+// Starting and stopping
+
+internal fn Pool.open(edit self) { @backlog.open() }
+
+internal fn Pool.is_open(self) -> Bool { @backlog.is_open }
+
+// Stops accepting jobs and starting them, and wakes every thread so that it leaves.
+internal fn Pool.close(edit self) uses tasks {
+  @backlog.close()
+  while @roster.unpark_latest() is some(id) { @worker_signals[id].wake_all() }
+  @supervisor_signal.wake_all()
+}
+
+internal fn Pool.take_unstarted(edit self) -> List<Job> { @backlog.hand_back() }
+
+// A worker's steps
+
+internal fn Pool.arrive(edit self, id: ThreadId) { @roster.arrive(id) }
+
+// Counts the worker's last job as completed, if it had one, and gives it its next order.
+internal fn Pool.next_order(edit self, id: ThreadId) -> Order<Job> uses tasks {
+  if @roster.end_job(id) {
+    @completed += 1
+    if @is_idle() { @went_idle.wake_all() }
+  }
+
+  if not @backlog.is_open { return :leave }
+  if @roster.running < @target and @backlog.take_oldest() is some(job) {
+    @roster.begin_job(id)
+    @dispatch()
+    return :run(job)
+  }
+
+  @roster.park(id)
+  :park(@worker_signals[id])
+}
+
+internal fn Pool.is_parked(self, id: ThreadId) -> Bool { @roster.activities[id] is :parked }
+
+internal fn Pool.leave(edit self, id: ThreadId) { @roster.leave(id) }
+
+// The supervisor's steps
+
+internal fn Pool.supervisor_signal(self) -> Notify { @supervisor_signal }
+
+internal fn Pool.needs_supervisor(self) -> Bool { @is_supervisor_called or not @backlog.is_open }
+
+// Returns true if the supervisor is to start a worker. It has to ask again until this is false.
+internal fn Pool.reserve_worker(edit self) -> Bool {
+  @is_supervisor_called = @backlog.is_open and @roster.reserve(@backlog.size(), @target)
+  @is_supervisor_called
+}
+
+internal fn Pool.unreserve_worker(edit self) { @roster.unreserve() }

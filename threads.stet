@@ -1,0 +1,94 @@
+// What the pool's threads do. The workers run jobs, and one supervisor starts the workers, so that
+// a submitter never has to.
+
+part of pool
+
+// How long the supervisor waits after the system has refused it a thread.
+const retry_delay = 10ms
+
+type Role = supervisor | worker
+
+locked port Crew = cores.Crew<Role>
+
+// How the body ended. A failure is carried as a value, or it would cancel the running jobs.
+type Ending<R, E> = returned(R) | failed(E)
+
+// Keeps the pool open while `body` runs, and returns once every thread has left. Returns none if
+// the supervisor couldn't start.
+fn run_threads<Job: Owned, R: Copy + Owned, E: Copy>(
+  pool: port Pool<Job>,
+  handle: concurrent fn(take Job),
+  body: concurrent fn() -> R fails E,
+) -> Ending<R, E>? {
+  // The roster keeps to the ceiling, and so does the runtime, whose limit includes the supervisor.
+  with Crew = cores.Crew<Role>.new(pool.settings().max_threads + 1) {
+    cores.with_threads(
+      Crew,
+      () => run_body(pool, body),
+      role => match role {
+        :supervisor => supervise(pool)
+        :worker => work(pool, handle)
+      },
+    )
+  }
+}
+
+fn this_thread() -> ThreadId { u8(ThisCore.me()) }
+
+fn run_body<Job: Owned, R: Copy + Owned, E: Copy>(
+  pool: port Pool<Job>,
+  body: concurrent fn() -> R fails E,
+) -> Ending<R, E>? {
+  pool.open()
+  if not Crew.start(:supervisor) {
+    pool.close()
+    return none
+  }
+
+  ending = Ending<R, E>.returned(body()) catch failure { Ending<R, E>.failed(failure) }
+  pool.close()
+  ending
+}
+
+fn supervise<Job: Owned>(pool: port Pool<Job>) {
+  signal = pool.supervisor_signal()
+  while pool.is_open() {
+    if start_workers(pool) {
+      _ = signal.wait_until(forever, () => pool.needs_supervisor())
+    } else {
+      _ = signal.wait_until(retry_delay, () => not pool.is_open())
+    }
+
+    if tasks.is_canceled() { pool.close() }
+  }
+}
+
+// Starts the workers that are needed. Returns false if the system refused one.
+fn start_workers<Job: Owned>(pool: port Pool<Job>) -> Bool {
+  while pool.reserve_worker() {
+    if not Crew.start(:worker) {
+      pool.unreserve_worker()
+      return false
+    }
+  }
+
+  true
+}
+
+fn work<Job: Owned>(pool: port Pool<Job>, handle: concurrent fn(take Job)) {
+  id = this_thread()
+  pool.arrive(id)
+  loop {
+    // After a cancel, a job's waits would all end at once. It's better handed back than half done.
+    if tasks.is_canceled() { pool.close() }
+    match pool.next_order(id) {
+      :run(job) => handle(job)
+      :park(signal) => while pool.is_parked(id) and not tasks.is_canceled() {
+        _ = signal.wait_until(forever, () => not pool.is_parked(id))
+      }
+      :leave => break
+    }
+  }
+
+  pool.leave(id)
+}
