@@ -35,7 +35,8 @@ NoThreads is Shown {
 }
 
 // Runs the pool for as long as `body` lasts, and then returns or fails as `body` did. Meanwhile any
-// thread may submit jobs, and workers call `handle` with each one, oldest first.
+// thread may submit jobs, and workers call `handle` with each one, oldest first. A panic in
+// `handle` is logged, and ends only that job.
 //
 // When `body` ends, the pool stops accepting jobs, and waits for the running ones to finish. It
 // then calls `hand_back` once with those that never started, oldest first, even if there are none.

@@ -1,7 +1,7 @@
 import cores
 import sim
 
-data Job { id: Int, takes: Duration = 0s }
+data Job { id: Int, takes: Duration = 0s, panics: Bool = false }
 data Broken {}
 
 locked port Jobs = Pool<Job>
@@ -12,6 +12,7 @@ type Observations {
   began: List<Int> = [],
   ended: List<Int> = [],
   handed_back: List<Int> = [],
+  under_way: Set<Int> = Set(),
   most_at_once: Int = 0,
 }
 
@@ -19,8 +20,11 @@ fn Observations.accept(edit self, id: Int) { @accepted.push(id) }
 
 fn Observations.begin(edit self, id: Int) {
   @began.push(id)
-  @most_at_once = max(@most_at_once, @began.size - @ended.size)
+  @under_way.add(id)
+  @most_at_once = max(@most_at_once, @under_way.size)
 }
+
+fn Observations.exit(edit self, id: Int) { _ = @under_way.swap_remove(id) }
 
 fn Observations.end(edit self, id: Int) { @ended.push(id) }
 
@@ -28,7 +32,7 @@ fn Observations.take_back(edit self, jobs: [Job]) { @handed_back.append(jobs.map
 
 fn Observations.all(self) -> Observations { self }
 
-locked port Seen = Observations { accept, begin, end, take_back, all }
+locked port Seen = Observations { accept, begin, exit, end, take_back, all }
 
 with Seen = Observations {}
 
@@ -36,10 +40,15 @@ fn fixed_pool(size: ThreadCount) -> Pool<Job> {
   Pool.new(Settings { min_threads: size, max_threads: size })
 }
 
+// Notes that a job is no longer under way, even if a simulation stops it.
+unique type UnderWay { id: Int } cleanup Seen.exit(id)
+
 fn do_job(take job: Job) {
+  _under_way = UnderWay { id: job.id }
   Seen.begin(job.id)
   _ = tasks.sleep(job.takes)
   Seen.end(job.id)
+  if job.panics { panic("job {job.id} is broken") }
 }
 
 fn run_jobs<E: Copy>(body: concurrent fn() fails E) fails NoThreads | E {
@@ -59,7 +68,14 @@ fn pause(time: Duration) { _ = tasks.sleep(time) }
 
 fn is_each_job_settled_once() -> Bool {
   seen = Seen.all()
-  (seen.began + seen.handed_back).sorted() == seen.accepted.sorted()
+  stats = Jobs.stats()
+  settled = seen.began + seen.handed_back
+  if stats.accepted != stats.completed + stats.panicked + seen.handed_back.size { return false }
+  if stats.panicked == 0 { return settled.sorted() == seen.accepted.sorted() }
+
+  // A simulation can stop a job at any call, even before it has told `Seen` what it did.
+  unseen = stats.accepted - settled.size
+  Set.of(settled).size == settled.size and 0 <= unseen <= stats.panicked
 }
 
 test "one worker runs the jobs in order" with Jobs = fixed_pool(1) {
@@ -161,4 +177,15 @@ test "jobs that submit more as the pool shuts down lose none" with Jobs = fixed_
   )
 
   expect is_each_job_settled_once() and Seen.all().most_at_once <= 3
+}
+
+test "a panic ends only its own job, which isn't run again" with Jobs = fixed_pool(1) {
+  sim.allow_panics(2)
+  run_jobs(() => {
+    for id in 0..4 { submit(Job { id, panics: id % 2 == 1 }) }
+    expect wait_until_idle(Jobs)
+  })
+
+  expect Seen.all().began == [0, 1, 2, 3]
+  expect Jobs.stats() is Stats { completed: 2, panicked: 2, running: 0, threads: 0, .. }
 }

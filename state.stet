@@ -9,6 +9,7 @@ pub port type Pool<Job: Owned> {
   roster: Roster,
   target: ThreadCount,
   completed: Size = 0,
+  panicked: Size = 0,
   // Each thread has its own, so that waking one leaves the others asleep.
   worker_signals: List<Notify>,
   supervisor_signal: Notify,
@@ -28,11 +29,10 @@ pub data Stats {
   waiting: Int,
   running: Int,
   completed: Int,
+  // These were stopped partway, by a panic or for lack of memory.
+  panicked: Int,
   handed_back: Int,
 }
-
-// What a worker is to do next.
-internal type Order<Job> = run(Job) | park(Notify) | leave
 
 pub fn Pool.new(settings: Settings = Settings {}) -> Pool<Job> uses tasks {
   Pool {
@@ -60,6 +60,7 @@ pub fn Pool.stats(self) -> Stats {
     waiting: @backlog.size(),
     running: @roster.running,
     completed: @completed,
+    panicked: @panicked,
     handed_back: @backlog.handed_back,
   }
 }
@@ -98,24 +99,36 @@ internal fn Pool.take_unstarted(edit self) -> List<Job> { @backlog.hand_back() }
 
 // A worker's steps
 
-internal fn Pool.arrive(edit self, id: ThreadId) { @roster.arrive(id) }
+// Returns the signal that wakes this worker.
+internal fn Pool.arrive(edit self, id: ThreadId) -> Notify {
+  @roster.arrive(id)
+  @worker_signals[id]
+}
 
-// Counts the worker's last job as completed, if it had one, and gives it its next order.
-internal fn Pool.next_order(edit self, id: ThreadId) -> Order<Job> uses tasks {
-  if @roster.end_job(id) {
-    @completed += 1
-    if @is_idle() { @went_idle.wake_all() }
-  }
-
-  if not @backlog.is_open { return :leave }
+// Counts the worker's last job as completed, if it had one, and returns its next. If there's none
+// that it may run, the worker is parked, unless it's about to leave.
+internal fn Pool.next_job(edit self, id: ThreadId, is_willing: Bool) -> Job? uses tasks {
+  if @end_job(id) { @completed += 1 }
+  if not is_willing or not @backlog.is_open or @is_parked(id) { return none }
   if @roster.running < @target and @backlog.take_oldest() is some(job) {
     @roster.begin_job(id)
     @dispatch()
-    return :run(job)
+    return job
   }
 
   @roster.park(id)
-  :park(@worker_signals[id])
+  none
+}
+
+// Counts the worker's job as having panicked, if it had one. The job isn't run again.
+internal fn Pool.abort_job(edit self, id: ThreadId) uses tasks {
+  if @end_job(id) { @panicked += 1 }
+}
+
+fn Pool.end_job(edit self, id: ThreadId) -> Bool {
+  had_job = @roster.end_job(id)
+  if had_job and @is_idle() { @went_idle.wake_all() }
+  had_job
 }
 
 internal fn Pool.is_parked(self, id: ThreadId) -> Bool { @roster.activities[id] is :parked }

@@ -77,18 +77,25 @@ fn start_workers<Job: Owned>(pool: port Pool<Job>) -> Bool {
 
 fn work<Job: Owned>(pool: port Pool<Job>, handle: concurrent fn(take Job)) {
   id = this_thread()
-  pool.arrive(id)
-  loop {
-    // After a cancel, a job's waits would all end at once. It's better handed back than half done.
-    if tasks.is_canceled() { pool.close() }
-    match pool.next_order(id) {
-      :run(job) => handle(job)
-      :park(signal) => while pool.is_parked(id) and not tasks.is_canceled() {
-        _ = signal.wait_until(forever, () => not pool.is_parked(id))
-      }
-      :leave => break
+  signal = pool.arrive(id)
+  while pool.is_open() {
+    // A whole stretch of jobs is isolated at once, so that each of them doesn't pay for it.
+    tasks.isolated(() => run_until_parked(pool, id, handle)) catch tasks.StopReport(_) {
+      pool.abort_job(id)
     }
+
+    _ = signal.wait_until(forever, () => not pool.is_parked(id))
+    if tasks.is_canceled() { pool.close() }
   }
 
   pool.leave(id)
+}
+
+fn run_until_parked<Job: Owned>(
+  pool: port Pool<Job>,
+  id: ThreadId,
+  handle: concurrent fn(take Job),
+) {
+  // After a cancel, a job's waits would all end at once. It's better handed back than half done.
+  while pool.next_job(id, not tasks.is_canceled()) is some(job) { handle(job) }
 }
