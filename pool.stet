@@ -24,6 +24,7 @@ pub const most_threads = settings.most_threads
 
 pub type Settings = settings.Settings
 pub type ThreadCount = settings.ThreadCount
+pub type Period = settings.Period
 pub type Refused<Job> = backlog.Refused<Job>
 pub type RefusalReason = backlog.RefusalReason
 

@@ -189,3 +189,45 @@ test "a panic ends only its own job, which isn't run again" with Jobs = fixed_po
   expect Seen.all().began == [0, 1, 2, 3]
   expect Jobs.stats() is Stats { completed: 2, panicked: 2, running: 0, threads: 0, .. }
 }
+
+test "idle workers retire, down to the minimum" {
+  with Jobs = Pool<Job>.new(Settings { min_threads: 2, max_threads: 5, initial_threads: 5 }) {
+    run_jobs(() => {
+      submit_jobs(5, takes: 1s)
+      pause(10s)
+      expect Jobs.stats().threads == 5
+      pause(2s)
+      expect Jobs.stats().threads == 2
+      pause(1m)
+      expect Jobs.stats().threads == 2
+    })
+  }
+}
+
+test "a trickle of jobs keeps only one worker" {
+  with Jobs = Pool<Job>.new(Settings { max_threads: 4, initial_threads: 4 }) {
+    run_jobs(() => {
+      submit_jobs(4, takes: 1s)
+      for id in 4..20 {
+        pause(1s)
+        submit(Job { id })
+      }
+
+      expect Jobs.stats().threads == 1
+    })
+  }
+}
+
+test "a job that arrives as a worker retires is run" {
+  with Jobs = Pool<Job>.new(Settings { max_threads: 2, initial_threads: 2, idle_timeout: 5ms }) {
+    simulate(only: [], () => run_jobs(() => {
+      for round in 0..3 {
+        for id in 0..2 { submit(Job { id: round * 2 + id, takes: 5ms }) }
+        expect wait_until_idle(Jobs, 1s)
+        pause(1ms * Sim.below(10))
+      }
+    }))
+
+    expect Seen.all().ended.sorted() == [0, 1, 2, 3, 4, 5]
+  }
+}

@@ -17,7 +17,7 @@ pub type Roster {
   pub readonly starting: Size = 0,
   pub readonly looking: Size = 0,
   pub readonly running: Size = 0,
-  // The last to park is the first to be called, so the others stay asleep.
+  // The last to park is the first to be called, so those that aren't needed stay asleep and retire.
   pub readonly parked: List<ThreadId> = [],
 }
   claim @starting + @activities.count(activity => activity is not :absent) <= @ceiling
@@ -123,4 +123,16 @@ pub fn Roster.leave(edit self, id: ThreadId) {
 
   @looking -= 1
   @activities[id] = :absent
+}
+
+// Removes a worker and returns true, if it's parked and that leaves at least `minimum`.
+pub fn Roster.retire(edit self, id: ThreadId, minimum: Size) -> Bool {
+  claim result == (old @activities[id] is :parked and (old self).size() > minimum)
+  claim @size() == (old self).size() - Int(result)
+
+  if @size() <= minimum { return false }
+  position = @parked.find(id) else return false
+  @parked.remove(position)
+  @activities[id] = :absent
+  true
 }

@@ -48,3 +48,14 @@ test "workers are called one at a time, starting with the last to park" {
   roster.begin_job(1)
   expect roster.call(waiting: 7, target: 2) is none
 }
+
+test "only a parked worker retires, and not below the minimum" {
+  var roster = busy_roster(3, ceiling: 8)
+  expect not roster.retire(1, minimum: 1)
+  for id in [u8(1), 2, 3] { roster.finish_and_park(id) }
+  expect roster.call(waiting: 1, target: 3) == 3
+  expect not roster.retire(3, minimum: 1)
+  expect roster.retire(1, minimum: 2)
+  expect not roster.retire(2, minimum: 2)
+  expect roster.size() == 2
+}

@@ -4,14 +4,17 @@ import cores
 pub const most_threads = cores.most_threads - 1
 
 pub type ThreadCount = Int where 1 <= it <= most_threads
+pub type Period = Duration where it > 0s
 
 pub data Settings {
-  // The pool never aims for fewer threads than this.
+  // The pool never aims for fewer threads than this, and this many are kept when they're idle.
   min_threads: ThreadCount = 1,
   // The ceiling on workers.
   max_threads: ThreadCount = 64,
   // The pool's first target. If it's none, that's the number of cores, within the two limits above.
   initial_threads: ThreadCount? = none,
+  // A worker that has had no job for this long retires.
+  idle_timeout: Period = 10s,
   // While this many jobs are waiting, more are refused. If it's none, there's no limit.
   max_waiting: Size? = none,
 }

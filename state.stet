@@ -133,6 +133,13 @@ fn Pool.end_job(edit self, id: ThreadId) -> Bool {
 
 internal fn Pool.is_parked(self, id: ThreadId) -> Bool { @roster.activities[id] is :parked }
 
+// Returns true if the worker is no longer in the pool. It stays if it has just been called.
+internal fn Pool.retire(edit self, id: ThreadId) -> Bool uses tasks {
+  if not @roster.retire(id, @settings.min_threads) { return false }
+  @dispatch()
+  true
+}
+
 internal fn Pool.leave(edit self, id: ThreadId) { @roster.leave(id) }
 
 // The supervisor's steps

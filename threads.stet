@@ -78,14 +78,15 @@ fn start_workers<Job: Owned>(pool: port Pool<Job>) -> Bool {
 fn work<Job: Owned>(pool: port Pool<Job>, handle: concurrent fn(take Job)) {
   id = this_thread()
   signal = pool.arrive(id)
+  idle_timeout = pool.settings().idle_timeout
   while pool.is_open() {
     // A whole stretch of jobs is isolated at once, so that each of them doesn't pay for it.
     tasks.isolated(() => run_until_parked(pool, id, handle)) catch tasks.StopReport(_) {
       pool.abort_job(id)
     }
 
-    _ = signal.wait_until(forever, () => not pool.is_parked(id))
-    if tasks.is_canceled() { pool.close() }
+    was_called = signal.wait_until(idle_timeout, () => not pool.is_parked(id))
+    if tasks.is_canceled() { pool.close() } else if not was_called and pool.retire(id) { return }
   }
 
   pool.leave(id)
