@@ -58,7 +58,23 @@ pub fn run<Job: Owned, R: Copy + Owned, E: Copy>(
   }
 }
 
-// Waits until no job is waiting or running, and returns true. Returns false if `timeout` runs out
+// Calls `wait`, and meanwhile counts this job as blocked, so that a stand-in may run other jobs.
+// Put it around whatever leaves the processor unused, such as a query or a sleep. Calls may nest,
+// and outside a job it only calls `wait`.
+pub fn blocking<Job: Owned, R: Owned, E>(pool: port Pool<Job>, wait: fn() -> R fails E) -> R fails E
+    uses tasks {
+  id = this_thread()
+  pool.block(id)
+  result = wait() catch failure {
+    pool.unblock(id)
+    fail failure
+  }
+
+  pool.unblock(id)
+  result
+}
+
+// Waits until no job is waiting or under way, and returns true. Returns false if `timeout` runs out
 // first, or the caller is canceled. Don't call it from a job, which would be waiting for itself.
 pub fn wait_until_idle<Job: Owned>(pool: port Pool<Job>, timeout: Duration = forever) -> Bool
     uses tasks {

@@ -1,7 +1,7 @@
 import cores
 import sim
 
-data Job { id: Int, takes: Duration = 0s, panics: Bool = false }
+data Job { id: Int, takes: Duration = 0s, blocks: Bool = false, panics: Bool = false }
 data Broken {}
 
 locked port Jobs = Pool<Job>
@@ -40,13 +40,18 @@ fn fixed_pool(size: ThreadCount) -> Pool<Job> {
   Pool.new(Settings { min_threads: size, max_threads: size })
 }
 
+// Returns a pool that starts with a target, and has room above it for stand-ins.
+fn pool_of(target: ThreadCount, ceiling: ThreadCount) -> Pool<Job> {
+  Pool.new(Settings { initial_threads: target, max_threads: ceiling })
+}
+
 // Notes that a job is no longer under way, even if a simulation stops it.
 unique type UnderWay { id: Int } cleanup Seen.exit(id)
 
 fn do_job(take job: Job) {
   _under_way = UnderWay { id: job.id }
   Seen.begin(job.id)
-  _ = tasks.sleep(job.takes)
+  if job.blocks { blocking(Jobs, () => pause(job.takes)) } else { pause(job.takes) }
   Seen.end(job.id)
   if job.panics { panic("job {job.id} is broken") }
 }
@@ -157,13 +162,13 @@ test "a full pool refuses a job"
   expect is_each_job_settled_once()
 }
 
-test "jobs that submit more as the pool shuts down lose none" with Jobs = fixed_pool(3) {
+test "jobs that submit more as the pool shuts down lose none" with Jobs = pool_of(2, ceiling: 3) {
   simulate(
     () => run(
       Jobs,
       handle: job => {
         for child in 1..=2 {
-          submit(Job { id: job.id * 2 + child, takes: 2ms }) catch _ {}
+          submit(Job { id: job.id * 2 + child, takes: 2ms, blocks: child == 1 }) catch _ {}
         }
 
         do_job(job)
@@ -230,4 +235,63 @@ test "a job that arrives as a worker retires is run" {
 
     expect Seen.all().ended.sorted() == [0, 1, 2, 3, 4, 5]
   }
+}
+
+test "a blocked worker gets a stand-in, which retires later" with Jobs = pool_of(1, ceiling: 8) {
+  run_jobs(() => {
+    submit(Job { id: 0, takes: 5s, blocks: true })
+    pause(1s)
+    expect Jobs.stats() is Stats { threads: 1, blocked: 1, running: 0, .. }
+    submit(Job { id: 1 })
+    pause(1s)
+    expect Seen.all().ended == [1] and Jobs.stats().threads == 2
+    expect wait_until_idle(Jobs)
+    expect Seen.all().ended == [1, 0]
+    pause(11s)
+    expect Jobs.stats().threads == 1
+  })
+}
+
+test "stand-ins stop at the ceiling" with Jobs = pool_of(1, ceiling: 4) {
+  run_jobs(() => {
+    for id in 0..12 { submit(Job { id, takes: 1s, blocks: true }) }
+    expect wait_until_idle(Jobs)
+  })
+
+  expect Seen.all().most_at_once == 4
+}
+
+test "once nothing is blocked, the stand-ins take no more jobs" with Jobs = pool_of(1, ceiling: 4) {
+  sim.set_max_delay(0ms)
+  run_jobs(() => {
+    for id in 0..10 { submit(Job { id, takes: 10ms, blocks: id < 3 }) }
+    pause(35ms)
+    expect Jobs.stats() is Stats { threads: 4, running: 1, blocked: 0, .. }
+  })
+}
+
+test "a job is unblocked however its wait ends" with Jobs = pool_of(1, ceiling: 2) {
+  sim.allow_panics(1)
+  run(
+    Jobs,
+    handle: job => {
+      expect blocking(Jobs, () => blocking(Jobs, () => Jobs.stats().blocked)) == 1
+      blocking(Jobs, () => {
+        if job.id == 0 { fail Broken {} }
+      }) catch _ {}
+
+      expect Jobs.stats().blocked == 0
+      blocking(Jobs, () => {
+        if job.panics { panic("the wait is broken") }
+      })
+    },
+    hand_back: jobs => Seen.take_back(jobs),
+    body: () => {
+      expect blocking(Jobs, () => Jobs.stats().blocked) == 0
+      submit(Job { id: 0, panics: true })
+      expect wait_until_idle(Jobs)
+    },
+  )
+
+  expect Jobs.stats() is Stats { blocked: 0, running: 0, panicked: 1, .. }
 }

@@ -2,13 +2,15 @@
 // touches no thread itself.
 //
 // Two numbers come from outside. `waiting` is the number of jobs in the backlog, and `target` is
-// how many jobs may run at once.
+// how many jobs may run at once. A blocked worker doesn't count toward the target, which is what
+// makes room for its stand-in, but it does count toward the ceiling.
 
 // The number that the runtime gives a thread. It's used again after a worker has left.
 pub type ThreadId = u8
 
-// A worker that's `looking` has no job, and is about to ask for one.
-pub type Activity = absent | looking | running | parked
+// A worker that's `looking` has no job, and is about to ask for one. A job's blocking calls may
+// nest or overlap, so `blocked` holds how many there are.
+pub type Activity = absent | looking | running | blocked(Size) | parked
 
 pub type Roster {
   pub readonly ceiling: Size,
@@ -17,13 +19,16 @@ pub type Roster {
   pub readonly starting: Size = 0,
   pub readonly looking: Size = 0,
   pub readonly running: Size = 0,
+  pub readonly blocked: Size = 0,
   // The last to park is the first to be called, so those that aren't needed stay asleep and retire.
   pub readonly parked: List<ThreadId> = [],
 }
   claim @starting + @activities.count(activity => activity is not :absent) <= @ceiling
-  claim @activities.count(activity => activity is not :absent) == @looking + @running + @parked.size
+  claim @activities.count(activity => activity is not :absent)
+    == @looking + @running + @blocked + @parked.size
   claim @looking == @activities.count(activity => activity is :looking)
   claim @running == @activities.count(activity => activity is :running)
+  claim @blocked == @activities.count(activity => activity is :blocked(_))
   claim every id: ThreadId {
     @parked.count(each => each == id) == Int(@activities[id] is :parked)
   }
@@ -41,7 +46,7 @@ pub fn Roster.new(ceiling: Size) -> Roster {
 pub fn Roster.size(self) -> Int {
   claim result == @starting + @activities.count(activity => activity is not :absent)
 
-  @spare() + @running
+  @spare() + @running + @blocked
 }
 
 // The workers that have no job, and could take one.
@@ -87,11 +92,43 @@ pub fn Roster.begin_job(edit self, id: ThreadId) {
 
 // Returns whether the worker had a job.
 pub fn Roster.end_job(edit self, id: ThreadId) -> Bool {
-  if @activities[id] is not :running { return false }
-  @running -= 1
+  match @activities[id] {
+    :running => @running -= 1
+    // The job was stopped in the middle of a blocking call.
+    :blocked(_) => @blocked -= 1
+    :absent | :looking | :parked => return false
+  }
+
   @looking += 1
   @activities[id] = :looking
   true
+}
+
+// Notes that a job has begun a blocking call. It does nothing for a thread that has no job.
+pub fn Roster.block(edit self, id: ThreadId) {
+  claim @running == old @running - Int(old @activities[id] is :running)
+
+  match @activities[id] {
+    :running => {
+      @running -= 1
+      @blocked += 1
+      @activities[id] = :blocked(1)
+    }
+    :blocked(calls) => @activities[id] = :blocked(calls + 1)
+    :absent | :looking | :parked => {}
+  }
+}
+
+// Undoes one `block`. The job goes on at once, even if that puts `running` over the target.
+pub fn Roster.unblock(edit self, id: ThreadId) {
+  :blocked(calls) = @activities[id] else return
+  if calls > 1 {
+    @activities[id] = :blocked(calls - 1)
+  } else {
+    @blocked -= 1
+    @running += 1
+    @activities[id] = :running
+  }
 }
 
 pub fn Roster.park(edit self, id: ThreadId) {

@@ -59,3 +59,23 @@ test "only a parked worker retires, and not below the minimum" {
   expect not roster.retire(2, minimum: 2)
   expect roster.size() == 2
 }
+
+test "a blocked worker makes room for a stand-in, but not above the ceiling" {
+  var roster = busy_roster(2, ceiling: 3)
+  expect not roster.needs_worker(waiting: 9, target: 2)
+  roster.block(1)
+  roster.block(2)
+  expect not roster.needs_worker(waiting: 0, target: 2)
+  expect roster.reserve(waiting: 9, target: 2)
+  expect not roster.reserve(waiting: 9, target: 2)
+}
+
+test "a worker is blocked until its last blocking call ends" {
+  var roster = busy_roster(1, ceiling: 3)
+  roster.block(1)
+  roster.block(1)
+  roster.unblock(1)
+  expect roster.blocked == 1 and roster.running == 0
+  roster.unblock(1)
+  expect roster.blocked == 0 and roster.running == 1
+}

@@ -9,7 +9,7 @@ pub type Period = Duration where it > 0s
 pub data Settings {
   // The pool never aims for fewer threads than this, and this many are kept when they're idle.
   min_threads: ThreadCount = 1,
-  // The ceiling on workers.
+  // The ceiling on workers, stand-ins included.
   max_threads: ThreadCount = 64,
   // The pool's first target. If it's none, that's the number of cores, within the two limits above.
   initial_threads: ThreadCount? = none,

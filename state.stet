@@ -20,14 +20,15 @@ pub port type Pool<Job: Owned> {
 
 // A view of the pool at one moment.
 pub data Stats {
-  // How many jobs the pool lets run at once.
+  // How many jobs the pool lets run at once, not counting blocked ones.
   target: Int,
-  // All the workers, whatever they're doing.
+  // All the workers, whatever they're doing, stand-ins included.
   threads: Int,
   // Each accepted job is counted in exactly one of the fields that follow this one.
   accepted: Int,
   waiting: Int,
   running: Int,
+  blocked: Int,
   completed: Int,
   // These were stopped partway, by a panic or for lack of memory.
   panicked: Int,
@@ -59,14 +60,17 @@ pub fn Pool.stats(self) -> Stats {
     accepted: @backlog.accepted,
     waiting: @backlog.size(),
     running: @roster.running,
+    blocked: @roster.blocked,
     completed: @completed,
     panicked: @panicked,
     handed_back: @backlog.handed_back,
   }
 }
 
-// Whether no job is waiting or running.
-pub fn Pool.is_idle(self) -> Bool { @backlog.size() == 0 and @roster.running == 0 }
+// Whether no job is waiting, running or blocked.
+pub fn Pool.is_idle(self) -> Bool {
+  @backlog.size() == 0 and @roster.running == 0 and @roster.blocked == 0
+}
 
 internal fn Pool.idle_signal(self) -> Notify { @went_idle }
 
@@ -130,6 +134,13 @@ fn Pool.end_job(edit self, id: ThreadId) -> Bool {
   if had_job and @is_idle() { @went_idle.wake_all() }
   had_job
 }
+
+internal fn Pool.block(edit self, id: ThreadId) uses tasks {
+  @roster.block(id)
+  @dispatch()
+}
+
+internal fn Pool.unblock(edit self, id: ThreadId) { @roster.unblock(id) }
 
 internal fn Pool.is_parked(self, id: ThreadId) -> Bool { @roster.activities[id] is :parked }
 
