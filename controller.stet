@@ -1,0 +1,174 @@
+// Chooses how many jobs a pool runs at once, by hill climbing. It measures throughput at the
+// current target, tries a nearby one, and keeps that if it's better.
+//
+// It reads no clock and no random numbers, so the same samples always lead to the same choices. A
+// pool has one of its own. Import this module only to try it on samples of yours.
+
+pub module
+
+import ./settings
+
+// A measurement lasts until each thread has finished about this many jobs. With fewer, it would
+// mostly show which jobs happened to end just before a sample.
+const jobs_per_thread = 8
+
+// More threads are better only if throughput rises by this share of the rise in threads. So noise
+// doesn't carry the target upward, and of two targets that do as well, the smaller wins.
+const worthwhile_gain = 1.0 / 3.0
+
+// A first trial moves the target by an eighth, and each one that helps doubles the stride. A
+// quarter was too coarse to settle on a sharp peak.
+const first_stride_divisor = 8
+
+// A trial that fails costs throughput, so the rests between them double, up to this many
+// measurements. A longer rest would be slower to notice that the jobs have changed.
+const longest_rest = 8
+
+pub type ThreadCount = settings.ThreadCount
+
+// What happened in one interval.
+pub data Sample {
+  elapsed: Duration,
+  completed: Size,
+  // The jobs that were waiting, and those that were blocked, when it ended.
+  waiting: Size,
+  blocked: Size = 0,
+  // Whether there was a moment in it when no job was waiting.
+  ran_dry: Bool = false,
+} where elapsed > 0s
+
+pub data Measurement { target: ThreadCount, jobs_per_second: F64 }
+
+pub type Reason =
+  | probing(Measurement)  // It begins a trial, and this is the measurement to beat.
+  | helped(before: Measurement, after: Measurement)  // The last trial was kept, so it goes further.
+  | reverted(before: Measurement, after: Measurement)  // The last trial didn't help.
+
+pub data Change { from: ThreadCount, to: ThreadCount, reason: Reason }
+
+type Direction = up | down
+
+// The samples of the measurement that's under way.
+data Window { elapsed: Duration = 0s, completed: Int = 0 }
+
+pub type Controller {
+  pub readonly minimum: ThreadCount,
+  pub readonly maximum: ThreadCount,
+  pub readonly target: ThreadCount,
+  window: Window = Window {},
+  // During a trial, this is the measurement of the target that it left.
+  baseline: Measurement? = none,
+  direction: Direction = :up,
+  rest_left: Size = 0,
+  next_rest: Size = 1,
+}
+  claim @minimum <= @target <= @maximum
+  claim if @baseline is some(before) {
+    @minimum <= before.target <= @maximum and is_one_step(before.target, @target)
+  }
+
+spec fn is_one_step(from: Int, to: Int) -> Bool { from != to and to <= 2 * from and from <= 2 * to }
+
+pub fn Controller.new(
+  minimum: ThreadCount,
+  maximum: ThreadCount,
+  target: ThreadCount,
+) -> Controller {
+  require minimum <= target <= maximum
+  claim result.minimum == minimum and result.maximum == maximum and result.target == target
+
+  Controller { minimum, maximum, target }
+}
+
+// Takes the next interval's sample, and returns the change that it made to the target, if any.
+pub fn Controller.observe(edit self, sample: Sample) -> Change? uses nothing {
+  claim if sample.waiting == 0 { @target == old @target }
+  claim @minimum == old @minimum and @maximum == old @maximum
+
+  // Every change is reported, and one bad sample can't do more than double or halve the target.
+  claim if result is some(change) {
+    change.from == old @target and change.to == @target and is_one_step(change.from, change.to)
+  } else {
+    @target == old @target
+  }
+
+  // A pool that keeps up finishes jobs as fast as they come, which says nothing about its size.
+  if sample.waiting == 0 or sample.ran_dry { return none }
+
+  latest = try @measure(sample)
+  if @baseline.take() is some(before) { return @judge_trial(before, latest) }
+  if @rest_left > 0 {
+    @rest_left -= 1
+    return none
+  }
+
+  @begin_trial(latest, stride: max(@target / first_stride_divisor, 1), reason: :probing(latest))
+}
+
+// Adds a sample to the window, and returns a measurement once that holds enough jobs.
+fn Controller.measure(edit self, sample: Sample) -> Measurement? {
+  elapsed = @window.elapsed + sample.elapsed
+  completed = @window.completed + sample.completed
+  if completed < jobs_per_thread * (@target + sample.blocked) {
+    @window = Window { elapsed, completed }
+    return none
+  }
+
+  @window = Window {}
+  Measurement { target: @target, jobs_per_second: F64(completed) / elapsed.float_seconds() }
+}
+
+fn Controller.judge_trial(edit self, before: Measurement, after: Measurement) -> Change? {
+  proved require after.target == @target and @baseline is none
+  proved require @minimum <= before.target <= @maximum and before.target != after.target
+
+  if is_improvement(before, after) {
+    @next_rest = 1
+    stride = 2 * (after.target - before.target).abs()
+    return @begin_trial(after, stride, reason: :helped(before, after))
+  }
+
+  @turn_around()
+  @target = before.target
+  Change { from: after.target, to: before.target, reason: :reverted(before, after) }
+}
+
+fn is_improvement(before: Measurement, after: Measurement) -> Bool {
+  if after.target > before.target {
+    is_worthwhile(fewer: before, more: after)
+  } else {
+    not is_worthwhile(fewer: after, more: before)
+  }
+}
+
+fn is_worthwhile(fewer: Measurement, more: Measurement) -> Bool {
+  growth = F64(more.target - fewer.target) / F64(fewer.target)
+  more.jobs_per_second >= fewer.jobs_per_second * (1.0 + growth * worthwhile_gain)
+}
+
+// Moves the target by up to `stride`, or turns around if it's already at its limit.
+fn Controller.begin_trial(edit self, latest: Measurement, stride: Int, reason: Reason) -> Change? {
+  proved require latest.target == @target and stride > 0
+
+  from = @target
+  to = match @direction {
+    :up => min(from + min(stride, from), @maximum)
+    :down => max(from - min(stride, from / 2), @minimum)
+  }
+
+  if to == from {
+    @turn_around()
+    return none
+  }
+
+  @target = to
+  @baseline = latest
+  Change { from, to, reason }
+}
+
+// Rests, and then tries the other direction.
+fn Controller.turn_around(edit self) {
+  @direction = if @direction == :up { :down } else { :up }
+  @rest_left = @next_rest
+  @next_rest = min(2 * @next_rest, longest_rest)
+}

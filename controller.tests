@@ -1,0 +1,111 @@
+import random
+import tasks
+
+// A machine whose throughput rises with each thread, up to `best` threads. Each thread beyond those
+// costs `crowding` of the throughput, and each sample is off by up to `noise`. Its jobs are so
+// quick that each second is a whole measurement.
+data Machine { best: Int, crowding: F64 = 0.0, noise: F64 = 0.0 }
+
+fn Machine.jobs_per_second(self, threads: Int) -> F64 {
+  100_000.0 * F64(min(threads, @best)) / (1.0 + @crowding * F64(max(threads - @best, 0)))
+}
+
+fn busy_second(completed: Size) -> Sample { Sample { elapsed: 1s, completed, waiting: 1000 } }
+
+// Runs the controller on a machine, and returns the target that it had in each second.
+fn drive(edit controller: Controller, machine: Machine, seconds: Size, seed: u64 = 1) -> List<Int> {
+  var rng = random.new(seed), targets = List<Int>()
+  for _ in 0..seconds {
+    targets.push(controller.target)
+    error = 1.0 + machine.noise * (2.0 * rng.float() - 1.0)
+    completed = (machine.jobs_per_second(controller.target) * error).to_int() else panic("too fast")
+    _ = controller.observe(busy_second(completed))
+  }
+
+  targets
+}
+
+// Whether those targets gave 88% of the best throughput, with at most 1.4 times its threads.
+fn is_near_best(targets: [Int], machine: Machine) -> Bool {
+  throughput = targets.sum(threads => machine.jobs_per_second(threads)) / F64(targets.size)
+  threads = F64(targets.sum()) / F64(targets.size)
+  throughput >= 0.88 * machine.jobs_per_second(machine.best) and threads <= 1.4 * F64(machine.best)
+}
+
+test "it keeps a change that helps, and takes back one that doesn't" {
+  var controller = Controller.new(1, 64, target: 4)
+  four = Measurement { target: 4, jobs_per_second: 400.0 }
+  five = Measurement { target: 5, jobs_per_second: 500.0 }
+  seven = Measurement { target: 7, jobs_per_second: 510.0 }
+  expect controller.observe(busy_second(400)) == Change { from: 4, to: 5, reason: :probing(four) }
+  expect controller.observe(busy_second(500))
+    == Change { from: 5, to: 7, reason: :helped(four, five) }
+  expect controller.observe(busy_second(510))
+    == Change { from: 7, to: 5, reason: :reverted(five, seven) }
+  expect controller.observe(busy_second(500)) is none
+  expect controller.observe(busy_second(500)) == Change { from: 5, to: 4, reason: :probing(five) }
+}
+
+test "from any start, it's near the best count within 40 measurements" {
+  machine = Machine { best: each(1, 2, 3, 4, 8, 13, 48, 100, 254), crowding: each(0.0, 0.05) }
+  var controller = Controller.new(1, 254, target: each(1, 4, 40, 254))
+  expect is_near_best(drive(edit controller, machine, 140)[40..], machine)
+}
+
+test "noise doesn't lead it away" (seed: u64) {
+  machine = Machine { best: each(4, 32), noise: 0.1 }
+  var controller = Controller.new(1, 254, target: 4)
+  expect is_near_best(drive(edit controller, machine, 2000, seed)[100..], machine)
+}
+
+test "it follows when the jobs change" {
+  var controller = Controller.new(1, 254, target: 4)
+  for best in [4, 90, 4, 30] {
+    machine = Machine { best }
+    expect is_near_best(drive(edit controller, machine, 160)[60..], machine)
+  }
+}
+
+test "once it has settled, it seldom leaves the best count" {
+  var controller = Controller.new(1, 64, target: 4)
+  targets = drive(edit controller, Machine { best: 4 }, 140)[40..].list()
+  expect targets.count(target => target == 4) == 90
+}
+
+test "it waits for enough jobs before it judges" {
+  var controller = Controller.new(1, 64, target: 4)
+  for _ in 0..3 { expect controller.observe(busy_second(8)) is none }
+  measured = Measurement { target: 4, jobs_per_second: 8.0 }
+  expect controller.observe(busy_second(8))?.reason == :probing(measured)
+}
+
+test "it ignores a pool that keeps up" {
+  var controller = Controller.new(1, 64, target: 4)
+  expect controller.observe(Sample { ..busy_second(400), waiting: 0 }) is none
+  expect controller.observe(Sample { ..busy_second(400), ran_dry: true }) is none
+  expect controller.observe(busy_second(400)) is some(Change { to: 5, .. })
+}
+
+test "any samples give the same choices twice, and never a panic" (samples: List<Sample>) {
+  var first = Controller.new(2, 9, target: 4), second = Controller.new(2, 9, target: 4)
+  for sample in samples {
+    change = first.observe(sample)
+    _ = tasks.sleep(1s)
+    expect second.observe(sample) == change
+  }
+}
+
+test "it takes the largest counts" {
+  var controller = Controller.new(1, 64, target: 4)
+  most = 1 << 56
+  for _ in 0..100 {
+    _ = controller.observe(Sample {
+      elapsed: forever,
+      completed: most,
+      waiting: most,
+      blocked: most,
+    })
+  }
+
+  expect controller.target <= 5
+}
