@@ -24,6 +24,9 @@ const first_stride_divisor = 8
 // measurements. A longer rest would be slower to notice that the jobs have changed.
 const longest_rest = 8
 
+// The pool isn't taken to be stalled until at least this many samples in a row have no completions.
+const least_patience = 5
+
 pub type ThreadCount = settings.ThreadCount
 
 // What happened in one interval.
@@ -43,13 +46,14 @@ pub type Reason =
   | probing(Measurement)  // It begins a trial, and this is the measurement to beat.
   | helped(before: Measurement, after: Measurement)  // The last trial was kept, so it goes further.
   | reverted(before: Measurement, after: Measurement)  // The last trial didn't help.
+  | stalled  // Jobs are waiting, and none has finished for unusually long.
 
 pub data Change { from: ThreadCount, to: ThreadCount, reason: Reason }
 
 type Direction = up | down
 
 // The samples of the measurement that's under way.
-data Window { elapsed: Duration = 0s, completed: Int = 0 }
+data Window { elapsed: Duration = 0s, completed: Int = 0, longest_silence: Size = 0 }
 
 pub type Controller {
   pub readonly minimum: ThreadCount,
@@ -61,6 +65,9 @@ pub type Controller {
   direction: Direction = :up,
   rest_left: Size = 0,
   next_rest: Size = 1,
+  // How many samples in a row have had no completions, and how many make a stall.
+  silence: Size = 0,
+  patience: Size = least_patience,
 }
   claim @minimum <= @target <= @maximum
   claim if @baseline is some(before) {
@@ -93,7 +100,14 @@ pub fn Controller.observe(edit self, sample: Sample) -> Change? uses nothing {
   }
 
   // A pool that keeps up finishes jobs as fast as they come, which says nothing about its size.
-  if sample.waiting == 0 or sample.ran_dry { return none }
+  if sample.waiting == 0 or sample.ran_dry {
+    @silence = 0
+    @patience = least_patience
+    return none
+  }
+
+  @silence = if sample.completed == 0 { @silence + 1 } else { 0 }
+  if @silence >= @patience and @target + sample.blocked < @maximum { return @relieve_stall() }
 
   latest = try @measure(sample)
   if @baseline.take() is some(before) { return @judge_trial(before, latest) }
@@ -105,15 +119,30 @@ pub fn Controller.observe(edit self, sample: Sample) -> Change? uses nothing {
   @begin_trial(latest, stride: max(@target / first_stride_divisor, 1), reason: :probing(latest))
 }
 
+// Adds a thread, since no measurement will end while every worker is stuck. The jobs may only be
+// long, so it waits twice as long before the next.
+fn Controller.relieve_stall(edit self) -> Change {
+  proved require @target < @maximum
+
+  @baseline = none
+  @window = Window {}
+  @silence = 0
+  @patience *= 2
+  @target += 1
+  Change { from: @target - 1, to: @target, reason: :stalled }
+}
+
 // Adds a sample to the window, and returns a measurement once that holds enough jobs.
 fn Controller.measure(edit self, sample: Sample) -> Measurement? {
   elapsed = @window.elapsed + sample.elapsed
   completed = @window.completed + sample.completed
   if completed < jobs_per_thread * (@target + sample.blocked) {
-    @window = Window { elapsed, completed }
+    @window = Window { elapsed, completed, longest_silence: max(@window.longest_silence, @silence) }
     return none
   }
 
+  // Long jobs leave long gaps between completions, and those aren't stalls.
+  @patience = max(2 * @window.longest_silence, least_patience)
   @window = Window {}
   Measurement { target: @target, jobs_per_second: F64(completed) / elapsed.float_seconds() }
 }

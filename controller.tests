@@ -109,3 +109,42 @@ test "it takes the largest counts" {
 
   expect controller.target <= 5
 }
+
+// Gives the controller `count` samples, and returns the numbers of those that it called stalls.
+fn stalls_in(edit controller: Controller, count: Size, sample_at: fn(Int) -> Sample) -> List<Int> {
+  var stalls = List<Int>()
+  for number in 1..=count {
+    if controller.observe(sample_at(number))?.reason == :stalled { stalls.push(number) }
+  }
+
+  stalls
+}
+
+test "a stalled pool gets more threads, ever more slowly" {
+  var controller = Controller.new(1, 64, target: 4)
+  expect stalls_in(edit controller, 100, _ => busy_second(0)) == [5, 15, 35, 75]
+  expect controller.target == 8
+}
+
+test "it's no stall if nothing is waiting, or if blocked workers fill the pool" {
+  var controller = Controller.new(1, 8, target: 4)
+  sample = each(Sample { ..busy_second(0), waiting: 0 }, Sample { ..busy_second(0), blocked: 4 })
+  expect stalls_in(edit controller, 100, _ => sample) == []
+}
+
+test "it learns that long jobs aren't stalls, and unlearns it when they get short" {
+  var controller = Controller.new(1, 64, target: 4)
+
+  // The gaps are 11 samples long, which is more than a patience of 5 or 10, and less than 20.
+  stalls = stalls_in(edit controller, 2000, n => busy_second(if n % 12 == 0 { 4 } else { 0 }))
+  expect stalls == [5, 22]
+  _ = drive(edit controller, Machine { best: 4 }, 10)
+  expect stalls_in(edit controller, 5, _ => busy_second(0)) == [5]
+}
+
+test "a pool that has caught up is quick to notice the next stall" {
+  var controller = Controller.new(1, 64, target: 4)
+  _ = stalls_in(edit controller, 100, _ => busy_second(0))
+  _ = controller.observe(Sample { ..busy_second(3), waiting: 0 })
+  expect stalls_in(edit controller, 5, _ => busy_second(0)) == [5]
+}
