@@ -17,6 +17,7 @@ import cores
 import net { ThisCore }
 import tasks { Notify }
 import ./backlog { Backlog }
+import ./controller { Controller, Sample }
 import ./roster { Roster, ThreadId }
 import ./settings
 
@@ -49,7 +50,7 @@ pub fn run<Job: Owned, R: Copy + Owned, E: Copy>(
   handle: concurrent fn(take Job),
   hand_back: fn(take List<Job>) fails E,
   body: concurrent fn() -> R fails E,
-) -> R fails NoThreads | E uses tasks {
+) -> R fails NoThreads | E uses tasks, Clock {
   ending = run_threads(pool, handle, body) else fail NoThreads {}
   hand_back(pool.take_unstarted())
   match take ending {

@@ -40,9 +40,10 @@ fn fixed_pool(size: ThreadCount) -> Pool<Job> {
   Pool.new(Settings { min_threads: size, max_threads: size })
 }
 
-// Returns a pool that starts with a target, and has room above it for stand-ins.
+// Returns a pool that has room above its target for stand-ins. It isn't sampled within a test's
+// time, so the target stays put.
 fn pool_of(target: ThreadCount, ceiling: ThreadCount) -> Pool<Job> {
-  Pool.new(Settings { initial_threads: target, max_threads: ceiling })
+  Pool.new(Settings { initial_threads: target, max_threads: ceiling, sample_interval: 1h })
 }
 
 // Notes that a job is no longer under way, even if a simulation stops it.
@@ -294,4 +295,57 @@ test "a job is unblocked however its wait ends" with Jobs = pool_of(1, ceiling: 
   )
 
   expect Jobs.stats() is Stats { blocked: 0, running: 0, panicked: 1, .. }
+}
+
+test "a pool of jobs that wait climbs to its ceiling" {
+  with Jobs = Pool<Job>.new(Settings { initial_threads: 1, max_threads: 8 }) {
+    run_jobs(() => {
+      submit_jobs(1000, takes: 10ms)
+      expect wait_until_idle(Jobs, 3s)
+    })
+
+    expect Seen.all().most_at_once == 8 and is_each_job_settled_once()
+  }
+}
+
+test "a pool of jobs that get in each other's way climbs down" {
+  with Jobs = Pool<Job>.new(Settings { initial_threads: 12, sample_interval: 500ms }) {
+    sim.set_max_delay(0ms)
+    run(
+      Jobs,
+      // It's as if they shared two processors.
+      handle: _ => pause(5ms * max(Jobs.stats().running, 2)),
+      hand_back: _ => {},
+      body: () => {
+        submit_jobs(2000, takes: 0s)
+        pause(6s)
+        expect Jobs.stats().target == 2 and Jobs.stats().running == 2
+      },
+    )
+  }
+}
+
+test "a job gets past one that's stuck without saying so" {
+  with Jobs = Pool<Job>.new(Settings { initial_threads: 1 }) {
+    run_jobs(() => {
+      submit(Job { id: 0, takes: 5s })
+      pause(2s)
+      expect Jobs.stats() is Stats { target: 1, threads: 1, .. }
+      submit(Job { id: 1 })
+      pause(1s)
+      expect Seen.all().ended == [1]
+    })
+  }
+}
+
+test "a pool that keeps up stays as it is" {
+  with Jobs = Pool<Job>.new(Settings { initial_threads: 2 }) {
+    run_jobs(
+      () => for round in 0..100 {
+        for id in 0..8 { submit(Job { id: round * 8 + id, takes: 5ms }) }
+        pause(47ms)
+        expect Jobs.stats().target == 2
+      }
+    )
+  }
 }

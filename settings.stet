@@ -13,6 +13,8 @@ pub data Settings {
   max_threads: ThreadCount = 64,
   // The pool's first target. If it's none, that's the number of cores, within the two limits above.
   initial_threads: ThreadCount? = none,
+  // How often throughput is sampled.
+  sample_interval: Period = 100ms,
   // A worker that has had no job for this long retires.
   idle_timeout: Period = 10s,
   // While this many jobs are waiting, more are refused. If it's none, there's no limit.

@@ -7,9 +7,13 @@ pub port type Pool<Job: Owned> {
   settings: Settings,
   backlog: Backlog<Job>,
   roster: Roster,
-  target: ThreadCount,
+  controller: Controller,
   completed: Size = 0,
   panicked: Size = 0,
+  // These two are for the next sample. They say how many jobs had ended at the last one, and
+  // whether the backlog has been empty since.
+  ended_at_sample: Size = 0,
+  ran_dry: Bool = true,
   // Each thread has its own, so that waking one leaves the others asleep.
   worker_signals: List<Notify>,
   supervisor_signal: Notify,
@@ -40,7 +44,7 @@ pub fn Pool.new(settings: Settings = Settings {}) -> Pool<Job> uses tasks {
     settings,
     backlog: Backlog.new(settings.max_waiting),
     roster: Roster.new(settings.max_threads),
-    target: settings.first_target(),
+    controller: Controller.new(settings.min_threads, settings.max_threads, settings.first_target()),
     worker_signals: List.filled_by(256, _ => Notify.new()),
     supervisor_signal: Notify.new(),
     went_idle: Notify.new(),
@@ -55,7 +59,7 @@ pub fn Pool.submit(edit self, take job: Job) fails Refused<Job> uses tasks {
 
 pub fn Pool.stats(self) -> Stats {
   Stats {
-    target: @target,
+    target: @controller.target,
     threads: @roster.size(),
     accepted: @backlog.accepted,
     waiting: @backlog.size(),
@@ -79,8 +83,11 @@ internal fn Pool.settings(self) -> Settings { @settings }
 // Finds a worker for a job that could run now. Each method that may leave such a job ends with
 // this.
 fn Pool.dispatch(edit self) {
-  if @roster.call(@backlog.size(), @target) is some(id) { @worker_signals[id].wake_all() }
-  if not @is_supervisor_called and @roster.needs_worker(@backlog.size(), @target) {
+  if @roster.call(@backlog.size(), @controller.target) is some(id) {
+    @worker_signals[id].wake_all()
+  }
+
+  if not @is_supervisor_called and @roster.needs_worker(@backlog.size(), @controller.target) {
     @is_supervisor_called = true
     @supervisor_signal.wake_all()
   }
@@ -88,7 +95,10 @@ fn Pool.dispatch(edit self) {
 
 // Starting and stopping
 
-internal fn Pool.open(edit self) { @backlog.open() }
+internal fn Pool.open(edit self) {
+  @backlog.open()
+  @begin_interval()
+}
 
 internal fn Pool.is_open(self) -> Bool { @backlog.is_open }
 
@@ -114,8 +124,9 @@ internal fn Pool.arrive(edit self, id: ThreadId) -> Notify {
 internal fn Pool.next_job(edit self, id: ThreadId, is_willing: Bool) -> Job? uses tasks {
   if @end_job(id) { @completed += 1 }
   if not is_willing or not @backlog.is_open or @is_parked(id) { return none }
-  if @roster.running < @target and @backlog.take_oldest() is some(job) {
+  if @roster.running < @controller.target and @backlog.take_oldest() is some(job) {
     @roster.begin_job(id)
+    if @backlog.size() == 0 { @ran_dry = true }
     @dispatch()
     return job
   }
@@ -161,8 +172,28 @@ internal fn Pool.needs_supervisor(self) -> Bool { @is_supervisor_called or not @
 
 // Returns true if the supervisor is to start a worker. It has to ask again until this is false.
 internal fn Pool.reserve_worker(edit self) -> Bool {
-  @is_supervisor_called = @backlog.is_open and @roster.reserve(@backlog.size(), @target)
+  @is_supervisor_called = @backlog.is_open and @roster.reserve(@backlog.size(), @controller.target)
   @is_supervisor_called
 }
 
 internal fn Pool.unreserve_worker(edit self) { @roster.unreserve() }
+
+// Tells the controller what has happened since the last sample, which was `elapsed` ago.
+internal fn Pool.take_sample(edit self, elapsed: Period) uses tasks {
+  if not @backlog.is_open { return }
+  sample = Sample {
+    elapsed,
+    completed: @completed + @panicked - @ended_at_sample,
+    waiting: @backlog.size(),
+    blocked: @roster.blocked,
+    ran_dry: @ran_dry,
+  }
+
+  @begin_interval()
+  if @controller.observe(sample) is not none { @dispatch() }
+}
+
+fn Pool.begin_interval(edit self) {
+  @ended_at_sample = @completed + @panicked
+  @ran_dry = @backlog.size() == 0
+}

@@ -1,5 +1,5 @@
-// What the pool's threads do. The workers run jobs, and one supervisor starts the workers, so that
-// a submitter never has to.
+// What the pool's threads do. The workers run jobs, and one supervisor samples their throughput and
+// starts more of them, so that a submitter never has to.
 
 part of pool
 
@@ -52,9 +52,17 @@ fn run_body<Job: Owned, R: Copy + Owned, E: Copy>(
 
 fn supervise<Job: Owned>(pool: port Pool<Job>) {
   signal = pool.supervisor_signal()
+  interval = pool.settings().sample_interval
+  var sampled_at = Clock.monotonic()
   while pool.is_open() {
+    now = Clock.monotonic()
+    if now - sampled_at >= interval {
+      pool.take_sample(now - sampled_at)
+      sampled_at = now
+    }
+
     if start_workers(pool) {
-      _ = signal.wait_until(forever, () => pool.needs_supervisor())
+      _ = signal.wait_until(interval - (now - sampled_at), () => pool.needs_supervisor())
     } else {
       _ = signal.wait_until(retry_delay, () => not pool.is_open())
     }
