@@ -18,6 +18,7 @@ import net { ThisCore }
 import tasks { Notify }
 import ./backlog { Backlog }
 import ./controller { Controller, Sample }
+import ./history { History }
 import ./roster { Roster, ThreadId }
 import ./settings
 
@@ -28,6 +29,8 @@ pub type ThreadCount = settings.ThreadCount
 pub type Period = settings.Period
 pub type Refused<Job> = backlog.Refused<Job>
 pub type RefusalReason = backlog.RefusalReason
+pub type Resize = history.Resize
+pub type Cause = history.Cause
 
 // The system wouldn't start the pool's first thread. No job was accepted, and `body` wasn't called.
 pub data NoThreads {}

@@ -1,4 +1,3 @@
-import cores
 import sim
 
 data Job { id: Int, takes: Duration = 0s, blocks: Bool = false, panics: Bool = false }
@@ -82,6 +81,25 @@ fn is_each_job_settled_once() -> Bool {
   // A simulation can stop a job at any call, even before it has told `Seen` what it did.
   unseen = stats.accepted - settled.size
   Set.of(settled).size == settled.size and 0 <= unseen <= stats.panicked
+}
+
+// Replays the history of a pool that has shut down. Returns whether its entries account for every
+// change, and show that the pool kept to its ceiling and grew only while jobs were waiting.
+fn is_history_sound(first_target: Int, ceiling: Int) -> Bool {
+  var threads = 0, target = first_target
+  for number, entry in Jobs.history(0) {
+    has_grown = entry.threads > threads or entry.target > target
+    match entry.cause {
+      :started | :stand_in => threads += 1
+      :start_refused | :retired | :shut_down => threads -= 1
+      :retargeted(change) => target += change.to - change.from
+    }
+
+    if (entry.number, entry.threads, entry.target) != (number, threads, target) { return false }
+    if threads > ceiling or (has_grown and entry.waiting == 0) { return false }
+  }
+
+  threads == 0 and Jobs.stats().threads == 0 and Jobs.stats().target == target
 }
 
 test "one worker runs the jobs in order" with Jobs = fixed_pool(1) {
@@ -183,6 +201,7 @@ test "jobs that submit more as the pool shuts down lose none" with Jobs = pool_o
   )
 
   expect is_each_job_settled_once() and Seen.all().most_at_once <= 3
+  expect is_history_sound(first_target: 2, ceiling: 3)
 }
 
 test "a panic ends only its own job, which isn't run again" with Jobs = fixed_pool(1) {
@@ -235,6 +254,7 @@ test "a job that arrives as a worker retires is run" {
     }))
 
     expect Seen.all().ended.sorted() == [0, 1, 2, 3, 4, 5]
+    expect is_history_sound(first_target: 2, ceiling: 2)
   }
 }
 
@@ -305,6 +325,7 @@ test "a pool of jobs that wait climbs to its ceiling" {
     })
 
     expect Seen.all().most_at_once == 8 and is_each_job_settled_once()
+    expect is_history_sound(first_target: 1, ceiling: 8)
   }
 }
 
@@ -348,4 +369,15 @@ test "a pool that keeps up stays as it is" {
       }
     )
   }
+}
+
+test "the history says why each worker came and went" with Jobs = pool_of(1, ceiling: 8) {
+  run_jobs(() => {
+    submit(Job { id: 0, takes: 5s, blocks: true })
+    submit(Job { id: 1 })
+    pause(20s)
+  })
+
+  expect Jobs.history(0).map(entry => entry.cause) == [:started, :stand_in, :retired, :shut_down]
+  expect Jobs.history(3).map(entry => entry.number) == [3]
 }

@@ -19,8 +19,11 @@ pub data Settings {
   idle_timeout: Period = 10s,
   // While this many jobs are waiting, more are refused. If it's none, there's no limit.
   max_waiting: Size? = none,
+  // The history keeps this many of its latest entries.
+  history_limit: Size = 10_000,
 }
-  where min_threads <= max_threads,
+  where history_limit > 0,
+    min_threads <= max_threads,
     initial_threads is not some(initial) or min_threads <= initial <= max_threads
 
 internal fn Settings.first_target(self) -> ThreadCount {

@@ -8,6 +8,7 @@ pub port type Pool<Job: Owned> {
   backlog: Backlog<Job>,
   roster: Roster,
   controller: Controller,
+  resizes: History,
   completed: Size = 0,
   panicked: Size = 0,
   // These two are for the next sample. They say how many jobs had ended at the last one, and
@@ -45,6 +46,7 @@ pub fn Pool.new(settings: Settings = Settings {}) -> Pool<Job> uses tasks {
     backlog: Backlog.new(settings.max_waiting),
     roster: Roster.new(settings.max_threads),
     controller: Controller.new(settings.min_threads, settings.max_threads, settings.first_target()),
+    resizes: History.new(settings.history_limit),
     worker_signals: List.filled_by(256, _ => Notify.new()),
     supervisor_signal: Notify.new(),
     went_idle: Notify.new(),
@@ -71,6 +73,10 @@ pub fn Pool.stats(self) -> Stats {
   }
 }
 
+// Returns the changes in the pool's size, oldest first, from the entry whose number is `since`.
+// Only the latest `history_limit` are kept.
+pub fn Pool.history(self, since: Size) -> List<Resize> { @resizes.since(since) }
+
 // Whether no job is waiting, running or blocked.
 pub fn Pool.is_idle(self) -> Bool {
   @backlog.size() == 0 and @roster.running == 0 and @roster.blocked == 0
@@ -91,6 +97,18 @@ fn Pool.dispatch(edit self) {
     @is_supervisor_called = true
     @supervisor_signal.wake_all()
   }
+}
+
+fn Pool.record(edit self, cause: Cause) {
+  @resizes.add(Resize {
+    number: @resizes.count,
+    at: Clock.now(),
+    cause,
+    threads: @roster.size(),
+    target: @controller.target,
+    blocked: @roster.blocked,
+    waiting: @backlog.size(),
+  })
 }
 
 // Starting and stopping
@@ -156,13 +174,17 @@ internal fn Pool.unblock(edit self, id: ThreadId) { @roster.unblock(id) }
 internal fn Pool.is_parked(self, id: ThreadId) -> Bool { @roster.activities[id] is :parked }
 
 // Returns true if the worker is no longer in the pool. It stays if it has just been called.
-internal fn Pool.retire(edit self, id: ThreadId) -> Bool uses tasks {
+internal fn Pool.retire(edit self, id: ThreadId) -> Bool uses Clock, tasks {
   if not @roster.retire(id, @settings.min_threads) { return false }
+  @record(:retired)
   @dispatch()
   true
 }
 
-internal fn Pool.leave(edit self, id: ThreadId) { @roster.leave(id) }
+internal fn Pool.leave(edit self, id: ThreadId) uses Clock {
+  @roster.leave(id)
+  @record(:shut_down)
+}
 
 // The supervisor's steps
 
@@ -171,15 +193,20 @@ internal fn Pool.supervisor_signal(self) -> Notify { @supervisor_signal }
 internal fn Pool.needs_supervisor(self) -> Bool { @is_supervisor_called or not @backlog.is_open }
 
 // Returns true if the supervisor is to start a worker. It has to ask again until this is false.
-internal fn Pool.reserve_worker(edit self) -> Bool {
+internal fn Pool.reserve_worker(edit self) -> Bool uses Clock {
   @is_supervisor_called = @backlog.is_open and @roster.reserve(@backlog.size(), @controller.target)
-  @is_supervisor_called
+  if not @is_supervisor_called { return false }
+  @record(if @roster.size() > @controller.target { :stand_in } else { :started })
+  true
 }
 
-internal fn Pool.unreserve_worker(edit self) { @roster.unreserve() }
+internal fn Pool.unreserve_worker(edit self) uses Clock {
+  @roster.unreserve()
+  @record(:start_refused)
+}
 
 // Tells the controller what has happened since the last sample, which was `elapsed` ago.
-internal fn Pool.take_sample(edit self, elapsed: Period) uses tasks {
+internal fn Pool.take_sample(edit self, elapsed: Period) uses Clock, tasks {
   if not @backlog.is_open { return }
   sample = Sample {
     elapsed,
@@ -190,7 +217,9 @@ internal fn Pool.take_sample(edit self, elapsed: Period) uses tasks {
   }
 
   @begin_interval()
-  if @controller.observe(sample) is not none { @dispatch() }
+  change = @controller.observe(sample) else return
+  @record(:retargeted(change))
+  @dispatch()
 }
 
 fn Pool.begin_interval(edit self) {

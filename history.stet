@@ -1,0 +1,71 @@
+// The record of every change in a pool's thread count or target, with its cause.
+import ./controller { Change, Measurement }
+
+pub type Cause =
+  | retargeted(Change)  // The controller moved the target. Threads then start or retire to suit it.
+  | started             // A worker was started for a waiting job.
+  | stand_in            // The same, but it's beyond the target, since others are blocked.
+  | start_refused       // The system had no thread for the worker that was just counted.
+  | retired             // A worker had no job for `idle_timeout`.
+  | shut_down           // A worker left because the pool closed.
+
+// The counts are as they stood just after the change.
+pub data Resize {
+  // Entries are numbered from 0, so a reader can tell if it has missed some.
+  number: Size,
+  at: Moment,
+  cause: Cause,
+  threads: Int,
+  target: Int,
+  blocked: Int,
+  waiting: Int,
+}
+
+Resize is Shown {
+  fn text(self) -> Text {
+    "{explain(@cause)} (threads {@threads}, target {@target}, blocked {@blocked}, waiting {@waiting})"
+  }
+}
+
+fn explain(cause: Cause) -> Text {
+  match cause {
+    :retargeted(change) => "target {change.from} -> {change.to}: {explain_change(change)}"
+    :started => "started a worker for a waiting job"
+    :stand_in => "started a stand-in for a blocked worker"
+    :start_refused => "the system refused a thread"
+    :retired => "an idle worker retired"
+    :shut_down => "a worker left at shutdown"
+  }
+}
+
+fn explain_change(change: Change) -> Text {
+  match change.reason {
+    :probing(latest) => "trying to beat {describe(latest)}"
+    :helped(before, after) => "going further, as {describe(after)} won over {describe(before)}"
+    :reverted(before, after) => "going back, as {describe(after)} lost to {describe(before)}"
+    :stalled => "jobs are waiting and none is finishing"
+  }
+}
+
+fn describe(measurement: Measurement) -> Text {
+  "{measurement.jobs_per_second.to_fixed(1)} jobs/s at {measurement.target}"
+}
+
+// Keeps the latest `limit` entries.
+pub type History { limit: Size, entries: Deque<Resize> = Deque(), pub readonly count: Size = 0 }
+
+pub fn History.new(limit: Size) -> History { History { limit } }
+
+pub fn History.add(edit self, entry: Resize) {
+  require entry.number == @count
+
+  @entries.push_back(entry)
+  @count += 1
+  if @entries.size > @limit { @entries.pop_front() }
+}
+
+// Returns the entries that it still has, from number `first` on.
+pub fn History.since(self, first: Size) -> List<Resize> {
+  wanted = (@count - first).clamp(0, @entries.size)
+  List.filled_by(wanted, offset => @entries[@entries.size - wanted + offset])
+}
