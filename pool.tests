@@ -381,3 +381,23 @@ test "the history says why each worker came and went" with Jobs = pool_of(1, cei
   expect Jobs.history(0).map(entry => entry.cause) == [:started, :stand_in, :retired, :shut_down]
   expect Jobs.history(3).map(entry => entry.number) == [3]
 }
+
+test "only the last worker that's awake lingers" {
+  var state = fixed_pool(2)
+  state.open()
+  for id in [u8(1), 2] {
+    state.submit(Job { id })
+    expect state.reserve_worker()
+    _ = state.arrive(id)
+    expect state.next_job(id, may_linger: true) == :job(Job { id })
+  }
+
+  expect state.next_job(1, may_linger: true) == :ask_again
+  expect state.next_job(2, may_linger: true) == :stop and state.is_parked(2)
+
+  // It's there to take the next job, so nobody is woken for that.
+  state.submit(Job { id: 3 })
+  expect state.is_parked(2)
+  expect state.next_job(1, may_linger: true) == :job(Job { id: 3 })
+  expect state.next_job(1, may_linger: false) == :stop and state.is_parked(1)
+}

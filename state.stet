@@ -40,6 +40,9 @@ pub data Stats {
   handed_back: Int,
 }
 
+// The answer to a worker that asks for a job. After `stop`, it's parked or the pool has closed.
+internal type Next<Job> = job(Job) | ask_again | stop
+
 pub fn Pool.new(settings: Settings = Settings {}) -> Pool<Job> uses tasks {
   Pool {
     settings,
@@ -138,30 +141,36 @@ internal fn Pool.arrive(edit self, id: ThreadId) -> Notify {
 }
 
 // Counts the worker's last job as completed, if it had one, and returns its next. If there's none
-// that it may run, the worker is parked, unless it's about to leave.
-internal fn Pool.next_job(edit self, id: ThreadId, is_willing: Bool) -> Job? uses tasks {
-  if @end_job(id) { @completed += 1 }
-  if not is_willing or not @backlog.is_open or @is_parked(id) { return none }
-  if @roster.running < @controller.target and @backlog.take_oldest() is some(job) {
-    @roster.begin_job(id)
-    if @backlog.size() == 0 { @ran_dry = true }
-    @dispatch()
-    return job
+// that it may run, it's parked, unless it's about to leave or may linger.
+internal fn Pool.next_job(edit self, id: ThreadId, may_linger: Bool) -> Next<Job> uses tasks {
+  @complete_job(id)
+  if not @backlog.is_open or @is_parked(id) { return :stop }
+  if @roster.running < @controller.target {
+    if @backlog.take_oldest() is some(job) {
+      @roster.begin_job(id)
+      if @backlog.size() == 0 { @ran_dry = true }
+      @dispatch()
+      return :job(job)
+    }
+
+    if may_linger and @roster.looking == 1 { return :ask_again }
   }
 
   @roster.park(id)
-  none
+  :stop
+}
+
+internal fn Pool.complete_job(edit self, id: ThreadId) uses tasks {
+  if not @roster.end_job(id) { return }
+  @completed += 1
+  if @is_idle() { @went_idle.wake_all() }
 }
 
 // Counts the worker's job as having panicked, if it had one. The job isn't run again.
 internal fn Pool.abort_job(edit self, id: ThreadId) uses tasks {
-  if @end_job(id) { @panicked += 1 }
-}
-
-fn Pool.end_job(edit self, id: ThreadId) -> Bool {
-  had_job = @roster.end_job(id)
-  if had_job and @is_idle() { @went_idle.wake_all() }
-  had_job
+  if not @roster.end_job(id) { return }
+  @panicked += 1
+  if @is_idle() { @went_idle.wake_all() }
 }
 
 internal fn Pool.block(edit self, id: ThreadId) uses tasks {

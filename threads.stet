@@ -6,6 +6,10 @@ part of pool
 // How long the supervisor waits after the system has refused it a thread.
 const retry_delay = 10ms
 
+// Waking a parked worker costs the submitter a system call, so the last worker that's awake first
+// looks for a job this many times.
+const tries_before_parking = 64
+
 type Role = supervisor | worker
 
 locked port Crew = cores.Crew<Role>
@@ -105,6 +109,20 @@ fn run_until_parked<Job: Owned>(
   id: ThreadId,
   handle: concurrent fn(take Job),
 ) {
-  // After a cancel, a job's waits would all end at once. It's better handed back than half done.
-  while pool.next_job(id, not tasks.is_canceled()) is some(job) { handle(job) }
+  var tries = 0
+  loop {
+    // After a cancel, a job's waits would all end at once. It's better handed back than half done.
+    if tasks.is_canceled() { return pool.complete_job(id) }
+    match pool.next_job(id, tries < tries_before_parking) {
+      :job(job) => {
+        handle(job)
+        tries = 0
+      }
+      :ask_again => {
+        tries += 1
+        _ = tasks.sleep(0s)
+      }
+      :stop => return
+    }
+  }
 }
