@@ -18,7 +18,7 @@ Refused<Job> is Shown {
 
 pub type Backlog<Job: Owned> {
   jobs: Deque<Job>,
-  limit: Size?,
+  pub readonly limit: Size?,
   pub readonly is_open: Bool = false,
   pub readonly accepted: Int = 0,
   pub readonly started: Int = 0,

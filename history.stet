@@ -53,11 +53,19 @@ fn describe(measurement: Measurement) -> Text {
 
 // Keeps the latest `limit` entries.
 pub type History { limit: Size, entries: Deque<Resize> = Deque(), pub readonly count: Size = 0 }
+  where limit > 0
 
-pub fn History.new(limit: Size) -> History { History { limit } }
+pub fn History.new(limit: Size) -> History {
+  require limit > 0
+
+  History { limit }
+}
+
+pub spec fn History.latest(self) -> Resize? { @entries.items().last() }
 
 pub fn History.add(edit self, entry: Resize) {
   require entry.number == @count
+  claim @count == old @count + 1 and identical(@latest(), some(entry))
 
   @entries.push_back(entry)
   @count += 1

@@ -22,6 +22,40 @@ pub port type Pool<Job: Owned> {
   is_supervisor_called: Bool = false,
   went_idle: Notify,
 }
+  // The workers and the target keep to the limits that the user set.
+  claim @roster.ceiling == @settings.max_threads and @backlog.limit == @settings.max_waiting
+  claim @controller.minimum == @settings.min_threads
+    and @controller.maximum == @settings.max_threads
+
+  // Each job that has left the backlog to be run is with a worker, or has ended.
+  claim @backlog.started == @roster.running + @roster.blocked + @completed + @panicked
+  claim every method { @settings == old @settings }
+
+  // The pool never grows while nothing is waiting.
+  claim every method {
+    if (old self).backlog.size() == 0 {
+      @roster.size() <= (old self).roster.size() and @controller.target <= old @controller.target
+    }
+  }
+
+  // Each change of size adds one entry to the history, which has the new size.
+  claim every method {
+    if @roster.size() != (old self).roster.size() or @controller.target != old @controller.target {
+      @resizes.count == old @resizes.count + 1
+        and @resizes.latest() is some(entry)
+        and entry.threads == @roster.size()
+        and entry.target == @controller.target
+    }
+  }
+
+  // Only these three put a job in the backlog or take one out, and each says which.
+  claim every method except [submit, next_job, take_unstarted] {
+    identical(@backlog.waiting(), (old self).backlog.waiting())
+  }
+
+  claim every method {
+    if (old self).is_dispatched() { @is_dispatched() }
+  }
 
 // A view of the pool at one moment.
 pub data Stats {
@@ -44,6 +78,8 @@ pub data Stats {
 internal type Next<Job> = job(Job) | ask_again | stop
 
 pub fn Pool.new(settings: Settings = Settings {}) -> Pool<Job> uses tasks {
+  claim result.settings == settings and result.backlog.accepted == 0 and result.is_dispatched()
+
   Pool {
     settings,
     backlog: Backlog.new(settings.max_waiting),
@@ -58,11 +94,32 @@ pub fn Pool.new(settings: Settings = Settings {}) -> Pool<Job> uses tasks {
 
 // Accepts a job, or fails and gives it back if the pool is full or isn't running. It never waits.
 pub fn Pool.submit(edit self, take job: Job) fails Refused<Job> uses tasks {
+  spec has_room = (old @settings).max_waiting is not some(most) or (old self).backlog.size() < most
+
+  claim succeeds == (old @backlog.is_open and has_room)
+  claim if succeeds {
+    identical(@backlog.waiting(), (old self).backlog.waiting() + [old job])
+  } else {
+    identical(self, old self)
+  }
+
+  claim if fails backlog.Refused { job: returned, .. } { identical(returned, old job) }
+
   @backlog.add(job)
   @dispatch()
 }
 
 pub fn Pool.stats(self) -> Stats {
+  claim result.threads <= @settings.max_threads
+  claim @settings.min_threads <= result.target <= @settings.max_threads
+  claim result.accepted
+    == result.waiting
+      + result.running
+      + result.blocked
+      + result.completed
+      + result.panicked
+      + result.handed_back
+
   Stats {
     target: @controller.target,
     threads: @roster.size(),
@@ -92,6 +149,8 @@ internal fn Pool.settings(self) -> Settings { @settings }
 // Finds a worker for a job that could run now. Each method that may leave such a job ends with
 // this.
 fn Pool.dispatch(edit self) {
+  claim @is_dispatched()
+
   if @roster.call(@backlog.size(), @controller.target) is some(id) {
     @worker_signals[id].wake_all()
   }
@@ -100,6 +159,27 @@ fn Pool.dispatch(edit self) {
     @is_supervisor_called = true
     @supervisor_signal.wake_all()
   }
+}
+
+// Whether all that `dispatch` does has been done.
+spec fn Pool.is_dispatched(self) -> Bool {
+  // The harm that this rules out is a job that could run, with no thread on its way to it.
+  claim if result
+      and @backlog.is_open
+      and @backlog.size() > 0
+      and @roster.running < @controller.target {
+    @roster.looking > 0
+      or @roster.starting > 0
+      or @is_supervisor_called
+      or @roster.running + @roster.blocked == @settings.max_threads
+  }
+
+  waiting = @backlog.size()
+  can_run = waiting > 0 and @roster.running < @controller.target
+  is_worker_called = not can_run or @roster.looking > 0 or @roster.parked.size == 0
+  is_start_requested =
+    @is_supervisor_called or not @roster.needs_worker(waiting, @controller.target)
+  not @backlog.is_open or (is_worker_called and is_start_requested)
 }
 
 fn Pool.record(edit self, cause: Cause) {
@@ -116,9 +196,10 @@ fn Pool.record(edit self, cause: Cause) {
 
 // Starting and stopping
 
-internal fn Pool.open(edit self) {
+internal fn Pool.open(edit self) uses tasks {
   @backlog.open()
   @begin_interval()
+  @dispatch()
 }
 
 internal fn Pool.is_open(self) -> Bool { @backlog.is_open }
@@ -130,7 +211,11 @@ internal fn Pool.close(edit self) uses tasks {
   @supervisor_signal.wake_all()
 }
 
-internal fn Pool.take_unstarted(edit self) -> List<Job> { @backlog.hand_back() }
+internal fn Pool.take_unstarted(edit self) -> List<Job> {
+  claim identical(result[..], (old self).backlog.waiting()) and @backlog.size() == 0
+
+  @backlog.hand_back()
+}
 
 // A worker's steps
 
@@ -143,6 +228,12 @@ internal fn Pool.arrive(edit self, id: ThreadId) -> Notify {
 // Counts the worker's last job as completed, if it had one, and returns its next. If there's none
 // that it may run, it's parked, unless it's about to leave or may linger.
 internal fn Pool.next_job(edit self, id: ThreadId, may_linger: Bool) -> Next<Job> uses tasks {
+  claim if result is :job(job) {
+    identical((old self).backlog.waiting(), [job] + @backlog.waiting())
+  } else {
+    identical((old self).backlog.waiting(), @backlog.waiting())
+  }
+
   @complete_job(id)
   if not @backlog.is_open or @is_parked(id) { return :stop }
   if @roster.running < @controller.target {
@@ -191,6 +282,8 @@ internal fn Pool.retire(edit self, id: ThreadId) -> Bool uses Clock, tasks {
 }
 
 internal fn Pool.leave(edit self, id: ThreadId) uses Clock {
+  require not @backlog.is_open
+
   @roster.leave(id)
   @record(:shut_down)
 }
@@ -211,6 +304,7 @@ internal fn Pool.reserve_worker(edit self) -> Bool uses Clock {
 
 internal fn Pool.unreserve_worker(edit self) uses Clock {
   @roster.unreserve()
+  @is_supervisor_called = true
   @record(:start_refused)
 }
 
