@@ -1,0 +1,32 @@
+#!/bin/bash
+# Adds the package to a new program, as a user would, and runs test/stress/main.stet on real threads.
+set -e
+package=$PWD
+work=$(mktemp -d)
+trap 'rm -rf "$work"' EXIT
+cd "$work"
+
+mkdir src
+head -n 1 "$package/package.stet" > package.stet
+# This exits with a failure until the package is trusted, which is the next step.
+stet add "$package" acme/pool > add.log 2>&1 || grep -q 'NOT TRUSTED' add.log
+sed -i '/^package acme\/pool /s/$/ trusted/' package.stet
+sed 's|^import pool |import acme/pool |' "$package/test/stress/main.stet" > src/main.stet
+stet build -o stress
+
+fail() { echo "$1" >&2; tail -n 20 log >&2; exit 1; }
+
+# By the system's own count, there are at most 15 threads: 12 workers, the supervisor, main, and one
+# that the runtime starts in any program that isolates panics.
+./stress 2> log &
+pid=$!
+most=0
+while threads=$(awk '/^Threads:/ { print $2 }' "/proc/$pid/status" 2> /dev/null); do
+  if ((threads > most)); then most=$threads; fi
+  sleep 0.02
+done
+wait "$pid" || fail "the pool broke a rule"
+((4 < most && most <= 15)) || fail "the process had $most threads at its peak"
+
+# Each thread needs two file descriptors, so here the system refuses most of the workers.
+(ulimit -n 16 && exec ./stress) 2> log || fail "the pool broke a rule when threads were refused"

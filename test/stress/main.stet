@@ -1,0 +1,108 @@
+// Runs a pool hard on real threads, and exits with a failure if it breaks a rule. Jobs submit more
+// jobs, block and panic, workers keep retiring, and each round shuts down in the middle of it all.
+import pool { Settings }
+import tasks
+
+const ceiling = 12
+
+// It can't be copied, and it owns memory that has to get from thread to thread.
+unique type Job { id: Int, label: Text }
+
+// Counts how each job was settled. Every id that's given out has to be settled exactly once.
+type Ledger { settled: List<Int> = [] }
+
+fn Ledger.new_id(edit self) -> Int {
+  @settled.push(0)
+  @settled.size - 1
+}
+
+fn Ledger.settle(edit self, id: Int) { @settled[id] += 1 }
+
+fn Ledger.mistakes(self) -> Int { @settled.count(times => times != 1) }
+
+locked port Book = Ledger { new_id, settle, mistakes }
+locked port Jobs = pool.Pool<Job>
+
+type BrokenRule { rule: Text }
+
+BrokenRule is Shown {
+  fn text(self) -> Text { "it's false that {@rule}" }
+}
+
+fn check(rule: Str, holds: Bool) {
+  if not holds { fail BrokenRule { rule } }
+}
+
+// A job whose label was damaged is left unsettled.
+fn settle(job: Job) {
+  if job.label == "job {job.id}" { Book.settle(job.id) }
+}
+
+fn submit() {
+  id = Book.new_id()
+  Jobs.submit(Job { id, label: "job {id}" }) catch refused { settle(refused.job) }
+}
+
+fn handle(take job: Job) {
+  settle(job)
+  if job.id % 3 == 0 { submit() }
+  if job.id % 101 == 0 { _ = pool.blocking(Jobs, () => tasks.sleep(1ms)) }
+  if job.id % 50_000 == 777 { panic("this panic is part of the test") }
+}
+
+fn submit_in_bursts(bursts: Int) {
+  for _ in 0..bursts {
+    check("the pool gets through its jobs", pool.wait_until_idle(Jobs, 60s))
+    _ = tasks.sleep(1us * Random.below(4000))
+    for _ in 0..Random.below(5000) { submit() }
+  }
+}
+
+// Runs one pool, and returns its counts.
+fn run_round(bursts: Int) -> pool.Stats {
+  settings = Settings {
+    max_threads: ceiling,
+    sample_interval: 1ms,
+    idle_timeout: 1ms,
+    max_waiting: 3000,
+    history_limit: 10_000_000,
+  }
+
+  with Book = Ledger {}, Jobs = pool.Pool<Job>.new(settings) {
+    first_target = Jobs.stats().target
+    pool.run(
+      Jobs,
+      handle: handle,
+      hand_back: jobs => for job in jobs { settle(job) },
+      body: () => submit_in_bursts(bursts),
+    )
+
+    check("each job is run, refused or handed back exactly once", Book.mistakes() == 0)
+    check_history(first_target)
+    Jobs.stats()
+  }
+}
+
+fn check_history(first_target: Int) {
+  var threads = 0, target = first_target
+  for entry in Jobs.history(0) {
+    check("the pool keeps to its ceiling", entry.threads <= ceiling)
+    check("no worker comes or goes unrecorded", (entry.threads - threads).abs() <= 1)
+    if entry.threads > threads or entry.target > target {
+      check("the pool grows only while jobs are waiting", entry.waiting > 0)
+    }
+
+    (threads, target) = (entry.threads, entry.target)
+  }
+
+  check("every worker leaves", threads == 0)
+}
+
+fn main() {
+  rounds = List.filled_by(20, _ => run_round(bursts: 25))
+  completed = rounds.sum(stats => stats.completed)
+  panicked = rounds.sum(stats => stats.panicked)
+  handed_back = rounds.sum(stats => stats.handed_back)
+  Console.print("{completed} completed, {panicked} panicked, {handed_back} handed back")
+  check("jobs ended in all three ways", completed > 0 and panicked > 0 and handed_back > 0)
+}
