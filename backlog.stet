@@ -81,3 +81,10 @@ pub fn Backlog.hand_back(edit self) -> List<Job> {
   @handed_back += @jobs.size
   replace(edit @jobs, Deque()).into_list()
 }
+
+// Frees the room that a burst of jobs took up, if they've all gone.
+pub fn Backlog.free_if_empty(edit self) {
+  claim identical(@waiting(), (old self).waiting())
+
+  if @jobs.is_empty() { @jobs = Deque() }
+}

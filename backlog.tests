@@ -1,4 +1,4 @@
-type Step = open | add | take_oldest | close | hand_back
+type Step = open | add | take_oldest | close | hand_back | free_if_empty
 type Limit = Size where it <= 3
 
 test "a backlog agrees with a plain list" (limit: Limit?, steps: List<Step>) {
@@ -26,6 +26,7 @@ test "a backlog agrees with a plain list" (limit: Limit?, steps: List<Step>) {
         backlog.close()
         is_open = false
       }
+      :free_if_empty => backlog.free_if_empty()
       :hand_back => {
         expect backlog.hand_back() == model
         model.clear()

@@ -320,6 +320,7 @@ internal fn Pool.take_sample(edit self, elapsed: Period) uses Clock, tasks {
   }
 
   @begin_interval()
+  if sample.completed == 0 { @backlog.free_if_empty() }
   change = @controller.observe(sample) else return
   @record(:retargeted(change))
   @dispatch()
