@@ -47,6 +47,9 @@ NoThreads is Shown {
 // then calls `hand_back` once with those that never started, oldest first, even if there are none.
 // If that call fails, so does this one. To have every job run, end `body` with `wait_until_idle`.
 //
+// A cancel or a deadline also closes the pool, and ends the waits of the running jobs. `hand_back`
+// can then go on waiting until 5 s after the cancel, or for longer inside `tasks.uncanceled`.
+//
 // Only main's own task can call this.
 pub fn run<Job: Owned, R: Copy + Owned, E: Copy>(
   pool: port Pool<Job>,
@@ -55,7 +58,9 @@ pub fn run<Job: Owned, R: Copy + Owned, E: Copy>(
   body: concurrent fn() -> R fails E,
 ) -> R fails NoThreads | E uses tasks, Clock {
   ending = run_threads(pool, handle, body) else fail NoThreads {}
-  hand_back(pool.take_unstarted())
+
+  // Otherwise, after a cancel, an attempt to save the jobs would do nothing.
+  as_cleanup(() => hand_back(pool.take_unstarted()))
   match take ending {
     :returned(result) => result
     :failed(failure) => fail failure

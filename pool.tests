@@ -401,3 +401,20 @@ test "only the last worker that's awake lingers" {
   expect state.next_job(1, may_linger: true) == :job(Job { id: 3 })
   expect state.next_job(1, may_linger: false) == :stop and state.is_parked(1)
 }
+
+test "after a cancel, there's still time to save what's handed back" with Jobs = fixed_pool(1) {
+  tasks.limit_waits(
+    1s,
+    () => run(
+      Jobs,
+      handle: do_job,
+      hand_back: jobs => if tasks.sleep(100ms) is :woke { Seen.take_back(jobs) },
+      body: () => {
+        submit_jobs(3, takes: 10s)
+        pause(1m)
+      },
+    ),
+  )
+
+  expect Seen.all().handed_back == [1, 2]
+}
