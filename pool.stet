@@ -22,7 +22,7 @@ import ./history { History }
 import ./roster { Roster, ThreadId }
 import ./settings
 
-pub const most_threads = settings.most_threads
+pub const most_threads: Int = settings.most_threads
 
 pub type Settings = settings.Settings
 pub type ThreadCount = settings.ThreadCount
