@@ -1,2 +1,104 @@
 # pool
-A thread pool that finds its own size. SPEC.md says what it's for.
+A thread pool that finds its own size. You give it job records and one handler. It measures how many jobs finish, tries other thread counts, and keeps the changes that help. A worker that says it's blocked gets a stand-in, idle workers retire, and a history explains every resizing.
+
+## Using it
+Add the package with `stet add PATH_TO_THIS_FOLDER acme/pool`. Then write `trusted` at the end of its line in your package.stet, since only a trusted package may start threads.
+
+```stet
+import acme/pool
+import tasks
+
+data Email { to: Text }
+
+locked port Jobs = pool.Pool<Email>
+
+fn send(email: Email) {
+  // Say when a job is only waiting, and another thread runs jobs meanwhile.
+  _ = pool.blocking(Jobs, () => tasks.sleep(20ms))
+  Console.print("sent to {email.to}")
+}
+
+fn main() {
+  with Jobs = pool.Pool<Email>.new(pool.Settings { max_threads: 16 }) {
+    pool.run(
+      Jobs,
+      handle: send,
+      hand_back: unsent => for email in unsent { Console.print("not sent to {email.to}") },
+      body: () => {
+        for n in 0..100 { Jobs.submit(Email { to: "user{n}@example.com" }) }
+        _ = pool.wait_until_idle(Jobs, 10s)
+      },
+    )
+
+    for entry in Jobs.history(0) { Console.print("{entry}") }
+  }
+}
+```
+
+| Call | What it does |
+|-|-|
+| `pool.run(Jobs, handle, hand_back, body)` | Runs the pool while `body` lasts. However `body` ends, running jobs then finish, and waiting ones go to `hand_back`. A panic in `handle` ends only that job. |
+| `Jobs.submit(job)` | Queues a job, from `body` or from another job, and never waits for a worker. If the pool is full or isn't running, it fails with `pool.Refused`, which holds the job. |
+| `pool.blocking(Jobs, wait)` | Calls `wait`, and meanwhile counts the current job as blocked. |
+| `pool.wait_until_idle(Jobs, timeout)` | Waits until every job has ended, and returns false if it gave up. |
+| `Jobs.stats()` | Returns the counts of threads and jobs. |
+| `Jobs.history(since)` | Returns the resizings from entry number `since` on, each with its time and cause. |
+
+| Setting | Default | Meaning |
+|-|-|-|
+| `min_threads` | 1 | The lowest target. Idle workers don't retire below it. |
+| `max_threads` | 64 | The ceiling on workers, stand-ins included. It can be up to 254. |
+| `initial_threads` | the number of cores | The first target. |
+| `sample_interval` | 100 ms | How often throughput is sampled. |
+| `idle_timeout` | 10 s | How long a worker goes without a job before it retires. |
+| `max_waiting` | no limit | While this many jobs are waiting, more are refused. |
+| `history_limit` | 10,000 | How many of the latest entries the history keeps. |
+
+Stet's rules for threads apply:
+- Only main's own task can call `run`. So a program runs one pool at a time, and can't call `cores.each` inside it.
+- State that `handle` or `body` changes has to be behind a `locked port`.
+- A retired worker's thread goes back to the runtime, which keeps it asleep for the next one.
+
+## How it sizes itself
+The *target* is how many jobs may run at once, not counting blocked ones. A worker starts only when a job is waiting and there's room for it under the target and the ceiling. One more thread, the supervisor, takes the samples and starts the workers.
+
+While jobs are backed up, the controller measures throughput, moves the target by an eighth, and measures again. More threads are kept only if throughput rises by a third as much as they did, so of two counts that do as well, the smaller wins. A move that helps is followed by one twice as large. One that doesn't is taken back, and after a rest it tries the other way. If jobs are waiting and none finishes for five samples, it adds a thread, and then waits twice as long before the next.
+
+To watch it, run the demo, which takes about 8 seconds:
+
+    stet build demo/main.stet -o tmp/demo && tmp/demo
+
+```text
+target 4 -> 5: trying to beat 778.3 jobs/s at 4 (threads 4, target 5, blocked 0, waiting 197)
+started a worker for a waiting job (threads 5, target 5, blocked 0, waiting 197)
+target 5 -> 7: going further, as 967.6 jobs/s at 5 won over 778.3 jobs/s at 4 (threads 5, target 7, blocked 0, waiting 197)
+```
+
+## Speed
+These are from bench/main.stet, on four cores. Each self-sizing run lasts two or three seconds, which includes its climb from 4.
+
+| Jobs a second | Self-sizing | 4 threads | 64 threads |
+|-|-:|-:|-:|
+| Computing for 75 µs | 47,000 | 53,000 | 50,000 |
+| The same, and waiting 1 ms | 30,000 | 3,400 | 40,000 |
+| The same, inside `blocking` | 36,000 | 3,400 | 43,000 |
+
+A submit takes one lock, and costs 70 to 270 ns while the workers are busy. One that has to wake a sleeping worker costs 4 to 8 µs. All threads share that lock, so the pool tops out near 4 million jobs a second. If yours take under a microsecond, put several in one record.
+
+## What's proved
+Everything that the threads share is one locked value. These hold for each step on it, and so for any order of threads:
+- A job is accepted exactly when the pool is running and has room, and otherwise comes back unchanged. An accepted job stays in the queue until it's given to one worker, oldest first, or handed back. The counts in `stats` always add up.
+- The pool never counts more workers than `max_threads`, including stand-ins and those that are still starting. The target stays between `min_threads` and `max_threads`.
+- Neither the workers nor the target grow while nothing is waiting.
+- Each change in either adds one entry to the history, which has the new numbers.
+- While the pool is running, a job that could run always has a worker marked as on its way, or the supervisor marked to start one, unless the pool is at its ceiling.
+- No sample more than doubles or halves the target.
+
+The proofs are checked for the job types in this folder's programs. The compiler checks that the controller uses no clock, random numbers or other outside state, so the same samples give the same choices.
+
+## What's only tested
+- That the threads act on those steps: that they're woken, that a worker calls the handler once for each job it's given, and that `run` hands back the rest. Simulations try this with races, cancels and panics, and test/stress.sh does with over a million jobs on real threads. It also checks the ceiling against the system's own count.
+- That the controller climbs to a good count, despite noise, and follows when the jobs change.
+- That a history entry names the right cause, and that idle workers retire on time.
+
+It isn't proved that the pool's own code never panics. That its threads take their steps in a valid order, and that its counts don't overflow, is checked at run time, and a failure there would end the program.
