@@ -1,22 +1,35 @@
-type Step = open | add(Repeats) | take_oldest(Repeats) | close | hand_back | free_if_empty
+type Limit = Size where it <= 12
+type SmallBatchSize = BatchSize where it <= 3
 
-// A step may be repeated enough times to fill or empty two batches.
-type Repeats = Size where it <= 2 * batch_size + 1
+// A step may be repeated enough times to fill or empty a few batches.
+type Repeats = Size where it <= 9
 
-table Limit    | jobs: Size {
-  zero         | 0
-  one          | 1
-  two          | 2
-  three        | 3
-  one_batch    | batch_size
-  over_a_batch | batch_size + 3
-}
+// A step on a loan picks one of those that are out.
+type Step =
+  | open
+  | add(Repeats)
+  | take_oldest(Repeats)
+  | lend
+  | start_lent(loan: u8)
+  | put_back(loan: u8)
+  | close
+  | hand_back
+  | free_if_empty
 
-test "a backlog agrees with a plain list" (choice: Limit?, steps: List<Step>) {
-  limit = choice?.jobs
-  var backlog = Backlog<Int>.new(limit), model = List<Int>(), is_open = true, job = 0
+// The model is the plain version: one list of every waiting job, lent or not, oldest first.
+test "a backlog agrees with a plain list" (
+  limit: Limit?,
+  batch_size: SmallBatchSize,
+  steps: List<Step>,
+) {
+  var backlog = Backlog<Int>.new(limit, batch_size), loans = List<Batch<Int>>()
+  var model = List<Int>(), is_open = true, job = 0
   backlog.open()
   for step in steps {
+    if step is :take_oldest(_) | :hand_back {
+      while loans.pop() is some(batch) { backlog.put_back(batch) }
+    }
+
     match step {
       :open => {
         backlog.open()
@@ -37,6 +50,19 @@ test "a backlog agrees with a plain list" (choice: Limit?, steps: List<Step>) {
         expect backlog.take_oldest() == model.first()
         if not model.is_empty() { model.remove(0) }
       }
+      :lend => if backlog.next_batch_size() > 0 {
+        at_home = model.filter(each => not loans.any(batch => batch.jobs.has(each)))
+        (first, rest) = backlog.lend()
+        expect first == at_home[0] and rest.jobs.into_list() == at_home[1..=rest.jobs.size]
+        model.retain(each => each != first)
+        loans.push(rest)
+      }
+      :start_lent(loan) => if loans.size > 0
+          and loans[loan % loans.size].jobs.pop_front() is some(next) {
+        backlog.count_started(1)
+        model.retain(each => each != next)
+      }
+      :put_back(loan) => if loans.size > 0 { backlog.put_back(loans.remove(loan % loans.size)) }
       :close => {
         backlog.close()
         is_open = false
@@ -52,7 +78,17 @@ test "a backlog agrees with a plain list" (choice: Limit?, steps: List<Step>) {
   }
 }
 
+test "batches that come back in any order are taken oldest first" {
+  order = each([0, 1, 2], [2, 1, 0], [1, 2, 0], [0, 2, 1])
+  var backlog = Backlog<Int>.new(none, batch_size: 2), loans = List<Batch<Int>>()
+  backlog.open()
+  for job in 0..9 { backlog.add(job) }
+  for _ in 0..3 { loans.push(backlog.lend().1) }
+  for position in order { backlog.put_back(loans[position]) }
+  expect backlog.hand_back() == [1, 3, 5, 6, 7, 8]
+}
+
 test "a refused job comes back" {
-  var backlog = Backlog<Text>.new(none)
+  var backlog = Backlog<Text>.new(none, batch_size: 2)
   expect backlog.add("early") fails Refused { job: "early", reason: :closed }
 }

@@ -82,7 +82,7 @@ pub fn Pool.new(settings: Settings = Settings {}) -> Pool<Job> uses tasks {
 
   Pool {
     settings,
-    backlog: Backlog.new(settings.max_waiting),
+    backlog: Backlog.new(settings.max_waiting, batch_size: 64),
     roster: Roster.new(settings.max_threads),
     controller: Controller.new(settings.min_threads, settings.max_threads, settings.first_target()),
     resizes: History.new(settings.history_limit),
