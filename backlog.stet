@@ -1,6 +1,8 @@
 // The jobs that have been accepted and not yet started, oldest first. A job gets in only by `add`.
-// It leaves by `take_oldest` or `hand_back`, or goes out on loan to a worker, which either starts
-// it or puts it back.
+// It leaves by `take_oldest` or `hand_back`, or goes out on loan to a worker, which starts it
+// unless it's recalled first.
+import ./loans { Batch, Loan, Loans }
+import ./roster { ThreadId }
 
 pub type RefusalReason = closed | full
 
@@ -19,9 +21,6 @@ Refused<Job> is Shown {
 
 pub type BatchSize = Size where it > 0
 
-// Jobs that were accepted one after another. An older batch has a lower number.
-pub type Batch<Job: Owned> { pub number: Int, pub jobs: Deque<Job> }
-
 // Jobs are kept in batches, so that one can be lent in a single step, and so that the backlog never
 // has to move them all to grow.
 pub type Backlog<Job: Owned> {
@@ -30,8 +29,8 @@ pub type Backlog<Job: Owned> {
   pub readonly accepted: Int = 0,
   in_batches: Size = 0,
   pub readonly started: Int = 0,
-  // Jobs on loan count as waiting, until we're told that they have started.
-  pub readonly lent: Size = 0,
+  // The size of all the loans, as they were made.
+  lent: Size = 0,
   pub readonly limit: Size?,
   pub readonly is_open: Bool = false,
   batch_size: BatchSize,
@@ -41,6 +40,7 @@ pub type Backlog<Job: Owned> {
   // had allocated, which the allocator is slow to reuse.
   spare_room: List<Deque<Job>>,
   pub readonly handed_back: Int = 0,
+  loans: Loans<Job>,
 }
   // No job is lost or made up.
   claim @accepted == @newest.size + @in_batches + @lent + @started + @handed_back
@@ -56,12 +56,25 @@ pub type Backlog<Job: Owned> {
 pub fn Backlog.new(limit: Size?, batch_size: BatchSize) -> Backlog<Job> {
   claim not result.is_open and result.accepted == 0 and result.limit == limit
 
-  Backlog { newest: Deque(), limit, batch_size, batches: Deque(), spare_room: [] }
+  Backlog {
+    newest: Deque(),
+    limit,
+    batch_size,
+    batches: Deque(),
+    spare_room: [],
+    loans: Loans.new(),
+  }
 }
 
-pub fn Backlog.size(self) -> Size { @newest.size + @in_batches + @lent }
+// This looks into the borrowers' lanes, which costs each of them a cache miss. The next two
+// answer the usual questions without that.
+pub fn Backlog.size(self) -> Size { @newest.size + @in_batches + @loans.waiting() }
 
-pub fn Backlog.is_full(self) -> Bool { @limit is some(most) and @size() >= most }
+pub fn Backlog.is_empty(self) -> Bool { @newest.is_empty() }
+
+fn Backlog.is_full(self) -> Bool {
+  @limit is some(most) and @newest.size + @in_batches + @lent >= most and @size() >= most
+}
 
 // The waiting jobs, apart from those on loan.
 pub spec fn Backlog.waiting(self) -> [Job] {
@@ -106,7 +119,7 @@ fn room_for<Job: Owned>(count: Size) -> Deque<Job> {
 }
 
 pub fn Backlog.take_oldest(edit self) -> Job? {
-  require @lent == 0
+  require not @has_loans()
   tested claim if result is some(job) {
     identical((old self).waiting(), [job] + @waiting()) and @started == old @started + 1
   } else {
@@ -129,58 +142,65 @@ pub fn Backlog.take_oldest(edit self) -> Job? {
   job
 }
 
-// How many jobs `lend` would give out, which is 0 if there's no batch.
-pub fn Backlog.next_batch_size(self) -> Size { @batches.first()?.jobs.size else 0 }
+pub fn Backlog.has_batch(self) -> Bool { not @batches.is_empty() }
 
-// Starts the oldest job, and lends out the rest of its batch.
-pub fn Backlog.lend(edit self) -> (Job, Batch<Job>) {
-  require @next_batch_size() > 0
-  tested claim identical((old self).waiting(), [result.0] + result.1.jobs.items() + @waiting())
-  tested claim @started == old @started + 1 and @lent == old @lent + result.1.jobs.size
+// Starts the oldest job that isn't on loan, and lends the rest of its batch.
+pub fn Backlog.lend(edit self, borrower: ThreadId, due: MonotonicTime) -> Job {
+  require @has_batch()
+  tested claim identical(some(result), (old self).waiting().first())
+  tested claim @started == old @started + 1 and @size() == (old self).size() - 1
 
   var batch = @batches.pop_front() else panic("there's a batch")
   job = batch.jobs.pop_front() else panic("no batch is empty")
   @in_batches -= batch.jobs.size + 1
   @started += 1
   @lent += batch.jobs.size
-  (job, batch)
+  @loans.open(borrower, batch, due)
+  job
 }
 
-// Notes that this many of the jobs on loan have started.
-pub fn Backlog.count_started(edit self, count: Size) {
-  require count <= @lent
-  claim identical(self, Backlog {
-    ..old self,
-    lent: old @lent - count,
-    started: old @started + count,
-  })
+// Starts the next job of this worker's loan. It isn't counted in `started` until the loan ends.
+pub fn Backlog.take_lent(edit self, borrower: ThreadId) -> Job? { @loans.take_next(borrower) }
 
-  @lent -= count
-  @started += count
-}
+// How many jobs `take_lent` has started that `started` doesn't count yet.
+pub fn Backlog.uncounted(self) -> Size { @lent - @loans.waiting() }
 
-// Returns what's left of a lent batch to its place, ahead of all newer jobs.
-pub fn Backlog.put_back(edit self, take batch: Batch<Job>) {
-  require batch.jobs.size <= @lent
-  tested claim @size() == (old self).size() and @lent == old @lent - old batch.jobs.size
+pub fn Backlog.has_loans(self) -> Bool { not @loans.all.is_empty() }
 
-  if batch.jobs.is_empty() { return @spare_room.push(take batch.jobs) }
-  @lent -= batch.jobs.size
-  @in_batches += batch.jobs.size
-
-  // It belongs at the front or near it, so it gets there by the front too.
-  var older = List<Batch<Job>>()
-  while @batches.first() is some(first) and first.number < batch.number {
-    older.push(@batches.pop_front() else panic("there's a first batch"))
+// Ends the loans that `is_wanted` picks, and returns how many jobs that adds to `started`.
+pub fn Backlog.recall(edit self, is_wanted: fn(Loan) -> Bool) -> Size {
+  var started = 0
+  while @loans.all.find_where(is_wanted) is some(position) {
+    lent = @loans.all[position].size
+    batch = @loans.close(position)
+    started += lent - batch.jobs.size
+    @started += lent - batch.jobs.size
+    @lent -= lent
+    @in_batches += batch.jobs.size
+    if batch.jobs.is_empty() {
+      @spare_room.push(take batch.jobs)
+    } else {
+      insert_in_order(edit @batches, batch)
+    }
   }
 
-  @batches.push_front(batch)
-  while older.pop() is some(each) { @batches.push_front(each) }
+  started
+}
+
+// A batch that comes back belongs at the front or near it, so it gets there by the front too.
+fn insert_in_order<Job: Owned>(edit batches: Deque<Batch<Job>>, take batch: Batch<Job>) {
+  var older = List<Batch<Job>>()
+  while batches.first() is some(first) and first.number < batch.number {
+    older.push(batches.pop_front() else panic("there's a first batch"))
+  }
+
+  batches.push_front(batch)
+  while older.pop() is some(each) { batches.push_front(each) }
 }
 
 // Removes and returns all the jobs that are waiting.
 pub fn Backlog.hand_back(edit self) -> List<Job> {
-  require @lent == 0
+  require not @has_loans()
   tested claim identical(result[..], (old self).waiting()) and @size() == 0
 
   var jobs = List<Job>()
@@ -197,7 +217,7 @@ pub fn Backlog.hand_back(edit self) -> List<Job> {
 pub fn Backlog.free_if_empty(edit self) {
   tested claim identical(@waiting(), (old self).waiting())
 
-  if @size() > 0 { return }
+  if not @is_empty() { return }
   @newest = Deque()
   @batches = Deque()
   @spare_room = []

@@ -4,14 +4,15 @@ type SmallBatchSize = BatchSize where it <= 3
 // A step may be repeated enough times to fill or empty a few batches.
 type Repeats = Size where it <= 9
 
-// A step on a loan picks one of those that are out.
+type Worker = ThreadId where it <= 2
+
 type Step =
   | open
   | add(Repeats)
   | take_oldest(Repeats)
-  | lend
-  | start_lent(loan: u8)
-  | put_back(loan: u8)
+  | lend(Worker)
+  | take_lent(Worker)
+  | recall(Worker)
   | close
   | hand_back
   | free_if_empty
@@ -22,12 +23,16 @@ test "a backlog agrees with a plain list" (
   batch_size: SmallBatchSize,
   steps: List<Step>,
 ) {
-  var backlog = Backlog<Int>.new(limit, batch_size), loans = List<Batch<Int>>()
+  var backlog = Backlog<Int>.new(limit, batch_size), loans = Map<Worker, Deque<Int>>()
   var model = List<Int>(), is_open = true, job = 0
+
+  // The newest jobs aren't in a batch yet.
+  var batch_of = Map<Int, Int>(), batches = 0
   backlog.open()
   for step in steps {
     if step is :take_oldest(_) | :hand_back {
-      while loans.pop() is some(batch) { backlog.put_back(batch) }
+      _ = backlog.recall(_ => true)
+      loans = Map()
     }
 
     match step {
@@ -43,6 +48,11 @@ test "a backlog agrees with a plain list" (
           expect backlog.add(job) fails Refused { reason: :full, .. }
         } else {
           backlog.add(job)
+          if model.count(each => not batch_of.has(each)) == batch_size {
+            for each in model { _ = batch_of.get_or_insert(each, batches) }
+            batches += 1
+          }
+
           model.push(job)
         }
       }
@@ -50,19 +60,22 @@ test "a backlog agrees with a plain list" (
         expect backlog.take_oldest() == model.first()
         if not model.is_empty() { model.remove(0) }
       }
-      :lend => if backlog.next_batch_size() > 0 {
-        at_home = model.filter(each => not loans.any(batch => batch.jobs.has(each)))
-        (first, rest) = backlog.lend()
-        expect first == at_home[0] and rest.jobs.into_list() == at_home[1..=rest.jobs.size]
-        model.retain(each => each != first)
-        loans.push(rest)
+      :lend(worker) => if backlog.has_batch() and not loans.has(worker) {
+        at_home = model.filter(each => not loans.any((_, jobs) => jobs.has(each)))
+        rest = at_home[1..].filter(each => batch_of.get(each) == batch_of.get(at_home[0]))
+        expect backlog.lend(worker, due: MonotonicTime.distant_future()) == at_home[0]
+        model.retain(each => each != at_home[0])
+        loans[worker] = Deque.of(rest)
       }
-      :start_lent(loan) => if loans.size > 0
-          and loans[loan % loans.size].jobs.pop_front() is some(next) {
-        backlog.count_started(1)
+      :take_lent(worker) => {
+        next = if edit loans.get(worker) is some(jobs) { jobs.pop_front() } else { none }
+        expect backlog.take_lent(worker) == next
         model.retain(each => each != next)
       }
-      :put_back(loan) => if loans.size > 0 { backlog.put_back(loans.remove(loan % loans.size)) }
+      :recall(worker) => {
+        _ = backlog.recall(loan => loan.borrower == worker)
+        _ = loans.swap_remove(worker)
+      }
       :close => {
         backlog.close()
         is_open = false
@@ -74,18 +87,27 @@ test "a backlog agrees with a plain list" (
       }
     }
 
-    expect backlog.size() == model.size
+    expect backlog.size() == model.size and backlog.is_empty() == model.is_empty()
+    expect backlog.accepted
+      == model.size + backlog.started + backlog.uncounted() + backlog.handed_back
   }
 }
 
 test "batches that come back in any order are taken oldest first" {
   order = each([0, 1, 2], [2, 1, 0], [1, 2, 0], [0, 2, 1])
-  var backlog = Backlog<Int>.new(none, batch_size: 2), loans = List<Batch<Int>>()
+  var backlog = Backlog<Int>.new(none, batch_size: 3)
   backlog.open()
-  for job in 0..9 { backlog.add(job) }
-  for _ in 0..3 { loans.push(backlog.lend().1) }
-  for position in order { backlog.put_back(loans[position]) }
-  expect backlog.hand_back() == [1, 3, 5, 6, 7, 8]
+  for job in 0..13 { backlog.add(job) }
+  for worker in 0..3 {
+    expect backlog.lend(u8(worker), due: MonotonicTime.distant_future()) == 3 * worker
+  }
+
+  expect backlog.take_lent(1) == 4 and backlog.uncounted() == 1
+  for worker in order {
+    expect backlog.recall(loan => loan.borrower == worker) == Int(worker == 1)
+  }
+
+  expect backlog.hand_back() == [1, 2, 5, 7, 8, 9, 10, 11, 12]
 }
 
 test "a refused job comes back" {
