@@ -11,7 +11,7 @@
 
 pub module
 
-part state, threads
+part state, lending, threads
 
 import cores
 import net { ThisCore }
@@ -19,6 +19,8 @@ import tasks { Notify }
 import ./backlog { Backlog }
 import ./controller { Controller, Sample }
 import ./history { History }
+import ./loans { Loan }
+import ./pace { Batching, Pace }
 import ./roster { Roster, ThreadId }
 import ./settings
 

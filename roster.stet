@@ -52,6 +52,8 @@ pub fn Roster.size(self) -> Int {
 // The workers that have no job, and could take one.
 fn Roster.spare(self) -> Int { @starting + @looking + @parked.size }
 
+pub fn Roster.is_running(self, id: ThreadId) -> Bool { @activities[id] is :running }
+
 // Whether a job could run now, and none of the workers that we have can take it.
 pub fn Roster.needs_worker(self, waiting: Size, target: Size) -> Bool {
   @running + @spare() < target and waiting > @spare() and @size() < @ceiling

@@ -9,6 +9,8 @@ pub port type Pool<Job: Owned> {
   roster: Roster,
   controller: Controller,
   resizes: History,
+  pace: Pace,
+  cores: Int,
   completed: Size = 0,
   panicked: Size = 0,
   // These two are for the next sample. They say how many jobs had ended at the last one, and
@@ -48,9 +50,11 @@ pub port type Pool<Job: Owned> {
     }
   }
 
-  // Only these three put a job in the backlog or take one out, and each says which.
-  claim every method except [submit, next_job, take_unstarted] {
-    identical(@backlog.waiting(), (old self).backlog.waiting())
+  // Only these put a job in the backlog or take one out. The others may recall a loan.
+  claim every method except [submit, next_job, start_job, take_unstarted] {
+    @backlog.size() == (old self).backlog.size()
+      and ((old self).backlog.has_loans()
+        or identical(@backlog.waiting(), (old self).backlog.waiting()))
   }
 
   claim every method {
@@ -80,12 +84,18 @@ internal type Next<Job> = job(Job) | ask_again | stop
 pub fn Pool.new(settings: Settings = Settings {}) -> Pool<Job> uses tasks {
   claim result.settings == settings and result.backlog.accepted == 0 and result.is_dispatched()
 
+  new_pool(settings, Batching {})
+}
+
+fn new_pool<Job: Owned>(settings: Settings, batching: Batching) -> Pool<Job> {
   Pool {
     settings,
-    backlog: Backlog.new(settings.max_waiting, batch_size: 64),
+    backlog: Backlog.new(settings.max_waiting, batching.size),
     roster: Roster.new(settings.max_threads),
     controller: Controller.new(settings.min_threads, settings.max_threads, settings.first_target()),
     resizes: History.new(settings.history_limit),
+    pace: Pace.new(batching),
+    cores: cores.count(),
     worker_signals: List.filled_by(256, _ => Notify.new()),
     supervisor_signal: Notify.new(),
     went_idle: Notify.new(),
@@ -127,7 +137,7 @@ pub fn Pool.stats(self) -> Stats {
     waiting: @backlog.size(),
     running: @roster.running,
     blocked: @roster.blocked,
-    completed: @completed,
+    completed: @completed + @backlog.uncounted(),
     panicked: @panicked,
     handed_back: @backlog.handed_back,
   }
@@ -139,7 +149,7 @@ pub fn Pool.history(self, since: Size) -> List<Resize> { @resizes.since(since) }
 
 // Whether no job is waiting, running or blocked.
 pub fn Pool.is_idle(self) -> Bool {
-  @backlog.size() == 0 and @roster.running == 0 and @roster.blocked == 0
+  @backlog.is_empty() and @roster.running == 0 and @roster.blocked == 0
 }
 
 internal fn Pool.idle_signal(self) -> Notify { @went_idle }
@@ -151,11 +161,10 @@ internal fn Pool.settings(self) -> Settings { @settings }
 fn Pool.dispatch(edit self) {
   claim @is_dispatched()
 
-  if @roster.call(@backlog.size(), @controller.target) is some(id) {
-    @worker_signals[id].wake_all()
-  }
-
-  if not @is_supervisor_called and @roster.needs_worker(@backlog.size(), @controller.target) {
+  if @roster.running >= @controller.target { return }
+  waiting = @backlog.size()
+  if @roster.call(waiting, @controller.target) is some(id) { @worker_signals[id].wake_all() }
+  if not @is_supervisor_called and @roster.needs_worker(waiting, @controller.target) {
     @is_supervisor_called = true
     @supervisor_signal.wake_all()
   }
@@ -207,6 +216,7 @@ internal fn Pool.is_open(self) -> Bool { @backlog.is_open }
 // Stops accepting jobs and starting them, and wakes every thread so that it leaves.
 internal fn Pool.close(edit self) uses tasks {
   @backlog.close()
+  @recall(_ => true)
   while @roster.unpark_latest() is some(id) { @worker_signals[id].wake_all() }
   @supervisor_signal.wake_all()
 }
@@ -227,23 +237,27 @@ internal fn Pool.arrive(edit self, id: ThreadId) -> Notify {
 
 // Counts the worker's last job as completed, if it had one, and returns its next. If there's none
 // that it may run, it's parked, unless it's about to leave or may linger.
-internal fn Pool.next_job(edit self, id: ThreadId, may_linger: Bool) -> Next<Job> uses tasks {
-  claim if result is :job(job) {
-    identical((old self).backlog.waiting(), [job] + @backlog.waiting())
-  } else {
-    identical((old self).backlog.waiting(), @backlog.waiting())
+internal fn Pool.next_job(edit self, id: ThreadId, may_linger: Bool) -> Next<Job>
+    uses Clock, tasks {
+  tested claim @backlog.size() == (old self).backlog.size() - Int(result is :job(_))
+  tested claim if not (old self).backlog.has_loans() and result is :job(job) {
+    identical((old self).backlog.waiting().first(), some(job))
+  }
+
+  tested claim if not (old self).backlog.has_loans() and not @backlog.has_loans() {
+    identical((old self).backlog.waiting()[Int(result is :job(_))..], @backlog.waiting())
+  }
+
+  // A worker that goes straight from one job to the next changes nothing in the roster.
+  if @roster.is_running(id) and @roster.running <= @controller.target and @backlog.is_open {
+    if @backlog.take_lent(id) is some(job) { return :job(job) }
+    if @start_job(id) is some(job) { return :job(job) }
   }
 
   @complete_job(id)
   if not @backlog.is_open or @is_parked(id) { return :stop }
   if @roster.running < @controller.target {
-    if @backlog.take_oldest() is some(job) {
-      @roster.begin_job(id)
-      if @backlog.size() == 0 { @ran_dry = true }
-      @dispatch()
-      return :job(job)
-    }
-
+    if @start_job(id) is some(job) { return :job(job) }
     if may_linger and @roster.looking == 1 { return :ask_again }
   }
 
@@ -253,6 +267,7 @@ internal fn Pool.next_job(edit self, id: ThreadId, may_linger: Bool) -> Next<Job
 
 internal fn Pool.complete_job(edit self, id: ThreadId) uses tasks {
   if not @roster.end_job(id) { return }
+  @recall_from(id)
   @completed += 1
   if @is_idle() { @went_idle.wake_all() }
 }
@@ -260,12 +275,14 @@ internal fn Pool.complete_job(edit self, id: ThreadId) uses tasks {
 // Counts the worker's job as having panicked, if it had one. The job isn't run again.
 internal fn Pool.abort_job(edit self, id: ThreadId) uses tasks {
   if not @roster.end_job(id) { return }
+  @recall_from(id)
   @panicked += 1
   if @is_idle() { @went_idle.wake_all() }
 }
 
 internal fn Pool.block(edit self, id: ThreadId) uses tasks {
   @roster.block(id)
+  @recall_from(id)
   @dispatch()
 }
 
@@ -311,6 +328,9 @@ internal fn Pool.unreserve_worker(edit self) uses Clock {
 // Tells the controller what has happened since the last sample, which was `elapsed` ago.
 internal fn Pool.take_sample(edit self, elapsed: Period) uses Clock, tasks {
   if not @backlog.is_open { return }
+
+  // This brings `completed` up to date, and frees any jobs whose borrower is stuck.
+  @recall(_ => true)
   sample = Sample {
     elapsed,
     completed: @completed + @panicked - @ended_at_sample,
