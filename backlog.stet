@@ -1,6 +1,7 @@
 // The jobs that have been accepted and not yet started, oldest first. A job gets in only by `add`.
 // It leaves by `take_oldest` or `hand_back`, or goes out on loan to a worker, which starts it
 // unless it's recalled first.
+import ./cache_line { Gap, gap }
 import ./loans { Batch, Loan, Loans }
 import ./roster { ThreadId }
 
@@ -23,24 +24,31 @@ pub type BatchSize = Size where it > 0
 
 // Jobs are kept in batches, so that one can be lent in a single step, and so that the backlog never
 // has to move them all to grow.
+//
+// The fields are grouped by how often they're written, and the gaps keep the groups in separate
+// cache lines. Otherwise each submit would cost every other thread a miss while it held the lock.
 pub type Backlog<Job: Owned> {
-  // The jobs that came after the last batch. When there are enough, they become the next one.
-  newest: Deque<Job>,
-  pub readonly accepted: Int = 0,
-  in_batches: Size = 0,
-  pub readonly started: Int = 0,
-  // The size of all the loans, as they were made.
-  lent: Size = 0,
   pub readonly limit: Size?,
   pub readonly is_open: Bool = false,
   batch_size: BatchSize,
+  loans: Loans<Job>,
+
+  // These change once for each batch. `lent` is the size of all the loans, as they were made.
+  lent: Size = 0,
   batches: Deque<Batch<Job>>,
   batches_made: Int = 0,
+  in_batches: Size = 0,
+  pub readonly started: Int = 0,
+  pub readonly handed_back: Int = 0,
   // The room of emptied batches is used again. Otherwise one thread would be freeing what another
   // had allocated, which the allocator is slow to reuse.
   spare_room: List<Deque<Job>>,
-  pub readonly handed_back: Int = 0,
-  loans: Loans<Job>,
+  _gap_before: Gap = gap,
+
+  // The jobs that came after the last batch. When there are enough, they become the next one.
+  newest: Deque<Job>,
+  pub readonly accepted: Int = 0,
+  _gap_after: Gap = gap,
 }
   // No job is lost or made up.
   claim @accepted == @newest.size + @in_batches + @lent + @started + @handed_back

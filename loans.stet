@@ -1,5 +1,6 @@
 // The batches that are on loan to workers. Each is in its borrower's own lane, so taking the next
 // job from it touches no memory that another thread writes.
+import ./cache_line { Gap, gap }
 import ./roster { ThreadId }
 
 // Jobs that were accepted one after another. An older batch has a lower number.
@@ -9,12 +10,12 @@ pub type Batch<Job: Owned> { pub number: Int, pub jobs: Deque<Job> }
 pub data Loan { borrower: ThreadId, number: Int, size: Size, due: MonotonicTime }
 
 // The gap keeps two workers' lanes out of one cache line.
-type Lane<Job: Owned> { jobs: Deque<Job>, _gap: [u8; 88] = [0; 88] }
+type Lane<Job: Owned> { jobs: Deque<Job>, _gap: Gap = gap }
 
 pub type Loans<Job: Owned> {
   // There's one for each id, up to the highest that has borrowed.
   lanes: List<Lane<Job>>,
-  _gap: [u8; 64] = [0; 64],
+  _gap: Gap = gap,
   pub readonly all: List<Loan> = [],
 }
 

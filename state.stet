@@ -8,9 +8,9 @@ pub port type Pool<Job: Owned> {
   backlog: Backlog<Job>,
   roster: Roster,
   controller: Controller,
+  cores: Int,
   resizes: History,
   pace: Pace,
-  cores: Int,
   completed: Size = 0,
   panicked: Size = 0,
   // These two are for the next sample. They say how many jobs had ended at the last one, and
