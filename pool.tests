@@ -471,7 +471,7 @@ test "jobs on loan count toward max_waiting until they start" {
 
 test "a blocked worker's loan goes to its stand-in" {
   var state = pool_with_loans()
-  state.block(1)
+  expect state.block(1) is none
   state.hire(3)
   expect next_id(edit state, 3) == 25
 
@@ -547,6 +547,36 @@ test "jobs that wait for each other get through, though loans have parted them" 
       body: () => {
         submit_jobs(60, takes: 1ms)
         expect wait_until_idle(Jobs, 1m)
+      },
+    )
+  }
+}
+
+test "a stand-in is woken even if the job that called it is stopped first" {
+  with Jobs = pool_of(1, ceiling: 2) {
+    sim.allow_panics(1)
+    run(
+      Jobs,
+      handle: job => {
+        if job.panics {
+          expect Jobs.block(this_thread()) is not none
+          panic("this is where `blocking` would wake it")
+        }
+
+        do_job(job)
+      },
+      hand_back: _ => {},
+      body: () => {
+        // These leave two workers parked.
+        for id in 0..2 { submit(Job { id, takes: 100ms, blocks: true }) }
+        expect wait_until_idle(Jobs)
+        atomic Jobs {
+          Jobs.submit(Job { id: 2, panics: true })
+          for id in 3..5 { Jobs.submit(Job { id, takes: 1s, blocks: true }) }
+        }
+
+        pause(500ms)
+        expect Jobs.stats() is Stats { blocked: 2, waiting: 0, .. }
       },
     )
   }

@@ -217,7 +217,8 @@ internal fn Pool.is_open(self) -> Bool { @backlog.is_open }
 internal fn Pool.close(edit self) uses tasks {
   @backlog.close()
   @recall(_ => true)
-  while @roster.unpark_latest() is some(id) { @worker_signals[id].wake_all() }
+  while @roster.unpark_latest() is not none {}
+  @wake_called_workers()
   @supervisor_signal.wake_all()
 }
 
@@ -277,13 +278,27 @@ internal fn Pool.abort_job(edit self, id: ThreadId) uses tasks {
   if not @roster.end_job(id) { return }
   @recall_from(id)
   @panicked += 1
+  @wake_called_workers()
   if @is_idle() { @went_idle.wake_all() }
 }
 
-internal fn Pool.block(edit self, id: ThreadId) uses tasks {
+// Returns the signal of a stand-in that the caller has to wake. That takes a system call, which
+// would hold up every thread if it were made here, and the stand-in might then take the core from
+// the thread that has the lock.
+internal fn Pool.block(edit self, id: ThreadId) -> Notify? uses tasks {
   @roster.block(id)
   @recall_from(id)
+  stand_in = @roster.call(@backlog.size(), @controller.target)
   @dispatch()
+  @worker_signals[try stand_in]
+}
+
+// Makes up for a job that was stopped just after `block`, before it could wake its stand-in.
+fn Pool.wake_called_workers(self) {
+  if @roster.looking == 0 { return }
+  for id, activity in @roster.activities {
+    if activity is :looking { @worker_signals[id].wake_all() }
+  }
 }
 
 internal fn Pool.unblock(edit self, id: ThreadId) { @roster.unblock(id) }
@@ -331,6 +346,7 @@ internal fn Pool.take_sample(edit self, elapsed: Period) uses Clock, tasks {
 
   // This brings `completed` up to date, and frees any jobs whose borrower is stuck.
   @recall(_ => true)
+  @wake_called_workers()
   sample = Sample {
     elapsed,
     completed: @completed + @panicked - @ended_at_sample,
