@@ -1,18 +1,15 @@
 // Tells whether jobs are quick enough to be worth lending in batches. It reads no clock itself.
 import ./backlog { BatchSize }
 
-// Jobs are timed over this many batches.
-const batches_timed = 4
-
 // Tests pass other values, so that a few jobs are enough to make loans.
 pub data Batching {
-  size: BatchSize = 64,
+  size: BatchSize = 256,
   // Jobs that take longer than this spend little of their time on the pool's lock.
   quick_job: Duration = 8us,
 }
 
 // How long a borrower has for its batch, before other workers take the rest.
-pub fn Batching.term(self) -> Duration { @quick_job * (2 * @size) }
+pub fn Batching.term(self) -> Duration { @quick_job * @size }
 
 pub type Pace {
   pub readonly batching: Batching,
@@ -24,14 +21,12 @@ pub type Pace {
 
 pub fn Pace.new(batching: Batching) -> Pace { Pace { batching } }
 
-fn Pace.jobs_timed(self) -> Int { batches_timed * @batching.size }
-
-// Whether enough jobs have started for `measure` to be worth a look at the clock.
-pub fn Pace.is_due(self, started: Int) -> Bool { started - @started >= @jobs_timed() }
+// Whether a batch's worth of jobs have started since they were last timed.
+pub fn Pace.is_due(self, started: Int) -> Bool { started - @started >= @batching.size }
 
 // `started` is how many jobs have ever started, and `at_once` is how many can compute at a time.
 pub fn Pace.measure(edit self, now: MonotonicTime, started: Int, at_once: Int) {
-  is_late = (now - @began) * at_once > @batching.quick_job * @jobs_timed()
+  is_late = (now - @began) * at_once > @batching.term()
   if not is_late and not @is_due(started) { return }
   @start_over(now, started)
   @is_quick = not is_late

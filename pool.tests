@@ -419,7 +419,7 @@ test "after a cancel, there's still time to save what's handed back" with Jobs =
   expect Seen.all().handed_back == [1, 2]
 }
 
-// Returns a pool that lends batches of three whenever jobs take under a second, once twelve have
+// Returns a pool that lends batches of three whenever jobs take under a second, once they've
 // been timed. It isn't sampled within a test's time.
 fn lending_pool(target: ThreadCount, ceiling: ThreadCount, max_waiting: Size? = none) -> Pool<Job> {
   new_pool(
@@ -428,8 +428,9 @@ fn lending_pool(target: ThreadCount, ceiling: ThreadCount, max_waiting: Size? = 
   )
 }
 
-// Returns a pool with jobs 0 to 59, whose two workers have taken turns until each has borrowed a
-// batch. Worker 1 is running job 24 and worker 2 job 27, and each has the next two in its lane.
+// Returns a pool with jobs 0 to 59, whose two workers have taken turns up to job 24, and then
+// each borrowed a batch. Worker 1 is running job 24 and worker 2 job 27, and each has the next two
+// in its lane.
 fn pool_with_loans(ceiling: ThreadCount = 8, max_waiting: Size? = none) -> Pool<Job> {
   var state = lending_pool(2, ceiling, max_waiting)
   state.open()
@@ -438,7 +439,12 @@ fn pool_with_loans(ceiling: ThreadCount = 8, max_waiting: Size? = none) -> Pool<
   }
 
   for id in [u8(1), 2] { state.hire(id) }
-  for job in 0..25 { expect next_id(edit state, u8(job % 2 + 1)) == job }
+  for job in 0..25 {
+    // Until then the jobs are too slow to lend.
+    if job < 22 { pause(2s) }
+    expect next_id(edit state, u8(job % 2 + 1)) == job
+  }
+
   expect next_id(edit state, 2) == if ceiling > 2 { 27 } else { 25 }
   state
 }
