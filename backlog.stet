@@ -1,9 +1,8 @@
-// The jobs that have been accepted and not yet started, oldest first. A job gets in only by `add`.
-// It leaves by `take_oldest` or `hand_back`, or goes out on loan to a worker, which starts it
-// unless it's recalled first.
+// The jobs that have been accepted and not yet started, oldest first. A job gets in only by `add`,
+// and out only by `take_oldest` or `hand_back`.
 import ./cache_line { Gap, gap }
-import ./loans { Batch, Loan, Loans }
-import ./roster { ThreadId }
+
+const prefetch_distances = [6, 12]
 
 pub type RefusalReason = closed | full
 
@@ -22,71 +21,57 @@ Refused<Job> is Shown {
 
 pub type BatchSize = Size where it > 0
 
-// Jobs are kept in batches, so that one can be lent in a single step, and so that the backlog never
-// has to move them all to grow.
+// A job joins `newest`, waits in `batches` if there are many, and is taken from `oldest`. So the
+// backlog never has to move all its jobs to grow.
 //
-// The fields are grouped by how often they're written, and the gaps keep the groups in separate
-// cache lines. Otherwise each submit would cost every other thread a miss while it held the lock.
+// Every thread waits while one has a cache miss here. So adding a job or taking one changes just
+// the size of one list, which has a cache line to itself, and the counts are worked out from those.
 pub type Backlog<Job: Owned> {
   pub readonly limit: Size?,
   pub readonly is_open: Bool = false,
   batch_size: BatchSize,
-  loans: Loans<Job>,
-
-  // These change once for each batch. `lent` is the size of all the loans, as they were made.
-  lent: Size = 0,
-  batches: Deque<Batch<Job>>,
-  batches_made: Int = 0,
+  _before_oldest: Gap = gap,
+  // This one is in reverse, so that the next job can be popped.
+  oldest: List<Job>,
+  _before_newest: Gap = gap,
+  newest: List<Job>,
+  _before_batches: Gap = gap,
+  batches: Deque<List<Job>>,
   in_batches: Size = 0,
-  pub readonly started: Int = 0,
+  // The jobs that have started, and those in `oldest`.
+  released: Int = 0,
   pub readonly handed_back: Int = 0,
   // The room of emptied batches is used again. Otherwise one thread would be freeing what another
   // had allocated, which the allocator is slow to reuse.
-  spare_room: List<Deque<Job>>,
-  _gap_before: Gap = gap,
-
-  // The jobs that came after the last batch. When there are enough, they become the next one.
-  newest: Deque<Job>,
-  pub readonly accepted: Int = 0,
-  _gap_after: Gap = gap,
+  spare_room: List<List<Job>>,
+  _after_batches: Gap = gap,
 }
-  // No job is lost or made up.
-  claim @accepted == @newest.size + @in_batches + @lent + @started + @handed_back
-  claim @in_batches == @batches.items().sum(batch => batch.jobs.size)
-  claim every batch in @batches.items() { batch.jobs.size > 0 }
+  claim @in_batches == joined(@batches.items()).size
+  claim every batch in @batches.items() { batch.size > 0 }
   claim every room in @spare_room { room.size == 0 }
 
-  // The newest job is never on loan. So whether any job is waiting never depends on how far a
-  // borrower has got.
-  claim if @newest.size == 0 { @in_batches == 0 and @lent == 0 }
+spec fn joined<Job: Owned>(batches: [List<Job>]) -> [Job] {
+  if batches.size == 0 { [] } else { batches[0] + joined(batches[1..]) }
+}
 
 // Returns a closed backlog, so that no job is accepted until something is there to run it.
 pub fn Backlog.new(limit: Size?, batch_size: BatchSize) -> Backlog<Job> {
-  claim not result.is_open and result.accepted == 0 and result.limit == limit
+  claim not result.is_open and result.accepted() == 0 and result.limit == limit
 
-  Backlog {
-    newest: Deque(),
-    limit,
-    batch_size,
-    batches: Deque(),
-    spare_room: [],
-    loans: Loans.new(),
-  }
+  Backlog { limit, batch_size, oldest: [], newest: [], batches: Deque(), spare_room: [] }
 }
 
-// This looks into the borrowers' lanes, which costs each of them a cache miss. The next two
-// answer the usual questions without that.
-pub fn Backlog.size(self) -> Size { @newest.size + @in_batches + @loans.waiting() }
+pub fn Backlog.size(self) -> Size { @oldest.size + @in_batches + @newest.size }
 
-pub fn Backlog.is_empty(self) -> Bool { @newest.is_empty() }
+// Unlike `size`, this usually reads only the cache line that taking a job does.
+pub fn Backlog.is_empty(self) -> Bool { @oldest.is_empty() and @size() == 0 }
 
-fn Backlog.is_full(self) -> Bool {
-  @limit is some(most) and @newest.size + @in_batches + @lent >= most and @size() >= most
-}
+pub fn Backlog.accepted(self) -> Int { @released + @in_batches + @newest.size + @handed_back }
 
-// The waiting jobs, apart from those on loan.
+pub fn Backlog.started(self) -> Int { @released - @oldest.size }
+
 pub spec fn Backlog.waiting(self) -> [Job] {
-  @batches.items().flat_map(batch => batch.jobs.items()) + @newest.items()
+  @oldest.reversed() + joined(@batches.items()) + @newest
 }
 
 pub fn Backlog.open(edit self) {
@@ -102,121 +87,68 @@ pub fn Backlog.close(edit self) {
 }
 
 pub fn Backlog.add(edit self, take job: Job) fails Refused<Job> {
-  tested claim succeeds == (old @is_open and (@limit is not some(most) or (old self).size() < most))
+  claim succeeds == (old @is_open and (@limit is not some(most) or (old self).size() < most))
   tested claim if succeeds { identical(@waiting(), (old self).waiting() + [old job]) }
-  tested claim if succeeds { @accepted == old @accepted + 1 } else { identical(self, old self) }
-  tested claim if fails Refused { job: returned, .. } { identical(returned, old job) }
+  claim if succeeds { @accepted() == (old self).accepted() + 1 } else { identical(self, old self) }
+  claim if fails Refused { job: returned, .. } { identical(returned, old job) }
 
   if not @is_open { fail Refused { job, reason: :closed } }
-  if @is_full() { fail Refused { job, reason: :full } }
-  if @newest.size == @batch_size {
-    @in_batches += @newest.size
-    jobs = replace(edit @newest, @spare_room.pop() else room_for<Job>(@batch_size))
-    @batches.push_back(Batch { number: @batches_made, jobs })
-    @batches_made += 1
-  }
-
-  @newest.push_back(job)
-  @accepted += 1
+  if @limit is some(most) and @size() >= most { fail Refused { job, reason: :full } }
+  if @newest.size >= @batch_size { @store_batch() }
+  @newest.push(job)
 }
 
-fn room_for<Job: Owned>(count: Size) -> Deque<Job> {
-  var room = Deque<Job>()
-  room.reserve(count)
-  room
+fn Backlog.store_batch(edit self) {
+  require not @newest.is_empty()
+
+  var room = @spare_room.pop() else []
+  room.reserve(@batch_size)
+  @in_batches += @newest.size
+  @batches.push_back(replace(edit @newest, room))
 }
 
 pub fn Backlog.take_oldest(edit self) -> Job? {
-  require not @has_loans()
   tested claim if result is some(job) {
-    identical((old self).waiting(), [job] + @waiting()) and @started == old @started + 1
+    identical((old self).waiting(), [job] + @waiting()) and @started() == (old self).started() + 1
   } else {
     (old self).size() == 0 and @size() == 0
   }
 
-  edit oldest = @batches.first() else {
-    job = try @newest.pop_front()
-    @started += 1
-    return job
-  }
+  if @is_empty() { return none }
+  if @oldest.is_empty() { @release_batch() }
 
-  job = oldest.jobs.pop_front()
-  if oldest.jobs.is_empty() and @batches.pop_front() is some(emptied) {
-    @spare_room.push(take emptied.jobs)
-  }
-
-  @in_batches -= 1
-  @started += 1
-  job
+  // This core is likely to be given one of these next.
+  for ahead in prefetch_distances { @oldest.prefetch(@oldest.size - ahead) }
+  @oldest.pop()
 }
 
-pub fn Backlog.has_batch(self) -> Bool { not @batches.is_empty() }
+// Fills `oldest` with the next jobs.
+fn Backlog.release_batch(edit self) {
+  require @oldest.is_empty()
 
-// Starts the oldest job that isn't on loan, and lends the rest of its batch.
-pub fn Backlog.lend(edit self, borrower: ThreadId, due: MonotonicTime) -> Job {
-  require @has_batch()
-  tested claim identical(some(result), (old self).waiting().first())
-  tested claim @started == old @started + 1 and @size() == (old self).size() - 1
-
-  var batch = @batches.pop_front() else panic("there's a batch")
-  job = batch.jobs.pop_front() else panic("no batch is empty")
-  @in_batches -= batch.jobs.size + 1
-  @started += 1
-  @lent += batch.jobs.size
-  @loans.open(borrower, batch, due)
-  job
-}
-
-// Starts the next job of this worker's loan. It isn't counted in `started` until the loan ends.
-pub fn Backlog.take_lent(edit self, borrower: ThreadId) -> Job? { @loans.take_next(borrower) }
-
-// How many jobs `take_lent` has started that `started` doesn't count yet.
-pub fn Backlog.uncounted(self) -> Size { @lent - @loans.waiting() }
-
-pub fn Backlog.has_loans(self) -> Bool { not @loans.all.is_empty() }
-
-// Ends the loans that `is_wanted` picks, and returns how many jobs that adds to `started`.
-pub fn Backlog.recall(edit self, is_wanted: fn(Loan) -> Bool) -> Size {
-  var started = 0
-  while @loans.all.find_where(is_wanted) is some(position) {
-    lent = @loans.all[position].size
-    batch = @loans.close(position)
-    started += lent - batch.jobs.size
-    @started += lent - batch.jobs.size
-    @lent -= lent
-    @in_batches += batch.jobs.size
-    if batch.jobs.is_empty() {
-      @spare_room.push(take batch.jobs)
-    } else {
-      insert_in_order(edit @batches, batch)
-    }
+  if @batches.pop_front() is some(batch) {
+    @in_batches -= batch.size
+    @spare_room.push(replace(edit @oldest, batch))
+  } else {
+    swap(edit @oldest, edit @newest)
   }
 
-  started
-}
-
-// A batch that comes back belongs at the front or near it, so it gets there by the front too.
-fn insert_in_order<Job: Owned>(edit batches: Deque<Batch<Job>>, take batch: Batch<Job>) {
-  var older = List<Batch<Job>>()
-  while batches.first() is some(first) and first.number < batch.number {
-    older.push(batches.pop_front() else panic("there's a first batch"))
-  }
-
-  batches.push_front(batch)
-  while older.pop() is some(each) { batches.push_front(each) }
+  @oldest.reverse()
+  @released += @oldest.size
 }
 
 // Removes and returns all the jobs that are waiting.
 pub fn Backlog.hand_back(edit self) -> List<Job> {
-  require not @has_loans()
   tested claim identical(result[..], (old self).waiting()) and @size() == 0
 
-  var jobs = List<Job>()
+  @handed_back += @size()
+  @released -= @oldest.size
+  var jobs = replace(edit @oldest, [])
+  jobs.reverse()
   jobs.reserve(@size())
-  while @batches.pop_front() is some(batch) { jobs.append((take batch.jobs).into_list()) }
-  jobs.append(replace(edit @newest, Deque()).into_list())
+  while @batches.pop_front() is some(batch) { jobs.append(batch) }
   @in_batches = 0
-  @handed_back += jobs.size
+  jobs.append(replace(edit @newest, []))
   @free_if_empty()
   jobs
 }
@@ -226,7 +158,8 @@ pub fn Backlog.free_if_empty(edit self) {
   tested claim identical(@waiting(), (old self).waiting())
 
   if not @is_empty() { return }
-  @newest = Deque()
+  @oldest = []
+  @newest = []
   @batches = Deque()
   @spare_room = []
 }

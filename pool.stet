@@ -11,16 +11,14 @@
 
 pub module
 
-part state, lending, threads
+part state, threads
 
 import cores
 import net { ThisCore }
 import tasks { Notify }
-import ./backlog { Backlog }
+import ./backlog { Backlog, BatchSize }
 import ./controller { Controller, Sample }
 import ./history { History }
-import ./loans { Loan }
-import ./pace { Batching, Pace }
 import ./roster { Roster, ThreadId }
 import ./settings
 

@@ -419,135 +419,51 @@ test "after a cancel, there's still time to save what's handed back" with Jobs =
   expect Seen.all().handed_back == [1, 2]
 }
 
-// Returns a pool that lends batches of three whenever jobs take under a second, once they've
-// been timed. It isn't sampled within a test's time.
-fn lending_pool(target: ThreadCount, ceiling: ThreadCount, max_waiting: Size? = none) -> Pool<Job> {
+// Returns a pool like `pool_of`'s, in which a few jobs are enough to fill several batches.
+fn pool_of_small_batches(target: ThreadCount, ceiling: ThreadCount) -> Pool<Job> {
   new_pool(
-    Settings { initial_threads: target, max_threads: ceiling, sample_interval: 1h, max_waiting },
-    Batching { size: 3, quick_job: 1s },
+    Settings { initial_threads: target, max_threads: ceiling, sample_interval: 1h },
+    batch_size: 3,
   )
 }
 
-// Returns a pool with jobs 0 to 59, whose two workers have taken turns up to job 24, and then
-// each borrowed a batch. Worker 1 is running job 24 and worker 2 job 27, and each has the next two
-// in its lane.
-fn pool_with_loans(ceiling: ThreadCount = 8, max_waiting: Size? = none) -> Pool<Job> {
-  var state = lending_pool(2, ceiling, max_waiting)
-  state.open()
-  for id in 0..60 {
-    state.submit(Job { id }) catch _ { panic("there's room") }
-  }
+test "jobs keep their order through blocks and panics"
+    with Jobs = pool_of_small_batches(1, ceiling: 4) {
+  sim.allow_panics(10)
+  run_jobs(() => {
+    for id in 0..70 {
+      submit(Job { id, takes: 20ms, blocks: id % 5 == 0, panics: id % 7 == 0 })
+    }
 
-  for id in [u8(1), 2] { state.hire(id) }
-  for job in 0..25 {
-    // Until then the jobs are too slow to lend.
-    if job < 22 { pause(2s) }
-    expect next_id(edit state, u8(job % 2 + 1)) == job
-  }
+    expect wait_until_idle(Jobs)
+  })
 
-  expect next_id(edit state, 2) == if ceiling > 2 { 27 } else { 25 }
-  state
+  expect Seen.all().began == Seen.all().accepted
+  expect Jobs.stats() is Stats { completed: 60, panicked: 10, .. }
 }
 
-fn Pool.hire(edit self, id: ThreadId) {
-  expect @reserve_worker()
-  _ = @arrive(id)
-}
-
-fn next_id(edit state: Pool<Job>, worker: ThreadId) -> Int? {
-  :job(job) = state.next_job(worker, may_linger: false) else return none
-  job.id
-}
-
-test "jobs on loan count as waiting until they start" {
-  var state = pool_with_loans()
-  expect state.stats() is Stats { waiting: 34, running: 2, completed: 24, .. }
-  expect next_id(edit state, 1) == 25
-  expect state.stats() is Stats { waiting: 33, running: 2, completed: 25, .. }
-}
-
-test "jobs on loan count toward max_waiting until they start" {
-  var state = pool_with_loans(max_waiting: 60)
-  for id in 60..86 { state.submit(Job { id }) }
-  expect state.submit(Job { id: 86 }) fails Refused { reason: :full, .. }
-  expect next_id(edit state, 1) == 25
-  state.submit(Job { id: 86 })
-  expect state.submit(Job { id: 87 }) fails Refused { reason: :full, .. }
-}
-
-test "a blocked worker's loan goes to its stand-in" {
-  var state = pool_with_loans()
-  expect state.block(1) is none
-  state.hire(3)
-  expect next_id(edit state, 3) == 25
-
-  // Now it's over the target, so the next worker to finish leaves its own loan to the others.
-  state.unblock(1)
-  expect next_id(edit state, 2) is none and next_id(edit state, 1) == 28
-}
-
-test "an overdue loan goes to the next worker that needs one" {
-  var state = pool_with_loans()
-  pause(7s)
-  expect List.filled_by(3, _ => next_id(edit state, 2)) == [28, 29, 25]
-}
-
-test "no worker parks while a job is on loan" {
-  var state = pool_with_loans(), started = List<Int>()
-  while next_id(edit state, 2) is some(id) { started.push(id) }
-  expect started.sorted() == [25, 26] + List.filled_by(32, n => 28 + n)
-}
-
-test "jobs on loan are handed back in their place" {
-  var state = pool_with_loans()
-  state.close()
-  expect next_id(edit state, 1) is none and next_id(edit state, 2) is none
-  expect state.take_unstarted().map(job => job.id) == [25, 26] + List.filled_by(32, n => 28 + n)
-}
-
-test "a pool with no threads to spare keeps a strict order" {
-  var state = pool_with_loans(ceiling: 2)
-  for job in 26..60 { expect next_id(edit state, u8(job % 2 + 1)) == job }
-}
-
-test "one worker keeps the order of its loans through blocks and panics" {
-  with Jobs = lending_pool(1, ceiling: 4) {
-    sim.allow_panics(10)
-    run_jobs(() => {
-      for id in 0..70 {
-        submit(Job { id, takes: 20ms, blocks: id % 5 == 0, panics: id % 7 == 0 })
-      }
-
-      expect wait_until_idle(Jobs)
-    })
-
-    expect Seen.all().began == Seen.all().accepted
-    expect Jobs.stats() is Stats { completed: 60, panicked: 10, .. }
-  }
-}
-
-test "borrowers that race with each other and a shutdown lose no job" {
-  with Jobs = lending_pool(2, ceiling: 4) {
+test "workers that race with each other and a shutdown leave just the newest jobs" {
+  with Jobs = pool_of_small_batches(2, ceiling: 4) {
     simulate(() => run_jobs(() => {
-      for id in 0..40 { submit(Job { id, takes: 1ms, blocks: id % 8 == 1 }) }
-      _ = wait_until_idle(Jobs, 10ms * Sim.below(10))
+      for id in 0..12 { submit(Job { id, takes: 1ms, blocks: id % 4 == 1 }) }
+      _ = wait_until_idle(Jobs, 3ms * Sim.below(10))
     }))
 
-    expect is_each_job_settled_once() and Seen.all().most_at_once <= 4
-    expect Seen.all().handed_back.is_sorted()
+    seen = Seen.all()
+    expect is_each_job_settled_once() and seen.most_at_once <= 4
+    expect seen.handed_back == seen.accepted.last_items(seen.handed_back.size)
     expect is_history_sound(first_target: 2, ceiling: 4)
   }
 }
 
-test "jobs that wait for each other get through, though loans have parted them" {
-  settings = Settings { initial_threads: 2, max_threads: 3 }
-  with Jobs = new_pool<Job>(settings, Batching { size: 4, quick_job: 1s }) {
+test "jobs that wait for each other get through with no thread to spare" {
+  with Jobs = pool_of_small_batches(2, ceiling: 2) {
     run(
       Jobs,
-      // From 40 on, each even job waits for the next one to begin.
+      // Each even job waits for the next one to begin.
       handle: job => {
         do_job(job)
-        while job.id >= 40 and not Seen.all().began.has(job.id | 1) { pause(10ms) }
+        while not Seen.all().began.has(job.id | 1) { pause(10ms) }
       },
       hand_back: _ => {},
       body: () => {

@@ -54,6 +54,11 @@ fn Roster.spare(self) -> Int { @starting + @looking + @parked.size }
 
 pub fn Roster.is_running(self, id: ThreadId) -> Bool { @activities[id] is :running }
 
+// Whether there's no worker to call or to start, however many jobs are waiting.
+pub fn Roster.is_staffed(self, target: Size) -> Bool {
+  @running >= target or (@looking > 0 and @running + @spare() >= target)
+}
+
 // Whether a job could run now, and none of the workers that we have can take it.
 pub fn Roster.needs_worker(self, waiting: Size, target: Size) -> Bool {
   @running + @spare() < target and waiting > @spare() and @size() < @ceiling

@@ -3,15 +3,14 @@
 
 part of pool
 
+const jobs_per_batch = 256
+
 pub port type Pool<Job: Owned> {
   settings: Settings,
   backlog: Backlog<Job>,
   roster: Roster,
   controller: Controller,
-  cores: Int,
   resizes: History,
-  pace: Pace,
-  completed: Size = 0,
   panicked: Size = 0,
   // These two are for the next sample. They say how many jobs had ended at the last one, and
   // whether the backlog has been empty since.
@@ -30,7 +29,7 @@ pub port type Pool<Job: Owned> {
     and @controller.maximum == @settings.max_threads
 
   // Each job that has left the backlog to be run is with a worker, or has ended.
-  claim @backlog.started == @roster.running + @roster.blocked + @completed + @panicked
+  claim @completed() >= 0
   claim every method { @settings == old @settings }
 
   // The pool never grows while nothing is waiting.
@@ -50,11 +49,9 @@ pub port type Pool<Job: Owned> {
     }
   }
 
-  // Only these put a job in the backlog or take one out. The others may recall a loan.
-  claim every method except [submit, next_job, start_job, take_unstarted] {
-    @backlog.size() == (old self).backlog.size()
-      and ((old self).backlog.has_loans()
-        or identical(@backlog.waiting(), (old self).backlog.waiting()))
+  // Only these put a job in the backlog or take one out, and each says which.
+  claim every method except [submit, next_job, take_job, take_unstarted] {
+    identical(@backlog.waiting(), (old self).backlog.waiting())
   }
 
   claim every method {
@@ -82,20 +79,18 @@ pub data Stats {
 internal type Next<Job> = job(Job) | ask_again | stop
 
 pub fn Pool.new(settings: Settings = Settings {}) -> Pool<Job> uses tasks {
-  claim result.settings == settings and result.backlog.accepted == 0 and result.is_dispatched()
+  claim result.settings == settings and result.backlog.accepted() == 0 and result.is_dispatched()
 
-  new_pool(settings, Batching {})
+  new_pool(settings, jobs_per_batch)
 }
 
-fn new_pool<Job: Owned>(settings: Settings, batching: Batching) -> Pool<Job> {
+fn new_pool<Job: Owned>(settings: Settings, batch_size: BatchSize) -> Pool<Job> {
   Pool {
     settings,
-    backlog: Backlog.new(settings.max_waiting, batching.size),
+    backlog: Backlog.new(settings.max_waiting, batch_size),
     roster: Roster.new(settings.max_threads),
     controller: Controller.new(settings.min_threads, settings.max_threads, settings.first_target()),
     resizes: History.new(settings.history_limit),
-    pace: Pace.new(batching),
-    cores: cores.count(),
     worker_signals: List.filled_by(256, _ => Notify.new()),
     supervisor_signal: Notify.new(),
     went_idle: Notify.new(),
@@ -133,14 +128,19 @@ pub fn Pool.stats(self) -> Stats {
   Stats {
     target: @controller.target,
     threads: @roster.size(),
-    accepted: @backlog.accepted,
+    accepted: @backlog.accepted(),
     waiting: @backlog.size(),
     running: @roster.running,
     blocked: @roster.blocked,
-    completed: @completed + @backlog.uncounted(),
+    completed: @completed(),
     panicked: @panicked,
     handed_back: @backlog.handed_back,
   }
+}
+
+// This isn't stored, so that going from one job to the next changes nothing but the backlog.
+fn Pool.completed(self) -> Int {
+  @backlog.started() - @roster.running - @roster.blocked - @panicked
 }
 
 // Returns the changes in the pool's size, oldest first, from the entry whose number is `since`.
@@ -161,10 +161,13 @@ internal fn Pool.settings(self) -> Settings { @settings }
 fn Pool.dispatch(edit self) {
   claim @is_dispatched()
 
-  if @roster.running >= @controller.target { return }
-  waiting = @backlog.size()
-  if @roster.call(waiting, @controller.target) is some(id) { @worker_signals[id].wake_all() }
-  if not @is_supervisor_called and @roster.needs_worker(waiting, @controller.target) {
+  // Counting the waiting jobs costs cache misses, so it's only done if the count could matter.
+  if @roster.is_staffed(@controller.target) { return }
+  if @roster.call(@backlog.size(), @controller.target) is some(id) {
+    @worker_signals[id].wake_all()
+  }
+
+  if not @is_supervisor_called and @roster.needs_worker(@backlog.size(), @controller.target) {
     @is_supervisor_called = true
     @supervisor_signal.wake_all()
   }
@@ -216,7 +219,6 @@ internal fn Pool.is_open(self) -> Bool { @backlog.is_open }
 // Stops accepting jobs and starting them, and wakes every thread so that it leaves.
 internal fn Pool.close(edit self) uses tasks {
   @backlog.close()
-  @recall(_ => true)
   while @roster.unpark_latest() is not none {}
   @wake_called_workers()
   @supervisor_signal.wake_all()
@@ -238,27 +240,27 @@ internal fn Pool.arrive(edit self, id: ThreadId) -> Notify {
 
 // Counts the worker's last job as completed, if it had one, and returns its next. If there's none
 // that it may run, it's parked, unless it's about to leave or may linger.
-internal fn Pool.next_job(edit self, id: ThreadId, may_linger: Bool) -> Next<Job>
-    uses Clock, tasks {
-  tested claim @backlog.size() == (old self).backlog.size() - Int(result is :job(_))
-  tested claim if not (old self).backlog.has_loans() and result is :job(job) {
-    identical((old self).backlog.waiting().first(), some(job))
-  }
-
-  tested claim if not (old self).backlog.has_loans() and not @backlog.has_loans() {
-    identical((old self).backlog.waiting()[Int(result is :job(_))..], @backlog.waiting())
+internal fn Pool.next_job(edit self, id: ThreadId, may_linger: Bool) -> Next<Job> uses tasks {
+  claim if result is :job(job) {
+    identical((old self).backlog.waiting(), [job] + @backlog.waiting())
+  } else {
+    identical((old self).backlog.waiting(), @backlog.waiting())
   }
 
   // A worker that goes straight from one job to the next changes nothing in the roster.
   if @roster.is_running(id) and @roster.running <= @controller.target and @backlog.is_open {
-    if @backlog.take_lent(id) is some(job) { return :job(job) }
-    if @start_job(id) is some(job) { return :job(job) }
+    if @take_job() is some(job) { return :job(job) }
   }
 
   @complete_job(id)
   if not @backlog.is_open or @is_parked(id) { return :stop }
   if @roster.running < @controller.target {
-    if @start_job(id) is some(job) { return :job(job) }
+    if @take_job() is some(job) {
+      @roster.begin_job(id)
+      @dispatch()
+      return :job(job)
+    }
+
     if may_linger and @roster.looking == 1 { return :ask_again }
   }
 
@@ -266,17 +268,20 @@ internal fn Pool.next_job(edit self, id: ThreadId, may_linger: Bool) -> Next<Job
   :stop
 }
 
+fn Pool.take_job(edit self) -> Job? {
+  job = try @backlog.take_oldest()
+  if @backlog.is_empty() { @ran_dry = true }
+  job
+}
+
 internal fn Pool.complete_job(edit self, id: ThreadId) uses tasks {
   if not @roster.end_job(id) { return }
-  @recall_from(id)
-  @completed += 1
   if @is_idle() { @went_idle.wake_all() }
 }
 
 // Counts the worker's job as having panicked, if it had one. The job isn't run again.
 internal fn Pool.abort_job(edit self, id: ThreadId) uses tasks {
   if not @roster.end_job(id) { return }
-  @recall_from(id)
   @panicked += 1
   @wake_called_workers()
   if @is_idle() { @went_idle.wake_all() }
@@ -287,7 +292,6 @@ internal fn Pool.abort_job(edit self, id: ThreadId) uses tasks {
 // the thread that has the lock.
 internal fn Pool.block(edit self, id: ThreadId) -> Notify? uses tasks {
   @roster.block(id)
-  @recall_from(id)
   stand_in = @roster.call(@backlog.size(), @controller.target)
   @dispatch()
   @worker_signals[try stand_in]
@@ -343,13 +347,10 @@ internal fn Pool.unreserve_worker(edit self) uses Clock {
 // Tells the controller what has happened since the last sample, which was `elapsed` ago.
 internal fn Pool.take_sample(edit self, elapsed: Period) uses Clock, tasks {
   if not @backlog.is_open { return }
-
-  // This brings `completed` up to date, and frees any jobs whose borrower is stuck.
-  @recall(_ => true)
   @wake_called_workers()
   sample = Sample {
     elapsed,
-    completed: @completed + @panicked - @ended_at_sample,
+    completed: @completed() + @panicked - @ended_at_sample,
     waiting: @backlog.size(),
     blocked: @roster.blocked,
     ran_dry: @ran_dry,
@@ -363,6 +364,6 @@ internal fn Pool.take_sample(edit self, elapsed: Period) uses Clock, tasks {
 }
 
 fn Pool.begin_interval(edit self) {
-  @ended_at_sample = @completed + @panicked
+  @ended_at_sample = @completed() + @panicked
   @ran_dry = @backlog.size() == 0
 }
