@@ -10,6 +10,10 @@ const retry_delay = 10ms
 // looks for a job this many times.
 const tries_before_parking = 64
 
+// Each try takes the lock, and may hold up a submit. So the pauses between them grow to this many
+// spins, which take a few microseconds.
+const longest_pause = 128
+
 type Role = supervisor | worker
 
 locked port Crew = cores.Crew<Role>
@@ -109,6 +113,8 @@ fn run_until_parked<Job: Owned>(
   id: ThreadId,
   handle: concurrent fn(take Job),
 ) {
+  // With one core, a worker that spins only keeps the submitter from running.
+  most_spins = if cores.count() > 1 { longest_pause } else { 0 }
   var tries = 0
   loop {
     // After a cancel, a job's waits would all end at once. It's better handed back than half done.
@@ -120,9 +126,15 @@ fn run_until_parked<Job: Owned>(
       }
       :ask_again => {
         tries += 1
-        _ = tasks.sleep(0s)
+        spin(min(tries * tries, most_spins))
       }
       :stop => return
     }
   }
+}
+
+// Lets a moment pass, without a system call and without touching what other threads use.
+fn spin(count: Int) {
+  for _ in 0..count { _ = Clock.monotonic() }
+  _ = tasks.sleep(0s)
 }
