@@ -2,8 +2,6 @@
 // and out only by `take_oldest` or `hand_back`.
 import ./cache_line { Gap, gap }
 
-const prefetch_distances = [6, 12]
-
 pub type RefusalReason = closed | full
 
 // The pool didn't accept this job, which is the caller's again.
@@ -116,9 +114,6 @@ pub fn Backlog.take_oldest(edit self) -> Job? {
 
   if @is_empty() { return none }
   if @oldest.is_empty() { @release_batch() }
-
-  // This core is likely to be given one of these next.
-  for ahead in prefetch_distances { @oldest.prefetch(@oldest.size - ahead) }
   @oldest.pop()
 }
 
