@@ -59,7 +59,7 @@ pub fn Backlog.new(limit: Size?, batch_size: BatchSize) -> Backlog<Job> {
   Backlog { limit, batch_size, oldest: [], newest: [], batches: Deque(), spare_room: [] }
 }
 
-pub fn Backlog.size(self) -> Size { @oldest.size + @in_batches + @newest.size }
+pub fn Backlog.size(self) -> Int { @oldest.size + @in_batches + @newest.size }
 
 // Unlike `size`, this usually reads only the cache line that taking a job does.
 pub fn Backlog.is_empty(self) -> Bool { @oldest.is_empty() and @size() == 0 }
@@ -86,7 +86,7 @@ pub fn Backlog.close(edit self) {
 
 pub fn Backlog.add(edit self, take job: Job) fails Refused<Job> {
   claim succeeds == (old @is_open and (@limit is not some(most) or (old self).size() < most))
-  tested claim if succeeds { identical(@waiting(), (old self).waiting() + [old job]) }
+  claim if succeeds { identical(@waiting(), (old self).waiting() + [old job]) }
   claim if succeeds { @accepted() == (old self).accepted() + 1 } else { identical(self, old self) }
   claim if fails Refused { job: returned, .. } { identical(returned, old job) }
 
@@ -106,7 +106,8 @@ fn Backlog.store_batch(edit self) {
 }
 
 pub fn Backlog.take_oldest(edit self) -> Job? {
-  tested claim if result is some(job) {
+  claim @accepted() == (old self).accepted()
+  claim if result is some(job) {
     identical((old self).waiting(), [job] + @waiting()) and @started() == (old self).started() + 1
   } else {
     (old self).size() == 0 and @size() == 0
@@ -134,7 +135,8 @@ fn Backlog.release_batch(edit self) {
 
 // Removes and returns all the jobs that are waiting.
 pub fn Backlog.hand_back(edit self) -> List<Job> {
-  tested claim identical(result[..], (old self).waiting()) and @size() == 0
+  claim identical(result[..], (old self).waiting()) and @size() == 0
+  claim @accepted() == (old self).accepted()
 
   @handed_back += @size()
   @released -= @oldest.size
@@ -150,7 +152,7 @@ pub fn Backlog.hand_back(edit self) -> List<Job> {
 
 // Frees the room that a burst of jobs took up, if they've all gone.
 pub fn Backlog.free_if_empty(edit self) {
-  tested claim identical(@waiting(), (old self).waiting())
+  claim identical(@waiting(), (old self).waiting())
 
   if not @is_empty() { return }
   @oldest = []

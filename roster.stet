@@ -54,13 +54,15 @@ fn Roster.spare(self) -> Int { @starting + @looking + @parked.size }
 
 pub fn Roster.is_running(self, id: ThreadId) -> Bool { @activities[id] is :running }
 
+pub spec fn Roster.has_job(self, id: ThreadId) -> Bool { @activities[id] is :running | :blocked(_) }
+
 // Whether there's no worker to call or to start, however many jobs are waiting.
 pub fn Roster.is_staffed(self, target: Size) -> Bool {
   @running >= target or (@looking > 0 and @running + @spare() >= target)
 }
 
 // Whether a job could run now, and none of the workers that we have can take it.
-pub fn Roster.needs_worker(self, waiting: Size, target: Size) -> Bool {
+pub fn Roster.needs_worker(self, waiting: Int, target: Size) -> Bool {
   @running + @spare() < target and waiting > @spare() and @size() < @ceiling
 }
 

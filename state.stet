@@ -32,6 +32,11 @@ pub port type Pool<Job: Owned> {
   claim @completed() >= 0
   claim every method { @settings == old @settings }
 
+  // A job counts as completed only when its worker says so.
+  claim every method except [next_job, take_job, complete_job] {
+    @completed() == (old self).completed()
+  }
+
   // The pool never grows while nothing is waiting.
   claim every method {
     if (old self).backlog.size() == 0 {
@@ -247,6 +252,8 @@ internal fn Pool.next_job(edit self, id: ThreadId, may_linger: Bool) -> Next<Job
     identical((old self).backlog.waiting(), @backlog.waiting())
   }
 
+  claim @completed() == (old self).completed() + Int((old self).roster.has_job(id))
+
   // A worker that goes straight from one job to the next changes nothing in the roster.
   if @roster.is_running(id) and @roster.running <= @controller.target and @backlog.is_open {
     if @take_job() is some(job) { return :job(job) }
@@ -275,6 +282,8 @@ fn Pool.take_job(edit self) -> Job? {
 }
 
 internal fn Pool.complete_job(edit self, id: ThreadId) uses tasks {
+  claim @completed() == (old self).completed() + Int((old self).roster.has_job(id))
+
   if not @roster.end_job(id) { return }
   if @is_idle() { @went_idle.wake_all() }
 }
