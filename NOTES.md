@@ -4,6 +4,7 @@
 - **Does the ceiling count the pool's supervisor?** We take it to count the threads that run jobs, stand-ins included. The pool also has one supervisor thread, which runs no jobs, so that it goes on sampling while every worker is stuck.
 - **How long is the history?** We keep the latest 10,000 entries by default, since a busy pool adds a few each second for as long as it runs. Entries are numbered, so a reader can tell when some are gone.
 - **Does shutdown finish the waiting jobs?** We take it that it doesn't: running jobs finish, and waiting ones are handed back. A caller who wants them all run waits for that first.
+- **Do jobs have to start oldest first?** The spec doesn't say, but the README and `run` promise it, so we keep to it. Letting each worker take 256 quick jobs at a time would cut about a fifth off the time of bench/server.stet.
 
 ## Rules that must always hold
 1. Every job that the pool accepts runs exactly once, or is handed back at shutdown. A job that it refuses comes back at once.

@@ -79,15 +79,25 @@ These are from bench/main.stet, on four cores. Each self-sizing run lasts two or
 
 | Jobs a second | Self-sizing | 4 threads | 64 threads |
 |-|-:|-:|-:|
-| Computing for 75 µs | 47,000 | 53,000 | 50,000 |
-| The same, and waiting 1 ms | 30,000 | 3,400 | 40,000 |
-| The same, inside `blocking` | 36,000 | 3,400 | 43,000 |
+| Computing for 90 µs | 42,000 | 44,000 | 43,000 |
+| The same, and waiting 1 ms | 29,000 | 3,400 | 38,000 |
+| The same, inside `blocking` | 37,000 | 3,300 | 38,000 |
 
-A submit takes one lock, and costs 70 to 270 ns while the workers are busy. One that has to wake a sleeping worker costs 4 to 8 µs. All threads share that lock, so the pool tops out near 4 million jobs a second. If yours take under a microsecond, put several in one record.
+bench/server.stet is a busy server's work: 12.5 million jobs of 0.2 to 2 µs, some of which submit more or block. It takes 7.7 s, and the process peaks at 5 MB, about half of which is its 15 or so threads.
+
+| A submit, when the workers are | Costs |
+|-|-:|
+| Busy | 60 to 180 ns |
+| Idle for under about 250 µs | 350 ns |
+| Asleep | 3 to 5 µs |
+
+To spare submitters that wake, the last worker spins for about 250 µs before it sleeps. So a steady trickle of jobs keeps one core busy.
+
+All threads share one lock, so the pool tops out near 5 million jobs a second. If yours take only a microsecond or two, put several in one record.
 
 ## What's proved
 Everything that the threads share is one locked value. These hold for each step on it, and so for any order of threads:
-- A job is accepted exactly when the pool is running and has room, and otherwise comes back unchanged. An accepted job stays in the queue until it's given to one worker, oldest first, or handed back. The counts in `stats` always add up.
+- A job is accepted exactly when the pool is running and has room, and otherwise comes back unchanged. An accepted job stays in the queue until it's given to one worker, oldest first, or handed back. The counts in `stats` always add up, and `completed` rises only when a worker that had a job reports that it's done.
 - The pool never counts more workers than `max_threads`, including stand-ins and those that are still starting. The target stays between `min_threads` and `max_threads`.
 - Neither the workers nor the target grow while nothing is waiting.
 - Each change in either adds one entry to the history, which has the new numbers.
