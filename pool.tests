@@ -503,3 +503,20 @@ test "a stand-in is woken even if the job that called it is stopped first" {
     )
   }
 }
+
+test "a task that waits for the pool to be idle is woken when the jobs are handed back"
+    with Jobs = fixed_pool(1) {
+  start = Clock.monotonic()
+  _ = tasks.all(
+    () => run_jobs(() => {
+      submit_jobs(3, takes: 10s)
+      pause(2s)
+    }),
+    () => {
+      pause(1s)
+      expect wait_until_idle(Jobs, 1h)
+    },
+  )
+
+  expect Seen.all().handed_back == [1, 2] and Clock.monotonic() - start < 11s
+}

@@ -229,10 +229,12 @@ internal fn Pool.close(edit self) uses tasks {
   @supervisor_signal.wake_all()
 }
 
-internal fn Pool.take_unstarted(edit self) -> List<Job> {
+internal fn Pool.take_unstarted(edit self) -> List<Job> uses tasks {
   claim identical(result[..], (old self).backlog.waiting()) and @backlog.size() == 0
 
-  @backlog.hand_back()
+  jobs = @backlog.hand_back()
+  if @is_idle() { @went_idle.wake_all() }
+  jobs
 }
 
 // A worker's steps
