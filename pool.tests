@@ -255,6 +255,20 @@ test "a job that arrives as a worker retires is run" {
 
     expect Seen.all().ended.sorted() == [0, 1, 2, 3, 4, 5]
     expect is_history_sound(first_target: 2, ceiling: 2)
+
+    // A thread that's still on its way out isn't one that the system refused.
+    expect Jobs.history(0).all(entry => entry.cause is not :start_refused)
+  }
+}
+
+test "a thread that's refused for good is recorded, and asked for again" {
+  // Outside `with_threads`, a crew refuses every start.
+  with Jobs = fixed_pool(1), Crew = cores.Crew<Role>.new() {
+    Jobs.open()
+    submit(Job { id: 0 })
+    expect not start_workers(Jobs)
+    expect Jobs.history(0).map(entry => entry.cause) == [:started, :start_refused]
+    expect Jobs.stats() is Stats { threads: 0, waiting: 1, .. } and Jobs.needs_supervisor()
   }
 }
 

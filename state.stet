@@ -22,6 +22,8 @@ pub port type Pool<Job: Owned> {
   // While this is true the supervisor is going to look at the roster, so it needs no second wake.
   is_supervisor_called: Bool = false,
   went_idle: Notify,
+  // The runtime keeps the threads of retired workers for the next ones, until the pool shuts down.
+  retired_threads: [Bool; 256] = [false; 256],
 }
   // The workers and the target keep to the limits that the user set.
   claim @roster.ceiling == @settings.max_threads and @backlog.limit == @settings.max_waiting
@@ -215,6 +217,7 @@ fn Pool.record(edit self, cause: Cause) {
 
 internal fn Pool.open(edit self) uses tasks {
   @backlog.open()
+  @retired_threads = [false; 256]
   @begin_interval()
   @dispatch()
 }
@@ -242,6 +245,7 @@ internal fn Pool.take_unstarted(edit self) -> List<Job> uses tasks {
 // Returns the signal that wakes this worker.
 internal fn Pool.arrive(edit self, id: ThreadId) -> Notify {
   @roster.arrive(id)
+  @retired_threads[id] = false
   @worker_signals[id]
 }
 
@@ -323,6 +327,7 @@ internal fn Pool.is_parked(self, id: ThreadId) -> Bool { @roster.activities[id] 
 // Returns true if the worker is no longer in the pool. It stays if it has just been called.
 internal fn Pool.retire(edit self, id: ThreadId) -> Bool uses Clock, tasks {
   if not @roster.retire(id, @settings.min_threads) { return false }
+  @retired_threads[id] = true
   @record(:retired)
   @dispatch()
   true
@@ -348,6 +353,8 @@ internal fn Pool.reserve_worker(edit self) -> Bool uses Clock {
   @record(if @roster.size() > @controller.target { :stand_in } else { :started })
   true
 }
+
+internal fn Pool.has_retired_thread(self) -> Bool { @retired_threads.has(true) }
 
 internal fn Pool.unreserve_worker(edit self) uses Clock {
   @roster.unreserve()

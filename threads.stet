@@ -6,6 +6,10 @@ part of pool
 // How long the supervisor waits after the system has refused it a thread.
 const retry_delay = 10ms
 
+// While it waits for a retired worker's thread, its pauses double from one of these to the other.
+const first_thread_wait = 50us
+const longest_thread_wait = 1s
+
 // Waking a parked worker costs the submitter a system call, so the last worker that's awake first
 // looks for a job this many times.
 const tries_before_parking = 64
@@ -82,13 +86,26 @@ fn supervise<Job: Owned>(pool: port Pool<Job>) {
 // Starts the workers that are needed. Returns false if the system refused one.
 fn start_workers<Job: Owned>(pool: port Pool<Job>) -> Bool {
   while pool.reserve_worker() {
-    if not Crew.start(:worker) {
+    if not start_worker(pool) {
       pool.unreserve_worker()
       return false
     }
   }
 
   true
+}
+
+// The runtime counts a retired worker until its thread has returned, and meanwhile may turn down
+// the next. That isn't the system's refusal, so this waits for the thread.
+fn start_worker<Job: Owned>(pool: port Pool<Job>) -> Bool {
+  var delay = first_thread_wait
+  loop {
+    is_thread_due = pool.has_retired_thread()
+    if Crew.start(:worker) { return true }
+    if not is_thread_due or delay > longest_thread_wait { return false }
+    _ = as_cleanup(() => tasks.sleep(delay))
+    delay *= 2
+  }
 }
 
 fn work<Job: Owned>(pool: port Pool<Job>, handle: concurrent fn(take Job)) {
