@@ -91,7 +91,7 @@ bench/server.stet is a busy server's work: 12.5 million jobs of 0.2 to 2 µs, so
 | Idle for under about 250 µs | 350 ns |
 | Asleep | 3 to 5 µs |
 
-To spare submitters that wake, the last worker spins for about 250 µs before it sleeps. So a steady trickle of jobs keeps one core busy.
+To spare submitters that wake, the last worker spins for up to 250 µs, by the clock, before it sleeps. So a steady trickle of jobs keeps one core busy, and at one empty job a millisecond the process uses about 300 µs of processor time for each.
 
 All threads share one lock, so the pool tops out near 5 million jobs a second. If yours take only a microsecond or two, put several in one record.
 

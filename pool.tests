@@ -534,3 +534,35 @@ test "a task that waits for the pool to be idle is woken when the jobs are hande
 
   expect Seen.all().handed_back == [1, 2] and Clock.monotonic() - start < 11s
 }
+
+// Each reading takes a microsecond, as it can on a machine that needs a system call for it.
+locked type SlowClock { readings: Int = 0, start: MonotonicTime }
+
+SlowClock is Clock {
+  forward now
+
+  fn monotonic(edit self) -> MonotonicTime {
+    @readings += 1
+    @start + 1us * @readings
+  }
+
+  fn monotonic_micros(edit self) -> Int {
+    @readings += 1
+    @readings
+  }
+}
+
+test "the last worker spins for 250 µs, however slow its tries are" with Jobs = fixed_pool(1) {
+  Jobs.open()
+  submit(Job { id: 0 })
+  expect Jobs.reserve_worker()
+  _ = Jobs.arrive(1)
+  start = Clock.monotonic()
+  with Clock = SlowClock { start } {
+    // The job takes 1 ms, which mustn't count.
+    run_until_parked(Jobs, 1, _ => for _ in 0..1000 { _ = Clock.monotonic() })
+    expect 250us <= Clock.monotonic() - start - 1ms <= 255us
+  }
+
+  expect Jobs.is_parked(1)
+}

@@ -11,7 +11,10 @@ const first_thread_wait = 50us
 const longest_thread_wait = 1s
 
 // Waking a parked worker costs the submitter a system call, so the last worker that's awake first
-// looks for a job this many times.
+// looks for a job for this long.
+const longest_linger = 250us
+
+// It also stops after this many tries, since a test's clock stands still while a thread spins.
 const tries_before_parking = 64
 
 // Each try takes the lock, and may hold up a submit. So the pauses between them grow to this many
@@ -132,18 +135,20 @@ fn run_until_parked<Job: Owned>(
 ) {
   // With one core, a worker that spins only keeps the submitter from running.
   most_spins = if cores.count() > 1 { longest_pause } else { 0 }
-  var tries = 0
+  var tries = 0, may_linger = true, deadline = Clock.monotonic()
   loop {
     // After a cancel, a job's waits would all end at once. It's better handed back than half done.
     if tasks.is_canceled() { return pool.complete_job(id) }
-    match pool.next_job(id, tries < tries_before_parking) {
+    match pool.next_job(id, may_linger) {
       :job(job) => {
         handle(job)
-        tries = 0
+        (tries, may_linger) = (0, true)
       }
       :ask_again => {
+        if tries == 0 { deadline = Clock.monotonic() + longest_linger }
         tries += 1
-        spin(min(tries * tries, most_spins))
+        spin(min(tries * tries, most_spins), deadline)
+        may_linger = tries < tries_before_parking and Clock.monotonic() < deadline
       }
       :stop => return
     }
@@ -151,7 +156,10 @@ fn run_until_parked<Job: Owned>(
 }
 
 // Lets a moment pass, without a system call and without touching what other threads use.
-fn spin(count: Int) {
-  for _ in 0..count { _ = Clock.monotonic() }
+fn spin(count: Int, deadline: MonotonicTime) {
+  for _ in 0..count {
+    if Clock.monotonic() >= deadline { break }
+  }
+
   _ = tasks.sleep(0s)
 }
