@@ -34,10 +34,12 @@ pub port type Pool<Job: Owned> {
   claim @completed() >= 0
   claim every method { @settings == old @settings }
 
-  // A job counts as completed only when its worker says so.
-  claim every method except [next_job, take_job, complete_job] {
-    @completed() == (old self).completed()
-  }
+  // Most of the counts are worked out from others. So these tie each to the steps that it's meant
+  // to count, and each of those steps says what it adds.
+  claim every method except [submit] { @backlog.accepted() == (old self).backlog.accepted() }
+  claim every method except [take_unstarted] { @backlog.handed_back == old @backlog.handed_back }
+  claim every method except [abort_job] { @panicked == old @panicked }
+  claim every method except [next_job, complete_job] { @completed() == (old self).completed() }
 
   // The pool never grows while nothing is waiting.
   claim every method {
@@ -57,7 +59,7 @@ pub port type Pool<Job: Owned> {
   }
 
   // Only these put a job in the backlog or take one out, and each says which.
-  claim every method except [submit, next_job, take_job, take_unstarted] {
+  claim every method except [submit, next_job, take_unstarted] {
     identical(@backlog.waiting(), (old self).backlog.waiting())
   }
 
@@ -87,6 +89,7 @@ internal type Next<Job> = job(Job) | ask_again | stop
 
 pub fn Pool.new(settings: Settings = Settings {}) -> Pool<Job> uses tasks {
   claim result.settings == settings and result.backlog.accepted() == 0 and result.is_dispatched()
+  claim result.completed() == 0 and result.panicked == 0 and result.backlog.handed_back == 0
 
   new_pool(settings, jobs_per_batch)
 }
@@ -111,6 +114,7 @@ pub fn Pool.submit(edit self, take job: Job) fails Refused<Job> uses tasks {
   claim succeeds == (old @backlog.is_open and has_room)
   claim if succeeds {
     identical(@backlog.waiting(), (old self).backlog.waiting() + [old job])
+      and @backlog.accepted() == (old self).backlog.accepted() + 1
   } else {
     identical(self, old self)
   }
@@ -131,6 +135,12 @@ pub fn Pool.stats(self) -> Stats {
       + result.completed
       + result.panicked
       + result.handed_back
+
+  claim result.accepted == @backlog.accepted() and result.handed_back == @backlog.handed_back
+  claim result.completed == @completed() and result.panicked == @panicked
+  claim result.waiting == @backlog.waiting().size
+  claim result.running == @roster.running and result.blocked == @roster.blocked
+  claim result.threads == @roster.size() and result.target == @controller.target
 
   Stats {
     target: @controller.target,
@@ -234,6 +244,7 @@ internal fn Pool.close(edit self) uses tasks {
 
 internal fn Pool.take_unstarted(edit self) -> List<Job> uses tasks {
   claim identical(result[..], (old self).backlog.waiting()) and @backlog.size() == 0
+  claim @backlog.handed_back == old @backlog.handed_back + result.size
 
   jobs = @backlog.hand_back()
   if @is_idle() { @went_idle.wake_all() }
@@ -262,13 +273,13 @@ internal fn Pool.next_job(edit self, id: ThreadId, may_linger: Bool) -> Next<Job
 
   // A worker that goes straight from one job to the next changes nothing in the roster.
   if @roster.is_running(id) and @roster.running <= @controller.target and @backlog.is_open {
-    if @take_job() is some(job) { return :job(job) }
+    if take_job(edit @backlog, edit @ran_dry) is some(job) { return :job(job) }
   }
 
   @complete_job(id)
   if not @backlog.is_open or @is_parked(id) { return :stop }
   if @roster.running < @controller.target {
-    if @take_job() is some(job) {
+    if take_job(edit @backlog, edit @ran_dry) is some(job) {
       @roster.begin_job(id)
       @dispatch()
       return :job(job)
@@ -281,9 +292,10 @@ internal fn Pool.next_job(edit self, id: ThreadId, may_linger: Bool) -> Next<Job
   :stop
 }
 
-fn Pool.take_job(edit self) -> Job? {
-  job = try @backlog.take_oldest()
-  if @backlog.is_empty() { @ran_dry = true }
+// This is only half of a step, so it isn't a method, which would have to keep the pool's claims.
+fn take_job<Job: Owned>(edit jobs: Backlog<Job>, edit ran_dry: Bool) -> Job? {
+  job = try jobs.take_oldest()
+  if jobs.is_empty() { ran_dry = true }
   job
 }
 
@@ -296,6 +308,8 @@ internal fn Pool.complete_job(edit self, id: ThreadId) uses tasks {
 
 // Counts the worker's job as having panicked, if it had one. The job isn't run again.
 internal fn Pool.abort_job(edit self, id: ThreadId) uses tasks {
+  claim @panicked == old @panicked + Int((old self).roster.has_job(id))
+
   if not @roster.end_job(id) { return }
   @panicked += 1
   @wake_called_workers()
