@@ -63,6 +63,7 @@ pub port type Pool<Job: Owned> {
     identical(@backlog.waiting(), (old self).backlog.waiting())
   }
 
+  claim every method except [open, close] { @backlog.is_open == old @backlog.is_open }
   claim every method {
     if (old self).is_dispatched() { @is_dispatched() }
   }
@@ -226,6 +227,8 @@ fn Pool.record(edit self, cause: Cause) {
 // Starting and stopping
 
 internal fn Pool.open(edit self) uses tasks {
+  claim @backlog.is_open
+
   @backlog.open()
   @retired_threads = [false; 256]
   @begin_interval()
@@ -236,6 +239,8 @@ internal fn Pool.is_open(self) -> Bool { @backlog.is_open }
 
 // Stops accepting jobs and starting them, and wakes every thread so that it leaves.
 internal fn Pool.close(edit self) uses tasks {
+  claim not @backlog.is_open
+
   @backlog.close()
   while @roster.unpark_latest() is not none {}
   @wake_called_workers()
@@ -263,6 +268,22 @@ internal fn Pool.arrive(edit self, id: ThreadId) -> Notify {
 // Counts the worker's last job as completed, if it had one, and returns its next. If there's none
 // that it may run, it's parked, unless it's about to leave or may linger.
 internal fn Pool.next_job(edit self, id: ThreadId, may_linger: Bool) -> Next<Job> uses tasks {
+  spec others_running = old @roster.running - Int((old self).roster.is_running(id))
+  spec has_room = others_running < old @controller.target
+  spec could_run = old @backlog.is_open and (old self).backlog.size() > 0 and has_room
+
+  // A worker that's awake gets a job exactly when one could run.
+  claim (result is :job(_)) == (could_run and not (old self).is_parked(id))
+
+  // No job starts after the pool has closed, or puts it over its target, or goes uncounted.
+  claim if result is :job(_) {
+    @backlog.is_open and @roster.running <= @controller.target and @roster.is_running(id)
+  }
+
+  // A worker that's sent to sleep is one that can be called again.
+  claim (result is :stop) == (@is_parked(id) or not @backlog.is_open)
+  claim if result is :ask_again { may_linger and @roster.looking == 1 }
+
   claim if result is :job(job) {
     identical((old self).backlog.waiting(), [job] + @backlog.waiting())
   } else {
@@ -294,6 +315,17 @@ internal fn Pool.next_job(edit self, id: ThreadId, may_linger: Bool) -> Next<Job
 
 // This is only half of a step, so it isn't a method, which would have to keep the pool's claims.
 fn take_job<Job: Owned>(edit jobs: Backlog<Job>, edit ran_dry: Bool) -> Job? {
+  claim (result is none) == ((old jobs).size() == 0)
+  claim if result is some(job) {
+    identical((old jobs).waiting(), [job] + jobs.waiting())
+      and jobs.started() == (old jobs).started() + 1
+  } else {
+    identical(jobs, old jobs)
+  }
+
+  // The sample has to know if this emptied the backlog, or the pool might grow though it keeps up.
+  claim ran_dry == (old ran_dry or (result is not none and jobs.size() == 0))
+
   job = try jobs.take_oldest()
   if jobs.is_empty() { ran_dry = true }
   job
@@ -301,6 +333,7 @@ fn take_job<Job: Owned>(edit jobs: Backlog<Job>, edit ran_dry: Bool) -> Job? {
 
 internal fn Pool.complete_job(edit self, id: ThreadId) uses tasks {
   claim @completed() == (old self).completed() + Int((old self).roster.has_job(id))
+  claim @roster.running == old @roster.running - Int((old self).roster.is_running(id))
 
   if not @roster.end_job(id) { return }
   if @is_idle() { @went_idle.wake_all() }
