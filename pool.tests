@@ -552,17 +552,17 @@ SlowClock is Clock {
   }
 }
 
-test "the last worker spins for 250 µs, however slow its tries are" with Jobs = fixed_pool(1) {
-  Jobs.open()
-  submit(Job { id: 0 })
-  expect Jobs.reserve_worker()
-  _ = Jobs.arrive(1)
+test "the last worker spins for 250 µs, however slow its tries are" {
   start = Clock.monotonic()
-  with Clock = SlowClock { start } {
+  with Clock = SlowClock { start }, Jobs = fixed_pool(1) {
+    Jobs.open()
+    submit(Job { id: 0 })
+    expect Jobs.reserve_worker()
+    _ = Jobs.arrive(1)
+
     // The job takes 1 ms, which mustn't count.
     run_until_parked(Jobs, 1, _ => for _ in 0..1000 { _ = Clock.monotonic() })
     expect 250us <= Clock.monotonic() - start - 1ms <= 255us
+    expect Jobs.is_parked(1)
   }
-
-  expect Jobs.is_parked(1)
 }
