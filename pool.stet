@@ -73,7 +73,7 @@ pub fn run<Job: Owned, R: Copy + Owned, E: Copy>(
 pub fn blocking<Job: Owned, R: Owned, E>(pool: port Pool<Job>, wait: fn() -> R fails E) -> R fails E
     uses tasks {
   id = this_thread()
-  if pool.block(id) is some(stand_in) { stand_in.wake_all() }
+  if pool.block(id) is some(stand_in) { wake(stand_in) }
   result = wait() catch failure {
     pool.unblock(id)
     fail failure

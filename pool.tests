@@ -287,6 +287,21 @@ test "a blocked worker gets a stand-in, which retires later" with Jobs = pool_of
   })
 }
 
+test "a parked worker stands in at once" with Jobs = pool_of(1, ceiling: 2) {
+  run_jobs(() => {
+    // These leave two workers parked.
+    for id in 0..2 { submit(Job { id, takes: 100ms, blocks: true }) }
+    expect wait_until_idle(Jobs)
+    atomic Jobs {
+      Jobs.submit(Job { id: 2, takes: 5s, blocks: true })
+      Jobs.submit(Job { id: 3 })
+    }
+
+    pause(100ms)
+    expect Seen.all().ended[2..] == [3]
+  })
+}
+
 test "stand-ins stop at the ceiling" with Jobs = pool_of(1, ceiling: 4) {
   run_jobs(() => {
     for id in 0..12 { submit(Job { id, takes: 1s, blocks: true }) }

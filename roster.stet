@@ -37,6 +37,13 @@ pub type Roster {
   claim every pub method except [reserve] { @size() <= (old self).size() }
   claim every pub method { @ceiling == old @ceiling }
 
+  // A parked worker is asleep, so it can only be put to work by a step that says whom to wake.
+  claim every pub method except [call, unpark_latest] {
+    every id: ThreadId {
+      if old @activities[id] is :parked { @activities[id] is :parked | :absent }
+    }
+  }
+
 pub fn Roster.new(ceiling: Size) -> Roster {
   claim result.ceiling == ceiling and result.size() == 0
 

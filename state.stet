@@ -68,6 +68,19 @@ pub port type Pool<Job: Owned> {
     if (old self).is_dispatched() { @is_dispatched() }
   }
 
+  // Each thread goes on waiting on the signal that it was given.
+  claim @worker_signals.size == 256
+  claim every method {
+    @worker_signals == old @worker_signals
+      and @supervisor_signal == old @supervisor_signal
+      and @went_idle == old @went_idle
+  }
+
+// `is_dispatched` counts on the workers that have been called, so each has to be woken. Only these
+// steps call one, and each has a claim about its wake.
+claim never uses Roster.call except [Pool.dispatch, Pool.block]
+claim never uses Roster.unpark_latest except [Roster.call, Pool.close]
+
 // A view of the pool at one moment.
 pub data Stats {
   // How many jobs the pool lets run at once, not counting blocked ones.
@@ -178,16 +191,23 @@ internal fn Pool.settings(self) -> Settings { @settings }
 // this.
 fn Pool.dispatch(edit self) {
   claim @is_dispatched()
+  claim every id: ThreadId {
+    if (old self).is_parked(id) and not @is_parked(id) {
+      wake((old self).worker_signals[id]) called
+    }
+  }
+
+  claim if @is_supervisor_called and not old @is_supervisor_called {
+    wake(old @supervisor_signal) called
+  }
 
   // Counting the waiting jobs costs cache misses, so it's only done if the count could matter.
   if @roster.is_staffed(@controller.target) { return }
-  if @roster.call(@backlog.size(), @controller.target) is some(id) {
-    @worker_signals[id].wake_all()
-  }
+  if @roster.call(@backlog.size(), @controller.target) is some(id) { wake(@worker_signals[id]) }
 
   if not @is_supervisor_called and @roster.needs_worker(@backlog.size(), @controller.target) {
     @is_supervisor_called = true
-    @supervisor_signal.wake_all()
+    wake(@supervisor_signal)
   }
 }
 
@@ -211,6 +231,9 @@ spec fn Pool.is_dispatched(self) -> Bool {
     @is_supervisor_called or not @roster.needs_worker(waiting, @controller.target)
   not @backlog.is_open or (is_worker_called and is_start_requested)
 }
+
+// A claim can't name `wake_all`, so every wake goes through this.
+fn wake(signal: Notify) { signal.wake_all() }
 
 fn Pool.record(edit self, cause: Cause) {
   @resizes.add(Resize {
@@ -239,20 +262,24 @@ internal fn Pool.is_open(self) -> Bool { @backlog.is_open }
 
 // Stops accepting jobs and starting them, and wakes every thread so that it leaves.
 internal fn Pool.close(edit self) uses tasks {
-  claim not @backlog.is_open
+  claim not @backlog.is_open and wake(old @supervisor_signal) called
+  claim every id: ThreadId {
+    if (old self).is_parked(id) { wake((old self).worker_signals[id]) called }
+  }
 
   @backlog.close()
   while @roster.unpark_latest() is not none {}
   @wake_called_workers()
-  @supervisor_signal.wake_all()
+  wake(@supervisor_signal)
 }
 
 internal fn Pool.take_unstarted(edit self) -> List<Job> uses tasks {
   claim identical(result[..], (old self).backlog.waiting()) and @backlog.size() == 0
   claim @backlog.handed_back == old @backlog.handed_back + result.size
+  claim if @is_idle() { wake(old @went_idle) called }
 
   jobs = @backlog.hand_back()
-  if @is_idle() { @went_idle.wake_all() }
+  if @is_idle() { wake(@went_idle) }
   jobs
 }
 
@@ -260,6 +287,8 @@ internal fn Pool.take_unstarted(edit self) -> List<Job> uses tasks {
 
 // Returns the signal that wakes this worker.
 internal fn Pool.arrive(edit self, id: ThreadId) -> Notify {
+  claim result == @worker_signals[id]
+
   @roster.arrive(id)
   @retired_threads[id] = false
   @worker_signals[id]
@@ -334,25 +363,34 @@ fn take_job<Job: Owned>(edit jobs: Backlog<Job>, edit ran_dry: Bool) -> Job? {
 internal fn Pool.complete_job(edit self, id: ThreadId) uses tasks {
   claim @completed() == (old self).completed() + Int((old self).roster.has_job(id))
   claim @roster.running == old @roster.running - Int((old self).roster.is_running(id))
+  claim if @is_idle() and not (old self).is_idle() { wake(old @went_idle) called }
 
   if not @roster.end_job(id) { return }
-  if @is_idle() { @went_idle.wake_all() }
+  if @is_idle() { wake(@went_idle) }
 }
 
 // Counts the worker's job as having panicked, if it had one. The job isn't run again.
 internal fn Pool.abort_job(edit self, id: ThreadId) uses tasks {
   claim @panicked == old @panicked + Int((old self).roster.has_job(id))
+  claim if @is_idle() and not (old self).is_idle() { wake(old @went_idle) called }
 
   if not @roster.end_job(id) { return }
   @panicked += 1
   @wake_called_workers()
-  if @is_idle() { @went_idle.wake_all() }
+  if @is_idle() { wake(@went_idle) }
 }
 
 // Returns the signal of a stand-in that the caller has to wake. That takes a system call, which
 // would hold up every thread if it were made here, and the stand-in might then take the core from
 // the thread that has the lock.
 internal fn Pool.block(edit self, id: ThreadId) -> Notify? uses tasks {
+  claim every other: ThreadId {
+    if (old self).is_parked(other) and not @is_parked(other) { result == @worker_signals[other] }
+  }
+
+  // The job stops counting toward the target.
+  claim @roster.running == old @roster.running - Int((old self).roster.is_running(id))
+
   @roster.block(id)
   stand_in = @roster.call(@backlog.size(), @controller.target)
   @dispatch()
@@ -361,9 +399,13 @@ internal fn Pool.block(edit self, id: ThreadId) -> Notify? uses tasks {
 
 // Makes up for a job that was stopped just after `block`, before it could wake its stand-in.
 fn Pool.wake_called_workers(self) {
+  claim every id: ThreadId {
+    if @roster.activities[id] is :looking { wake(@worker_signals[id]) called }
+  }
+
   if @roster.looking == 0 { return }
   for id, activity in @roster.activities {
-    if activity is :looking { @worker_signals[id].wake_all() }
+    if activity is :looking { wake(@worker_signals[id]) }
   }
 }
 
