@@ -69,12 +69,28 @@ pub type Controller {
   silence: Size = 0,
   patience: Size = least_patience,
 }
-  claim @minimum <= @target <= @maximum
+  claim @minimum <= @target <= @maximum and @patience >= least_patience
   claim if @baseline is some(before) {
     @minimum <= before.target <= @maximum and is_one_step(before.target, @target)
   }
 
+  claim if @baseline is some(before) { (@target > before.target) == (@direction is :up) }
+
 spec fn is_one_step(from: Int, to: Int) -> Bool { from != to and to <= 2 * from and from <= 2 * to }
+
+// Whether a change's reason names the right targets, and fits the way that it went.
+spec fn is_reason_right(change: Change, sample: Sample) -> Bool {
+  match change.reason {
+    :probing(latest) => latest.target == change.from
+    :helped(before, after) => after.target == change.from
+      and is_improvement(before, after)
+      and (change.to > change.from) == (after.target > before.target)
+    :reverted(before, after) => after.target == change.from
+      and before.target == change.to
+      and not is_improvement(before, after)
+    :stalled => change.to == change.from + 1 and sample.completed == 0 and sample.waiting > 0
+  }
+}
 
 pub fn Controller.new(
   minimum: ThreadCount,
@@ -89,7 +105,7 @@ pub fn Controller.new(
 
 // Takes the next interval's sample, and returns the change that it made to the target, if any.
 pub fn Controller.observe(edit self, sample: Sample) -> Change? uses nothing {
-  claim if sample.waiting == 0 { @target == old @target }
+  claim if sample.waiting == 0 or sample.ran_dry { @target == old @target }
   claim @minimum == old @minimum and @maximum == old @maximum
 
   // Every change is reported, and one bad sample can't do more than double or halve the target.
@@ -98,6 +114,8 @@ pub fn Controller.observe(edit self, sample: Sample) -> Change? uses nothing {
   } else {
     @target == old @target
   }
+
+  claim if result is some(change) { is_reason_right(change, sample) }
 
   // A pool that keeps up finishes jobs as fast as they come, which says nothing about its size.
   if sample.waiting == 0 or sample.ran_dry {
@@ -177,7 +195,7 @@ fn is_worthwhile(fewer: Measurement, more: Measurement) -> Bool {
 
 // Moves the target by up to `stride`, or turns around if it's already at its limit.
 fn Controller.begin_trial(edit self, latest: Measurement, stride: Int, reason: Reason) -> Change? {
-  proved require latest.target == @target and stride > 0
+  proved require latest.target == @target and stride > 0 and @baseline is none
 
   from = @target
   to = match @direction {
@@ -197,6 +215,8 @@ fn Controller.begin_trial(edit self, latest: Measurement, stride: Int, reason: R
 
 // Rests, and then tries the other direction.
 fn Controller.turn_around(edit self) {
+  proved require @baseline is none
+
   @direction = if @direction == :up { :down } else { :up }
   @rest_left = @next_rest
   @next_rest = min(2 * @next_rest, longest_rest)

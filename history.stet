@@ -54,6 +54,8 @@ fn describe(measurement: Measurement) -> Text {
 // Keeps the latest `limit` entries.
 pub type History { limit: Size, entries: Deque<Resize> = Deque(), pub readonly count: Size = 0 }
   where limit > 0
+  claim @entries.size == min(@count, @limit)
+  claim every at, entry in @entries.items() { entry.number == @count - @entries.size + at }
 
 pub fn History.new(limit: Size) -> History {
   require limit > 0
@@ -67,6 +69,9 @@ pub fn History.add(edit self, entry: Resize) {
   require entry.number == @count
   claim @count == old @count + 1 and identical(@latest(), some(entry))
 
+  // No entry is changed, and only the oldest is dropped.
+  claim identical(@entries.items(), (old @entries.items() + [entry])[Int(old @count >= @limit)..])
+
   @entries.push_back(entry)
   @count += 1
   if @entries.size > @limit { @entries.pop_front() }
@@ -74,6 +79,9 @@ pub fn History.add(edit self, entry: Resize) {
 
 // Returns the entries that it still has, from number `first` on.
 pub fn History.since(self, first: Size) -> List<Resize> {
+  claim result.size == max(min(@count - first, @entries.size), 0)
+  claim every at, entry in result { identical(entry, @entries[@entries.size - result.size + at]) }
+
   wanted = (@count - first).clamp(0, @entries.size)
   List.filled_by(wanted, offset => @entries[@entries.size - wanted + offset])
 }

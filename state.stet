@@ -48,13 +48,14 @@ pub port type Pool<Job: Owned> {
     }
   }
 
-  // Each change of size adds one entry to the history, which has the new size.
+  // Each change of size adds one entry to the history, which explains it. Nothing else does.
   claim every method {
     if @roster.size() != (old self).roster.size() or @controller.target != old @controller.target {
       @resizes.count == old @resizes.count + 1
         and @resizes.latest() is some(entry)
-        and entry.threads == @roster.size()
-        and entry.target == @controller.target
+        and explains(entry, old self, self)
+    } else {
+      identical(@resizes, old @resizes)
     }
   }
 
@@ -235,8 +236,33 @@ spec fn Pool.is_dispatched(self) -> Bool {
 // A claim can't name `wake_all`, so every wake goes through this.
 fn wake(signal: Notify) { signal.wake_all() }
 
-fn Pool.record(edit self, cause: Cause) {
-  @resizes.add(Resize {
+// Whether an entry has the numbers that a step left, and a cause that fits what the step did.
+spec fn explains<Job: Owned>(entry: Resize, before: Pool<Job>, after: Pool<Job>) -> Bool {
+  added = after.roster.size() - before.roster.size()
+  is_cause_right = match entry.cause {
+    :retargeted(change) => added == 0
+      and change.from == before.controller.target
+      and change.to == after.controller.target
+    :started => added == 1 and entry.threads <= entry.target
+    :stand_in => added == 1 and entry.target < entry.threads <= entry.target + entry.blocked
+    :start_refused => added == -1 and after.roster.starting < before.roster.starting
+    :retired => added == -1
+      and after.roster.parked.size < before.roster.parked.size
+      and entry.threads >= after.settings.min_threads
+    :shut_down => added == -1 and not after.backlog.is_open
+  }
+
+  is_cause_right
+    and (entry.cause is :retargeted(_) or after.controller.target == before.controller.target)
+    and entry.threads == after.roster.size()
+    and entry.target == after.controller.target
+    and entry.blocked == after.roster.blocked
+    and entry.waiting == after.backlog.size()
+}
+
+// Returns the history's next entry, for a change that has just been made.
+fn Pool.entry_for(self, cause: Cause) -> Resize {
+  Resize {
     number: @resizes.count,
     at: Clock.now(),
     cause,
@@ -244,7 +270,7 @@ fn Pool.record(edit self, cause: Cause) {
     target: @controller.target,
     blocked: @roster.blocked,
     waiting: @backlog.size(),
-  })
+  }
 }
 
 // Starting and stopping
@@ -417,7 +443,7 @@ internal fn Pool.is_parked(self, id: ThreadId) -> Bool { @roster.activities[id] 
 internal fn Pool.retire(edit self, id: ThreadId) -> Bool uses Clock, tasks {
   if not @roster.retire(id, @settings.min_threads) { return false }
   @retired_threads[id] = true
-  @record(:retired)
+  @resizes.add(@entry_for(:retired))
   @dispatch()
   true
 }
@@ -426,7 +452,7 @@ internal fn Pool.leave(edit self, id: ThreadId) uses Clock {
   require not @backlog.is_open
 
   @roster.leave(id)
-  @record(:shut_down)
+  @resizes.add(@entry_for(:shut_down))
 }
 
 // The supervisor's steps
@@ -439,7 +465,8 @@ internal fn Pool.needs_supervisor(self) -> Bool { @is_supervisor_called or not @
 internal fn Pool.reserve_worker(edit self) -> Bool uses Clock {
   @is_supervisor_called = @backlog.is_open and @roster.reserve(@backlog.size(), @controller.target)
   if not @is_supervisor_called { return false }
-  @record(if @roster.size() > @controller.target { :stand_in } else { :started })
+  cause: Cause = if @roster.size() > @controller.target { :stand_in } else { :started }
+  @resizes.add(@entry_for(cause))
   true
 }
 
@@ -448,7 +475,7 @@ internal fn Pool.has_retired_thread(self) -> Bool { @retired_threads.has(true) }
 internal fn Pool.unreserve_worker(edit self) uses Clock {
   @roster.unreserve()
   @is_supervisor_called = true
-  @record(:start_refused)
+  @resizes.add(@entry_for(:start_refused))
 }
 
 // Tells the controller what has happened since the last sample, which was `elapsed` ago.
@@ -466,7 +493,7 @@ internal fn Pool.take_sample(edit self, elapsed: Period) uses Clock, tasks {
   @begin_interval()
   if sample.completed == 0 { @backlog.free_if_empty() }
   change = @controller.observe(sample) else return
-  @record(:retargeted(change))
+  @resizes.add(@entry_for(:retargeted(change)))
   @dispatch()
 }
 
