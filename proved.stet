@@ -5,8 +5,58 @@ import ./pool
 
 locked port Jobs = pool.Pool<Int>
 
+data Broken {}
+
+// The code that a user gives the pool.
 port User {
-  wait()
+  body() fails Broken
+  handle(job: Int)
+  hand_back(jobs: [Int]) fails Broken
+  wait() fails Broken
+}
+
+pub fn run() {
+  // Whether `body` returns or fails, the pool hands back what's left, once.
+  claim User.hand_back.calls.size <= 1
+  claim if not fails pool.NoThreads { User.hand_back called }
+  claim if fails pool.NoThreads { User.body never called }
+  claim before User.hand_back(jobs) { last Jobs.take_unstarted returned left and left == jobs }
+
+  // By then it has closed, so no job can be added, and its threads have left.
+  claim before Jobs.take_unstarted() { Jobs.close called and pool.run_threads returned _ }
+  claim Jobs.take_unstarted.calls.size <= 1 and Jobs.open.calls.size <= 1
+
+  // No failure of the user's is swallowed.
+  claim if succeeds { User.body returned _ and User.hand_back returned _ }
+
+  pool.run(
+    Jobs,
+    handle: job => User.handle(job),
+    hand_back: jobs => User.hand_back(jobs),
+    body: () => User.body(),
+  )
+}
+
+pub fn run_body() {
+  // The pool is open while `body` runs, and is closed afterward however that ends.
+  claim before User.body() { Jobs.open called and Jobs.close never called }
+  claim after Jobs.open returned _ { Jobs.close called }
+
+  _ = pool.run_body(Jobs, () => User.body())
+}
+
+pub fn run_until_parked(id: u8) {
+  // A worker calls the handler once with each job that it's given, before it asks for another.
+  claim before User.handle(job) { last Jobs.next_job returned :job(given) and given == job }
+  claim before User.handle(_) { User.handle.calls.size + 1 == jobs_given() }
+  claim before Jobs.next_job(_, _) { User.handle.calls.size == jobs_given() }
+  claim User.handle.calls.size == jobs_given()
+
+  pool.run_until_parked(Jobs, id, job => User.handle(job))
+}
+
+spec fn jobs_given() -> Int {
+  Jobs.next_job.calls.count(call => call.result is some(:job(_)))
 }
 
 pub fn blocking() {
@@ -14,6 +64,11 @@ pub fn blocking() {
   claim before User.wait() {
     Jobs.block called and after Jobs.block returned some(stand_in) { pool.wake(stand_in) called }
   }
+
+  // The job is blocked for just as long as it waits, even if the wait fails.
+  claim before User.wait() { Jobs.unblock never called }
+  claim after Jobs.block(id) returned _ { Jobs.unblock(id) called }
+  claim Jobs.block.calls.size == 1 and Jobs.unblock.calls.size == 1 and User.wait.calls.size == 1
 
   pool.blocking(Jobs, () => User.wait())
 }

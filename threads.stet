@@ -50,7 +50,7 @@ fn run_threads<Job: Owned, R: Copy + Owned, E: Copy>(
 
 fn this_thread() -> ThreadId { u8(ThisCore.me()) }
 
-fn run_body<Job: Owned, R: Copy + Owned, E: Copy>(
+internal fn run_body<Job: Owned, R: Copy + Owned, E: Copy>(
   pool: port Pool<Job>,
   body: concurrent fn() -> R fails E,
 ) -> Ending<R, E>? {
@@ -128,7 +128,7 @@ fn work<Job: Owned>(pool: port Pool<Job>, handle: concurrent fn(take Job)) {
   pool.leave(id)
 }
 
-fn run_until_parked<Job: Owned>(
+internal fn run_until_parked<Job: Owned>(
   pool: port Pool<Job>,
   id: ThreadId,
   handle: concurrent fn(take Job),
