@@ -17,6 +17,9 @@ Refused<Job> is Shown {
   }
 }
 
+// No count can overflow while this one doesn't. At 5 million jobs a second, it lasts 450 years.
+const most_jobs = Size.largest()
+
 pub type BatchSize = Size where it > 0
 
 // A job joins `newest`, waits in `batches` if there are many, and is taken from `oldest`. So the
@@ -47,6 +50,8 @@ pub type Backlog<Job: Owned> {
   claim @in_batches == joined(@batches.items()).size
   claim every batch in @batches.items() { batch.size > 0 }
   claim every room in @spare_room { room.size == 0 }
+  claim @released >= @oldest.size and @handed_back >= 0
+  claim @released + @in_batches + @newest.size + @handed_back <= most_jobs
 
 spec fn joined<Job: Owned>(batches: [List<Job>]) -> [Job] {
   if batches.size == 0 { [] } else { batches[0] + joined(batches[1..]) }
@@ -92,6 +97,7 @@ pub fn Backlog.add(edit self, take job: Job) fails Refused<Job> {
 
   if not @is_open { fail Refused { job, reason: :closed } }
   if @limit is some(most) and @size() >= most { fail Refused { job, reason: :full } }
+  if @accepted() == most_jobs { panic("the pool has counted all the jobs that it can") }
   if @newest.size >= @batch_size { @store_batch() }
   @newest.push(job)
 }
@@ -138,11 +144,12 @@ pub fn Backlog.hand_back(edit self) -> List<Job> {
   claim identical(result[..], (old self).waiting()) and @size() == 0
   claim @accepted() == (old self).accepted()
 
-  @handed_back += @size()
+  count = @size()
+  @handed_back += count
   @released -= @oldest.size
   var jobs = replace(edit @oldest, [])
   jobs.reverse()
-  jobs.reserve(@size())
+  jobs.reserve(count - jobs.size)
   while @batches.pop_front() is some(batch) { jobs.append(batch) }
   @in_batches = 0
   jobs.append(replace(edit @newest, []))

@@ -70,6 +70,7 @@ pub type Controller {
   patience: Size = least_patience,
 }
   claim @minimum <= @target <= @maximum and @patience >= least_patience
+  claim 0 <= @window.completed < jobs_per_thread * (settings.most_threads + Size.largest())
   claim if @baseline is some(before) {
     @minimum <= before.target <= @maximum and is_one_step(before.target, @target)
   }
@@ -124,7 +125,7 @@ pub fn Controller.observe(edit self, sample: Sample) -> Change? uses nothing {
     return none
   }
 
-  @silence = if sample.completed == 0 { @silence + 1 } else { 0 }
+  if sample.completed == 0 { @silence += 1 } else { @silence = 0 }
   if @silence >= @patience and @target + sample.blocked < @maximum { return @relieve_stall() }
 
   latest = try @measure(sample)
@@ -145,10 +146,13 @@ fn Controller.relieve_stall(edit self) -> Change {
   @baseline = none
   @window = Window {}
   @silence = 0
-  @patience *= 2
+  @patience = doubled(@patience)
   @target += 1
   Change { from: @target - 1, to: @target, reason: :stalled }
 }
+
+// A number of samples that's too large to count is as good as forever.
+fn doubled(samples: Size) -> Size { samples.plus_capped(samples) }
 
 // Adds a sample to the window, and returns a measurement once that holds enough jobs.
 fn Controller.measure(edit self, sample: Sample) -> Measurement? {
@@ -160,7 +164,7 @@ fn Controller.measure(edit self, sample: Sample) -> Measurement? {
   }
 
   // Long jobs leave long gaps between completions, and those aren't stalls.
-  @patience = max(2 * @window.longest_silence, least_patience)
+  @patience = max(doubled(@window.longest_silence), least_patience)
   @window = Window {}
   Measurement { target: @target, jobs_per_second: F64(completed) / elapsed.float_seconds() }
 }

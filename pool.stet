@@ -11,6 +11,8 @@
 
 pub module
 
+must only panic explicitly
+
 part state, threads
 
 import cores

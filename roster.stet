@@ -130,7 +130,10 @@ pub fn Roster.block(edit self, id: ThreadId) {
       @blocked += 1
       @activities[id] = :blocked(1)
     }
-    :blocked(calls) => @activities[id] = :blocked(calls + 1)
+    :blocked(calls) => {
+      more = Size.of(calls + 1) else panic("a job can't be in that many calls at once")
+      @activities[id] = :blocked(more)
+    }
     :absent | :looking | :parked => {}
   }
 }

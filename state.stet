@@ -31,7 +31,7 @@ pub port type Pool<Job: Owned> {
     and @controller.maximum == @settings.max_threads
 
   // Each job that has left the backlog to be run is with a worker, or has ended.
-  claim @completed() >= 0
+  claim @completed() >= 0 and @ended_at_sample <= @completed() + @panicked
   claim every method { @settings == old @settings }
 
   // Most of the counts are worked out from others. So these tie each to the steps that it's meant
@@ -273,6 +273,9 @@ fn Pool.entry_for(self, cause: Cause) -> Resize {
   }
 }
 
+// A step can't assume what its thread did before, since other threads' steps come in between.
+fn out_of_turn(step: Str) -> never { panic("one of the pool's threads called {step} out of turn") }
+
 // Starting and stopping
 
 internal fn Pool.open(edit self) uses tasks {
@@ -315,6 +318,7 @@ internal fn Pool.take_unstarted(edit self) -> List<Job> uses tasks {
 internal fn Pool.arrive(edit self, id: ThreadId) -> Notify {
   claim result == @worker_signals[id]
 
+  if @roster.starting == 0 or @roster.activities[id] is not :absent { out_of_turn("arrive") }
   @roster.arrive(id)
   @retired_threads[id] = false
   @worker_signals[id]
@@ -352,6 +356,7 @@ internal fn Pool.next_job(edit self, id: ThreadId, may_linger: Bool) -> Next<Job
     if take_job(edit @backlog, edit @ran_dry) is some(job) { return :job(job) }
   }
 
+  if @roster.activities[id] is :absent { out_of_turn("next_job") }
   @complete_job(id)
   if not @backlog.is_open or @is_parked(id) { return :stop }
   if @roster.running < @controller.target {
@@ -449,8 +454,7 @@ internal fn Pool.retire(edit self, id: ThreadId) -> Bool uses Clock, tasks {
 }
 
 internal fn Pool.leave(edit self, id: ThreadId) uses Clock {
-  require not @backlog.is_open
-
+  if @backlog.is_open or @roster.activities[id] is not :looking { out_of_turn("leave") }
   @roster.leave(id)
   @resizes.add(@entry_for(:shut_down))
 }
@@ -473,6 +477,7 @@ internal fn Pool.reserve_worker(edit self) -> Bool uses Clock {
 internal fn Pool.has_retired_thread(self) -> Bool { @retired_threads.has(true) }
 
 internal fn Pool.unreserve_worker(edit self) uses Clock {
+  if @roster.starting == 0 { out_of_turn("unreserve_worker") }
   @roster.unreserve()
   @is_supervisor_called = true
   @resizes.add(@entry_for(:start_refused))

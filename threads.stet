@@ -48,7 +48,9 @@ fn run_threads<Job: Owned, R: Copy + Owned, E: Copy>(
   }
 }
 
-fn this_thread() -> ThreadId { u8(ThisCore.me()) }
+fn this_thread() -> ThreadId {
+  u8.of(ThisCore.me()) else panic("the runtime has more threads than `cores.most_threads`")
+}
 
 internal fn run_body<Job: Owned, R: Copy + Owned, E: Copy>(
   pool: port Pool<Job>,
@@ -146,7 +148,7 @@ internal fn run_until_parked<Job: Owned>(
       }
       :ask_again => {
         if tries == 0 { deadline = Clock.monotonic() + longest_linger }
-        tries += 1
+        tries = min(tries + 1, tries_before_parking)
         spin(min(tries * tries, most_spins), deadline)
         may_linger = tries < tries_before_parking and Clock.monotonic() < deadline
       }
