@@ -45,12 +45,52 @@ pub fn run_body() {
   _ = pool.run_body(Jobs, () => User.body())
 }
 
+pub fn start_workers() {
+  // Each worker that's reserved gets one try at a thread, and is forgotten if that's refused.
+  claim before pool.start_worker(_) {
+    last Jobs.reserve_worker returned true
+      and pool.start_worker.calls.size + 1 == Jobs.reserve_worker.calls.size
+  }
+
+  claim before Jobs.unreserve_worker() {
+    last pool.start_worker returned false and Jobs.unreserve_worker never called
+  }
+
+  claim after pool.start_worker returned false { Jobs.unreserve_worker called }
+
+  _ = pool.start_workers(Jobs)
+}
+
+pub fn work() {
+  // A worker arrives once, and asks for jobs under that id until it has retired or left.
+  claim Jobs.arrive.calls.size == 1
+  claim before pool.run_until_parked(_, id, _) {
+    Jobs.arrive(id) returned _ and not Jobs.retire returned true and Jobs.leave never called
+  }
+
+  // It leaves once it has seen that the pool is closed, and has reported the end of its last job.
+  claim before Jobs.leave(id) {
+    Jobs.arrive(id) returned _
+      and last Jobs.is_open returned false
+      and not Jobs.retire returned true
+      and Jobs.leave never called
+  }
+
+  claim Jobs.leave called or Jobs.retire returned true
+
+  pool.work(Jobs, job => User.handle(job))
+}
+
 pub fn run_until_parked(id: u8) {
   // A worker calls the handler once with each job that it's given, before it asks for another.
   claim before User.handle(job) { last Jobs.next_job returned :job(given) and given == job }
   claim before User.handle(_) { User.handle.calls.size + 1 == jobs_given() }
   claim before Jobs.next_job(_, _) { User.handle.calls.size == jobs_given() }
   claim User.handle.calls.size == jobs_given()
+
+  // It has no job when it returns.
+  claim before Jobs.next_job(asker, _) { asker == id and Jobs.complete_job never called }
+  claim Jobs.complete_job(id) called or last Jobs.next_job returned :stop
 
   pool.run_until_parked(Jobs, id, job => User.handle(job))
 }

@@ -38,7 +38,7 @@ pub type Roster {
   claim every pub method { @ceiling == old @ceiling }
 
   // A parked worker is asleep, so it can only be put to work by a step that says whom to wake.
-  claim every pub method except [call, unpark_latest] {
+  claim every pub method except [call, unpark_all] {
     every id: ThreadId {
       if old @activities[id] is :parked { @activities[id] is :parked | :absent }
     }
@@ -62,6 +62,12 @@ fn Roster.spare(self) -> Int { @starting + @looking + @parked.size }
 pub fn Roster.is_running(self, id: ThreadId) -> Bool { @activities[id] is :running }
 
 pub spec fn Roster.has_job(self, id: ThreadId) -> Bool { @activities[id] is :running | :blocked(_) }
+
+// Whether a worker is doing what it was before, unless it was parked and has been called.
+pub spec fn Roster.is_undisturbed(self, before: Roster, id: ThreadId) -> Bool {
+  @activities[id] == before.activities[id]
+    or (before.activities[id] is :parked and @activities[id] is :looking)
+}
 
 // Whether there's no worker to call or to start, however many jobs are waiting.
 pub fn Roster.is_staffed(self, target: Size) -> Bool {
@@ -167,7 +173,17 @@ pub fn Roster.call(edit self, waiting: Size, target: Size) -> ThreadId? {
   @unpark_latest()
 }
 
-pub fn Roster.unpark_latest(edit self) -> ThreadId? {
+pub fn Roster.unpark_all(edit self) {
+  claim @parked.size == 0 and @size() == (old self).size() and @starting == old @starting
+  claim @running == old @running and @blocked == old @blocked
+  claim every id: ThreadId { @is_undisturbed(old self, id) }
+
+  while @unpark_latest() is not none {
+    invariant every id: ThreadId { @is_undisturbed(old self, id) }
+  }
+}
+
+fn Roster.unpark_latest(edit self) -> ThreadId? {
   id = try @parked.pop()
   @looking += 1
   @activities[id] = :looking

@@ -8,7 +8,7 @@ const jobs_per_batch = 256
 pub port type Pool<Job: Owned> {
   settings: Settings,
   backlog: Backlog<Job>,
-  roster: Roster,
+  internal readonly roster: Roster,
   controller: Controller,
   resizes: History,
   panicked: Size = 0,
@@ -69,6 +69,9 @@ pub port type Pool<Job: Owned> {
     if (old self).is_dispatched() { @is_dispatched() }
   }
 
+  // Nobody would wake a worker that slept in a closed pool.
+  claim @backlog.is_open or @roster.parked.size == 0
+
   // Each thread goes on waiting on the signal that it was given.
   claim @worker_signals.size == 256
   claim every method {
@@ -80,7 +83,7 @@ pub port type Pool<Job: Owned> {
 // `is_dispatched` counts on the workers that have been called, so each has to be woken. Only these
 // steps call one, and each has a claim about its wake.
 claim never uses Roster.call except [Pool.dispatch, Pool.block]
-claim never uses Roster.unpark_latest except [Roster.call, Pool.close]
+claim never uses Roster.unpark_all except [Pool.close]
 
 // A view of the pool at one moment.
 pub data Stats {
@@ -192,6 +195,7 @@ internal fn Pool.settings(self) -> Settings { @settings }
 // this.
 fn Pool.dispatch(edit self) {
   claim @is_dispatched()
+  claim every id: ThreadId { @roster.is_undisturbed(old @roster, id) }
   claim every id: ThreadId {
     if (old self).is_parked(id) and not @is_parked(id) {
       wake((old self).worker_signals[id]) called
@@ -292,12 +296,13 @@ internal fn Pool.is_open(self) -> Bool { @backlog.is_open }
 // Stops accepting jobs and starting them, and wakes every thread so that it leaves.
 internal fn Pool.close(edit self) uses tasks {
   claim not @backlog.is_open and wake(old @supervisor_signal) called
+  claim every id: ThreadId { @roster.is_undisturbed(old @roster, id) }
   claim every id: ThreadId {
     if (old self).is_parked(id) { wake((old self).worker_signals[id]) called }
   }
 
   @backlog.close()
-  while @roster.unpark_latest() is not none {}
+  @roster.unpark_all()
   @wake_called_workers()
   wake(@supervisor_signal)
 }
@@ -338,6 +343,9 @@ internal fn Pool.next_job(edit self, id: ThreadId, may_linger: Bool) -> Next<Job
   claim if result is :job(_) {
     @backlog.is_open and @roster.running <= @controller.target and @roster.is_running(id)
   }
+
+  claim result is :job(_) or @roster.activities[id] is :looking | :parked
+  claim every other: ThreadId { other == id or @roster.is_undisturbed(old @roster, other) }
 
   // A worker that's sent to sleep is one that can be called again.
   claim (result is :stop) == (@is_parked(id) or not @backlog.is_open)
@@ -419,8 +427,15 @@ internal fn Pool.block(edit self, id: ThreadId) -> Notify? uses tasks {
     if (old self).is_parked(other) and not @is_parked(other) { result == @worker_signals[other] }
   }
 
-  // The job stops counting toward the target.
+  // The job stops counting toward the target, and no other is affected.
   claim @roster.running == old @roster.running - Int((old self).roster.is_running(id))
+  claim every other: ThreadId {
+    if other == id and (old self).roster.has_job(id) {
+      @roster.activities[id] is :blocked(_)
+    } else {
+      @roster.is_undisturbed(old @roster, other)
+    }
+  }
 
   @roster.block(id)
   stand_in = @roster.call(@backlog.size(), @controller.target)

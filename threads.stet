@@ -89,7 +89,7 @@ fn supervise<Job: Owned>(pool: port Pool<Job>) {
 }
 
 // Starts the workers that are needed. Returns false if the system refused one.
-fn start_workers<Job: Owned>(pool: port Pool<Job>) -> Bool {
+internal fn start_workers<Job: Owned>(pool: port Pool<Job>) -> Bool {
   while pool.reserve_worker() {
     if not start_worker(pool) {
       pool.unreserve_worker()
@@ -103,6 +103,9 @@ fn start_workers<Job: Owned>(pool: port Pool<Job>) -> Bool {
 // The runtime counts a retired worker until its thread has returned, and meanwhile may turn down
 // the next. That isn't the system's refusal, so this waits for the thread.
 fn start_worker<Job: Owned>(pool: port Pool<Job>) -> Bool {
+  claim before Crew.start(role) { role is :worker and not Crew.start returned true }
+  claim result == (Crew.start returned true)
+
   var delay = first_thread_wait
   loop {
     is_thread_due = pool.has_retired_thread()
@@ -113,7 +116,7 @@ fn start_worker<Job: Owned>(pool: port Pool<Job>) -> Bool {
   }
 }
 
-fn work<Job: Owned>(pool: port Pool<Job>, handle: concurrent fn(take Job)) {
+internal fn work<Job: Owned>(pool: port Pool<Job>, handle: concurrent fn(take Job)) {
   id = this_thread()
   signal = pool.arrive(id)
   idle_timeout = pool.settings().idle_timeout
