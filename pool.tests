@@ -581,3 +581,28 @@ test "the last worker spins for 250 µs, however slow its tries are" {
     expect Jobs.is_parked(1)
   }
 }
+
+// It shows twice the time that the timers have counted, so every sample seems to be late.
+locked type FastClock { start: MonotonicTime }
+
+FastClock is Clock {
+  forward now
+
+  fn monotonic(self) -> MonotonicTime { @start + (Clock.monotonic() - @start) * 2 }
+
+  fn monotonic_micros(self) -> Int { Clock.monotonic_micros() * 2 }
+}
+
+test "a sample that's late is judged by the time that it really took" {
+  sim.set_max_delay(0ms)
+  start = Clock.monotonic()
+  with Clock = FastClock { start }, Jobs = Pool<Job>.new(Settings { initial_threads: 1 }) {
+    run_jobs(() => {
+      submit_jobs(100, takes: 10ms)
+      pause(250ms)
+    })
+
+    :retargeted(change) = Jobs.history(1)[0].cause else panic("the target didn't move")
+    expect change.reason is :probing(latest) and latest.jobs_per_second == 50.0
+  }
+}

@@ -69,6 +69,11 @@ pub port type Pool<Job: Owned> {
     if (old self).is_dispatched() { @is_dispatched() }
   }
 
+  // Nothing that the next sample needs is forgotten before it's taken.
+  claim every method except [open, take_sample, begin_interval] {
+    @ended_at_sample == old @ended_at_sample and (@ran_dry or not old @ran_dry)
+  }
+
   // Nobody would wake a worker that slept in a closed pool.
   claim @backlog.is_open or @roster.parked.size == 0
 
@@ -184,6 +189,8 @@ pub fn Pool.history(self, since: Size) -> List<Resize> { @resizes.since(since) }
 
 // Whether no job is waiting, running or blocked.
 pub fn Pool.is_idle(self) -> Bool {
+  claim result == (@backlog.accepted() == @completed() + @panicked + @backlog.handed_back)
+
   @backlog.is_empty() and @roster.running == 0 and @roster.blocked == 0
 }
 
@@ -500,6 +507,26 @@ internal fn Pool.unreserve_worker(edit self) uses Clock {
 
 // Tells the controller what has happened since the last sample, which was `elapsed` ago.
 internal fn Pool.take_sample(edit self, elapsed: Period) uses Clock, tasks {
+  claim before Controller.observe(_, sample) {
+    sample.elapsed == elapsed
+      and sample.completed == (old self).completed() + old @panicked - old @ended_at_sample
+      and sample.waiting == (old self).backlog.size()
+      and sample.blocked == old @roster.blocked
+      and sample.ran_dry == old @ran_dry
+  }
+
+  // The next sample starts from here.
+  claim if @backlog.is_open {
+    @ended_at_sample == @completed() + @panicked and @ran_dry == (@backlog.size() == 0)
+  }
+
+  claim if @backlog.is_open { Pool.wake_called_workers called }
+
+  // A pool that has gone quiet frees the room that its last burst took.
+  claim if @backlog.is_open and @ended_at_sample == old @ended_at_sample {
+    Backlog.free_if_empty called
+  }
+
   if not @backlog.is_open { return }
   @wake_called_workers()
   sample = Sample {
