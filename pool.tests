@@ -157,6 +157,35 @@ test "after a cancel, waiting jobs come back and aren't started" with Jobs = fix
   expect Seen.all().began == [0] and Seen.all().handed_back == [1, 2]
 }
 
+test "a cancel closes a pool that has no workers, though the body goes on"
+    with Jobs = fixed_pool(1) {
+  tasks.limit_waits(1s, () => run_jobs(() => {
+    pause(1m)
+    as_cleanup(() => pause(1s))
+    expect Jobs.submit(Job { id: 0 }) fails Refused { reason: :closed, .. }
+  }))
+}
+
+test "a worker that's the first to see a cancel starts no more jobs" with Jobs = fixed_pool(1) {
+  // There's no supervisor here to close the pool.
+  Jobs.open()
+  submit_jobs(2, takes: 10s)
+  expect Jobs.reserve_worker()
+  tasks.limit_waits(1s, () => work(Jobs, do_job))
+  expect Jobs.stats() is Stats { completed: 1, waiting: 1, threads: 0, .. } and not Jobs.is_open()
+}
+
+test "a body that's isolated can panic, and lose no job" with Jobs = fixed_pool(1) {
+  sim.allow_panics(1)
+  expect run_jobs(() => tasks.isolated(() => {
+    submit_jobs(3, takes: 10s)
+    pause(1s)
+    if Jobs.is_open() { panic("the body is broken") }
+  })) fails tasks.StopReport(_)
+
+  expect Seen.all().ended == [0] and Seen.all().handed_back == [1, 2]
+}
+
 test "jobs are refused unless the pool is running" with Jobs = fixed_pool(1) {
   for _ in 0..2 {
     expect Jobs.submit(Job { id: 7 }) fails Refused { job: Job { id: 7, .. }, reason: :closed }
@@ -269,6 +298,25 @@ test "a thread that's refused for good is recorded, and asked for again" {
     expect not start_workers(Jobs)
     expect Jobs.history(0).map(entry => entry.cause) == [:started, :start_refused]
     expect Jobs.stats() is Stats { threads: 0, waiting: 1, .. } and Jobs.needs_supervisor()
+  }
+}
+
+test "a refused thread is asked for every 10 ms" {
+  sim.set_max_delay(0ms)
+  with Jobs = fixed_pool(1), Crew = cores.Crew<Role>.new() {
+    Jobs.open()
+    submit(Job { id: 0 })
+    start = Clock.now()
+    tasks.limit_waits(35ms, () => supervise(Jobs))
+    refusals = Jobs.history(0).filter(entry => entry.cause is :start_refused)
+    expect refusals.map(entry => entry.at - start) == [0ms, 10ms, 20ms, 30ms]
+  }
+}
+
+test "without a supervisor, the pool closes and the body isn't run" {
+  with Jobs = fixed_pool(1), Crew = cores.Crew<Role>.new() {
+    expect run_body(Jobs, () => submit(Job { id: 0 })) is none
+    expect Seen.all().accepted == [] and not Jobs.is_open()
   }
 }
 
