@@ -178,9 +178,7 @@ pub fn Roster.unpark_all(edit self) {
   claim @running == old @running and @blocked == old @blocked
   claim every id: ThreadId { @is_undisturbed(old self, id) }
 
-  while @unpark_latest() is not none {
-    invariant every id: ThreadId { @is_undisturbed(old self, id) }
-  }
+  while @unpark_latest() is not none {}
 }
 
 fn Roster.unpark_latest(edit self) -> ThreadId? {
