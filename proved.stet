@@ -68,7 +68,10 @@ pub fn work() {
     Jobs.arrive(id) returned _ and not Jobs.retire returned true and Jobs.leave never called
   }
 
-  // It leaves once it has seen that the pool is closed, and has reported the end of its last job.
+  claim before Jobs.retire(id) { Jobs.arrive(id) returned _ }
+  claim before Jobs.abort_job(id) { Jobs.arrive(id) returned _ }
+
+  // Unless it retires, it leaves, once it has seen that the pool is closed.
   claim before Jobs.leave(id) {
     Jobs.arrive(id) returned _
       and last Jobs.is_open returned false

@@ -1,5 +1,5 @@
 // A proof that no step is out of turn, however the threads' steps are interleaved, if each thread
-// keeps its own in order. proved.stet shows that they do. Nothing here is ever run.
+// keeps its own in order. proved.stet has the claims about that order. Nothing here is ever run.
 import ./pool { Period, Pool, Settings }
 import ./roster { ThreadId }
 
