@@ -37,7 +37,7 @@ fn main() {
 
 | Call | What it does |
 |-|-|
-| `pool.run(Jobs, handle, hand_back, body)` | Runs the pool while `body` lasts. However `body` ends, running jobs then finish, and waiting ones go to `hand_back`. A panic in `handle` ends only that job. |
+| `pool.run(Jobs, handle, hand_back, body)` | Runs the pool while `body` lasts. When `body` returns, fails or is canceled, running jobs finish, and waiting ones go to `hand_back`. A panic in `handle` ends only that job. |
 | `Jobs.submit(job)` | Queues a job, from `body` or from another job, and never waits for a worker. If the pool is full or isn't running, it fails with `pool.Refused`, which holds the job. |
 | `pool.blocking(Jobs, wait)` | Calls `wait`, and meanwhile counts the current job as blocked. |
 | `pool.wait_until_idle(Jobs, timeout)` | Waits until every job has ended, and returns false if it gave up. |
@@ -56,6 +56,7 @@ fn main() {
 
 Stet's rules for threads apply:
 - Only main's own task can call `run`. So a program runs one pool at a time, and can't call `cores.each` inside it.
+- A panic in `body` ends the program, as one in `main` does, and the waiting jobs are lost. To get them back even then, put `body`'s work inside `tasks.isolated`.
 - State that `handle` or `body` changes has to be behind a `locked port`.
 - A retired worker's thread goes back to the runtime, which keeps it asleep for the next one.
 
@@ -97,18 +98,31 @@ All threads share one lock, so the pool tops out near 5 million jobs a second. I
 
 ## What's proved
 Everything that the threads share is one locked value. These hold for each step on it, and so for any order of threads:
-- A job is accepted exactly when the pool is running and has room, and otherwise comes back unchanged. An accepted job stays in the queue until it's given to one worker, oldest first, or handed back. The counts in `stats` always add up, and `completed` rises only when a worker that had a job reports that it's done.
-- The pool never counts more workers than `max_threads`, including stand-ins and those that are still starting. The target stays between `min_threads` and `max_threads`.
+- A job is accepted exactly when the pool is running and has room, and otherwise comes back unchanged. An accepted job stays in the queue until it's given to one worker, oldest first, or handed back.
+- In `stats`, `accepted` counts the submits that succeeded, and `handed_back` the jobs that were returned. `completed` or `panicked` rises by one when a worker reports that its job has ended, and at no other time. The pool is idle exactly when those three add up to `accepted`.
+- A worker that's awake and asks for a job gets one exactly when the pool is running, a job is waiting, and fewer others are running than the target. So none starts over the target, or after the pool has closed. A blocked job doesn't count toward the target.
+- The pool never counts more workers than `max_threads`, including stand-ins and those that are still starting. The target stays between `min_threads` and `max_threads`, and no sample more than doubles or halves it.
 - Neither the workers nor the target grow while nothing is waiting.
-- Each change in either adds one entry to the history, which has the new numbers.
-- While the pool is running, a job that could run always has a worker marked as on its way, or the supervisor marked to start one, unless the pool is at its ceiling.
-- No sample more than doubles or halves the target.
+- Each change in either adds one entry to the history, and nothing else does. The entry has the new numbers, and a cause that fits the change: a stand-in, for one, is beyond the target by no more than the blocked jobs. The controller's reason fits the move that it made. Only the oldest entries are ever dropped.
+- While the pool is running, a job that could run always has a worker marked as on its way, or the supervisor marked to start one, unless the pool is at its ceiling. The step that marks a sleeping thread signals it, except that `blocking` signals a stand-in just afterward, before its job starts to wait.
 
-The proofs are checked for the job types in this folder's programs. The compiler checks that the controller uses no clock, random numbers or other outside state, so the same samples give the same choices.
+These hold for the code that the threads run (proved.stet):
+- Whether `body` returns or fails, `run` closes the pool, waits for its threads, and then calls `hand_back` once, with the jobs that it took from the queue. The exception is `NoThreads`, when `body` never ran.
+- A worker calls the handler once with each job that it's given, before it asks for another.
+- The supervisor starts at most one thread for each worker that the pool has counted, and takes back the count if it gets none.
+
+The pool's own code has no index, sum or `require` that can fail, apart from counts that would have to pass 2^56. It still checks two things at run time, and a failure would end the program:
+- That no thread takes a step out of turn. turns.stet proves that none does, in any order of threads, if each keeps its own steps in order, and proved.stet has claims on that order. The two are matched by reading. They take it that the runtime gives each thread its own number, and it's only tested that a worker reports a job that panicked.
+- That the runtime's thread numbers are below 256.
+
+That doesn't cover Stet's own library and runtime, or running out of memory.
+
+The proofs are checked for the job types in this folder's programs, and those in proved.stet and turns.stet for `Int`. The compiler checks that the controller uses no clock, random numbers or other outside state, so the same samples give the same choices. It also checks that `submit` can't wait for a worker or start a thread.
 
 ## What's only tested
-- That the threads act on those steps: that they're woken, that a worker calls the handler once for each job it's given, and that `run` hands back the rest. Simulations try this with races, cancels and panics, and test/stress.sh does with over a million jobs on real threads. It also checks the ceiling against the system's own count.
-- That the controller climbs to a good count, despite noise, and follows when the jobs change.
-- That a history entry names the right cause, and that idle workers retire on time.
+- That a thread that's signaled wakes up and carries on, and what happens when a job panics or `run` is canceled. Simulations try this with races, cancels and panics, and test/stress.sh does with over a million jobs on real threads. It also checks the ceiling against the system's own count.
+- That the controller climbs to a good count, despite noise, and follows when the jobs change. That includes how it measures throughput, and which of two measurements it takes to be better.
+- All timing: that a worker retires only after `idle_timeout`, that a refused thread is asked for every 10 ms, and that the last worker's spin ends after 250 µs.
+- That the history blames the system only for a thread that it refused.
 
-It isn't proved that the pool's own code never panics. That its threads take their steps in a valid order, and that its counts don't overflow, is checked at run time, and a failure there would end the program.
+The figures under Speed were measured by hand, and no test checks them.

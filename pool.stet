@@ -43,7 +43,8 @@ NoThreads is Shown {
 
 // Runs the pool for as long as `body` lasts, and then returns or fails as `body` did. Meanwhile any
 // thread may submit jobs, and workers call `handle` with each one, oldest first. A panic in
-// `handle` is logged, and ends only that job.
+// `handle` is logged, and ends only that job. One in `body` ends the program, and loses the waiting
+// jobs, unless it's inside `tasks.isolated`.
 //
 // When `body` ends, the pool stops accepting jobs, and waits for the running ones to finish. It
 // then calls `hand_back` once with those that never started, oldest first, even if there are none.
