@@ -148,3 +148,26 @@ test "a pool that has caught up is quick to notice the next stall" {
   _ = controller.observe(Sample { ..busy_second(3), waiting: 0 })
   expect stalls_in(edit controller, 5, _ => busy_second(0)) == [5]
 }
+
+// Runs a burst of jobs that share four cores, and that each need `length` samples of one core's
+// time. It ends with a sample in which nothing is waiting.
+fn compute_burst(edit controller: Controller, jobs: Size, length: Int) {
+  var waiting = jobs, work_left = List<F64>()
+  while waiting > 0 or not work_left.is_empty() {
+    while waiting > 0 and work_left.size < controller.target {
+      work_left.push(F64(length))
+      waiting -= 1
+    }
+
+    started = work_left.size
+    for edit work in work_left { work -= min(4.0 / F64(started), 1.0) }
+    work_left.retain(work => work > 0.0)
+    _ = controller.observe(Sample { elapsed: 100ms, completed: started - work_left.size, waiting })
+  }
+}
+
+test "bursts of long computations don't carry the target away" {
+  var controller = Controller.new(1, 64, target: 4)
+  for _ in 0..30 { compute_burst(edit controller, jobs: 60, length: 9) }
+  expect controller.target <= 8
+}
