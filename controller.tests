@@ -171,3 +171,19 @@ test "bursts of long computations don't carry the target away" {
   for _ in 0..30 { compute_burst(edit controller, jobs: 60, length: 9) }
   expect controller.target <= 8
 }
+
+type BurstSize = Size where it <= 300
+type JobLength = Int where 1 <= it <= 50
+
+// A burst that's hardly larger than the target is over before it shows how long its jobs are. So
+// the bound leaves room for those, and for the threads that are added while the controller learns.
+test "no series of computing bursts leaves it with many more threads than cores" (
+  jobs: BurstSize,
+  length: JobLength,
+) {
+  var controller = Controller.new(1, 254, target: 4)
+  for _ in 0..40 {
+    compute_burst(edit controller, jobs, length)
+    expect controller.target <= 16
+  }
+}
