@@ -63,7 +63,7 @@ Stet's rules for threads apply:
 ## How it sizes itself
 The *target* is how many jobs may run at once, not counting blocked ones. A worker starts only when a job is waiting and there's room for it under the target and the ceiling. One more thread, the supervisor, takes the samples and starts the workers.
 
-While jobs are backed up, the controller measures throughput, moves the target by an eighth, and measures again. More threads are kept only if throughput rises by a third as much as they did, so of two counts that do as well, the smaller wins. A move that helps is followed by one twice as large. One that doesn't is taken back, and after a rest it tries the other way. If jobs are waiting and none finishes for five samples, it adds a thread, and then waits twice as long before the next.
+While jobs are backed up, the controller measures throughput, moves the target by an eighth, and measures again. More threads are kept only if throughput rises by a third as much as they did, so of two counts that do as well, the smaller wins. A move that helps is followed by one twice as large. One that doesn't is taken back, and after a rest it tries the other way. If jobs are waiting and none finishes for five samples, it adds a thread, and then waits twice as long before the next. That wait starts again from five once the pool has caught up, unless the jobs have shown themselves to be long.
 
 To watch it, run the demo, which takes about 8 seconds:
 

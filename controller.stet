@@ -68,6 +68,8 @@ pub type Controller {
   // How many samples in a row have had no completions, and how many make a stall.
   silence: Size = 0,
   patience: Size = least_patience,
+  // Whether jobs were last seen finishing with gaps between them, and not in quick succession.
+  are_jobs_long: Bool = false,
 }
   claim @minimum <= @target <= @maximum and @patience >= least_patience
   claim 0 <= @window.completed < jobs_per_thread * (settings.most_threads + Size.largest())
@@ -118,10 +120,19 @@ pub fn Controller.observe(edit self, sample: Sample) -> Change? uses nothing {
 
   claim if result is some(change) { is_reason_right(change, sample) }
 
+  keeps_up = sample.waiting == 0 or sample.ran_dry
+  if sample.completed > @target + sample.blocked {
+    @are_jobs_long = false
+  } else if sample.completed > 0 and @silence > 0 and not keeps_up {
+    @are_jobs_long = true
+  }
+
   // A pool that keeps up finishes jobs as fast as they come, which says nothing about its size.
-  if sample.waiting == 0 or sample.ran_dry {
+  if keeps_up {
     @silence = 0
-    @patience = least_patience
+
+    // If it forgot that the jobs are long, each burst of them would be a stall and add a thread.
+    if not @are_jobs_long { @patience = least_patience }
     return none
   }
 

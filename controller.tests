@@ -187,3 +187,13 @@ test "no series of computing bursts leaves it with many more threads than cores"
     expect controller.target <= 16
   }
 }
+
+test "it remembers long jobs while the pool keeps up, until it sees quick ones" {
+  var controller = Controller.new(1, 64, target: 4)
+  expect stalls_in(edit controller, 9, n => busy_second(if n == 9 { 4 } else { 0 })) == [5]
+
+  // With five threads, six jobs in one sample mean that some thread finished two.
+  (completed, first_stall) = each((5, 10), (6, 5))
+  _ = controller.observe(Sample { ..busy_second(completed), waiting: 0 })
+  expect stalls_in(edit controller, 10, _ => busy_second(0)) == [first_stall]
+}
