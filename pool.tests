@@ -654,3 +654,25 @@ test "a sample that's late is judged by the time that it really took" {
     expect change.reason is :probing(latest) and latest.jobs_per_second == 50.0
   }
 }
+
+// Offers a job of 10 ms every millisecond, which takes about ten threads to keep up with. Returns
+// how many were refused.
+fn offer_jobs(count: Int) -> Int {
+  var refused = 0
+  for id in 0..count {
+    Jobs.submit(Job { id, takes: 10ms }) catch _ { refused += 1 }
+    pause(1ms)
+  }
+
+  refused
+}
+
+test "a pool with a short queue climbs, and doesn't go on refusing jobs" {
+  sim.set_max_delay(0ms)
+  with Jobs = Pool<Job>.new(Settings { initial_threads: 2, max_waiting: 1 }) {
+    run_jobs(() => {
+      _ = offer_jobs(1500)
+      expect offer_jobs(500) == 0
+    })
+  }
+}
