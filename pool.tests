@@ -676,3 +676,14 @@ test "a pool with a short queue climbs, and doesn't go on refusing jobs" {
     })
   }
 }
+
+test "whatever its queue's limit, a pool finds the threads to take the jobs that it's offered" {
+  sim.set_max_delay(0ms)
+  settings = Settings { initial_threads: each(1, 4), max_waiting: each(1, 2, 3, 8, 100) }
+  with Jobs = Pool<Job>.new(settings) {
+    run_jobs(() => {
+      _ = offer_jobs(1500)
+      expect offer_jobs(500) == 0
+    })
+  }
+}
