@@ -38,6 +38,8 @@ pub data Sample {
   blocked: Size = 0,
   // Whether there was a moment in it when no job was waiting.
   ran_dry: Bool = false,
+  // Whether a job was refused in it, because too many were waiting.
+  overflowed: Bool = false,
 } where elapsed > 0s
 
 pub data Measurement { target: ThreadCount, jobs_per_second: F64 }
@@ -108,7 +110,8 @@ pub fn Controller.new(
 
 // Takes the next interval's sample, and returns the change that it made to the target, if any.
 pub fn Controller.observe(edit self, sample: Sample) -> Change? uses nothing {
-  claim if sample.waiting == 0 or sample.ran_dry { @target == old @target }
+  claim if sample.waiting == 0 { @target == old @target }
+  claim if sample.ran_dry and not sample.overflowed { @target == old @target }
   claim @minimum == old @minimum and @maximum == old @maximum
 
   // Every change is reported, and one bad sample can't do more than double or halve the target.
@@ -120,7 +123,8 @@ pub fn Controller.observe(edit self, sample: Sample) -> Change? uses nothing {
 
   claim if result is some(change) { is_reason_right(change, sample) }
 
-  keeps_up = sample.waiting == 0 or sample.ran_dry
+  // A short queue often runs dry, even while the pool is refusing most of its jobs.
+  keeps_up = sample.waiting == 0 or (sample.ran_dry and not sample.overflowed)
   if sample.completed > @target + sample.blocked {
     @are_jobs_long = false
   } else if sample.completed > 0 and @silence > 0 and not keeps_up {

@@ -86,6 +86,13 @@ test "it ignores a pool that keeps up" {
   expect controller.observe(busy_second(400)) is some(Change { to: 5, .. })
 }
 
+test "a pool that refuses jobs isn't keeping up, but it only grows while some are waiting" {
+  var controller = Controller.new(1, 64, target: 4)
+  refusing = Sample { ..busy_second(400), ran_dry: true, overflowed: true }
+  expect controller.observe(Sample { ..refusing, waiting: 0 }) is none
+  expect controller.observe(refusing) is some(Change { to: 5, .. })
+}
+
 test "any samples give the same choices twice, and never a panic" (samples: List<Sample>) {
   var first = Controller.new(2, 9, target: 4), second = Controller.new(2, 9, target: 4)
   for sample in samples {

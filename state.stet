@@ -12,10 +12,11 @@ pub port type Pool<Job: Owned> {
   controller: Controller,
   resizes: History,
   panicked: Size = 0,
-  // These two are for the next sample. They say how many jobs had ended at the last one, and
-  // whether the backlog has been empty since.
+  // These three are for the next sample. They say how many jobs had ended at the last one, and
+  // whether the backlog has been empty since, or too full for a job.
   ended_at_sample: Size = 0,
   ran_dry: Bool = true,
+  overflowed: Bool = false,
   // Each thread has its own, so that waking one leaves the others asleep.
   worker_signals: List<Notify>,
   supervisor_signal: Notify,
@@ -72,6 +73,10 @@ pub port type Pool<Job: Owned> {
   // Nothing that the next sample needs is forgotten before it's taken.
   claim every method except [open, take_sample, begin_interval] {
     @ended_at_sample == old @ended_at_sample and (@ran_dry or not old @ran_dry)
+  }
+
+  claim every method except [submit, open, take_sample, begin_interval] {
+    @overflowed == old @overflowed
   }
 
   // Nobody would wake a worker that slept in a closed pool.
@@ -139,12 +144,17 @@ pub fn Pool.submit(edit self, take job: Job) fails Refused<Job> uses tasks {
     identical(@backlog.waiting(), (old self).backlog.waiting() + [old job])
       and @backlog.accepted() == (old self).backlog.accepted() + 1
   } else {
-    identical(self, old self)
+    identical(self, Pool { ..old self, overflowed: @overflowed })
   }
 
   claim if fails backlog.Refused { job: returned, .. } { identical(returned, old job) }
+  claim @overflowed == (old @overflowed or (old @backlog.is_open and not has_room))
 
-  @backlog.add(job)
+  @backlog.add(job) catch refused {
+    if @backlog.is_open { @overflowed = true }
+    fail refused
+  }
+
   @dispatch()
 }
 
@@ -513,11 +523,14 @@ internal fn Pool.take_sample(edit self, elapsed: Period) uses Clock, tasks {
       and sample.waiting == (old self).backlog.size()
       and sample.blocked == old @roster.blocked
       and sample.ran_dry == old @ran_dry
+      and sample.overflowed == old @overflowed
   }
 
   // The next sample starts from here.
   claim if @backlog.is_open {
-    @ended_at_sample == @completed() + @panicked and @ran_dry == (@backlog.size() == 0)
+    @ended_at_sample == @completed() + @panicked
+      and @ran_dry == (@backlog.size() == 0)
+      and not @overflowed
   }
 
   claim if @backlog.is_open { Pool.wake_called_workers called }
@@ -535,6 +548,7 @@ internal fn Pool.take_sample(edit self, elapsed: Period) uses Clock, tasks {
     waiting: @backlog.size(),
     blocked: @roster.blocked,
     ran_dry: @ran_dry,
+    overflowed: @overflowed,
   }
 
   @begin_interval()
@@ -547,4 +561,5 @@ internal fn Pool.take_sample(edit self, elapsed: Period) uses Clock, tasks {
 fn Pool.begin_interval(edit self) {
   @ended_at_sample = @completed() + @panicked
   @ran_dry = @backlog.size() == 0
+  @overflowed = false
 }
