@@ -687,3 +687,33 @@ test "whatever its queue's limit, a pool finds the threads to take the jobs that
     })
   }
 }
+
+// A worker reads the clock before it asks for a job, so this stops it there until `mended_at`.
+locked type BrokenClock { mended_at: MonotonicTime }
+
+BrokenClock is Clock {
+  forward now, monotonic_micros
+
+  fn monotonic(self) -> MonotonicTime {
+    if Clock.monotonic() < @mended_at { panic("the clock is broken") }
+    Clock.monotonic()
+  }
+}
+
+test "a worker that's stopped before it has a job tries again every 10 ms, and loses none" {
+  tries = each(1..5)
+  sim.set_max_delay(0ms)
+  sim.allow_panics(tries)
+  with Jobs = fixed_pool(1) {
+    Jobs.open()
+    submit(Job { id: 0 })
+    expect Jobs.reserve_worker()
+    mended_at = Clock.monotonic() + 10ms * tries
+    with Clock = BrokenClock { mended_at } {
+      tasks.limit_waits(10ms * tries + 1ms, () => work(Jobs, do_job))
+    }
+
+    expect sim.panic_count() == tries
+    expect Jobs.stats() is Stats { completed: 1, panicked: 0, .. }
+  }
+}
