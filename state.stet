@@ -425,15 +425,17 @@ internal fn Pool.complete_job(edit self, id: ThreadId) uses tasks {
   if @is_idle() { wake(@went_idle) }
 }
 
-// Counts the worker's job as having panicked, if it had one. The job isn't run again.
-internal fn Pool.abort_job(edit self, id: ThreadId) uses tasks {
-  claim @panicked == old @panicked + Int((old self).roster.has_job(id))
+// Counts the worker's job as having panicked, or returns false if it had none. The job isn't run
+// again.
+internal fn Pool.abort_job(edit self, id: ThreadId) -> Bool uses tasks {
+  claim result == (old self).roster.has_job(id) and @panicked == old @panicked + Int(result)
   claim if @is_idle() and not (old self).is_idle() { wake(old @went_idle) called }
 
-  if not @roster.end_job(id) { return }
+  if not @roster.end_job(id) { return false }
   @panicked += 1
   @wake_called_workers()
   if @is_idle() { wake(@went_idle) }
+  true
 }
 
 // Returns the signal of a stand-in that the caller has to wake. That takes a system call, which

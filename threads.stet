@@ -3,7 +3,8 @@
 
 part of pool
 
-// How long the supervisor waits after the system has refused it a thread.
+// How long the supervisor waits after the system has refused it a thread, and a worker after it was
+// stopped without a job.
 const retry_delay = 10ms
 
 // While it waits for a retired worker's thread, its pauses double from one of these to the other.
@@ -123,7 +124,8 @@ internal fn work<Job: Owned>(pool: port Pool<Job>, handle: concurrent fn(take Jo
   while pool.is_open() {
     // A whole stretch of jobs is isolated at once, so that each of them doesn't pay for it.
     tasks.isolated(() => run_until_parked(pool, id, handle)) catch tasks.StopReport(_) {
-      pool.abort_job(id)
+      // Over the memory limit, a worker is stopped each time that it asks for a job.
+      if not pool.abort_job(id) { _ = signal.wait_until(retry_delay, () => not pool.is_open()) }
     }
 
     was_called = signal.wait_until(idle_timeout, () => not pool.is_parked(id))

@@ -84,7 +84,7 @@ pub fn job_step(edit state: Pool<Int>, edit progress: Progress, id: ThreadId, st
       if stage is :in_job { progress.stages[id] = :free }
     }
     :abort_job => {
-      state.abort_job(id)
+      _ = state.abort_job(id)
       if stage is :in_job { progress.stages[id] = :free }
     }
     :block => _ = state.block(id)
