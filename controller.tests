@@ -79,6 +79,19 @@ test "it waits for enough jobs before it judges" {
   expect controller.observe(busy_second(8))?.reason == :probing(measured)
 }
 
+test "it waits for enough jobs from the blocked workers too" {
+  var controller = Controller.new(1, 64, target: 4)
+  expect controller.observe(Sample { ..busy_second(47), blocked: 2 }) is none
+  expect controller.observe(Sample { ..busy_second(1), blocked: 2 }) is some(Change { to: 5, .. })
+}
+
+test "a measurement doesn't include the samples from before a stall" {
+  var controller = Controller.new(1, 64, target: 4)
+  expect stalls_in(edit controller, 5, _ => busy_second(0)) == [5]
+  measured = Measurement { target: 5, jobs_per_second: 400.0 }
+  expect controller.observe(busy_second(400))?.reason == :probing(measured)
+}
+
 test "it ignores a pool that keeps up" {
   var controller = Controller.new(1, 64, target: 4)
   expect controller.observe(Sample { ..busy_second(400), waiting: 0 }) is none

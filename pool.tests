@@ -717,3 +717,75 @@ test "a worker that's stopped before it has a job tries again every 10 ms, and l
     expect Jobs.stats() is Stats { completed: 1, panicked: 0, .. }
   }
 }
+
+test "the first target is the number of cores, within the limits" {
+  roomy = Pool<Job>.new(Settings { max_threads: most_threads })
+  expect roomy.stats().target == min(cores.count(), most_threads)
+  expect Pool<Job>.new(Settings { max_threads: 1 }).stats().target == 1
+  expect fixed_pool(most_threads).stats().target == most_threads
+}
+
+test "a worker retires after the idle timeout that was set" {
+  sim.set_max_delay(0ms)
+  idle_timeout = each(50ms, 1m)
+  with Jobs = Pool<Job>.new(Settings { initial_threads: 2, idle_timeout }) {
+    run_jobs(() => {
+      submit_jobs(2, takes: 10ms)
+      expect wait_until_idle(Jobs)
+      pause(idle_timeout - 1ms)
+      expect Jobs.stats().threads == 2
+      pause(2ms)
+      expect Jobs.stats().threads == 1
+    })
+  }
+}
+
+test "samples are as far apart as was set" {
+  sim.set_max_delay(0ms)
+  sample_interval = each(10ms, 1m)
+  with Jobs = Pool<Job>.new(Settings { initial_threads: 1, sample_interval }) {
+    run_jobs(() => {
+      // The first sample began with nothing waiting, and the next five make a stall.
+      submit_jobs(2, takes: sample_interval * 7)
+      pause(sample_interval * 6 - 1ms)
+      expect Jobs.stats().target == 1
+      pause(2ms)
+      expect Jobs.stats().target == 2
+    })
+  }
+}
+
+test "the history keeps as many entries as was set" {
+  with Jobs = Pool<Job>.new(Settings { initial_threads: 3, history_limit: 2 }) {
+    run_jobs(() => {
+      submit_jobs(3, takes: 100ms)
+      expect wait_until_idle(Jobs)
+    })
+
+    expect Jobs.history(0).map(entry => entry.number) == [4, 5] and Jobs.history(6) == []
+  }
+}
+
+test "the supervisor stops counting on a retired worker's thread once it's used again or gone" {
+  var state = pool_of(2, ceiling: 2)
+  state.open()
+  for id in [u8(1), 2] {
+    state.submit(Job { id })
+    expect state.reserve_worker()
+    _ = state.arrive(id)
+    expect state.next_job(id, may_linger: false) is :job(_)
+  }
+
+  expect state.next_job(2, may_linger: false) == :stop
+  expect state.retire(2) and state.has_retired_thread()
+  if each(true, false) {
+    state.submit(Job { id: 3 })
+    expect state.reserve_worker()
+    _ = state.arrive(2)
+  } else {
+    state.close()
+    state.open()
+  }
+
+  expect not state.has_retired_thread()
+}
