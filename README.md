@@ -57,13 +57,15 @@ fn main() {
 Stet's rules for threads apply:
 - Only main's own task can call `run`. So a program runs one pool at a time, and can't call `cores.each` inside it.
 - A panic in `body` ends the program, as one in `main` does, and the waiting jobs are lost. To get them back even then, put `body`'s work inside `tasks.isolated`.
+- If a job has a `tasks.isolated` of its own, put it inside `blocking`. If it's outside, and stops the wait, the job counts as blocked until it ends.
+- A job's type can't have a `cleanup`.
 - State that `handle` or `body` changes has to be behind a `locked port`.
 - A retired worker's thread goes back to the runtime, which keeps it asleep for the next one.
 
 ## How it sizes itself
 The *target* is how many jobs may run at once, not counting blocked ones. A worker starts only when a job is waiting and there's room for it under the target and the ceiling. One more thread, the supervisor, takes the samples and starts the workers.
 
-While jobs are backed up, the controller measures throughput, moves the target by an eighth, and measures again. More threads are kept only if throughput rises by a third as much as they did, so of two counts that do as well, the smaller wins. A move that helps is followed by one twice as large. One that doesn't is taken back, and after a rest it tries the other way. If jobs are waiting and none finishes for five samples, it adds a thread, and then waits twice as long before the next. That wait starts again from five once the pool has caught up, unless the jobs have shown themselves to be long.
+While jobs are backed up, the controller measures throughput, moves the target by an eighth, and measures again. More threads are kept only if throughput rises by a third as much as they did, so of two counts that do as well, the smaller wins. A move that helps is followed by one twice as large. One that doesn't is taken back, and after a rest it tries the other way. If jobs are waiting and none finishes for five samples, it raises the target by one, and then waits twice as long before the next. That wait starts again from five once the pool has caught up, unless the jobs have shown themselves to be long. Don't count on this to free jobs that wait for each other, since it starts no job while resumed ones keep the pool over its target. Put such waits inside `blocking`.
 
 To watch it, run the demo, which takes about 8 seconds:
 

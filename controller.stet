@@ -153,8 +153,8 @@ pub fn Controller.observe(edit self, sample: Sample) -> Change? uses nothing {
   @begin_trial(latest, stride: max(@target / first_stride_divisor, 1), reason: :probing(latest))
 }
 
-// Adds a thread, since no measurement will end while every worker is stuck. The jobs may only be
-// long, so it waits twice as long before the next.
+// Raises the target by one, since no measurement will end while every worker is stuck. The jobs may
+// only be long, so it waits twice as long before the next.
 fn Controller.relieve_stall(edit self) -> Change {
   proved require @target < @maximum
 

@@ -73,6 +73,9 @@ pub fn run<Job: Owned, R: Copy + Owned, E: Copy>(
 // Calls `wait`, and meanwhile counts this job as blocked, so that a stand-in may run other jobs.
 // Put it around whatever leaves the processor unused, such as a query or a sleep. Calls may nest,
 // and outside a job it only calls `wait`.
+//
+// Put a `tasks.isolated` of your own inside this call. If it's outside, and stops `wait`, the job
+// counts as blocked until it ends.
 pub fn blocking<Job: Owned, R: Owned, E>(pool: port Pool<Job>, wait: fn() -> R fails E) -> R fails E
     uses tasks {
   id = this_thread()

@@ -789,3 +789,51 @@ test "the supervisor stops counting on a retired worker's thread once it's used 
 
   expect not state.has_retired_thread()
 }
+
+test "a stall starts no job while resumed ones keep the pool over its target" {
+  sim.set_max_delay(0ms)
+  with Jobs = Pool<Job>.new(Settings { initial_threads: 1 }) {
+    run(
+      Jobs,
+      handle: job => {
+        if job.blocks { blocking(Jobs, () => pause(10ms)) }
+        pause(job.takes)
+      },
+      hand_back: _ => {},
+      body: () => {
+        for id in 0..3 { submit(Job { id, takes: 1m, blocks: true }) }
+        pause(50ms)
+        submit(Job { id: 3 })
+
+        // The stalls come after 5, 15 and 35 samples, and only the third makes room.
+        pause(3s)
+        expect Jobs.stats() is Stats { target: 3, running: 3, waiting: 1, .. }
+        pause(1s)
+        expect Jobs.stats() is Stats { target: 4, completed: 1, .. }
+      },
+    )
+  }
+}
+
+test "a job that outlives a panic in its wait is blocked until it ends, and no longer" {
+  sim.allow_panics(1)
+  with Jobs = fixed_pool(1) {
+    run(
+      Jobs,
+      handle: job => {
+        tasks.isolated(() => blocking(Jobs, () => {
+          if job.panics { panic("the wait is broken") }
+        })) catch tasks.StopReport(_) {}
+
+        expect Jobs.stats().blocked == Int(job.panics)
+      },
+      hand_back: _ => {},
+      body: () => {
+        for id in 0..2 { submit(Job { id, panics: id == 0 }) }
+        expect wait_until_idle(Jobs)
+      },
+    )
+
+    expect Jobs.stats() is Stats { completed: 2, blocked: 0, .. }
+  }
+}
