@@ -704,15 +704,12 @@ test "a worker that's stopped before it has a job tries again every 10 ms, and l
   tries = each(1..5)
   sim.set_max_delay(0ms)
   sim.allow_panics(tries)
-  with Jobs = fixed_pool(1) {
+  mended_at = Clock.monotonic() + 10ms * tries
+  with Clock = BrokenClock { mended_at }, Jobs = fixed_pool(1) {
     Jobs.open()
     submit(Job { id: 0 })
     expect Jobs.reserve_worker()
-    mended_at = Clock.monotonic() + 10ms * tries
-    with Clock = BrokenClock { mended_at } {
-      tasks.limit_waits(10ms * tries + 1ms, () => work(Jobs, do_job))
-    }
-
+    tasks.limit_waits(10ms * tries + 1ms, () => work(Jobs, do_job))
     expect sim.panic_count() == tries
     expect Jobs.stats() is Stats { completed: 1, panicked: 0, .. }
   }
