@@ -52,13 +52,17 @@ fn describe(measurement: Measurement) -> Text {
 }
 
 // Keeps the latest `limit` entries.
-pub type History { limit: Size, entries: Deque<Resize> = Deque(), pub readonly count: Size = 0 }
-  where limit > 0
+pub type History {
+  pub readonly limit: Size,
+  entries: Deque<Resize> = Deque(),
+  pub readonly count: Size = 0,
+} where limit > 0
   claim @entries.size == min(@count, @limit)
   claim every at, entry in @entries.items() { entry.number == @count - @entries.size + at }
 
 pub fn History.new(limit: Size) -> History {
   require limit > 0
+  claim result.limit == limit and result.count == 0
 
   History { limit }
 }

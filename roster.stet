@@ -63,6 +63,10 @@ pub fn Roster.is_running(self, id: ThreadId) -> Bool { @activities[id] is :runni
 
 pub spec fn Roster.has_job(self, id: ThreadId) -> Bool { @activities[id] is :running | :blocked(_) }
 
+pub spec fn Roster.blocking_calls(self, id: ThreadId) -> Int {
+  if @activities[id] is :blocked(calls) { calls } else { 0 }
+}
+
 // Whether a worker is doing what it was before, unless it was parked and has been called.
 pub spec fn Roster.is_undisturbed(self, before: Roster, id: ThreadId) -> Bool {
   @activities[id] == before.activities[id]

@@ -31,6 +31,9 @@ pub port type Pool<Job: Owned> {
   claim @controller.minimum == @settings.min_threads
     and @controller.maximum == @settings.max_threads
 
+  // So does the history.
+  claim @resizes.limit == @settings.history_limit
+
   // Each job that has left the backlog to be run is with a worker, or has ended.
   claim @completed() >= 0 and @ended_at_sample <= @completed() + @panicked
   claim every method { @settings == old @settings }
@@ -195,7 +198,12 @@ fn Pool.completed(self) -> Int {
 
 // Returns the changes in the pool's size, oldest first, from the entry whose number is `since`.
 // Only the latest `history_limit` are kept.
-pub fn Pool.history(self, since: Size) -> List<Resize> { @resizes.since(since) }
+pub fn Pool.history(self, since: Size) -> List<Resize> {
+  claim result.size == max(min(@resizes.count - since, @settings.history_limit), 0)
+  claim every at, entry in result { entry.number == @resizes.count - result.size + at }
+
+  @resizes.since(since)
+}
 
 // Whether no job is waiting, running or blocked.
 pub fn Pool.is_idle(self) -> Bool {
@@ -448,6 +456,9 @@ internal fn Pool.block(edit self, id: ThreadId) -> Notify? uses tasks {
 
   // The job stops counting toward the target, and no other is affected.
   claim @roster.running == old @roster.running - Int((old self).roster.is_running(id))
+  claim @roster.blocking_calls(id)
+    == (old self).roster.blocking_calls(id) + Int((old self).roster.has_job(id))
+
   claim every other: ThreadId {
     if other == id and (old self).roster.has_job(id) {
       @roster.activities[id] is :blocked(_)
@@ -474,7 +485,16 @@ fn Pool.wake_called_workers(self) {
   }
 }
 
-internal fn Pool.unblock(edit self, id: ThreadId) { @roster.unblock(id) }
+internal fn Pool.unblock(edit self, id: ThreadId) {
+  // A job counts toward the target again when its last blocking call ends, and not before.
+  claim if (old self).roster.has_job(id) {
+    @roster.is_running(id) == ((old self).roster.blocking_calls(id) <= 1)
+  }
+
+  claim @roster.blocking_calls(id) == max((old self).roster.blocking_calls(id) - 1, 0)
+
+  @roster.unblock(id)
+}
 
 internal fn Pool.is_parked(self, id: ThreadId) -> Bool { @roster.activities[id] is :parked }
 
