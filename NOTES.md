@@ -1,10 +1,13 @@
 # Notes
 
 ## Open questions
+- **May a job be lost when memory runs out?** Today it can, against rule 1. The runtime copies a job as a worker takes it, and may stop the worker during the copy. That's logged, and the job counts as `panicked`, though its handler was never called. If `handle` borrowed its job and didn't take it, a worker could hold the job outside the part that can be stopped. That would break handlers that say `take`, and cost about 0.3 µs a job.
+- **Should the queue have a limit by default?** It has none. One that outgrows the process's memory limit stops the pool, since no job that owns memory can start, and its jobs wait until shutdown. The alternative is to refuse jobs when memory is short.
+- **Should a stall always start a job?** It raises the target by one. If resumed jobs have put the pool 16 over its target and they're all stuck, the next job waits for about 18 hours. Raising the target past them at once would free it, but would also do so whenever such jobs are only slow.
 - **Does the ceiling count the pool's supervisor?** We take it to count the threads that run jobs, stand-ins included. The pool also has one supervisor thread, which runs no jobs, so that it goes on sampling while every worker is stuck.
 - **How long is the history?** We keep the latest 10,000 entries by default, since a busy pool adds a few each second for as long as it runs. Entries are numbered, so a reader can tell when some are gone.
 - **Does shutdown finish the waiting jobs?** We take it that it doesn't: running jobs finish, and waiting ones are handed back. A caller who wants them all run waits for that first.
-- **Is a panic in `body` a shutdown?** We take it to be a crash: it ends the program, as a panic in `main` does, and no job is handed back. A caller can turn it into a failure with `tasks.isolated`. `run` could do that for everyone, but would then have a new way to fail.
+- **Is a panic in `body` a shutdown?** We take it to be a crash: it ends the program, as a panic in `main` does, and no job is handed back. A caller can turn it into a failure with `tasks.isolated`. `run` could isolate every body, hand the jobs back and then panic again. But a crash would then wait for the running jobs, and the runtime could stop a body for lack of memory, or for ignoring a cancel.
 - **Do jobs have to start oldest first?** The spec doesn't say, but the README and `run` promise it, so we keep to it. Letting each worker take 256 quick jobs at a time would cut about a fifth off the time of bench/server.stet.
 
 ## Rules that must always hold
@@ -22,7 +25,7 @@
 - A cancel or a deadline around `run` closes the pool and ends the running jobs' waits. `hand_back` can wait until 5 s after it. A failure of `body` cancels nothing.
 - `hand_back` is called after the last running job ends. So a job that waits for a queued one needs a time limit, or it holds up the shutdown.
 - When a blocked job resumes, it goes on at once, even over the target. No new job starts until the pool is back under it.
-- The controller ignores any interval that ends with the queue empty, or in which it was ever empty and no job was refused for lack of room. The target stays as it is while the pool is idle, though the workers retire.
+- The controller ignores any interval that ends with the queue empty, or in which it was ever empty and no job was refused for lack of room. So a pool that empties its queue in every interval doesn't resize, even if more threads would empty it sooner. The target stays as it is while the pool is idle, though the workers retire.
 - If the system refuses a worker's thread, the history says so, the jobs go on waiting, and the pool tries again every 10 ms. If it refuses the supervisor's, `run` fails with `NoThreads`.
 - A task in `wait_until_idle` also returns true once the shutdown has handed back the last waiting jobs.
 - A pool can be run again after it has shut down, and keeps its target, counts and history.

@@ -62,10 +62,14 @@ Stet's rules for threads apply:
 - State that `handle` or `body` changes has to be behind a `locked port`.
 - A retired worker's thread goes back to the runtime, which keeps it asleep for the next one.
 
+Set `max_waiting` so that the queue fits well within the process's memory limit. Near that limit, the runtime can stop a worker as it takes a job, which then counts as `panicked` and never runs. Over it, no job that owns memory can start until some is freed, and the one that a worker had just finished may count as `panicked`.
+
 ## How it sizes itself
 The *target* is how many jobs may run at once, not counting blocked ones. A worker starts only when a job is waiting and there's room for it under the target and the ceiling. One more thread, the supervisor, takes the samples and starts the workers.
 
-While jobs are backed up, the controller measures throughput, moves the target by an eighth, and measures again. More threads are kept only if throughput rises by a third as much as they did, so of two counts that do as well, the smaller wins. A move that helps is followed by one twice as large. One that doesn't is taken back, and after a rest it tries the other way. If jobs are waiting and none finishes for five samples, it raises the target by one, and then waits twice as long before the next. That wait starts again from five once the pool has caught up, unless the jobs have shown themselves to be long. Don't count on this to free jobs that wait for each other, since it starts no job while resumed ones keep the pool over its target. Put such waits inside `blocking`.
+While jobs are backed up, or some are waiting and others are being refused, the controller measures throughput, moves the target by an eighth, and measures again. More threads are kept only if throughput rises by a third as much as they did, so of two counts that do as well, the smaller wins. A move that helps is followed by one twice as large. One that doesn't is taken back, and after a rest it tries the other way.
+
+If jobs are waiting and none finishes for five samples, it raises the target by one, and then waits twice as long before the next. That wait starts again from five once the pool has caught up, unless the jobs have shown themselves to be long. Don't count on this to free jobs that wait for each other, since it starts no job while resumed ones keep the pool over its target. Put such waits inside `blocking`.
 
 To watch it, run the demo, which takes about 8 seconds:
 
@@ -102,10 +106,10 @@ All threads share one lock, so the pool tops out near 5 million jobs a second. I
 Everything that the threads share is one locked value. These hold for each step on it, and so for any order of threads:
 - A job is accepted exactly when the pool is running and has room, and otherwise comes back unchanged. An accepted job stays in the queue until it's given to one worker, oldest first, or handed back.
 - In `stats`, `accepted` counts the submits that succeeded, and `handed_back` the jobs that were returned. `completed` or `panicked` rises by one when a worker reports that its job has ended, and at no other time. The pool is idle exactly when those three add up to `accepted`.
-- A worker that's awake and asks for a job gets one exactly when the pool is running, a job is waiting, and fewer others are running than the target. So none starts over the target, or after the pool has closed. A blocked job doesn't count toward the target.
+- A worker that's awake and asks for a job gets one exactly when the pool is running, a job is waiting, and fewer others are running than the target. So none starts over the target, or after the pool has closed. A blocked job doesn't count toward the target until its last `blocking` call ends.
 - The pool never counts more workers than `max_threads`, including stand-ins and those that are still starting. The target stays between `min_threads` and `max_threads`, and no sample more than doubles or halves it.
 - Neither the workers nor the target grow while nothing is waiting.
-- Each change in either adds one entry to the history, and nothing else does. The entry has the new numbers, and a cause that fits the change: a stand-in, for one, is beyond the target by no more than the blocked jobs. The controller's reason fits the move that it made. Only the oldest entries are ever dropped.
+- Each change in either adds one entry to the history, and nothing else does. The entry has the new numbers, and a cause that fits the change: a stand-in, for one, is beyond the target by no more than the blocked jobs. The controller's reason fits the move that it made. Only the oldest entries are ever dropped, and only beyond `history_limit`.
 - While the pool is running, a job that could run always has a worker marked as on its way, or the supervisor marked to start one, unless the pool is at its ceiling. The step that marks a sleeping thread signals it, except that `blocking` signals a stand-in just afterward, before its job starts to wait.
 
 These hold for the code that the threads run (proved.stet):
@@ -123,8 +127,10 @@ The proofs are checked for the job types in this folder's programs, and those in
 
 ## What's only tested
 - That a thread that's signaled wakes up and carries on, and what happens when a job panics or `run` is canceled. Simulations try this with races, cancels and panics, and test/stress.sh does with over a million jobs on real threads. It also checks the ceiling against the system's own count.
-- That the controller climbs to a good count, despite noise, and follows when the jobs change. That includes how it measures throughput, and which of two measurements it takes to be better.
+- That `run` gives the workers your handler, and that the supervisor takes samples and asks for threads when it should.
+- That the controller climbs to a good count, despite noise, a short queue or bursts of long jobs, and follows when the jobs change. That includes how it measures throughput, and which of two measurements it takes to be better.
 - All timing: that a worker retires only after `idle_timeout`, that a refused thread is asked for every 10 ms, and that the last worker's spin ends after 250 µs.
+- That a worker that's stopped before it has a job pauses for 10 ms. test/memory.sh tries that over a real memory limit.
 - That the history blames the system only for a thread that it refused.
 
 The figures under Speed were measured by hand, and no test checks them.

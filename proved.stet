@@ -26,7 +26,7 @@ pub fn run() {
   claim before Jobs.take_unstarted() { Jobs.close called and pool.run_threads returned _ }
   claim Jobs.take_unstarted.calls.size <= 1 and Jobs.open.calls.size <= 1
 
-  // No failure of the user's is swallowed.
+  // It doesn't succeed after a failure of the user's.
   claim if succeeds { User.body returned _ and User.hand_back returned _ }
 
   pool.run(
