@@ -25,7 +25,7 @@
 - A cancel or a deadline around `run` closes the pool and ends the running jobs' waits. `hand_back` can wait until 5 s after it. A failure of `body` cancels nothing.
 - `hand_back` is called after the last running job ends. So a job that waits for a queued one needs a time limit, or it holds up the shutdown.
 - When a blocked job resumes, it goes on at once, even over the target. No new job starts until the pool is back under it.
-- The controller ignores any interval that ends with the queue empty, or in which it was ever empty and no job was refused for lack of room. So a pool that empties its queue in every interval doesn't resize, even if more threads would empty it sooner. The target stays as it is while the pool is idle, though the workers retire.
+- The controller ignores any interval that ends with the queue empty, or in which it was ever empty and no job was refused for lack of room. So a pool that refuses nothing, and empties its queue in every interval, keeps its target, even if more threads would empty it sooner. The target stays as it is while the pool is idle, though the workers retire.
 - If the system refuses a worker's thread, the history says so, the jobs go on waiting, and the pool tries again every 10 ms. If it refuses the supervisor's, `run` fails with `NoThreads`.
 - A task in `wait_until_idle` also returns true once the shutdown has handed back the last waiting jobs.
 - A pool can be run again after it has shut down, and keeps its target, counts and history.
