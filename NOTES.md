@@ -3,12 +3,6 @@
 ## Open questions
 - **May a job be lost when memory runs out?** Today it can, against rule 1. The runtime copies a job as a worker takes it, and may stop the worker during the copy. That's logged, and the job counts as `panicked`, though its handler was never called. If `handle` borrowed its job and didn't take it, a worker could hold the job outside the part that can be stopped. That would break handlers that say `take`, and cost about 0.3 µs a job.
 - **Should the queue have a limit by default?** It has none. One that outgrows the process's memory limit stops the pool, since no job that owns memory can start, and its jobs wait until shutdown. The alternative is to refuse jobs when memory is short.
-- **Should a stall always start a job?** It raises the target by one. If resumed jobs have put the pool 16 over its target and they're all stuck, the next job waits for about 18 hours. Raising the target past them at once would free it, but would also do so whenever such jobs are only slow.
-- **Does the ceiling count the pool's supervisor?** We take it to count the threads that run jobs, stand-ins included. The pool also has one supervisor thread, which runs no jobs, so that it goes on sampling while every worker is stuck.
-- **How long is the history?** We keep the latest 10,000 entries by default, since a busy pool adds a few each second for as long as it runs. Entries are numbered, so a reader can tell when some are gone.
-- **Does shutdown finish the waiting jobs?** We take it that it doesn't: running jobs finish, and waiting ones are handed back. A caller who wants them all run waits for that first.
-- **Is a panic in `body` a shutdown?** We take it to be a crash: it ends the program, as a panic in `main` does, and no job is handed back. A caller can turn it into a failure with `tasks.isolated`. `run` could isolate every body, hand the jobs back and then panic again. But a crash would then wait for the running jobs, and the runtime could stop a body for lack of memory, or for ignoring a cancel.
-- **Do jobs have to start oldest first?** The spec doesn't say, but the README and `run` promise it, so we keep to it. Letting each worker take 256 quick jobs at a time would cut about a fifth off the time of bench/server.stet.
 
 ## Rules that must always hold
 1. Every job that the pool accepts runs exactly once, or is handed back at shutdown. A job that it refuses comes back at once.
@@ -20,6 +14,13 @@
 7. Submitting a job is cheap: it never waits for a worker, and never starts a thread.
 
 ## Other rules
+- Jobs start oldest first.
+- A stall raises the target by one, and needn't start a job.
+- The ceiling counts the threads that run jobs, stand-ins included, and not the supervisor.
+- The history keeps the latest 10,000 entries by default. They're numbered, so a reader can tell when some are gone.
+- Shutdown lets the running jobs finish, and hands the waiting ones back.
+- A panic in `body` is a crash, and not a shutdown. It ends the program, and no job is handed back.
+- The last worker that's awake spins for up to `max_spin` before it sleeps. At zero it sleeps at once, and a negative one is ruled out.
 - A pool starts with no workers, even below `min_threads`, since it never grows while nothing is waiting.
 - A job whose handler panics, or is stopped for lack of memory, counts as run. It isn't retried or handed back, and `stats` counts it as `panicked`.
 - A cancel or a deadline around `run` closes the pool and ends the running jobs' waits. `hand_back` can wait until 5 s after it. A failure of `body` cancels nothing.
