@@ -1,0 +1,112 @@
+// Runs a pool near the process's memory limit, and exits with a failure if it breaks a rule. The
+// argument names the case. It's meant to run with STET_MEMORY=100M.
+import pool { Settings }
+import tasks
+
+const mb = 1 << 20
+
+data Job { id: Int, bytes: List<u8>, is_slow: Bool }
+
+locked port Jobs = pool.Pool<Job>
+
+// Counts how each job was settled. Every id that's given out has to be settled exactly once.
+type Ledger { settled: List<Int> = [] }
+
+fn Ledger.new_id(edit self) -> Int {
+  @settled.push(0)
+  @settled.size - 1
+}
+
+fn Ledger.settle(edit self, id: Int) { @settled[id] += 1 }
+
+fn Ledger.mistakes(self) -> Int { @settled.count(times => times != 1) }
+
+locked port Book = Ledger { new_id, settle, mistakes }
+
+type BrokenRule { rule: Text }
+
+BrokenRule is Shown {
+  fn text(self) -> Text { "it's false that {@rule}" }
+}
+
+fn check(rule: Str, holds: Bool) {
+  if not holds { fail BrokenRule { rule } }
+}
+
+fn handle(job: Job) {
+  Book.settle(job.id)
+  if job.is_slow { _ = tasks.sleep(300ms) }
+}
+
+// Returns why the job was refused, if it was.
+fn offer(size: Size, is_slow: Bool = false) -> pool.RefusalReason? {
+  Jobs.submit(Job { id: Book.new_id(), bytes: List.filled(size, u8(1)), is_slow }) catch refused {
+    check("a refused job comes back whole", refused.job.bytes.count(byte => byte == 1) == size)
+    Book.settle(refused.job.id)
+    return refused.reason
+  }
+
+  none
+}
+
+// Gives each of the four workers a slow job, so that the next jobs have to wait.
+fn occupy_workers() {
+  for _ in 0..4 {
+    check("a slow job is accepted", offer(0, is_slow: true) is none)
+  }
+
+  while Book.mistakes() > 0 and tasks.sleep(1ms) is :woke {}
+  _ = tasks.sleep(10ms)
+}
+
+fn hold(size: Size, time: Duration) {
+  ballast = List.filled(size, u8(1))
+  _ = tasks.sleep(time)
+  check("the ballast is kept until now", ballast.count(byte => byte == 1) == size)
+}
+
+fn drain() {
+  check("the pool gets through its jobs", pool.wait_until_idle(Jobs, 5s))
+}
+
+// Runs `body` with a new pool, and then checks the rules that hold in every case.
+fn with_pool(body: concurrent fn() fails BrokenRule) {
+  pool.run(
+    Jobs,
+    handle: handle,
+    hand_back: jobs => for job in jobs { Book.settle(job.id) },
+    body: body,
+  )
+
+  check("each job is run, refused or handed back exactly once", Book.mistakes() == 0)
+}
+
+fn three_large_jobs() {
+  with_pool(() => {
+    for _ in 0..3 { _ = offer(32 * mb) }
+    drain()
+  })
+
+  check("no job panicked", Jobs.stats().panicked == 0)
+}
+
+fn large_job_behind_ballast() {
+  with_pool(() => {
+    occupy_workers()
+    check("the large job is accepted", offer(20 * mb) is none)
+    hold(70 * mb, 2s)
+    drain()
+  })
+
+  check("all five jobs ran", Jobs.stats().completed == 5)
+}
+
+fn main() {
+  with Book = Ledger {}, Jobs = pool.Pool<Job>.new(Settings { initial_threads: 4 }) {
+    match Env.args().first()?.text() else "" {
+      "three-large" => three_large_jobs()
+      "behind-ballast" => large_job_behind_ballast()
+      else => panic("there's no such case")
+    }
+  }
+}

@@ -1,0 +1,18 @@
+#!/bin/bash
+# Runs each case of stress/short_of_memory.stet under a real memory limit.
+set -e
+work=$(mktemp -d)
+trap 'rm -rf "$work"' EXIT
+stet build stress/short_of_memory.stet -o "$work/short_of_memory"
+cd "$work"
+
+failures=0
+try() {
+  STET_MEMORY=100M ./short_of_memory "$@" 2> log && return
+  echo "$*: $(tail -n 1 log)" >&2
+  failures=$((failures + 1))
+}
+
+try three-large
+try behind-ballast
+((failures == 0))
