@@ -101,11 +101,23 @@ fn large_job_behind_ballast() {
   check("all five jobs ran", Jobs.stats().completed == 5)
 }
 
+// Jobs of several sizes are waiting when `body` takes the process to `percent` of its limit.
+fn squeeze(percent: Int) {
+  sizes = [0, 10, 100_000, 2 * mb, 20 * mb, 10]
+  with_pool(() => {
+    occupy_workers()
+    for size in sizes { check("a job is accepted while there's room", offer(size) is none) }
+    hold(percent * mb - sizes.sum(), 500ms)
+    drain()
+  })
+}
+
 fn main() {
   with Book = Ledger {}, Jobs = pool.Pool<Job>.new(Settings { initial_threads: 4 }) {
-    match Env.args().first()?.text() else "" {
-      "three-large" => three_large_jobs()
-      "behind-ballast" => large_job_behind_ballast()
+    match Env.args().map(arg => arg.text()) {
+      ["three-large"] => three_large_jobs()
+      ["behind-ballast"] => large_job_behind_ballast()
+      ["squeeze", percent] => squeeze(percent.to_int() else panic("that isn't a number"))
       else => panic("there's no such case")
     }
   }

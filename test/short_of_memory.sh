@@ -15,4 +15,5 @@ try() {
 
 try three-large
 try behind-ballast
+for percent in 60 75 82 86 89 92 95 99 105 115; do try squeeze $percent; done
 ((failures == 0))
