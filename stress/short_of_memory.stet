@@ -1,6 +1,8 @@
 // Runs a pool near the process's memory limit, and exits with a failure if it breaks a rule. The
 // argument names the case. It's meant to run with STET_MEMORY=100M.
+import net { ProcessCounters }
 import pool { Settings }
+import serving
 import tasks
 
 const mb = 1 << 20
@@ -33,9 +35,20 @@ fn check(rule: Str, holds: Bool) {
   if not holds { fail BrokenRule { rule } }
 }
 
+// The runtime may stop a job at any call of a locked port, but not as it adds to one of these.
+const counters = serving.Counters.new(2)
+const calls = counters.id(0)
+const returns = counters.id(1)
+
+fn add_one(counter: Int) {
+  if ProcessCounters.take(counter, 1, Int.max_value()) { ProcessCounters.keep(counter, 1) }
+}
+
 fn handle(job: Job) {
+  add_one(calls)
   Book.settle(job.id)
   if job.is_slow { _ = tasks.sleep(300ms) }
+  add_one(returns)
 }
 
 // Returns why the job was refused, if it was.
@@ -81,6 +94,12 @@ fn with_pool(body: concurrent fn() fails BrokenRule) {
   check("each job is run, refused or handed back exactly once", Book.mistakes() == 0)
 }
 
+fn check_counts() {
+  (called, returned) = (ProcessCounters.count(calls), ProcessCounters.count(returns))
+  check("`completed` counts the calls that returned", Jobs.stats().completed == returned)
+  check("`panicked` counts the calls that didn't", Jobs.stats().panicked == called - returned)
+}
+
 fn three_large_jobs() {
   with_pool(() => {
     for _ in 0..3 { _ = offer(32 * mb) }
@@ -90,14 +109,15 @@ fn three_large_jobs() {
   check("no job panicked", Jobs.stats().panicked == 0)
 }
 
-fn large_job_behind_ballast() {
+fn large_job_behind(ballast: Size) {
   with_pool(() => {
     occupy_workers()
     check("the large job is accepted", offer(20 * mb) is none)
-    hold(70 * mb, 2s)
+    hold(ballast, 2s)
     drain()
   })
 
+  check_counts()
   check("all five jobs ran", Jobs.stats().completed == 5)
 }
 
@@ -112,12 +132,14 @@ fn squeeze(percent: Int) {
   })
 }
 
+fn number(arg: Str) -> Int { arg.to_int() else panic("that isn't a number") }
+
 fn main() {
   with Book = Ledger {}, Jobs = pool.Pool<Job>.new(Settings { initial_threads: 4 }) {
     match Env.args().map(arg => arg.text()) {
       ["three-large"] => three_large_jobs()
-      ["behind-ballast"] => large_job_behind_ballast()
-      ["squeeze", percent] => squeeze(percent.to_int() else panic("that isn't a number"))
+      ["behind", size] => large_job_behind(number(size) * mb)
+      ["squeeze", percent] => squeeze(number(percent))
       else => panic("there's no such case")
     }
   }

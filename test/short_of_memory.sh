@@ -14,6 +14,7 @@ try() {
 }
 
 try three-large
-try behind-ballast
+try behind 70
+try behind 75
 for percent in 60 75 82 86 89 92 95 99 105 115; do try squeeze $percent; done
 ((failures == 0))
