@@ -834,3 +834,23 @@ test "a job that outlives a panic in its wait is blocked until it ends, and no l
     expect Jobs.stats() is Stats { completed: 2, blocked: 0, .. }
   }
 }
+
+test "wherever a worker is stopped, a job whose handler returns counts as completed" {
+  with Jobs = pool_of_small_batches(2, ceiling: 2) {
+    simulate(
+      () => run(
+        Jobs,
+        // It makes no call at which it could be stopped.
+        handle: _ => {},
+        hand_back: jobs => Seen.take_back(jobs),
+        body: () => {
+          submit_jobs(5, takes: 0s)
+          _ = wait_until_idle(Jobs, 5ms * Sim.below(5))
+        },
+      )
+    )
+
+    expect Jobs.stats().panicked == 0
+    expect Jobs.stats().completed + Seen.all().handed_back.size == 5
+  }
+}

@@ -92,9 +92,6 @@ fn with_pool(body: concurrent fn() fails BrokenRule) {
   )
 
   check("each job is run, refused or handed back exactly once", Book.mistakes() == 0)
-}
-
-fn check_counts() {
   (called, returned) = (ProcessCounters.count(calls), ProcessCounters.count(returns))
   check("`completed` counts the calls that returned", Jobs.stats().completed == returned)
   check("`panicked` counts the calls that didn't", Jobs.stats().panicked == called - returned)
@@ -117,7 +114,6 @@ fn large_job_behind(ballast: Size) {
     drain()
   })
 
-  check_counts()
   check("all five jobs ran", Jobs.stats().completed == 5)
 }
 
