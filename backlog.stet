@@ -1,5 +1,5 @@
-// The jobs that have been accepted and not yet started, oldest first. A job gets in only by `add`,
-// and out only by `take_oldest` or `hand_back`.
+// The jobs that have been accepted and not yet started, oldest first. A job gets in only by `add`
+// or `put_back`, and out only by `take_oldest` or `hand_back`.
 import ./cache_line { Gap, gap }
 
 pub type RefusalReason = closed | full
@@ -16,6 +16,9 @@ Refused<Job> is Shown {
     }
   }
 }
+
+// A job that has been taken to be run. An older job has a smaller number.
+pub data Taken<Job> { job: Job, number: Size }
 
 // No count can overflow while this one doesn't. At 5 million jobs a second, it lasts 450 years.
 const most_jobs = Size.largest()
@@ -34,6 +37,8 @@ pub type Backlog<Job: Owned> {
   _before_oldest: Gap = gap,
   // This one is in reverse, so that the next job can be popped.
   oldest: List<Job>,
+  // The numbers of the jobs that were put back, which are at the end of `oldest`, in its order.
+  put_back_numbers: List<Size> = [],
   _before_newest: Gap = gap,
   newest: List<Job>,
   _before_batches: Gap = gap,
@@ -50,7 +55,7 @@ pub type Backlog<Job: Owned> {
   claim @in_batches == joined(@batches.items()).size
   claim every batch in @batches.items() { batch.size > 0 }
   claim every room in @spare_room { room.size == 0 }
-  claim @released >= @oldest.size and @handed_back >= 0
+  claim @released >= @oldest.size >= @put_back_numbers.size and @handed_back >= 0
   claim @released + @in_batches + @newest.size + @handed_back <= most_jobs
 
 spec fn joined<Job: Owned>(batches: [List<Job>]) -> [Job] {
@@ -111,17 +116,40 @@ fn Backlog.store_batch(edit self) {
   @batches.push_back(replace(edit @newest, room))
 }
 
-pub fn Backlog.take_oldest(edit self) -> Job? {
+pub fn Backlog.take_oldest(edit self) -> Taken<Job>? {
   claim @accepted() == (old self).accepted()
-  claim if result is some(job) {
-    identical((old self).waiting(), [job] + @waiting()) and @started() == (old self).started() + 1
+  claim if result is some(taken) {
+    identical((old self).waiting(), [taken.job] + @waiting())
+      and @started() == (old self).started() + 1
   } else {
     (old self).size() == 0 and @size() == 0
   }
 
   if @is_empty() { return none }
   if @oldest.is_empty() { @release_batch() }
-  @oldest.pop()
+  number = @put_back_numbers.pop() else @started()
+  Taken { job: try @oldest.pop(), number }
+}
+
+// Undoes `take_oldest`, even if the backlog is now full or closed. Other jobs may have been taken
+// and put back since, so this one goes behind those of them that are older.
+pub fn Backlog.put_back(edit self, take taken: Taken<Job>) {
+  require @started() > 0
+
+  spec place = (old self).older_than((old taken).number)
+  spec before = (old self).waiting()
+
+  claim identical(@waiting(), before[..place] + [(old taken).job] + before[place..])
+  claim @accepted() == (old self).accepted() and @started() == (old self).started() - 1
+
+  older = @older_than(taken.number)
+  @put_back_numbers.insert(@put_back_numbers.size - older, taken.number)
+  @oldest.insert(@oldest.size - older, take taken.job)
+}
+
+// Returns how many of the waiting jobs are older than one that was taken.
+pub fn Backlog.older_than(self, number: Size) -> Size {
+  @put_back_numbers.count(other => other < number)
 }
 
 // Fills `oldest` with the next jobs.
@@ -147,6 +175,7 @@ pub fn Backlog.hand_back(edit self) -> List<Job> {
   count = @size()
   @handed_back += count
   @released -= @oldest.size
+  @put_back_numbers = []
   var jobs = replace(edit @oldest, [])
   jobs.reverse()
   jobs.reserve(count - jobs.size)

@@ -4,7 +4,14 @@ type SmallBatchSize = BatchSize where it <= 3
 // A step may be repeated enough times to fill or empty a few batches.
 type Repeats = Size where it <= 9
 
-type Step = open | add(Repeats) | take_oldest(Repeats) | close | hand_back | free_if_empty
+type Step =
+  | open
+  | add(Repeats)
+  | take_oldest(Repeats)
+  | put_back(which: List<u8>)
+  | close
+  | hand_back
+  | free_if_empty
 
 // The model is the plain version: one list of the waiting jobs, and a count of each step.
 test "a backlog agrees with a plain list" (
@@ -13,7 +20,7 @@ test "a backlog agrees with a plain list" (
   steps: List<Step>,
 ) {
   var backlog = Backlog<Int>.new(limit, batch_size), model = List<Int>(), is_open = true
-  var accepted = 0, started = 0, handed_back = 0
+  var accepted = 0, started = 0, handed_back = 0, with_workers = List<Taken<Int>>()
   backlog.open()
   for step in steps {
     match step {
@@ -25,7 +32,7 @@ test "a backlog agrees with a plain list" (
         job = accepted
         if not is_open {
           expect backlog.add(job) fails Refused { reason: :closed, .. }
-        } else if model.size == limit {
+        } else if limit is some(most) and model.size >= most {
           expect backlog.add(job) fails Refused { reason: :full, .. }
         } else {
           backlog.add(job)
@@ -34,10 +41,21 @@ test "a backlog agrees with a plain list" (
         }
       }
       :take_oldest(count) => for _ in 0..count {
-        expect backlog.take_oldest() == model.first()
-        if model.is_empty() { continue }
+        taken = backlog.take_oldest()
+        expect taken?.job == model.first()
+        with_workers.push(taken else continue)
         model.remove(0)
         started += 1
+      }
+      :put_back(which) => for choice in which {
+        if with_workers.is_empty() { break }
+        taken = with_workers.remove(Int(choice) % with_workers.size)
+        backlog.put_back(taken)
+
+        // An older job is a smaller Int.
+        model.push(taken.job)
+        model.sort()
+        started -= 1
       }
       :close => {
         backlog.close()
@@ -48,6 +66,9 @@ test "a backlog agrees with a plain list" (
         expect backlog.hand_back() == model
         handed_back += model.size
         model.clear()
+
+        // A pool's workers have all left by now.
+        with_workers.clear()
       }
     }
 
@@ -60,4 +81,16 @@ test "a backlog agrees with a plain list" (
 test "a refused job comes back" {
   var backlog = Backlog<Text>.new(none, batch_size: 2)
   expect backlog.add("early") fails Refused { job: "early", reason: :closed }
+}
+
+test "jobs that are put back in any order are taken oldest first" {
+  var backlog = Backlog<Int>.new(limit: 4, batch_size: 2)
+  backlog.open()
+  for job in 0..4 { backlog.add(job) }
+  taken = List.filled_by(3, _ => backlog.take_oldest() else panic("a job is missing"))
+  backlog.add(4)
+  order = each([0, 1, 2], [0, 2, 1], [1, 0, 2], [1, 2, 0], [2, 0, 1], [2, 1, 0])
+  for at in order { backlog.put_back(taken[at]) }
+  expect backlog.take_oldest() == taken[0]
+  expect backlog.hand_back() == [1, 2, 3, 4]
 }

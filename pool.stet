@@ -18,7 +18,7 @@ part state, threads
 import cores
 import net { ThisCore }
 import tasks { Notify }
-import ./backlog { Backlog, BatchSize }
+import ./backlog { Backlog, BatchSize, Taken }
 import ./controller { Controller, Sample }
 import ./history { History }
 import ./roster { Roster, ThreadId }

@@ -466,7 +466,7 @@ test "only the last worker that's awake lingers" {
     state.submit(Job { id })
     expect state.reserve_worker()
     _ = state.arrive(id)
-    expect state.next_job(id, may_linger: true) == :job(Job { id })
+    expect state.next_job(id, may_linger: true) is :job(taken) and taken.job.id == id
   }
 
   expect state.next_job(1, may_linger: true) == :ask_again
@@ -475,7 +475,7 @@ test "only the last worker that's awake lingers" {
   // It's there to take the next job, so nobody is woken for that.
   state.submit(Job { id: 3 })
   expect state.is_parked(2)
-  expect state.next_job(1, may_linger: true) == :job(Job { id: 3 })
+  expect state.next_job(1, may_linger: true) is :job(taken) and taken.job.id == 3
   expect state.next_job(1, may_linger: false) == :stop and state.is_parked(1)
 }
 

@@ -86,7 +86,7 @@ pub fn work() {
 
 pub fn run_until_parked(id: u8) {
   // A worker calls the handler once with each job that it's given, before it asks for another.
-  claim before User.handle(job) { last Jobs.next_job returned :job(given) and given == job }
+  claim before User.handle(job) { last Jobs.next_job returned :job(given) and given.job == job }
   claim before User.handle(_) { User.handle.calls.size + 1 == jobs_given() }
   claim before Jobs.next_job(_, _) { User.handle.calls.size == jobs_given() }
   claim User.handle.calls.size == jobs_given()

@@ -116,7 +116,7 @@ pub data Stats {
 }
 
 // The answer to a worker that asks for a job. After `stop`, it's parked or the pool has closed.
-internal type Next<Job> = job(Job) | ask_again | stop
+internal type Next<Job> = job(Taken<Job>) | ask_again | stop
 
 pub fn Pool.new(settings: Settings = Settings {}) -> Pool<Job> uses tasks {
   claim result.settings == settings and result.backlog.accepted() == 0 and result.is_dispatched()
@@ -376,8 +376,8 @@ internal fn Pool.next_job(edit self, id: ThreadId, may_linger: Bool) -> Next<Job
   claim (result is :stop) == (@is_parked(id) or not @backlog.is_open)
   claim if result is :ask_again { may_linger and @roster.looking == 1 }
 
-  claim if result is :job(job) {
-    identical((old self).backlog.waiting(), [job] + @backlog.waiting())
+  claim if result is :job(taken) {
+    identical((old self).backlog.waiting(), [taken.job] + @backlog.waiting())
   } else {
     identical((old self).backlog.waiting(), @backlog.waiting())
   }
@@ -386,17 +386,17 @@ internal fn Pool.next_job(edit self, id: ThreadId, may_linger: Bool) -> Next<Job
 
   // A worker that goes straight from one job to the next changes nothing in the roster.
   if @roster.is_running(id) and @roster.running <= @controller.target and @backlog.is_open {
-    if take_job(edit @backlog, edit @ran_dry) is some(job) { return :job(job) }
+    if take_job(edit @backlog, edit @ran_dry) is some(taken) { return :job(taken) }
   }
 
   if @roster.activities[id] is :absent { out_of_turn("next_job") }
   @complete_job(id)
   if not @backlog.is_open or @is_parked(id) { return :stop }
   if @roster.running < @controller.target {
-    if take_job(edit @backlog, edit @ran_dry) is some(job) {
+    if take_job(edit @backlog, edit @ran_dry) is some(taken) {
       @roster.begin_job(id)
       @dispatch()
-      return :job(job)
+      return :job(taken)
     }
 
     if may_linger and @roster.looking == 1 { return :ask_again }
@@ -407,10 +407,10 @@ internal fn Pool.next_job(edit self, id: ThreadId, may_linger: Bool) -> Next<Job
 }
 
 // This is only half of a step, so it isn't a method, which would have to keep the pool's claims.
-fn take_job<Job: Owned>(edit jobs: Backlog<Job>, edit ran_dry: Bool) -> Job? {
+fn take_job<Job: Owned>(edit jobs: Backlog<Job>, edit ran_dry: Bool) -> Taken<Job>? {
   claim (result is none) == ((old jobs).size() == 0)
-  claim if result is some(job) {
-    identical((old jobs).waiting(), [job] + jobs.waiting())
+  claim if result is some(taken) {
+    identical((old jobs).waiting(), [taken.job] + jobs.waiting())
       and jobs.started() == (old jobs).started() + 1
   } else {
     identical(jobs, old jobs)
@@ -419,9 +419,9 @@ fn take_job<Job: Owned>(edit jobs: Backlog<Job>, edit ran_dry: Bool) -> Job? {
   // The sample has to know if this emptied the backlog, or the pool might grow though it keeps up.
   claim ran_dry == (old ran_dry or (result is not none and jobs.size() == 0))
 
-  job = try jobs.take_oldest()
+  taken = try jobs.take_oldest()
   if jobs.is_empty() { ran_dry = true }
-  job
+  taken
 }
 
 internal fn Pool.complete_job(edit self, id: ThreadId) uses tasks {

@@ -147,8 +147,8 @@ internal fn run_until_parked<Job: Owned>(
     // After a cancel, a job's waits would all end at once. It's better handed back than half done.
     if tasks.is_canceled() { return pool.complete_job(id) }
     match pool.next_job(id, may_linger) {
-      :job(job) => {
-        handle(job)
+      :job(taken) => {
+        handle(take taken.job)
         (tries, may_linger) = (0, true)
       }
       :ask_again => {

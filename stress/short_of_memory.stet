@@ -122,7 +122,10 @@ fn squeeze(percent: Int) {
   sizes = [0, 10, 100_000, 2 * mb, 20 * mb, 10]
   with_pool(() => {
     occupy_workers()
-    for size in sizes { check("a job is accepted while there's room", offer(size) is none) }
+    for size in sizes {
+      check("a job is accepted while there's room", offer(size) is none)
+    }
+
     hold(percent * mb - sizes.sum(), 500ms)
     drain()
   })
