@@ -17,6 +17,7 @@ part state, threads
 
 import cores
 import net { ThisCore }
+import serving
 import tasks { Notify }
 import ./backlog { Backlog, BatchSize, Taken }
 import ./controller { Controller, Sample }
@@ -42,7 +43,7 @@ NoThreads is Shown {
 }
 
 // Runs the pool for as long as `body` lasts, and then returns or fails as `body` did. Meanwhile any
-// thread may submit jobs, and workers call `handle` with each one, oldest first. A panic in
+// thread may submit jobs, and workers lend each one to `handle`, oldest first. A panic in
 // `handle` is logged, and ends only that job. One in `body` ends the program, and loses the waiting
 // jobs, unless it's inside `tasks.isolated`.
 //
@@ -56,7 +57,7 @@ NoThreads is Shown {
 // Only main's own task can call this.
 pub fn run<Job: Owned, R: Copy + Owned, E: Copy>(
   pool: port Pool<Job>,
-  handle: concurrent fn(take Job),
+  handle: concurrent fn(Job),
   hand_back: fn(take List<Job>) fails E,
   body: concurrent fn() -> R fails E,
 ) -> R fails NoThreads | E uses tasks, Clock {

@@ -48,7 +48,7 @@ fn pool_of(target: ThreadCount, ceiling: ThreadCount) -> Pool<Job> {
 // Notes that a job is no longer under way, even if a simulation stops it.
 unique type UnderWay { id: Int } cleanup Seen.exit(id)
 
-fn do_job(take job: Job) {
+fn do_job(job: Job) {
   _under_way = UnderWay { id: job.id }
   Seen.begin(job.id)
   if job.blocks { blocking(Jobs, () => pause(job.takes)) } else { pause(job.takes) }
@@ -688,31 +688,61 @@ test "whatever its queue's limit, a pool finds the threads to take the jobs that
   }
 }
 
-// A worker reads the clock before it asks for a job, so this stops it there until `mended_at`.
-locked type BrokenClock { mended_at: MonotonicTime }
-
-BrokenClock is Clock {
-  forward now, monotonic_micros
-
-  fn monotonic(self) -> MonotonicTime {
-    if Clock.monotonic() < @mended_at { panic("the clock is broken") }
-    Clock.monotonic()
-  }
+// It looks to the pool as if the runtime had stopped this call before it reached the handler.
+fn stop_before_handler() {
+  serving.set_hint(:progress(0))
+  out_of_memory()
 }
 
-test "a worker that's stopped before it has a job tries again every 10 ms, and loses none" {
+test "a worker that's stopped before the handler tries again every 10 ms, and loses no job" {
   tries = each(1..5)
   sim.set_max_delay(0ms)
   sim.allow_panics(tries)
   mended_at = Clock.monotonic() + 10ms * tries
-  with Clock = BrokenClock { mended_at }, Jobs = fixed_pool(1) {
+  with Jobs = fixed_pool(1) {
     Jobs.open()
-    submit(Job { id: 0 })
+    submit_jobs(2, takes: 0s)
     expect Jobs.reserve_worker()
-    tasks.limit_waits(10ms * tries + 1ms, () => work(Jobs, do_job))
-    expect sim.panic_count() == tries
-    expect Jobs.stats() is Stats { completed: 1, panicked: 0, .. }
+    tasks.limit_waits(10ms * tries + 1ms, () => work(Jobs, job => {
+      if Clock.monotonic() < mended_at { stop_before_handler() }
+      do_job(job)
+    }))
+
+    expect sim.panic_count() == tries and Seen.all().began == [0, 1]
+    expect Jobs.stats() is Stats { completed: 2, panicked: 0, .. }
   }
+}
+
+test "jobs that workers race to put back are handed back oldest first" with Jobs = fixed_pool(3) {
+  sim.allow_panics(100)
+  simulate(
+    only: [],
+    () => run(
+      Jobs,
+      handle: _ => {
+        pause(1ms * Sim.below(4))
+        stop_before_handler()
+      },
+      hand_back: jobs => Seen.take_back(jobs),
+      body: () => {
+        submit_jobs(5, takes: 0s)
+        pause(1ms * Sim.below(30))
+      },
+    ),
+  )
+
+  expect Seen.all().handed_back == [0, 1, 2, 3, 4]
+  expect Jobs.stats() is Stats { completed: 0, panicked: 0, handed_back: 5, .. }
+}
+
+test "a job whose call is stopped after the handler returned counts as completed" {
+  sim.allow_panics(1)
+  outcome = call_handler(0, _ => {
+    serving.set_hint(:progress(handler_returned))
+    out_of_memory()
+  })
+
+  expect outcome == :returned
 }
 
 test "the first target is the number of cores, within the limits" {

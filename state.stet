@@ -64,7 +64,7 @@ pub port type Pool<Job: Owned> {
   }
 
   // Only these put a job in the backlog or take one out, and each says which.
-  claim every method except [submit, next_job, take_unstarted] {
+  claim every method except [submit, next_job, put_back, take_unstarted] {
     identical(@backlog.waiting(), (old self).backlog.waiting())
   }
 
@@ -110,7 +110,7 @@ pub data Stats {
   running: Int,
   blocked: Int,
   completed: Int,
-  // These were stopped partway, by a panic or for lack of memory.
+  // Their handler was called, and was stopped by a panic or for lack of memory.
   panicked: Int,
   handed_back: Int,
 }
@@ -433,17 +433,27 @@ internal fn Pool.complete_job(edit self, id: ThreadId) uses tasks {
   if @is_idle() { wake(@went_idle) }
 }
 
-// Counts the worker's job as having panicked, or returns false if it had none. The job isn't run
-// again.
-internal fn Pool.abort_job(edit self, id: ThreadId) -> Bool uses tasks {
-  claim result == (old self).roster.has_job(id) and @panicked == old @panicked + Int(result)
+// Counts the worker's job as having panicked. It isn't run again.
+internal fn Pool.abort_job(edit self, id: ThreadId) uses tasks {
+  claim @panicked == old @panicked + Int((old self).roster.has_job(id))
   claim if @is_idle() and not (old self).is_idle() { wake(old @went_idle) called }
 
-  if not @roster.end_job(id) { return false }
+  if not @roster.end_job(id) { return }
   @panicked += 1
   @wake_called_workers()
   if @is_idle() { wake(@went_idle) }
-  true
+}
+
+// Takes back a job whose handler was never called. It waits again, ahead of the younger ones.
+internal fn Pool.put_back(edit self, id: ThreadId, take taken: Taken<Job>) uses tasks {
+  spec place = (old self).backlog.older_than((old taken).number)
+  spec before = (old self).backlog.waiting()
+
+  claim identical(@backlog.waiting(), before[..place] + [(old taken).job] + before[place..])
+
+  if not @roster.end_job(id) { out_of_turn("put_back") }
+  @backlog.put_back(taken)
+  @dispatch()
 }
 
 // Returns the signal of a stand-in that the caller has to wake. That takes a system call, which

@@ -3,8 +3,8 @@
 
 part of pool
 
-// How long the supervisor waits after the system has refused it a thread, and a worker after it was
-// stopped without a job.
+// How long the supervisor waits after the system has refused it a thread, and a worker after it
+// couldn't start a job.
 const retry_delay = 10ms
 
 // While it waits for a retired worker's thread, its pauses double from one of these to the other.
@@ -22,6 +22,13 @@ const tries_before_parking = 64
 // spins, which take a few microseconds.
 const longest_pause = 128
 
+// How far an isolated call has got, which the runtime reports if it stops one. That's 0 at first.
+// A shared value wouldn't do for this, since a change to one is itself a place to be stopped.
+const handler_called = 1
+const handler_returned = 2
+
+internal type Outcome = returned | stopped | never_called
+
 type Role = supervisor | worker
 
 locked port Crew = cores.Crew<Role>
@@ -33,7 +40,7 @@ type Ending<R, E> = returned(R) | failed(E)
 // the supervisor couldn't start.
 fn run_threads<Job: Owned, R: Copy + Owned, E: Copy>(
   pool: port Pool<Job>,
-  handle: concurrent fn(take Job),
+  handle: concurrent fn(Job),
   body: concurrent fn() -> R fails E,
 ) -> Ending<R, E>? {
   // The roster keeps to the ceiling, and so does the runtime, whose limit includes the supervisor.
@@ -117,17 +124,12 @@ fn start_worker<Job: Owned>(pool: port Pool<Job>) -> Bool {
   }
 }
 
-internal fn work<Job: Owned>(pool: port Pool<Job>, handle: concurrent fn(take Job)) {
+internal fn work<Job: Owned>(pool: port Pool<Job>, handle: concurrent fn(Job)) {
   id = this_thread()
   signal = pool.arrive(id)
   idle_timeout = pool.settings().idle_timeout
   while pool.is_open() {
-    // A whole stretch of jobs is isolated at once, so that each of them doesn't pay for it.
-    tasks.isolated(() => run_until_parked(pool, id, handle)) catch tasks.StopReport(_) {
-      // Over the memory limit, a worker is stopped each time that it asks for a job.
-      if not pool.abort_job(id) { _ = signal.wait_until(retry_delay, () => not pool.is_open()) }
-    }
-
+    run_until_parked(pool, id, handle)
     was_called = signal.wait_until(idle_timeout, () => not pool.is_parked(id))
     if tasks.is_canceled() { pool.close() } else if not was_called and pool.retire(id) { return }
   }
@@ -138,7 +140,7 @@ internal fn work<Job: Owned>(pool: port Pool<Job>, handle: concurrent fn(take Jo
 internal fn run_until_parked<Job: Owned>(
   pool: port Pool<Job>,
   id: ThreadId,
-  handle: concurrent fn(take Job),
+  handle: concurrent fn(Job),
 ) {
   // With one core, a worker that spins only keeps the submitter from running.
   most_spins = if cores.count() > 1 { longest_pause } else { 0 }
@@ -148,7 +150,15 @@ internal fn run_until_parked<Job: Owned>(
     if tasks.is_canceled() { return pool.complete_job(id) }
     match pool.next_job(id, may_linger) {
       :job(taken) => {
-        handle(take taken.job)
+        match call_handler(taken.job, handle) {
+          :returned => {}  // Asking for the next job reports this.
+          :stopped => pool.abort_job(id)
+          :never_called => {
+            pool.put_back(id, taken)
+            _ = tasks.sleep(retry_delay)
+          }
+        }
+
         (tries, may_linger) = (0, true)
       }
       :ask_again => {
@@ -160,6 +170,21 @@ internal fn run_until_parked<Job: Owned>(
       :stop => return
     }
   }
+}
+
+// Only the handler is isolated, so the runtime never stops one of the worker's own steps. The job
+// stays outside, where a stop can't destroy it.
+internal fn call_handler<Job: Owned>(job: Job, handle: concurrent fn(Job)) -> Outcome {
+  tasks.isolated(() => {
+    serving.set_hint(:progress(handler_called))
+    handle(job)
+    serving.set_hint(:progress(handler_returned))
+  }) catch tasks.StopReport(report) {
+    if report.progress == 0 { return :never_called }
+    if report.progress != handler_returned { return :stopped }
+  }
+
+  :returned
 }
 
 // Lets a moment pass, without a system call and without touching what other threads use.

@@ -1,5 +1,6 @@
 // A proof that no step is out of turn, however the threads' steps are interleaved, if each thread
 // keeps its own in order. proved.stet has the claims about that order. Nothing here is ever run.
+import ./backlog { Taken }
 import ./pool { Period, Pool, Settings }
 import ./roster { ThreadId }
 
@@ -12,7 +13,7 @@ pub data Progress { due: Size, stages: [Stage; 256] }
 
 pub type PoolStep = open | close | submit | take_unstarted
 pub type SupervisorStep = take_sample(Period) | reserve_worker | unreserve_worker
-pub type JobStep = complete_job | abort_job | block | unblock
+pub type JobStep = complete_job | abort_job | put_back(Taken<Int>) | block | unblock
 pub type WorkerStep = arrive | retire | see_closed | leave
 
 // Whether the pool is as each thread would expect from its own steps.
@@ -84,8 +85,12 @@ pub fn job_step(edit state: Pool<Int>, edit progress: Progress, id: ThreadId, st
       if stage is :in_job { progress.stages[id] = :free }
     }
     :abort_job => {
-      _ = state.abort_job(id)
+      state.abort_job(id)
       if stage is :in_job { progress.stages[id] = :free }
+    }
+    :put_back(taken) => if stage is :in_job {
+      state.put_back(id, taken)
+      progress.stages[id] = :free
     }
     :block => _ = state.block(id)
     :unblock => state.unblock(id)

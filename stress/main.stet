@@ -43,7 +43,7 @@ fn submit() {
   Jobs.submit(Job { id, label: "job {id}" }) catch refused { settle(refused.job) }
 }
 
-fn handle(take job: Job) {
+fn handle(job: Job) {
   settle(job)
   if job.id % 3 == 0 { submit() }
   if job.id % 101 == 0 { _ = pool.blocking(Jobs, () => tasks.sleep(1ms)) }
