@@ -1,15 +1,14 @@
 # Notes
 
 ## Open questions
-- **May a job be lost when memory runs out?** Today it can, against rule 1. The runtime copies a job as a worker takes it, and may stop the worker during the copy. That's logged, and the job counts as `panicked`, though its handler was never called. If `handle` borrowed its job and didn't take it, a worker could hold the job outside the part that can be stopped. That would break handlers that say `take`, and cost about 0.3 µs a job.
 - **Should the queue have a limit by default?** It has none. One that outgrows the process's memory limit stops the pool, since no job that owns memory can start, and its jobs wait until shutdown. The alternative is to refuse jobs when memory is short.
 
 ## Rules that must always hold
-1. Every job that the pool accepts runs exactly once, or is handed back at shutdown. A job that it refuses comes back at once.
+1. Every job that the pool accepts reaches my handler exactly once, or is handed back at shutdown, even when memory is short. A job that it refuses comes back at once, unchanged.
 2. There are never more workers than my ceiling, stand-ins included.
 3. The pool never grows while nothing is waiting.
 4. Given the same measurements, the controller makes the same choices.
-5. My job isn't left waiting while the pool has room to run it, and a worker that says it's blocked leaves room.
+5. My job isn't left waiting while the pool has room and memory to run it, and a worker that says it's blocked leaves room.
 6. The history explains every change in the pool's size.
 7. Submitting a job is cheap: it never waits for a worker, and never starts a thread.
 
@@ -22,7 +21,9 @@
 - A panic in `body` is a crash, and not a shutdown. It ends the program, and no job is handed back.
 - The last worker that's awake spins for up to `max_spin` before it sleeps. At zero it sleeps at once, and a negative one is ruled out.
 - A pool starts with no workers, even below `min_threads`, since it never grows while nothing is waiting.
-- A job whose handler panics, or is stopped for lack of memory, counts as run. It isn't retried or handed back, and `stats` counts it as `panicked`.
+- `panicked` counts just the jobs whose handler was called and didn't return, because of a panic or for lack of memory. They aren't retried or handed back.
+- A job whose handler was never called goes on waiting, ahead of younger jobs, even if that puts the queue over `max_waiting`. Nothing spins meanwhile.
+- The controller ignores an interval that ends with too little memory to start a job, so waiting for memory is no stall.
 - A cancel or a deadline around `run` closes the pool and ends the running jobs' waits. `hand_back` can wait until 5 s after it. A failure of `body` cancels nothing.
 - `hand_back` is called after the last running job ends. So a job that waits for a queued one needs a time limit, or it holds up the shutdown.
 - When a blocked job resumes, it goes on at once, even over the target. No new job starts until the pool is back under it.

@@ -22,6 +22,7 @@ import tasks { Notify }
 import ./backlog { Backlog, BatchSize, Taken }
 import ./controller { Controller, Sample }
 import ./history { History }
+import ./memory { Memory, ProcessMemory }
 import ./roster { Roster, ThreadId }
 import ./settings
 

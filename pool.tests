@@ -33,7 +33,7 @@ fn Observations.all(self) -> Observations { self }
 
 locked port Seen = Observations { accept, begin, exit, end, take_back, all }
 
-with Seen = Observations {}
+with Seen = Observations {}, Memory = ProcessMemory {}
 
 fn fixed_pool(size: ThreadCount) -> Pool<Job> {
   Pool.new(Settings { min_threads: size, max_threads: size })
@@ -466,17 +466,18 @@ test "only the last worker that's awake lingers" {
     state.submit(Job { id })
     expect state.reserve_worker()
     _ = state.arrive(id)
-    expect state.next_job(id, may_linger: true) is :job(taken) and taken.job.id == id
+    expect state.next_job(id, may_linger: true, has_memory: true) is :job(taken)
+      and taken.job.id == id
   }
 
-  expect state.next_job(1, may_linger: true) == :ask_again
-  expect state.next_job(2, may_linger: true) == :stop and state.is_parked(2)
+  expect state.next_job(1, may_linger: true, has_memory: true) == :ask_again
+  expect state.next_job(2, may_linger: true, has_memory: true) == :stop and state.is_parked(2)
 
   // It's there to take the next job, so nobody is woken for that.
   state.submit(Job { id: 3 })
   expect state.is_parked(2)
-  expect state.next_job(1, may_linger: true) is :job(taken) and taken.job.id == 3
-  expect state.next_job(1, may_linger: false) == :stop and state.is_parked(1)
+  expect state.next_job(1, may_linger: true, has_memory: true) is :job(taken) and taken.job.id == 3
+  expect state.next_job(1, may_linger: false, has_memory: true) == :stop and state.is_parked(1)
 }
 
 test "after a cancel, there's still time to save what's handed back" with Jobs = fixed_pool(1) {
@@ -800,10 +801,10 @@ test "the supervisor stops counting on a retired worker's thread once it's used 
     state.submit(Job { id })
     expect state.reserve_worker()
     _ = state.arrive(id)
-    expect state.next_job(id, may_linger: false) is :job(_)
+    expect state.next_job(id, may_linger: false, has_memory: true) is :job(_)
   }
 
-  expect state.next_job(2, may_linger: false) == :stop
+  expect state.next_job(2, may_linger: false, has_memory: true) == :stop
   expect state.retire(2) and state.has_retired_thread()
   if each(true, false) {
     state.submit(Job { id: 3 })
@@ -882,5 +883,53 @@ test "wherever a worker is stopped, a job whose handler returns counts as comple
 
     expect Jobs.stats().panicked == 0
     expect Jobs.stats().completed + Seen.all().handed_back.size == 5
+  }
+}
+
+// There's no memory to start a job between two times.
+data Shortage { from: MonotonicTime, until: MonotonicTime }
+
+Shortage is Memory {
+  fn can_start_job(self) -> Bool { not (@from <= Clock.monotonic() < @until) }
+}
+
+fn shortage(from: Duration, until: Duration) -> Shortage {
+  Shortage { from: Clock.monotonic() + from, until: Clock.monotonic() + until }
+}
+
+test "jobs wait for memory in their order, and their worker looks every 10 ms" {
+  sim.set_max_delay(0ms)
+  with Jobs = fixed_pool(1), Memory = shortage(from: 5ms, until: 1s) {
+    Jobs.open()
+    submit_jobs(3, takes: 10ms)
+    expect Jobs.reserve_worker()
+    _ = Jobs.arrive(1)
+    tasks.limit_waits(995ms, () => run_until_parked(Jobs, 1, do_job))
+    expect Jobs.stats() is Stats { completed: 1, waiting: 2, running: 0, .. }
+    expect Memory.can_start_job.calls.size == 100
+    run_until_parked(Jobs, 1, do_job)
+    expect Seen.all().ended == [0, 1, 2] and Jobs.is_parked(1)
+  }
+}
+
+test "a worker with no job to wait for sleeps, even without memory" {
+  var state = fixed_pool(1)
+  state.open()
+  state.submit(Job { id: 0 })
+  expect state.reserve_worker()
+  _ = state.arrive(1)
+  expect state.next_job(1, may_linger: false, has_memory: true) is :job(_)
+  expect state.next_job(1, may_linger: false, has_memory: false) == :stop and state.is_idle()
+}
+
+test "jobs that wait for memory aren't a stall" {
+  sim.set_max_delay(0ms)
+  settings = Settings { initial_threads: 1 }
+  with Jobs = Pool<Job>.new(settings), Crew = cores.Crew<Role>.new(), Memory = shortage(0s, 1h) {
+    Jobs.open()
+    submit_jobs(2, takes: 0s)
+    expect Jobs.reserve_worker()
+    tasks.limit_waits(5s, () => supervise(Jobs))
+    expect Jobs.stats().target == 1
   }
 }

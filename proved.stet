@@ -88,11 +88,11 @@ pub fn run_until_parked(id: u8) {
   // A worker calls the handler once with each job that it's given, before it asks for another.
   claim before User.handle(job) { last Jobs.next_job returned :job(given) and given.job == job }
   claim before User.handle(_) { User.handle.calls.size + 1 == jobs_given() }
-  claim before Jobs.next_job(_, _) { User.handle.calls.size == jobs_given() }
+  claim before Jobs.next_job(_, _, _) { User.handle.calls.size == jobs_given() }
   claim User.handle.calls.size == jobs_given()
 
   // It has no job when it returns.
-  claim before Jobs.next_job(asker, _) { asker == id and Jobs.complete_job never called }
+  claim before Jobs.next_job(asker, _, _) { asker == id and Jobs.complete_job never called }
   claim Jobs.complete_job(id) called or last Jobs.next_job returned :stop
 
   pool.run_until_parked(Jobs, id, job => User.handle(job))

@@ -116,7 +116,7 @@ pub data Stats {
 }
 
 // The answer to a worker that asks for a job. After `stop`, it's parked or the pool has closed.
-internal type Next<Job> = job(Taken<Job>) | ask_again | stop
+internal type Next<Job> = job(Taken<Job>) | ask_again | wait_for_memory | stop
 
 pub fn Pool.new(settings: Settings = Settings {}) -> Pool<Job> uses tasks {
   claim result.settings == settings and result.backlog.accepted() == 0 and result.is_dispatched()
@@ -355,14 +355,18 @@ internal fn Pool.arrive(edit self, id: ThreadId) -> Notify {
 }
 
 // Counts the worker's last job as completed, if it had one, and returns its next. If there's none
-// that it may run, it's parked, unless it's about to leave or may linger.
-internal fn Pool.next_job(edit self, id: ThreadId, may_linger: Bool) -> Next<Job> uses tasks {
+// that it may run, it's parked, unless it's about to leave or may linger. Without
+// the memory to run one, the jobs go on waiting, and the worker stays awake to ask again.
+internal fn Pool.next_job(edit self, id: ThreadId, may_linger: Bool, has_memory: Bool) -> Next<Job>
+    uses tasks {
   spec others_running = old @roster.running - Int((old self).roster.is_running(id))
   spec has_room = others_running < old @controller.target
   spec could_run = old @backlog.is_open and (old self).backlog.size() > 0 and has_room
 
-  // A worker that's awake gets a job exactly when one could run.
-  claim (result is :job(_)) == (could_run and not (old self).is_parked(id))
+  // A worker that's awake gets a job exactly when one could run, and there's memory for it.
+  claim (result is :job(_)) == (could_run and not (old self).is_parked(id) and has_memory)
+  claim (result is :wait_for_memory)
+    == (could_run and not (old self).is_parked(id) and not has_memory)
 
   // No job starts after the pool has closed, or puts it over its target, or goes uncounted.
   claim if result is :job(_) {
@@ -385,7 +389,10 @@ internal fn Pool.next_job(edit self, id: ThreadId, may_linger: Bool) -> Next<Job
   claim @completed() == (old self).completed() + Int((old self).roster.has_job(id))
 
   // A worker that goes straight from one job to the next changes nothing in the roster.
-  if @roster.is_running(id) and @roster.running <= @controller.target and @backlog.is_open {
+  if has_memory
+      and @roster.is_running(id)
+      and @roster.running <= @controller.target
+      and @backlog.is_open {
     if take_job(edit @backlog, edit @ran_dry) is some(taken) { return :job(taken) }
   }
 
@@ -393,6 +400,7 @@ internal fn Pool.next_job(edit self, id: ThreadId, may_linger: Bool) -> Next<Job
   @complete_job(id)
   if not @backlog.is_open or @is_parked(id) { return :stop }
   if @roster.running < @controller.target {
+    if not has_memory and not @backlog.is_empty() { return :wait_for_memory }
     if take_job(edit @backlog, edit @ran_dry) is some(taken) {
       @roster.begin_job(id)
       @dispatch()
@@ -548,7 +556,8 @@ internal fn Pool.unreserve_worker(edit self) uses Clock {
 }
 
 // Tells the controller what has happened since the last sample, which was `elapsed` ago.
-internal fn Pool.take_sample(edit self, elapsed: Period) uses Clock, tasks {
+internal fn Pool.take_sample(edit self, elapsed: Period, has_memory: Bool) uses Clock, tasks {
+  claim has_memory or @controller.target == old @controller.target
   claim before Controller.observe(_, sample) {
     sample.elapsed == elapsed
       and sample.completed == (old self).completed() + old @panicked - old @ended_at_sample
@@ -585,6 +594,9 @@ internal fn Pool.take_sample(edit self, elapsed: Period) uses Clock, tasks {
 
   @begin_interval()
   if sample.completed == 0 { @backlog.free_if_empty() }
+
+  // Jobs that are waiting for memory would look like a stall, and no thread would help them.
+  if not has_memory { return }
   change = @controller.observe(sample) else return
   @resizes.add(@entry_for(:retargeted(change)))
   @dispatch()

@@ -44,7 +44,7 @@ fn run_threads<Job: Owned, R: Copy + Owned, E: Copy>(
   body: concurrent fn() -> R fails E,
 ) -> Ending<R, E>? {
   // The roster keeps to the ceiling, and so does the runtime, whose limit includes the supervisor.
-  with Crew = cores.Crew<Role>.new(pool.settings().max_threads + 1) {
+  with Crew = cores.Crew<Role>.new(pool.settings().max_threads + 1), Memory = ProcessMemory {} {
     cores.with_threads(
       Crew,
       () => run_body(pool, body),
@@ -82,7 +82,7 @@ fn supervise<Job: Owned>(pool: port Pool<Job>) {
   while pool.is_open() {
     now = Clock.monotonic()
     if now - sampled_at >= interval {
-      pool.take_sample(now - sampled_at)
+      pool.take_sample(now - sampled_at, Memory.can_start_job())
       sampled_at = now
     }
 
@@ -148,7 +148,7 @@ internal fn run_until_parked<Job: Owned>(
   loop {
     // After a cancel, a job's waits would all end at once. It's better handed back than half done.
     if tasks.is_canceled() { return pool.complete_job(id) }
-    match pool.next_job(id, may_linger) {
+    match pool.next_job(id, may_linger, Memory.can_start_job()) {
       :job(taken) => {
         match call_handler(taken.job, handle) {
           :returned => {}  // Asking for the next job reports this.
@@ -167,6 +167,7 @@ internal fn run_until_parked<Job: Owned>(
         spin(min(tries * tries, most_spins), deadline)
         may_linger = tries < tries_before_parking and Clock.monotonic() < deadline
       }
+      :wait_for_memory => _ = tasks.sleep(retry_delay)
       :stop => return
     }
   }

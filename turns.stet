@@ -12,7 +12,7 @@ pub type Stage = outside | free | in_job | leaving
 pub data Progress { due: Size, stages: [Stage; 256] }
 
 pub type PoolStep = open | close | submit | take_unstarted
-pub type SupervisorStep = take_sample(Period) | reserve_worker | unreserve_worker
+pub type SupervisorStep = take_sample(Period, Bool) | reserve_worker | unreserve_worker
 pub type JobStep = complete_job | abort_job | put_back(Taken<Int>) | block | unblock
 pub type WorkerStep = arrive | retire | see_closed | leave
 
@@ -55,7 +55,7 @@ pub fn supervisor_step(edit state: Pool<Int>, edit progress: Progress, step: Sup
   claim pool.out_of_turn never called
 
   match step {
-    :take_sample(elapsed) => state.take_sample(elapsed)
+    :take_sample(elapsed, has_memory) => state.take_sample(elapsed, has_memory)
     :reserve_worker => if state.reserve_worker() { progress.due += 1 }
     :unreserve_worker => if progress.due > 0 {
       state.unreserve_worker()
@@ -64,13 +64,23 @@ pub fn supervisor_step(edit state: Pool<Int>, edit progress: Progress, step: Sup
   }
 }
 
-pub fn ask_for_job(edit state: Pool<Int>, edit progress: Progress, id: ThreadId, may_linger: Bool) {
+pub fn ask_for_job(
+  edit state: Pool<Int>,
+  edit progress: Progress,
+  id: ThreadId,
+  may_linger: Bool,
+  has_memory: Bool,
+) {
   proved require agrees(state, progress)
   claim agrees(state, progress)
   claim pool.out_of_turn never called
 
   if progress.stages[id] is not :free | :in_job { return }
-  progress.stages[id] = if state.next_job(id, may_linger) is :job(_) { :in_job } else { :free }
+  progress.stages[id] = if state.next_job(id, may_linger, has_memory) is :job(_) {
+    :in_job
+  } else {
+    :free
+  }
 }
 
 pub fn job_step(edit state: Pool<Int>, edit progress: Progress, id: ThreadId, step: JobStep) {

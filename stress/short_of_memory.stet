@@ -129,6 +129,8 @@ fn squeeze(percent: Int) {
     hold(percent * mb - sizes.sum(), 500ms)
     drain()
   })
+
+  check("no job panicked", Jobs.stats().panicked == 0)
 }
 
 fn number(arg: Str) -> Int { arg.to_int() else panic("that isn't a number") }

@@ -1,0 +1,20 @@
+// When the process is too near its memory limit for the pool to go on as usual.
+import runtime
+import serving { Split }
+
+// It's a port so that a test can say when memory runs out, which a simulation can't.
+pub port Memory {
+  // Whether a job that started now would have room to run.
+  can_start_job() -> Bool
+}
+
+pub data ProcessMemory {}
+
+pub ProcessMemory is Memory {
+  // Past seven eighths of the limit, the runtime stops an isolated call that allocates much, and a
+  // little further on it stops any. So every waiting job would be started only to be stopped.
+  fn can_start_job(self) -> Bool {
+    limit = runtime.read(:memory_limit) else return true
+    runtime.read(:memory) is not some(used) or used <= Split.calls.of(limit)
+  }
+}
