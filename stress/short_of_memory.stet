@@ -133,6 +133,19 @@ fn squeeze(percent: Int) {
   check("no job panicked", Jobs.stats().panicked == 0)
 }
 
+fn flood_behind_slow_jobs() {
+  with_pool(() => {
+    occupy_workers()
+    refusals = List.filled_by(12_000, _ => offer(10_000)).filter_map(reason => reason)
+    drain()
+    check("some jobs are refused", not refusals.is_empty())
+    check("one more job is accepted", offer(10_000) is none)
+    drain()
+  })
+
+  check("every accepted job runs", Jobs.stats().completed == Jobs.stats().accepted)
+}
+
 fn number(arg: Str) -> Int { arg.to_int() else panic("that isn't a number") }
 
 fn main() {
@@ -140,6 +153,7 @@ fn main() {
     match Env.args().map(arg => arg.text()) {
       ["three-large"] => three_large_jobs()
       ["behind", size] => large_job_behind(number(size) * mb)
+      ["flood"] => flood_behind_slow_jobs()
       ["squeeze", percent] => squeeze(number(percent))
       else => panic("there's no such case")
     }
