@@ -2,7 +2,7 @@
 // or `put_back`, and out only by `take_oldest` or `hand_back`.
 import ./cache_line { Gap, gap }
 
-pub type RefusalReason = closed | full
+pub type RefusalReason = closed | full | low_memory
 
 // The pool didn't accept this job, which is the caller's again.
 pub data Refused<Job> { job: Job, reason: RefusalReason }
@@ -13,6 +13,7 @@ Refused<Job> is Shown {
     match @reason {
       :closed => "the pool isn't running"
       :full => "the pool already has max_waiting jobs waiting"
+      :low_memory => "the process is too near its memory limit"
     }
   }
 }
@@ -94,13 +95,19 @@ pub fn Backlog.close(edit self) {
   @is_open = false
 }
 
-pub fn Backlog.add(edit self, take job: Job) fails Refused<Job> {
-  claim succeeds == (old @is_open and (@limit is not some(most) or (old self).size() < most))
+pub fn Backlog.add(edit self, take job: Job, is_memory_short: Bool) fails Refused<Job> {
+  spec has_room = (old @limit) is not some(most) or (old self).size() < most
+
+  claim succeeds == (old @is_open and not is_memory_short and has_room)
   claim if succeeds { identical(@waiting(), (old self).waiting() + [old job]) }
   claim if succeeds { @accepted() == (old self).accepted() + 1 } else { identical(self, old self) }
   claim if fails Refused { job: returned, .. } { identical(returned, old job) }
+  claim if fails Refused { reason, .. } {
+    reason == if not @is_open { :closed } else if is_memory_short { :low_memory } else { :full }
+  }
 
   if not @is_open { fail Refused { job, reason: :closed } }
+  if is_memory_short { fail Refused { job, reason: :low_memory } }
   if @limit is some(most) and @size() >= most { fail Refused { job, reason: :full } }
   if @accepted() == most_jobs { panic("the pool has counted all the jobs that it can") }
   if @newest.size >= @batch_size { @store_batch() }
@@ -184,6 +191,13 @@ pub fn Backlog.hand_back(edit self) -> List<Job> {
   jobs.append(replace(edit @newest, []))
   @free_if_empty()
   jobs
+}
+
+// Frees the room of emptied batches, which may be what's making memory short.
+pub fn Backlog.free_spare_room(edit self) {
+  claim identical(@waiting(), (old self).waiting())
+
+  @spare_room.clear()
 }
 
 // Frees the room that a burst of jobs took up, if they've all gone.

@@ -7,10 +7,12 @@ type Repeats = Size where it <= 9
 type Step =
   | open
   | add(Repeats)
+  | add_without_memory
   | take_oldest(Repeats)
   | put_back(which: List<u8>)
   | close
   | hand_back
+  | free_spare_room
   | free_if_empty
 
 // The model is the plain version: one list of the waiting jobs, and a count of each step.
@@ -31,14 +33,18 @@ test "a backlog agrees with a plain list" (
       :add(count) => for _ in 0..count {
         job = accepted
         if not is_open {
-          expect backlog.add(job) fails Refused { reason: :closed, .. }
+          expect backlog.add(job, is_memory_short: false) fails Refused { reason: :closed, .. }
         } else if limit is some(most) and model.size >= most {
-          expect backlog.add(job) fails Refused { reason: :full, .. }
+          expect backlog.add(job, is_memory_short: false) fails Refused { reason: :full, .. }
         } else {
-          backlog.add(job)
+          backlog.add(job, is_memory_short: false)
           model.push(job)
           accepted += 1
         }
+      }
+      :add_without_memory => {
+        expect backlog.add(-1, is_memory_short: true) fails Refused { job: -1, reason }
+          and reason == if is_open { :low_memory } else { :closed }
       }
       :take_oldest(count) => for _ in 0..count {
         taken = backlog.take_oldest()
@@ -61,6 +67,7 @@ test "a backlog agrees with a plain list" (
         backlog.close()
         is_open = false
       }
+      :free_spare_room => backlog.free_spare_room()
       :free_if_empty => backlog.free_if_empty()
       :hand_back => {
         expect backlog.hand_back() == model
@@ -80,15 +87,18 @@ test "a backlog agrees with a plain list" (
 
 test "a refused job comes back" {
   var backlog = Backlog<Text>.new(none, batch_size: 2)
-  expect backlog.add("early") fails Refused { job: "early", reason: :closed }
+  expect backlog.add("early", is_memory_short: false) fails Refused {
+    job: "early",
+    reason: :closed,
+  }
 }
 
 test "jobs that are put back in any order are taken oldest first" {
   var backlog = Backlog<Int>.new(limit: 4, batch_size: 2)
   backlog.open()
-  for job in 0..4 { backlog.add(job) }
+  for job in 0..4 { backlog.add(job, is_memory_short: false) }
   taken = List.filled_by(3, _ => backlog.take_oldest() else panic("a job is missing"))
-  backlog.add(4)
+  backlog.add(4, is_memory_short: false)
   order = each([0, 1, 2], [0, 2, 1], [1, 0, 2], [1, 2, 0], [2, 0, 1], [2, 1, 0])
   for at in order { backlog.put_back(taken[at]) }
   expect backlog.take_oldest() == taken[0]

@@ -1,6 +1,14 @@
 // When the process is too near its memory limit for the pool to go on as usual.
 import runtime
 import serving { Split }
+import tasks
+
+// It leaves room below the point where jobs can't start, for the accepted ones to run in.
+const short_percent = 70
+
+// Whether to refuse jobs. Waiting jobs count, as does the one that's being submitted. What handlers
+// have allocated doesn't, since it's freed when they end.
+pub fn is_short() -> Bool uses tasks { serving.lasts_past(short_percent, pages: 0) }
 
 // It's a port so that a test can say when memory runs out, which a simulation can't.
 pub port Memory {

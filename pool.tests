@@ -1,3 +1,4 @@
+import runtime
 import sim
 
 data Job { id: Int, takes: Duration = 0s, blocks: Bool = false, panics: Bool = false }
@@ -932,4 +933,37 @@ test "jobs that wait for memory aren't a stall" {
     tasks.limit_waits(5s, () => supervise(Jobs))
     expect Jobs.stats().target == 1
   }
+}
+
+test "jobs are refused while memory is short, and the accepted ones run" with Jobs = fixed_pool(1) {
+  run_jobs(() => {
+    submit_jobs(2, takes: 1s)
+    runtime.simulate_memory_shortage(true)
+    expect Jobs.submit(Job { id: 2 }) fails Refused { job: Job { id: 2, .. }, reason: :low_memory }
+    expect wait_until_idle(Jobs)
+    runtime.simulate_memory_shortage(false)
+    submit(Job { id: 3 })
+    expect wait_until_idle(Jobs)
+  })
+
+  expect Seen.all().ended == [0, 1, 3]
+}
+
+test "a refusal for memory is no reason to add threads, even if the queue is full too" {
+  (is_short, target) = each((true, 1), (false, 2))
+  var state = Pool<Job>.new(Settings { initial_threads: 1, max_waiting: 1 })
+  state.open()
+  state.submit(Job { id: 0 })
+  expect state.reserve_worker()
+  _ = state.arrive(1)
+  for id in 1..20 {
+    expect state.next_job(1, may_linger: false, has_memory: true) is :job(_)
+    state.submit(Job { id })
+  }
+
+  runtime.simulate_memory_shortage(is_short)
+  expect state.submit(Job { id: 20 }) fails Refused { reason, .. }
+    and (reason is :low_memory) == is_short
+  state.take_sample(100ms, has_memory: true)
+  expect state.stats().target == target
 }

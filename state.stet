@@ -138,23 +138,38 @@ fn new_pool<Job: Owned>(settings: Settings, batch_size: BatchSize) -> Pool<Job> 
   }
 }
 
-// Accepts a job, or fails and gives it back if the pool is full or isn't running. It never waits.
+// Accepts a job, or fails and gives it back if the pool isn't running, memory is short or the queue
+// is full. It never waits.
 pub fn Pool.submit(edit self, take job: Job) fails Refused<Job> uses tasks {
   spec has_room = (old @settings).max_waiting is not some(most) or (old self).backlog.size() < most
 
-  claim succeeds == (old @backlog.is_open and has_room)
+  claim succeeds == (old @backlog.is_open and last memory.is_short returned false and has_room)
   claim if succeeds {
     identical(@backlog.waiting(), (old self).backlog.waiting() + [old job])
       and @backlog.accepted() == (old self).backlog.accepted() + 1
   } else {
-    identical(self, Pool { ..old self, overflowed: @overflowed })
+    identical(self, Pool { ..old self, overflowed: @overflowed, backlog: @backlog })
+      and identical(@backlog.waiting(), (old self).backlog.waiting())
+      and @backlog.accepted() == (old self).backlog.accepted()
   }
 
   claim if fails backlog.Refused { job: returned, .. } { identical(returned, old job) }
-  claim @overflowed == (old @overflowed or (old @backlog.is_open and not has_room))
+  claim if fails backlog.Refused { reason, .. } {
+    (reason is :closed) == not @backlog.is_open
+      and (reason is :low_memory) == (@backlog.is_open and last memory.is_short returned true)
+  }
 
-  @backlog.add(job) catch refused {
-    if @backlog.is_open { @overflowed = true }
+  // Only a full queue is a reason to add threads.
+  claim @overflowed == (old @overflowed or fails backlog.Refused { reason: :full, .. })
+
+  var is_short = memory.is_short()
+  if is_short {
+    @backlog.free_spare_room()
+    is_short = memory.is_short()
+  }
+
+  @backlog.add(job, is_short) catch refused {
+    if refused.reason is :full { @overflowed = true }
     fail refused
   }
 
@@ -400,7 +415,11 @@ internal fn Pool.next_job(edit self, id: ThreadId, may_linger: Bool, has_memory:
   @complete_job(id)
   if not @backlog.is_open or @is_parked(id) { return :stop }
   if @roster.running < @controller.target {
-    if not has_memory and not @backlog.is_empty() { return :wait_for_memory }
+    if not has_memory and not @backlog.is_empty() {
+      @backlog.free_spare_room()
+      return :wait_for_memory
+    }
+
     if take_job(edit @backlog, edit @ran_dry) is some(taken) {
       @roster.begin_job(id)
       @dispatch()

@@ -139,6 +139,7 @@ fn flood_behind_slow_jobs() {
     refusals = List.filled_by(12_000, _ => offer(10_000)).filter_map(reason => reason)
     drain()
     check("some jobs are refused", not refusals.is_empty())
+    check("they're refused for memory", refusals.all(reason => reason is :low_memory))
     check("one more job is accepted", offer(10_000) is none)
     drain()
   })
