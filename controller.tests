@@ -217,3 +217,22 @@ test "it remembers long jobs while the pool keeps up, until it sees quick ones" 
   _ = controller.observe(Sample { ..busy_second(completed), waiting: 0 })
   expect stalls_in(edit controller, 10, _ => busy_second(0)) == [first_stall]
 }
+
+test "a trial that helps resets the rest to one measurement" {
+  var controller = Controller.new(1, 64, target: 8), moves = List<(Int, Int)>()
+  for number in 1..=28 {
+    completed = match controller.target {
+      8 => 1000
+      9 if number >= 16 => 2000
+      else => 500
+    }
+
+    if controller.observe(busy_second(completed)) is some(change) {
+      moves.push((number, change.to))
+    }
+  }
+
+  // The rests after the first four trials are 1, 2, 4 and 8 samples long.
+  expect moves[..8] == [(1, 9), (2, 8), (4, 7), (5, 8), (8, 9), (9, 8), (14, 7), (15, 8)]
+  expect moves[8..] == [(24, 9), (25, 11), (26, 9), (28, 8)]
+}

@@ -967,3 +967,40 @@ test "a refusal for memory is no reason to add threads, even if the queue is ful
   state.take_sample(100ms, has_memory: true)
   expect state.stats().target == target
 }
+
+test "wait_until_idle waits as long as it's told" with Jobs = pool_of(1, ceiling: 1) {
+  sim.set_max_delay(0ms)
+  start = Clock.monotonic()
+  run_jobs(() => {
+    submit(Job { id: 0, takes: 3h })
+    expect not wait_until_idle(Jobs, 2h) and Clock.monotonic() - start == 2h
+    expect wait_until_idle(Jobs) and Clock.monotonic() - start == 3h
+  })
+}
+
+test "wait_until_idle has no limit of its own" with Jobs = pool_of(1, ceiling: 1) {
+  run_jobs(() => {
+    submit(Job { id: 0, takes: 100h })
+    expect wait_until_idle(Jobs)
+  })
+}
+
+// Submits a million jobs, and then has the pool's one worker run them. Returns how many bytes the
+// queue had to allocate for them.
+fn run_burst(edit state: Pool<Int>) -> Int {
+  allocated = sim.bytes_allocated(() => for job in 0..1_000_000 { state.submit(job) })
+  if state.reserve_worker() { _ = state.arrive(1) }
+  while state.next_job(1, may_linger: false, has_memory: true) is :job(_) {}
+  expect state.is_idle()
+  allocated
+}
+
+test "an idle pool frees the room that a burst took" {
+  var state = Pool<Int>.new(Settings { max_threads: 1 })
+  state.open()
+  first = run_burst(edit state)
+  for _ in 0..2 { state.take_sample(100ms, has_memory: true) }
+
+  // If it still had the room, the next burst would use it again.
+  expect first >= 8_000_000 and run_burst(edit state) == first
+}
