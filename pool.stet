@@ -31,6 +31,7 @@ pub const most_threads: Int = settings.most_threads
 pub type Settings = settings.Settings
 pub type ThreadCount = settings.ThreadCount
 pub type Period = settings.Period
+pub type SpinTime = settings.SpinTime
 pub type Refused<Job> = backlog.Refused<Job>
 pub type RefusalReason = backlog.RefusalReason
 pub type Resize = history.Resize

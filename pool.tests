@@ -617,9 +617,15 @@ SlowClock is Clock {
   }
 }
 
-test "the last worker spins for 250 µs, however slow its tries are" {
+test "the last worker spins for 250 µs, or as long as was set, however slow its tries are" {
+  (settings, spin_time) = each(
+    (Settings {}, 250us),
+    (Settings { max_spin: 20us }, 20us),
+    (Settings { max_spin: 20ms }, 20ms),
+  )
+
   start = Clock.monotonic()
-  with Clock = SlowClock { start }, Jobs = fixed_pool(1) {
+  with Clock = SlowClock { start }, Jobs = Pool<Job>.new(settings) {
     Jobs.open()
     submit(Job { id: 0 })
     expect Jobs.reserve_worker()
@@ -627,9 +633,30 @@ test "the last worker spins for 250 µs, however slow its tries are" {
 
     // The job takes 1 ms, which mustn't count.
     run_until_parked(Jobs, 1, _ => for _ in 0..1000 { _ = Clock.monotonic() })
-    expect 250us <= Clock.monotonic() - start - 1ms <= 255us
+    expect spin_time <= Clock.monotonic() - start - 1ms <= spin_time + 5us
     expect Jobs.is_parked(1)
   }
+}
+
+test "no worker spins between jobs if max_spin is zero" {
+  max_spin = each(0s, 250us, forever)
+  with Jobs = Pool<Job>.new(Settings { max_spin }) {
+    run_jobs(() => {
+      for id in 0..20 {
+        submit(Job { id })
+        pause(300us)
+      }
+
+      expect wait_until_idle(Jobs)
+    })
+
+    expect Seen.all().ended.sorted() == Seen.all().accepted
+    expect Jobs.next_job.calls.any(call => call.result is some(:ask_again)) == (max_spin > 0s)
+  }
+}
+
+test "a negative max_spin is ruled out" {
+  expect SpinTime.of(0s - 1us) is none and SpinTime.of(0s) == 0s
 }
 
 // It shows twice the time that the timers have counted, so every sample seems to be late.

@@ -5,6 +5,7 @@ pub const most_threads = cores.most_threads - 1
 
 pub type ThreadCount = Int where 1 <= it <= most_threads
 pub type Period = Duration where it > 0s
+pub type SpinTime = Duration where it >= 0s
 
 pub data Settings {
   // The pool never aims for fewer threads than this, and this many are kept when they're idle.
@@ -17,6 +18,9 @@ pub data Settings {
   sample_interval: Period = 100ms,
   // A worker that has had no job for this long retires.
   idle_timeout: Period = 10s,
+  // Waking a worker costs the submitter a system call, so the last one that's awake looks for a job
+  // for up to this long before it sleeps. If it's zero, no worker spins.
+  max_spin: SpinTime = 250us,
   // While this many jobs are waiting, more are refused. If it's none, there's no limit.
   max_waiting: Size? = none,
   // The history keeps this many of its latest entries.

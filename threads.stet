@@ -11,11 +11,9 @@ const retry_delay = 10ms
 const first_thread_wait = 50us
 const longest_thread_wait = 1s
 
-// Waking a parked worker costs the submitter a system call, so the last worker that's awake first
-// looks for a job for this long.
-const longest_linger = 250us
-
-// It also stops after this many tries, since a test's clock stands still while a thread spins.
+// The last worker that's awake looks for a job until `max_spin` has passed. It stops after this
+// many tries if it has the only core, or if the clock stands still, as a test's does while a thread
+// spins.
 const tries_before_parking = 64
 
 // Each try takes the lock, and may hold up a submit. So the pauses between them grow to this many
@@ -144,7 +142,8 @@ internal fn run_until_parked<Job: Owned>(
 ) {
   // With one core, a worker that spins only keeps the submitter from running.
   most_spins = if cores.count() > 1 { longest_pause } else { 0 }
-  var tries = 0, may_linger = true, deadline = Clock.monotonic()
+  max_spin = pool.settings().max_spin
+  var tries = 0, may_linger = max_spin > 0s, deadline = Clock.monotonic()
   loop {
     // After a cancel, a job's waits would all end at once. It's better handed back than half done.
     if tasks.is_canceled() { return pool.complete_job(id) }
@@ -159,13 +158,16 @@ internal fn run_until_parked<Job: Owned>(
           }
         }
 
-        (tries, may_linger) = (0, true)
+        (tries, may_linger) = (0, max_spin > 0s)
       }
       :ask_again => {
-        if tries == 0 { deadline = Clock.monotonic() + longest_linger }
+        began = Clock.monotonic()
+        if tries == 0 { deadline = began + max_spin }
         tries = min(tries + 1, tries_before_parking)
         spin(min(tries * tries, most_spins), deadline)
-        may_linger = tries < tries_before_parking and Clock.monotonic() < deadline
+        now = Clock.monotonic()
+        may_linger =
+          now < deadline and (tries < tries_before_parking or (most_spins > 0 and now > began))
       }
       :wait_for_memory => _ = tasks.sleep(retry_delay)
       :stop => return
