@@ -1,6 +1,8 @@
 // Claims about the order in which the pool's threads take their steps. The pool's functions take
 // the port and the user's code as parameters, whose calls a claim can't name. So each function
 // here calls the real one, with a port and with code that have names.
+import serving
+import ./memory
 import ./pool
 
 locked port Jobs = pool.Pool<Int>
@@ -85,11 +87,33 @@ pub fn work() {
 }
 
 pub fn run_until_parked(id: u8) {
-  // A worker calls the handler once with each job that it's given, before it asks for another.
-  claim before User.handle(job) { last Jobs.next_job returned :job(given) and given.job == job }
-  claim before User.handle(_) { User.handle.calls.size + 1 == jobs_given() }
-  claim before Jobs.next_job(_, _, _) { User.handle.calls.size == jobs_given() }
-  claim User.handle.calls.size == jobs_given()
+  // A worker tries the handler once with each job that it's given, before it asks for another.
+  claim before pool.call_handler<Int>(job, _) {
+    last Jobs.next_job returned :job(given) and given.job == job
+  }
+
+  claim before pool.call_handler(_, _) { pool.call_handler.calls.size + 1 == jobs_given() }
+  claim before Jobs.next_job(_, _, _) { pool.call_handler.calls.size == jobs_given() }
+  claim pool.call_handler.calls.size == jobs_given()
+
+  // A job goes back to wait just when its handler was never called, and counts as panicked just
+  // when its handler was stopped. Either is reported before the next step could count it as
+  // completed.
+  claim before Jobs.put_back(asker, taken) {
+    asker == id
+      and last pool.call_handler returned :never_called
+      and last Jobs.next_job returned :job(given)
+      and given == taken
+  }
+
+  claim before Jobs.abort_job(asker) { asker == id and last pool.call_handler returned :stopped }
+  claim before Jobs.next_job(_, _, _) { is_each_stop_reported() }
+  claim before Jobs.complete_job(_) { is_each_stop_reported() }
+
+  // It says truly whether there's memory for a job.
+  claim before Jobs.next_job(_, _, has_memory) {
+    last memory.Memory.can_start_job returned answer and answer == has_memory
+  }
 
   // It has no job when it returns.
   claim before Jobs.next_job(asker, _, _) { asker == id and Jobs.complete_job never called }
@@ -100,6 +124,35 @@ pub fn run_until_parked(id: u8) {
 
 spec fn jobs_given() -> Int {
   Jobs.next_job.calls.count(call => call.result is some(:job(_)))
+}
+
+spec fn is_each_stop_reported() -> Bool {
+  Jobs.put_back.calls.size
+      == pool.call_handler.calls.count(call => call.result is some(:never_called))
+    and Jobs.abort_job.calls.size
+      == pool.call_handler.calls.count(call => call.result is some(:stopped))
+}
+
+pub fn call_handler(job: Int) -> pool.Outcome {
+  // The handler is called with that job, at most once.
+  claim before User.handle(given) { given == job and User.handle never called }
+
+  pool.call_handler(job, given => User.handle(given))
+}
+
+pub fn call_with_progress(job: Int) {
+  claim User.handle(job) called and User.handle.calls.size == 1
+
+  // A stop's report has the latest mark, so one has to come before the handler, and the other only
+  // once it has returned.
+  claim before User.handle(_) { serving.set_hint(:progress(1)) returned _ }
+  claim before serving.set_hint(mark) {
+    if User.handle returned _ { mark is :progress(2) } else { mark is :progress(1) }
+  }
+
+  claim serving.set_hint(:progress(2)) called
+
+  pool.call_with_progress(job, given => User.handle(given))
 }
 
 pub fn blocking() {

@@ -178,16 +178,18 @@ internal fn run_until_parked<Job: Owned>(
 // Only the handler is isolated, so the runtime never stops one of the worker's own steps. The job
 // stays outside, where a stop can't destroy it.
 internal fn call_handler<Job: Owned>(job: Job, handle: concurrent fn(Job)) -> Outcome {
-  tasks.isolated(() => {
-    serving.set_hint(:progress(handler_called))
-    handle(job)
-    serving.set_hint(:progress(handler_returned))
-  }) catch tasks.StopReport(report) {
+  tasks.isolated(() => call_with_progress(job, handle)) catch tasks.StopReport(report) {
     if report.progress == 0 { return :never_called }
     if report.progress != handler_returned { return :stopped }
   }
 
   :returned
+}
+
+internal fn call_with_progress<Job: Owned>(job: Job, handle: fn(Job)) {
+  serving.set_hint(:progress(handler_called))
+  handle(job)
+  serving.set_hint(:progress(handler_returned))
 }
 
 // Lets a moment pass, without a system call and without touching what other threads use.

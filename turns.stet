@@ -13,7 +13,7 @@ pub data Progress { due: Size, stages: [Stage; 256] }
 
 pub type PoolStep = open | close | submit | take_unstarted
 pub type SupervisorStep = take_sample(Period, Bool) | reserve_worker | unreserve_worker
-pub type JobStep = complete_job | abort_job | put_back(Taken<Int>) | block | unblock
+pub type JobStep = complete_job | abort_job | block | unblock
 pub type WorkerStep = arrive | retire | see_closed | leave
 
 // Whether the pool is as each thread would expect from its own steps.
@@ -98,13 +98,19 @@ pub fn job_step(edit state: Pool<Int>, edit progress: Progress, id: ThreadId, st
       state.abort_job(id)
       if stage is :in_job { progress.stages[id] = :free }
     }
-    :put_back(taken) => if stage is :in_job {
-      state.put_back(id, taken)
-      progress.stages[id] = :free
-    }
     :block => _ = state.block(id)
     :unblock => state.unblock(id)
   }
+}
+
+pub fn put_back(edit state: Pool<Int>, edit progress: Progress, id: ThreadId, taken: Taken<Int>) {
+  proved require agrees(state, progress)
+  claim agrees(state, progress)
+  claim pool.out_of_turn never called
+
+  if progress.stages[id] is not :in_job { return }
+  state.put_back(id, taken)
+  progress.stages[id] = :free
 }
 
 pub fn worker_step(edit state: Pool<Int>, edit progress: Progress, id: ThreadId, step: WorkerStep) {
