@@ -764,6 +764,16 @@ test "jobs that workers race to put back are handed back oldest first" with Jobs
   expect Jobs.stats() is Stats { completed: 0, panicked: 0, handed_back: 5, .. }
 }
 
+test "a job that panics isn't run again, even if it has wiped out its mark" {
+  sim.allow_panics(1)
+  outcome = call_handler(0, job => {
+    serving.set_hint(:progress(0))
+    if job == 0 { panic("the job is broken") }
+  })
+
+  expect outcome == :stopped
+}
+
 test "a job whose call is stopped after the handler returned counts as completed" {
   sim.allow_panics(1)
   outcome = call_handler(0, _ => {

@@ -179,7 +179,8 @@ internal fn run_until_parked<Job: Owned>(
 // stays outside, where a stop can't destroy it.
 internal fn call_handler<Job: Owned>(job: Job, handle: concurrent fn(Job)) -> Outcome {
   tasks.isolated(() => call_with_progress(job, handle)) catch tasks.StopReport(report) {
-    if report.progress == 0 { return :never_called }
+    // Only the handler can panic, so that job has run, whatever it did to the mark.
+    if report.progress == 0 and report.reason is not :panic { return :never_called }
     if report.progress != handler_returned { return :stopped }
   }
 
