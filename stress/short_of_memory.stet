@@ -25,6 +25,13 @@ fn Ledger.mistakes(self) -> Int { @settled.count(times => times != 1) }
 
 locked port Book = Ledger { new_id, settle, mistakes }
 
+// Memory that's still held after `body` has ended.
+type Hoard { bytes: List<u8> = [] }
+
+fn Hoard.keep(edit self, take bytes: List<u8>) { @bytes = bytes }
+
+locked port Ballast = Hoard { keep }
+
 type BrokenRule { rule: Text }
 
 BrokenRule is Shown {
@@ -133,6 +140,18 @@ fn squeeze(percent: Int) {
   check("no job panicked", Jobs.stats().panicked == 0)
 }
 
+fn shut_down_while_short() {
+  with_pool(() => {
+    occupy_workers()
+    for size in [20 * mb, 10] { check("a job is accepted", offer(size) is none) }
+    Ballast.keep(List.filled(80 * mb, u8(1)))
+    check("the jobs wait for memory", not pool.wait_until_idle(Jobs, 1.5s))
+  })
+
+  check("they're handed back", Jobs.stats().handed_back == 2)
+  check("waiting for memory adds no threads", Jobs.stats().target == 4)
+}
+
 fn flood_behind_slow_jobs() {
   with_pool(() => {
     occupy_workers()
@@ -150,10 +169,13 @@ fn flood_behind_slow_jobs() {
 fn number(arg: Str) -> Int { arg.to_int() else panic("that isn't a number") }
 
 fn main() {
-  with Book = Ledger {}, Jobs = pool.Pool<Job>.new(Settings { initial_threads: 4 }) {
+  with Book = Ledger {},
+      Ballast = Hoard {},
+      Jobs = pool.Pool<Job>.new(Settings { initial_threads: 4 }) {
     match Env.args().map(arg => arg.text()) {
       ["three-large"] => three_large_jobs()
       ["behind", size] => large_job_behind(number(size) * mb)
+      ["shut-down"] => shut_down_while_short()
       ["flood"] => flood_behind_slow_jobs()
       ["squeeze", percent] => squeeze(number(percent))
       else => panic("there's no such case")

@@ -17,5 +17,6 @@ try three-large
 try behind 70
 try behind 75
 for percent in 60 75 82 86 89 92 95 99 105 115; do try squeeze $percent; done
+try shut-down
 try flood
 ((failures == 0))
