@@ -9,6 +9,7 @@ const flood_size = 150 << 20
 // A job's data is either in the queue's own room, or in memory that the job owns.
 locked port Small = Pool<[u8; 64]>
 locked port Large = Pool<[u8; 10_000]>
+locked port Huge = Pool<[u8; 185_000]>
 locked port Owners = Pool<List<u8>>
 
 type Source = body | job
@@ -96,10 +97,12 @@ fn main() {
   settings = Settings { max_threads: 4, initial_threads: 4, sample_interval: 1h }
   with Small = Pool<[u8; 64]>.new(settings),
       Large = Pool<[u8; 10_000]>.new(settings),
+      Huge = Pool<[u8; 185_000]>.new(settings),
       Owners = Pool<List<u8>>.new(settings) {
     match shape {
       "small" => flood(Small, [1; 64], 64, source, ending)
       "large" => flood(Large, [1; 10_000], 10_000, source, ending)
+      "huge" => flood(Huge, [1; 185_000], 185_000, source, ending)
       else => {
         size = shape.to_int() else panic("there's no such shape")
         flood(Owners, List.filled(size, u8(1)), size, source, ending)

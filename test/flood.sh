@@ -8,7 +8,7 @@ stet build stress/flood.stet -o "$work/flood"
 cd "$work"
 
 failures=0
-for shape in small large 200 10000 1000000; do
+for shape in small large huge 200 10000 1000000; do
   for source in body job; do
     for ending in drain shut_down; do
       STET_MEMORY=100M timeout 60 ./flood $shape $source $ending 2> log && continue
