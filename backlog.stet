@@ -117,8 +117,8 @@ pub fn Backlog.add(edit self, take job: Job, is_memory_short: Bool) fails Refuse
 fn Backlog.store_batch(edit self) {
   require not @newest.is_empty()
 
-  var room = @spare_room.pop() else []
-  room.reserve(@batch_size)
+  // New room grows with its jobs. A whole batch of large ones could take all the memory at once.
+  room = @spare_room.pop() else []
   @in_batches += @newest.size
   @batches.push_back(replace(edit @newest, room))
 }
@@ -193,11 +193,12 @@ pub fn Backlog.hand_back(edit self) -> List<Job> {
   jobs
 }
 
-// Frees the room of emptied batches, which may be what's making memory short.
+// Frees the room that holds no jobs, which may be what's making memory short.
 pub fn Backlog.free_spare_room(edit self) {
   claim identical(@waiting(), (old self).waiting())
 
   @spare_room.clear()
+  @free_if_empty()
 }
 
 // Frees the room that a burst of jobs took up, if they've all gone.
