@@ -1,7 +1,7 @@
 # Notes
 
 ## Open questions
-There are none.
+- **Should a handler that says `take` be allowed?** `handle` now borrows its job, but if the job can be copied, the compiler still accepts one that takes it, and copies the job as the call begins. If that copy doesn't fit, the job counts as `panicked` before the handler's first line. We found no way to refuse such a handler, so we count the copy as part of its call, and README.md warns of it.
 
 ## Rules that must always hold
 1. Every job that the pool accepts reaches my handler exactly once, or is handed back at shutdown, even when memory is short. A job that it refuses comes back at once, unchanged.

@@ -37,8 +37,8 @@ fn main() {
 
 | Call | What it does |
 |-|-|
-| `pool.run(Jobs, handle, hand_back, body)` | Runs the pool while `body` lasts. When `body` returns, fails or is canceled, running jobs finish, and waiting ones go to `hand_back`. A panic in `handle` ends only that job. |
-| `Jobs.submit(job)` | Queues a job, from `body` or from another job, and never waits for a worker. If the pool is full or isn't running, it fails with `pool.Refused`, which holds the job. |
+| `pool.run(Jobs, handle, hand_back, body)` | Runs the pool while `body` lasts. When `body` returns, fails or is canceled, running jobs finish, and waiting ones go to `hand_back`. `handle` borrows its job, as in `fn send(email: Email)`, and a panic in it ends only that job. |
+| `Jobs.submit(job)` | Queues a job, from `body` or from another job, and never waits for a worker or for memory. It may fail with `pool.Refused`, which holds the job and a reason: `:closed` if the pool isn't running, or else `:low_memory`, or else `:full`. |
 | `pool.blocking(Jobs, wait)` | Calls `wait`, and meanwhile counts the current job as blocked. |
 | `pool.wait_until_idle(Jobs, timeout)` | Waits until every job has ended, and returns false if it gave up. |
 | `Jobs.stats()` | Returns the counts of threads and jobs. |
@@ -51,6 +51,7 @@ fn main() {
 | `initial_threads` | the number of cores | The first target. |
 | `sample_interval` | 100 ms | How often throughput is sampled. |
 | `idle_timeout` | 10 s | How long a worker goes without a job before it retires. |
+| `max_spin` | 250 µs | The longest that the last worker spins before it sleeps. At zero, it sleeps at once. |
 | `max_waiting` | no limit | While this many jobs are waiting, more are refused. |
 | `history_limit` | 10,000 | How many of the latest entries the history keeps. |
 
@@ -62,12 +63,23 @@ Stet's rules for threads apply:
 - State that `handle` or `body` changes has to be behind a `locked port`.
 - A retired worker's thread goes back to the runtime, which keeps it asleep for the next one.
 
-Set `max_waiting` so that the queue fits well within the process's memory limit. Near that limit, the runtime can stop a worker as it takes a job, which then counts as `panicked` and never runs. Over it, no job that owns memory can start until some is freed, and the one that a worker had just finished may count as `panicked`.
+## When memory is short
+The limit is the process's: `STET_MEMORY`, or else its container's or its machine's.
+
+**Memory is short when long-lived memory is over 70% of the limit.** `submit` then refuses jobs with `:low_memory`, until it's under again. That counts the waiting and running jobs, the one that's being submitted, and whatever `main`, `body` and shared values hold. It leaves out what running handlers have allocated.
+
+Accepted jobs go on running. But while all the memory in use is over seven eighths of the limit, where the runtime begins to stop handlers, no job starts. They wait in their order, and the workers look again every 10 ms. Neither that nor a refusal for memory raises the target.
+
+These rules have their limits:
+- The pool can't tell whose memory it is. If the rest of your program keeps over 70%, every job is refused, and so is any job that's that large itself. If it keeps the total over seven eighths, jobs wait until it frees some, or until shutdown, even if running them would free enough.
+- They don't know what a handler will need. One that has been called can still be stopped, if it allocates too much or something else takes the memory meanwhile. Its job counts as `panicked`, and isn't run again. Past fifteen sixteenths of the limit, that can happen at its first call of a port, including `submit`.
+- **A handler shouldn't say `take`.** If the job can be copied, that still compiles, but each call then begins by copying its job, and counts as `panicked` if the copy doesn't fit. Copy just the parts that you keep.
+- The pool marks how far each call has got with `serving.set_hint(:progress(n))`, so a handler mustn't set that itself.
 
 ## How it sizes itself
 The *target* is how many jobs may run at once, not counting blocked ones. A worker starts only when a job is waiting and there's room for it under the target and the ceiling. One more thread, the supervisor, takes the samples and starts the workers.
 
-While jobs are backed up, or some are waiting and others are being refused, the controller measures throughput, moves the target by an eighth, and measures again. More threads are kept only if throughput rises by a third as much as they did, so of two counts that do as well, the smaller wins. A move that helps is followed by one twice as large. One that doesn't is taken back, and after a rest it tries the other way.
+While jobs are backed up, or some are waiting and a full queue is refusing others, the controller measures throughput, moves the target by an eighth, and measures again. More threads are kept only if throughput rises by a third as much as they did, so of two counts that do as well, the smaller wins. A move that helps is followed by one twice as large. One that doesn't is taken back, and after a rest it tries the other way.
 
 If jobs are waiting and none finishes for five samples, it raises the target by one, and then waits twice as long before the next. That wait starts again from five once the pool has caught up, unless the jobs have shown themselves to be long. Don't count on this to free jobs that wait for each other, since it starts no job while resumed ones keep the pool over its target. Put such waits inside `blocking`.
 
@@ -86,51 +98,55 @@ These are from bench/main.stet, on four cores. Each self-sizing run lasts two or
 
 | Jobs a second | Self-sizing | 4 threads | 64 threads |
 |-|-:|-:|-:|
-| Computing for 90 µs | 42,000 | 44,000 | 43,000 |
+| Computing for 90 µs | 43,000 | 45,000 | 45,000 |
 | The same, and waiting 1 ms | 29,000 | 3,400 | 38,000 |
-| The same, inside `blocking` | 37,000 | 3,300 | 38,000 |
+| The same, inside `blocking` | 37,000 | 3,400 | 41,000 |
 
-bench/server.stet is a busy server's work: 12.5 million jobs of 0.2 to 2 µs, some of which submit more or block. It takes 7.7 s, and the process peaks at 5 MB, about half of which is its 15 or so threads.
+bench/server.stet is a busy server's work: 12.5 million jobs of 0.2 to 2 µs, some of which submit more or block. It takes about 10 s, and the process peaks at 5 MB, about half of which is its 15 or so threads.
 
 | A submit, when the workers are | Costs |
 |-|-:|
-| Busy | 60 to 180 ns |
-| Idle for under about 250 µs | 350 ns |
+| Busy | 75 to 170 ns, or 450 ns if 64 of them are running empty jobs |
+| Spinning | 450 ns |
 | Asleep | 3 to 5 µs |
 
-To spare submitters that wake, the last worker spins for up to 250 µs, by the clock, before it sleeps. So a steady trickle of jobs keeps one core busy, and at one empty job a millisecond the process uses about 300 µs of processor time for each.
+Once half of the memory limit is in use, a submit measures that exactly, which adds about 0.1 µs with 4 threads and 1 µs with 64.
 
-All threads share one lock, so the pool tops out near 5 million jobs a second. If yours take only a microsecond or two, put several in one record.
+To spare submitters that wake, the last worker spins for up to `max_spin`, by the clock, before it sleeps. So by default a steady trickle of jobs keeps one core busy, and each empty job takes about 300 µs of processor time. With `max_spin: 0s`, 2,500 empty jobs a second take 15% of a core, down from 75%, and that includes their submitter. On one core, the spin is only a few tries.
+
+Each job is isolated by itself, which takes about 0.3 µs, and all threads share one lock. So the pool tops out a little over 2 million jobs a second. If yours take only a microsecond or two, put several in one record.
 
 ## What's proved
 Everything that the threads share is one locked value. These hold for each step on it, and so for any order of threads:
-- A job is accepted exactly when the pool is running and has room, and otherwise comes back unchanged. An accepted job stays in the queue until it's given to one worker, oldest first, or handed back.
+- A job is accepted exactly when the pool is running, its queue has room and memory wasn't found to be short. Otherwise it comes back unchanged, with the right reason, and only `:full` is reported to the controller. An accepted job stays in the queue until it's given to one worker, from the front, or handed back. One that a worker puts back is in the queue again, and the others keep their order.
 - In `stats`, `accepted` counts the submits that succeeded, and `handed_back` the jobs that were returned. `completed` or `panicked` rises by one when a worker reports that its job has ended, and at no other time. The pool is idle exactly when those three add up to `accepted`.
-- A worker that's awake and asks for a job gets one exactly when the pool is running, a job is waiting, and fewer others are running than the target. So none starts over the target, or after the pool has closed. A blocked job doesn't count toward the target until its last `blocking` call ends.
+- A worker that's awake and asks for a job gets one exactly when the pool is running, a job is waiting, fewer others are running than the target, and it found that there's memory. So none starts over the target, or after the pool has closed. A blocked job doesn't count toward the target until its last `blocking` call ends.
 - The pool never counts more workers than `max_threads`, including stand-ins and those that are still starting. The target stays between `min_threads` and `max_threads`, and no sample more than doubles or halves it.
-- Neither the workers nor the target grow while nothing is waiting.
+- Neither the workers nor the target grow while nothing is waiting. A sample that finds no memory to start a job doesn't move the target.
 - Each change in either adds one entry to the history, and nothing else does. The entry has the new numbers, and a cause that fits the change: a stand-in, for one, is beyond the target by no more than the blocked jobs. The controller's reason fits the move that it made. Only the oldest entries are ever dropped, and only beyond `history_limit`.
 - While the pool is running, a job that could run always has a worker marked as on its way, or the supervisor marked to start one, unless the pool is at its ceiling. The step that marks a sleeping thread signals it, except that `blocking` signals a stand-in just afterward, before its job starts to wait.
 
 These hold for the code that the threads run (proved.stet):
 - Whether `body` returns or fails, `run` closes the pool, waits for its threads, and then calls `hand_back` once, with the jobs that it took from the queue. The exception is `NoThreads`, when `body` never ran.
-- A worker calls the handler once with each job that it's given, before it asks for another.
+- A worker makes one try at each job that it's given, before it asks for another, and a try calls the handler at most once. It puts the job back just when the try says that the handler was never called, and reports a panic just when it says that the handler was stopped. The code that's isolated calls the handler once, with a mark before and after. That a try runs that code, and reads its marks rightly, is only tested.
 - The supervisor starts at most one thread for each worker that the pool has counted, and takes back the count if it gets none.
 
 The pool's own code has no index, sum or `require` that can fail, apart from counts that would have to pass 2^56. It still checks two things at run time, and a failure would end the program:
-- That no thread takes a step out of turn. turns.stet proves that none does, in any order of threads, if each keeps its own steps in order, and proved.stet has claims on that order. The two are matched by reading. They take it that the runtime gives each thread its own number, and it's only tested that a worker reports a job that panicked.
+- That no thread takes a step out of turn. turns.stet proves that none does, in any order of threads, if each keeps its own steps in order, and proved.stet has claims on that order. The two are matched by reading. They take it that the runtime gives each thread its own number.
 - That the runtime's thread numbers are below 256.
 
 That doesn't cover Stet's own library and runtime, or running out of memory.
 
-The proofs are checked for the job types in this folder's programs, and those in proved.stet and turns.stet for `Int`. The compiler checks that the controller uses no clock, random numbers or other outside state, so the same samples give the same choices. It also checks that `submit` can't wait for a worker or start a thread.
+The proofs are checked for the job types in this folder's programs, and those in proved.stet and turns.stet for `Int`. The compiler checks that the controller uses no clock, random numbers or other outside state, so the same samples give the same choices. It also checks that `submit` can't wait or start a thread.
 
 ## What's only tested
 - That a thread that's signaled wakes up and carries on, and what happens when a job panics or `run` is canceled. Simulations try this with races, cancels and panics, and test/stress.sh does with over a million jobs on real threads. It also checks the ceiling against the system's own count.
 - That `run` gives the workers your handler, and that the supervisor takes samples and asks for threads when it should.
 - That the controller climbs to a good count, despite noise, a short queue or bursts of long jobs, and follows when the jobs change. That includes how it measures throughput, and which of two measurements it takes to be better.
-- All timing: that a worker retires only after `idle_timeout`, that a refused thread is asked for every 10 ms, and that the last worker's spin ends after 250 µs.
-- That a worker that's stopped before it has a job pauses for 10 ms. test/memory.sh tries that over a real memory limit.
+- All timing: that a worker retires only after `idle_timeout`, that a refused thread is asked for every 10 ms, and that the last worker's spin ends after `max_spin`.
+- How memory is measured, and that no job is lost or miscounted when it's short. Under a real limit, test/short_of_memory.sh takes the process to between 60% and 115% of it, test/flood.sh floods the pool with jobs of six shapes, and test/memory.sh checks that nothing spins.
+- That jobs which are put back wait oldest first, and that their worker pauses for 10 ms. We've never seen the runtime stop a call before its handler, so the tests imitate that.
+- That an idle pool frees its queue's room, and that `wait_until_idle` waits as long as it's told.
 - That the history blames the system only for a thread that it refused.
 
 The figures under Speed were measured by hand, and no test checks them.

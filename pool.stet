@@ -49,6 +49,9 @@ NoThreads is Shown {
 // `handle` is logged, and ends only that job. One in `body` ends the program, and loses the waiting
 // jobs, unless it's inside `tasks.isolated`.
 //
+// Jobs go on waiting while there's no memory to start them. Don't have `handle` say `take`, or each
+// call begins by copying its job, which may not fit.
+//
 // When `body` ends, the pool stops accepting jobs, and waits for the running ones to finish. It
 // then calls `hand_back` once with those that never started, oldest first, even if there are none.
 // If that call fails, so does this one. To have every job run, end `body` with `wait_until_idle`.
