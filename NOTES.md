@@ -1,7 +1,7 @@
 # Notes
 
 ## Open questions
-- **Should a handler that says `take` be allowed?** `handle` now borrows its job, but if the job can be copied, the compiler still accepts one that takes it, and copies the job as the call begins. If that copy doesn't fit, the job counts as `panicked` before the handler's first line. We found no way to refuse such a handler, so we count the copy as part of its call, and README.md warns of it.
+None.
 
 ## Rules that must always hold
 1. Every job that the pool accepts reaches my handler exactly once, or is handed back at shutdown, even when memory is short. A job that it refuses comes back at once, unchanged.
@@ -11,9 +11,16 @@
 5. My job isn't left waiting while the pool has room and memory to run it, and a worker that says it's blocked leaves room.
 6. The history explains every change in the pool's size.
 7. Submitting a job is cheap: it never waits for a worker or for memory, and never starts a thread.
+8. A late job isn't left waiting while the pool is running, has memory, and has fewer jobs under way than its ceiling. A job that isn't late never starts beyond the target.
 
 ## Other rules
-- Jobs start oldest first.
+- Jobs start oldest first, late or not.
+- A job's wait runs from when it's accepted until it starts, and it's late once that's `late_after` or longer. A job that goes back to the queue keeps its first time. Without the setting no job is late, and a value under 1 ms is ruled out.
+- A job starts as it becomes late, even beyond the target, on an idle worker if there is one. Nothing spins for that, and an idle pool doesn't wake for it.
+- A late job adds one worker at most, and none while there's too little memory to start it. The pool then looks again every 10 ms.
+- If a late job started beyond the target in an interval, the controller drops its measurement and any trial, without going back, and counts toward a stall from zero. If jobs are waiting at its end, the target rises to one more than those running unblocked, but never falls, more than doubles or passes the ceiling.
+- `waits` and `started_late` count each job once, by the start that reached its handler. So `waits` always adds up to the running, blocked, completed and panicked jobs.
+- A handler may say `take`, and its copy of the job counts as part of its call.
 - A stall raises the target by one, and needn't start a job.
 - The ceiling counts the threads that run jobs, stand-ins included, and not the supervisor.
 - The history keeps the latest 10,000 entries by default. They're numbered, so a reader can tell when some are gone.
@@ -24,11 +31,11 @@
 - `panicked` counts just the jobs whose handler was called and didn't return, because of a panic or for lack of memory. They aren't retried or handed back.
 - A job whose handler was never called goes on waiting, ahead of younger jobs, even if that puts the queue over `max_waiting`. Nothing spins meanwhile.
 - When memory is short, `submit` refuses the job with `:low_memory`, even if the queue is full too, and that's no reason to add threads. `max_waiting` has no default.
-- The controller ignores an interval that ends with too little memory to start a job, so waiting for memory is no stall.
+- The controller ignores an interval that ends with too little memory to start a job, so waiting for memory is no stall. That holds even if a late job started in it.
 - A cancel or a deadline around `run` closes the pool and ends the running jobs' waits. `hand_back` can wait until 5 s after it. A failure of `body` cancels nothing.
 - `hand_back` is called after the last running job ends. So a job that waits for a queued one needs a time limit, or it holds up the shutdown.
-- When a blocked job resumes, it goes on at once, even over the target. No new job starts until the pool is back under it.
-- The controller ignores any interval that ends with the queue empty, or in which it was ever empty and no job was refused by a full queue. So a pool whose queue refuses nothing, and is emptied in every interval, keeps its target, even if more threads would empty it sooner. The target stays as it is while the pool is idle, though the workers retire.
+- When a blocked job resumes, it goes on at once, even over the target. Only late jobs start until the pool is back under it.
+- Unless a late job started beyond the target in it, the controller ignores any interval that ends with the queue empty, or in which it was ever empty and no job was refused by a full queue. So a pool whose queue refuses nothing, starts no job late, and is emptied in every interval, keeps its target, even if more threads would empty it sooner. The target stays as it is while the pool is idle, though the workers retire.
 - If the system refuses a worker's thread, the history says so, the jobs go on waiting, and the pool tries again every 10 ms. If it refuses the supervisor's, `run` fails with `NoThreads`.
 - A task in `wait_until_idle` also returns true once the shutdown has handed back the last waiting jobs.
 - A pool can be run again after it has shut down, and keeps its target, counts and history.
