@@ -18,8 +18,12 @@ Refused<Job> is Shown {
   }
 }
 
+pub data Queued<Job> { job: Job, accepted_at: MonotonicTime }
+
 // A job that has been taken to be run. An older job has a smaller number.
-pub data Taken<Job> { job: Job, number: Size }
+pub data Taken<Job> { job: Job, accepted_at: MonotonicTime, number: Size }
+
+pub spec fn Taken.queued(self) -> Queued<Job> { Queued { job: @job, accepted_at: @accepted_at } }
 
 // No count can overflow while this one doesn't. At 5 million jobs a second, it lasts 450 years.
 const most_jobs = Size.largest()
@@ -37,20 +41,20 @@ pub type Backlog<Job: Owned> {
   batch_size: BatchSize,
   _before_oldest: Gap = gap,
   // This one is in reverse, so that the next job can be popped.
-  oldest: List<Job>,
+  oldest: List<Queued<Job>>,
   // The numbers of the jobs that were put back, which are at the end of `oldest`, in its order.
   put_back_numbers: List<Size> = [],
   _before_newest: Gap = gap,
-  newest: List<Job>,
+  newest: List<Queued<Job>>,
   _before_batches: Gap = gap,
-  batches: Deque<List<Job>>,
+  batches: Deque<List<Queued<Job>>>,
   in_batches: Size = 0,
   // The jobs that have started, and those in `oldest`.
   released: Int = 0,
   pub readonly handed_back: Int = 0,
   // The room of emptied batches is used again. Otherwise one thread would be freeing what another
   // had allocated, which the allocator is slow to reuse.
-  spare_room: List<List<Job>>,
+  spare_room: List<List<Queued<Job>>>,
   _after_batches: Gap = gap,
 }
   claim @in_batches == joined(@batches.items()).size
@@ -59,7 +63,7 @@ pub type Backlog<Job: Owned> {
   claim @released >= @oldest.size >= @put_back_numbers.size and @handed_back >= 0
   claim @released + @in_batches + @newest.size + @handed_back <= most_jobs
 
-spec fn joined<Job: Owned>(batches: [List<Job>]) -> [Job] {
+spec fn joined<Job: Owned>(batches: [List<Queued<Job>>]) -> [Queued<Job>] {
   if batches.size == 0 { [] } else { batches[0] + joined(batches[1..]) }
 }
 
@@ -79,8 +83,18 @@ pub fn Backlog.accepted(self) -> Int { @released + @in_batches + @newest.size + 
 
 pub fn Backlog.started(self) -> Int { @released - @oldest.size }
 
-pub spec fn Backlog.waiting(self) -> [Job] {
+pub spec fn Backlog.waiting(self) -> [Queued<Job>] {
   @oldest.reversed() + joined(@batches.items()) + @newest
+}
+
+// Returns when the oldest waiting job was accepted.
+pub fn Backlog.waiting_since(self) -> MonotonicTime? {
+  claim (result is none) == (@size() == 0)
+  claim if result is some(since) { since == @waiting()[0].accepted_at }
+
+  if @oldest.last() is some(next) { return next.accepted_at }
+  if @batches.first() is some(batch) { return batch[0].accepted_at }
+  @newest.first()?.accepted_at
 }
 
 pub fn Backlog.open(edit self) {
@@ -95,11 +109,15 @@ pub fn Backlog.close(edit self) {
   @is_open = false
 }
 
-pub fn Backlog.add(edit self, take job: Job, is_memory_short: Bool) fails Refused<Job> {
+pub fn Backlog.add(edit self, take job: Job, now: MonotonicTime, is_memory_short: Bool)
+    fails Refused<Job> {
   spec has_room = (old @limit) is not some(most) or (old self).size() < most
 
   claim succeeds == (old @is_open and not is_memory_short and has_room)
-  claim if succeeds { identical(@waiting(), (old self).waiting() + [old job]) }
+  claim if succeeds {
+    identical(@waiting(), (old self).waiting() + [Queued { job: old job, accepted_at: now }])
+  }
+
   claim if succeeds { @accepted() == (old self).accepted() + 1 } else { identical(self, old self) }
   claim if fails Refused { job: returned, .. } { identical(returned, old job) }
   claim if fails Refused { reason, .. } {
@@ -111,7 +129,7 @@ pub fn Backlog.add(edit self, take job: Job, is_memory_short: Bool) fails Refuse
   if @limit is some(most) and @size() >= most { fail Refused { job, reason: :full } }
   if @accepted() == most_jobs { panic("the pool has counted all the jobs that it can") }
   if @newest.size >= @batch_size { @store_batch() }
-  @newest.push(job)
+  @newest.push(Queued { job, accepted_at: now })
 }
 
 fn Backlog.store_batch(edit self) {
@@ -126,7 +144,7 @@ fn Backlog.store_batch(edit self) {
 pub fn Backlog.take_oldest(edit self) -> Taken<Job>? {
   claim @accepted() == (old self).accepted()
   claim if result is some(taken) {
-    identical((old self).waiting(), [taken.job] + @waiting())
+    identical((old self).waiting(), [taken.queued()] + @waiting())
       and @started() == (old self).started() + 1
   } else {
     (old self).size() == 0 and @size() == 0
@@ -135,7 +153,8 @@ pub fn Backlog.take_oldest(edit self) -> Taken<Job>? {
   if @is_empty() { return none }
   if @oldest.is_empty() { @release_batch() }
   number = @put_back_numbers.pop() else @started()
-  Taken { job: try @oldest.pop(), number }
+  Queued { job, accepted_at } = try @oldest.pop()
+  Taken { job, accepted_at, number }
 }
 
 // Undoes `take_oldest`, even if the backlog is now full or closed. Other jobs may have been taken
@@ -146,12 +165,15 @@ pub fn Backlog.put_back(edit self, take taken: Taken<Job>) {
   spec place = (old self).older_than((old taken).number)
   spec before = (old self).waiting()
 
-  claim identical(@waiting(), before[..place] + [(old taken).job] + before[place..])
+  claim identical(@waiting(), before[..place] + [(old taken).queued()] + before[place..])
   claim @accepted() == (old self).accepted() and @started() == (old self).started() - 1
 
   older = @older_than(taken.number)
   @put_back_numbers.insert(@put_back_numbers.size - older, taken.number)
-  @oldest.insert(@oldest.size - older, take taken.job)
+  @oldest.insert(@oldest.size - older, Queued {
+    job: take taken.job,
+    accepted_at: taken.accepted_at,
+  })
 }
 
 // Returns how many of the waiting jobs are older than one that was taken.
@@ -176,21 +198,29 @@ fn Backlog.release_batch(edit self) {
 
 // Removes and returns all the jobs that are waiting.
 pub fn Backlog.hand_back(edit self) -> List<Job> {
-  claim identical(result[..], (old self).waiting()) and @size() == 0
+  claim identical(result[..], (old self).waiting().map(queued => queued.job)) and @size() == 0
   claim @accepted() == (old self).accepted()
 
   count = @size()
   @handed_back += count
   @released -= @oldest.size
   @put_back_numbers = []
-  var jobs = replace(edit @oldest, [])
-  jobs.reverse()
-  jobs.reserve(count - jobs.size)
-  while @batches.pop_front() is some(batch) { jobs.append(batch) }
+  var jobs = List<Job>()
+  jobs.reserve(count)
+  @oldest.reverse()
+  append_jobs(edit jobs, replace(edit @oldest, []))
+  while @batches.pop_front() is some(batch) { append_jobs(edit jobs, batch) }
   @in_batches = 0
-  jobs.append(replace(edit @newest, []))
+  append_jobs(edit jobs, replace(edit @newest, []))
   @free_if_empty()
   jobs
+}
+
+// Each batch is freed as it's moved, so that a full backlog is never in memory twice.
+fn append_jobs<Job: Owned>(edit jobs: List<Job>, take batch: List<Queued<Job>>) {
+  claim identical(jobs[..], old jobs + (old batch).map(queued => queued.job))
+
+  for queued in take batch { jobs.push(take queued.job) }
 }
 
 // Frees the room that holds no jobs, which may be what's making memory short.

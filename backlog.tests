@@ -15,6 +15,9 @@ type Step =
   | free_spare_room
   | free_if_empty
 
+// Each job is accepted at a time of its own.
+fn time_of(job: Int) -> MonotonicTime { MonotonicTime.distant_past() + 1h + 1ms * job }
+
 // The model is the plain version: one list of the waiting jobs, and a count of each step.
 test "a backlog agrees with a plain list" (
   limit: Limit?,
@@ -33,17 +36,23 @@ test "a backlog agrees with a plain list" (
       :add(count) => for _ in 0..count {
         job = accepted
         if not is_open {
-          expect backlog.add(job, is_memory_short: false) fails Refused { reason: :closed, .. }
+          expect backlog.add(job, time_of(job), is_memory_short: false) fails Refused {
+            reason: :closed,
+            ..,
+          }
         } else if limit is some(most) and model.size >= most {
-          expect backlog.add(job, is_memory_short: false) fails Refused { reason: :full, .. }
+          expect backlog.add(job, time_of(job), is_memory_short: false) fails Refused {
+            reason: :full,
+            ..,
+          }
         } else {
-          backlog.add(job, is_memory_short: false)
+          backlog.add(job, time_of(job), is_memory_short: false)
           model.push(job)
           accepted += 1
         }
       }
       :add_without_memory => {
-        expect backlog.add(-1, is_memory_short: true) fails Refused { job: -1, reason }
+        expect backlog.add(-1, time_of(-1), is_memory_short: true) fails Refused { job: -1, reason }
           and reason == if is_open { :low_memory } else { :closed }
       }
       :take_oldest(count) => for _ in 0..count {
@@ -82,12 +91,13 @@ test "a backlog agrees with a plain list" (
     expect backlog.size() == model.size and backlog.is_empty() == model.is_empty()
     expect backlog.accepted() == accepted and backlog.started() == started
     expect backlog.handed_back == handed_back
+    expect backlog.waiting_since() == model.first().map(job => time_of(job))
   }
 }
 
 test "a refused job comes back" {
   var backlog = Backlog<Text>.new(none, batch_size: 2)
-  expect backlog.add("early", is_memory_short: false) fails Refused {
+  expect backlog.add("early", time_of(0), is_memory_short: false) fails Refused {
     job: "early",
     reason: :closed,
   }
@@ -96,9 +106,9 @@ test "a refused job comes back" {
 test "jobs that are put back in any order are taken oldest first" {
   var backlog = Backlog<Int>.new(limit: 4, batch_size: 2)
   backlog.open()
-  for job in 0..4 { backlog.add(job, is_memory_short: false) }
+  for job in 0..4 { backlog.add(job, time_of(job), is_memory_short: false) }
   taken = List.filled_by(3, _ => backlog.take_oldest() else panic("a job is missing"))
-  backlog.add(4, is_memory_short: false)
+  backlog.add(4, time_of(4), is_memory_short: false)
   order = each([0, 1, 2], [0, 2, 1], [1, 0, 2], [1, 2, 0], [2, 0, 1], [2, 1, 0])
   for at in order { backlog.put_back(taken[at]) }
   expect backlog.take_oldest() == taken[0]

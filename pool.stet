@@ -19,7 +19,7 @@ import cores
 import net { ThisCore }
 import serving
 import tasks { Notify }
-import ./backlog { Backlog, BatchSize, Taken }
+import ./backlog { Backlog, BatchSize, Queued, Taken }
 import ./controller { Controller, Sample }
 import ./history { History }
 import ./memory { Memory, ProcessMemory }

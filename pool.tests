@@ -631,9 +631,9 @@ test "the last worker spins for 250 µs, or as long as was set, however slow its
     expect Jobs.reserve_worker()
     _ = Jobs.arrive(1)
 
-    // The job takes 1 ms, which mustn't count.
+    // The job takes 1 ms, and timing its wait takes a reading. Neither is part of the spin.
     run_until_parked(Jobs, 1, _ => for _ in 0..1000 { _ = Clock.monotonic() })
-    expect spin_time <= Clock.monotonic() - start - 1ms <= spin_time + 5us
+    expect spin_time <= Clock.monotonic() - start - 1ms - 1us <= spin_time + 5us
     expect Jobs.is_parked(1)
   }
 }
@@ -1040,4 +1040,18 @@ test "an idle pool frees the room that a burst took" {
 
   // If it still had the room, the next burst would use it again.
   expect first >= 8_000_000 and run_burst(edit state) == first
+}
+
+test "oldest_wait is how long the next job has waited" with Jobs = fixed_pool(1) {
+  sim.set_max_delay(0ms)
+  run_jobs(() => {
+    submit_jobs(2, takes: 100ms)
+    pause(30ms)
+    submit(Job { id: 2, takes: 100ms })
+    expect Jobs.stats().oldest_wait == 30ms
+    pause(100ms)
+    expect Jobs.stats().oldest_wait == 100ms
+    pause(100ms)
+    expect Jobs.stats() is Stats { oldest_wait: 0s, running: 1, .. }
+  })
 }

@@ -104,7 +104,7 @@ pub data Stats {
   target: Int,
   // All the workers, whatever they're doing, stand-ins included.
   threads: Int,
-  // Each accepted job is counted in exactly one of the fields that follow this one.
+  // Each accepted job is counted in exactly one of the six fields that follow this one.
   accepted: Int,
   waiting: Int,
   running: Int,
@@ -113,6 +113,8 @@ pub data Stats {
   // Their handler was called, and was stopped by a panic or for lack of memory.
   panicked: Int,
   handed_back: Int,
+  // How long the oldest waiting job has waited, or zero if there's none.
+  oldest_wait: Duration,
 }
 
 // The answer to a worker that asks for a job. After `stop`, it's parked or the pool has closed.
@@ -140,12 +142,16 @@ fn new_pool<Job: Owned>(settings: Settings, batch_size: BatchSize) -> Pool<Job> 
 
 // Accepts a job, or fails and gives it back if the pool isn't running, memory is short or the queue
 // is full. It never waits.
-pub fn Pool.submit(edit self, take job: Job) fails Refused<Job> uses tasks {
+pub fn Pool.submit(edit self, take job: Job) fails Refused<Job> uses Clock, tasks {
   spec has_room = (old @settings).max_waiting is not some(most) or (old self).backlog.size() < most
 
   claim succeeds == (old @backlog.is_open and last memory.is_short returned false and has_room)
   claim if succeeds {
-    identical(@backlog.waiting(), (old self).backlog.waiting() + [old job])
+    last Clock.monotonic returned accepted_at
+      and identical(
+        @backlog.waiting(),
+        (old self).backlog.waiting() + [Queued { job: old job, accepted_at }],
+      )
       and @backlog.accepted() == (old self).backlog.accepted() + 1
   } else {
     identical(self, Pool { ..old self, overflowed: @overflowed, backlog: @backlog })
@@ -168,7 +174,7 @@ pub fn Pool.submit(edit self, take job: Job) fails Refused<Job> uses tasks {
     is_short = memory.is_short()
   }
 
-  @backlog.add(job, is_short) catch refused {
+  @backlog.add(job, Clock.monotonic(), is_short) catch refused {
     if refused.reason is :full { @overflowed = true }
     fail refused
   }
@@ -176,7 +182,7 @@ pub fn Pool.submit(edit self, take job: Job) fails Refused<Job> uses tasks {
   @dispatch()
 }
 
-pub fn Pool.stats(self) -> Stats {
+pub fn Pool.stats(self) -> Stats uses Clock {
   claim result.threads <= @settings.max_threads
   claim @settings.min_threads <= result.target <= @settings.max_threads
   claim result.accepted
@@ -192,6 +198,12 @@ pub fn Pool.stats(self) -> Stats {
   claim result.waiting == @backlog.waiting().size
   claim result.running == @roster.running and result.blocked == @roster.blocked
   claim result.threads == @roster.size() and result.target == @controller.target
+  claim if result.waiting == 0 {
+    result.oldest_wait == 0s
+  } else {
+    last Clock.monotonic returned now
+      and result.oldest_wait == now - @backlog.waiting()[0].accepted_at
+  }
 
   Stats {
     target: @controller.target,
@@ -203,6 +215,11 @@ pub fn Pool.stats(self) -> Stats {
     completed: @completed(),
     panicked: @panicked,
     handed_back: @backlog.handed_back,
+    oldest_wait: if @backlog.waiting_since() is some(since) {
+      Clock.monotonic() - since
+    } else {
+      0s
+    },
   }
 }
 
@@ -348,7 +365,8 @@ internal fn Pool.close(edit self) uses tasks {
 }
 
 internal fn Pool.take_unstarted(edit self) -> List<Job> uses tasks {
-  claim identical(result[..], (old self).backlog.waiting()) and @backlog.size() == 0
+  claim identical(result[..], (old self).backlog.waiting().map(queued => queued.job))
+  claim @backlog.size() == 0
   claim @backlog.handed_back == old @backlog.handed_back + result.size
   claim if @is_idle() { wake(old @went_idle) called }
 
@@ -396,7 +414,7 @@ internal fn Pool.next_job(edit self, id: ThreadId, may_linger: Bool, has_memory:
   claim if result is :ask_again { may_linger and @roster.looking == 1 }
 
   claim if result is :job(taken) {
-    identical((old self).backlog.waiting(), [taken.job] + @backlog.waiting())
+    identical((old self).backlog.waiting(), [taken.queued()] + @backlog.waiting())
   } else {
     identical((old self).backlog.waiting(), @backlog.waiting())
   }
@@ -437,7 +455,7 @@ internal fn Pool.next_job(edit self, id: ThreadId, may_linger: Bool, has_memory:
 fn take_job<Job: Owned>(edit jobs: Backlog<Job>, edit ran_dry: Bool) -> Taken<Job>? {
   claim (result is none) == ((old jobs).size() == 0)
   claim if result is some(taken) {
-    identical((old jobs).waiting(), [taken.job] + jobs.waiting())
+    identical((old jobs).waiting(), [taken.queued()] + jobs.waiting())
       and jobs.started() == (old jobs).started() + 1
   } else {
     identical(jobs, old jobs)
@@ -476,7 +494,7 @@ internal fn Pool.put_back(edit self, id: ThreadId, take taken: Taken<Job>) uses 
   spec place = (old self).backlog.older_than((old taken).number)
   spec before = (old self).backlog.waiting()
 
-  claim identical(@backlog.waiting(), before[..place] + [(old taken).job] + before[place..])
+  claim identical(@backlog.waiting(), before[..place] + [(old taken).queued()] + before[place..])
 
   if not @roster.end_job(id) { out_of_turn("put_back") }
   @backlog.put_back(taken)
