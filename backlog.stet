@@ -1,6 +1,7 @@
 // The jobs that have been accepted and not yet started, oldest first. A job gets in only by `add`
 // or `put_back`, and out only by `take_oldest` or `hand_back`.
 import ./cache_line { Gap, gap }
+import ./waits { Waits }
 
 pub type RefusalReason = closed | full | low_memory
 
@@ -21,7 +22,7 @@ Refused<Job> is Shown {
 pub data Queued<Job> { job: Job, accepted_at: MonotonicTime }
 
 // A job that has been taken to be run. An older job has a smaller number.
-pub data Taken<Job> { job: Job, accepted_at: MonotonicTime, number: Size }
+pub data Taken<Job> { job: Job, accepted_at: MonotonicTime, waited: Duration, number: Size }
 
 pub spec fn Taken.queued(self) -> Queued<Job> { Queued { job: @job, accepted_at: @accepted_at } }
 
@@ -44,6 +45,7 @@ pub type Backlog<Job: Owned> {
   oldest: List<Queued<Job>>,
   // The numbers of the jobs that were put back, which are at the end of `oldest`, in its order.
   put_back_numbers: List<Size> = [],
+  waits: Waits,
   _before_newest: Gap = gap,
   newest: List<Queued<Job>>,
   _before_batches: Gap = gap,
@@ -62,6 +64,7 @@ pub type Backlog<Job: Owned> {
   claim every room in @spare_room { room.size == 0 }
   claim @released >= @oldest.size >= @put_back_numbers.size and @handed_back >= 0
   claim @released + @in_batches + @newest.size + @handed_back <= most_jobs
+  claim @waits.counted <= @started()
 
 spec fn joined<Job: Owned>(batches: [List<Queued<Job>>]) -> [Queued<Job>] {
   if batches.size == 0 { [] } else { batches[0] + joined(batches[1..]) }
@@ -71,7 +74,15 @@ spec fn joined<Job: Owned>(batches: [List<Queued<Job>>]) -> [Queued<Job>] {
 pub fn Backlog.new(limit: Size?, batch_size: BatchSize) -> Backlog<Job> {
   claim not result.is_open and result.accepted() == 0 and result.limit == limit
 
-  Backlog { limit, batch_size, oldest: [], newest: [], batches: Deque(), spare_room: [] }
+  Backlog {
+    limit,
+    batch_size,
+    oldest: [],
+    waits: Waits.new(),
+    newest: [],
+    batches: Deque(),
+    spare_room: [],
+  }
 }
 
 pub fn Backlog.size(self) -> Int { @oldest.size + @in_batches + @newest.size }
@@ -82,6 +93,13 @@ pub fn Backlog.is_empty(self) -> Bool { @oldest.is_empty() and @size() == 0 }
 pub fn Backlog.accepted(self) -> Int { @released + @in_batches + @newest.size + @handed_back }
 
 pub fn Backlog.started(self) -> Int { @released - @oldest.size }
+
+// Returns how many of the jobs that have started waited under 1 ms, under 10 ms and so on.
+pub fn Backlog.waits(self) -> [Size; 6] {
+  claim result.sum() == @started()
+
+  @waits.counts(@started())
+}
 
 pub spec fn Backlog.waiting(self) -> [Queued<Job>] {
   @oldest.reversed() + joined(@batches.items()) + @newest
@@ -141,20 +159,24 @@ fn Backlog.store_batch(edit self) {
   @batches.push_back(replace(edit @newest, room))
 }
 
-pub fn Backlog.take_oldest(edit self) -> Taken<Job>? {
+pub fn Backlog.take_oldest(edit self, now: MonotonicTime) -> Taken<Job>? {
   claim @accepted() == (old self).accepted()
   claim if result is some(taken) {
     identical((old self).waiting(), [taken.queued()] + @waiting())
       and @started() == (old self).started() + 1
+      and taken.waited == now - taken.accepted_at
   } else {
     (old self).size() == 0 and @size() == 0
   }
 
   if @is_empty() { return none }
   if @oldest.is_empty() { @release_batch() }
-  number = @put_back_numbers.pop() else @started()
+  started = @started()
+  number = @put_back_numbers.pop() else started
   Queued { job, accepted_at } = try @oldest.pop()
-  Taken { job, accepted_at, number }
+  waited = now - accepted_at
+  @waits.add(waited, started)
+  Taken { job, accepted_at, waited, number }
 }
 
 // Undoes `take_oldest`, even if the backlog is now full or closed. Other jobs may have been taken
@@ -168,6 +190,7 @@ pub fn Backlog.put_back(edit self, take taken: Taken<Job>) {
   claim identical(@waiting(), before[..place] + [(old taken).queued()] + before[place..])
   claim @accepted() == (old self).accepted() and @started() == (old self).started() - 1
 
+  @waits.remove(taken.waited, @started())
   older = @older_than(taken.number)
   @put_back_numbers.insert(@put_back_numbers.size - older, taken.number)
   @oldest.insert(@oldest.size - older, Queued {

@@ -4,11 +4,20 @@ type SmallBatchSize = BatchSize where it <= 3
 // A step may be repeated enough times to fill or empty a few batches.
 type Repeats = Size where it <= 9
 
+// Each is in another band.
+table Wait | time: Duration {
+  brief    | 0s
+  short    | 5ms
+  medium   | 50ms
+  long     | 1s
+  longest  | 1h
+}
+
 type Step =
   | open
   | add(Repeats)
   | add_without_memory
-  | take_oldest(Repeats)
+  | take_oldest(Repeats, wait: Wait)
   | put_back(which: List<u8>)
   | close
   | hand_back
@@ -26,6 +35,7 @@ test "a backlog agrees with a plain list" (
 ) {
   var backlog = Backlog<Int>.new(limit, batch_size), model = List<Int>(), is_open = true
   var accepted = 0, started = 0, handed_back = 0, with_workers = List<Taken<Int>>()
+  var waited = Map<Int, Duration>()
   backlog.open()
   for step in steps {
     match step {
@@ -55,11 +65,11 @@ test "a backlog agrees with a plain list" (
         expect backlog.add(-1, time_of(-1), is_memory_short: true) fails Refused { job: -1, reason }
           and reason == if is_open { :low_memory } else { :closed }
       }
-      :take_oldest(count) => for _ in 0..count {
-        taken = backlog.take_oldest()
+      :take_oldest(count, wait) => for _ in 0..count {
+        taken = backlog.take_oldest(now: time_of(model.first() else 0) + wait.time)
         expect taken?.job == model.first()
         with_workers.push(taken else continue)
-        model.remove(0)
+        waited[model.remove(0)] = wait.time
         started += 1
       }
       :put_back(which) => for choice in which {
@@ -68,6 +78,7 @@ test "a backlog agrees with a plain list" (
         backlog.put_back(taken)
 
         // An older job is a smaller Int.
+        _ = waited.swap_remove(taken.job)
         model.push(taken.job)
         model.sort()
         started -= 1
@@ -92,6 +103,9 @@ test "a backlog agrees with a plain list" (
     expect backlog.accepted() == accepted and backlog.started() == started
     expect backlog.handed_back == handed_back
     expect backlog.waiting_since() == model.first().map(job => time_of(job))
+    for band, count in backlog.waits() {
+      expect count == waited.count((_, wait) => waits.band_of(wait) == band)
+    }
   }
 }
 
@@ -107,10 +121,10 @@ test "jobs that are put back in any order are taken oldest first" {
   var backlog = Backlog<Int>.new(limit: 4, batch_size: 2)
   backlog.open()
   for job in 0..4 { backlog.add(job, time_of(job), is_memory_short: false) }
-  taken = List.filled_by(3, _ => backlog.take_oldest() else panic("a job is missing"))
+  taken = List.filled_by(3, _ => backlog.take_oldest(time_of(1000)) else panic("a job is missing"))
   backlog.add(4, time_of(4), is_memory_short: false)
   order = each([0, 1, 2], [0, 2, 1], [1, 0, 2], [1, 2, 0], [2, 0, 1], [2, 1, 0])
   for at in order { backlog.put_back(taken[at]) }
-  expect backlog.take_oldest() == taken[0]
+  expect backlog.take_oldest(time_of(1000)) == taken[0]
   expect backlog.hand_back() == [1, 2, 3, 4]
 }

@@ -70,6 +70,8 @@ fn submit_jobs(count: Int, takes: Duration) {
   for id in 0..count { submit(Job { id, takes }) }
 }
 
+fn now() -> MonotonicTime { Clock.monotonic() }
+
 fn pause(time: Duration) { _ = tasks.sleep(time) }
 
 fn is_each_job_settled_once() -> Bool {
@@ -77,6 +79,7 @@ fn is_each_job_settled_once() -> Bool {
   stats = Jobs.stats()
   settled = seen.began + seen.handed_back
   if stats.accepted != stats.completed + stats.panicked + seen.handed_back.size { return false }
+  if stats.waits.sum() != stats.completed + stats.panicked { return false }
   if stats.panicked == 0 { return settled.sorted() == seen.accepted.sorted() }
 
   // A simulation can stop a job at any call, even before it has told `Seen` what it did.
@@ -467,18 +470,21 @@ test "only the last worker that's awake lingers" {
     state.submit(Job { id })
     expect state.reserve_worker()
     _ = state.arrive(id)
-    expect state.next_job(id, may_linger: true, has_memory: true) is :job(taken)
+    expect state.next_job(id, may_linger: true, has_memory: true, now: now()) is :job(taken)
       and taken.job.id == id
   }
 
-  expect state.next_job(1, may_linger: true, has_memory: true) == :ask_again
-  expect state.next_job(2, may_linger: true, has_memory: true) == :stop and state.is_parked(2)
+  expect state.next_job(1, may_linger: true, has_memory: true, now: now()) == :ask_again
+  expect state.next_job(2, may_linger: true, has_memory: true, now: now()) == :stop
+    and state.is_parked(2)
 
   // It's there to take the next job, so nobody is woken for that.
   state.submit(Job { id: 3 })
   expect state.is_parked(2)
-  expect state.next_job(1, may_linger: true, has_memory: true) is :job(taken) and taken.job.id == 3
-  expect state.next_job(1, may_linger: false, has_memory: true) == :stop and state.is_parked(1)
+  expect state.next_job(1, may_linger: true, has_memory: true, now: now()) is :job(taken)
+    and taken.job.id == 3
+  expect state.next_job(1, may_linger: false, has_memory: true, now: now()) == :stop
+    and state.is_parked(1)
 }
 
 test "after a cancel, there's still time to save what's handed back" with Jobs = fixed_pool(1) {
@@ -631,9 +637,10 @@ test "the last worker spins for 250 µs, or as long as was set, however slow its
     expect Jobs.reserve_worker()
     _ = Jobs.arrive(1)
 
-    // The job takes 1 ms, and timing its wait takes a reading. Neither is part of the spin.
+    // The job takes 1 ms, which mustn't count. Nor must the readings that time waits, of which
+    // there's one to submit the job, one to take it, and one in the step that parks the worker.
     run_until_parked(Jobs, 1, _ => for _ in 0..1000 { _ = Clock.monotonic() })
-    expect spin_time <= Clock.monotonic() - start - 1ms - 1us <= spin_time + 5us
+    expect spin_time <= Clock.monotonic() - start - 1ms - 3us <= spin_time + 5us
     expect Jobs.is_parked(1)
   }
 }
@@ -839,10 +846,10 @@ test "the supervisor stops counting on a retired worker's thread once it's used 
     state.submit(Job { id })
     expect state.reserve_worker()
     _ = state.arrive(id)
-    expect state.next_job(id, may_linger: false, has_memory: true) is :job(_)
+    expect state.next_job(id, may_linger: false, has_memory: true, now: now()) is :job(_)
   }
 
-  expect state.next_job(2, may_linger: false, has_memory: true) == :stop
+  expect state.next_job(2, may_linger: false, has_memory: true, now: now()) == :stop
   expect state.retire(2) and state.has_retired_thread()
   if each(true, false) {
     state.submit(Job { id: 3 })
@@ -956,8 +963,9 @@ test "a worker with no job to wait for sleeps, even without memory" {
   state.submit(Job { id: 0 })
   expect state.reserve_worker()
   _ = state.arrive(1)
-  expect state.next_job(1, may_linger: false, has_memory: true) is :job(_)
-  expect state.next_job(1, may_linger: false, has_memory: false) == :stop and state.is_idle()
+  expect state.next_job(1, may_linger: false, has_memory: true, now: now()) is :job(_)
+  expect state.next_job(1, may_linger: false, has_memory: false, now: now()) == :stop
+    and state.is_idle()
 }
 
 test "jobs that wait for memory aren't a stall" {
@@ -994,7 +1002,7 @@ test "a refusal for memory is no reason to add threads, even if the queue is ful
   expect state.reserve_worker()
   _ = state.arrive(1)
   for id in 1..20 {
-    expect state.next_job(1, may_linger: false, has_memory: true) is :job(_)
+    expect state.next_job(1, may_linger: false, has_memory: true, now: now()) is :job(_)
     state.submit(Job { id })
   }
 
@@ -1027,7 +1035,7 @@ test "wait_until_idle has no limit of its own" with Jobs = pool_of(1, ceiling: 1
 fn run_burst(edit state: Pool<Int>) -> Int {
   allocated = sim.bytes_allocated(() => for job in 0..1_000_000 { state.submit(job) })
   if state.reserve_worker() { _ = state.arrive(1) }
-  while state.next_job(1, may_linger: false, has_memory: true) is :job(_) {}
+  while state.next_job(1, may_linger: false, has_memory: true, now: now()) is :job(_) {}
   expect state.is_idle()
   allocated
 }
@@ -1054,4 +1062,35 @@ test "oldest_wait is how long the next job has waited" with Jobs = fixed_pool(1)
     pause(100ms)
     expect Jobs.stats() is Stats { oldest_wait: 0s, running: 1, .. }
   })
+}
+
+test "waits counts each job that has started, and a second run adds to it"
+    with Jobs = pool_of(2, ceiling: 8) {
+  sim.set_max_delay(0ms)
+  for runs in 1..=2 {
+    run_jobs(() => {
+      submit_jobs(5, takes: 300ms)
+      expect wait_until_idle(Jobs)
+    })
+
+    expect Jobs.stats().waits == [2 * runs, 0, 0, 3 * runs, 0, 0]
+  }
+}
+
+test "a job that's put back keeps its first time, and is counted by its last start" {
+  sim.set_max_delay(0ms)
+  var state = fixed_pool(1)
+  state.open()
+  state.submit(Job { id: 0 })
+  expect state.reserve_worker()
+  _ = state.arrive(1)
+  pause(6ms)
+  :job(taken) =
+    state.next_job(1, may_linger: false, has_memory: true, now: now()) else panic("there's no job")
+  expect state.stats().waits == [0, 1, 0, 0, 0, 0]
+  state.put_back(1, taken)
+  pause(6ms)
+  expect state.stats().waits == [0; 6] and state.stats().oldest_wait == 12ms
+  expect state.next_job(1, may_linger: false, has_memory: true, now: now()) is :job(_)
+  expect state.stats().waits == [0, 0, 1, 0, 0, 0]
 }

@@ -93,7 +93,7 @@ pub fn run_until_parked(id: u8) {
   }
 
   claim before pool.call_handler(_, _) { pool.call_handler.calls.size + 1 == jobs_given() }
-  claim before Jobs.next_job(_, _, _) { pool.call_handler.calls.size == jobs_given() }
+  claim before Jobs.next_job(_, _, _, _) { pool.call_handler.calls.size == jobs_given() }
   claim pool.call_handler.calls.size == jobs_given()
 
   // A job goes back to wait just when its handler was never called, and counts as panicked just
@@ -107,16 +107,18 @@ pub fn run_until_parked(id: u8) {
   }
 
   claim before Jobs.abort_job(asker) { asker == id and last pool.call_handler returned :stopped }
-  claim before Jobs.next_job(_, _, _) { is_each_stop_reported() }
+  claim before Jobs.next_job(_, _, _, _) { is_each_stop_reported() }
   claim before Jobs.complete_job(_) { is_each_stop_reported() }
 
-  // It says truly whether there's memory for a job.
-  claim before Jobs.next_job(_, _, has_memory) {
+  // It says truly whether there's memory for a job, and what the time is.
+  claim before Jobs.next_job(_, _, has_memory, _) {
     last memory.Memory.can_start_job returned answer and answer == has_memory
   }
 
+  claim before Jobs.next_job(_, _, _, now) { last Clock.monotonic returned time and time == now }
+
   // It has no job when it returns.
-  claim before Jobs.next_job(asker, _, _) { asker == id and Jobs.complete_job never called }
+  claim before Jobs.next_job(asker, _, _, _) { asker == id and Jobs.complete_job never called }
   claim Jobs.complete_job(id) called or last Jobs.next_job returned :stop
 
   pool.run_until_parked(Jobs, id, job => User.handle(job))

@@ -115,6 +115,8 @@ pub data Stats {
   handed_back: Int,
   // How long the oldest waiting job has waited, or zero if there's none.
   oldest_wait: Duration,
+  // The jobs that have started, by their wait: under 1 ms, 10 ms, 100 ms, 1 s, 10 s, and the rest.
+  waits: [Size; 6],
 }
 
 // The answer to a worker that asks for a job. After `stop`, it's parked or the pool has closed.
@@ -198,6 +200,8 @@ pub fn Pool.stats(self) -> Stats uses Clock {
   claim result.waiting == @backlog.waiting().size
   claim result.running == @roster.running and result.blocked == @roster.blocked
   claim result.threads == @roster.size() and result.target == @controller.target
+  claim result.waits == @backlog.waits()
+  claim result.waits.sum() == result.running + result.blocked + result.completed + result.panicked
   claim if result.waiting == 0 {
     result.oldest_wait == 0s
   } else {
@@ -220,6 +224,7 @@ pub fn Pool.stats(self) -> Stats uses Clock {
     } else {
       0s
     },
+    waits: @backlog.waits(),
   }
 }
 
@@ -390,8 +395,15 @@ internal fn Pool.arrive(edit self, id: ThreadId) -> Notify {
 // Counts the worker's last job as completed, if it had one, and returns its next. If there's none
 // that it may run, it's parked, unless it's about to leave or may linger. Without
 // the memory to run one, the jobs go on waiting, and the worker stays awake to ask again.
-internal fn Pool.next_job(edit self, id: ThreadId, may_linger: Bool, has_memory: Bool) -> Next<Job>
-    uses tasks {
+//
+// The worker reads the clock, so that the other threads aren't kept waiting for the lock meanwhile.
+internal fn Pool.next_job(
+  edit self,
+  id: ThreadId,
+  may_linger: Bool,
+  has_memory: Bool,
+  now: MonotonicTime,
+) -> Next<Job> uses tasks {
   spec others_running = old @roster.running - Int((old self).roster.is_running(id))
   spec has_room = others_running < old @controller.target
   spec could_run = old @backlog.is_open and (old self).backlog.size() > 0 and has_room
@@ -415,6 +427,7 @@ internal fn Pool.next_job(edit self, id: ThreadId, may_linger: Bool, has_memory:
 
   claim if result is :job(taken) {
     identical((old self).backlog.waiting(), [taken.queued()] + @backlog.waiting())
+      and taken.waited == now - taken.accepted_at
   } else {
     identical((old self).backlog.waiting(), @backlog.waiting())
   }
@@ -426,7 +439,7 @@ internal fn Pool.next_job(edit self, id: ThreadId, may_linger: Bool, has_memory:
       and @roster.is_running(id)
       and @roster.running <= @controller.target
       and @backlog.is_open {
-    if take_job(edit @backlog, edit @ran_dry) is some(taken) { return :job(taken) }
+    if take_job(edit @backlog, edit @ran_dry, now) is some(taken) { return :job(taken) }
   }
 
   if @roster.activities[id] is :absent { out_of_turn("next_job") }
@@ -438,7 +451,7 @@ internal fn Pool.next_job(edit self, id: ThreadId, may_linger: Bool, has_memory:
       return :wait_for_memory
     }
 
-    if take_job(edit @backlog, edit @ran_dry) is some(taken) {
+    if take_job(edit @backlog, edit @ran_dry, now) is some(taken) {
       @roster.begin_job(id)
       @dispatch()
       return :job(taken)
@@ -452,11 +465,16 @@ internal fn Pool.next_job(edit self, id: ThreadId, may_linger: Bool, has_memory:
 }
 
 // This is only half of a step, so it isn't a method, which would have to keep the pool's claims.
-fn take_job<Job: Owned>(edit jobs: Backlog<Job>, edit ran_dry: Bool) -> Taken<Job>? {
+fn take_job<Job: Owned>(
+  edit jobs: Backlog<Job>,
+  edit ran_dry: Bool,
+  now: MonotonicTime,
+) -> Taken<Job>? {
   claim (result is none) == ((old jobs).size() == 0)
   claim if result is some(taken) {
     identical((old jobs).waiting(), [taken.queued()] + jobs.waiting())
       and jobs.started() == (old jobs).started() + 1
+      and taken.waited == now - taken.accepted_at
   } else {
     identical(jobs, old jobs)
   }
@@ -464,7 +482,7 @@ fn take_job<Job: Owned>(edit jobs: Backlog<Job>, edit ran_dry: Bool) -> Taken<Jo
   // The sample has to know if this emptied the backlog, or the pool might grow though it keeps up.
   claim ran_dry == (old ran_dry or (result is not none and jobs.size() == 0))
 
-  taken = try jobs.take_oldest()
+  taken = try jobs.take_oldest(now)
   if jobs.is_empty() { ran_dry = true }
   taken
 }

@@ -147,7 +147,8 @@ internal fn run_until_parked<Job: Owned>(
   loop {
     // After a cancel, a job's waits would all end at once. It's better handed back than half done.
     if tasks.is_canceled() { return pool.complete_job(id) }
-    match pool.next_job(id, may_linger, Memory.can_start_job()) {
+    began = Clock.monotonic()
+    match pool.next_job(id, may_linger, Memory.can_start_job(), began) {
       :job(taken) => {
         match call_handler(taken.job, handle) {
           :returned => {}  // Asking for the next job reports this.
@@ -161,7 +162,6 @@ internal fn run_until_parked<Job: Owned>(
         (tries, may_linger) = (0, max_spin > 0s)
       }
       :ask_again => {
-        began = Clock.monotonic()
         if tries == 0 { deadline = began + max_spin }
         tries = min(tries + 1, tries_before_parking)
         spin(min(tries * tries, most_spins), deadline)

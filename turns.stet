@@ -70,13 +70,14 @@ pub fn ask_for_job(
   id: ThreadId,
   may_linger: Bool,
   has_memory: Bool,
+  now: MonotonicTime,
 ) {
   proved require agrees(state, progress)
   claim agrees(state, progress)
   claim pool.out_of_turn never called
 
   if progress.stages[id] is not :free | :in_job { return }
-  progress.stages[id] = if state.next_job(id, may_linger, has_memory) is :job(_) {
+  progress.stages[id] = if state.next_job(id, may_linger, has_memory, now) is :job(_) {
     :in_job
   } else {
     :free
