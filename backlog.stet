@@ -127,13 +127,13 @@ pub fn Backlog.close(edit self) {
   @is_open = false
 }
 
-pub fn Backlog.add(edit self, take job: Job, now: MonotonicTime, is_memory_short: Bool)
-    fails Refused<Job> {
+pub fn Backlog.add(edit self, take job: Job, is_memory_short: Bool) fails Refused<Job> uses Clock {
   spec has_room = (old @limit) is not some(most) or (old self).size() < most
 
   claim succeeds == (old @is_open and not is_memory_short and has_room)
   claim if succeeds {
-    identical(@waiting(), (old self).waiting() + [Queued { job: old job, accepted_at: now }])
+    last Clock.monotonic returned accepted_at
+      and identical(@waiting(), (old self).waiting() + [Queued { job: old job, accepted_at }])
   }
 
   claim if succeeds { @accepted() == (old self).accepted() + 1 } else { identical(self, old self) }
@@ -147,7 +147,9 @@ pub fn Backlog.add(edit self, take job: Job, now: MonotonicTime, is_memory_short
   if @limit is some(most) and @size() >= most { fail Refused { job, reason: :full } }
   if @accepted() == most_jobs { panic("the pool has counted all the jobs that it can") }
   if @newest.size >= @batch_size { @store_batch() }
-  @newest.push(Queued { job, accepted_at: now })
+
+  // A reading holds up the loads that follow it. Any earlier, it costs a submit up to 80 ns more.
+  @newest.push(Queued { job, accepted_at: Clock.monotonic() })
 }
 
 fn Backlog.store_batch(edit self) {

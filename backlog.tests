@@ -1,3 +1,5 @@
+import tasks
+
 type Limit = Size where it <= 12
 type SmallBatchSize = BatchSize where it <= 3
 
@@ -24,9 +26,6 @@ type Step =
   | free_spare_room
   | free_if_empty
 
-// Each job is accepted at a time of its own.
-fn time_of(job: Int) -> MonotonicTime { MonotonicTime.distant_past() + 1h + 1ms * job }
-
 // The model is the plain version: one list of the waiting jobs, and a count of each step.
 test "a backlog agrees with a plain list" (
   limit: Limit?,
@@ -35,7 +34,7 @@ test "a backlog agrees with a plain list" (
 ) {
   var backlog = Backlog<Int>.new(limit, batch_size), model = List<Int>(), is_open = true
   var accepted = 0, started = 0, handed_back = 0, with_workers = List<Taken<Int>>()
-  var waited = Map<Int, Duration>()
+  var accepted_at = List<MonotonicTime>(), waited = Map<Int, Duration>()
   backlog.open()
   for step in steps {
     match step {
@@ -46,27 +45,24 @@ test "a backlog agrees with a plain list" (
       :add(count) => for _ in 0..count {
         job = accepted
         if not is_open {
-          expect backlog.add(job, time_of(job), is_memory_short: false) fails Refused {
-            reason: :closed,
-            ..,
-          }
+          expect backlog.add(job, is_memory_short: false) fails Refused { reason: :closed, .. }
         } else if limit is some(most) and model.size >= most {
-          expect backlog.add(job, time_of(job), is_memory_short: false) fails Refused {
-            reason: :full,
-            ..,
-          }
+          expect backlog.add(job, is_memory_short: false) fails Refused { reason: :full, .. }
         } else {
-          backlog.add(job, time_of(job), is_memory_short: false)
+          backlog.add(job, is_memory_short: false)
           model.push(job)
           accepted += 1
+          accepted_at.push(Clock.monotonic())
+          _ = tasks.sleep(1ms)
         }
       }
       :add_without_memory => {
-        expect backlog.add(-1, time_of(-1), is_memory_short: true) fails Refused { job: -1, reason }
+        expect backlog.add(-1, is_memory_short: true) fails Refused { job: -1, reason }
           and reason == if is_open { :low_memory } else { :closed }
       }
       :take_oldest(count, wait) => for _ in 0..count {
-        taken = backlog.take_oldest(now: time_of(model.first() else 0) + wait.time)
+        since = model.first().map(job => accepted_at[job]) else Clock.monotonic()
+        taken = backlog.take_oldest(now: since + wait.time)
         expect taken?.job == model.first()
         with_workers.push(taken else continue)
         waited[model.remove(0)] = wait.time
@@ -76,9 +72,9 @@ test "a backlog agrees with a plain list" (
         if with_workers.is_empty() { break }
         taken = with_workers.remove(Int(choice) % with_workers.size)
         backlog.put_back(taken)
+        _ = waited.swap_remove(taken.job)
 
         // An older job is a smaller Int.
-        _ = waited.swap_remove(taken.job)
         model.push(taken.job)
         model.sort()
         started -= 1
@@ -102,7 +98,7 @@ test "a backlog agrees with a plain list" (
     expect backlog.size() == model.size and backlog.is_empty() == model.is_empty()
     expect backlog.accepted() == accepted and backlog.started() == started
     expect backlog.handed_back == handed_back
-    expect backlog.waiting_since() == model.first().map(job => time_of(job))
+    expect backlog.waiting_since() == model.first().map(job => accepted_at[job])
     for band, count in backlog.waits() {
       expect count == waited.count((_, wait) => waits.band_of(wait) == band)
     }
@@ -111,7 +107,7 @@ test "a backlog agrees with a plain list" (
 
 test "a refused job comes back" {
   var backlog = Backlog<Text>.new(none, batch_size: 2)
-  expect backlog.add("early", time_of(0), is_memory_short: false) fails Refused {
+  expect backlog.add("early", is_memory_short: false) fails Refused {
     job: "early",
     reason: :closed,
   }
@@ -120,11 +116,12 @@ test "a refused job comes back" {
 test "jobs that are put back in any order are taken oldest first" {
   var backlog = Backlog<Int>.new(limit: 4, batch_size: 2)
   backlog.open()
-  for job in 0..4 { backlog.add(job, time_of(job), is_memory_short: false) }
-  taken = List.filled_by(3, _ => backlog.take_oldest(time_of(1000)) else panic("a job is missing"))
-  backlog.add(4, time_of(4), is_memory_short: false)
+  for job in 0..4 { backlog.add(job, is_memory_short: false) }
+  taken =
+    List.filled_by(3, _ => backlog.take_oldest(Clock.monotonic()) else panic("a job is missing"))
+  backlog.add(4, is_memory_short: false)
   order = each([0, 1, 2], [0, 2, 1], [1, 0, 2], [1, 2, 0], [2, 0, 1], [2, 1, 0])
   for at in order { backlog.put_back(taken[at]) }
-  expect backlog.take_oldest(time_of(1000)) == taken[0]
+  expect backlog.take_oldest(Clock.monotonic()) == taken[0]
   expect backlog.hand_back() == [1, 2, 3, 4]
 }

@@ -176,7 +176,7 @@ pub fn Pool.submit(edit self, take job: Job) fails Refused<Job> uses Clock, task
     is_short = memory.is_short()
   }
 
-  @backlog.add(job, Clock.monotonic(), is_short) catch refused {
+  @backlog.add(job, is_short) catch refused {
     if refused.reason is :full { @overflowed = true }
     fail refused
   }
