@@ -33,13 +33,16 @@ pub type ThreadCount = settings.ThreadCount
 pub data Sample {
   elapsed: Duration,
   completed: Size,
-  // The jobs that were waiting, and those that were blocked, when it ended.
+  // The jobs that were waiting, and those that were blocked or running, when it ended.
   waiting: Size,
   blocked: Size = 0,
+  running: Size = 0,
   // Whether there was a moment in it when no job was waiting.
   ran_dry: Bool = false,
   // Whether a job was refused in it, because too many were waiting.
   overflowed: Bool = false,
+  // Whether a late job started beyond the target in it.
+  overran: Bool = false,
 } where elapsed > 0s
 
 pub data Measurement { target: ThreadCount, jobs_per_second: F64 }
@@ -49,6 +52,7 @@ pub type Reason =
   | helped(before: Measurement, after: Measurement)  // The last trial was kept, so it goes further.
   | reverted(before: Measurement, after: Measurement)  // The last trial didn't help.
   | stalled  // Jobs are waiting, and none has finished for unusually long.
+  | overrun(running: Size)  // Late jobs started beyond the target, and more are waiting.
 
 pub data Change { from: ThreadCount, to: ThreadCount, reason: Reason }
 
@@ -94,6 +98,8 @@ spec fn is_reason_right(change: Change, sample: Sample) -> Bool {
       and before.target == change.to
       and not is_improvement(before, after)
     :stalled => change.to == change.from + 1 and sample.completed == 0 and sample.waiting > 0
+    :overrun(running) =>
+      sample.overran and running == sample.running and change.from < change.to <= running + 1
   }
 }
 
@@ -111,7 +117,10 @@ pub fn Controller.new(
 // Takes the next interval's sample, and returns the change that it made to the target, if any.
 pub fn Controller.observe(edit self, sample: Sample) -> Change? uses nothing {
   claim if sample.waiting == 0 { @target == old @target }
-  claim if sample.ran_dry and not sample.overflowed { @target == old @target }
+  claim if sample.ran_dry and not sample.overflowed and not sample.overran {
+    @target == old @target
+  }
+
   claim @minimum == old @minimum and @maximum == old @maximum
 
   // Every change is reported, and one bad sample can't do more than double or halve the target.
@@ -122,6 +131,14 @@ pub fn Controller.observe(edit self, sample: Sample) -> Change? uses nothing {
   }
 
   claim if result is some(change) { is_reason_right(change, sample) }
+
+  // After an overrun, nothing that was measured is left to judge a target by.
+  claim if sample.overran { @baseline is none and @window == Window {} and @silence == 0 }
+  claim if sample.overran and sample.waiting > 0 {
+    @target == max(old @target, min(sample.running + 1, min(2 * old @target, @maximum)))
+  }
+
+  if sample.overran { return @follow_overrun(sample) }
 
   // A short queue often runs dry, even while the pool is refusing most of its jobs.
   keeps_up = sample.waiting == 0 or (sample.ran_dry and not sample.overflowed)
@@ -164,6 +181,20 @@ fn Controller.relieve_stall(edit self) -> Change {
   @patience = doubled(@patience)
   @target += 1
   Change { from: @target - 1, to: @target, reason: :stalled }
+}
+
+// More jobs ran than the target allows, so the sample doesn't measure it. But it shows how many had
+// to run, and the target makes room for one more.
+fn Controller.follow_overrun(edit self, sample: Sample) -> Change? {
+  @baseline = none
+  @window = Window {}
+  @silence = 0
+
+  from = @target
+  to = min(sample.running + 1, min(2 * from, @maximum))
+  if sample.waiting == 0 or to <= from { return none }
+  @target = to
+  Change { from, to, reason: :overrun(sample.running) }
 }
 
 // A number of samples that's too large to count is as good as forever.

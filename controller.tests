@@ -128,6 +128,7 @@ test "it takes the largest counts" {
   }
 
   expect controller.target <= 5
+  expect controller.observe(overrun(waiting: most, running: most))?.reason == :overrun(most)
 }
 
 // Gives the controller `count` samples, and returns the numbers of those that it called stalls.
@@ -235,4 +236,50 @@ test "a trial that helps resets the rest to one measurement" {
   // The rests after the first four trials are 1, 2, 4 and 8 samples long.
   expect moves[..8] == [(1, 9), (2, 8), (4, 7), (5, 8), (8, 9), (9, 8), (14, 7), (15, 8)]
   expect moves[8..] == [(24, 9), (25, 11), (26, 9), (28, 8)]
+}
+
+fn overrun(waiting: Size, running: Size) -> Sample {
+  Sample { elapsed: 1s, completed: 1000, waiting, running, overran: true }
+}
+
+test "after an overrun, the target rises to one more than are running, and at most doubles" {
+  var controller = Controller.new(1, 64, target: 4)
+  sample = Sample { ..overrun(waiting: 10, running: 20), ran_dry: each(false, true) }
+  for (from, to) in [(4, 8), (8, 16), (16, 21)] {
+    expect controller.observe(sample) == Change { from, to, reason: :overrun(20) }
+  }
+
+  expect controller.observe(overrun(waiting: 0, running: 40)) is none
+  expect controller.observe(overrun(waiting: 10, running: 15)) is none
+  expect controller.target == 21
+}
+
+test "an overrun doesn't take the target past its limit" {
+  var controller = Controller.new(1, 12, target: 4)
+  for target in [8, 12, 12] {
+    _ = controller.observe(overrun(waiting: 10, running: 12))
+    expect controller.target == target
+  }
+}
+
+test "an overrun drops the trial, without going back" {
+  var controller = Controller.new(1, 64, target: 8)
+  expect controller.observe(busy_second(1000))?.to == 9
+  expect controller.observe(overrun(waiting: 0, running: 12)) is none
+  nine = Measurement { target: 9, jobs_per_second: 500.0 }
+  expect controller.observe(busy_second(500)) == Change { from: 9, to: 10, reason: :probing(nine) }
+}
+
+test "a measurement doesn't include an overrun, or the samples before it" {
+  var controller = Controller.new(1, 64, target: 4)
+  expect controller.observe(busy_second(31)) is none
+  expect controller.observe(overrun(waiting: each(0, 10), running: 3)) is none
+  measured = Measurement { target: 4, jobs_per_second: 400.0 }
+  expect controller.observe(busy_second(400))?.reason == :probing(measured)
+}
+
+test "an overrun starts the count toward a stall afresh" {
+  var controller = Controller.new(1, 64, target: 4)
+  stalls = stalls_in(edit controller, 12, n => Sample { ..busy_second(0), overran: n == 5 })
+  expect stalls == [10]
 }

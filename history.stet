@@ -44,6 +44,7 @@ fn explain_change(change: Change) -> Text {
     :helped(before, after) => "going further, as {describe(after)} won over {describe(before)}"
     :reverted(before, after) => "going back, as {describe(after)} lost to {describe(before)}"
     :stalled => "jobs are waiting and none is finishing"
+    :overrun(running) => "late jobs started beyond it, and {running} are running"
   }
 }
 

@@ -23,4 +23,6 @@ test "an entry reads as a sentence" {
   after = Measurement { target: 5, jobs_per_second: 402.5 }
   expect explain(:retargeted(Change { from: 5, to: 4, reason: :reverted(before, after) }))
     == "target 5 -> 4: going back, as 402.5 jobs/s at 5 lost to 400.0 jobs/s at 4"
+  expect explain(:retargeted(Change { from: 4, to: 8, reason: :overrun(20) }))
+    == "target 4 -> 8: late jobs started beyond it, and 20 are running"
 }
