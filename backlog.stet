@@ -45,7 +45,7 @@ pub type Backlog<Job: Owned> {
   oldest: List<Queued<Job>>,
   // The numbers of the jobs that were put back, which are at the end of `oldest`, in its order.
   put_back_numbers: List<Size> = [],
-  waits: Waits,
+  pub readonly waits: Waits,
   _before_newest: Gap = gap,
   newest: List<Queued<Job>>,
   _before_batches: Gap = gap,
@@ -71,14 +71,19 @@ spec fn joined<Job: Owned>(batches: [List<Queued<Job>>]) -> [Queued<Job>] {
 }
 
 // Returns a closed backlog, so that no job is accepted until something is there to run it.
-pub fn Backlog.new(limit: Size?, batch_size: BatchSize) -> Backlog<Job> {
+pub fn Backlog.new(
+  limit: Size?,
+  batch_size: BatchSize,
+  late_after: Duration? = none,
+) -> Backlog<Job> {
   claim not result.is_open and result.accepted() == 0 and result.limit == limit
+  claim result.waits.late_after == late_after
 
   Backlog {
     limit,
     batch_size,
     oldest: [],
-    waits: Waits.new(),
+    waits: Waits.new(late_after),
     newest: [],
     batches: Deque(),
     spare_room: [],
@@ -93,13 +98,6 @@ pub fn Backlog.is_empty(self) -> Bool { @oldest.is_empty() and @size() == 0 }
 pub fn Backlog.accepted(self) -> Int { @released + @in_batches + @newest.size + @handed_back }
 
 pub fn Backlog.started(self) -> Int { @released - @oldest.size }
-
-// Returns how many of the jobs that have started waited under 1 ms, under 10 ms and so on.
-pub fn Backlog.waits(self) -> [Size; 6] {
-  claim result.sum() == @started()
-
-  @waits.counts(@started())
-}
 
 pub spec fn Backlog.waiting(self) -> [Queued<Job>] {
   @oldest.reversed() + joined(@batches.items()) + @newest

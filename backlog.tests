@@ -6,11 +6,12 @@ type SmallBatchSize = BatchSize where it <= 3
 // A step may be repeated enough times to fill or empty a few batches.
 type Repeats = Size where it <= 9
 
-// Each is in another band.
+// With a `late_after` of 50 ms, two of these are in one band, and only the second is late.
 table Wait | time: Duration {
   brief    | 0s
   short    | 5ms
-  medium   | 50ms
+  in_time  | 49999us
+  late     | 50ms
   long     | 1s
   longest  | 1h
 }
@@ -30,9 +31,11 @@ type Step =
 test "a backlog agrees with a plain list" (
   limit: Limit?,
   batch_size: SmallBatchSize,
+  has_wait_limit: Bool,
   steps: List<Step>,
 ) {
-  var backlog = Backlog<Int>.new(limit, batch_size), model = List<Int>(), is_open = true
+  late_after: Duration? = if has_wait_limit { 50ms } else { none }
+  var backlog = Backlog<Int>.new(limit, batch_size, late_after), model = List<Int>(), is_open = true
   var accepted = 0, started = 0, handed_back = 0, with_workers = List<Taken<Int>>()
   var accepted_at = List<MonotonicTime>(), waited = Map<Int, Duration>()
   backlog.open()
@@ -99,7 +102,9 @@ test "a backlog agrees with a plain list" (
     expect backlog.accepted() == accepted and backlog.started() == started
     expect backlog.handed_back == handed_back
     expect backlog.waiting_since() == model.first().map(job => accepted_at[job])
-    for band, count in backlog.waits() {
+    expect backlog.waits.late_count(started)
+      == waited.count((_, wait) => has_wait_limit and wait >= 50ms)
+    for band, count in backlog.waits.counts(started) {
       expect count == waited.count((_, wait) => waits.band_of(wait) == band)
     }
   }

@@ -32,6 +32,7 @@ pub type Settings = settings.Settings
 pub type ThreadCount = settings.ThreadCount
 pub type Period = settings.Period
 pub type SpinTime = settings.SpinTime
+pub type WaitLimit = settings.WaitLimit
 pub type Refused<Job> = backlog.Refused<Job>
 pub type RefusalReason = backlog.RefusalReason
 pub type Resize = history.Resize

@@ -1074,6 +1074,7 @@ test "waits counts each job that has started, and a second run adds to it"
     })
 
     expect Jobs.stats().waits == [2 * runs, 0, 0, 3 * runs, 0, 0]
+    expect Jobs.stats().started_late == 0
   }
 }
 
@@ -1093,4 +1094,31 @@ test "a job that's put back keeps its first time, and is counted by its last sta
   expect state.stats().waits == [0; 6] and state.stats().oldest_wait == 12ms
   expect state.next_job(1, may_linger: false, has_memory: true, now: now()) is :job(_)
   expect state.stats().waits == [0, 0, 1, 0, 0, 0]
+}
+
+// Returns a pool like `pool_of`'s, whose jobs can be late.
+fn punctual_pool(target: ThreadCount, ceiling: ThreadCount, late_after: WaitLimit) -> Pool<Job> {
+  Pool.new(Settings {
+    initial_threads: target,
+    max_threads: ceiling,
+    sample_interval: 1h,
+    late_after,
+  })
+}
+
+test "a late_after under 1 ms is ruled out" {
+  expect WaitLimit.of(999us) is none and WaitLimit.of(1ms) == 1ms
+}
+
+test "started_late counts the jobs that waited late_after or longer, over all runs"
+    with Jobs = punctual_pool(1, ceiling: 1, late_after: 20ms) {
+  sim.set_max_delay(0ms)
+  for runs in 1..=2 {
+    run_jobs(() => {
+      submit_jobs(4, takes: 10ms)
+      expect wait_until_idle(Jobs)
+    })
+
+    expect Jobs.stats().started_late == 2 * runs
+  }
 }

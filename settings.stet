@@ -6,6 +6,7 @@ pub const most_threads = cores.most_threads - 1
 pub type ThreadCount = Int where 1 <= it <= most_threads
 pub type Period = Duration where it > 0s
 pub type SpinTime = Duration where it >= 0s
+pub type WaitLimit = Duration where it >= 1ms
 
 pub data Settings {
   // The pool never aims for fewer threads than this, and this many are kept when they're idle.
@@ -25,6 +26,9 @@ pub data Settings {
   max_waiting: Size? = none,
   // The history keeps this many of its latest entries.
   history_limit: Size = 10_000,
+  // A job that has waited this long is late, and starts even beyond the target. If it's none, no
+  // job is ever late.
+  late_after: WaitLimit? = none,
 }
   where history_limit > 0,
     min_threads <= max_threads,

@@ -28,6 +28,7 @@ pub port type Pool<Job: Owned> {
 }
   // The workers and the target keep to the limits that the user set.
   claim @roster.ceiling == @settings.max_threads and @backlog.limit == @settings.max_waiting
+  claim @backlog.waits.late_after == @settings.late_after
   claim @controller.minimum == @settings.min_threads
     and @controller.maximum == @settings.max_threads
 
@@ -117,6 +118,8 @@ pub data Stats {
   oldest_wait: Duration,
   // The jobs that have started, by their wait: under 1 ms, 10 ms, 100 ms, 1 s, 10 s, and the rest.
   waits: [Size; 6],
+  // How many of those were late.
+  started_late: Int,
 }
 
 // The answer to a worker that asks for a job. After `stop`, it's parked or the pool has closed.
@@ -132,7 +135,7 @@ pub fn Pool.new(settings: Settings = Settings {}) -> Pool<Job> uses tasks {
 fn new_pool<Job: Owned>(settings: Settings, batch_size: BatchSize) -> Pool<Job> {
   Pool {
     settings,
-    backlog: Backlog.new(settings.max_waiting, batch_size),
+    backlog: Backlog.new(settings.max_waiting, batch_size, settings.late_after),
     roster: Roster.new(settings.max_threads),
     controller: Controller.new(settings.min_threads, settings.max_threads, settings.first_target()),
     resizes: History.new(settings.history_limit),
@@ -200,8 +203,8 @@ pub fn Pool.stats(self) -> Stats uses Clock {
   claim result.waiting == @backlog.waiting().size
   claim result.running == @roster.running and result.blocked == @roster.blocked
   claim result.threads == @roster.size() and result.target == @controller.target
-  claim result.waits == @backlog.waits()
   claim result.waits.sum() == result.running + result.blocked + result.completed + result.panicked
+  claim result.started_late <= result.waits.sum()
   claim if result.waiting == 0 {
     result.oldest_wait == 0s
   } else {
@@ -224,7 +227,8 @@ pub fn Pool.stats(self) -> Stats uses Clock {
     } else {
       0s
     },
-    waits: @backlog.waits(),
+    waits: @backlog.waits.counts(@backlog.started()),
+    started_late: @backlog.waits.late_count(@backlog.started()),
   }
 }
 

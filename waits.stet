@@ -1,4 +1,4 @@
-// Counts the jobs that have started, by how long they waited.
+// Counts the jobs that have started, by how long they waited and whether they were late.
 
 type Band = Int where 0 <= it < 6
 
@@ -12,28 +12,40 @@ pub fn band_of(wait: Duration) -> Band {
 
 // A count that each start changed would be a cache miss under the pool's lock, which costs about
 // 0.15 µs a job. But most jobs wait about as long as the one before. So this changes only when a
-// job falls in another band, and each method is told how many jobs have started.
+// job is counted differently, and each method is told how many jobs have started.
 pub type Waits {
-  // These cover the first `counted` jobs, and all that have started since are in the band `latest`.
+  pub readonly late_after: Duration?,
+  // These cover the first `counted` jobs.
   bands: [Size; 6] = [0; 6],
+  late: Size = 0,
   pub readonly counted: Size = 0,
-  latest: Band = 0,
+  // The rest are all counted like one that waited this long.
+  latest: Duration = 0s,
 }
-  claim @bands.sum() == @counted
+  claim @bands.sum() == @counted and @late <= @counted
 
-pub fn Waits.new() -> Waits {
-  claim result.counted == 0
+pub fn Waits.new(late_after: Duration?) -> Waits {
+  claim result.counted == 0 and result.late_after == late_after
 
-  Waits {}
+  Waits { late_after }
 }
+
+pub fn Waits.is_late(self, wait: Duration) -> Bool { @late_after is some(limit) and wait >= limit }
 
 pub fn Waits.counts(self, started: Size) -> [Size; 6] {
   proved require started >= @counted
   claim result.sum() == started
 
   var counts = @bands
-  counts[@latest] += started - @counted
+  counts[band_of(@latest)] += started - @counted
   counts
+}
+
+pub fn Waits.late_count(self, started: Size) -> Size {
+  proved require started >= @counted
+  claim result <= started
+
+  if @is_late(@latest) { @late + started - @counted } else { @late }
 }
 
 // Counts the job that starts after `started` others.
@@ -41,9 +53,9 @@ pub fn Waits.add(edit self, wait: Duration, started: Size) {
   proved require started >= @counted
   claim @counted <= started
 
-  if band_of(wait) == @latest { return }
+  if band_of(wait) == band_of(@latest) and @is_late(wait) == @is_late(@latest) { return }
   @catch_up(started)
-  @latest = band_of(wait)
+  @latest = wait
 }
 
 // Undoes `add` for one of the `started` jobs, which never reached its handler.
@@ -52,11 +64,13 @@ pub fn Waits.remove(edit self, wait: Duration, started: Size) {
   claim @counted == started - 1
 
   @catch_up(started)
-  if @bands[band_of(wait)] == 0 {
+  like_it = if @is_late(wait) { @late } else { @counted - @late }
+  if @bands[band_of(wait)] == 0 or like_it == 0 {
     panic("a job was put back with a wait that was never counted")
   }
 
   @bands[band_of(wait)] -= 1
+  @late -= Int(@is_late(wait))
   @counted -= 1
 }
 
@@ -64,5 +78,6 @@ fn Waits.catch_up(edit self, started: Size) {
   proved require started >= @counted
 
   @bands = @counts(started)
+  @late = @late_count(started)
   @counted = started
 }
