@@ -113,6 +113,20 @@ pub fn Backlog.waiting_since(self) -> MonotonicTime? {
   @newest.first()?.accepted_at
 }
 
+// Returns when the oldest waiting job is late from, if it ever is.
+pub fn Backlog.late_at(self) -> MonotonicTime? {
+  late_after = try @waits.late_after
+  since = try @waiting_since()
+  since + late_after
+}
+
+// Returns how long the oldest waiting job has waited, if it's late.
+pub fn Backlog.late_wait(self, now: MonotonicTime) -> Duration? {
+  if @waits.late_after is none { return none }
+  since = try @waiting_since()
+  if @waits.is_late(now - since) { now - since } else { none }
+}
+
 pub fn Backlog.open(edit self) {
   claim identical(self, Backlog { ..old self, is_open: true })
 

@@ -5,6 +5,7 @@ pub type Cause =
   | retargeted(Change)  // The controller moved the target. Threads then start or retire to suit it.
   | started             // A worker was started for a waiting job.
   | stand_in            // The same, but it's beyond the target, since others are blocked.
+  | late_job(Duration)  // Only lateness allowed this worker. The oldest job had waited this long.
   | start_refused       // The system had no thread for the worker that was just counted.
   | retired             // A worker had no job for `idle_timeout`.
   | shut_down           // A worker left because the pool closed.
@@ -32,6 +33,7 @@ fn explain(cause: Cause) -> Text {
     :retargeted(change) => "target {change.from} -> {change.to}: {explain_change(change)}"
     :started => "started a worker for a waiting job"
     :stand_in => "started a stand-in for a blocked worker"
+    :late_job(waited) => "started a worker for a late job, which had waited {waited}"
     :start_refused => "the system refused a thread"
     :retired => "an idle worker retired"
     :shut_down => "a worker left at shutdown"

@@ -18,6 +18,7 @@ test "it keeps the latest entries" {
 test "an entry reads as a sentence" {
   expect "{entry(0, :stand_in)}"
     == "started a stand-in for a blocked worker (threads 5, target 4, blocked 1, waiting 9)"
+  expect explain(:late_job(20ms)) == "started a worker for a late job, which had waited 20ms"
 
   before = Measurement { target: 4, jobs_per_second: 400.0 }
   after = Measurement { target: 5, jobs_per_second: 402.5 }

@@ -10,6 +10,7 @@ locked port Jobs = Pool<Job>
 type Observations {
   accepted: List<Int> = [],
   began: List<Int> = [],
+  began_at: Map<Int, MonotonicTime> = Map(),
   ended: List<Int> = [],
   handed_back: List<Int> = [],
   under_way: Set<Int> = Set(),
@@ -20,6 +21,7 @@ fn Observations.accept(edit self, id: Int) { @accepted.push(id) }
 
 fn Observations.begin(edit self, id: Int) {
   @began.push(id)
+  @began_at[id] = now()
   @under_way.add(id)
   @most_at_once = max(@most_at_once, @under_way.size)
 }
@@ -94,7 +96,7 @@ fn is_history_sound(first_target: Int, ceiling: Int) -> Bool {
   for number, entry in Jobs.history(0) {
     has_grown = entry.threads > threads or entry.target > target
     match entry.cause {
-      :started | :stand_in => threads += 1
+      :started | :stand_in | :late_job(_) => threads += 1
       :start_refused | :retired | :shut_down => threads -= 1
       :retargeted(change) => target += change.to - change.from
     }
@@ -174,7 +176,7 @@ test "a worker that's the first to see a cancel starts no more jobs" with Jobs =
   // There's no supervisor here to close the pool.
   Jobs.open()
   submit_jobs(2, takes: 10s)
-  expect Jobs.reserve_worker()
+  expect Jobs.reserve_worker(has_memory: true)
   tasks.limit_waits(1s, () => work(Jobs, do_job))
   expect Jobs.stats() is Stats { completed: 1, waiting: 1, threads: 0, .. } and not Jobs.is_open()
 }
@@ -468,7 +470,7 @@ test "only the last worker that's awake lingers" {
   state.open()
   for id in [u8(1), 2] {
     state.submit(Job { id })
-    expect state.reserve_worker()
+    expect state.reserve_worker(has_memory: true)
     _ = state.arrive(id)
     expect state.next_job(id, may_linger: true, has_memory: true, now: now()) is :job(taken)
       and taken.job.id == id
@@ -634,7 +636,7 @@ test "the last worker spins for 250 µs, or as long as was set, however slow its
   with Clock = SlowClock { start }, Jobs = Pool<Job>.new(settings) {
     Jobs.open()
     submit(Job { id: 0 })
-    expect Jobs.reserve_worker()
+    expect Jobs.reserve_worker(has_memory: true)
     _ = Jobs.arrive(1)
 
     // The job takes 1 ms, which mustn't count. Nor must the readings that time waits, of which
@@ -738,7 +740,7 @@ test "a worker that's stopped before the handler tries again every 10 ms, and lo
   with Jobs = fixed_pool(1) {
     Jobs.open()
     submit_jobs(2, takes: 0s)
-    expect Jobs.reserve_worker()
+    expect Jobs.reserve_worker(has_memory: true)
     tasks.limit_waits(10ms * tries + 1ms, () => work(Jobs, job => {
       if Clock.monotonic() < mended_at { stop_before_handler() }
       do_job(job)
@@ -844,7 +846,7 @@ test "the supervisor stops counting on a retired worker's thread once it's used 
   state.open()
   for id in [u8(1), 2] {
     state.submit(Job { id })
-    expect state.reserve_worker()
+    expect state.reserve_worker(has_memory: true)
     _ = state.arrive(id)
     expect state.next_job(id, may_linger: false, has_memory: true, now: now()) is :job(_)
   }
@@ -853,7 +855,7 @@ test "the supervisor stops counting on a retired worker's thread once it's used 
   expect state.retire(2) and state.has_retired_thread()
   if each(true, false) {
     state.submit(Job { id: 3 })
-    expect state.reserve_worker()
+    expect state.reserve_worker(has_memory: true)
     _ = state.arrive(2)
   } else {
     state.close()
@@ -947,7 +949,7 @@ test "jobs wait for memory in their order, and their worker looks every 10 ms" {
   with Jobs = fixed_pool(1), Memory = shortage(from: 5ms, until: 1s) {
     Jobs.open()
     submit_jobs(3, takes: 10ms)
-    expect Jobs.reserve_worker()
+    expect Jobs.reserve_worker(has_memory: true)
     _ = Jobs.arrive(1)
     tasks.limit_waits(995ms, () => run_until_parked(Jobs, 1, do_job))
     expect Jobs.stats() is Stats { completed: 1, waiting: 2, running: 0, .. }
@@ -961,7 +963,7 @@ test "a worker with no job to wait for sleeps, even without memory" {
   var state = fixed_pool(1)
   state.open()
   state.submit(Job { id: 0 })
-  expect state.reserve_worker()
+  expect state.reserve_worker(has_memory: true)
   _ = state.arrive(1)
   expect state.next_job(1, may_linger: false, has_memory: true, now: now()) is :job(_)
   expect state.next_job(1, may_linger: false, has_memory: false, now: now()) == :stop
@@ -974,7 +976,7 @@ test "jobs that wait for memory aren't a stall" {
   with Jobs = Pool<Job>.new(settings), Crew = cores.Crew<Role>.new(), Memory = shortage(0s, 1h) {
     Jobs.open()
     submit_jobs(2, takes: 0s)
-    expect Jobs.reserve_worker()
+    expect Jobs.reserve_worker(has_memory: true)
     tasks.limit_waits(5s, () => supervise(Jobs))
     expect Jobs.stats().target == 1
   }
@@ -999,7 +1001,7 @@ test "a refusal for memory is no reason to add threads, even if the queue is ful
   var state = Pool<Job>.new(Settings { initial_threads: 1, max_waiting: 1 })
   state.open()
   state.submit(Job { id: 0 })
-  expect state.reserve_worker()
+  expect state.reserve_worker(has_memory: true)
   _ = state.arrive(1)
   for id in 1..20 {
     expect state.next_job(1, may_linger: false, has_memory: true, now: now()) is :job(_)
@@ -1034,7 +1036,7 @@ test "wait_until_idle has no limit of its own" with Jobs = pool_of(1, ceiling: 1
 // queue had to allocate for them.
 fn run_burst(edit state: Pool<Int>) -> Int {
   allocated = sim.bytes_allocated(() => for job in 0..1_000_000 { state.submit(job) })
-  if state.reserve_worker() { _ = state.arrive(1) }
+  if state.reserve_worker(has_memory: true) { _ = state.arrive(1) }
   while state.next_job(1, may_linger: false, has_memory: true, now: now()) is :job(_) {}
   expect state.is_idle()
   allocated
@@ -1083,7 +1085,7 @@ test "a job that's put back keeps its first time, and is counted by its last sta
   var state = fixed_pool(1)
   state.open()
   state.submit(Job { id: 0 })
-  expect state.reserve_worker()
+  expect state.reserve_worker(has_memory: true)
   _ = state.arrive(1)
   pause(6ms)
   :job(taken) =
@@ -1120,5 +1122,144 @@ test "started_late counts the jobs that waited late_after or longer, over all ru
     })
 
     expect Jobs.stats().started_late == 2 * runs
+  }
+}
+
+// Returns how long after `start` each job began, in the order of their ids.
+fn start_times(start: MonotonicTime) -> List<Duration> {
+  Seen.all().began_at.entry_list().sorted_by(entry => entry.key).map(entry => entry.value - start)
+}
+
+fn causes() -> List<Cause> { Jobs.history(0).map(entry => entry.cause) }
+
+fn workers_started() -> Int {
+  causes().count(cause => cause is :started | :stand_in | :late_job(_))
+}
+
+test "late jobs start beyond the target"
+    with Jobs = punctual_pool(2, ceiling: 8, late_after: 20ms) {
+  sim.set_max_delay(0ms)
+  start = now()
+  run_jobs(() => {
+    submit_jobs(5, takes: 300ms)
+    pause(15ms)
+    expect Jobs.stats().oldest_wait == 15ms
+    expect wait_until_idle(Jobs)
+    expect causes() == [:started, :started, :late_job(20ms), :late_job(20ms), :late_job(20ms)]
+  })
+
+  expect start_times(start) == [0ms, 0ms, 20ms, 20ms, 20ms]
+  expect Jobs.stats() is Stats { target: 2, waits: [2, 0, 3, 0, 0, 0], started_late: 3, .. }
+}
+
+test "without late_after, jobs wait for room under the target" with Jobs = pool_of(2, ceiling: 8) {
+  sim.set_max_delay(0ms)
+  start = now()
+  run_jobs(() => {
+    submit_jobs(5, takes: 300ms)
+    expect wait_until_idle(Jobs)
+  })
+
+  expect start_times(start) == [0ms, 0ms, 300ms, 300ms, 600ms]
+  expect Jobs.stats() is Stats { waits: [2, 0, 0, 3, 0, 0], started_late: 0, .. }
+}
+
+test "late jobs stop at the ceiling" with Jobs = punctual_pool(2, ceiling: 3, late_after: 20ms) {
+  sim.set_max_delay(0ms)
+  start = now()
+  run_jobs(() => {
+    submit_jobs(5, takes: 300ms)
+    expect wait_until_idle(Jobs)
+  })
+
+  expect start_times(start) == [0ms, 0ms, 20ms, 300ms, 300ms]
+  expect Jobs.stats().waits == [2, 0, 1, 2, 0, 0] and workers_started() == 3
+}
+
+test "late jobs are handed back with the rest"
+    with Jobs = punctual_pool(2, ceiling: 3, late_after: 20ms) {
+  sim.set_max_delay(0ms)
+  run_jobs(() => {
+    submit_jobs(5, takes: 300ms)
+    pause(100ms)
+  })
+
+  expect Seen.all().handed_back == [3, 4]
+  expect Jobs.stats() is Stats { waits: [2, 0, 1, 0, 0, 0], started_late: 1, .. }
+}
+
+test "a worker beyond the target takes no job until it's late"
+    with Jobs = punctual_pool(1, ceiling: 8, late_after: 50ms) {
+  sim.set_max_delay(0ms)
+  start = now()
+  run_jobs(() => {
+    submit(Job { id: 0, takes: 200ms })
+    submit(Job { id: 1, takes: 10ms })
+    pause(30ms)
+    submit(Job { id: 2, takes: 10ms })
+    expect wait_until_idle(Jobs)
+  })
+
+  expect start_times(start) == [0ms, 50ms, 80ms] and workers_started() == 2
+}
+
+test "a late job gets past resumed ones that are waiting for it" {
+  sim.set_max_delay(0ms)
+  start = now()
+  with Jobs = Pool<Job>.new(Settings { initial_threads: 4, late_after: 20ms }) {
+    run(
+      Jobs,
+      handle: job => {
+        do_job(job)
+        while not Seen.all().ended.has(8) { pause(10ms) }
+      },
+      hand_back: _ => {},
+      body: () => {
+        for id in 0..8 { submit(Job { id, takes: 200ms, blocks: true }) }
+        pause(250ms)
+        submit(Job { id: 8 })
+        expect wait_until_idle(Jobs, 1s)
+      },
+    )
+
+    expect start_times(start)[8] == 270ms and Jobs.stats().completed == 9
+  }
+}
+
+// This is `run_jobs`, but with the test's own Memory.
+fn run_jobs_with_memory(body: concurrent fn() fails Refused<Job>) {
+  with Crew = cores.Crew<Role>.new() {
+    ending = cores.with_threads(
+      Crew,
+      () => run_body(Jobs, body),
+      role => match role {
+        :supervisor => supervise(Jobs)
+        :worker => work(Jobs, do_job)
+      },
+    )
+
+    expect ending is some(:returned(_))
+  }
+}
+
+test "late jobs add no worker until there's memory to start them" {
+  sim.set_max_delay(0ms)
+  start = now()
+  with Jobs = punctual_pool(1, ceiling: 8, late_after: 20ms), Memory = shortage(5ms, until: 200ms) {
+    run_jobs_with_memory(() => {
+      submit(Job { id: 0, takes: 1s })
+      pause(6ms)
+      for id in 1..=3 { submit(Job { id, takes: 500ms }) }
+      pause(194ms)
+      expect workers_started() == 1
+
+      // The supervisor has looked every 10 ms, and a few times before the jobs were late.
+      expect Memory.can_start_job.calls.size <= 25
+      pause(11ms)
+      expect Jobs.stats() is Stats { running: 4, threads: 4, .. }
+    })
+
+    expect start_times(start) == [0ms, 206ms, 206ms, 206ms]
+    expect Jobs.stats() is Stats { waits: [1, 0, 0, 3, 0, 0], started_late: 3, .. }
   }
 }

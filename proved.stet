@@ -60,6 +60,11 @@ pub fn start_workers() {
 
   claim after pool.start_worker returned false { Jobs.unreserve_worker called }
 
+  // It says truly whether there's memory for a late job.
+  claim before Jobs.reserve_worker(has_memory) {
+    last memory.Memory.can_start_job returned answer and answer == has_memory
+  }
+
   _ = pool.start_workers(Jobs)
 }
 

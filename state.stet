@@ -22,6 +22,9 @@ pub port type Pool<Job: Owned> {
   supervisor_signal: Notify,
   // While this is true the supervisor is going to look at the roster, so it needs no second wake.
   is_supervisor_called: Bool = false,
+  // When the supervisor is to look for a late job. It stays set after the job that it was for has
+  // started, since it's early enough for the younger ones, whose submitters then wake nobody.
+  alarm: MonotonicTime? = none,
   went_idle: Notify,
   // The runtime keeps the threads of retired workers for the next ones, until the pool shuts down.
   retired_threads: [Bool; 256] = [false; 256],
@@ -96,7 +99,7 @@ pub port type Pool<Job: Owned> {
 
 // `is_dispatched` counts on the workers that have been called, so each has to be woken. Only these
 // steps call one, and each has a claim about its wake.
-claim never uses Roster.call except [Pool.dispatch, Pool.block]
+claim never uses Roster.call except [Pool.dispatch, Pool.block, Pool.attend_to_late_job]
 claim never uses Roster.unpark_all except [Pool.close]
 
 // A view of the pool at one moment.
@@ -272,6 +275,8 @@ fn Pool.dispatch(edit self) {
     wake(old @supervisor_signal) called
   }
 
+  @set_alarm()
+
   // Counting the waiting jobs costs cache misses, so it's only done if the count could matter.
   if @roster.is_staffed(@controller.target) { return }
   if @roster.call(@backlog.size(), @controller.target) is some(id) { wake(@worker_signals[id]) }
@@ -280,6 +285,23 @@ fn Pool.dispatch(edit self) {
     @is_supervisor_called = true
     wake(@supervisor_signal)
   }
+}
+
+// Whether only the target would keep a waiting job from starting, with no worker about to ask.
+fn Pool.is_holding_back(self) -> Bool {
+  @backlog.is_open
+    and @roster.running >= @controller.target
+    and @roster.running + @roster.blocked < @settings.max_threads
+    and @roster.looking + @roster.starting == 0
+}
+
+// Has the supervisor look when the oldest job becomes late, unless something else will.
+fn Pool.set_alarm(edit self) {
+  if @settings.late_after is none or @alarm is not none or not @is_holding_back() { return }
+  @alarm = @backlog.late_at()
+  if @alarm is none { return }
+  @is_supervisor_called = true
+  wake(@supervisor_signal)
 }
 
 // Whether all that `dispatch` does has been done.
@@ -295,12 +317,26 @@ spec fn Pool.is_dispatched(self) -> Bool {
       or @roster.running + @roster.blocked == @settings.max_threads
   }
 
+  // Or a job that could become late, with no thread on its way and none due to look.
+  claim if result
+      and @backlog.is_open
+      and @backlog.size() > 0
+      and @settings.late_after is not none {
+    @roster.looking > 0
+      or @roster.starting > 0
+      or @is_supervisor_called
+      or @alarm is not none
+      or @roster.running + @roster.blocked == @settings.max_threads
+  }
+
   waiting = @backlog.size()
   can_run = waiting > 0 and @roster.running < @controller.target
   is_worker_called = not can_run or @roster.looking > 0 or @roster.parked.size == 0
   is_start_requested =
     @is_supervisor_called or not @roster.needs_worker(waiting, @controller.target)
-  not @backlog.is_open or (is_worker_called and is_start_requested)
+  needs_alarm = @settings.late_after is not none and waiting > 0 and @is_holding_back()
+  is_watched = not needs_alarm or @alarm is not none or @is_supervisor_called
+  not @backlog.is_open or (is_worker_called and is_start_requested and is_watched)
 }
 
 // A claim can't name `wake_all`, so every wake goes through this.
@@ -315,6 +351,11 @@ spec fn explains<Job: Owned>(entry: Resize, before: Pool<Job>, after: Pool<Job>)
       and change.to == after.controller.target
     :started => added == 1 and entry.threads <= entry.target
     :stand_in => added == 1 and entry.target < entry.threads <= entry.target + entry.blocked
+    :late_job(waited) => added == 1
+      and before.roster.running >= entry.target
+      and before.roster.size() == before.roster.running + before.roster.blocked
+      and after.settings.late_after is some(limit)
+      and waited >= limit
     :start_refused => added == -1 and after.roster.starting < before.roster.starting
     :retired => added == -1
       and after.roster.parked.size < before.roster.parked.size
@@ -341,6 +382,13 @@ fn Pool.entry_for(self, cause: Cause) -> Resize {
     blocked: @roster.blocked,
     waiting: @backlog.size(),
   }
+}
+
+// Whether a job is waiting that has waited `late_after` or longer.
+spec fn Pool.has_late_job(self, now: MonotonicTime) -> Bool {
+  @backlog.size() > 0
+    and @settings.late_after is some(limit)
+    and now - @backlog.waiting()[0].accepted_at >= limit
 }
 
 // A step can't assume what its thread did before, since other threads' steps come in between.
@@ -410,16 +458,20 @@ internal fn Pool.next_job(
 ) -> Next<Job> uses tasks {
   spec others_running = old @roster.running - Int((old self).roster.is_running(id))
   spec has_room = others_running < old @controller.target
-  spec could_run = old @backlog.is_open and (old self).backlog.size() > 0 and has_room
+  spec is_allowed = has_room or (old self).has_late_job(now)
+  spec could_run = old @backlog.is_open and (old self).backlog.size() > 0 and is_allowed
 
   // A worker that's awake gets a job exactly when one could run, and there's memory for it.
   claim (result is :job(_)) == (could_run and not (old self).is_parked(id) and has_memory)
   claim (result is :wait_for_memory)
     == (could_run and not (old self).is_parked(id) and not has_memory)
 
-  // No job starts after the pool has closed, or puts it over its target, or goes uncounted.
-  claim if result is :job(_) {
-    @backlog.is_open and @roster.running <= @controller.target and @roster.is_running(id)
+  // No job starts after the pool has closed, or goes uncounted.
+  claim if result is :job(_) { @backlog.is_open and @roster.is_running(id) }
+
+  // Only a late job puts the pool over its target.
+  claim if result is :job(taken) and @roster.running > @controller.target {
+    @settings.late_after is some(limit) and now - taken.accepted_at >= limit
   }
 
   claim result is :job(_) or @roster.activities[id] is :looking | :parked
@@ -449,7 +501,7 @@ internal fn Pool.next_job(
   if @roster.activities[id] is :absent { out_of_turn("next_job") }
   @complete_job(id)
   if not @backlog.is_open or @is_parked(id) { return :stop }
-  if @roster.running < @controller.target {
+  if @roster.running < @controller.target or @backlog.late_wait(now) is not none {
     if not has_memory and not @backlog.is_empty() {
       @backlog.free_spare_room()
       return :wait_for_memory
@@ -465,6 +517,7 @@ internal fn Pool.next_job(
   }
 
   @roster.park(id)
+  @set_alarm()
   :stop
 }
 
@@ -520,6 +573,9 @@ internal fn Pool.put_back(edit self, id: ThreadId, take taken: Taken<Job>) uses 
 
   if not @roster.end_job(id) { out_of_turn("put_back") }
   @backlog.put_back(taken)
+
+  // It may have been set for a younger job.
+  @alarm = none
   @dispatch()
 }
 
@@ -562,7 +618,7 @@ fn Pool.wake_called_workers(self) {
   }
 }
 
-internal fn Pool.unblock(edit self, id: ThreadId) {
+internal fn Pool.unblock(edit self, id: ThreadId) uses tasks {
   // A job counts toward the target again when its last blocking call ends, and not before.
   claim if (old self).roster.has_job(id) {
     @roster.is_running(id) == ((old self).roster.blocking_calls(id) <= 1)
@@ -571,6 +627,7 @@ internal fn Pool.unblock(edit self, id: ThreadId) {
   claim @roster.blocking_calls(id) == max((old self).roster.blocking_calls(id) - 1, 0)
 
   @roster.unblock(id)
+  @set_alarm()
 }
 
 internal fn Pool.is_parked(self, id: ThreadId) -> Bool { @roster.activities[id] is :parked }
@@ -596,13 +653,49 @@ internal fn Pool.supervisor_signal(self) -> Notify { @supervisor_signal }
 
 internal fn Pool.needs_supervisor(self) -> Bool { @is_supervisor_called or not @backlog.is_open }
 
-// Returns true if the supervisor is to start a worker. It has to ask again until this is false.
-internal fn Pool.reserve_worker(edit self) -> Bool uses Clock {
-  @is_supervisor_called = @backlog.is_open and @roster.reserve(@backlog.size(), @controller.target)
-  if not @is_supervisor_called { return false }
-  cause: Cause = if @roster.size() > @controller.target { :stand_in } else { :started }
-  @resizes.add(@entry_for(cause))
-  true
+internal fn Pool.alarm(self) -> MonotonicTime? { @alarm }
+
+// Returns true if the supervisor is to start a worker. It has to ask again until this is false, and
+// then by the time of the alarm.
+internal fn Pool.reserve_worker(edit self, has_memory: Bool) -> Bool uses Clock, tasks {
+  if @backlog.is_open and @roster.reserve(@backlog.size(), @controller.target) {
+    cause: Cause = if @roster.size() > @controller.target { :stand_in } else { :started }
+    @resizes.add(@entry_for(cause))
+    @is_supervisor_called = true
+  } else {
+    @is_supervisor_called = @attend_to_late_job(has_memory, Clock.monotonic())
+  }
+
+  @is_supervisor_called
+}
+
+// Finds a worker for the oldest job if it's late, and returns true if that's a new one. Otherwise
+// it sets the alarm for when to look again.
+//
+// Only one worker is on its way at a time, so a late job can't add two. Once that one has its job,
+// it sets the alarm for the next.
+fn Pool.attend_to_late_job(edit self, has_memory: Bool, now: MonotonicTime) -> Bool {
+  if @alarm is some(due) and due <= now { @alarm = none }
+  if not @is_holding_back() { return false }
+  waited = @backlog.late_wait(now) else {
+    if @backlog.late_at() is some(due) { @alarm = due }
+    return false
+  }
+
+  // For this one job, the ceiling takes the place of the target.
+  @alarm = none
+  if @roster.call(waiting: 1, target: @settings.max_threads) is some(id) {
+    wake(@worker_signals[id])
+    return false
+  }
+
+  if has_memory and @roster.reserve(waiting: 1, target: @settings.max_threads) {
+    @resizes.add(@entry_for(:late_job(waited)))
+    return true
+  }
+
+  @alarm = now + retry_delay
+  false
 }
 
 internal fn Pool.has_retired_thread(self) -> Bool { @retired_threads.has(true) }

@@ -3,8 +3,8 @@
 
 part of pool
 
-// How long the supervisor waits after the system has refused it a thread, and a worker after it
-// couldn't start a job.
+// How long the supervisor waits after the system has refused it a thread, or there was no memory
+// for a late job, and a worker after it couldn't start a job.
 const retry_delay = 10ms
 
 // While it waits for a retired worker's thread, its pauses double from one of these to the other.
@@ -85,7 +85,9 @@ fn supervise<Job: Owned>(pool: port Pool<Job>) {
     }
 
     if start_workers(pool) {
-      _ = signal.wait_until(interval - (now - sampled_at), () => pool.needs_supervisor())
+      var rest = interval - (now - sampled_at)
+      if pool.alarm() is some(due) { rest = min(rest, due - Clock.monotonic()) }
+      _ = signal.wait_until(rest, () => pool.needs_supervisor())
     } else {
       _ = signal.wait_until(retry_delay, () => not pool.is_open())
     }
@@ -96,7 +98,7 @@ fn supervise<Job: Owned>(pool: port Pool<Job>) {
 
 // Starts the workers that are needed. Returns false if the system refused one.
 internal fn start_workers<Job: Owned>(pool: port Pool<Job>) -> Bool {
-  while pool.reserve_worker() {
+  while pool.reserve_worker(Memory.can_start_job()) {
     if not start_worker(pool) {
       pool.unreserve_worker()
       return false

@@ -12,7 +12,7 @@ pub type Stage = outside | free | in_job | leaving
 pub data Progress { due: Size, stages: [Stage; 256] }
 
 pub type PoolStep = open | close | submit | take_unstarted
-pub type SupervisorStep = take_sample(Period, Bool) | reserve_worker | unreserve_worker
+pub type SupervisorStep = take_sample(Period, Bool) | reserve_worker(Bool) | unreserve_worker
 pub type JobStep = complete_job | abort_job | block | unblock
 pub type WorkerStep = arrive | retire | see_closed | leave
 
@@ -56,7 +56,7 @@ pub fn supervisor_step(edit state: Pool<Int>, edit progress: Progress, step: Sup
 
   match step {
     :take_sample(elapsed, has_memory) => state.take_sample(elapsed, has_memory)
-    :reserve_worker => if state.reserve_worker() { progress.due += 1 }
+    :reserve_worker(has_memory) => if state.reserve_worker(has_memory) { progress.due += 1 }
     :unreserve_worker => if progress.due > 0 {
       state.unreserve_worker()
       progress.due -= 1
