@@ -1263,3 +1263,49 @@ test "late jobs add no worker until there's memory to start them" {
     expect Jobs.stats() is Stats { waits: [1, 0, 0, 3, 0, 0], started_late: 3, .. }
   }
 }
+
+test "a steady stream of long jobs raises the target until none is late" {
+  sim.set_max_delay(0ms)
+  start = now()
+  with Jobs = Pool<Job>.new(Settings { initial_threads: 4, late_after: 50ms }) {
+    run_jobs(() => {
+      for id in 0..500 {
+        submit(Job { id, takes: 500ms })
+        pause(20ms)
+      }
+
+      expect wait_until_idle(Jobs)
+    })
+
+    for id, began in start_times(start) {
+      submitted = 20ms * id
+      expect began - submitted <= 50ms
+      expect submitted <= 6s or began - submitted < 50ms
+    }
+
+    expect 25 <= Jobs.stats().target <= 32 and is_history_sound(first_target: 4, ceiling: 64)
+  }
+}
+
+test "a start beyond the target is reported in one sample, which needs memory to count" {
+  (has_memory, target) = each((true, 3), (false, 2))
+  var state = punctual_pool(2, ceiling: 8, late_after: 20ms)
+  state.open()
+  for id in 0..5 { state.submit(Job { id }) }
+  pause(20ms)
+  for id in [u8(1), 2, 3] {
+    // Jobs that are late but have room under the target don't count.
+    state.take_sample(100ms, has_memory: true)
+    expect state.stats().target == 2 and state.reserve_worker(has_memory: true)
+    _ = state.arrive(id)
+    expect state.next_job(id, may_linger: false, has_memory: true, now: now()) is :job(_)
+  }
+
+  // Nor does a blocked job count as running.
+  _ = state.block(1)
+  state.take_sample(100ms, has_memory)
+  expect state.stats().target == target
+  state.unblock(1)
+  state.take_sample(100ms, has_memory: true)
+  expect state.stats().target == target
+}

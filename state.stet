@@ -12,11 +12,13 @@ pub port type Pool<Job: Owned> {
   controller: Controller,
   resizes: History,
   panicked: Size = 0,
-  // These three are for the next sample. They say how many jobs had ended at the last one, and
-  // whether the backlog has been empty since, or too full for a job.
+  // These four are for the next sample. They say how many jobs had ended at the last one, whether
+  // the backlog has been empty since, or too full for a job, and whether a late job has started
+  // beyond the target.
   ended_at_sample: Size = 0,
   ran_dry: Bool = true,
   overflowed: Bool = false,
+  overran: Bool = false,
   // Each thread has its own, so that waking one leaves the others asleep.
   worker_signals: List<Notify>,
   supervisor_signal: Notify,
@@ -84,6 +86,10 @@ pub port type Pool<Job: Owned> {
 
   claim every method except [submit, open, take_sample, begin_interval] {
     @overflowed == old @overflowed
+  }
+
+  claim every method except [next_job, open, take_sample, begin_interval] {
+    @overran == old @overran
   }
 
   // Nobody would wake a worker that slept in a closed pool.
@@ -474,6 +480,7 @@ internal fn Pool.next_job(
     @settings.late_after is some(limit) and now - taken.accepted_at >= limit
   }
 
+  claim @overran == (old @overran or (result is :job(_) and not has_room))
   claim result is :job(_) or @roster.activities[id] is :looking | :parked
   claim every other: ThreadId { other == id or @roster.is_undisturbed(old @roster, other) }
 
@@ -509,6 +516,7 @@ internal fn Pool.next_job(
 
     if take_job(edit @backlog, edit @ran_dry, now) is some(taken) {
       @roster.begin_job(id)
+      if @roster.running > @controller.target { @overran = true }
       @dispatch()
       return :job(taken)
     }
@@ -715,6 +723,8 @@ internal fn Pool.take_sample(edit self, elapsed: Period, has_memory: Bool) uses 
       and sample.completed == (old self).completed() + old @panicked - old @ended_at_sample
       and sample.waiting == (old self).backlog.size()
       and sample.blocked == old @roster.blocked
+      and sample.running == old @roster.running
+      and sample.overran == old @overran
       and sample.ran_dry == old @ran_dry
       and sample.overflowed == old @overflowed
   }
@@ -724,6 +734,7 @@ internal fn Pool.take_sample(edit self, elapsed: Period, has_memory: Bool) uses 
     @ended_at_sample == @completed() + @panicked
       and @ran_dry == (@backlog.size() == 0)
       and not @overflowed
+      and not @overran
   }
 
   claim if @backlog.is_open { Pool.wake_called_workers called }
@@ -740,8 +751,10 @@ internal fn Pool.take_sample(edit self, elapsed: Period, has_memory: Bool) uses 
     completed: @completed() + @panicked - @ended_at_sample,
     waiting: @backlog.size(),
     blocked: @roster.blocked,
+    running: @roster.running,
     ran_dry: @ran_dry,
     overflowed: @overflowed,
+    overran: @overran,
   }
 
   @begin_interval()
@@ -758,4 +771,5 @@ fn Pool.begin_interval(edit self) {
   @ended_at_sample = @completed() + @panicked
   @ran_dry = @backlog.size() == 0
   @overflowed = false
+  @overran = false
 }
