@@ -1226,9 +1226,10 @@ test "a late job gets past resumed ones that are waiting for it" {
   }
 }
 
-// This is `run_jobs`, but with the test's own Memory.
-fn run_jobs_with_memory(body: concurrent fn() fails Refused<Job>) {
-  with Crew = cores.Crew<Role>.new() {
+// This is `run_jobs`, but with the test's own Memory, on a system that has threads for only so many
+// workers.
+fn run_jobs_on(most_workers: ThreadCount, body: concurrent fn() fails Refused<Job>) {
+  with Crew = cores.Crew<Role>.new(most_workers + 1) {
     ending = cores.with_threads(
       Crew,
       () => run_body(Jobs, body),
@@ -1246,7 +1247,7 @@ test "late jobs add no worker until there's memory to start them" {
   sim.set_max_delay(0ms)
   start = now()
   with Jobs = punctual_pool(1, ceiling: 8, late_after: 20ms), Memory = shortage(5ms, until: 200ms) {
-    run_jobs_with_memory(() => {
+    run_jobs_on(most_workers: 8, () => {
       submit(Job { id: 0, takes: 1s })
       pause(6ms)
       for id in 1..=3 { submit(Job { id, takes: 500ms }) }
@@ -1308,4 +1309,23 @@ test "a start beyond the target is reported in one sample, which needs memory to
   state.unblock(1)
   state.take_sample(100ms, has_memory: true)
   expect state.stats().target == target
+}
+
+test "a late job gets an idle worker at once, even just after a thread was refused"
+    with Jobs = punctual_pool(1, ceiling: 8, late_after: 20ms) {
+  sim.set_max_delay(0ms)
+  (start, began) = (now(), Clock.now())
+  run_jobs_on(most_workers: 2, () => {
+    submit(Job { id: 0, takes: 1s })
+    submit(Job { id: 1, takes: 25ms })
+    pause(2ms)
+    submit(Job { id: 2, takes: 1ms })
+    pause(26ms)
+    submit(Job { id: 3 })
+    expect wait_until_idle(Jobs)
+  })
+
+  refusals = Jobs.history(0).filter(entry => entry.cause is :start_refused)
+  expect refusals.map(entry => entry.at - began) == [22ms, 32ms, 42ms]
+  expect start_times(start) == [0ms, 20ms, 45ms, 48ms]
 }

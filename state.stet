@@ -304,6 +304,10 @@ fn Pool.is_holding_back(self) -> Bool {
 // Has the supervisor look when the oldest job becomes late, unless something else will.
 fn Pool.set_alarm(edit self) {
   if @settings.late_after is none or @alarm is not none or not @is_holding_back() { return }
+
+  // The supervisor may be pausing after a refused thread, which only an idle worker should cut
+  // short.
+  if @is_supervisor_called and @roster.parked.size == 0 { return }
   @alarm = @backlog.late_at()
   if @alarm is none { return }
   @is_supervisor_called = true
@@ -711,6 +715,7 @@ internal fn Pool.has_retired_thread(self) -> Bool { @retired_threads.has(true) }
 internal fn Pool.unreserve_worker(edit self) uses Clock {
   if @roster.starting == 0 { out_of_turn("unreserve_worker") }
   @roster.unreserve()
+  @alarm = none
   @is_supervisor_called = true
   @resizes.add(@entry_for(:start_refused))
 }

@@ -89,7 +89,7 @@ fn supervise<Job: Owned>(pool: port Pool<Job>) {
       if pool.alarm() is some(due) { rest = min(rest, due - Clock.monotonic()) }
       _ = signal.wait_until(rest, () => pool.needs_supervisor())
     } else {
-      _ = signal.wait_until(retry_delay, () => not pool.is_open())
+      _ = signal.wait_until(retry_delay, () => not pool.is_open() or pool.alarm() is not none)
     }
 
     if tasks.is_canceled() { pool.close() }
