@@ -19,9 +19,9 @@ type Observations {
 
 fn Observations.accept(edit self, id: Int) { @accepted.push(id) }
 
-fn Observations.begin(edit self, id: Int) {
+fn Observations.begin(edit self, id: Int, time: MonotonicTime) {
   @began.push(id)
-  @began_at[id] = now()
+  @began_at[id] = time
   @under_way.add(id)
   @most_at_once = max(@most_at_once, @under_way.size)
 }
@@ -53,7 +53,7 @@ unique type UnderWay { id: Int } cleanup Seen.exit(id)
 
 fn do_job(job: Job) {
   _under_way = UnderWay { id: job.id }
-  Seen.begin(job.id)
+  Seen.begin(job.id, now())
   if job.blocks { blocking(Jobs, () => pause(job.takes)) } else { pause(job.takes) }
   Seen.end(job.id)
   if job.panics { panic("job {job.id} is broken") }
@@ -1328,4 +1328,187 @@ test "a late job gets an idle worker at once, even just after a thread was refus
   refusals = Jobs.history(0).filter(entry => entry.cause is :start_refused)
   expect refusals.map(entry => entry.at - began) == [22ms, 32ms, 42ms]
   expect start_times(start) == [0ms, 20ms, 45ms, 48ms]
+}
+
+type Millis = Int where 0 <= it <= 40
+type FewThreads = ThreadCount where it <= 3
+
+data Arrival { gap: Millis, takes: Millis, blocks: Bool }
+
+// The plain version of when jobs start, in milliseconds. Each goes in its turn, as soon as there's
+// room under the ceiling, and either it's late or there's room under the target.
+fn plain_starts(arrivals: [Arrival], target: Int, ceiling: Int, late_after: Int) -> List<Int> {
+  var starts = List<Int>(), submitted = 0
+  for arrival in arrivals {
+    submitted += arrival.gap
+    var time = max(submitted, starts.last() else 0)
+    loop {
+      var under_way = 0, running = 0
+      for id, began in starts {
+        if began + arrivals[id].takes <= time { continue }
+        under_way += 1
+        running += Int(not arrivals[id].blocks)
+      }
+
+      if under_way < ceiling and (running < target or time - submitted >= late_after) { break }
+      time += 1
+    }
+
+    starts.push(time)
+  }
+
+  starts
+}
+
+test "jobs start when a plain version says, whenever they come and however long they take" (
+  arrivals: List<Arrival>,
+  target: FewThreads,
+  headroom: FewThreads,
+  patience: Millis,
+) {
+  sim.set_max_delay(0ms)
+  (ceiling, late_after) = (target + headroom, patience + 1)
+  settings = Settings {
+    initial_threads: target,
+    max_threads: ceiling,
+    sample_interval: 1h,
+    idle_timeout: 15ms,
+    late_after: 1ms * late_after,
+  }
+
+  // The gaps are shortened, so that jobs back up.
+  jobs = arrivals.map(arrival => Arrival { ..arrival, gap: arrival.gap / 4 })
+  start = now()
+  with Jobs = Pool<Job>.new(settings) {
+    run_jobs(() => {
+      for id, job in jobs {
+        pause(1ms * job.gap)
+        submit(Job { id, takes: 1ms * job.takes, blocks: job.blocks })
+      }
+
+      expect wait_until_idle(Jobs)
+    })
+
+    starts = plain_starts(jobs, target, ceiling, late_after)
+    expect start_times(start).map(time => time.ms()) == starts
+
+    var submitted = 0, late = 0
+    for id, job in jobs {
+      submitted += job.gap
+      late += Int(starts[id] - submitted >= late_after)
+    }
+
+    expect Jobs.stats().started_late == late
+    expect causes().count(cause => cause is :late_job(_)) <= late
+    expect is_each_job_settled_once() and is_history_sound(first_target: target, ceiling)
+  }
+}
+
+test "late jobs that race with blocks, retirements, samples and a shutdown break no rule" {
+  settings = Settings {
+    initial_threads: 1,
+    max_threads: 4,
+    sample_interval: 5ms,
+    idle_timeout: 2ms,
+    late_after: 2ms,
+  }
+
+  with Jobs = Pool<Job>.new(settings) {
+    simulate(() => run_jobs(() => {
+      for id in 0..8 {
+        submit(Job { id, takes: 6ms, blocks: id % 3 == 1 })
+        pause(1ms * Sim.below(3))
+      }
+
+      _ = wait_until_idle(Jobs, 3ms * Sim.below(10))
+    }))
+
+    expect is_each_job_settled_once() and Seen.all().most_at_once <= 4
+    expect is_history_sound(first_target: 1, ceiling: 4)
+  }
+}
+
+test "however its threads race, the pool misses no late job"
+    with Jobs = punctual_pool(1, ceiling: 4, late_after: 2ms) {
+  simulate(only: [], () => run_jobs(() => {
+    submit(Job { id: 0, takes: 1m })
+    for id in 1..=6 {
+      submit(Job { id, takes: 1ms * Sim.below(3), blocks: id == 3 })
+      pause(1ms * Sim.below(4))
+    }
+
+    pause(10s)
+    expect Seen.all().ended.size == 6
+  }))
+}
+
+test "a job is held back by one that resumes before its worker has come" {
+  sim.set_max_delay(0ms)
+  var state = punctual_pool(1, ceiling: 2, late_after: 20ms)
+  state.open()
+  for id in [u8(1), 2] {
+    state.submit(Job { id })
+    expect state.reserve_worker(has_memory: true)
+    _ = state.arrive(id)
+    if id == 2 { break }
+    expect state.next_job(id, may_linger: false, has_memory: true, now: now()) is :job(_)
+    _ = state.block(id)
+  }
+
+  expect not state.reserve_worker(has_memory: true)
+  state.unblock(1)
+  expect state.next_job(2, may_linger: false, has_memory: true, now: now()) == :stop
+  expect state.alarm() == now() + 20ms and state.needs_supervisor()
+}
+
+test "a late job that's put back adds no second worker, and is counted once" {
+  sim.set_max_delay(0ms)
+  sim.allow_panics(3)
+  start = now()
+  with Jobs = punctual_pool(1, ceiling: 8, late_after: 20ms) {
+    run(
+      Jobs,
+      handle: job => {
+        if job.id == 1 and now() < start + 50ms { stop_before_handler() }
+        do_job(job)
+      },
+      hand_back: _ => {},
+      body: () => {
+        submit_jobs(2, takes: 1s)
+        expect wait_until_idle(Jobs)
+      },
+    )
+
+    expect start_times(start) == [0ms, 50ms] and workers_started() == 2
+    expect Jobs.stats() is Stats { waits: [1, 0, 1, 0, 0, 0], started_late: 1, .. }
+  }
+}
+
+test "the supervisor sleeps while the pool is idle or at its ceiling, or no job is late yet" {
+  sim.set_max_delay(0ms)
+  (jobs, late_after) = each((1, 1ms), (5, 1ms), (5, 1m), (5, forever))
+  with Jobs = punctual_pool(1, ceiling: 2, late_after) {
+    run_jobs(() => {
+      submit_jobs(jobs, takes: if jobs == 1 { 0s } else { 1m })
+      pause(10ms)
+      steps = Jobs.reserve_worker.calls.size + Jobs.next_job.calls.size
+      pause(5s)
+      expect Jobs.reserve_worker.calls.size + Jobs.next_job.calls.size == steps
+    })
+  }
+}
+
+test "submits wake the supervisor about once in each late_after, however many there are" {
+  sim.set_max_delay(0ms)
+  with Jobs = punctual_pool(1, ceiling: 8, late_after: 150ms) {
+    run_jobs(
+      () => for round in 0..100 {
+        // The second of these has to wait, and the queue then empties.
+        for id in 0..2 { submit(Job { id: round * 2 + id, takes: 1ms }) }
+        pause(3ms)
+      }
+    )
+
+    expect Jobs.reserve_worker.calls.size <= 10 and Jobs.stats().started_late == 0
+  }
 }
