@@ -59,13 +59,14 @@ fn submit_in_bursts(bursts: Int) {
 }
 
 // Runs one pool, and returns its counts.
-fn run_round(bursts: Int) -> pool.Stats {
+fn run_round(bursts: Int, late_after: pool.WaitLimit?) -> pool.Stats {
   settings = Settings {
     max_threads: ceiling,
     sample_interval: 1ms,
     idle_timeout: 1ms,
     max_waiting: 3000,
     history_limit: 10_000_000,
+    late_after,
   }
 
   with Book = Ledger {}, Jobs = pool.Pool<Job>.new(settings) {
@@ -79,7 +80,11 @@ fn run_round(bursts: Int) -> pool.Stats {
 
     check("each job is run, refused or handed back exactly once", Book.mistakes() == 0)
     check_history(first_target)
-    Jobs.stats()
+    stats = Jobs.stats()
+    check("each job's wait is counted once", stats.waits.sum() == stats.completed + stats.panicked)
+    late = if late_after is none { 0 } else { stats.waits[1..].sum() }
+    check("just the jobs that waited 1 ms can be late", stats.started_late == late)
+    stats
   }
 }
 
@@ -99,10 +104,12 @@ fn check_history(first_target: Int) {
 }
 
 fn main() {
-  rounds = List.filled_by(20, _ => run_round(bursts: 25))
+  rounds = List.filled_by(20, _ => run_round(bursts: 25, late_after: none))
+    + List.filled_by(10, _ => run_round(bursts: 25, late_after: 1ms))
   completed = rounds.sum(stats => stats.completed)
   panicked = rounds.sum(stats => stats.panicked)
   handed_back = rounds.sum(stats => stats.handed_back)
   Console.print("{completed} completed, {panicked} panicked, {handed_back} handed back")
   check("jobs ended in all three ways", completed > 0 and panicked > 0 and handed_back > 0)
+  check("some jobs were late", rounds.any(stats => stats.started_late > 0))
 }
