@@ -246,7 +246,15 @@ pub fn Backlog.hand_back(edit self) -> List<Job> {
   jobs.reserve(count)
   @oldest.reverse()
   append_jobs(edit jobs, replace(edit @oldest, []))
-  while @batches.pop_front() is some(batch) { append_jobs(edit jobs, batch) }
+  while @batches.pop_front() is some(batch) {
+    invariant identical(
+      jobs + (joined(@batches.items()) + @newest).map(queued => queued.job),
+      (old self).waiting().map(queued => queued.job),
+    )
+
+    append_jobs(edit jobs, batch)
+  }
+
   @in_batches = 0
   append_jobs(edit jobs, replace(edit @newest, []))
   @free_if_empty()

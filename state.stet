@@ -92,6 +92,11 @@ pub port type Pool<Job: Owned> {
     @overran == old @overran
   }
 
+  // The supervisor is told of each alarm that it didn't set itself.
+  claim every method except [reserve_worker, attend_to_late_job] {
+    @alarm is none or @alarm == old @alarm or @is_supervisor_called
+  }
+
   // Nobody would wake a worker that slept in a closed pool.
   claim @backlog.is_open or @roster.parked.size == 0
 
@@ -214,6 +219,7 @@ pub fn Pool.stats(self) -> Stats uses Clock {
   claim result.threads == @roster.size() and result.target == @controller.target
   claim result.waits.sum() == result.running + result.blocked + result.completed + result.panicked
   claim result.started_late <= result.waits.sum()
+  claim @settings.late_after is not none or result.started_late == 0
   claim if result.waiting == 0 {
     result.oldest_wait == 0s
   } else {
@@ -303,6 +309,11 @@ fn Pool.is_holding_back(self) -> Bool {
 
 // Has the supervisor look when the oldest job becomes late, unless something else will.
 fn Pool.set_alarm(edit self) {
+  claim @is_watched()
+  claim if @alarm != old @alarm {
+    @is_supervisor_called and wake(old @supervisor_signal) called and @is_alarm_for_oldest()
+  }
+
   if @settings.late_after is none or @alarm is not none or not @is_holding_back() { return }
 
   // The supervisor may be pausing after a refused thread, which only an idle worker should cut
@@ -344,9 +355,13 @@ spec fn Pool.is_dispatched(self) -> Bool {
   is_worker_called = not can_run or @roster.looking > 0 or @roster.parked.size == 0
   is_start_requested =
     @is_supervisor_called or not @roster.needs_worker(waiting, @controller.target)
-  needs_alarm = @settings.late_after is not none and waiting > 0 and @is_holding_back()
-  is_watched = not needs_alarm or @alarm is not none or @is_supervisor_called
-  not @backlog.is_open or (is_worker_called and is_start_requested and is_watched)
+  not @backlog.is_open or (is_worker_called and is_start_requested and @is_watched())
+}
+
+// Whether the supervisor is going to look at a job that's held back, if that can become late.
+spec fn Pool.is_watched(self) -> Bool {
+  needs_alarm = @settings.late_after is not none and @backlog.size() > 0 and @is_holding_back()
+  not needs_alarm or @alarm is not none or @is_supervisor_called
 }
 
 // A claim can't name `wake_all`, so every wake goes through this.
@@ -399,6 +414,12 @@ spec fn Pool.has_late_job(self, now: MonotonicTime) -> Bool {
   @backlog.size() > 0
     and @settings.late_after is some(limit)
     and now - @backlog.waiting()[0].accepted_at >= limit
+}
+
+spec fn Pool.is_alarm_for_oldest(self) -> Bool {
+  @backlog.size() > 0
+    and @settings.late_after is some(limit)
+    and @alarm == @backlog.waiting()[0].accepted_at + limit
 }
 
 // A step can't assume what its thread did before, since other threads' steps come in between.
@@ -670,6 +691,12 @@ internal fn Pool.alarm(self) -> MonotonicTime? { @alarm }
 // Returns true if the supervisor is to start a worker. It has to ask again until this is false, and
 // then by the time of the alarm.
 internal fn Pool.reserve_worker(edit self, has_memory: Bool) -> Bool uses Clock, tasks {
+  claim before Pool.attend_to_late_job(_, answer, now) {
+    answer == has_memory and last Clock.monotonic returned time and time == now
+  }
+
+  claim result or Pool.attend_to_late_job returned false
+
   if @backlog.is_open and @roster.reserve(@backlog.size(), @controller.target) {
     cause: Cause = if @roster.size() > @controller.target { :stand_in } else { :started }
     @resizes.add(@entry_for(cause))
@@ -687,6 +714,34 @@ internal fn Pool.reserve_worker(edit self, has_memory: Bool) -> Bool uses Clock,
 // Only one worker is on its way at a time, so a late job can't add two. Once that one has its job,
 // it sets the alarm for the next.
 fn Pool.attend_to_late_job(edit self, has_memory: Bool, now: MonotonicTime) -> Bool {
+  spec is_due = (old self).is_holding_back() and (old self).has_late_job(now)
+  spec has_idle_worker = old @roster.parked.size > 0
+
+  // A late job gets an idle worker if there is one, and otherwise a new one if there's memory.
+  claim result == (is_due and not has_idle_worker and has_memory)
+  claim @roster.starting == old @roster.starting + Int(result)
+  claim @roster.looking == old @roster.looking + Int(is_due and has_idle_worker)
+  claim every id: ThreadId {
+    if (old self).is_parked(id) and not @is_parked(id) {
+      wake((old self).worker_signals[id]) called
+    }
+  }
+
+  claim if result {
+    @resizes.latest() is some(entry)
+      and entry.cause is :late_job(waited)
+      and waited == now - @backlog.waiting()[0].accepted_at
+  }
+
+  // If the job is still held back, the supervisor looks again as it becomes late, or soon for
+  // memory.
+  claim if @is_holding_back() and @backlog.size() > 0 and @settings.late_after is not none {
+    if is_due { @alarm == now + 10ms } else { @is_alarm_for_oldest() }
+  }
+
+  // An alarm that has gone off doesn't stay set, which would make the supervisor spin.
+  claim if @alarm is some(due) { due > now or due == MonotonicTime.distant_future() }
+
   if @alarm is some(due) and due <= now { @alarm = none }
   if not @is_holding_back() { return false }
   waited = @backlog.late_wait(now) else {
