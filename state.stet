@@ -696,6 +696,8 @@ internal fn Pool.reserve_worker(edit self, has_memory: Bool) -> Bool uses Clock,
   }
 
   claim result or Pool.attend_to_late_job returned false
+  claim @roster.starting == old @roster.starting + Int(result)
+  claim every id: ThreadId { @roster.is_undisturbed(old @roster, id) }
 
   if @backlog.is_open and @roster.reserve(@backlog.size(), @controller.target) {
     cause: Cause = if @roster.size() > @controller.target { :stand_in } else { :started }
@@ -721,6 +723,7 @@ fn Pool.attend_to_late_job(edit self, has_memory: Bool, now: MonotonicTime) -> B
   claim result == (is_due and not has_idle_worker and has_memory)
   claim @roster.starting == old @roster.starting + Int(result)
   claim @roster.looking == old @roster.looking + Int(is_due and has_idle_worker)
+  claim every id: ThreadId { @roster.is_undisturbed(old @roster, id) }
   claim every id: ThreadId {
     if (old self).is_parked(id) and not @is_parked(id) {
       wake((old self).worker_signals[id]) called
