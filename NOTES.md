@@ -17,8 +17,8 @@ None.
 - Jobs start oldest first, late or not.
 - A job's wait runs from when it's accepted until it starts, and it's late once that's `late_after` or longer. A job that goes back to the queue keeps its first time. Without the setting no job is late, and a value under 1 ms is ruled out.
 - A job starts as it becomes late, even beyond the target, on an idle worker if there is one. Nothing spins for that, and an idle pool doesn't wake for it.
-- A late job adds one worker at most, and none while there's too little memory to start it. The pool then looks again every 10 ms.
-- If a late job started beyond the target in an interval, the controller drops its measurement and any trial, without going back, and counts toward a stall from zero. If jobs are waiting at its end, the target rises to one more than those running unblocked, but never falls, more than doubles or passes the ceiling.
+- Lateness adds one worker for a job at most, and none while there's too little memory to start it. A worker that has room under the target is started regardless. While a late job lacks memory, the pool looks again every 10 ms.
+- If a late job started beyond the target in an interval, the controller drops its measurement and any trial, without going back, and counts toward a stall from zero. If jobs are waiting at its end, the target rises to one more than those running unblocked, but never falls, more than doubles or passes the ceiling. A start counts for this even if the job then goes back to the queue, and the number of samples that make a stall stays as it was.
 - `waits` and `started_late` count each job once, by the start that reached its handler. So `waits` always adds up to the running, blocked, completed and panicked jobs.
 - A handler may say `take`, and its copy of the job counts as part of its call.
 - A stall raises the target by one, and needn't start a job.

@@ -1,5 +1,5 @@
 # pool
-A thread pool that finds its own size. You give it job records and one handler. It measures how many jobs finish, tries other thread counts, and keeps the changes that help. A worker that says it's blocked gets a stand-in, idle workers retire, and a history explains every resizing.
+A thread pool that finds its own size. You give it job records and one handler. It measures how many jobs finish, tries other thread counts, and keeps the changes that help. A worker that says it's blocked gets a stand-in, a job that has waited too long can get a worker, idle workers retire, and a history explains every resizing.
 
 ## Using it
 Add the package with `stet add PATH_TO_THIS_FOLDER acme/pool`. Then write `trusted` at the end of its line in your package.stet, since only a trusted package may start threads.
@@ -41,7 +41,7 @@ fn main() {
 | `Jobs.submit(job)` | Queues a job, from `body` or from another job, and never waits for a worker or for memory. It may fail with `pool.Refused`, which holds the job and a reason: `:closed` if the pool isn't running, or else `:low_memory`, or else `:full`. |
 | `pool.blocking(Jobs, wait)` | Calls `wait`, and meanwhile counts the current job as blocked. |
 | `pool.wait_until_idle(Jobs, timeout)` | Waits until every job has ended, and returns false if it gave up. |
-| `Jobs.stats()` | Returns the counts of threads and jobs. |
+| `Jobs.stats()` | Returns the counts of threads and jobs, and how long jobs have waited. |
 | `Jobs.history(since)` | Returns the resizings from entry number `since` on, each with its time and cause. |
 
 | Setting | Default | Meaning |
@@ -54,6 +54,7 @@ fn main() {
 | `max_spin` | 250 µs | The longest that the last worker spins before it sleeps. At zero, it sleeps at once. |
 | `max_waiting` | no limit | While this many jobs are waiting, more are refused. |
 | `history_limit` | 10,000 | How many of the latest entries the history keeps. |
+| `late_after` | none | A job that has waited this long starts even beyond the target. It's at least 1 ms. |
 
 Stet's rules for threads apply:
 - Only main's own task can call `run`. So a program runs one pool at a time, and can't call `cores.each` inside it.
@@ -73,15 +74,15 @@ Accepted jobs go on running. But while all the memory in use is over seven eight
 These rules have their limits:
 - The pool can't tell whose memory it is. If the rest of your program keeps over 70%, every job is refused, and so is any job that's that large itself. If it keeps the total over seven eighths, jobs wait until it frees some, or until shutdown, even if running them would free enough.
 - They don't know what a handler will need. One that has been called can still be stopped, if it allocates too much or something else takes the memory meanwhile. Its job counts as `panicked`, and isn't run again. Past fifteen sixteenths of the limit, that can happen at its first call of a port, including `submit`.
-- **A handler shouldn't say `take`.** If the job can be copied, that still compiles, but each call then begins by copying its job, and counts as `panicked` if the copy doesn't fit. Copy just the parts that you keep.
+- **A handler shouldn't say `take`.** If the job can be copied, that still compiles, but each call then begins by copying its job. That's part of the call, so the job counts as `panicked` if the copy doesn't fit. Copy just the parts that you keep.
 - The pool marks how far each call has got with `serving.set_hint(:progress(n))`, so a handler mustn't set that itself.
 
 ## How it sizes itself
-The *target* is how many jobs may run at once, not counting blocked ones. A worker starts only when a job is waiting and there's room for it under the target and the ceiling. One more thread, the supervisor, takes the samples and starts the workers.
+The *target* is how many jobs may run at once, not counting blocked ones. A worker starts only when a job is waiting and there's room for it under the ceiling, and under the target too unless the job is late. One more thread, the supervisor, takes the samples and starts the workers.
 
 While jobs are backed up, or some are waiting and a full queue is refusing others, the controller measures throughput, moves the target by an eighth, and measures again. More threads are kept only if throughput rises by a third as much as they did, so of two counts that do as well, the smaller wins. A move that helps is followed by one twice as large. One that doesn't is taken back, and after a rest it tries the other way.
 
-If jobs are waiting and none finishes for five samples, it raises the target by one, and then waits twice as long before the next. That wait starts again from five once the pool has caught up, unless the jobs have shown themselves to be long. Don't count on this to free jobs that wait for each other, since it starts no job while resumed ones keep the pool over its target. Put such waits inside `blocking`.
+If jobs are waiting and none finishes for five samples, it raises the target by one, and then waits twice as long before the next. That wait starts again from five once the pool has caught up, unless the jobs have shown themselves to be long. Don't count on this to free jobs that wait for each other, since it starts no job while resumed ones keep the pool over its target. Put such waits inside `blocking`, or set `late_after`.
 
 To watch it, run the demo, which takes about 8 seconds:
 
@@ -93,22 +94,43 @@ started a worker for a waiting job (threads 5, target 5, blocked 0, waiting 197)
 target 5 -> 7: going further, as 967.6 jobs/s at 5 won over 778.3 jobs/s at 4 (threads 5, target 7, blocked 0, waiting 197)
 ```
 
+## How long jobs wait
+A job's wait runs from when it's accepted until it starts. With or without `late_after`, `stats` has these, and a pool that's run again keeps its counts:
+
+| Field | Meaning |
+|-|-|
+| `oldest_wait` | How long the oldest waiting job has waited, or zero if there's none. |
+| `waits` | Six counts of the jobs that have started, by their wait: under 1 ms, 10 ms, 100 ms, 1 s, 10 s, and the rest. Each job is in the first that fits. |
+| `started_late` | How many of those were late. |
+
+A job is *late* once it has waited `late_after`. It then starts even beyond the target, on an idle worker or else a new one, as long as there's memory and room under the ceiling. Jobs still start oldest first. The history gives such a new worker the cause `:late_job`, with how long the oldest job had waited.
+
+An interval in which that happened doesn't measure the target, so the controller drops its measurement and any trial. If jobs are still waiting, it raises the target to one more than are running, but at most doubles it. The history gives that the reason `:overrun`, with how many were running.
+
+**This outranks throughput, so a lasting overload runs the pool at its ceiling,** even if more threads only get in each other's way. Jobs then wait longer than `late_after` all the same. To choose the setting:
+- Run without it first, and read `waits`. Set it above the waits of an ordinary burst, and below the longest that your users can bear. If `started_late` keeps rising under a usual load, it's too low, or the ceiling is.
+- It helps when jobs wait without saying so, or get stuck. If they only compute, more threads won't finish them sooner, so leave it unset.
+- Make `max_threads` a number that you can afford to run for long, and use `max_waiting` to refuse an overload.
+- Leave a margin. On real threads a late job starts 1 or 2 ms after it's due, or later if the cores are all busy. Workers for late jobs come one at a time, about 0.15 ms apart, so when 250 were late at once, the last waited 40 ms more.
+
 ## Speed
 These are from bench/main.stet, on four cores. Each self-sizing run lasts two or three seconds, which includes its climb from 4.
 
 | Jobs a second | Self-sizing | 4 threads | 64 threads |
 |-|-:|-:|-:|
-| Computing for 90 µs | 43,000 | 45,000 | 45,000 |
-| The same, and waiting 1 ms | 29,000 | 3,400 | 38,000 |
-| The same, inside `blocking` | 37,000 | 3,400 | 41,000 |
+| Computing for 90 µs | 48,000 | 49,000 | 49,000 |
+| The same, and waiting 1 ms | 33,000 | 3,400 | 46,000 |
+| The same, inside `blocking` | 41,000 | 3,400 | 44,000 |
 
-bench/server.stet is a busy server's work: 12.5 million jobs of 0.2 to 2 µs, some of which submit more or block. It takes about 10 s, and the process peaks at 5 MB, about half of which is its 15 or so threads.
+bench/server.stet is a busy server's work: 12.5 million jobs of 0.2 to 2 µs, some of which submit more or block. It takes about 9.4 s, or 10 s with a `late_after` of 1 s, and the process peaks at 5 MB, about half of which is its 15 or so threads.
 
 | A submit, when the workers are | Costs |
 |-|-:|
-| Busy | 75 to 170 ns, or 450 ns if 64 of them are running empty jobs |
-| Spinning | 450 ns |
+| Busy | 100 to 180 ns, or up to 600 ns if 64 of them are competing for the cores |
+| Spinning | 450 to 650 ns |
 | Asleep | 3 to 5 µs |
+
+Timing the waits is about 0.1 µs a job of that. Measured side by side, bench/server.stet took 8.3 s without it, and a submit cost 50 to 150 ns less. It also adds 8 bytes to each waiting job. With `late_after`, about one submit in each such period wakes the supervisor, which costs as much as waking a worker.
 
 Once half of the memory limit is in use, a submit measures that exactly, which adds about 0.1 µs with 4 threads and 1 µs with 64.
 
@@ -120,20 +142,23 @@ Each job is isolated by itself, which takes about 0.3 µs, and all threads share
 Everything that the threads share is one locked value. These hold for each step on it, and so for any order of threads:
 - A job is accepted exactly when the pool is running, its queue has room and memory wasn't found to be short. Otherwise it comes back unchanged, with the right reason, and only `:full` is reported to the controller. An accepted job stays in the queue until it's given to one worker, from the front, or handed back. One that a worker puts back is in the queue again, and the others keep their order.
 - In `stats`, `accepted` counts the submits that succeeded, and `handed_back` the jobs that were returned. `completed` or `panicked` rises by one when a worker reports that its job has ended, and at no other time. The pool is idle exactly when those three add up to `accepted`.
-- A worker that's awake and asks for a job gets one exactly when the pool is running, a job is waiting, fewer others are running than the target, and it found that there's memory. So none starts over the target, or after the pool has closed. A blocked job doesn't count toward the target until its last `blocking` call ends.
+- A job keeps the time at which it was accepted, even if it's put back, and `oldest_wait` is measured from that of the job at the front. `waits` adds up to the running, blocked, completed and panicked jobs. `started_late` is no more than that, and is 0 without `late_after`.
+- A worker that's awake and asks for a job gets one exactly when the pool is running, a job is waiting, fewer others are running than the target or that job is late, and it found that there's memory. So only a late job starts over the target, and none after the pool has closed. A blocked job doesn't count toward the target until its last `blocking` call ends.
 - The pool never counts more workers than `max_threads`, including stand-ins and those that are still starting. The target stays between `min_threads` and `max_threads`, and no sample more than doubles or halves it.
-- Neither the workers nor the target grow while nothing is waiting. A sample that finds no memory to start a job doesn't move the target.
-- Each change in either adds one entry to the history, and nothing else does. The entry has the new numbers, and a cause that fits the change: a stand-in, for one, is beyond the target by no more than the blocked jobs. The controller's reason fits the move that it made. Only the oldest entries are ever dropped, and only beyond `history_limit`.
+- Neither the workers nor the target grow while nothing is waiting. A sample that finds no memory to start a job doesn't move the target. The controller is told whether a late job started beyond the target since the last sample. If so, it drops its measurement, its trial and its count toward a stall, and moves the target just as described above.
+- Each change in either adds one entry to the history, and nothing else does. The entry has the new numbers, and a cause that fits the change: a stand-in, for one, is beyond the target by no more than the blocked jobs, and a worker for a late job is added only when the target is full and no other is free. The controller's reason fits the move that it made. Only the oldest entries are ever dropped, and only beyond `history_limit`.
 - While the pool is running, a job that could run always has a worker marked as on its way, or the supervisor marked to start one, unless the pool is at its ceiling. The step that marks a sleeping thread signals it, except that `blocking` signals a stand-in just afterward, before its job starts to wait.
+- With `late_after`, a job that only the target holds back always has a worker marked as on its way, or the supervisor marked to look, at once or at an alarm. If the supervisor looks and finds that job late, with no worker on its way, it signals an idle one, or else counts one new one if there's memory. If the job isn't late yet, it sets the alarm for just when it will be.
 
 These hold for the code that the threads run (proved.stet):
 - Whether `body` returns or fails, `run` closes the pool, waits for its threads, and then calls `hand_back` once, with the jobs that it took from the queue. The exception is `NoThreads`, when `body` never ran.
 - A worker makes one try at each job that it's given, before it asks for another, and a try calls the handler at most once. It puts the job back just when the try says that the handler was never called, and reports a panic just when it says that the handler was stopped. The code that's isolated calls the handler once, with a mark before and after. That a try runs that code, and reads its marks rightly, is only tested.
 - The supervisor starts at most one thread for each worker that the pool has counted, and takes back the count if it gets none.
 
-The pool's own code has no index, sum or `require` that can fail, apart from counts that would have to pass 2^56. It still checks two things at run time, and a failure would end the program:
+The pool's own code has no index, sum or `require` that can fail, apart from counts that would have to pass 2^56. It still checks three things at run time, and a failure would end the program:
 - That no thread takes a step out of turn. turns.stet proves that none does, in any order of threads, if each keeps its own steps in order, and proved.stet has claims on that order. The two are matched by reading. They take it that the runtime gives each thread its own number.
 - That the runtime's thread numbers are below 256.
+- That a job which is put back has a wait that was counted.
 
 That doesn't cover Stet's own library and runtime, or running out of memory.
 
@@ -143,7 +168,9 @@ The proofs are checked for the job types in this folder's programs, and those in
 - That a thread that's signaled wakes up and carries on, and what happens when a job panics or `run` is canceled. Simulations try this with races, cancels and panics, and test/stress.sh does with over a million jobs on real threads. It also checks the ceiling against the system's own count.
 - That `run` gives the workers your handler, and that the supervisor takes samples and asks for threads when it should.
 - That the controller climbs to a good count, despite noise, a short queue or bursts of long jobs, and follows when the jobs change. That includes how it measures throughput, and which of two measurements it takes to be better.
-- All timing: that a worker retires only after `idle_timeout`, that a refused thread is asked for every 10 ms, and that the last worker's spin ends after `max_spin`.
+- That a job starts as it becomes late: that the supervisor wakes at its alarm, and that an alarm which was set for an older job is early enough. The tests compare generated jobs with a plain version. Also that a late job adds one worker at most, and that an idle pool doesn't wake for the setting.
+- That each job ends up in the right one of `waits`, and in `started_late`. The steps that add a wait and take one away are proved, but that they're given the right wait is only tested.
+- All other timing: that a worker retires only after `idle_timeout`, that a refused thread is asked for every 10 ms, and that the last worker's spin ends after `max_spin`.
 - How memory is measured, and that no job is lost or miscounted when it's short. Under a real limit, test/short_of_memory.sh takes the process to between 60% and 115% of it, test/flood.sh floods the pool with jobs of six shapes, and test/memory.sh checks that nothing spins.
 - That jobs which are put back wait oldest first, and that their worker pauses for 10 ms. We've never seen the runtime stop a call before its handler, so the tests imitate that.
 - That an idle pool frees its queue's room, and that `wait_until_idle` waits as long as it's told.

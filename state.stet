@@ -115,7 +115,7 @@ claim never uses Roster.unpark_all except [Pool.close]
 
 // A view of the pool at one moment.
 pub data Stats {
-  // How many jobs the pool lets run at once, not counting blocked ones.
+  // How many jobs the pool lets run at once, not counting blocked ones. Late jobs may exceed it.
   target: Int,
   // All the workers, whatever they're doing, stand-ins included.
   threads: Int,
