@@ -29,7 +29,7 @@ None.
 - The last worker that's awake spins for up to `max_spin` before it sleeps. At zero it sleeps at once, and a negative one is ruled out.
 - A pool starts with no workers, even below `min_threads`, since it never grows while nothing is waiting.
 - `panicked` counts just the jobs whose handler was called and didn't return, because of a panic or for lack of memory. They aren't retried or handed back.
-- A job whose handler was never called goes on waiting, ahead of younger jobs, even if that puts the queue over `max_waiting`. Nothing spins meanwhile.
+- A job whose handler was never called goes on waiting, ahead of younger jobs, even if that puts the queue over `max_waiting`. Nothing spins meanwhile: its worker tries again after 10 ms, even if the job is late.
 - When memory is short, `submit` refuses the job with `:low_memory`, even if the queue is full too, and that's no reason to add threads. `max_waiting` has no default.
 - The controller ignores an interval that ends with too little memory to start a job, so waiting for memory is no stall. That holds even if a late job started in it.
 - A cancel or a deadline around `run` closes the pool and ends the running jobs' waits. `hand_back` can wait until 5 s after it. A failure of `body` cancels nothing.

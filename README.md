@@ -130,7 +130,7 @@ bench/server.stet is a busy server's work: 12.5 million jobs of 0.2 to 2 µs, so
 | Spinning | 450 to 650 ns |
 | Asleep | 3 to 5 µs |
 
-Timing the waits is about 0.1 µs a job of that. Measured side by side, bench/server.stet took 8.3 s without it, and a submit cost 50 to 150 ns less. It also adds 8 bytes to each waiting job. With `late_after`, about one submit in each such period wakes the supervisor, which costs as much as waking a worker.
+Timing the waits is about 0.1 µs a job of that. Measured side by side, bench/server.stet took 8.3 s without it, and a submit cost 50 to 150 ns less. It also adds 8 bytes to each waiting job, and moves its record once more, so keep a job's large data in a List. With `late_after`, about one submit in each such period wakes the supervisor, which costs as much as waking a worker.
 
 Once half of the memory limit is in use, a submit measures that exactly, which adds about 0.1 µs with 4 threads and 1 µs with 64.
 
