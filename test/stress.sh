@@ -1,17 +1,8 @@
 #!/bin/bash
 # Adds the package to a new program, as a user would, and runs stress/main.stet on real threads.
 set -e
-package=$PWD
-work=$(mktemp -d)
-trap 'rm -rf "$work"' EXIT
-cd "$work"
-
-mkdir src
-head -n 1 "$package/package.stet" > package.stet
-# This exits with a failure until the package is trusted, which is the next step.
-stet add "$package" acme/pool > add.log 2>&1 || grep -q 'NOT TRUSTED' add.log
-sed -i '/^package acme\/pool /s/$/ trusted/' package.stet
-sed 's|^import pool |import acme/pool |' "$package/stress/main.stet" > src/main.stet
+source test/new_program.bash
+copy_in stress/main.stet src/main.stet
 stet build -o stress
 
 fail() { echo "$1" >&2; tail -n 20 log >&2; exit 1; }
