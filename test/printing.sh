@@ -3,7 +3,36 @@
 # this project print types that such a program can't, so no test in here would notice.
 set -e
 source test/new_program.bash
-echo 'fn main() {}' > src/main.stet
-copy_in test/printing/printing.tests src/main.tests
 
+# Lists the public types of a module and its parts, so that one that's added later is tried too.
+# Only the Controller, and the Pool, which is a port, aren't for reading.
+readable_types() {
+  (cd "$package" && cat "$1.stet" $(grep -lx "part of $1" *.stet)) |
+    sed -nE 's/^pub (data|type) ([[:alnum:]<>]+).*/\2/p' | grep -vx Controller
+}
+
+cat > src/main.stet <<EOF
+import acme/pool
+import acme/pool/controller
+
+unique type Job { id: Int }  // A refusal has to print even if its job can't.
+
+fn main() {}
+EOF
+
+for module in $(cd "$package" && basename -s .stet $(grep -lx 'pub module' *.stet)); do
+  types=$(readable_types "$module")
+  for type in $types; do
+    name=${type%<*}
+    cat >> src/main.stet <<EOF
+
+pub fn show_${module}_${name,,}(value: $module.$type, list: List<$module.$type>) {
+  Console.print("{value} {list}")
+  Log.line("{value} {list}")
+}
+EOF
+  done
+done
+
+copy_in test/printing/printing.tests src/main.tests
 stet test
