@@ -12,6 +12,7 @@ None.
 6. The history explains every change in the pool's size.
 7. Submitting a job is cheap: it never waits for a worker or for memory, and never starts a thread.
 8. A late job isn't left waiting while the pool is running, has memory, and has fewer jobs under way than its ceiling. A job that isn't late never starts beyond the target.
+9. Whatever the pool gives me to read, whether statistics, settings, history or a refusal, can be printed and logged by a program that has added the package.
 
 ## Other rules
 - Jobs start oldest first, late or not.

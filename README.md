@@ -41,7 +41,7 @@ fn main() {
 | `Jobs.submit(job)` | Queues a job, from `body` or from another job, and never waits for a worker or for memory. It may fail with `pool.Refused`, which holds the job and a reason: `:closed` if the pool isn't running, or else `:low_memory`, or else `:full`. |
 | `pool.blocking(Jobs, wait)` | Calls `wait`, and meanwhile counts the current job as blocked. |
 | `pool.wait_until_idle(Jobs, timeout)` | Waits until every job has ended, and returns false if it gave up. |
-| `Jobs.stats()` | Returns the counts of threads and jobs, and how long jobs have waited. |
+| `Jobs.stats()` | Returns the counts of threads and jobs, and how long jobs have waited. `"{Jobs.stats()}"` gives every field, as `Stats { target: 4, threads: 0, … }`, in ordinary text or a log line. |
 | `Jobs.history(since)` | Returns the resizings from entry number `since` on, each with its time and cause. |
 
 | Setting | Default | Meaning |
@@ -175,5 +175,6 @@ The proofs are checked for the job types in this folder's programs, and those in
 - That jobs which are put back wait oldest first, and that their worker pauses for 10 ms. We've never seen the runtime stop a call before its handler, so the tests imitate that.
 - That an idle pool frees its queue's room, and that `wait_until_idle` waits as long as it's told.
 - That the history blames the system only for a thread that it refused.
+- That a program that has added the package can print and log the statistics, settings, history and refusals. test/printing.sh tries every public type that's for reading.
 
 The figures under Speed were measured by hand, and no test checks them.

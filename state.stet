@@ -136,6 +136,34 @@ pub data Stats {
   started_late: Int,
 }
 
+// Another package can't print a record by its parts if one is an array, so this spells them out.
+// It's a LogLine, since a log would put a Text in quotes.
+Stats is Shown {
+  fn text(self) -> LogLine {
+    // With no `..`, this won't compile if a field is left out.
+    Stats {
+      target,
+      threads,
+      accepted,
+      waiting,
+      running,
+      blocked,
+      completed,
+      panicked,
+      handed_back,
+      oldest_wait,
+      waits,
+      started_late,
+    } = self
+
+    size: LogLine = "target: {target}, threads: {threads}"
+    live: LogLine = "waiting: {waiting}, running: {running}, blocked: {blocked}"
+    ended: LogLine = "completed: {completed}, panicked: {panicked}, handed_back: {handed_back}"
+    timing: LogLine = "oldest_wait: {oldest_wait}, waits: {waits}, started_late: {started_late}"
+    "Stats \{ {size}, accepted: {accepted}, {live}, {ended}, {timing} }"
+  }
+}
+
 // The answer to a worker that asks for a job. After `stop`, it's parked or the pool has closed.
 internal type Next<Job> = job(Taken<Job>) | ask_again | wait_for_memory | stop
 

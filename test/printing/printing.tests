@@ -39,3 +39,40 @@ test "the statistics while jobs wait, and after they've started late" {
     )
   }
 }
+
+// This program can print a record of its own by its parts, which is how Stats should read.
+data Stats {
+  target: Int,
+  threads: Int,
+  accepted: Int,
+  waiting: Int,
+  running: Int,
+  blocked: Int,
+  completed: Int,
+  panicked: Int,
+  handed_back: Int,
+  oldest_wait: Duration,
+  waits: [Size; 6],
+  started_late: Int,
+}
+
+test "any statistics read as a record of their fields" (stats: pool.Stats) {
+  plain = Stats {
+    target: stats.target,
+    threads: stats.threads,
+    accepted: stats.accepted,
+    waiting: stats.waiting,
+    running: stats.running,
+    blocked: stats.blocked,
+    completed: stats.completed,
+    panicked: stats.panicked,
+    handed_back: stats.handed_back,
+    oldest_wait: stats.oldest_wait,
+    waits: stats.waits,
+    started_late: stats.started_late,
+  }
+
+  line: LogLine = "{stats} and {[stats]}"
+  expect "{stats} and {[stats]}" == "{plain} and {[plain]}"
+  expect "{line}" == "{plain} and {[plain]}"
+}
