@@ -1,3 +1,5 @@
+import ./controller { Controller, Sample }
+
 fn entry(number: Size, cause: Cause = :started) -> Resize {
   Resize { number, at: Moment.epoch(), cause, threads: 5, target: 4, blocked: 1, waiting: 9 }
 }
@@ -23,7 +25,41 @@ test "an entry reads as a sentence" {
   before = Measurement { target: 4, jobs_per_second: 400.0 }
   after = Measurement { target: 5, jobs_per_second: 402.5 }
   expect explain(:retargeted(Change { from: 5, to: 4, reason: :reverted(before, after) }))
-    == "target 5 -> 4: going back, as 402.5 jobs/s at 5 lost to 400.0 jobs/s at 4"
+    == "target 5 -> 4: going back, as 402.5 jobs/s at 5 lost to 400.0 jobs/s at 4, "
+      + "since 5 threads needed 433.3"
   expect explain(:retargeted(Change { from: 4, to: 8, reason: :overrun(20) }))
     == "target 4 -> 8: late jobs started beyond it, and 20 are running"
+}
+
+// Gives a controller one busy second for each count, and explains what it did after the last.
+fn explain_last(take controller: Controller, completions: [Size]) -> Text {
+  var change: Change? = none
+  for completed in completions {
+    change = controller.observe(Sample { elapsed: 1s, completed, waiting: 100 })
+  }
+
+  explain(:retargeted(change else panic("the last sample changed nothing")))
+}
+
+test "when more threads lose though they're no slower, it says what they needed" {
+  expect explain_last(Controller.new(1, 64, target: 4), [600, 620])
+    == "target 5 -> 4: going back, as 620.0 jobs/s at 5 lost to 600.0 jobs/s at 4, "
+      + "since 5 threads needed 650.0"
+  expect explain_last(Controller.new(1, 64, target: 4), [600, 600])
+    == "target 5 -> 4: going back, as 600.0 jobs/s at 5 lost to 600.0 jobs/s at 4, "
+      + "since 5 threads needed 650.0"
+  expect explain_last(Controller.new(1, 8, target: 8), [1000, 1000, 1000, 990])
+    == "target 7 -> 5: going further, as 990.0 jobs/s at 7 won over 1000.0 jobs/s at 8, "
+      + "since 8 threads needed 1037.1"
+}
+
+test "when the faster count wins, the two rates are all that it says" {
+  expect explain_last(Controller.new(1, 64, target: 4), [600, 500])
+    == "target 5 -> 4: going back, as 500.0 jobs/s at 5 lost to 600.0 jobs/s at 4"
+  expect explain_last(Controller.new(1, 64, target: 4), [600, 700])
+    == "target 5 -> 7: going further, as 700.0 jobs/s at 5 won over 600.0 jobs/s at 4"
+  expect explain_last(Controller.new(1, 8, target: 8), [1000, 1000, 1000, 900])
+    == "target 7 -> 8: going back, as 900.0 jobs/s at 7 lost to 1000.0 jobs/s at 8"
+  expect explain_last(Controller.new(1, 8, target: 8), [1000, 1000, 1000, 1010])
+    == "target 7 -> 5: going further, as 1010.0 jobs/s at 7 won over 1000.0 jobs/s at 8"
 }
