@@ -1,5 +1,6 @@
 import random
 import tasks
+import ./history { Resize }
 
 // A machine whose throughput rises with each thread, up to `best` threads. Each thread beyond those
 // costs `crowding` of the throughput, and each sample is off by up to `noise`. Its jobs are so
@@ -282,4 +283,65 @@ test "an overrun starts the count toward a stall afresh" {
   var controller = Controller.new(1, 64, target: 4)
   stalls = stalls_in(edit controller, 12, n => Sample { ..busy_second(0), overran: n == 5 })
   expect stalls == [10]
+}
+
+// Reads the entry for a trial as a person would. Either the winner was faster, or the entry gives
+// the rate at which the controller would have chosen the loser.
+fn expect_explained(change: Change, before: Measurement, after: Measurement) {
+  was_kept = change.reason is :helped(_, _)
+  cause = history.Cause.retargeted(change)
+  entry = Resize {
+    number: 0,
+    at: Moment.epoch(),
+    cause,
+    threads: 1,
+    target: 2,
+    blocked: 3,
+    waiting: 4,
+  }
+
+  text = "{entry}"
+  (_, second) = text.cut_text(if was_kept { " won over " } else { " lost to " })
+  (_, ending) = (second else panic("no comparison")).cut_text(" jobs/s at {before.target}")
+  rest =
+    ending?.strip_suffix(" (threads 1, target 2, blocked 3, waiting 4)") else panic("no counts")
+
+  (winner, loser) = if was_kept { (after, before) } else { (before, after) }
+  if winner.jobs_per_second > loser.jobs_per_second {
+    expect rest == ""
+    return
+  }
+
+  expect rest.starts_with(", since {loser.target} threads needed ")
+  needed = rest.words().last()?.to_float() else panic("no rate")
+
+  // The rate is rounded to a tenth.
+  for (error, would_win) in [(-0.0501, false), (0.0501, true)] {
+    rival = Measurement { ..loser, jobs_per_second: needed + error }
+    has_won = if was_kept {
+      not is_improvement(rival, after)
+    } else {
+      is_improvement(before, rival)
+    }
+
+    expect has_won == would_win
+  }
+}
+
+test "the history explains the outcome of every trial" (seed: u64, target: ThreadCount) {
+  var controller = Controller.new(1, 254, target), rng = random.new(seed), trials = 0
+  elapsed = each(100ms, 7s, 1h)
+
+  // The counts are often tied, or close, or far apart. Each is enough for a measurement.
+  spread = each(2, 300, 3000)
+  for _ in 0..50 {
+    sample = Sample { elapsed, completed: 3000 + rng.below(spread), waiting: 1000 }
+    change = controller.observe(sample) else continue
+    if change.reason is :helped(before, after) | :reverted(before, after) {
+      expect_explained(change, before, after)
+      trials += 1
+    }
+  }
+
+  expect trials > 0
 }
