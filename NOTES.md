@@ -9,7 +9,7 @@ None.
 3. The pool never grows while nothing is waiting.
 4. Given the same measurements, the controller makes the same choices.
 5. My job isn't left waiting while the pool has room and memory to run it, and a worker that says it's blocked leaves room.
-6. The history explains every change in the pool's size.
+6. The history explains every change in the pool's size, and a rate that it says was needed is the one that the controller went by.
 7. Submitting a job is cheap: it never waits for a worker or for memory, and never starts a thread.
 8. A late job isn't left waiting while the pool is running, has memory, and has fewer jobs under way than its ceiling. A job that isn't late never starts beyond the target.
 9. Whatever the pool gives me to read, whether statistics, settings, history or a refusal, can be printed and logged by a program that has added the package.
@@ -25,6 +25,7 @@ None.
 - A stall raises the target by one, and needn't start a job.
 - The ceiling counts the threads that run jobs, stand-ins included, and not the supervisor.
 - The history keeps the latest 10,000 entries by default. They're numbered, so a reader can tell when some are gone.
+- An entry says what more threads needed just when the smaller count won and its rate, as measured, was no higher. Rates are rounded only for printing, to the nearest tenth. So two that read the same may not be tied, and a rate that fell just short may read the same as the one needed.
 - Shutdown lets the running jobs finish, and hands the waiting ones back.
 - A panic in `body` is a crash, and not a shutdown. It ends the program, and no job is handed back.
 - The last worker that's awake spins for up to `max_spin` before it sleeps. At zero it sleeps at once, and a negative one is ruled out.

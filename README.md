@@ -94,6 +94,12 @@ started a worker for a waiting job (threads 5, target 5, blocked 0, waiting 197)
 target 5 -> 7: going further, as 967.6 jobs/s at 5 won over 778.3 jobs/s at 4 (threads 5, target 7, blocked 0, waiting 197)
 ```
 
+When the smaller count wins although its rate is no higher, the entry gives the least rate at which the larger would have won:
+
+```text
+target 5 -> 4: going back, as 620.0 jobs/s at 5 lost to 600.0 jobs/s at 4, since 5 threads needed 650.0 (threads 5, target 4, blocked 0, waiting 197)
+```
+
 ## How long jobs wait
 A job's wait runs from when it's accepted until it starts. With or without `late_after`, `stats` has these, and a pool that's run again keeps its counts:
 
@@ -175,6 +181,7 @@ The proofs are checked for the job types in this folder's programs, and those in
 - That jobs which are put back wait oldest first, and that their worker pauses for 10 ms. We've never seen the runtime stop a call before its handler, so the tests imitate that.
 - That an idle pool frees its queue's room, and that `wait_until_idle` waits as long as it's told.
 - That the history blames the system only for a thread that it refused.
+- The history's wording, and that a rate which it says was needed is the one at which the controller's choice would have changed.
 - That a program that has added the package can print and log the statistics, settings, history and refusals. test/printing.sh tries every public type that's for reading.
 
 The figures under Speed were measured by hand, and no test checks them.

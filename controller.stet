@@ -239,8 +239,13 @@ fn is_improvement(before: Measurement, after: Measurement) -> Bool {
 }
 
 fn is_worthwhile(fewer: Measurement, more: Measurement) -> Bool {
-  growth = F64(more.target - fewer.target) / F64(fewer.target)
-  more.jobs_per_second >= fewer.jobs_per_second * (1.0 + growth * worthwhile_gain)
+  more.jobs_per_second >= rate_needed(more.target, to_beat: fewer)
+}
+
+// Returns the least rate at which `threads` win over a smaller count. The history quotes this.
+internal fn rate_needed(threads: ThreadCount, to_beat: Measurement) -> F64 {
+  growth = F64(threads - to_beat.target) / F64(to_beat.target)
+  to_beat.jobs_per_second * (1.0 + growth * worthwhile_gain)
 }
 
 // Moves the target by up to `stride`, or turns around if it's already at its limit.

@@ -1,5 +1,5 @@
 // The record of every change in a pool's thread count or target, with its cause.
-import ./controller { Change, Measurement }
+import ./controller { Change, Measurement, rate_needed }
 
 pub type Cause =
   | retargeted(Change)  // The controller moved the target. Threads then start or retire to suit it.
@@ -44,10 +44,20 @@ fn explain_change(change: Change) -> Text {
   match change.reason {
     :probing(latest) => "trying to beat {describe(latest)}"
     :helped(before, after) => "going further, as {describe(after)} won over {describe(before)}"
+      + explain_win(winner: after, loser: before)
     :reverted(before, after) => "going back, as {describe(after)} lost to {describe(before)}"
+      + explain_win(winner: before, loser: after)
     :stalled => "jobs are waiting and none is finishing"
     :overrun(running) => "late jobs started beyond it, and {running} are running"
   }
+}
+
+// More threads have to earn their place, so fewer can win without being faster. Otherwise the two
+// rates speak for themselves.
+fn explain_win(winner: Measurement, loser: Measurement) -> Text {
+  if winner.target >= loser.target or winner.jobs_per_second > loser.jobs_per_second { return "" }
+  needed = rate_needed(loser.target, to_beat: winner)
+  ", since {loser.target} threads needed {needed.to_fixed(1)}"
 }
 
 fn describe(measurement: Measurement) -> Text {
