@@ -1,21 +1,21 @@
 # Notes
 
 ## Open questions
-None.
+- **What should happen when I set a ceiling below the number of workers that the pool has?** The ticket accepts any ceiling in range, but rule 2 allows no more workers than the ceiling, and a job that's under way can't be stopped. For now rule 2 wins. The call succeeds, the target falls, and no job starts until the extra workers have left. But the ceiling itself, as `stats` gives it, is *held* at the number of workers, and comes down as they leave. The history's entry says so. If you'd rather see the new number at once, rule 2 and SPEC.md need an exception. Jobs would start at the same times either way.
 
 ## Rules that must always hold
 1. Every job that the pool accepts reaches my handler exactly once, or is handed back at shutdown, even when memory is short. A job that it refuses comes back at once, unchanged.
-2. There are never more workers than my ceiling, stand-ins included.
+2. There are never more workers than my ceiling, stand-ins included. No job starts while as many are under way as the ceiling that I last set.
 3. The pool never grows while nothing is waiting.
 4. Given the same measurements, the controller makes the same choices.
 5. My job isn't left waiting while the pool has room and memory to run it, and a worker that says it's blocked leaves room.
-6. The history explains every change in the pool's size, and a rate that it says was needed is the one that the controller went by.
+6. The history explains every change in the pool's size or its ceiling, and a rate that it says was needed is the one that the controller went by.
 7. Submitting a job is cheap: it never waits for a worker or for memory, and never starts a thread.
 8. A late job isn't left waiting while the pool is running, has memory, and has fewer jobs under way than its ceiling. A job that isn't late never starts beyond the target.
 9. Whatever the pool gives me to read, whether statistics, settings, history or a refusal, can be printed and logged by a program that has added the package.
 
 ## Other rules
-- Jobs start oldest first, late or not.
+- Jobs start oldest first, late or not, and whenever the ceiling is set.
 - A job's wait runs from when it's accepted until it starts, and it's late once that's `late_after` or longer. A job that goes back to the queue keeps its first time. Without the setting no job is late, and a value under 1 ms is ruled out.
 - A job starts as it becomes late, even beyond the target, on an idle worker if there is one. Nothing spins for that, and an idle pool doesn't wake for it.
 - Lateness adds one worker for a job at most, and none while there's too little memory to start it. A worker that has room under the target is started regardless. While a late job lacks memory, the pool looks again every 10 ms.
@@ -24,6 +24,10 @@ None.
 - A handler may say `take`, and its copy of the job counts as part of its call.
 - A stall raises the target by one, and needn't start a job.
 - The ceiling counts the threads that run jobs, stand-ins included, and not the supervisor.
+- The ceiling starts as `max_threads`, and can be set from `min_threads` to `max_threads` at any time. Any other number is refused. Neither that nor the number that was last set changes anything.
+- A target above a new ceiling falls to it, in the same history entry. A higher ceiling leaves the target alone, and starts the jobs that only the old one held back.
+- While the ceiling is held, each worker leaves as soon as it has no job, with an entry of its own. The idle ones are all woken for that, so those that stay begin their `idle_timeout` again. A new ceiling replaces the one that it was coming down to, which is the old one in the new entry.
+- When the ceiling changes, the controller drops its measurement and any trial, without going back, and doesn't measure that interval. It does so again when a worker leaves to lower the ceiling. It still counts toward a stall, and follows late jobs, as it would have.
 - The history keeps the latest 10,000 entries by default. They're numbered, so a reader can tell when some are gone.
 - An entry says what more threads needed just when the smaller count won and its rate, as measured, was no higher. Rates are rounded only for printing, to the nearest tenth. So two that read the same may not be tied, and a rate that fell just short may read the same as the one needed.
 - Shutdown lets the running jobs finish, and hands the waiting ones back.
@@ -40,4 +44,4 @@ None.
 - Unless a late job started beyond the target in it, the controller ignores any interval that ends with the queue empty, or in which it was ever empty and no job was refused by a full queue. So a pool whose queue refuses nothing, starts no job late, and is emptied in every interval, keeps its target, even if more threads would empty it sooner. The target stays as it is while the pool is idle, though the workers retire.
 - If the system refuses a worker's thread, the history says so, the jobs go on waiting, and the pool tries again every 10 ms. If it refuses the supervisor's, `run` fails with `NoThreads`.
 - A task in `wait_until_idle` also returns true once the shutdown has handed back the last waiting jobs.
-- A pool can be run again after it has shut down, and keeps its target, counts and history.
+- A pool can be run again after it has shut down, and keeps its ceiling, target, counts and history.
