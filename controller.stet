@@ -66,6 +66,8 @@ pub type Controller {
   pub readonly maximum: ThreadCount,
   pub readonly target: ThreadCount,
   window: Window = Window {},
+  // Whether the next sample's interval began before the last measurement was dropped.
+  is_interval_stale: Bool = false,
   // During a trial, this is the measurement of the target that it left.
   baseline: Measurement? = none,
   direction: Direction = :up,
@@ -114,6 +116,31 @@ pub fn Controller.new(
   Controller { minimum, maximum, target }
 }
 
+// Moves the highest target, and the target too if that's now above it.
+internal fn Controller.set_maximum(edit self, maximum: ThreadCount) uses nothing {
+  require maximum >= @minimum
+  claim @maximum == maximum and @minimum == old @minimum and @target == min(old @target, maximum)
+  claim @baseline is none and @window == Window {} and @is_interval_stale
+
+  @drop_measurement()
+  @target = min(@target, maximum)
+  @maximum = maximum
+}
+
+// Forgets what has been measured, even of the interval that's under way. A trial ends where it is.
+internal fn Controller.drop_measurement(edit self) uses nothing {
+  claim identical(self, Controller {
+    ..old self,
+    baseline: none,
+    window: Window {},
+    is_interval_stale: true,
+  })
+
+  @baseline = none
+  @window = Window {}
+  @is_interval_stale = true
+}
+
 // Takes the next interval's sample, and returns the change that it made to the target, if any.
 pub fn Controller.observe(edit self, sample: Sample) -> Change? uses nothing {
   claim if sample.waiting == 0 { @target == old @target }
@@ -138,6 +165,14 @@ pub fn Controller.observe(edit self, sample: Sample) -> Change? uses nothing {
     @target == max(old @target, min(sample.running + 1, min(2 * old @target, @maximum)))
   }
 
+  // A stale interval isn't measured, so it can't begin a trial or end one.
+  claim if old @is_interval_stale and result is some(change) {
+    change.reason is :stalled | :overrun(_)
+  }
+
+  claim not @is_interval_stale
+
+  is_stale = replace(edit @is_interval_stale, false)
   if sample.overran { return @follow_overrun(sample) }
 
   // A short queue often runs dry, even while the pool is refusing most of its jobs.
@@ -159,6 +194,7 @@ pub fn Controller.observe(edit self, sample: Sample) -> Change? uses nothing {
 
   if sample.completed == 0 { @silence += 1 } else { @silence = 0 }
   if @silence >= @patience and @target + sample.blocked < @maximum { return @relieve_stall() }
+  if is_stale { return none }
 
   latest = try @measure(sample)
   if @baseline.take() is some(before) { return @judge_trial(before, latest) }

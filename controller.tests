@@ -285,6 +285,45 @@ test "an overrun starts the count toward a stall afresh" {
   expect stalls == [10]
 }
 
+test "a new maximum moves the target only if that's above it" {
+  (maximum, target) = each((2, 2), (5, 5), (6, 6), (7, 6), (64, 6))
+  var controller = Controller.new(2, 8, target: 6)
+  controller.set_maximum(maximum)
+  expect controller.target == target
+
+  // From there it climbs to the new maximum, and no higher.
+  expect drive(edit controller, Machine { best: 100 }, 40).max() == maximum
+}
+
+test "a new maximum drops the trial, without going back" {
+  var controller = Controller.new(1, 64, target: 8)
+  expect controller.observe(busy_second(1000))?.to == 9
+  controller.set_maximum(each(10, 100))
+  expect controller.observe(busy_second(500)) is none
+  nine = Measurement { target: 9, jobs_per_second: 500.0 }
+  expect controller.observe(busy_second(500)) == Change { from: 9, to: 10, reason: :probing(nine) }
+}
+
+test "a measurement doesn't include the interval of a new maximum, or those before it" {
+  var controller = Controller.new(1, 64, target: 4)
+  expect controller.observe(busy_second(31)) is none
+  controller.set_maximum(12)
+  expect controller.observe(busy_second(each(0, 9000))) is none
+  measured = Measurement { target: 4, jobs_per_second: 400.0 }
+  expect controller.observe(busy_second(400))?.reason == :probing(measured)
+}
+
+test "a maximum that keeps changing hides neither a stall nor an overrun" {
+  var controller = Controller.new(1, 64, target: 4), reasons = List<Reason?>()
+  for number in 1..=6 {
+    controller.set_maximum(10 + number)
+    sample = if number < 6 { busy_second(0) } else { overrun(waiting: 10, running: 7) }
+    reasons.push(controller.observe(sample)?.reason)
+  }
+
+  expect reasons == [none, none, none, none, :stalled, :overrun(7)]
+}
+
 // Reads the entry for a trial as a person would. Either the winner was faster, or the entry gives
 // the rate at which the controller would have chosen the loser.
 fn expect_explained(change: Change, before: Measurement, after: Measurement) {
