@@ -14,6 +14,9 @@ pub type Activity = absent | looking | running | blocked(Size) | parked
 
 pub type Roster {
   pub readonly ceiling: Size,
+  // The ceiling that was last set. If there were more workers than that, `ceiling` is held at their
+  // number, and comes down to this as they go.
+  pub readonly wanted_ceiling: Size,
   pub readonly activities: [Activity; 256] = [Activity.absent; 256],
   // A worker counts from the moment that it's decided on, before its thread has arrived.
   pub readonly starting: Size = 0,
@@ -24,6 +27,7 @@ pub type Roster {
   pub readonly parked: List<ThreadId> = [],
 }
   claim @starting + @activities.count(activity => activity is not :absent) <= @ceiling
+  claim @ceiling == max(@wanted_ceiling, @starting + @looking + @running + @blocked + @parked.size)
   claim @activities.count(activity => activity is not :absent)
     == @looking + @running + @blocked + @parked.size
   claim @looking == @activities.count(activity => activity is :looking)
@@ -35,7 +39,9 @@ pub type Roster {
 
   // `reserve` is the only way to grow.
   claim every pub method except [reserve] { @size() <= (old self).size() }
-  claim every pub method { @ceiling == old @ceiling }
+  claim every pub method except [set_ceiling] {
+    @wanted_ceiling == old @wanted_ceiling and @ceiling <= old @ceiling
+  }
 
   // A parked worker is asleep, so it can only be put to work by a step that says whom to wake.
   claim every pub method except [call, unpark_all] {
@@ -45,10 +51,20 @@ pub type Roster {
   }
 
 pub fn Roster.new(ceiling: Size) -> Roster {
-  claim result.ceiling == ceiling and result.size() == 0
+  claim result.ceiling == ceiling and result.wanted_ceiling == ceiling and result.size() == 0
 
-  Roster { ceiling }
+  Roster { ceiling, wanted_ceiling: ceiling }
 }
+
+pub fn Roster.set_ceiling(edit self, ceiling: Size) {
+  claim identical(self, Roster { ..old self, wanted_ceiling: ceiling, ceiling: @ceiling })
+
+  @ceiling = max(ceiling, @size())
+  @wanted_ceiling = ceiling
+}
+
+// Whether there are more workers than the ceiling that was last set.
+pub fn Roster.has_surplus(self) -> Bool { @ceiling > @wanted_ceiling }
 
 pub fn Roster.size(self) -> Int {
   claim result == @starting + @activities.count(activity => activity is not :absent)
@@ -97,6 +113,7 @@ pub fn Roster.reserve(edit self, waiting: Size, target: Size) -> Bool {
 pub fn Roster.unreserve(edit self) {
   require @starting > 0
 
+  if @has_surplus() { @ceiling -= 1 }
   @starting -= 1
 }
 
@@ -195,6 +212,7 @@ fn Roster.unpark_latest(edit self) -> ThreadId? {
 pub fn Roster.leave(edit self, id: ThreadId) {
   require @activities[id] is :looking
 
+  if @has_surplus() { @ceiling -= 1 }
   @looking -= 1
   @activities[id] = :absent
 }
@@ -206,6 +224,7 @@ pub fn Roster.retire(edit self, id: ThreadId, minimum: Size) -> Bool {
 
   if @size() <= minimum { return false }
   position = @parked.find(id) else return false
+  if @has_surplus() { @ceiling -= 1 }
   @parked.remove(position)
   @activities[id] = :absent
   true

@@ -79,3 +79,28 @@ test "a worker is blocked until its last blocking call ends" {
   roster.unblock(1)
   expect roster.blocked == 0 and roster.running == 1
 }
+
+test "a new ceiling that the workers fit under applies at once" {
+  ceiling = each(2..7)
+  var roster = busy_roster(2, ceiling: 4)
+  roster.set_ceiling(ceiling)
+  expect roster.ceiling == ceiling and not roster.has_surplus()
+  while roster.reserve(waiting: 9, target: 9) {}
+  expect roster.size() == ceiling
+}
+
+test "a ceiling below the workers comes down as they go, however they go" {
+  var roster = busy_roster(4, ceiling: 8)
+  expect roster.reserve(waiting: 1, target: 8)
+  roster.set_ceiling(2)
+  expect roster.ceiling == 5 and roster.has_surplus()
+  roster.unreserve()
+  expect roster.ceiling == 4 and not roster.reserve(waiting: 9, target: 8)
+  roster.finish_and_park(4)
+  expect roster.retire(4, minimum: 1) and roster.ceiling == 3
+  for id in [u8(3), 2] {
+    _ = roster.end_job(id)
+    roster.leave(id)
+    expect roster.ceiling == 2 and not roster.has_surplus()
+  }
+}
