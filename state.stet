@@ -134,6 +134,8 @@ pub data Stats {
   waits: [Size; 6],
   // How many of those were late.
   started_late: Int,
+  // The most workers that there may be.
+  ceiling: Int,
 }
 
 // Another package can't print a record by its parts if one is an array, so this spells them out.
@@ -154,13 +156,14 @@ Stats is Shown {
       oldest_wait,
       waits,
       started_late,
+      ceiling,
     } = self
 
     size: LogLine = "target: {target}, threads: {threads}"
     live: LogLine = "waiting: {waiting}, running: {running}, blocked: {blocked}"
     ended: LogLine = "completed: {completed}, panicked: {panicked}, handed_back: {handed_back}"
     timing: LogLine = "oldest_wait: {oldest_wait}, waits: {waits}, started_late: {started_late}"
-    "Stats \{ {size}, accepted: {accepted}, {live}, {ended}, {timing} }"
+    "Stats \{ {size}, accepted: {accepted}, {live}, {ended}, {timing}, ceiling: {ceiling} }"
   }
 }
 
@@ -230,8 +233,9 @@ pub fn Pool.submit(edit self, take job: Job) fails Refused<Job> uses Clock, task
 }
 
 pub fn Pool.stats(self) -> Stats uses Clock {
-  claim result.threads <= @settings.max_threads
-  claim @settings.min_threads <= result.target <= @settings.max_threads
+  claim result.threads <= result.ceiling <= @settings.max_threads
+  claim @settings.min_threads <= result.target <= result.ceiling
+  claim result.ceiling == max(@roster.wanted_ceiling, result.threads)
   claim result.accepted
     == result.waiting
       + result.running
@@ -272,6 +276,7 @@ pub fn Pool.stats(self) -> Stats uses Clock {
     },
     waits: @backlog.waits.counts(@backlog.started()),
     started_late: @backlog.waits.late_count(@backlog.started()),
+    ceiling: @roster.ceiling,
   }
 }
 

@@ -15,7 +15,8 @@ fn expect_stats(expected: Str) {
 test "a new pool's statistics" with Jobs = pool.Pool<Int>.new(Settings { initial_threads: 4 }) {
   expect_stats(
     "Stats \{ target: 4, threads: 0, accepted: 0, waiting: 0, running: 0, blocked: 0, completed: 0, "
-      + "panicked: 0, handed_back: 0, oldest_wait: 0s, waits: [0, 0, 0, 0, 0, 0], started_late: 0 }"
+      + "panicked: 0, handed_back: 0, oldest_wait: 0s, waits: [0, 0, 0, 0, 0, 0], started_late: 0, "
+      + "ceiling: 64 }"
   )
 }
 
@@ -28,14 +29,16 @@ test "the statistics while jobs wait, and after they've started late" {
       _ = tasks.sleep(15ms)
       expect_stats(
         "Stats \{ target: 2, threads: 2, accepted: 5, waiting: 3, running: 2, blocked: 0, completed: 0, "
-          + "panicked: 0, handed_back: 0, oldest_wait: 15ms, waits: [2, 0, 0, 0, 0, 0], started_late: 0 }"
+          + "panicked: 0, handed_back: 0, oldest_wait: 15ms, waits: [2, 0, 0, 0, 0, 0], started_late: 0, "
+          + "ceiling: 8 }"
       )
       expect pool.wait_until_idle(Jobs)
     })
 
     expect_stats(
       "Stats \{ target: 2, threads: 0, accepted: 5, waiting: 0, running: 0, blocked: 0, completed: 5, "
-        + "panicked: 0, handed_back: 0, oldest_wait: 0s, waits: [2, 0, 3, 0, 0, 0], started_late: 3 }"
+        + "panicked: 0, handed_back: 0, oldest_wait: 0s, waits: [2, 0, 3, 0, 0, 0], started_late: 3, "
+        + "ceiling: 8 }"
     )
   }
 }
@@ -54,6 +57,7 @@ data Stats {
   oldest_wait: Duration,
   waits: [Size; 6],
   started_late: Int,
+  ceiling: Int,
 }
 
 test "any statistics read as a record of their fields" (stats: pool.Stats) {
@@ -70,6 +74,7 @@ test "any statistics read as a record of their fields" (stats: pool.Stats) {
     oldest_wait: stats.oldest_wait,
     waits: stats.waits,
     started_late: stats.started_late,
+    ceiling: stats.ceiling,
   }
 
   line: LogLine = "{stats} and {[stats]}"
