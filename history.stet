@@ -1,4 +1,4 @@
-// The record of every change in a pool's thread count or target, with its cause.
+// The record of every change in a pool's thread count, target or ceiling, with its cause.
 import ./controller { Change, Measurement, rate_needed }
 
 pub type Cause =
@@ -9,6 +9,8 @@ pub type Cause =
   | start_refused       // The system had no thread for the worker that was just counted.
   | retired             // A worker had no job for `idle_timeout`.
   | shut_down           // A worker left because the pool closed.
+  // The program set the ceiling, which it had last set to `from`. A target above `to` fell to it.
+  | ceiling_set(from: Int, to: Int)
 
 // The counts are as they stood just after the change.
 pub data Resize {
@@ -24,8 +26,15 @@ pub data Resize {
 
 Resize is Shown {
   fn text(self) -> Text {
-    "{explain(@cause)} (threads {@threads}, target {@target}, blocked {@blocked}, waiting {@waiting})"
+    counts = "threads {@threads}, target {@target}, blocked {@blocked}, waiting {@waiting}"
+    "{explain(@cause)}{explain_hold(self)} ({counts})"
   }
+}
+
+// The ceiling is never below the number of workers, so it may not have got to where it was set.
+fn explain_hold(entry: Resize) -> Text {
+  is_held = entry.cause is :ceiling_set(_, to) and entry.threads > to
+  if is_held { ", but held at {entry.threads} until workers leave" } else { "" }
 }
 
 fn explain(cause: Cause) -> Text {
@@ -37,6 +46,7 @@ fn explain(cause: Cause) -> Text {
     :start_refused => "the system refused a thread"
     :retired => "an idle worker retired"
     :shut_down => "a worker left at shutdown"
+    :ceiling_set(from, to) => "ceiling {from} -> {to}: set by the program"
   }
 }
 

@@ -31,6 +31,13 @@ test "an entry reads as a sentence" {
     == "target 4 -> 8: late jobs started beyond it, and 20 are running"
 }
 
+test "a new ceiling's entry says if there are too many workers for it" {
+  counts = "(threads 5, target 4, blocked 1, waiting 9)"
+  expect "{entry(0, :ceiling_set(8, 5))}" == "ceiling 8 -> 5: set by the program {counts}"
+  expect "{entry(0, :ceiling_set(8, 4))}"
+    == "ceiling 8 -> 4: set by the program, but held at 5 until workers leave {counts}"
+}
+
 // Gives a controller one busy second for each count, and explains what it did after the last.
 fn explain_last(take controller: Controller, completions: [Size]) -> Text {
   var change: Change? = none

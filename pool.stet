@@ -45,6 +45,15 @@ NoThreads is Shown {
   fn text(self) -> LogLine { "the pool couldn't start a thread" }
 }
 
+// A ceiling was refused, since it's outside the limits in the pool's settings.
+pub data BadCeiling { ceiling: Int, min_threads: Int, max_threads: Int }
+
+BadCeiling is Shown {
+  fn text(self) -> LogLine {
+    "the pool's ceiling has to be from {@min_threads} to {@max_threads}, and not {@ceiling}"
+  }
+}
+
 // Runs the pool for as long as `body` lasts, and then returns or fails as `body` did. Meanwhile any
 // thread may submit jobs, and workers lend each one to `handle`, oldest first. A panic in
 // `handle` is logged, and ends only that job. One in `body` ends the program, and loses the waiting

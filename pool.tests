@@ -90,22 +90,28 @@ fn is_each_job_settled_once() -> Bool {
 }
 
 // Replays the history of a pool that has shut down. Returns whether its entries account for every
-// change, and show that the pool kept to its ceiling and grew only while jobs were waiting.
+// change, and show that the pool grew only under its ceiling and while jobs were waiting.
 fn is_history_sound(first_target: Int, ceiling: Int) -> Bool {
-  var threads = 0, target = first_target
+  var threads = 0, target = first_target, last_set = ceiling
   for number, entry in Jobs.history(0) {
     has_grown = entry.threads > threads or entry.target > target
+    if entry.threads > max(threads, last_set) { return false }
     match entry.cause {
       :started | :stand_in | :late_job(_) => threads += 1
       :start_refused | :retired | :shut_down => threads -= 1
       :retargeted(change) => target += change.to - change.from
+      :ceiling_set(from, to) => {
+        if from != last_set or to == from { return false }
+        (last_set, target) = (to, min(target, to))
+      }
     }
 
     if (entry.number, entry.threads, entry.target) != (number, threads, target) { return false }
-    if threads > ceiling or (has_grown and entry.waiting == 0) { return false }
+    if threads > ceiling or target > last_set or (has_grown and entry.waiting == 0) { return false }
   }
 
-  threads == 0 and Jobs.stats().threads == 0 and Jobs.stats().target == target
+  stats = Jobs.stats()
+  threads == 0 and (stats.threads, stats.target, stats.ceiling) == (0, target, last_set)
 }
 
 test "one worker runs the jobs in order" with Jobs = fixed_pool(1) {
@@ -1510,5 +1516,126 @@ test "submits wake the supervisor about once in each late_after, however many th
     )
 
     expect Jobs.reserve_worker.calls.size <= 10 and Jobs.stats().started_late == 0
+  }
+}
+
+fn history_lines() -> List<Text> { Jobs.history(0).map(entry => "{entry}") }
+
+test "a lower ceiling takes the target down with it" with Jobs = pool_of(6, ceiling: 8) {
+  sim.set_max_delay(0ms)
+  start = now()
+  run_jobs(() => {
+    Jobs.set_ceiling(3)
+    expect Jobs.stats().target == 3 and "{Jobs.stats()}".ends_with("started_late: 0, ceiling: 3 }")
+    expect history_lines()
+      == ["ceiling 8 -> 3: set by the program (threads 0, target 3, blocked 0, waiting 0)"]
+    submit_jobs(5, takes: 100ms)
+    expect wait_until_idle(Jobs)
+  })
+
+  expect start_times(start) == [0ms, 0ms, 0ms, 100ms, 100ms]
+  expect is_history_sound(first_target: 6, ceiling: 8)
+}
+
+test "stand-ins stop at a lower ceiling, and start when it's raised"
+    with Jobs = pool_of(2, ceiling: 8) {
+  sim.set_max_delay(0ms)
+  (second_ceiling, later) = each((3, 100ms), (8, 40ms))
+  start = now()
+  run_jobs(() => {
+    Jobs.set_ceiling(3)
+    for id in 0..6 { submit(Job { id, takes: 100ms, blocks: true }) }
+    pause(40ms)
+    Jobs.set_ceiling(second_ceiling)
+    expect wait_until_idle(Jobs)
+  })
+
+  expect start_times(start) == [0ms, 0ms, 0ms, later, later, later] and Jobs.stats().target == 2
+}
+
+test "late jobs stop at a lower ceiling, and start when it's raised"
+    with Jobs = punctual_pool(1, ceiling: 8, late_after: 20ms) {
+  sim.set_max_delay(0ms)
+  start = now()
+  run_jobs(() => {
+    Jobs.set_ceiling(2)
+    submit_jobs(4, takes: 300ms)
+    pause(50ms)
+    Jobs.set_ceiling(3)
+    expect wait_until_idle(Jobs)
+  })
+
+  expect start_times(start) == [0ms, 20ms, 50ms, 300ms]
+}
+
+test "a ceiling that's out of range, or no different, changes nothing" {
+  with Jobs = Pool<Job>.new(Settings { min_threads: 2, max_threads: 8, sample_interval: 1h }) {
+    for ceiling in [0, 1, 9, -1, Int.min_value(), Int.max_value()] {
+      expect Jobs.set_ceiling(ceiling) fails BadCeiling(refusal)
+        and "{refusal}" == "the pool's ceiling has to be from 2 to 8, and not {ceiling}"
+    }
+
+    Jobs.set_ceiling(8)
+    expect Jobs.stats().ceiling == 8 and Jobs.history(0) == []
+    Jobs.set_ceiling(2)
+    expect Jobs.stats().ceiling == 2
+  }
+}
+
+test "a job can set the ceiling, and a pool that's run again keeps it"
+    with Jobs = pool_of(2, ceiling: 8) {
+  run(Jobs, handle: _ => Jobs.set_ceiling(3) catch _ {}, hand_back: _ => {}, body: () => {
+    submit(Job { id: 0 })
+    expect wait_until_idle(Jobs)
+  })
+
+  run_jobs(() => expect Jobs.stats().ceiling == 3)
+  Jobs.set_ceiling(5)
+  run_jobs(() => expect Jobs.stats().ceiling == 5)
+  expect is_history_sound(first_target: 2, ceiling: 8)
+}
+
+fn highest_target() -> Int? { Jobs.history(0).map(entry => entry.target).max() }
+
+test "the target climbs to a lower ceiling, and on when that's raised" {
+  sim.set_max_delay(0ms)
+  with Jobs = Pool<Job>.new(Settings { initial_threads: 4, max_threads: 16 }) {
+    run_jobs(() => {
+      Jobs.set_ceiling(6)
+      submit_jobs(20_000, takes: 10ms)
+      pause(3s)
+      Jobs.set_ceiling(16)
+      expect highest_target() == 6
+      pause(5s)
+      expect highest_target() == 16
+    })
+
+    expect is_history_sound(first_target: 4, ceiling: 16)
+  }
+}
+
+test "a new ceiling drops the trial that's under way, but the same ceiling doesn't" {
+  sim.set_max_delay(0ms)
+  ceiling = each(12, 16)
+  with Jobs = Pool<Job>.new(Settings { initial_threads: 4, max_threads: 16 }) {
+    run_jobs(() => {
+      submit_jobs(20_000, takes: 10ms)
+      while Jobs.stats().target == 4 { pause(7ms) }
+      Jobs.set_ceiling(ceiling)
+      expect Jobs.stats().target == 5
+      pause(1s)
+    })
+
+    changes = causes().filter_map(cause => if cause is :retargeted(change) { change } else { none })
+    expect (changes[0].from, changes[0].to, changes[1].from) == (4, 5, 5)
+    if ceiling == 16 {
+      expect changes[1].reason is :helped(before, _) and before.target == 4
+    } else {
+      expect changes[1].reason is :probing(latest) and latest.target == 5
+      expect changes.all(change => match change.reason {
+        :helped(before, _) | :reverted(before, _) => before.target != 4
+        else => true
+      })
+    }
   }
 }

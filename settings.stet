@@ -11,7 +11,7 @@ pub type WaitLimit = Duration where it >= 1ms
 pub data Settings {
   // The pool never aims for fewer threads than this, and this many are kept when they're idle.
   min_threads: ThreadCount = 1,
-  // The ceiling on workers, stand-ins included.
+  // The first ceiling on workers, stand-ins included, and the highest that can be set.
   max_threads: ThreadCount = 64,
   // The pool's first target. If it's none, that's the number of cores, within the two limits above.
   initial_threads: ThreadCount? = none,

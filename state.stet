@@ -32,10 +32,14 @@ pub port type Pool<Job: Owned> {
   retired_threads: [Bool; 256] = [false; 256],
 }
   // The workers and the target keep to the limits that the user set.
-  claim @roster.ceiling == @settings.max_threads and @backlog.limit == @settings.max_waiting
+  claim @roster.ceiling <= @settings.max_threads and @backlog.limit == @settings.max_waiting
   claim @backlog.waits.late_after == @settings.late_after
   claim @controller.minimum == @settings.min_threads
-    and @controller.maximum == @settings.max_threads
+    and @controller.maximum == @roster.wanted_ceiling
+
+  claim every method except [set_ceiling] {
+    @roster.wanted_ceiling == old @roster.wanted_ceiling and @roster.ceiling <= old @roster.ceiling
+  }
 
   // So does the history.
   claim @resizes.limit == @settings.history_limit
@@ -58,9 +62,13 @@ pub port type Pool<Job: Owned> {
     }
   }
 
-  // Each change of size adds one entry to the history, which explains it. Nothing else does.
+  // Each change of size or ceiling adds one entry to the history, which explains it. Nothing else
+  // does.
   claim every method {
-    if @roster.size() != (old self).roster.size() or @controller.target != old @controller.target {
+    if @roster.size() != (old self).roster.size()
+        or @controller.target != old @controller.target
+        or @roster.ceiling != old @roster.ceiling
+        or @roster.wanted_ceiling != old @roster.wanted_ceiling {
       @resizes.count == old @resizes.count + 1
         and @resizes.latest() is some(entry)
         and explains(entry, old self, self)
@@ -134,7 +142,7 @@ pub data Stats {
   waits: [Size; 6],
   // How many of those were late.
   started_late: Int,
-  // The most workers that there may be.
+  // The most workers that there may be. It's what was last set, or `threads` while that's more.
   ceiling: Int,
 }
 
@@ -173,6 +181,7 @@ internal type Next<Job> = job(Taken<Job>) | ask_again | wait_for_memory | stop
 pub fn Pool.new(settings: Settings = Settings {}) -> Pool<Job> uses tasks {
   claim result.settings == settings and result.backlog.accepted() == 0 and result.is_dispatched()
   claim result.completed() == 0 and result.panicked == 0 and result.backlog.handed_back == 0
+  claim result.roster.wanted_ceiling == settings.max_threads
 
   new_pool(settings, jobs_per_batch)
 }
@@ -232,6 +241,35 @@ pub fn Pool.submit(edit self, take job: Job) fails Refused<Job> uses Clock, task
   @dispatch()
 }
 
+// Sets the ceiling on workers, or fails if it isn't from `min_threads` to `max_threads`. It never
+// waits. If there are more workers than that, the ceiling comes down as they leave.
+pub fn Pool.set_ceiling(edit self, ceiling: Int) fails BadCeiling uses Clock, tasks {
+  spec is_new = ceiling != old @roster.wanted_ceiling
+
+  claim succeeds == (@settings.min_threads <= ceiling <= @settings.max_threads)
+  claim if succeeds and is_new {
+    @roster.wanted_ceiling == ceiling
+      and @controller.target == min(old @controller.target, ceiling)
+      and Controller.set_maximum called
+  } else {
+    identical(self, old self)
+  }
+
+  claim every id: ThreadId { @roster.is_undisturbed(old @roster, id) }
+
+  Settings { min_threads, max_threads, .. } = @settings
+  if ceiling < min_threads or ceiling > max_threads {
+    fail BadCeiling { ceiling, min_threads, max_threads }
+  }
+
+  from = @roster.wanted_ceiling
+  if ceiling == from { return }
+  @roster.set_ceiling(ceiling)
+  @controller.set_maximum(ceiling)
+  @resizes.add(@entry_for(:ceiling_set(from, ceiling)))
+  @dispatch()
+}
+
 pub fn Pool.stats(self) -> Stats uses Clock {
   claim result.threads <= result.ceiling <= @settings.max_threads
   claim @settings.min_threads <= result.target <= result.ceiling
@@ -285,8 +323,8 @@ fn Pool.completed(self) -> Int {
   @backlog.started() - @roster.running - @roster.blocked - @panicked
 }
 
-// Returns the changes in the pool's size, oldest first, from the entry whose number is `since`.
-// Only the latest `history_limit` are kept.
+// Returns the changes in the pool's size and ceiling, oldest first, from the entry whose number is
+// `since`. Only the latest `history_limit` are kept.
 pub fn Pool.history(self, since: Size) -> List<Resize> {
   claim result.size == max(min(@resizes.count - since, @settings.history_limit), 0)
   claim every at, entry in result { entry.number == @resizes.count - result.size + at }
@@ -336,7 +374,7 @@ fn Pool.dispatch(edit self) {
 fn Pool.is_holding_back(self) -> Bool {
   @backlog.is_open
     and @roster.running >= @controller.target
-    and @roster.running + @roster.blocked < @settings.max_threads
+    and @roster.running + @roster.blocked < @roster.ceiling
     and @roster.looking + @roster.starting == 0
 }
 
@@ -368,7 +406,7 @@ spec fn Pool.is_dispatched(self) -> Bool {
     @roster.looking > 0
       or @roster.starting > 0
       or @is_supervisor_called
-      or @roster.running + @roster.blocked == @settings.max_threads
+      or @roster.running + @roster.blocked == @roster.ceiling
   }
 
   // Or a job that could become late, with no thread on its way and none due to look.
@@ -380,7 +418,7 @@ spec fn Pool.is_dispatched(self) -> Bool {
       or @roster.starting > 0
       or @is_supervisor_called
       or @alarm is not none
-      or @roster.running + @roster.blocked == @settings.max_threads
+      or @roster.running + @roster.blocked == @roster.ceiling
   }
 
   waiting = @backlog.size()
@@ -419,10 +457,17 @@ spec fn explains<Job: Owned>(entry: Resize, before: Pool<Job>, after: Pool<Job>)
       and after.roster.parked.size < before.roster.parked.size
       and entry.threads >= after.settings.min_threads
     :shut_down => added == -1 and not after.backlog.is_open
+    :ceiling_set(from, to) => added == 0
+      and from == before.roster.wanted_ceiling
+      and to == after.roster.wanted_ceiling
+      and entry.target == min(before.controller.target, to)
   }
 
   is_cause_right
-    and (entry.cause is :retargeted(_) or after.controller.target == before.controller.target)
+    and (entry.cause is :retargeted(_) | :ceiling_set(_, _)
+      or after.controller.target == before.controller.target)
+    and (entry.cause is :ceiling_set(_, _)
+      or after.roster.wanted_ceiling == before.roster.wanted_ceiling)
     and entry.threads == after.roster.size()
     and entry.target == after.controller.target
     and entry.blocked == after.roster.blocked
@@ -787,12 +832,12 @@ fn Pool.attend_to_late_job(edit self, has_memory: Bool, now: MonotonicTime) -> B
 
   // For this one job, the ceiling takes the place of the target.
   @alarm = none
-  if @roster.call(waiting: 1, target: @settings.max_threads) is some(id) {
+  if @roster.call(waiting: 1, target: @roster.ceiling) is some(id) {
     wake(@worker_signals[id])
     return false
   }
 
-  if has_memory and @roster.reserve(waiting: 1, target: @settings.max_threads) {
+  if has_memory and @roster.reserve(waiting: 1, target: @roster.ceiling) {
     @resizes.add(@entry_for(:late_job(waited)))
     return true
   }

@@ -41,7 +41,8 @@ fn run_threads<Job: Owned, R: Copy + Owned, E: Copy>(
   handle: concurrent fn(Job),
   body: concurrent fn() -> R fails E,
 ) -> Ending<R, E>? {
-  // The roster keeps to the ceiling, and so does the runtime, whose limit includes the supervisor.
+  // The roster keeps to the ceiling. The runtime keeps to the highest that can be set, and its
+  // limit includes the supervisor.
   with Crew = cores.Crew<Role>.new(pool.settings().max_threads + 1), Memory = ProcessMemory {} {
     cores.with_threads(
       Crew,
