@@ -8,6 +8,7 @@ pub type Cause =
   | late_job(Duration)  // Only lateness allowed this worker. The oldest job had waited this long.
   | start_refused       // The system had no thread for the worker that was just counted.
   | retired             // A worker had no job for `idle_timeout`.
+  | dismissed           // A worker left because a lower ceiling had been set, which let it fall.
   | shut_down           // A worker left because the pool closed.
   // The program set the ceiling, which it had last set to `from`. A target above `to` fell to it.
   | ceiling_set(from: Int, to: Int)
@@ -45,6 +46,7 @@ fn explain(cause: Cause) -> Text {
     :late_job(waited) => "started a worker for a late job, which had waited {waited}"
     :start_refused => "the system refused a thread"
     :retired => "an idle worker retired"
+    :dismissed => "a worker left to lower the ceiling"
     :shut_down => "a worker left at shutdown"
     :ceiling_set(from, to) => "ceiling {from} -> {to}: set by the program"
   }

@@ -99,6 +99,7 @@ fn is_history_sound(first_target: Int, ceiling: Int) -> Bool {
     match entry.cause {
       :started | :stand_in | :late_job(_) => threads += 1
       :start_refused | :retired | :shut_down => threads -= 1
+      :dismissed => if threads > last_set { threads -= 1 } else { return false }
       :retargeted(change) => target += change.to - change.from
       :ceiling_set(from, to) => {
         if from != last_set or to == from { return false }
@@ -1637,5 +1638,117 @@ test "a new ceiling drops the trial that's under way, but the same ceiling doesn
         else => true
       })
     }
+  }
+}
+
+test "a ceiling below the jobs under way cuts none short, and comes down as they end"
+    with Jobs = pool_of(4, ceiling: 8) {
+  sim.set_max_delay(0ms)
+  start = now()
+  run_jobs(() => {
+    for id in 0..7 { submit(Job { id, takes: 100ms * (id + 1) }) }
+    pause(50ms)
+    Jobs.set_ceiling(2)
+    for size in [4, 3, 2, 2] {
+      stats = Jobs.stats()
+      expect (stats.ceiling, stats.threads, stats.running, stats.target) == (size, size, size, 2)
+      pause(100ms)
+    }
+
+    expect wait_until_idle(Jobs)
+    expect history_lines()[4..] == [
+      "ceiling 8 -> 2: set by the program, but held at 4 until workers leave "
+        + "(threads 4, target 2, blocked 0, waiting 3)",
+      "a worker left to lower the ceiling (threads 3, target 2, blocked 0, waiting 3)",
+      "a worker left to lower the ceiling (threads 2, target 2, blocked 0, waiting 3)",
+    ]
+  })
+
+  expect start_times(start)[4..] == [300ms, 400ms, 800ms] and Seen.all().ended.size == 7
+}
+
+test "blocked jobs count toward a lower ceiling, even if the next job is late or under the target"
+    with Jobs = punctual_pool(1, ceiling: 8, late_after: each(20ms, forever)) {
+  sim.set_max_delay(0ms)
+  start = now()
+  run_jobs(() => {
+    for id in 0..2 { submit(Job { id, takes: 300ms, blocks: true }) }
+    for id in 2..4 { submit(Job { id, takes: 100ms }) }
+    pause(10ms)
+    Jobs.set_ceiling(2)
+    expect wait_until_idle(Jobs)
+  })
+
+  expect start_times(start) == [0ms, 0ms, 0ms, 300ms]
+}
+
+test "idle workers leave at once for a lower ceiling, and no more than have to"
+    with Jobs = pool_of(6, ceiling: 8) {
+  sim.set_max_delay(0ms)
+  run_jobs(() => {
+    submit_jobs(6, takes: 10ms)
+    pause(1s)
+    Jobs.set_ceiling(3)
+    pause(1us)
+    expect Jobs.stats() is Stats { threads: 3, ceiling: 3, .. }
+
+    // The rest have gone back to sleep.
+    steps = Jobs.next_job.calls.size
+    pause(1s)
+    expect Jobs.next_job.calls.size == steps
+  })
+
+  expect is_history_sound(first_target: 6, ceiling: 8)
+}
+
+test "a ceiling that's held can be set back" with Jobs = pool_of(4, ceiling: 4) {
+  sim.set_max_delay(0ms)
+  run_jobs(() => {
+    submit_jobs(8, takes: 100ms)
+    pause(50ms)
+    for ceiling in [2, 2, 4] { Jobs.set_ceiling(ceiling) }
+    expect wait_until_idle(Jobs)
+    expect causes()[4..] == [:ceiling_set(4, 2), :ceiling_set(2, 4)]
+    expect Jobs.stats() is Stats { threads: 4, ceiling: 4, target: 2, .. }
+  })
+}
+
+test "a worker that was told to stop goes on if the ceiling is raised before it has left" {
+  var state = pool_of(2, ceiling: 2)
+  state.open()
+  for id in 0..3 { state.submit(Job { id }) }
+  for id in [u8(1), 2] {
+    expect state.reserve_worker(has_memory: true)
+    _ = state.arrive(id)
+  }
+
+  state.set_ceiling(1)
+  expect state.next_job(1, may_linger: true, has_memory: true, now: now()) == :stop
+  state.set_ceiling(2)
+  expect not state.dismiss(1) and not state.is_parked(1)
+  expect state.next_job(1, may_linger: true, has_memory: true, now: now()) is :job(_)
+}
+
+test "the jobs of workers that leave for a lower ceiling aren't measured" {
+  sim.set_max_delay(0ms)
+  with Jobs = Pool<Job>.new(Settings { initial_threads: 40 }) {
+    run_jobs(() => {
+      for id in 0..400 {
+        submit(Job { id, takes: if id < 40 { 355ms } else { 10ms } })
+      }
+
+      pause(50ms)
+      Jobs.set_ceiling(2)
+
+      // This leaves room for a trial to begin with the first measurement.
+      pause(10ms)
+      Jobs.set_ceiling(3)
+      pause(1s)
+    })
+
+    first = Jobs.history(0).first_where(entry => entry.cause is :retargeted(_))
+    expect first?.cause is some(:retargeted(change))
+      and change.reason is :probing(latest)
+      and (latest.target, latest.jobs_per_second) == (2, 200.0)
   }
 }

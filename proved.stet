@@ -69,24 +69,34 @@ pub fn start_workers() {
 }
 
 pub fn work() {
-  // A worker arrives once, and asks for jobs under that id until it has retired or left.
+  // A worker arrives once, and asks for jobs under that id until it has gone.
   claim Jobs.arrive.calls.size == 1
   claim before pool.run_until_parked(_, id, _) {
-    Jobs.arrive(id) returned _ and not Jobs.retire returned true and Jobs.leave never called
+    Jobs.arrive(id) returned _
+      and not Jobs.retire returned true
+      and not Jobs.dismiss returned true
+      and Jobs.leave never called
   }
 
   claim before Jobs.retire(id) { Jobs.arrive(id) returned _ }
+  claim before Jobs.dismiss(id) { Jobs.arrive(id) returned _ }
   claim before Jobs.abort_job(id) { Jobs.arrive(id) returned _ }
 
-  // Unless it retires, it leaves, once it has seen that the pool is closed.
+  // Each time that it's told to stop, it asks whether it's one too many.
+  claim before pool.run_until_parked(_, _, _) {
+    Jobs.dismiss.calls.size == pool.run_until_parked.calls.size
+  }
+
+  // Unless it retires or is dismissed, it leaves, once it has seen that the pool is closed.
   claim before Jobs.leave(id) {
     Jobs.arrive(id) returned _
       and last Jobs.is_open returned false
       and not Jobs.retire returned true
+      and not Jobs.dismiss returned true
       and Jobs.leave never called
   }
 
-  claim Jobs.leave called or Jobs.retire returned true
+  claim Jobs.leave called or Jobs.retire returned true or Jobs.dismiss returned true
 
   pool.work(Jobs, job => User.handle(job))
 }

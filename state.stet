@@ -108,6 +108,9 @@ pub port type Pool<Job: Owned> {
   // Nobody would wake a worker that slept in a closed pool.
   claim @backlog.is_open or @roster.parked.size == 0
 
+  // Nor may one sleep while there are too many, or it would hold the ceiling up.
+  claim not @roster.has_surplus() or @roster.parked.size == 0
+
   // Each thread goes on waiting on the signal that it was given.
   claim @worker_signals.size == 256
   claim every method {
@@ -119,7 +122,7 @@ pub port type Pool<Job: Owned> {
 // `is_dispatched` counts on the workers that have been called, so each has to be woken. Only these
 // steps call one, and each has a claim about its wake.
 claim never uses Roster.call except [Pool.dispatch, Pool.block, Pool.attend_to_late_job]
-claim never uses Roster.unpark_all except [Pool.close]
+claim never uses Roster.unpark_all except [Pool.close, Pool.set_ceiling]
 
 // A view of the pool at one moment.
 pub data Stats {
@@ -175,7 +178,8 @@ Stats is Shown {
   }
 }
 
-// The answer to a worker that asks for a job. After `stop`, it's parked or the pool has closed.
+// The answer to a worker that asks for a job. After `stop`, it's parked, or the pool has closed or
+// has too many workers.
 internal type Next<Job> = job(Taken<Job>) | ask_again | wait_for_memory | stop
 
 pub fn Pool.new(settings: Settings = Settings {}) -> Pool<Job> uses tasks {
@@ -256,6 +260,11 @@ pub fn Pool.set_ceiling(edit self, ceiling: Int) fails BadCeiling uses Clock, ta
   }
 
   claim every id: ThreadId { @roster.is_undisturbed(old @roster, id) }
+  claim every id: ThreadId {
+    if (old self).is_parked(id) and not @is_parked(id) {
+      wake((old self).worker_signals[id]) called
+    }
+  }
 
   Settings { min_threads, max_threads, .. } = @settings
   if ceiling < min_threads or ceiling > max_threads {
@@ -266,7 +275,9 @@ pub fn Pool.set_ceiling(edit self, ceiling: Int) fails BadCeiling uses Clock, ta
   if ceiling == from { return }
   @roster.set_ceiling(ceiling)
   @controller.set_maximum(ceiling)
+  if @roster.has_surplus() { @roster.unpark_all() }
   @resizes.add(@entry_for(:ceiling_set(from, ceiling)))
+  if @roster.has_surplus() { @wake_called_workers() }
   @dispatch()
 }
 
@@ -456,6 +467,9 @@ spec fn explains<Job: Owned>(entry: Resize, before: Pool<Job>, after: Pool<Job>)
     :retired => added == -1
       and after.roster.parked.size < before.roster.parked.size
       and entry.threads >= after.settings.min_threads
+    :dismissed => added == -1
+      and after.roster.ceiling == before.roster.ceiling - 1
+      and entry.threads >= after.roster.wanted_ceiling
     :shut_down => added == -1 and not after.backlog.is_open
     :ceiling_set(from, to) => added == 0
       and from == before.roster.wanted_ceiling
@@ -567,7 +581,8 @@ internal fn Pool.next_job(
 ) -> Next<Job> uses tasks {
   spec others_running = old @roster.running - Int((old self).roster.is_running(id))
   spec has_room = others_running < old @controller.target
-  spec is_allowed = has_room or (old self).has_late_job(now)
+  spec workers_fit = (old self).roster.size() <= old @roster.wanted_ceiling
+  spec is_allowed = workers_fit and (has_room or (old self).has_late_job(now))
   spec could_run = old @backlog.is_open and (old self).backlog.size() > 0 and is_allowed
 
   // A worker that's awake gets a job exactly when one could run, and there's memory for it.
@@ -577,6 +592,9 @@ internal fn Pool.next_job(
 
   // No job starts after the pool has closed, or goes uncounted.
   claim if result is :job(_) { @backlog.is_open and @roster.is_running(id) }
+
+  // Nor does any job start beyond the ceiling that was last set, even while that's held.
+  claim if result is :job(_) { @roster.running + @roster.blocked <= @roster.wanted_ceiling }
 
   // Only a late job puts the pool over its target.
   claim if result is :job(taken) and @roster.running > @controller.target {
@@ -588,7 +606,7 @@ internal fn Pool.next_job(
   claim every other: ThreadId { other == id or @roster.is_undisturbed(old @roster, other) }
 
   // A worker that's sent to sleep is one that can be called again.
-  claim (result is :stop) == (@is_parked(id) or not @backlog.is_open)
+  claim (result is :stop) == (@is_parked(id) or not @backlog.is_open or not workers_fit)
   claim if result is :ask_again { may_linger and @roster.looking == 1 }
 
   claim if result is :job(taken) {
@@ -604,13 +622,14 @@ internal fn Pool.next_job(
   if has_memory
       and @roster.is_running(id)
       and @roster.running <= @controller.target
+      and not @roster.has_surplus()
       and @backlog.is_open {
     if take_job(edit @backlog, edit @ran_dry, now) is some(taken) { return :job(taken) }
   }
 
   if @roster.activities[id] is :absent { out_of_turn("next_job") }
   @complete_job(id)
-  if not @backlog.is_open or @is_parked(id) { return :stop }
+  if not @backlog.is_open or @is_parked(id) or @roster.has_surplus() { return :stop }
   if @roster.running < @controller.target or @backlog.late_wait(now) is not none {
     if not has_memory and not @backlog.is_empty() {
       @backlog.free_spare_room()
@@ -748,6 +767,27 @@ internal fn Pool.retire(edit self, id: ThreadId) -> Bool uses Clock, tasks {
   if not @roster.retire(id, @settings.min_threads) { return false }
   @retired_threads[id] = true
   @resizes.add(@entry_for(:retired))
+  @dispatch()
+  true
+}
+
+// Returns true if the worker is no longer in the pool, which had too many. It stays if others have
+// left first, or the ceiling has been raised again.
+internal fn Pool.dismiss(edit self, id: ThreadId) -> Bool uses Clock, tasks {
+  spec is_free = old @roster.activities[id] is :looking | :parked
+
+  claim result == (is_free and (old self).roster.size() > old @roster.wanted_ceiling)
+  claim @roster.ceiling == old @roster.ceiling - Int(result)
+  claim if result { @roster.activities[id] is :absent } else { identical(self, old self) }
+  claim every other: ThreadId { other == id or @roster.is_undisturbed(old @roster, other) }
+
+  if not @roster.has_surplus() or @roster.activities[id] is not :looking { return false }
+  @roster.leave(id)
+  @retired_threads[id] = true
+
+  // Its last job says nothing about the target that the pool is coming down to.
+  @controller.drop_measurement()
+  @resizes.add(@entry_for(:dismissed))
   @dispatch()
   true
 }

@@ -131,6 +131,7 @@ internal fn work<Job: Owned>(pool: port Pool<Job>, handle: concurrent fn(Job)) {
   idle_timeout = pool.settings().idle_timeout
   while pool.is_open() {
     run_until_parked(pool, id, handle)
+    if pool.dismiss(id) { return }
     was_called = signal.wait_until(idle_timeout, () => not pool.is_parked(id))
     if tasks.is_canceled() { pool.close() } else if not was_called and pool.retire(id) { return }
   }

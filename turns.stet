@@ -11,10 +11,10 @@ pub type Stage = outside | free | in_job | leaving
 // `due` counts the workers that have been reserved, and have neither arrived nor been refused.
 pub data Progress { due: Size, stages: [Stage; 256] }
 
-pub type PoolStep = open | close | submit | take_unstarted
+pub type PoolStep = open | close | submit | set_ceiling(Int) | take_unstarted
 pub type SupervisorStep = take_sample(Period, Bool) | reserve_worker(Bool) | unreserve_worker
 pub type JobStep = complete_job | abort_job | block | unblock
-pub type WorkerStep = arrive | retire | see_closed | leave
+pub type WorkerStep = arrive | retire | dismiss | see_closed | leave
 
 // Whether the pool is as each thread would expect from its own steps.
 pub spec fn agrees(state: Pool<Int>, progress: Progress) -> Bool {
@@ -45,6 +45,7 @@ pub fn pool_step(edit state: Pool<Int>, progress: Progress, step: PoolStep) {
     :open => if progress.stages.all(stage => stage is :outside) { state.open() }
     :close => state.close()
     :submit => state.submit(0) catch _ {}
+    :set_ceiling(ceiling) => state.set_ceiling(ceiling) catch _ {}
     :take_unstarted => _ = state.take_unstarted()
   }
 }
@@ -127,6 +128,7 @@ pub fn worker_step(edit state: Pool<Int>, edit progress: Progress, id: ThreadId,
       progress.stages[id] = :free
     }
     :retire => if state.retire(id) { progress.stages[id] = :outside }
+    :dismiss => if state.dismiss(id) { progress.stages[id] = :outside }
     :see_closed => if stage is :free and not state.is_open() { progress.stages[id] = :leaving }
     :leave => if stage is :leaving {
       state.leave(id)
