@@ -1689,7 +1689,7 @@ test "idle workers leave at once for a lower ceiling, and no more than have to"
     submit_jobs(6, takes: 10ms)
     pause(1s)
     Jobs.set_ceiling(3)
-    pause(1us)
+    pause(1ms)
     expect Jobs.stats() is Stats { threads: 3, ceiling: 3, .. }
 
     // The rest have gone back to sleep.
@@ -1751,4 +1751,149 @@ test "the jobs of workers that leave for a lower ceiling aren't measured" {
       and change.reason is :probing(latest)
       and (latest.target, latest.jobs_per_second) == (2, 200.0)
   }
+}
+
+type SmallCeiling = ThreadCount where it <= 5
+type Action = arrive(Arrival) | set(gap: Millis, ceiling: SmallCeiling)
+
+// An action's times are taken as seconds, so that an extra millisecond can keep it from coming just
+// as a job ends, when either could be first. The gaps are shortened, so that jobs back up.
+fn Action.gap(self) -> Duration {
+  match self {
+    :arrive(arrival) => 1s * (arrival.gap / 4) + 1ms
+    :set(gap, _) => 1s * (gap / 4) + 1ms
+  }
+}
+
+// This is like `plain_starts`, but the ceiling begins at 5 and changes. A job goes by the one that
+// was last set, and the target is no higher than any that has been.
+fn plain_starts_under(
+  actions: [Action],
+  first_target: Int,
+  late_after: Duration,
+) -> List<Duration> {
+  var jobs = List<(Duration, Arrival)>(), ceilings = [(0s, 5)].list(), clock = 0s
+  for action in actions {
+    clock += action.gap()
+    match action {
+      :arrive(arrival) => jobs.push((clock, arrival))
+      :set(_, ceiling) => ceilings.push((clock, ceiling))
+    }
+  }
+
+  var starts = List<Duration>(), ends = List<(Duration, Bool)>()
+  for (submitted, job) in jobs {
+    var time = max(submitted, starts.last() else 0s)
+    events = ends.map(end => end.0) + ceilings.map(set => set.0) + [submitted + late_after]
+    loop {
+      var ceiling = 5, target = first_target
+      for (at, set) in ceilings {
+        if at <= time { (ceiling, target) = (set, min(target, set)) }
+      }
+
+      under_way = ends.count(((end, _)) => end > time)
+      running = ends.count(((end, blocks)) => end > time and not blocks)
+      if under_way < ceiling and (running < target or time - submitted >= late_after) { break }
+      time = events.filter(event => event > time).min() else panic("the job never starts")
+    }
+
+    starts.push(time)
+    ends.push((time + 1s * job.takes, job.blocks))
+  }
+
+  starts
+}
+
+test "jobs start when a plain version says, whenever the ceiling is set" (
+  actions: List<Action>,
+  target: SmallCeiling,
+  patience: Millis?,
+) {
+  sim.set_max_delay(0ms)
+  late_after = patience.map(millis => WaitLimit(1s * (millis + 1)))
+  settings = Settings {
+    initial_threads: target,
+    max_threads: 5,
+    sample_interval: 1000h,
+    idle_timeout: 15s,
+    late_after,
+  }
+
+  start = now()
+  with Jobs = Pool<Job>.new(settings) {
+    run_jobs(() => {
+      for id, action in actions {
+        pause(action.gap())
+        match action {
+          :arrive(job) => submit(Job { id, takes: 1s * job.takes, blocks: job.blocks })
+          :set(_, ceiling) => Jobs.set_ceiling(ceiling)
+        }
+
+        expect Jobs.stats().threads <= Jobs.stats().ceiling
+      }
+
+      expect wait_until_idle(Jobs)
+    })
+
+    expect start_times(start) == plain_starts_under(actions, target, late_after else forever)
+    expect is_each_job_settled_once() and is_history_sound(first_target: target, ceiling: 5)
+  }
+}
+
+fn set_any_ceiling() {
+  Jobs.set_ceiling(1 + Sim.below(4)) catch _ { panic("the ceiling was refused") }
+}
+
+test "ceilings that jobs and the body race to set, up to a shutdown, break no rule" {
+  settings = Settings {
+    initial_threads: 3,
+    max_threads: 4,
+    sample_interval: 5ms,
+    idle_timeout: 2ms,
+    late_after: 2ms,
+  }
+
+  with Jobs = Pool<Job>.new(settings) {
+    simulate(
+      () => run(
+        Jobs,
+        handle: job => {
+          if job.id % 3 == 2 { set_any_ceiling() }
+          do_job(job)
+        },
+        hand_back: jobs => Seen.take_back(jobs),
+        body: () => {
+          for id in 0..8 { submit(Job { id, takes: 4ms, blocks: id % 3 == 1 }) }
+          for _ in 0..3 {
+            pause(1ms * Sim.below(6))
+            set_any_ceiling()
+          }
+
+          _ = wait_until_idle(Jobs, 3ms * Sim.below(10))
+        },
+      )
+    )
+
+    seen = Seen.all()
+    expect is_each_job_settled_once() and is_history_sound(first_target: 3, ceiling: 4)
+    expect seen.handed_back == seen.accepted.last_items(seen.handed_back.size)
+  }
+}
+
+test "however its threads race, the pool comes down to its ceiling and strands no job"
+    with Jobs = pool_of(2, ceiling: 4) {
+  simulate(only: [], () => run_jobs(() => {
+    for id in 0..6 {
+      submit(Job { id, takes: 1ms * Sim.below(4), blocks: id % 2 == 0 })
+      pause(1ms * Sim.below(2))
+      set_any_ceiling()
+    }
+
+    // This is too soon for a worker to have retired, or to have woken by itself.
+    Jobs.set_ceiling(1)
+    pause(5s)
+    expect Jobs.stats() is Stats { completed: 6, threads: 1, ceiling: 1, .. }
+  }))
+
+  expect causes().all(cause => cause is not :start_refused)
 }
