@@ -1,5 +1,6 @@
 // Runs a pool hard on real threads, and exits with a failure if it breaks a rule. Jobs submit more
 // jobs, block and panic, workers keep retiring, and each round shuts down in the middle of it all.
+// In some rounds, jobs also keep setting the ceiling.
 import pool { Settings }
 import tasks
 
@@ -9,7 +10,7 @@ const ceiling = 12
 unique type Job { id: Int, label: Text }
 
 // Counts how each job was settled. Every id that's given out has to be settled exactly once.
-type Ledger { settled: List<Int> = [] }
+type Ledger { settled: List<Int> = [], has_bad_ceiling: Bool = false }
 
 fn Ledger.new_id(edit self) -> Int {
   @settled.push(0)
@@ -20,7 +21,11 @@ fn Ledger.settle(edit self, id: Int) { @settled[id] += 1 }
 
 fn Ledger.mistakes(self) -> Int { @settled.count(times => times != 1) }
 
-locked port Book = Ledger { new_id, settle, mistakes }
+fn Ledger.spoil(edit self) { @has_bad_ceiling = true }
+
+fn Ledger.is_spoiled(self) -> Bool { @has_bad_ceiling }
+
+locked port Book = Ledger { new_id, settle, mistakes, spoil, is_spoiled }
 locked port Jobs = pool.Pool<Job>
 
 type BrokenRule { rule: Text }
@@ -50,6 +55,12 @@ fn handle(job: Job) {
   if job.id % 50_000 == 777 { panic("this panic is part of the test") }
 }
 
+fn set_any_ceiling() {
+  Jobs.set_ceiling(1 + Random.below(ceiling)) catch _ { Book.spoil() }
+  stats = Jobs.stats()
+  if stats.threads > stats.ceiling or stats.target > stats.ceiling { Book.spoil() }
+}
+
 fn submit_in_bursts(bursts: Int) {
   for _ in 0..bursts {
     check("the pool gets through its jobs", pool.wait_until_idle(Jobs, 60s))
@@ -59,7 +70,7 @@ fn submit_in_bursts(bursts: Int) {
 }
 
 // Runs one pool, and returns its counts.
-fn run_round(bursts: Int, late_after: pool.WaitLimit?) -> pool.Stats {
+fn run_round(bursts: Int, late_after: pool.WaitLimit?, moves_ceiling: Bool = false) -> pool.Stats {
   settings = Settings {
     max_threads: ceiling,
     sample_interval: 1ms,
@@ -73,12 +84,16 @@ fn run_round(bursts: Int, late_after: pool.WaitLimit?) -> pool.Stats {
     first_target = Jobs.stats().target
     pool.run(
       Jobs,
-      handle: handle,
+      handle: job => {
+        if moves_ceiling and job.id % 211 == 0 { set_any_ceiling() }
+        handle(job)
+      },
       hand_back: jobs => for job in jobs { settle(job) },
       body: () => submit_in_bursts(bursts),
     )
 
     check("each job is run, refused or handed back exactly once", Book.mistakes() == 0)
+    check("each ceiling is accepted and kept to", not Book.is_spoiled())
     check_history(first_target)
     stats = Jobs.stats()
     check("each job's wait is counted once", stats.waits.sum() == stats.completed + stats.panicked)
@@ -89,9 +104,19 @@ fn run_round(bursts: Int, late_after: pool.WaitLimit?) -> pool.Stats {
 }
 
 fn check_history(first_target: Int) {
-  var threads = 0, target = first_target
+  var threads = 0, target = first_target, last_set = ceiling
   for entry in Jobs.history(0) {
     check("the pool keeps to its ceiling", entry.threads <= ceiling)
+    if entry.cause is :ceiling_set(from, to) {
+      check("no change of the ceiling goes unrecorded", from == last_set)
+      last_set = to
+    }
+
+    check(
+      "the pool grows only under the ceiling that was set",
+      entry.threads <= max(threads, last_set),
+    )
+    check("the target keeps to the ceiling that was set", entry.target <= last_set)
     check("no worker comes or goes unrecorded", (entry.threads - threads).abs() <= 1)
     if entry.threads > threads or entry.target > target {
       check("the pool grows only while jobs are waiting", entry.waiting > 0)
@@ -106,6 +131,8 @@ fn check_history(first_target: Int) {
 fn main() {
   rounds = List.filled_by(20, _ => run_round(bursts: 25, late_after: none))
     + List.filled_by(10, _ => run_round(bursts: 25, late_after: 1ms))
+    + List.filled_by(4, _ => run_round(bursts: 25, late_after: none, moves_ceiling: true))
+    + List.filled_by(4, _ => run_round(bursts: 25, late_after: 1ms, moves_ceiling: true))
   completed = rounds.sum(stats => stats.completed)
   panicked = rounds.sum(stats => stats.panicked)
   handed_back = rounds.sum(stats => stats.handed_back)
