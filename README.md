@@ -1,5 +1,5 @@
 # pool
-A thread pool that finds its own size. You give it job records and one handler. It measures how many jobs finish, tries other thread counts, and keeps the changes that help. A worker that says it's blocked gets a stand-in, a job that has waited too long can get a worker, idle workers retire, and a history explains every resizing.
+A thread pool that finds its own size. You give it job records and one handler. It measures how many jobs finish, tries other thread counts, and keeps the changes that help. A worker that says it's blocked gets a stand-in, a job that has waited too long can get a worker, idle workers retire, you can change its ceiling while it runs, and a history explains every resizing.
 
 ## Using it
 Add the package with `stet add PATH_TO_THIS_FOLDER acme/pool`. Then write `trusted` at the end of its line in your package.stet, since only a trusted package may start threads.
@@ -41,13 +41,14 @@ fn main() {
 | `Jobs.submit(job)` | Queues a job, from `body` or from another job, and never waits for a worker or for memory. It may fail with `pool.Refused`, which holds the job and a reason: `:closed` if the pool isn't running, or else `:low_memory`, or else `:full`. |
 | `pool.blocking(Jobs, wait)` | Calls `wait`, and meanwhile counts the current job as blocked. |
 | `pool.wait_until_idle(Jobs, timeout)` | Waits until every job has ended, and returns false if it gave up. |
-| `Jobs.stats()` | Returns the counts of threads and jobs, and how long jobs have waited. `"{Jobs.stats()}"` gives every field, as `Stats { target: 4, threads: 0, … }`, in ordinary text or a log line. |
-| `Jobs.history(since)` | Returns the resizings from entry number `since` on, each with its time and cause. |
+| `Jobs.set_ceiling(n)` | Sets the ceiling on workers, and never waits. It fails with `pool.BadCeiling` unless `n` is from `min_threads` to `max_threads`. |
+| `Jobs.stats()` | Returns the counts of threads and jobs, how long jobs have waited, and the ceiling. `"{Jobs.stats()}"` gives every field, as `Stats { target: 4, threads: 0, … }`, in ordinary text or a log line. |
+| `Jobs.history(since)` | Returns the resizings and changes of ceiling from entry number `since` on, each with its time and cause. |
 
 | Setting | Default | Meaning |
 |-|-|-|
 | `min_threads` | 1 | The lowest target. Idle workers don't retire below it. |
-| `max_threads` | 64 | The ceiling on workers, stand-ins included. It can be up to 254. |
+| `max_threads` | 64 | The first ceiling on workers, stand-ins included, and the highest that you can set. It can be up to 254. |
 | `initial_threads` | the number of cores | The first target. |
 | `sample_interval` | 100 ms | How often throughput is sampled. |
 | `idle_timeout` | 10 s | How long a worker goes without a job before it retires. |
@@ -63,6 +64,35 @@ Stet's rules for threads apply:
 - A job's type can't have a `cleanup`.
 - State that `handle` or `body` changes has to be behind a `locked port`.
 - A retired worker's thread goes back to the runtime, which keeps it asleep for the next one.
+
+## Changing the ceiling
+The *ceiling* limits ordinary workers, stand-ins, late jobs and the target. It starts out as `max_threads`. You can set it from `body`, from a job or while the pool isn't running, and a pool that's run again keeps it.
+
+```stet
+// Each job holds a connection, so run fewer while the database is struggling.
+fn suit_database(is_struggling: Bool) {
+  Jobs.set_ceiling(if is_struggling { 3 } else { 16 }) catch refusal { Log.line("{refusal}") }
+}
+```
+
+- A number that's refused changes nothing, and nor does the one that you last set. So you can call it after every health check.
+- A target above the new ceiling falls to it. Raising the ceiling leaves the target where it is, to climb by itself, and starts the stand-ins and late jobs that only the old ceiling held back.
+- The controller drops its measurement and any trial, without going back, and measures again from the next interval. So it can't climb if you change the ceiling in every one.
+- The history gets one entry, with the cause `:ceiling_set(from, to)`:
+
+```text
+ceiling 8 -> 3: set by the program (threads 0, target 3, blocked 0, waiting 0)
+```
+
+**If the pool has more workers than you set, the ceiling comes down as they leave.** No job is cut short, and none starts until the extra workers have gone. Idle ones leave as soon as they wake, and busy ones as their jobs end. Until then, `stats().ceiling` is held at the number of workers, so it's always a true limit on the jobs under way. Read it to see when your number has been reached, and don't read it to remember what you set. Each worker that leaves has an entry, with the cause `:dismissed`:
+
+```text
+ceiling 8 -> 2: set by the program, but held at 4 until workers leave (threads 4, target 2, blocked 0, waiting 3)
+a worker left to lower the ceiling (threads 3, target 2, blocked 0, waiting 3)
+a worker left to lower the ceiling (threads 2, target 2, blocked 0, waiting 3)
+```
+
+If your jobs wait for queued ones, keep the ceiling above the number that may be waiting, or no worker is left to run the rest.
 
 ## When memory is short
 The limit is the process's: `STET_MEMORY`, or else its container's or its machine's.
@@ -116,7 +146,7 @@ An interval in which that happened doesn't measure the target, so the controller
 **This outranks throughput, so a lasting overload runs the pool at its ceiling,** even if more threads only get in each other's way. Jobs then wait longer than `late_after` all the same. To choose the setting:
 - Run without it first, and read `waits`. Set it above the waits of an ordinary burst, and below the longest that your users can bear. If `started_late` keeps rising under a usual load, it's too low, or the ceiling is.
 - It helps when jobs wait without saying so, or get stuck. If they only compute, more threads won't finish them sooner, so leave it unset.
-- Make `max_threads` a number that you can afford to run for long, and use `max_waiting` to refuse an overload.
+- Make the ceiling a number that you can afford to run for long, and use `max_waiting` to refuse an overload.
 - Leave a margin. On real threads a late job starts 1 or 2 ms after it's due, or later if the cores are all busy. Workers for late jobs come one at a time, about 0.15 ms apart, so when 250 were late at once, the last waited 40 ms more.
 
 ## Speed
@@ -140,6 +170,8 @@ Timing the waits is about 0.1 µs a job of that. Measured side by side, bench/se
 
 Once half of the memory limit is in use, a submit measures that exactly, which adds about 0.1 µs with 4 threads and 1 µs with 64.
 
+Setting the ceiling below the number of workers wakes all the idle ones, and other threads wait meanwhile. With 254 of them, that took 9 ms.
+
 To spare submitters that wake, the last worker spins for up to `max_spin`, by the clock, before it sleeps. So by default a steady trickle of jobs keeps one core busy, and each empty job takes about 300 µs of processor time. With `max_spin: 0s`, 2,500 empty jobs a second take 15% of a core, down from 75%, and that includes their submitter. On one core, the spin is only a few tries.
 
 Each job is isolated by itself, which takes about 0.3 µs, and all threads share one lock. So the pool tops out a little over 2 million jobs a second. If yours take only a microsecond or two, put several in one record.
@@ -149,10 +181,11 @@ Everything that the threads share is one locked value. These hold for each step 
 - A job is accepted exactly when the pool is running, its queue has room and memory wasn't found to be short. Otherwise it comes back unchanged, with the right reason, and only `:full` is reported to the controller. An accepted job stays in the queue until it's given to one worker, from the front, or handed back. One that a worker puts back is in the queue again, and the others keep their order.
 - In `stats`, `accepted` counts the submits that succeeded, and `handed_back` the jobs that were returned. `completed` or `panicked` rises by one when a worker reports that its job has ended, and at no other time. The pool is idle exactly when those three add up to `accepted`.
 - A job keeps the time at which it was accepted, even if it's put back, and `oldest_wait` is measured from that of the job at the front. `waits` adds up to the running, blocked, completed and panicked jobs. `started_late` is no more than that, and is 0 without `late_after`.
-- A worker that's awake and asks for a job gets one exactly when the pool is running, a job is waiting, fewer others are running than the target or that job is late, and it found that there's memory. So only a late job starts over the target, and none after the pool has closed. A blocked job doesn't count toward the target until its last `blocking` call ends.
-- The pool never counts more workers than `max_threads`, including stand-ins and those that are still starting. The target stays between `min_threads` and `max_threads`, and no sample more than doubles or halves it.
+- A worker that's awake and asks for a job gets one exactly when the pool is running, a job is waiting, there are no more workers than the ceiling that was last set, fewer others are running than the target or that job is late, and it found that there's memory. So only a late job starts over the target, and none over that ceiling or after the pool has closed. A blocked job doesn't count toward the target until its last `blocking` call ends.
+- The pool never counts more workers than its ceiling, including stand-ins and those that are still starting. That's the number that was last set, or the number of workers while that's more. Only `set_ceiling` raises it, and never past `max_threads`. The target stays between `min_threads` and the number that was last set, and no sample more than doubles or halves it.
+- `set_ceiling` accepts exactly the numbers from `min_threads` to `max_threads`. A refusal, or the number that was last set, changes nothing. Any other lowers the target to it if that's higher, and has the controller drop its measurement and its trial. It leaves the queue and the jobs under way alone. While there are too many workers, none is marked as asleep, and a worker that has no job and asks whether to leave is let go exactly then.
 - Neither the workers nor the target grow while nothing is waiting. A sample that finds no memory to start a job doesn't move the target. The controller is told whether a late job started beyond the target since the last sample. If so, it drops its measurement, its trial and its count toward a stall, and moves the target just as described above.
-- Each change in either adds one entry to the history, and nothing else does. The entry has the new numbers, and a cause that fits the change: a stand-in, for one, is beyond the target by no more than the blocked jobs, and a worker for a late job is added only when the target is full and no other is free. The controller's reason fits the move that it made. Only the oldest entries are ever dropped, and only beyond `history_limit`.
+- Each step that changes the workers, the target or the ceiling, whether as set or as held, adds one entry to the history, and nothing else does. The entry has the new numbers, and a cause that fits the change: a stand-in, for one, is beyond the target by no more than the blocked jobs, and a worker for a late job is added only when the target is full and no other is free. The controller's reason fits the move that it made. Only the oldest entries are ever dropped, and only beyond `history_limit`.
 - While the pool is running, a job that could run always has a worker marked as on its way, or the supervisor marked to start one, unless the pool is at its ceiling. The step that marks a sleeping thread signals it, except that `blocking` signals a stand-in just afterward, before its job starts to wait.
 - With `late_after`, a job that only the target holds back always has a worker marked as on its way, or the supervisor marked to look, at once or at an alarm. If the supervisor looks and finds that job late, with no worker on its way, it signals an idle one, or else counts one new one if there's memory. If the job isn't late yet, it sets the alarm for just when it will be.
 
@@ -171,8 +204,9 @@ That doesn't cover Stet's own library and runtime, or running out of memory.
 The proofs are checked for the job types in this folder's programs, and those in proved.stet and turns.stet for `Int`. The compiler checks that the controller uses no clock, random numbers or other outside state, so the same samples give the same choices. It also checks that `submit` can't wait or start a thread.
 
 ## What's only tested
-- That a thread that's signaled wakes up and carries on, and what happens when a job panics or `run` is canceled. Simulations try this with races, cancels and panics, and test/stress.sh does with over a million jobs on real threads. It also checks the ceiling against the system's own count.
+- That a thread that's signaled wakes up and carries on, and what happens when a job panics or `run` is canceled. Simulations try this with races, cancels and panics, and test/stress.sh does with over a million jobs on real threads. It also checks `max_threads` against the system's own count.
 - That `run` gives the workers your handler, and that the supervisor takes samples and asks for threads when it should.
+- That the extra workers' threads do leave for a lower ceiling, that jobs start at once for a higher one, and that the jobs of workers who leave aren't measured. The tests compare generated jobs and ceilings with a plain version, and have jobs race to set it, in simulations and on real threads.
 - That the controller climbs to a good count, despite noise, a short queue or bursts of long jobs, and follows when the jobs change. That includes how it measures throughput, and which of two measurements it takes to be better.
 - That a job starts as it becomes late: that the supervisor wakes at its alarm, and that an alarm which was set for an older job is early enough. The tests compare generated jobs with a plain version. Also that a late job adds one worker at most, and that an idle pool doesn't wake for the setting.
 - That each job ends up in the right one of `waits`, and in `started_late`. The steps that add a wait and take one away are proved, but that they're given the right wait is only tested.
