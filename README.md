@@ -177,21 +177,39 @@ To spare submitters that wake, the last worker spins for up to `max_spin`, by th
 Each job is isolated by itself, which takes about 0.3 µs, and all threads share one lock. So the pool tops out a little over 2 million jobs a second. If yours take only a microsecond or two, put several in one record.
 
 ## What's proved
-Everything that the threads share is one locked value. These hold for each step on it, and so for any order of threads:
-- A job is accepted exactly when the pool is running, its queue has room and memory wasn't found to be short. Otherwise it comes back unchanged, with the right reason, and only `:full` is reported to the controller. An accepted job stays in the queue until it's given to one worker, from the front, or handed back. One that a worker puts back is in the queue again, and the others keep their order.
-- In `stats`, `accepted` counts the submits that succeeded, and `handed_back` the jobs that were returned. `completed` or `panicked` rises by one when a worker reports that its job has ended, and at no other time. The pool is idle exactly when those three add up to `accepted`.
-- A job keeps the time at which it was accepted, even if it's put back, and `oldest_wait` is measured from that of the job at the front. `waits` adds up to the running, blocked, completed and panicked jobs. `started_late` is no more than that, and is 0 without `late_after`.
-- A worker that's awake and asks for a job gets one exactly when the pool is running, a job is waiting, there are no more workers than the ceiling that was last set, fewer others are running than the target or that job is late, and it found that there's memory. So only a late job starts over the target, and none over that ceiling or after the pool has closed. A blocked job doesn't count toward the target until its last `blocking` call ends.
-- The pool never counts more workers than its ceiling, including stand-ins and those that are still starting. That's the number that was last set, or the number of workers while that's more. Only `set_ceiling` raises it, and never past `max_threads`. The target stays between `min_threads` and the number that was last set, and no sample more than doubles or halves it.
-- `set_ceiling` accepts exactly the numbers from `min_threads` to `max_threads`. A refusal, or the number that was last set, changes nothing. Any other lowers the target to it if that's higher, and has the controller drop its measurement and its trial. It leaves the queue and the jobs under way alone. While there are too many workers, none is marked as asleep, and a worker that has no job and asks whether to leave is let go exactly then.
-- Neither the workers nor the target grow while nothing is waiting. A sample that finds no memory to start a job doesn't move the target. The controller is told whether a late job started beyond the target since the last sample. If so, it drops its measurement, its trial and its count toward a stall, and moves the target just as described above.
-- Each step that changes the workers, the target or the ceiling, whether as set or as held, adds one entry to the history, and nothing else does. The entry has the new numbers, and a cause that fits the change: a stand-in, for one, is beyond the target by no more than the blocked jobs, and a worker for a late job is added only when the target is full and no other is free. The controller's reason fits the move that it made. Only the oldest entries are ever dropped, and only beyond `history_limit`.
-- While the pool is running, a job that could run always has a worker marked as on its way, or the supervisor marked to start one, unless the pool is at its ceiling. The step that marks a sleeping thread signals it, except that `blocking` signals a stand-in just afterward, before its job starts to wait.
-- With `late_after`, a job that only the target holds back always has a worker marked as on its way, or the supervisor marked to look, at once or at an alarm. If the supervisor looks and finds that job late, with no worker on its way, it signals an idle one, or else counts one new one if there's memory. If the job isn't late yet, it sets the alarm for just when it will be.
+The threads share one locked value, and change it a step at a time. The rules below are proved of those steps, so they hold in any order of threads. They don't say how soon anything happens, or that the target is a good one.
 
-These hold for the code that the threads run (proved.stet):
-- Whether `body` returns or fails, `run` closes the pool, waits for its threads, and then calls `hand_back` once, with the jobs that it took from the queue. The exception is `NoThreads`, when `body` never ran.
-- A worker makes one try at each job that it's given, before it asks for another, and a try calls the handler at most once. It puts the job back just when the try says that the handler was never called, and reports a panic just when it says that the handler was stopped. The code that's isolated calls the handler once, with a mark before and after. That a try runs that code, and reads its marks rightly, is only tested.
+Jobs:
+- A job is accepted exactly when the pool is running, its queue has room and memory wasn't found to be short. Otherwise it comes back unchanged, with the right reason, and only `:full` counts as a reason to add threads.
+- An accepted job stays in the queue until it's handed back, or reaches the front and is given to one worker. If that worker puts it back, it keeps the time at which it was accepted, and the other jobs keep their order.
+- A worker that's awake and asks for a job gets one exactly when all of these hold:
+  - The pool is running, a job is waiting, and the worker found memory for it.
+  - There are no more workers than the ceiling that you last set.
+  - Fewer other jobs are running than the target, or this one is late. A blocked job doesn't count until its last `blocking` call ends.
+
+The pool's size:
+- No worker is added beyond the ceiling that you last set, counting stand-ins and those that are still starting. So there are never more than `max_threads`. After you lower the ceiling, there can be more than you set until they leave, and `stats().ceiling` gives their number meanwhile.
+- The target stays between `min_threads` and the ceiling that you last set.
+- Neither the workers nor the target grow while nothing is waiting.
+- `set_ceiling` accepts exactly the numbers from `min_threads` to `max_threads`. A refusal, or the number that you last set, changes nothing. A new number brings a higher target down to it, and has the controller drop its measurement and its trial. The queue and the jobs under way are left alone.
+- A worker that has no job, and asks whether to leave for the ceiling, is let go exactly when there are too many. None is put to sleep or left asleep meanwhile.
+- The controller never more than doubles or halves the target for one sample, and gives a reason that fits the move. If it's told that a late job started beyond the target, it drops its measurement, its trial and its count toward a stall, and moves the target as "How long jobs wait" says.
+- A sample that says there's no memory to start a job doesn't move the target.
+
+No waiting job is overlooked, while the pool is running and has fewer jobs under way than its ceiling:
+- If fewer are running than the target, a worker has been called for the job, or the supervisor has been asked to start one.
+- If only the target holds the job back and `late_after` is set, a worker is on its way, or the supervisor is due to look. If it finds the job late and no worker on its way, it calls an idle one, or else adds one if there's memory. If the job isn't late yet, it sets an alarm for just when it will be.
+- A sleeping thread that's called is also sent a signal. For a stand-in, that's before the blocked job starts to wait.
+
+Statistics and history:
+- `accepted` counts the submits that succeeded, and `handed_back` the jobs that were returned. `completed` or `panicked` rises by one when a worker reports that its job has ended, and at no other time. The pool is idle exactly when those three add up to `accepted`.
+- `oldest_wait` is the time since the job at the front was accepted. `waits` adds up to the running, blocked, completed and panicked jobs. `started_late` is no more than that, and is 0 without `late_after`.
+- Each step that changes the workers, the target or the ceiling adds one entry to the history, and nothing else does. Only the oldest entries are ever dropped, and only beyond `history_limit`.
+- An entry has the new numbers, and the right kind of cause. For example, a stand-in is beyond the target by no more than the blocked jobs, and a worker is added for a late job only when the target is full and no other is free.
+
+These are proved of the code that the threads run (proved.stet):
+- Whether `body` returns or fails, `run` closes the pool, waits for its threads, and then calls `hand_back` once, with the jobs that were left in the queue. The exception is `NoThreads`, when `body` never ran.
+- A worker makes one try at each job that it's given, before it asks for another, and a try calls the handler at most once. The job goes back to the queue just when the try reports that the handler was never called, and counts as `panicked` just when it reports that the handler was stopped. That those reports are true is only tested, so "each job runs exactly once" rests on tests for that part.
 - The supervisor starts at most one thread for each worker that the pool has counted, and takes back the count if it gets none.
 
 The pool's own code has no index, sum or `require` that can fail, apart from counts that would have to pass 2^56. It still checks three things at run time, and a failure would end the program:
@@ -199,13 +217,14 @@ The pool's own code has no index, sum or `require` that can fail, apart from cou
 - That the runtime's thread numbers are below 256.
 - That a job which is put back has a wait that was counted.
 
-That doesn't cover Stet's own library and runtime, or running out of memory.
+None of this covers Stet's own library and runtime, or running out of memory.
 
-The proofs are checked for the job types in this folder's programs, and those in proved.stet and turns.stet for `Int`. The compiler checks that the controller uses no clock, random numbers or other outside state, so the same samples give the same choices. It also checks that `submit` can't wait or start a thread.
+The proofs are checked for the job types in this folder's programs, and those in proved.stet and turns.stet for `Int`. The compiler checks that the controller uses no clock, random numbers or other outside state, so the same samples give the same choices. It also checks that `submit` can't start a thread, or wait for anything but the pool's lock.
 
 ## What's only tested
 - That a thread that's signaled wakes up and carries on, and what happens when a job panics or `run` is canceled. Simulations try this with races, cancels and panics, and test/stress.sh does with over a million jobs on real threads. It also checks `max_threads` against the system's own count.
 - That `run` gives the workers your handler, and that the supervisor takes samples and asks for threads when it should.
+- That each sample says truly whether there's memory, and reaches the controller if there is. Also that the reason in the history is the one that the controller gave.
 - That the extra workers' threads do leave for a lower ceiling, that jobs start at once for a higher one, and that the jobs of workers who leave aren't measured. The tests compare generated jobs and ceilings with a plain version, and have jobs race to set it, in simulations and on real threads.
 - That the controller climbs to a good count, despite noise, a short queue or bursts of long jobs, and follows when the jobs change. That includes how it measures throughput, and which of two measurements it takes to be better.
 - That a job starts as it becomes late: that the supervisor wakes at its alarm, and that an alarm which was set for an older job is early enough. The tests compare generated jobs with a plain version. Also that a late job adds one worker at most, and that an idle pool doesn't wake for the setting.
