@@ -47,3 +47,52 @@ Each follows from a rule in the ticket, README.md or NOTES.md, but could hurt a 
 
 ### What's called proved
 I read each sentence of that part of README.md against its claims. In a scratch copy, all 287 claims were still proved with three slips at once: a sample with a late start never reached the controller, every change of target was recorded as a stall, and the supervisor always said that there was memory. Six tests failed, so README.md now lists those jobs as only tested. It also says that the proofs promise nothing about how soon a job starts, or that the target is a good one.
+
+## 2027-01-07, a second look, at 3b45d73
+I found three more bugs, and three more gaps for the owner to decide. The code is the same as in the review above, whose findings I didn't try again. I ran everything from a program that had added the package, on four cores. Settings are the defaults unless they're given, and jobs sleep without saying that they're blocked, unless `blocking` is named.
+
+### Bug 3: the pool lowers its own target below its long jobs, and then starts nothing for 17 minutes
+**Input.** `initial_threads` is 4. Submit these at once, in this order:
+1. 5,000 jobs of 10 ms, which take the target up to 64.
+2. 30 jobs of an hour.
+3. 20,000 jobs that share four cores. By a test's clock, each takes 2 ms, or n/4 times that if n > 4 of them are running.
+
+**Right answer.** The short jobs should be done in seconds, as 34 threads are free for them. With the target fixed at 64, they take 10 s. README.md says of a move that doesn't help that it "is taken back", and this one stopped all work.
+
+**What it did.** By a test's clock, the queue took 1,286 s to empty. The target went 64, 56, 40, 20, and at 20 no job could start. That trial was never taken back. The target crept up to 31 by eleven stalls, each twice as long as the last, which is 17 minutes. Then it went round 28, 29, 30, 31 again and again.
+
+On real threads, with `initial_threads` of 64 in place of step 1 and jobs that compute for about 0.2 ms, 22,000 finished a second at first. Then none did for the rest of the minute that I watched, and the 34 idle workers retired:
+
+```text
+target 40 -> 20: going further, as 21102.9 jobs/s at 40 won over 22288.3 jobs/s at 56, since 56 threads needed 23916.6
+target 20 -> 21: jobs are waiting and none is finishing
+```
+
+Jobs that only sleep can do it too. At a target of 64, with 62 jobs of an hour ahead of 20,000 of 10 ms, the queue took 2,546 s, where the two free threads need 100 s. This is related to bug 1, but needs no stall or failed trial first, so try a cure on both.
+
+### Bug 4: under a small memory limit, the pool's own threads use it up, and no job runs again
+**Input.** `STET_MEMORY` is 30M, and `max_threads` is 254. Submit 2,000 jobs of two Ints, each of which sleeps for 100 ms inside `blocking` and allocates nothing. The program uses 0.3 MB before that.
+
+**Right answer.** All of them complete, as they do in 3.2 s under the same limit with `max_threads` of 64. README.md says that when memory is short, "accepted jobs go on running", unless the rest of the program or a handler holds it. Here neither holds any.
+
+**What it did.** It started 254 workers, and then stopped starting jobs. After 120 s, about 1,300 were waiting and none was running, in all of three runs. Over 200 workers were still there, long after `idle_timeout`, and 35 MB was in use. The jobs came back only at shutdown. `submit` refused with `:low_memory`, and a second `run` refused all of its 2,000 jobs. With 24M and 20,000 jobs that sleep without `blocking`, the climb to 254 did the same.
+
+Larger limits can suffer too. Have each of 4,000 jobs make 150 texts, of 1 + i² bytes and 1.1 MB in all, and then block for 100 ms. With 128M and 254 threads, that took 27 or 28 s in all of five runs, against 6.4 s with 64 threads. Each second that I looked, 115 MB was in use and no job was under way. With 64M and the default settings, two runs in eight took 19 s and 37 s, and the rest about 6.4 s.
+
+### Bug 5: a job that panics in a `locked port` ends the program, and loses every waiting job
+**Input.** A tally is behind a `locked port`, as README.md asks of any state that `handle` changes, and has the method `fn Tally.divide(edit self, by: Int) { @n += 100 / by }`. Submit 4 jobs of 100 ms, one whose handler calls that with 0, and 100 more of 100 ms.
+
+**Right answer.** One job counts as `panicked`, and the other 104 complete. README.md says of `handle` that "a panic in it ends only that job", and names only a panic in `body` as losing jobs. It's Stet's rule that a panic in a shared edit ends the program, so it may be the promise that has to change.
+
+**What it did.** The program ended with code 101. `hand_back` was never called, and the waiting jobs were lost.
+
+### For the owner to decide
+6. **After SIGTERM, one slow job can keep the waiting ones from being saved.** Put `run` inside `sockets.until_signal` with a grace of 60 s, and have `hand_back` call `io.save`. One job computes for 7 s, 100 are waiting, and the signal comes at 0.5 s. `hand_back` gets the 100, but its save fails with "it was stopped", since its 5 s were spent waiting for that job. A job of 2 s does no harm, and `tasks.uncanceled` around the save cures it. NOTES.md has the rule, but README.md doesn't warn of it.
+7. **A few slow jobs among quick ones can keep the pool far too small.** Submit 20,000 jobs, of which a random one in 20 sleeps for 1 s and the rest for 10 ms. Every added thread would help, and 64 take 18 s. From a target of 4, eight seeds took 41 to 107 s by a test's clock, and in three the target never passed 24. One run on real threads took 69 s. The same work in even jobs of 60 ms takes 22 s. README.md says that it climbs "despite noise", but not how soon.
+8. **Refused threads push everything else out of the history.** With `ulimit -n 40` and 2,000 jobs that block for 100 ms, every job ran. But 1,379 refusals made 2,758 of the 2,793 entries. At two entries every 10 ms, the default 10,000 cover just 50 s of such trouble, and lose what led up to it.
+
+### Also tried, with nothing wrong
+- **A server:** `http.serve` inside `body`, with eight clients whose requests submit jobs, and then SIGTERM. Of 200 jobs, 40 completed and 160 came back.
+- **Repeats:** 2,000 runs of one pool, with `idle_timeout` and `late_after` of 1 ms, half of them shut down while busy. The counts added up, and no memory or files piled up.
+- **Jobs:** 100,000 that panic, a tree of 2 million that submit each other, ones that recurse 50,000 deep, print to a pipe, or call `cores.map` or `tasks.cancel_siblings`.
+- **Memory:** repeated floods of jobs that own 200 bytes to 10 MB, from `body` or from a job, under limits of 20M and 100M. None was lost, and the memory came back.
