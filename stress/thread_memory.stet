@@ -1,6 +1,10 @@
 // Gives a pool reason to start 254 workers, and exits with a failure unless its jobs all complete.
 // It prints the most workers that it had. It's meant to run under a small STET_MEMORY.
+//
+// The first argument is why the pool grows. Each of any others is a burst of jobs, during which the
+// rest of the program holds that percentage of the limit.
 import pool { Settings, most_threads }
+import runtime
 import tasks
 
 data Job { takes: Duration, blocks: Bool }
@@ -8,7 +12,7 @@ data Job { takes: Duration, blocks: Bool }
 locked port Jobs = pool.Pool<Job>
 
 // Why the pool wants more workers.
-type Growth = stand_ins | target
+type Growth = stand_ins | target | lateness
 
 type BrokenRule { rule: Text }
 
@@ -41,7 +45,12 @@ fn settings_for(growth: Growth) -> Settings {
   match growth {
     :stand_ins => Settings { max_threads: most_threads, initial_threads: 4 }
     :target => Settings { max_threads: most_threads, initial_threads: most_threads }
+    :lateness => Settings { max_threads: most_threads, initial_threads: 4, late_after: 1ms }
   }
+}
+
+fn run(body: concurrent fn() fails BrokenRule) {
+  pool.run(Jobs, handle: handle, hand_back: _ => {}, body: body)
 }
 
 fn alone(blocks: Bool) {
@@ -51,11 +60,36 @@ fn alone(blocks: Bool) {
   }
 }
 
+fn beside_ballast(percent: Int, blocks: Bool) {
+  limit = runtime.read(:memory_limit) else panic("there's no limit")
+  size = limit / 100 * percent
+  var ballast = List<u8>()
+
+  // The jobs are accepted before the memory goes, and no worker starts until it has.
+  atomic Jobs {
+    submit(300, Job { takes: 50ms, blocks })
+    ballast.grow_by(size, 1)
+  }
+
+  drain(30s)
+
+  // The program is well under the 70% at which jobs are refused, so the threads mustn't pass that.
+  if percent <= 55 {
+    submit(1, Job { takes: 0s, blocks })
+    drain(30s)
+  }
+
+  check("the ballast is kept until now", ballast.count(byte => byte == 1) == size)
+}
+
 fn main() {
-  [growth_name] = Env.args().map(arg => arg.text()) else panic("wrong arguments")
-  growth = Growth.from_name(growth_name) else panic("there's no such growth")
+  args = Env.args().map(arg => arg.text())
+  growth = Growth.from_name(args[0]) else panic("there's no such growth")
+  percents = args[1..].map(arg => arg.to_int() else panic("that isn't a number"))
+  blocks = growth is :stand_ins
   with Jobs = pool.Pool<Job>.new(settings_for(growth)) {
-    pool.run(Jobs, handle: handle, hand_back: _ => {}, body: () => alone(growth is :stand_ins))
+    if percents.is_empty() { run(() => alone(blocks)) }
+    for percent in percents { run(() => beside_ballast(percent, blocks)) }
     Console.print("{Jobs.history(0).map(entry => entry.threads).max() else 0}")
   }
 }

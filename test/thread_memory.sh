@@ -6,13 +6,25 @@ trap 'rm -rf "$work"' EXIT
 stet build stress/thread_memory.stet -o "$work/thread_memory"
 cd "$work"
 
-failures=0
-fail() { echo "$1" >&2; failures=$((failures + 1)); }
+touch failures
 try() {
-  STET_MEMORY=$1 ./thread_memory "${@:2}" > out 2> log || fail "$*: $(tail -n 1 log)"
+  log=$(STET_MEMORY=$1 ./thread_memory "${@:2}" 2>&1) || echo "$*: ${log##*$'\n'}" >> failures
 }
 
-try 30M stand_ins
-try 24M target
-[[ $(env -u STET_MEMORY ./thread_memory stand_ins) == 254 ]] || fail "no limit: not 254 workers"
-((failures == 0))
+try 30M stand_ins &
+try 24M target &
+most=$(env -u STET_MEMORY ./thread_memory stand_ins) || true
+[[ $most == 254 ]] || echo "no limit: the pool had $most workers" >> failures
+wait
+
+# The rest of the program takes its memory before the threads start, or after a first burst has
+# started them. Its jobs only sleep, so these can run side by side.
+for growth in stand_ins target lateness; do
+  for limit in 16M 40M 100M; do
+    for percents in 0 55 80 "0 68"; do try $limit $growth $percents & done
+  done
+  wait
+done
+
+cat failures >&2
+[[ ! -s failures ]]
