@@ -13,12 +13,13 @@
 7. Submitting a job is cheap: it never waits for a worker or for memory, and never starts a thread.
 8. A late job isn't left waiting while the pool is running, has memory, and has fewer jobs under way than its ceiling. A job that isn't late never starts beyond the target.
 9. Whatever the pool gives me to read, whether statistics, settings, history or a refusal, can be printed and logged by a program that has added the package.
+10. The pool's own memory, whether for threads or for jobs that have gone, never stops my accepted jobs for good.
 
 ## Other rules
 - Jobs start oldest first, late or not, and whenever the ceiling is set.
 - A job's wait runs from when it's accepted until it starts, and it's late once that's `late_after` or longer. A job that goes back to the queue keeps its first time. Without the setting no job is late, and a value under 1 ms is ruled out.
 - A job starts as it becomes late, even beyond the target, on an idle worker if there is one. Nothing spins for that, and an idle pool doesn't wake for it.
-- Lateness adds one worker for a job at most, and none while there's too little memory to start it. A worker that has room under the target is started regardless. While a late job lacks memory, the pool looks again every 10 ms.
+- Lateness adds one worker for a job at most, and none while there's too little memory to start it. While a late job lacks memory, the pool looks again every 10 ms.
 - If a late job started beyond the target in an interval, the controller drops its measurement and any trial, without going back, and counts toward a stall from zero. If jobs are waiting at its end, the target rises to one more than those running unblocked, but never falls, more than doubles or passes the ceiling. A start counts for this even if the job then goes back to the queue, and the number of samples that make a stall stays as it was.
 - `waits` and `started_late` count each job once, by the start that reached its handler. So `waits` always adds up to the running, blocked, completed and panicked jobs.
 - A handler may say `take`, and its copy of the job counts as part of its call.
@@ -36,6 +37,7 @@
 - A pool starts with no workers, even below `min_threads`, since it never grows while nothing is waiting.
 - `panicked` counts just the jobs whose handler was called and didn't return, because of a panic or for lack of memory. They aren't retried or handed back.
 - A job whose handler was never called goes on waiting, ahead of younger jobs, even if that puts the queue over `max_waiting`. Nothing spins meanwhile: its worker tries again after 10 ms, even if the job is late.
+- A worker that's kept back for memory has no entry in the history, and costs a submit nothing. The target can be above the workers that there's memory for.
 - When memory is short, `submit` refuses the job with `:low_memory`, even if the queue is full too, and that's no reason to add threads. `max_waiting` has no default.
 - The controller ignores an interval that ends with too little memory to start a job, so waiting for memory is no stall. That holds even if a late job started in it.
 - A cancel or a deadline around `run` closes the pool and ends the running jobs' waits. `hand_back` can wait until 5 s after it. A failure of `body` cancels nothing.

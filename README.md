@@ -63,7 +63,7 @@ Stet's rules for threads apply:
 - If a job has a `tasks.isolated` of its own, put it inside `blocking`. If it's outside, and stops the wait, the job counts as blocked until it ends.
 - A job's type can't have a `cleanup`.
 - State that `handle` or `body` changes has to be behind a `locked port`.
-- A retired worker's thread goes back to the runtime, which keeps it asleep for the next one.
+- A retired worker's thread goes back to the runtime, which keeps it asleep for the next one, and keeps its memory.
 
 ## Changing the ceiling
 The *ceiling* limits ordinary workers, stand-ins, late jobs and the target. It starts out as `max_threads`. You can set it from `body`, from a job or while the pool isn't running, and a pool that's run again keeps it.
@@ -97,18 +97,24 @@ If your jobs wait for queued ones, keep the ceiling above the number that may be
 ## When memory is short
 The limit is the process's: `STET_MEMORY`, or else its container's or its machine's.
 
-**Memory is short when long-lived memory is over 70% of the limit.** `submit` then refuses jobs with `:low_memory`, until it's under again. That counts the waiting and running jobs, the one that's being submitted, and whatever `main`, `body` and shared values hold. It leaves out what running handlers have allocated.
+**Memory is short when long-lived memory is over 70% of the limit.** `submit` then refuses jobs with `:low_memory`, until it's under again. That counts the waiting and running jobs, the one that's being submitted, the pool's threads, and whatever `main`, `body` and shared values hold. It leaves out what running handlers have allocated.
 
 Accepted jobs go on running. But while all the memory in use is over seven eighths of the limit, where the runtime begins to stop handlers, no job starts. They wait in their order, and the workers look again every 10 ms. Neither that nor a refusal for memory raises the target.
 
+**Under a small limit, or near any limit, the pool runs fewer workers.** A thread takes about 144 KB, which the runtime never frees. So a worker is added only if all the workers' threads would come to no more than:
+- A sixth of the limit. That's 28 workers at 24 MB, 64 at 54 MB, and 254 from 215 MB on.
+- Half of the memory that's still free below seven eighths of the limit.
+
+That goes for stand-ins and late jobs too, and outranks the ceiling, the target and `min_threads`, though it changes none of them. The first worker is always started, and none is sent away for memory. The supervisor looks again every 10 ms. If your jobs wait for queued ones, set a limit that allows more workers than may be waiting.
+
 These rules have their limits:
-- The pool can't tell whose memory it is. If the rest of your program keeps over 70%, every job is refused, and so is any job that's that large itself. If it keeps the total over seven eighths, jobs wait until it frees some, or until shutdown, even if running them would free enough.
+- The pool can't tell whose memory it is. If the rest of your program keeps over 70%, every job is refused, and so is any job that's that large itself. From about 60%, the pool's threads can make up the difference. If it keeps the total over seven eighths, jobs wait until it frees some, or until shutdown, even if running them would free enough.
 - They don't know what a handler will need. One that has been called can still be stopped, if it allocates too much or something else takes the memory meanwhile. Its job counts as `panicked`, and isn't run again. Past fifteen sixteenths of the limit, that can happen at its first call of a port, including `submit`.
 - **A handler shouldn't say `take`.** If the job can be copied, that still compiles, but each call then begins by copying its job. That's part of the call, so the job counts as `panicked` if the copy doesn't fit. Copy just the parts that you keep.
 - The pool marks how far each call has got with `serving.set_hint(:progress(n))`, so a handler mustn't set that itself.
 
 ## How it sizes itself
-The *target* is how many jobs may run at once, not counting blocked ones. A worker starts only when a job is waiting and there's room for it under the ceiling, and under the target too unless the job is late. One more thread, the supervisor, takes the samples and starts the workers.
+The *target* is how many jobs may run at once, not counting blocked ones. A worker starts only when a job is waiting and there's memory and room for it under the ceiling, and under the target too unless the job is late. One more thread, the supervisor, takes the samples and starts the workers.
 
 While jobs are backed up, or some are waiting and a full queue is refusing others, the controller measures throughput, moves the target by an eighth, and measures again. More threads are kept only if throughput rises by a third as much as they did, so of two counts that do as well, the smaller wins. A move that helps is followed by one twice as large. One that doesn't is taken back, and after a rest it tries the other way.
 

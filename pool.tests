@@ -183,7 +183,7 @@ test "a worker that's the first to see a cancel starts no more jobs" with Jobs =
   // There's no supervisor here to close the pool.
   Jobs.open()
   submit_jobs(2, takes: 10s)
-  expect Jobs.reserve_worker(has_memory: true)
+  expect Jobs.reserve_worker(most_threads) is :reserved
   tasks.limit_waits(1s, () => work(Jobs, do_job))
   expect Jobs.stats() is Stats { completed: 1, waiting: 1, threads: 0, .. } and not Jobs.is_open()
 }
@@ -477,7 +477,7 @@ test "only the last worker that's awake lingers" {
   state.open()
   for id in [u8(1), 2] {
     state.submit(Job { id })
-    expect state.reserve_worker(has_memory: true)
+    expect state.reserve_worker(most_threads) is :reserved
     _ = state.arrive(id)
     expect state.next_job(id, may_linger: true, has_memory: true, now: now()) is :job(taken)
       and taken.job.id == id
@@ -643,7 +643,7 @@ test "the last worker spins for 250 µs, or as long as was set, however slow its
   with Clock = SlowClock { start }, Jobs = Pool<Job>.new(settings) {
     Jobs.open()
     submit(Job { id: 0 })
-    expect Jobs.reserve_worker(has_memory: true)
+    expect Jobs.reserve_worker(most_threads) is :reserved
     _ = Jobs.arrive(1)
 
     // The job takes 1 ms, which mustn't count. Nor must the readings that time waits, of which
@@ -747,7 +747,7 @@ test "a worker that's stopped before the handler tries again every 10 ms, and lo
   with Jobs = fixed_pool(1) {
     Jobs.open()
     submit_jobs(2, takes: 0s)
-    expect Jobs.reserve_worker(has_memory: true)
+    expect Jobs.reserve_worker(most_threads) is :reserved
     tasks.limit_waits(10ms * tries + 1ms, () => work(Jobs, job => {
       if Clock.monotonic() < mended_at { stop_before_handler() }
       do_job(job)
@@ -853,7 +853,7 @@ test "the supervisor stops counting on a retired worker's thread once it's used 
   state.open()
   for id in [u8(1), 2] {
     state.submit(Job { id })
-    expect state.reserve_worker(has_memory: true)
+    expect state.reserve_worker(most_threads) is :reserved
     _ = state.arrive(id)
     expect state.next_job(id, may_linger: false, has_memory: true, now: now()) is :job(_)
   }
@@ -862,7 +862,7 @@ test "the supervisor stops counting on a retired worker's thread once it's used 
   expect state.retire(2) and state.has_retired_thread()
   if each(true, false) {
     state.submit(Job { id: 3 })
-    expect state.reserve_worker(has_memory: true)
+    expect state.reserve_worker(most_threads) is :reserved
     _ = state.arrive(2)
   } else {
     state.close()
@@ -945,6 +945,10 @@ data Shortage { from: MonotonicTime, until: MonotonicTime }
 
 Shortage is Memory {
   fn can_start_job(self) -> Bool { not (@from <= Clock.monotonic() < @until) }
+
+  fn most_workers(self) -> ThreadCount {
+    if @can_start_job() { most_threads } else { 1 }
+  }
 }
 
 fn shortage(from: Duration, until: Duration) -> Shortage {
@@ -956,7 +960,7 @@ test "jobs wait for memory in their order, and their worker looks every 10 ms" {
   with Jobs = fixed_pool(1), Memory = shortage(from: 5ms, until: 1s) {
     Jobs.open()
     submit_jobs(3, takes: 10ms)
-    expect Jobs.reserve_worker(has_memory: true)
+    expect Jobs.reserve_worker(most_threads) is :reserved
     _ = Jobs.arrive(1)
     tasks.limit_waits(995ms, () => run_until_parked(Jobs, 1, do_job))
     expect Jobs.stats() is Stats { completed: 1, waiting: 2, running: 0, .. }
@@ -970,7 +974,7 @@ test "a worker with no job to wait for sleeps, even without memory" {
   var state = fixed_pool(1)
   state.open()
   state.submit(Job { id: 0 })
-  expect state.reserve_worker(has_memory: true)
+  expect state.reserve_worker(most_threads) is :reserved
   _ = state.arrive(1)
   expect state.next_job(1, may_linger: false, has_memory: true, now: now()) is :job(_)
   expect state.next_job(1, may_linger: false, has_memory: false, now: now()) == :stop
@@ -983,7 +987,7 @@ test "jobs that wait for memory aren't a stall" {
   with Jobs = Pool<Job>.new(settings), Crew = cores.Crew<Role>.new(), Memory = shortage(0s, 1h) {
     Jobs.open()
     submit_jobs(2, takes: 0s)
-    expect Jobs.reserve_worker(has_memory: true)
+    expect Jobs.reserve_worker(most_threads) is :reserved
     tasks.limit_waits(5s, () => supervise(Jobs))
     expect Jobs.stats().target == 1
   }
@@ -1008,7 +1012,7 @@ test "a refusal for memory is no reason to add threads, even if the queue is ful
   var state = Pool<Job>.new(Settings { initial_threads: 1, max_waiting: 1 })
   state.open()
   state.submit(Job { id: 0 })
-  expect state.reserve_worker(has_memory: true)
+  expect state.reserve_worker(most_threads) is :reserved
   _ = state.arrive(1)
   for id in 1..20 {
     expect state.next_job(1, may_linger: false, has_memory: true, now: now()) is :job(_)
@@ -1043,7 +1047,7 @@ test "wait_until_idle has no limit of its own" with Jobs = pool_of(1, ceiling: 1
 // queue had to allocate for them.
 fn run_burst(edit state: Pool<Int>) -> Int {
   allocated = sim.bytes_allocated(() => for job in 0..1_000_000 { state.submit(job) })
-  if state.reserve_worker(has_memory: true) { _ = state.arrive(1) }
+  if state.reserve_worker(most_threads) is :reserved { _ = state.arrive(1) }
   while state.next_job(1, may_linger: false, has_memory: true, now: now()) is :job(_) {}
   expect state.is_idle()
   allocated
@@ -1092,7 +1096,7 @@ test "a job that's put back keeps its first time, and is counted by its last sta
   var state = fixed_pool(1)
   state.open()
   state.submit(Job { id: 0 })
-  expect state.reserve_worker(has_memory: true)
+  expect state.reserve_worker(most_threads) is :reserved
   _ = state.arrive(1)
   pause(6ms)
   :job(taken) =
@@ -1262,7 +1266,7 @@ test "late jobs add no worker until there's memory to start them" {
       expect workers_started() == 1
 
       // The supervisor has looked every 10 ms, and a few times before the jobs were late.
-      expect Memory.can_start_job.calls.size <= 25
+      expect Memory.can_start_job.calls.size + Memory.most_workers.calls.size <= 25
       pause(11ms)
       expect Jobs.stats() is Stats { running: 4, threads: 4, .. }
     })
@@ -1304,7 +1308,7 @@ test "a start beyond the target is reported in one sample, which needs memory to
   for id in [u8(1), 2, 3] {
     // Jobs that are late but have room under the target don't count.
     state.take_sample(100ms, has_memory: true)
-    expect state.stats().target == 2 and state.reserve_worker(has_memory: true)
+    expect state.stats().target == 2 and state.reserve_worker(most_threads) is :reserved
     _ = state.arrive(id)
     expect state.next_job(id, may_linger: false, has_memory: true, now: now()) is :job(_)
   }
@@ -1455,14 +1459,14 @@ test "a job is held back by one that resumes before its worker has come" {
   state.open()
   for id in [u8(1), 2] {
     state.submit(Job { id })
-    expect state.reserve_worker(has_memory: true)
+    expect state.reserve_worker(most_threads) is :reserved
     _ = state.arrive(id)
     if id == 2 { break }
     expect state.next_job(id, may_linger: false, has_memory: true, now: now()) is :job(_)
     _ = state.block(id)
   }
 
-  expect not state.reserve_worker(has_memory: true)
+  expect state.reserve_worker(most_threads) is :done
   state.unblock(1)
   expect state.next_job(2, may_linger: false, has_memory: true, now: now()) == :stop
   expect state.alarm() == now() + 20ms and state.needs_supervisor()
@@ -1718,7 +1722,7 @@ test "a worker that was told to stop goes on if the ceiling is raised before it 
   state.open()
   for id in 0..3 { state.submit(Job { id }) }
   for id in [u8(1), 2] {
-    expect state.reserve_worker(has_memory: true)
+    expect state.reserve_worker(most_threads) is :reserved
     _ = state.arrive(id)
   }
 
@@ -1896,4 +1900,58 @@ test "however its threads race, the pool comes down to its ceiling and strands n
   }))
 
   expect causes().all(cause => cause is not :start_refused)
+}
+
+// There's memory for only so many workers, until a time.
+data ThreadShortage { most: ThreadCount, until: MonotonicTime }
+
+ThreadShortage is Memory {
+  fn can_start_job(self) -> Bool { true }
+
+  fn most_workers(self) -> ThreadCount {
+    if now() < @until { @most } else { most_threads }
+  }
+}
+
+test "no worker is added beyond those there's memory for, and the rest come once there's more" {
+  sim.set_max_delay(0ms)
+  (target, blocks, late_after) = each((8, false, forever), (1, true, 5ms), (1, false, 5ms))
+  with Jobs = punctual_pool(target, ceiling: 8, late_after),
+      Memory = ThreadShortage { most: 3, until: now() + 200ms } {
+    run_jobs_on(most_workers: 8, () => {
+      for id in 0..99 {
+        submit(Job { id, takes: 1s, blocks })
+        pause(2ms)
+      }
+
+      // The supervisor has looked every 10 ms, and not for each submit.
+      expect Seen.all().began.size == 3 and Memory.most_workers.calls.size <= 30
+      pause(13ms)
+      expect Seen.all().began.size == 8
+    })
+
+    expect causes().all(cause => cause is not :start_refused)
+  }
+}
+
+test "jobs that race for the few workers that there's memory for are all run" {
+  settings = Settings {
+    initial_threads: 3,
+    sample_interval: 5ms,
+    idle_timeout: 2ms,
+    late_after: 2ms,
+  }
+
+  with Jobs = Pool<Job>.new(settings), Memory = ThreadShortage { most: 2, until: now() + 1h } {
+    simulate(only: [], () => run_jobs_on(most_workers: 64, () => {
+      for id in 0..6 {
+        submit(Job { id, takes: 3ms, blocks: id % 2 == 0 })
+        pause(1ms * Sim.below(8))
+      }
+
+      expect wait_until_idle(Jobs, 10s)
+    }))
+
+    expect Seen.all().ended.size == 6 and Jobs.history(0).all(entry => entry.threads <= 2)
+  }
 }

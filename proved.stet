@@ -50,7 +50,7 @@ pub fn run_body() {
 pub fn start_workers() {
   // Each worker that's reserved gets one try at a thread, and is forgotten if that's refused.
   claim before pool.start_worker(_) {
-    last Jobs.reserve_worker returned true
+    last Jobs.reserve_worker returned :reserved
       and pool.start_worker.calls.size + 1 == Jobs.reserve_worker.calls.size
   }
 
@@ -60,9 +60,9 @@ pub fn start_workers() {
 
   claim after pool.start_worker returned false { Jobs.unreserve_worker called }
 
-  // It says truly whether there's memory for a late job.
-  claim before Jobs.reserve_worker(has_memory) {
-    last memory.Memory.can_start_job returned answer and answer == has_memory
+  // It says truly how many workers there's memory for.
+  claim before Jobs.reserve_worker(most_workers) {
+    last memory.Memory.most_workers returned answer and answer == most_workers
   }
 
   _ = pool.start_workers(Jobs)

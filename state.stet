@@ -182,6 +182,9 @@ Stats is Shown {
 // has too many workers.
 internal type Next<Job> = job(Taken<Job>) | ask_again | wait_for_memory | stop
 
+// The answer to the supervisor when it asks for a worker to start.
+internal type Staffing = reserved | no_memory | done
+
 pub fn Pool.new(settings: Settings = Settings {}) -> Pool<Job> uses tasks {
   claim result.settings == settings and result.backlog.accepted() == 0 and result.is_dispatched()
   claim result.completed() == 0 and result.panicked == 0 and result.backlog.handed_back == 0
@@ -806,26 +809,42 @@ internal fn Pool.needs_supervisor(self) -> Bool { @is_supervisor_called or not @
 
 internal fn Pool.alarm(self) -> MonotonicTime? { @alarm }
 
-// Returns true if the supervisor is to start a worker. It has to ask again until this is false, and
-// then by the time of the alarm.
-internal fn Pool.reserve_worker(edit self, has_memory: Bool) -> Bool uses Clock, tasks {
+// Says whether the supervisor is to start a worker, given how many there's memory for. It has to
+// ask again until the answer is `done`, and then by the time of the alarm.
+internal fn Pool.reserve_worker(edit self, most_workers: ThreadCount) -> Staffing
+    uses Clock, tasks {
+  spec is_affordable = (old self).roster.size() < most_workers
+  spec is_needed = old @backlog.is_open
+    and (old self).roster.needs_worker((old self).backlog.size(), old @controller.target)
+
+  // No worker is added beyond those that there's memory for, and only that keeps a needed one back.
+  claim if result is :reserved { @roster.size() <= most_workers }
+  claim (result is :no_memory) == (is_needed and not is_affordable)
   claim before Pool.attend_to_late_job(_, answer, now) {
-    answer == has_memory and last Clock.monotonic returned time and time == now
+    answer == is_affordable and last Clock.monotonic returned time and time == now
   }
 
-  claim result or Pool.attend_to_late_job returned false
-  claim @roster.starting == old @roster.starting + Int(result)
+  claim result is not :done or (not is_needed and Pool.attend_to_late_job returned false)
+  claim @roster.starting == old @roster.starting + Int(result is :reserved)
   claim every id: ThreadId { @roster.is_undisturbed(old @roster, id) }
 
-  if @backlog.is_open and @roster.reserve(@backlog.size(), @controller.target) {
-    cause: Cause = if @roster.size() > @controller.target { :stand_in } else { :started }
-    @resizes.add(@entry_for(cause))
-    @is_supervisor_called = true
-  } else {
+  has_memory = @roster.size() < most_workers
+  if not @backlog.is_open or not @roster.needs_worker(@backlog.size(), @controller.target) {
     @is_supervisor_called = @attend_to_late_job(has_memory, Clock.monotonic())
+    return if @is_supervisor_called { :reserved } else { :done }
   }
 
-  @is_supervisor_called
+  // The supervisor will be back either way, so no submit has to wake it.
+  @is_supervisor_called = true
+  if has_memory and @roster.reserve(@backlog.size(), @controller.target) {
+    cause: Cause = if @roster.size() > @controller.target { :stand_in } else { :started }
+    @resizes.add(@entry_for(cause))
+    return :reserved
+  }
+
+  // No job is waiting for the target, and an alarm would cut the supervisor's pause short.
+  @alarm = none
+  :no_memory
 }
 
 // Finds a worker for the oldest job if it's late, and returns true if that's a new one. Otherwise

@@ -4,7 +4,7 @@
 part of pool
 
 // How long the supervisor waits after the system has refused it a thread, or there was no memory
-// for a late job, and a worker after it couldn't start a job.
+// for one, and a worker after it couldn't start a job.
 const retry_delay = 10ms
 
 // While it waits for a retired worker's thread, its pauses double from one of these to the other.
@@ -97,16 +97,19 @@ fn supervise<Job: Owned>(pool: port Pool<Job>) {
   }
 }
 
-// Starts the workers that are needed. Returns false if the system refused one.
+// Starts the workers that are needed. Returns false if the system refused one, or there's no memory
+// for it.
 internal fn start_workers<Job: Owned>(pool: port Pool<Job>) -> Bool {
-  while pool.reserve_worker(Memory.can_start_job()) {
-    if not start_worker(pool) {
-      pool.unreserve_worker()
-      return false
+  loop {
+    match pool.reserve_worker(Memory.most_workers()) {
+      :reserved => if not start_worker(pool) {
+        pool.unreserve_worker()
+        return false
+      }
+      :no_memory => return false
+      :done => return true
     }
   }
-
-  true
 }
 
 // The runtime counts a retired worker until its thread has returned, and meanwhile may turn down

@@ -1,7 +1,7 @@
 // A proof that no step is out of turn, however the threads' steps are interleaved, if each thread
 // keeps its own in order. proved.stet has the claims about that order. Nothing here is ever run.
 import ./backlog { Taken }
-import ./pool { Period, Pool, Settings }
+import ./pool { Period, Pool, Settings, ThreadCount }
 import ./roster { ThreadId }
 
 // How far a worker has got, judging only by its own steps. One that's `leaving` had no job when it
@@ -12,7 +12,7 @@ pub type Stage = outside | free | in_job | leaving
 pub data Progress { due: Size, stages: [Stage; 256] }
 
 pub type PoolStep = open | close | submit | set_ceiling(Int) | take_unstarted
-pub type SupervisorStep = take_sample(Period, Bool) | reserve_worker(Bool) | unreserve_worker
+pub type SupervisorStep = take_sample(Period, Bool) | reserve_worker(ThreadCount) | unreserve_worker
 pub type JobStep = complete_job | abort_job | block | unblock
 pub type WorkerStep = arrive | retire | dismiss | see_closed | leave
 
@@ -57,7 +57,7 @@ pub fn supervisor_step(edit state: Pool<Int>, edit progress: Progress, step: Sup
 
   match step {
     :take_sample(elapsed, has_memory) => state.take_sample(elapsed, has_memory)
-    :reserve_worker(has_memory) => if state.reserve_worker(has_memory) { progress.due += 1 }
+    :reserve_worker(most) => if state.reserve_worker(most) is :reserved { progress.due += 1 }
     :unreserve_worker => if progress.due > 0 {
       state.unreserve_worker()
       progress.due -= 1

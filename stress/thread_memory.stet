@@ -7,6 +7,9 @@ import pool { Settings, most_threads }
 import runtime
 import tasks
 
+// The ballast is in pieces, since the runtime would round one large list up by megabytes.
+const piece_size = 16 << 10
+
 data Job { takes: Duration, blocks: Bool }
 
 locked port Jobs = pool.Pool<Job>
@@ -62,13 +65,13 @@ fn alone(blocks: Bool) {
 
 fn beside_ballast(percent: Int, blocks: Bool) {
   limit = runtime.read(:memory_limit) else panic("there's no limit")
-  size = limit / 100 * percent
-  var ballast = List<u8>()
+  pieces = limit / 100 * percent / piece_size
+  var ballast = List<List<u8>>()
 
   // The jobs are accepted before the memory goes, and no worker starts until it has.
   atomic Jobs {
     submit(300, Job { takes: 50ms, blocks })
-    ballast.grow_by(size, 1)
+    ballast.grow_by(pieces, List.filled(piece_size, u8(1)))
   }
 
   drain(30s)
@@ -79,7 +82,7 @@ fn beside_ballast(percent: Int, blocks: Bool) {
     drain(30s)
   }
 
-  check("the ballast is kept until now", ballast.count(byte => byte == 1) == size)
+  check("the ballast is kept until now", ballast.count(piece => piece[0] == 1) == pieces)
 }
 
 fn main() {

@@ -23,8 +23,8 @@ for growth in stand_ins target lateness; do
   for limit in 16M 40M 100M; do
     for percents in 0 55 80 "0 68"; do try $limit $growth $percents & done
   done
-  wait
 done
+wait
 
 cat failures >&2
 [[ ! -s failures ]]
