@@ -1043,13 +1043,16 @@ test "wait_until_idle has no limit of its own" with Jobs = pool_of(1, ceiling: 1
   })
 }
 
-// Submits a million jobs, and then has the pool's one worker run them. Returns how many bytes the
-// queue had to allocate for them.
-fn run_burst(edit state: Pool<Int>) -> Int {
-  allocated = sim.bytes_allocated(() => for job in 0..1_000_000 { state.submit(job) })
+// Submits jobs, and then has the pool's one worker run them until `left` are waiting. Returns how
+// many bytes the queue had to allocate for them.
+fn run_burst(edit state: Pool<Int>, count: Int = 1_000_000, left: Int = 0) -> Int {
+  allocated = sim.bytes_allocated(() => for job in 0..count { state.submit(job) })
   if state.reserve_worker(most_threads) is :reserved { _ = state.arrive(1) }
-  while state.next_job(1, may_linger: false, has_memory: true, now: now()) is :job(_) {}
-  expect state.is_idle()
+  while left == 0 or state.backlog.size() > left {
+    if state.next_job(1, may_linger: false, has_memory: true, now: now()) is not :job(_) { break }
+  }
+
+  expect left > 0 or state.is_idle()
   allocated
 }
 
@@ -1061,6 +1064,34 @@ test "an idle pool frees the room that a burst took" {
 
   // If it still had the room, the next burst would use it again.
   expect first >= 8_000_000 and run_burst(edit state) == first
+}
+
+type FewJobs = Size where it <= 300
+
+// In each interval some jobs are submitted, and the queue is run down to a length that may not be
+// zero. The burst fills many batches, or else one that's very large.
+test "whatever light load follows a burst, the pool frees the room that the burst took" (
+  loads: [(FewJobs, FewJobs); 3],
+) {
+  var state = new_pool<Int>(Settings { max_threads: 1 }, batch_size: each(16, 256, 1 << 20))
+  state.open()
+  first = run_burst(edit state, 20_000, left: loads[0].1)
+  for (count, left) in loads {
+    _ = run_burst(edit state, count, left)
+    state.take_sample(100ms, has_memory: true)
+  }
+
+  expect run_burst(edit state, 20_000) >= first * 3 / 4
+}
+
+test "bursts that keep coming use the same room" {
+  var state = Pool<Int>.new(Settings { max_threads: 1 })
+  state.open()
+  first = run_burst(edit state, 20_000)
+  for _ in 0..5 {
+    state.take_sample(100ms, has_memory: true)
+    expect run_burst(edit state, 20_000) < first / 20
+  }
 }
 
 test "oldest_wait is how long the next job has waited" with Jobs = fixed_pool(1) {
