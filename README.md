@@ -107,6 +107,8 @@ Accepted jobs go on running. But while all the memory in use is over seven eight
 
 That goes for stand-ins and late jobs too, and outranks the ceiling, the target and `min_threads`, though it changes none of them. The first worker is always started, and none is sent away for memory. The supervisor looks again every 10 ms. If your jobs wait for queued ones, set a limit that allows more workers than may be waiting.
 
+The queue's own room is given back soon after a burst, however busy the pool still is. Each sample frees what hasn't been needed since the one before, so a long `sample_interval` keeps it for longer.
+
 These rules have their limits:
 - The pool can't tell whose memory it is. If the rest of your program keeps over 70%, every job is refused, and so is any job that's that large itself. From about 60%, the pool's threads can make up the difference. If it keeps the total over seven eighths, jobs wait until it frees some, or until shutdown, even if running them would free enough.
 - They don't know what a handler will need. One that has been called can still be stopped, if it allocates too much or something else takes the memory meanwhile. Its job counts as `panicked`, and isn't run again. Past fifteen sixteenths of the limit, that can happen at its first call of a port, including `submit`.
@@ -238,7 +240,7 @@ The proofs are checked for the job types in this folder's programs, and those in
 - All other timing: that a worker retires only after `idle_timeout`, that a refused thread is asked for every 10 ms, and that the last worker's spin ends after `max_spin`.
 - How memory is measured, and that no job is lost or miscounted when it's short. Under a real limit, test/short_of_memory.sh takes the process to between 60% and 115% of it, test/flood.sh floods the pool with jobs of six shapes, and test/memory.sh checks that nothing spins.
 - That jobs which are put back wait oldest first, and that their worker pauses for 10 ms. We've never seen the runtime stop a call before its handler, so the tests imitate that.
-- That an idle pool frees its queue's room, and that `wait_until_idle` waits as long as it's told.
+- That a burst's memory is freed under a light load, which test/burst_memory.sh measures, and that `wait_until_idle` waits as long as it's told.
 - That the history blames the system only for a thread that it refused.
 - The history's wording, and that a rate which it says was needed is the one at which the controller's choice would have changed.
 - That a program that has added the package can print and log the statistics, settings, history and refusals. test/printing.sh tries every public type that's for reading.

@@ -57,11 +57,17 @@ pub type Backlog<Job: Owned> {
   // The room of emptied batches is used again. Otherwise one thread would be freeing what another
   // had allocated, which the allocator is slow to reuse.
   spare_room: List<List<Queued<Job>>>,
+  // How many of those haven't been used since `free_unused_room`. They're at the start.
+  unused_rooms: Size = 0,
+  // The most jobs that `oldest` has had since it was last shrunk. It trades rooms with `newest`, so
+  // this is about the room that each has.
+  largest_release: Size = 0,
   _after_batches: Gap = gap,
 }
   claim @in_batches == joined(@batches.items()).size
   claim every batch in @batches.items() { batch.size > 0 }
   claim every room in @spare_room { room.size == 0 }
+  claim @unused_rooms <= @spare_room.size
   claim @released >= @oldest.size >= @put_back_numbers.size and @handed_back >= 0
   claim @released + @in_batches + @newest.size + @handed_back <= most_jobs
   claim @waits.counted <= @started()
@@ -169,6 +175,7 @@ fn Backlog.store_batch(edit self) {
 
   // New room grows with its jobs. A whole batch of large ones could take all the memory at once.
   room = @spare_room.pop() else []
+  @unused_rooms = min(@unused_rooms, @spare_room.size)
   @in_batches += @newest.size
   @batches.push_back(replace(edit @newest, room))
 }
@@ -231,6 +238,7 @@ fn Backlog.release_batch(edit self) {
 
   @oldest.reverse()
   @released += @oldest.size
+  if @oldest.size > @largest_release { @largest_release = @oldest.size }
 }
 
 // Removes and returns all the jobs that are waiting.
@@ -257,7 +265,7 @@ pub fn Backlog.hand_back(edit self) -> List<Job> {
 
   @in_batches = 0
   append_jobs(edit jobs, replace(edit @newest, []))
-  @free_if_empty()
+  @free_spare_room()
   jobs
 }
 
@@ -270,19 +278,29 @@ fn append_jobs<Job: Owned>(edit jobs: List<Job>, take batch: List<Queued<Job>>) 
 
 // Frees the room that holds no jobs, which may be what's making memory short.
 pub fn Backlog.free_spare_room(edit self) {
-  claim identical(@waiting(), (old self).waiting())
+  claim identical(@waiting(), (old self).waiting()) and @spare_room.size == 0
 
-  @spare_room.clear()
-  @free_if_empty()
+  @unused_rooms = @spare_room.size
+  @free_unused_room()
 }
 
-// Frees the room that a burst of jobs took up, if they've all gone.
-pub fn Backlog.free_if_empty(edit self) {
+// Frees the room that a burst of jobs took up, and that hasn't been needed since the last call.
+pub fn Backlog.free_unused_room(edit self) {
   claim identical(@waiting(), (old self).waiting())
+  claim @unused_rooms == @spare_room.size == old @spare_room.size - old @unused_rooms
 
-  if not @is_empty() { return }
-  @oldest = []
-  @newest = []
-  @batches = Deque()
-  @spare_room = []
+  if @unused_rooms > 0 {
+    @spare_room.remove_range(0, @unused_rooms)
+    @spare_room.shrink_to_fit()
+  }
+
+  @unused_rooms = @spare_room.size
+  if @batches.is_empty() { @batches = Deque() }
+
+  // Shrinking a list copies its jobs, which takes memory too. So it waits until there are few.
+  if @size() <= @largest_release / 4 {
+    @oldest.shrink_to_fit()
+    @newest.shrink_to_fit()
+    @largest_release = @size()
+  }
 }

@@ -25,7 +25,7 @@ type Step =
   | close
   | hand_back
   | free_spare_room
-  | free_if_empty
+  | free_unused_room
 
 // The model is the plain version: one list of the waiting jobs, and a count of each step.
 test "a backlog agrees with a plain list" (
@@ -87,7 +87,7 @@ test "a backlog agrees with a plain list" (
         is_open = false
       }
       :free_spare_room => backlog.free_spare_room()
-      :free_if_empty => backlog.free_if_empty()
+      :free_unused_room => backlog.free_unused_room()
       :hand_back => {
         expect backlog.hand_back() == model
         handed_back += model.size

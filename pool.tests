@@ -1075,13 +1075,14 @@ test "whatever light load follows a burst, the pool frees the room that the burs
 ) {
   var state = new_pool<Int>(Settings { max_threads: 1 }, batch_size: each(16, 256, 1 << 20))
   state.open()
-  first = run_burst(edit state, 20_000, left: loads[0].1)
+  _ = run_burst(edit state, 20_000, left: loads[0].1)
   for (count, left) in loads {
     _ = run_burst(edit state, count, left)
     state.take_sample(100ms, has_memory: true)
   }
 
-  expect run_burst(edit state, 20_000) >= first * 3 / 4
+  // A waiting job takes 16 bytes, and the room that's left is for under a tenth of these.
+  expect run_burst(edit state, 20_000) >= 16 * 18_000
 }
 
 test "bursts that keep coming use the same room" {

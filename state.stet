@@ -939,10 +939,8 @@ internal fn Pool.take_sample(edit self, elapsed: Period, has_memory: Bool) uses 
 
   claim if @backlog.is_open { Pool.wake_called_workers called }
 
-  // A pool that has gone quiet frees the room that its last burst took.
-  claim if @backlog.is_open and @ended_at_sample == old @ended_at_sample {
-    Backlog.free_if_empty called
-  }
+  // However busy the pool is, it frees the room that a past burst took.
+  claim if @backlog.is_open { Backlog.free_unused_room called }
 
   if not @backlog.is_open { return }
   @wake_called_workers()
@@ -958,7 +956,7 @@ internal fn Pool.take_sample(edit self, elapsed: Period, has_memory: Bool) uses 
   }
 
   @begin_interval()
-  if sample.completed == 0 { @backlog.free_if_empty() }
+  @backlog.free_unused_room()
 
   // Jobs that are waiting for memory would look like a stall, and no thread would help them.
   if not has_memory { return }
