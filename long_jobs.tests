@@ -79,3 +79,14 @@ test "a job starts soon after a dip in the ceiling has left the target below the
     expect empties_within(5s)
   })
 }
+
+test "a pool that has been used before climbs after a stall" with Jobs = pool_from(4) {
+  run(() => {
+    submit(100, 10ms)
+    submit(100, 20ms)
+    expect pool.wait_until_idle(Jobs)
+    submit(4, 10m)
+    submit(20_000, 10ms)
+    expect empties_within(15s)
+  })
+}
