@@ -159,6 +159,11 @@ pub fn Controller.observe(edit self, sample: Sample) -> Change? uses nothing {
 
   claim if result is some(change) { is_reason_right(change, sample) }
 
+  // A stall makes room for a job to start, or goes as far toward that as one sample can.
+  claim if result is some(change) and change.reason is :stalled {
+    @target > sample.running or @target == 2 * old @target
+  }
+
   // After an overrun, nothing that was measured is left to judge a target by.
   claim if sample.overran { @baseline is none and @window == Window {} and @silence == 0 }
   claim if sample.overran and sample.waiting > 0 {

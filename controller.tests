@@ -384,3 +384,61 @@ test "the history explains the outcome of every trial" (seed: u64, target: Threa
 
   expect trials > 0
 }
+
+type Target = ThreadCount where it <= 60
+type Lesson = Size where it <= 3000
+type QuickRate = Int where 2 <= it <= 50
+
+// Runs jobs that all end together every 100 samples, which teaches patience, and then catches up.
+fn teach_patience(edit controller: Controller, samples: Lesson) {
+  var running = controller.target
+  for number in 1..=samples {
+    completed = if number % 100 == 0 { replace(edit running, controller.target) } else { 0 }
+    running = max(running, controller.target)
+    _ = controller.observe(Sample { ..busy_second(completed), running })
+  }
+
+  _ = controller.observe(Sample { ..busy_second(running), waiting: 0 })
+}
+
+// A pool whose quick jobs get the threads that its long ones leave, and share `cores`.
+data Crowd { long: Size, cores: ThreadCount, rate: QuickRate }
+
+// Gives the controller a sample, and returns whether any quick job ran in it.
+fn Crowd.step(self, edit controller: Controller, long_ended: Size = 0) -> Bool {
+  free = max(controller.target - @long, 0)
+  completed = min(free, @cores) * @rate + long_ended
+  _ = controller.observe(Sample { ..busy_second(completed), running: @long + free })
+  free > 0
+}
+
+// There may be more long jobs than the target from the start, as when they resume from `blocking`.
+// Some of them may end one by one, too close together to leave a silence.
+test "whatever leaves the target below the long jobs, the others start within 40 samples" (
+  target: Target,
+  lesson: Lesson,
+  long: Target,
+  ending: Target,
+  cores: ThreadCount,
+  rate: QuickRate,
+  dip: (Lesson, Target)?,
+) {
+  var controller = Controller.new(1, 254, target), without_start = 0
+  teach_patience(edit controller, lesson)
+
+  // Long jobs that just fill a target which hasn't fallen make an ordinary stall.
+  var crowd = Crowd { long: long + ending, cores, rate }
+  if crowd.long == controller.target { crowd.long += 1 }
+  for number in 0..600 {
+    if dip is some((at, ceiling)) and number == at / 10 and ceiling < crowd.long {
+      controller.set_maximum(ceiling)
+      controller.set_maximum(254)
+      without_start = 0
+    }
+
+    long_ended = Int(number % 4 == 3 and crowd.long > long)
+    crowd.long -= long_ended
+    without_start = if crowd.step(edit controller, long_ended) { 0 } else { without_start + 1 }
+    expect without_start <= 40
+  }
+}
