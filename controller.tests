@@ -442,3 +442,30 @@ test "whatever leaves the target below the long jobs, the others start within 40
     expect without_start <= 40
   }
 }
+
+// Returns how many samples it takes to reach the maximum after a stall, when long jobs fill the
+// target and every added thread helps.
+fn samples_to_climb(edit controller: Controller, rate: QuickRate) -> Int {
+  crowd = Crowd { long: controller.target, cores: 254, rate }
+  while controller.target == crowd.long { _ = crowd.step(edit controller) }
+  var samples = 0
+  while controller.target < controller.maximum and samples < 10_000 {
+    _ = crowd.step(edit controller)
+    samples += 1
+  }
+
+  samples
+}
+
+test "whatever it has been through, it climbs after a stall as fast as a new one" (
+  target: Target,
+  past: List<Target>,
+  rate: QuickRate,
+) {
+  var used = Controller.new(1, 254, target)
+  for best in past { _ = drive(edit used, Machine { best }, seconds: 3) }
+  _ = used.observe(Sample { ..busy_second(0), waiting: 0 })
+  if used.target == used.maximum { return }
+  var fresh = Controller.new(1, 254, used.target)
+  expect samples_to_climb(edit used, rate) <= samples_to_climb(edit fresh, rate) * 3 / 2
+}
