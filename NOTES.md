@@ -1,7 +1,7 @@
 # Notes
 
 ## Open questions
-- **What should happen when I set a ceiling below the number of workers that the pool has?** The ticket accepts any ceiling in range, but rule 2 allows no more workers than the ceiling, and a job that's under way can't be stopped. For now rule 2 wins. The call succeeds, the target falls, and no job starts until the extra workers have left. But the ceiling itself, as `stats` gives it, is *held* at the number of workers, and comes down as they leave. The history's entry says so. If you'd rather see the new number at once, rule 2 and SPEC.md need an exception. Jobs would start at the same times either way.
+- **How brief must a hold-up be when all my jobs are slow?** Trying fewer threads means starting nothing until some jobs have ended. With a limit of 3 s on that, a pool of jobs that compute for a few seconds each couldn't climb down from 40 threads. So when the controller lowers the target and jobs weren't finishing in quick succession, the limit is 600 samples, which is a minute by default. Otherwise it's 30 samples. A pool whose jobs take over a minute to come down to a trial's target keeps the larger one.
 
 ## Rules that must always hold
 1. Every job that the pool accepts reaches my handler exactly once, or is handed back at shutdown, even when memory is short. A job that it refuses comes back at once, unchanged.
@@ -14,6 +14,7 @@
 8. A late job isn't left waiting while the pool is running, has memory, and has fewer jobs under way than its ceiling. A job that isn't late never starts beyond the target.
 9. Whatever the pool gives me to read, whether statistics, settings, history or a refusal, can be printed and logged by a program that has added the package.
 10. The pool's own memory, whether for threads or for jobs that have gone, never stops my accepted jobs for good.
+11. Given memory and room under the ceiling, a target that has fallen below my long jobs holds up the others only briefly.
 
 ## Other rules
 - Jobs start oldest first, late or not, and whenever the ceiling is set.
@@ -23,12 +24,15 @@
 - If a late job started beyond the target in an interval, the controller drops its measurement and any trial, without going back, and counts toward a stall from zero. If jobs are waiting at its end, the target rises to one more than those running unblocked, but never falls, more than doubles or passes the ceiling. A start counts for this even if the job then goes back to the queue, and the number of samples that make a stall stays as it was.
 - `waits` and `started_late` count each job once, by the start that reached its handler. So `waits` always adds up to the running, blocked, completed and panicked jobs.
 - A handler may say `take`, and its copy of the job counts as part of its call.
-- A stall raises the target by one, and needn't start a job.
+- It's no stall while the jobs under way fill the ceiling, or the target and the blocked jobs do. The count goes on, so one can come as soon as there's room.
+- Jobs are finishing in *quick succession* if some did in each of the last five samples, or they were last seen to outnumber the threads in one. If so when the controller lowers the target, five samples without one make a stall until a job starts, whatever it had learned from earlier jobs.
+- Stalls that start a job come further and further apart, unless the target is left below the running jobs again, when rule 11 wins. Long jobs that just fill the target make an ordinary stall.
+- Each sample that raises the target for a stall has an entry of its own. It says that none is finishing, even if long jobs are ending and none has been let start.
 - The ceiling counts the threads that run jobs, stand-ins included, and not the supervisor.
 - The ceiling starts as `max_threads`, and can be set from `min_threads` to `max_threads` at any time. Any other number is refused. Neither that nor the number that was last set changes anything.
 - A target above a new ceiling falls to it, in the same history entry. A higher ceiling leaves the target alone, and starts the jobs that only the old one held back.
-- While the ceiling is held, each worker leaves as soon as it has no job, with an entry of its own. The idle ones are all woken for that, so those that stay begin their `idle_timeout` again. A new ceiling replaces the one that it was coming down to, which is the old one in the new entry.
-- When the ceiling changes, the controller drops its measurement and any trial, without going back, and doesn't measure that interval. It does so again when a worker leaves to lower the ceiling. It still counts toward a stall, and follows late jobs, as it would have.
+- A ceiling that's set below the number of workers is *held* at that number until they leave, since rule 2 has no exception. Meanwhile each worker leaves as soon as it has no job, with an entry of its own. The idle ones are all woken for that, so those that stay begin their `idle_timeout` again. A new ceiling replaces the one that it was coming down to, which is the old one in the new entry.
+- When the ceiling changes, the controller drops its measurement and any trial, without going back, and doesn't measure that interval. It does so again when a worker leaves to lower the ceiling. It still counts toward a stall, and follows late jobs.
 - The history keeps the latest 10,000 entries by default. They're numbered, so a reader can tell when some are gone.
 - An entry says what more threads needed just when the smaller count won and its rate, as measured, was no higher. Rates are rounded only for printing, to the nearest tenth. So two that read the same may not be tied, and a rate that fell just short may read the same as the one needed.
 - Shutdown lets the running jobs finish, and hands the waiting ones back.

@@ -27,6 +27,14 @@ const longest_rest = 8
 // The pool isn't taken to be stalled until at least this many samples in a row have no completions.
 const least_patience = 5
 
+// It's a stall too if no job has started for this many samples, since the target was below the jobs
+// that are running. That's so however long they've shown themselves to be, and even if some end.
+const longest_hold = 30
+
+// When the controller has lowered the target itself, slow jobs get this long to come down to it.
+// With much less, it could never try fewer threads for them.
+const longest_descent = 600
+
 pub type ThreadCount = settings.ThreadCount
 
 // What happened in one interval.
@@ -51,7 +59,7 @@ pub type Reason =
   | probing(Measurement)  // It begins a trial, and this is the measurement to beat.
   | helped(before: Measurement, after: Measurement)  // The last trial was kept, so it goes further.
   | reverted(before: Measurement, after: Measurement)  // The last trial didn't help.
-  | stalled  // Jobs are waiting, and none has finished for unusually long.
+  | stalled  // Jobs are waiting, and none has finished, or been let start, for unusually long.
   | overrun(running: Size)  // Late jobs started beyond the target, and more are waiting.
 
 pub data Change { from: ThreadCount, to: ThreadCount, reason: Reason }
@@ -60,6 +68,9 @@ type Direction = up | down
 
 // The samples of the measurement that's under way.
 data Window { elapsed: Duration = 0s, completed: Int = 0, longest_silence: Size = 0 }
+
+// What the target was lowered from, and whether jobs were then finishing in quick succession.
+data Descent { from: ThreadCount, were_jobs_quick: Bool }
 
 pub type Controller {
   pub readonly minimum: ThreadCount,
@@ -78,6 +89,14 @@ pub type Controller {
   patience: Size = least_patience,
   // Whether jobs were last seen finishing with gaps between them, and not in quick succession.
   are_jobs_long: Bool = false,
+  // How many samples in a row have had completions.
+  streak: Size = 0,
+  // The jobs that were running or blocked at the last sample. The next shows if any has started.
+  under_way: Int = 0,
+  // These two last until a job starts. The first counts the samples since the target was below the
+  // running jobs, and the second is set if it's the controller that lowered it.
+  held: Size = 0,
+  descent: Descent? = none,
 }
   claim @minimum <= @target <= @maximum and @patience >= least_patience
   claim 0 <= @window.completed < jobs_per_thread * (settings.most_threads + Size.largest())
@@ -99,7 +118,9 @@ spec fn is_reason_right(change: Change, sample: Sample) -> Bool {
     :reverted(before, after) => after.target == change.from
       and before.target == change.to
       and not is_improvement(before, after)
-    :stalled => change.to == change.from + 1 and sample.completed == 0 and sample.waiting > 0
+    :stalled => change.to > change.from
+      and sample.waiting > 0
+      and (sample.completed == 0 or sample.running >= change.from)
     :overrun(running) =>
       sample.overran and running == sample.running and change.from < change.to <= running + 1
   }
@@ -123,6 +144,9 @@ internal fn Controller.set_maximum(edit self, maximum: ThreadCount) uses nothing
   claim @baseline is none and @window == Window {} and @is_interval_stale
 
   @drop_measurement()
+
+  // Long jobs may fill the lower target, and the others shouldn't have to wait for them.
+  if maximum < @target { @patience = least_patience }
   @target = min(@target, maximum)
   @maximum = maximum
 }
@@ -134,8 +158,10 @@ internal fn Controller.drop_measurement(edit self) uses nothing {
     baseline: none,
     window: Window {},
     is_interval_stale: true,
+    descent: none,
   })
 
+  @descent = none
   @baseline = none
   @window = Window {}
   @is_interval_stale = true
@@ -164,6 +190,13 @@ pub fn Controller.observe(edit self, sample: Sample) -> Change? uses nothing {
     @target > sample.running or @target == 2 * old @target
   }
 
+  // That's room for just one more, unless it takes back a trial of fewer threads, as it always
+  // does.
+  claim if result is some(change) and change.reason is :stalled {
+    @target <= max(max(old @target, sample.running) + 1, (old @baseline)?.target else 0)
+      and @target >= ((old @baseline)?.target else 0)
+  }
+
   // After an overrun, nothing that was measured is left to judge a target by.
   claim if sample.overran { @baseline is none and @window == Window {} and @silence == 0 }
   claim if sample.overran and sample.waiting > 0 {
@@ -178,6 +211,7 @@ pub fn Controller.observe(edit self, sample: Sample) -> Change? uses nothing {
   claim not @is_interval_stale
 
   is_stale = replace(edit @is_interval_stale, false)
+  @note_progress(sample)
   if sample.overran { return @follow_overrun(sample) }
 
   // A short queue often runs dry, even while the pool is refusing most of its jobs.
@@ -198,10 +232,25 @@ pub fn Controller.observe(edit self, sample: Sample) -> Change? uses nothing {
   }
 
   if sample.completed == 0 { @silence += 1 } else { @silence = 0 }
-  if @silence >= @patience and @target + sample.blocked < @maximum { return @relieve_stall() }
+  has_room = max(@target, sample.running) + sample.blocked < @maximum
+  if has_room and @is_stalled(sample) { return @relieve_stall(sample) }
   if is_stale { return none }
 
-  latest = try @measure(sample)
+  change = try @climb(try @measure(sample))
+
+  // A hold that's already under way keeps the limit that it began with.
+  if change.to < change.from and @held == 0 {
+    were_jobs_quick = not @are_jobs_long or @streak >= least_patience
+    @descent = Descent { from: change.from, were_jobs_quick }
+  }
+
+  change
+}
+
+// Judges the trial that's under way, or rests, or begins the next.
+fn Controller.climb(edit self, latest: Measurement) -> Change? {
+  proved require latest.target == @target
+
   if @baseline.take() is some(before) { return @judge_trial(before, latest) }
   if @rest_left > 0 {
     @rest_left -= 1
@@ -211,17 +260,52 @@ pub fn Controller.observe(edit self, sample: Sample) -> Change? uses nothing {
   @begin_trial(latest, stride: max(@target / first_stride_divisor, 1), reason: :probing(latest))
 }
 
-// Raises the target by one, since no measurement will end while every worker is stuck. The jobs may
-// only be long, so it waits twice as long before the next.
-fn Controller.relieve_stall(edit self) -> Change {
-  proved require @target < @maximum
+// Keeps track of whether jobs are finishing, and whether the target is letting any start.
+fn Controller.note_progress(edit self, sample: Sample) {
+  if sample.completed > 0 { @streak += 1 } else { @streak = 0 }
+  under_way = sample.running + sample.blocked
+  has_started = sample.completed + under_way > @under_way
+  @under_way = under_way
+  if has_started or sample.running < @target or sample.waiting == 0 {
+    @held = 0
+    @descent = none
+  } else if @held > 0 or sample.running > @target {
+    @held += 1
+  }
+}
 
-  @baseline = none
+fn Controller.is_stalled(self, sample: Sample) -> Bool {
+  descent = @descent else return @silence >= @patience or @held >= longest_hold
+
+  // The jobs that are left must be the long ones, whatever patience earlier jobs have taught.
+  if descent.were_jobs_quick { return @silence >= least_patience or @held >= longest_hold }
+  @silence >= @patience or (@held >= longest_descent and sample.running < descent.from)
+}
+
+// Raises the target until a job can start, since no measurement will end while every worker is
+// stuck. The jobs may only be long, so it waits twice as long before the next.
+fn Controller.relieve_stall(edit self, sample: Sample) -> Change {
+  proved require max(@target, sample.running) < @maximum
+
+  from = @target
+  var to = min(max(from, sample.running) + 1, 2 * from)
+  if @baseline.take() is some(before) and before.target > from {
+    to = max(to, before.target)
+    @turn_around()
+  }
+
+  @target = to
   @window = Window {}
-  @silence = 0
-  @patience = doubled(@patience)
-  @target += 1
-  Change { from: @target - 1, to: @target, reason: :stalled }
+  @descent = none
+  if to > sample.running {
+    (@silence, @held) = (0, 0)
+    @patience = doubled(@patience)
+  } else {
+    // No sample more than doubles the target, so the next one carries on.
+    @held = longest_hold
+  }
+
+  Change { from, to, reason: :stalled }
 }
 
 // More jobs ran than the target allows, so the sample doesn't measure it. But it shows how many had

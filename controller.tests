@@ -414,16 +414,19 @@ fn Crowd.step(self, edit controller: Controller, long_ended: Size = 0) -> Bool {
 
 // There may be more long jobs than the target from the start, as when they resume from `blocking`.
 // Some of them may end one by one, too close together to leave a silence.
-test "whatever leaves the target below the long jobs, the others start within 40 samples" (
+data Ordeal {
   target: Target,
   lesson: Lesson,
   long: Target,
   ending: Target,
   cores: ThreadCount,
   rate: QuickRate,
-  dip: (Lesson, Target)?,
-) {
-  var controller = Controller.new(1, 254, target), without_start = 0
+  dip: (Lesson, Target)? = none,
+}
+
+fn expect_brief_holds(ordeal: Ordeal) {
+  Ordeal { target, lesson, long, ending, cores, rate, dip } = ordeal
+  var controller = Controller.new(1, 254, target), without_start = 0, with_start = 0, limit = 40
   teach_patience(edit controller, lesson)
 
   // Long jobs that just fill a target which hasn't fallen make an ordinary stall.
@@ -438,9 +441,35 @@ test "whatever leaves the target below the long jobs, the others start within 40
 
     long_ended = Int(number % 4 == 3 and crowd.long > long)
     crowd.long -= long_ended
-    without_start = if crowd.step(edit controller, long_ended) { 0 } else { without_start + 1 }
-    expect without_start <= 40
+    before = controller.target
+    if crowd.step(edit controller, long_ended) {
+      (without_start, with_start) = (0, with_start + 1)
+
+      // Until quick jobs have shown themselves, they look like a few slow ones that end together.
+      limit = if lesson > 0 and with_start < 5 and controller.target < before { 610 } else { 40 }
+    } else {
+      (without_start, with_start) = (without_start + 1, 0)
+    }
+
+    expect without_start <= limit
   }
+}
+
+test "whatever leaves the target below the long jobs, the others start within 40 samples" (
+  ordeal: Ordeal,
+) {
+  expect_brief_holds(ordeal)
+}
+
+test "long jobs that end one by one don't make a hold longer" {
+  expect_brief_holds(
+    each(
+      // They break the streak of quick ones, fall to just the target, or end a measurement.
+      Ordeal { target: 1, lesson: 0, long: 12, ending: 55, cores: 2, rate: 17 },
+      Ordeal { target: 1, lesson: 100, long: 1, ending: 1, cores: 1, rate: 2, dip: (30, 1) },
+      Ordeal { target: 1, lesson: 1668, long: 1, ending: 15, cores: 1, rate: 2 },
+    )
+  )
 }
 
 // Returns how many samples it takes to reach the maximum after a stall, when long jobs fill the
@@ -468,4 +497,77 @@ test "whatever it has been through, it climbs after a stall as fast as a new one
   if used.target == used.maximum { return }
   var fresh = Controller.new(1, 254, used.target)
   expect samples_to_climb(edit used, rate) <= samples_to_climb(edit fresh, rate) * 3 / 2
+}
+
+test "quick jobs on one free thread outweigh the patience that slow ones taught" {
+  expect_brief_holds(Ordeal { target: 41, lesson: 1636, long: 50, ending: 3, cores: 1, rate: 2 })
+}
+
+test "a dip in the maximum to just the long jobs is followed by a stall at once" {
+  var controller = Controller.new(1, 64, target: 4)
+  teach_patience(edit controller, 1000)
+  for maximum in [ThreadCount(2), 64] { controller.set_maximum(maximum) }
+  expect stalls_in(edit controller, 5, _ => Sample { ..busy_second(0), running: 2 }) == [5]
+}
+
+test "slow jobs get 600 samples to come down to a trial's target, and no more" {
+  var controller = Controller.new(1, 64, target: 64), number = 0
+  while controller.target == 64 {
+    number += 1
+    completed = if number % 1000 == 0 { 64 } else { 0 }
+    _ = controller.observe(Sample { ..busy_second(completed), running: 64 })
+  }
+
+  // One of the 64 ends, which would have let another start.
+  stalls = stalls_in(edit controller, 700, n => Sample { ..busy_second(Int(n == 1)), running: 63 })
+  expect stalls == [600] and controller.target == 64
+}
+
+test "a stall takes back a trial of fewer threads, and the next trial is of more" {
+  var controller = Controller.new(1, 64, target: 64)
+  crowd = Crowd { long: each(56, 60, 63), cores: 64, rate: 50 }
+  while controller.target == 64 { _ = crowd.step(edit controller) }
+  expect controller.target == 56
+  for _ in 0..4 { _ = crowd.step(edit controller) }
+  expect controller.observe(Sample { ..busy_second(0), running: crowd.long })
+    == Change { from: 56, to: 64, reason: :stalled }
+  expect controller.direction is :up
+}
+
+test "stalls that each start a long job come further and further apart" {
+  var controller = Controller.new(1, 64, target: 4), running = each(4, 7), stalls = List<Int>()
+  first = running
+  for number in 1..=200 {
+    _ = controller.observe(Sample { ..busy_second(0), running })
+    if controller.target > running { stalls.push(number) }
+    running = max(running, controller.target)
+  }
+
+  expect stalls == [5, 15, 35, 75, 155] and running == first + 5
+}
+
+// Keeps the controller supplied with jobs that share four cores, and that each need about `length`
+// samples of one core's time. Returns its mean target over the second half of the samples.
+fn compute_steadily(edit controller: Controller, length: Int, spread: F64, samples: Int) -> Int {
+  var rng = random.new(1), work_left = List<F64>(), total = 0
+  for number in 0..samples {
+    before = work_left.size
+    for edit work in work_left { work -= min(4.0 / F64(before), 1.0) }
+    work_left.retain(work => work > 0.0)
+    completed = before - work_left.size
+    while work_left.size < controller.target {
+      work_left.push(F64(length) * (1.0 + spread * (rng.float() - 0.5)))
+    }
+
+    _ = controller.observe(Sample { ..busy_second(completed), running: work_left.size })
+    if number >= samples / 2 { total += controller.target }
+  }
+
+  total / (samples / 2)
+}
+
+test "it still climbs down when all the jobs are slow, whether or not they end together" {
+  var controller = Controller.new(1, 64, target: each(4, 40))
+  length = each(5, 20, 50)
+  expect compute_steadily(edit controller, length, spread: each(0.0, 1.0), 4000 * length) <= 6
 }

@@ -90,3 +90,18 @@ test "a pool that has been used before climbs after a stall" with Jobs = pool_fr
     expect empties_within(15s)
   })
 }
+
+test "a job starts soon after a dip, even if earlier stalls have made the pool patient"
+    with Jobs = pool_from(4) {
+  run(() => {
+    submit(12, 10m)
+    expect empties_within(3m)
+    submit(1, 10ms)
+    for ceiling in [3, 64] {
+      pause(1s)
+      Jobs.set_ceiling(ceiling)
+    }
+
+    expect empties_within(1s)
+  })
+}

@@ -872,7 +872,7 @@ test "the supervisor stops counting on a retired worker's thread once it's used 
   expect not state.has_retired_thread()
 }
 
-test "a stall starts no job while resumed ones keep the pool over its target" {
+test "a stall starts a job even if resumed ones keep the pool over its target" {
   sim.set_max_delay(0ms)
   with Jobs = Pool<Job>.new(Settings { initial_threads: 1 }) {
     run(
@@ -887,10 +887,12 @@ test "a stall starts no job while resumed ones keep the pool over its target" {
         pause(50ms)
         submit(Job { id: 3 })
 
-        // The stalls come after 5, 15 and 35 samples, and only the third makes room.
-        pause(3s)
-        expect Jobs.stats() is Stats { target: 3, running: 3, waiting: 1, .. }
-        pause(1s)
+        // The stall comes after 5 samples, and the target then doubles in each until there's room.
+        pause(500ms)
+        expect Jobs.stats() is Stats { target: 1, running: 3, waiting: 1, .. }
+        pause(100ms)
+        expect Jobs.stats() is Stats { target: 2, running: 3, waiting: 1, .. }
+        pause(100ms)
         expect Jobs.stats() is Stats { target: 4, completed: 1, .. }
       },
     )
