@@ -120,7 +120,7 @@ The *target* is how many jobs may run at once, not counting blocked ones. A work
 
 While jobs are backed up, or some are waiting and a full queue is refusing others, the controller measures throughput, moves the target by an eighth, and measures again. More threads are kept only if throughput rises by a third as much as they did, so of two counts that do as well, the smaller wins. A move that helps is followed by one twice as large. One that doesn't is taken back, and after a rest it tries the other way.
 
-If jobs are waiting and none finishes for five samples, that's a *stall*. The target rises to one more than are running, so that a job starts, and a trial of fewer threads is taken back. If that more than doubles it, it takes a few samples. The controller then waits twice as long before the next stall. That wait starts again from five once the pool has caught up, unless the jobs have shown themselves to be long, and when a ceiling lowers the target.
+If jobs are waiting and none finishes for five samples, that's a *stall*. The target rises to one more than are running, so that a job starts, and a trial of fewer threads is taken back. If that more than doubles it, it takes a few samples. The controller then tries more threads, and waits twice as long before the next stall. That wait starts again from five once the pool has caught up, unless the jobs have shown themselves to be long, and when a ceiling lowers the target.
 
 **A target that's below your long jobs holds up the others only briefly,** whether a trial, a dip in the ceiling or resumed jobs left it there. If no job has started for 30 samples since, and there's room under the ceiling, that's a stall too, however long the wait had grown. The exception is when the controller lowers the target while all the jobs are slow. They get up to 600 samples to come down to it.
 

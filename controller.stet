@@ -197,6 +197,9 @@ pub fn Controller.observe(edit self, sample: Sample) -> Change? uses nothing {
       and @target >= ((old @baseline)?.target else 0)
   }
 
+  // The next trial doesn't undo it.
+  claim if result is some(change) and change.reason is :stalled { @direction is :up }
+
   // After an overrun, nothing that was measured is left to judge a target by.
   claim if sample.overran { @baseline is none and @window == Window {} and @silence == 0 }
   claim if sample.overran and sample.waiting > 0 {
@@ -289,9 +292,15 @@ fn Controller.relieve_stall(edit self, sample: Sample) -> Change {
 
   from = @target
   var to = min(max(from, sample.running) + 1, 2 * from)
-  if @baseline.take() is some(before) and before.target > from {
-    to = max(to, before.target)
+  if @baseline.take() is some(before) { to = max(to, before.target) }
+
+  // Fewer threads would only stall it again, so it tries more. That can wait for a rest if it has
+  // just come down from them.
+  if @descent is not none and @direction is :down {
     @turn_around()
+  } else {
+    @direction = :up
+    @rest_left = 0
   }
 
   @target = to
