@@ -4,7 +4,7 @@
 - **How brief must a hold-up be when all my jobs are slow?** Trying fewer threads means starting nothing until some jobs have ended. With a limit of 3 s on that, a pool of jobs that compute for a few seconds each couldn't climb down from 40 threads. So when the controller lowers the target and jobs weren't finishing in quick succession, the limit is 600 samples, which is a minute by default. Otherwise it's 30 samples. A pool whose jobs take over a minute to come down to a trial's target keeps the larger one.
 
 ## Rules that must always hold
-1. Every job that the pool accepts reaches my handler exactly once, or is handed back at shutdown, even when memory is short. A job that it refuses comes back at once, unchanged.
+1. Every job that the pool accepts reaches my handler exactly once, or is handed back at shutdown, even when memory is short. A job that it refuses comes back at once, unchanged. A crash is no shutdown, and loses the waiting jobs: that's a panic in `body`, or one in a job while it's changing shared state.
 2. There are never more workers than my ceiling, stand-ins included. No job starts while as many are under way as the ceiling that I last set.
 3. The pool never grows while nothing is waiting.
 4. Given the same measurements, the controller makes the same choices.
@@ -36,7 +36,7 @@
 - The history keeps the latest 10,000 entries by default. They're numbered, so a reader can tell when some are gone.
 - An entry says what more threads needed just when the smaller count won and its rate, as measured, was no higher. Rates are rounded only for printing, to the nearest tenth. So two that read the same may not be tied, and a rate that fell just short may read the same as the one needed.
 - Shutdown lets the running jobs finish, and hands the waiting ones back.
-- A panic in `body` is a crash, and not a shutdown. It ends the program, and no job is handed back.
+- A panic in the handler ends only its job, unless it's in an `edit self` method of a `locked port`, or inside `atomic`. The pool can't prevent that from ending the program, so it's a crash, like a panic in `body`, and no job is handed back.
 - The last worker that's awake spins for up to `max_spin` before it sleeps. At zero it sleeps at once, and a negative one is ruled out.
 - A pool starts with no workers, even below `min_threads`, since it never grows while nothing is waiting.
 - `panicked` counts just the jobs whose handler was called and didn't return, because of a panic or for lack of memory. They aren't retried or handed back.

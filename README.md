@@ -37,7 +37,7 @@ fn main() {
 
 | Call | What it does |
 |-|-|
-| `pool.run(Jobs, handle, hand_back, body)` | Runs the pool while `body` lasts. When `body` returns, fails or is canceled, running jobs finish, and waiting ones go to `hand_back`. `handle` borrows its job, as in `fn send(email: Email)`, and a panic in it ends only that job. |
+| `pool.run(Jobs, handle, hand_back, body)` | Runs the pool while `body` lasts. When `body` returns, fails or is canceled, running jobs finish, and waiting ones go to `hand_back`. `handle` borrows its job, as in `fn send(email: Email)`, and a panic in it ends only that job, unless it's in the middle of changing shared state. That's a crash, which "Sharing state between jobs" says how to avoid. |
 | `Jobs.submit(job)` | Queues a job, from `body` or from another job, and never waits for a worker or for memory. It may fail with `pool.Refused`, which holds the job and a reason: `:closed` if the pool isn't running, or else `:low_memory`, or else `:full`. |
 | `pool.blocking(Jobs, wait)` | Calls `wait`, and meanwhile counts the current job as blocked. |
 | `pool.wait_until_idle(Jobs, timeout)` | Waits until every job has ended, and returns false if it gave up. |
@@ -62,8 +62,32 @@ Stet's rules for threads apply:
 - A panic in `body` ends the program, as one in `main` does, and the waiting jobs are lost. To get them back even then, put `body`'s work inside `tasks.isolated`.
 - If a job has a `tasks.isolated` of its own, put it inside `blocking`. If it's outside, and stops the wait, the job counts as blocked until it ends.
 - A job's type can't have a `cleanup`.
-- State that `handle` or `body` changes has to be behind a `locked port`.
+- State that `handle` or `body` changes has to be behind a `locked port`. A panic while it's being changed ends the program too, as below.
 - A retired worker's thread goes back to the runtime, which keeps it asleep for the next one, and keeps its memory.
+
+## Sharing state between jobs
+**A panic in an `edit self` method of a `locked port`, or inside `atomic`, ends the whole program,** with code 101, even if a job called it. Stet won't go on with a value that may be half changed, and neither the pool nor `tasks.isolated` can prevent that. It's a crash, like a panic in `body`: the running jobs are cut short, and the waiting ones are never handed back.
+
+To avoid it, keep the state in a `SharedState`. Each change is then made to a draft, so a panic drops the draft and ends only that job:
+
+```stet
+import shared_state { SharedState }
+
+data Tally { jobs: Int = 0, total: Int = 0 }
+
+locked port Totals = SharedState<Tally>
+
+fn handle(job: Job) {
+  shared_state.change(Totals, (tally, _) => {
+    tally.jobs += 1
+    tally.total += 100 / job.divisor
+  })
+}
+```
+
+Provide it around `run`, as `with Totals = shared_state.new(Tally {})`, and read it with `shared_state.read`. Each change copies the state, so see `stet doc SHARING.changing` if yours is large.
+
+If you keep a plain `locked port`, do whatever could panic in the handler, and give the method just the result, as in `Totals.add(100 / job.divisor)`. What's left in the method mustn't be able to panic, even by overflow. A panic in a method that only reads ends just its job.
 
 ## Changing the ceiling
 The *ceiling* limits ordinary workers, stand-ins, late jobs and the target. It starts out as `max_threads`. You can set it from `body`, from a job or while the pool isn't running, and a pool that's run again keeps it.
@@ -235,6 +259,7 @@ The proofs are checked for the job types in this folder's programs, and those in
 
 ## What's only tested
 - That a thread that's signaled wakes up and carries on, and what happens when a job panics or `run` is canceled. Simulations try this with races, cancels and panics, and test/stress.sh does with over a million jobs on real threads. It also checks `max_threads` against the system's own count.
+- That a job which panics while it changes a `SharedState` ends alone, and that one in a plain `locked port`'s method ends the program. test/shared_panic.sh tries both.
 - That `run` gives the workers your handler, and that the supervisor takes samples and asks for threads when it should.
 - That each sample says truly whether there's memory, and reaches the controller if there is. Also that the reason in the history is the one that the controller gave.
 - That the extra workers' threads do leave for a lower ceiling, that jobs start at once for a higher one, and that the jobs of workers who leave aren't measured. The tests compare generated jobs and ceilings with a plain version, and have jobs race to set it, in simulations and on real threads.

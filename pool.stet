@@ -56,8 +56,9 @@ BadCeiling is Shown {
 
 // Runs the pool for as long as `body` lasts, and then returns or fails as `body` did. Meanwhile any
 // thread may submit jobs, and workers lend each one to `handle`, oldest first. A panic in
-// `handle` is logged, and ends only that job. One in `body` ends the program, and loses the waiting
-// jobs, unless it's inside `tasks.isolated`.
+// `handle` is logged, and ends only that job, unless it's in an `edit self` method of a locked port
+// or inside `atomic`. That ends the program and loses the waiting jobs, so change shared state with
+// `shared_state.change`. A panic in `body` does the same, unless it's inside `tasks.isolated`.
 //
 // Jobs go on waiting while there's no memory to start them. Don't have `handle` say `take`, or each
 // call begins by copying its job, which may not fit.
