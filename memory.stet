@@ -1,4 +1,5 @@
 // When the process is too near its memory limit for the pool to go on as usual.
+import net { Metric }
 import runtime
 import serving { Split }
 import tasks
@@ -24,6 +25,9 @@ pub fn is_short() -> Bool uses tasks {
 fn is_use_within(share: Split) -> Bool? {
   try runtime.read(:memory) <= share.of(try runtime.read(:memory_limit))
 }
+
+// Returns none if the runtime doesn't say.
+fn bytes(what: Metric) -> Size? { Size.of(try runtime.read(what)) }
 
 // Returns how many workers to allow, given the limit and the bytes that can still be used before no
 // job starts. It's at least one, or no job would ever run and free its memory.
@@ -57,10 +61,10 @@ pub ProcessMemory is Memory {
   fn can_start_job(self) -> Bool { is_use_within(Split.calls) else true }
 
   fn most_workers(self) -> ThreadCount {
-    limit = runtime.read(:memory_limit) else return most_threads
+    limit = bytes(:memory_limit) else return most_threads
 
     // The first may be 10 ms old, and dozens of threads can start in that time.
-    used = max(runtime.read(:memory) else 0, runtime.read(:memory_long_lived) else 0)
+    used = max(bytes(:memory) else 0, bytes(:memory_long_lived) else 0)
     workers_within(limit, room: Split.calls.of(limit) - used)
   }
 }
