@@ -146,7 +146,7 @@ While jobs are backed up, or some are waiting and a full queue is refusing other
 
 If jobs are waiting and none finishes for five samples, that's a *stall*. The target rises to one more than are running, so that a job starts, and a trial of fewer threads is taken back. If that more than doubles it, it takes a few samples. The controller then tries more threads, and waits twice as long before the next stall. That wait starts again from five once the pool has caught up, unless the jobs have shown themselves to be long, and when a ceiling lowers the target.
 
-**A target that's below your long jobs holds up the others only briefly,** whether a trial, a dip in the ceiling or resumed jobs left it there. If no job has started for 30 samples since, and there's room under the ceiling, that's a stall too, however long the wait had grown. The exception is when the controller lowers the target while all the jobs are slow. They get up to 600 samples to come down to it.
+**A target that's below your long jobs holds up the others only briefly,** whether a trial, a dip in the ceiling or resumed jobs left it there. If no job has started for 30 samples since, and there's room under the ceiling, that's a stall too, however long the wait had grown. The exception is when the controller lowers the target while jobs aren't finishing in quick succession. They get 600 samples to come down to it, or longer if even the old target would have started no job.
 
 Stalls free jobs that wait for each other only one at a time, and ever more slowly. Put such waits inside `blocking`, or set `late_after`.
 
@@ -226,14 +226,16 @@ Jobs:
 The pool's size:
 - No worker is added beyond the ceiling that you last set, counting stand-ins and those that are still starting. So there are never more than `max_threads`. After you lower the ceiling, there can be more than you set until they leave, and `stats().ceiling` gives their number meanwhile.
 - The target stays between `min_threads` and the ceiling that you last set.
+- No worker is added beyond the number that there was found to be memory for. Unless that's one, it leaves room for jobs to start beside a program that uses 70% of the limit, and takes at most half of the room that's left, if a thread takes 144 KB. With plenty of memory, it's 254.
 - Neither the workers nor the target grow while nothing is waiting.
 - `set_ceiling` accepts exactly the numbers from `min_threads` to `max_threads`. A refusal, or the number that you last set, changes nothing. A new number brings a higher target down to it, and has the controller drop its measurement and its trial. The queue and the jobs under way are left alone.
 - A worker that has no job, and asks whether to leave for the ceiling, is let go exactly when there are too many. None is put to sleep or left asleep meanwhile.
 - The controller never more than doubles or halves the target for one sample, and gives a reason that fits the move. If it's told that a late job started beyond the target, it drops its measurement, its trial and its count toward a stall, and moves the target as "How long jobs wait" says.
+- When the controller finds a stall, the target rises above the running jobs, or else doubles. It takes back any trial of fewer threads, goes no further than that or one job's room, and heads up from there. When it finds one is only tested.
 - A sample that says there's no memory to start a job doesn't move the target.
 
 No waiting job is overlooked, while the pool is running and has fewer jobs under way than its ceiling:
-- If fewer are running than the target, a worker has been called for the job, or the supervisor has been asked to start one.
+- If fewer are running than the target, a worker has been called for the job, or the supervisor has been asked to start one. When it looks, only memory keeps it from counting that worker in.
 - If only the target holds the job back and `late_after` is set, a worker is on its way, or the supervisor is due to look. If it finds the job late and no worker on its way, it calls an idle one, or else adds one if there's memory. If the job isn't late yet, it sets an alarm for just when it will be.
 - A sleeping thread that's called is also sent a signal. For a stand-in, that's before the blocked job starts to wait.
 
@@ -264,10 +266,12 @@ The proofs are checked for the job types in this folder's programs, and those in
 - That each sample says truly whether there's memory, and reaches the controller if there is. Also that the reason in the history is the one that the controller gave.
 - That the extra workers' threads do leave for a lower ceiling, that jobs start at once for a higher one, and that the jobs of workers who leave aren't measured. The tests compare generated jobs and ceilings with a plain version, and have jobs race to set it, in simulations and on real threads.
 - That the controller climbs to a good count, despite noise, a short queue or bursts of long jobs, and follows when the jobs change. That includes how it measures throughput, and which of two measurements it takes to be better.
+- That a target below the long jobs holds up the others only briefly, that stalls come further and further apart, and that the pool climbs after one. The tests draw the long jobs, the ceiling's dips and what the controller has been through.
 - That a job starts as it becomes late: that the supervisor wakes at its alarm, and that an alarm which was set for an older job is early enough. The tests compare generated jobs with a plain version. Also that a late job adds one worker at most, and that an idle pool doesn't wake for the setting.
 - That each job ends up in the right one of `waits`, and in `started_late`. The steps that add a wait and take one away are proved, but that they're given the right wait is only tested.
-- All other timing: that a worker retires only after `idle_timeout`, that a refused thread is asked for every 10 ms, and that the last worker's spin ends after `max_spin`.
+- All other timing: that a worker retires only after `idle_timeout`, that a thread that's refused, or has no memory, is asked for every 10 ms, and that the last worker's spin ends after `max_spin`.
 - How memory is measured, and that no job is lost or miscounted when it's short. Under a real limit, test/short_of_memory.sh takes the process to between 60% and 115% of it, test/flood.sh floods the pool with jobs of six shapes, and test/memory.sh checks that nothing spins.
+- That the pool's threads leave room for its jobs. test/thread_memory.sh has it grow in three ways, under limits from 16 MB, while the rest of the program holds up to 80%. A handler that needs a deep stack, or many sizes of allocation, can leave its thread larger than 144 KB.
 - That jobs which are put back wait oldest first, and that their worker pauses for 10 ms. We've never seen the runtime stop a call before its handler, so the tests imitate that.
 - That a burst's memory is freed under a light load, which test/burst_memory.sh measures, and that `wait_until_idle` waits as long as it's told.
 - That the history blames the system only for a thread that it refused.
