@@ -100,6 +100,19 @@ test "it ignores a pool that keeps up" {
   expect controller.observe(busy_second(400)) is some(Change { to: 5, .. })
 }
 
+test "a trial outlives an idle spell" {
+  var controller = Controller.new(1, 64, target: 4)
+  expect controller.observe(busy_second(400))?.to == 5
+  for _ in 0..1000 {
+    expect controller.observe(Sample { ..busy_second(0), waiting: 0 }) is none
+  }
+
+  four = Measurement { target: 4, jobs_per_second: 400.0 }
+  five = Measurement { target: 5, jobs_per_second: 50.0 }
+  expect controller.observe(busy_second(50))
+    == Change { from: 5, to: 4, reason: :reverted(four, five) }
+}
+
 test "a pool that refuses jobs isn't keeping up, but it only grows while some are waiting" {
   var controller = Controller.new(1, 64, target: 4)
   refusing = Sample { ..busy_second(400), ran_dry: true, overflowed: true }

@@ -1989,3 +1989,108 @@ test "jobs that race for the few workers that there's memory for are all run" {
     expect Seen.all().ended.size == 6 and Jobs.history(0).all(entry => entry.threads <= 2)
   }
 }
+
+test "a late start in one run doesn't raise the target in the next" {
+  sim.set_max_delay(0ms)
+  with Jobs = Pool<Job>.new(Settings { initial_threads: 1, late_after: 20ms }) {
+    run_jobs(() => {
+      submit_jobs(2, takes: 30ms)
+      expect wait_until_idle(Jobs)
+    })
+
+    expect Jobs.stats() is Stats { started_late: 1, target: 1, .. }
+    run_jobs(() => {
+      pause(95ms)
+      submit_jobs(2, takes: 1s)
+      pause(10ms)
+      expect Jobs.stats() is Stats { target: 1, running: 1, waiting: 1, .. }
+    })
+  }
+}
+
+test "the count toward a stall goes on at the ceiling, so one comes as soon as that's raised" {
+  sim.set_max_delay(0ms)
+  start = now()
+  with Jobs = Pool<Job>.new(Settings { initial_threads: 4, max_threads: 8 }) {
+    run_jobs(() => {
+      Jobs.set_ceiling(4)
+      submit_jobs(4, takes: 1h)
+      submit(Job { id: 4, takes: 10ms })
+      pause(10.05s)
+      Jobs.set_ceiling(8)
+      expect wait_until_idle(Jobs)
+    })
+
+    expect start_times(start)[4] == 10.1s
+    expect history_lines().filter(line => line.starts_with("target")) == [
+      "target 4 -> 5: jobs are waiting and none is finishing "
+        + "(threads 4, target 5, blocked 0, waiting 1)",
+    ]
+  }
+}
+
+test "the idle workers that a lower ceiling leaves begin their idle_timeout again" {
+  sim.set_max_delay(0ms)
+  with Jobs = Pool<Job>.new(Settings { initial_threads: 6 }) {
+    run_jobs(() => {
+      submit_jobs(6, takes: 10ms)
+      pause(5s)
+      Jobs.set_ceiling(3)
+      pause(9.9s)
+      expect Jobs.stats().threads == 3
+      pause(200ms)
+      expect Jobs.stats().threads == 1
+    })
+
+    expect history_lines().last_items(3) == [
+      "an idle worker retired (threads 2, target 3, blocked 0, waiting 0)",
+      "an idle worker retired (threads 1, target 3, blocked 0, waiting 0)",
+      "a worker left at shutdown (threads 0, target 3, blocked 0, waiting 0)",
+    ]
+  }
+}
+
+test "after a cancel, a slow job uses up hand_back's time, unless that's uncanceled"
+    with Jobs = fixed_pool(1) {
+  sim.set_max_delay(0ms)
+  (takes, is_uncanceled, has_time) = each((7s, false, false), (7s, true, true), (2s, false, true))
+  var calls = List<(List<Int>, Bool)>()
+  tasks.limit_waits(
+    1s,
+    () => run(
+      Jobs,
+      handle: job => tasks.uncanceled(1m, () => pause(job.takes)),
+      hand_back: jobs => {
+        start = now()
+        if is_uncanceled { tasks.uncanceled(1m, () => pause(100ms)) } else { pause(100ms) }
+        calls.push((jobs.map(job => job.id), now() - start == 100ms))
+      },
+      body: () => {
+        submit_jobs(3, takes)
+        pause(1m)
+      },
+    ),
+  )
+
+  expect calls == [([1, 2], has_time)]
+}
+
+type Culprit = body | hand_back
+
+test "hand_back is called even with no jobs, and its failure outranks the body's" {
+  does_body_fail = each(false, true)
+  var sizes = List<Int>()
+  with Jobs = Pool<Job>.new() {
+    expect run(
+      Jobs,
+      handle: do_job,
+      hand_back: jobs => {
+        sizes.push(jobs.size)
+        fail Culprit.hand_back
+      },
+      body: () => if does_body_fail { fail Culprit.body },
+    ) fails Culprit.hand_back
+  }
+
+  expect sizes == [0]
+}
