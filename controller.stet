@@ -1,5 +1,6 @@
 // Chooses how many jobs a pool runs at once, by hill climbing. It measures throughput at the
-// current target, tries a nearby one, and keeps that if it's better.
+// current target, tries a nearby one, and keeps that if it's better. It also raises the target when
+// late jobs have overrun it, and when stalls.stet finds a stall.
 //
 // It reads no clock and no random numbers, so the same samples always lead to the same choices. A
 // pool has one of its own. Import this module only to try it on samples of yours.
@@ -7,6 +8,7 @@
 pub module
 
 import ./settings
+import ./stalls { StallWatch }
 
 // A measurement lasts until each thread has finished about this many jobs. With fewer, it would
 // mostly show which jobs happened to end just before a sample.
@@ -23,17 +25,6 @@ const first_stride_divisor = 8
 // A trial that fails costs throughput, so the rests between them double, up to this many
 // measurements. A longer rest would be slower to notice that the jobs have changed.
 const longest_rest = 8
-
-// The pool isn't taken to be stalled until at least this many samples in a row have no completions.
-const least_patience = 5
-
-// It's a stall too if no job has started for this many samples, since the target was below the jobs
-// that are running. That's so however long they've shown themselves to be, and even if some end.
-const longest_hold = 30
-
-// When the controller has lowered the target itself, slow jobs get this long to come down to it.
-// With much less, it could never try fewer threads for them.
-const longest_descent = 600
 
 pub type ThreadCount = settings.ThreadCount
 
@@ -53,6 +44,9 @@ pub data Sample {
   overran: Bool = false,
 } where elapsed > 0s
 
+// A short queue often runs dry, even while the pool is refusing most of its jobs.
+internal fn Sample.keeps_up(self) -> Bool { @waiting == 0 or (@ran_dry and not @overflowed) }
+
 pub data Measurement { target: ThreadCount, jobs_per_second: F64 }
 
 pub type Reason =
@@ -69,9 +63,6 @@ type Direction = up | down
 // The samples of the measurement that's under way.
 data Window { elapsed: Duration = 0s, completed: Int = 0, longest_silence: Size = 0 }
 
-// What the target was lowered from, and whether jobs were then finishing in quick succession.
-data Descent { from: ThreadCount, were_jobs_quick: Bool }
-
 pub type Controller {
   pub readonly minimum: ThreadCount,
   pub readonly maximum: ThreadCount,
@@ -84,21 +75,9 @@ pub type Controller {
   direction: Direction = :up,
   rest_left: Size = 0,
   next_rest: Size = 1,
-  // How many samples in a row have had no completions, and how many make a stall.
-  silence: Size = 0,
-  patience: Size = least_patience,
-  // Whether jobs were last seen finishing with gaps between them, and not in quick succession.
-  are_jobs_long: Bool = false,
-  // How many samples in a row have had completions.
-  streak: Size = 0,
-  // The jobs that were running or blocked at the last sample. The next shows if any has started.
-  under_way: Int = 0,
-  // These two last until a job starts. The first counts the samples since the target was below the
-  // running jobs, and the second is set if it's the controller that lowered it.
-  held: Size = 0,
-  descent: Descent? = none,
+  stalls: StallWatch,
 }
-  claim @minimum <= @target <= @maximum and @patience >= least_patience
+  claim @minimum <= @target <= @maximum
   claim 0 <= @window.completed < jobs_per_thread * (settings.most_threads + Size.largest())
   claim if @baseline is some(before) {
     @minimum <= before.target <= @maximum and is_one_step(before.target, @target)
@@ -134,7 +113,7 @@ pub fn Controller.new(
   require minimum <= target <= maximum
   claim result.minimum == minimum and result.maximum == maximum and result.target == target
 
-  Controller { minimum, maximum, target }
+  Controller { minimum, maximum, target, stalls: StallWatch.new() }
 }
 
 // Moves the highest target, and the target too if that's now above it.
@@ -146,7 +125,7 @@ internal fn Controller.set_maximum(edit self, maximum: ThreadCount) uses nothing
   @drop_measurement()
 
   // Long jobs may fill the lower target, and the others shouldn't have to wait for them.
-  if maximum < @target { @patience = least_patience }
+  if maximum < @target { @stalls.reset_patience() }
   @target = min(@target, maximum)
   @maximum = maximum
 }
@@ -158,13 +137,18 @@ internal fn Controller.drop_measurement(edit self) uses nothing {
     baseline: none,
     window: Window {},
     is_interval_stale: true,
-    descent: none,
+    stalls: (old @stalls).without_descent(),
   })
 
-  @descent = none
+  @abandon_trial()
+  @stalls.forget_descent()
+  @is_interval_stale = true
+}
+
+// Forgets the samples so far, and ends any trial where it is, without judging it.
+fn Controller.abandon_trial(edit self) {
   @baseline = none
   @window = Window {}
-  @is_interval_stale = true
 }
 
 // Takes the next interval's sample, and returns the change that it made to the target, if any.
@@ -201,7 +185,10 @@ pub fn Controller.observe(edit self, sample: Sample) -> Change? uses nothing {
   claim if result is some(change) and change.reason is :stalled { @direction is :up }
 
   // After an overrun, nothing that was measured is left to judge a target by.
-  claim if sample.overran { @baseline is none and @window == Window {} and @silence == 0 }
+  claim if sample.overran {
+    @baseline is none and @window == Window {} and @stalls.silence == 0
+  }
+
   claim if sample.overran and sample.waiting > 0 {
     @target == max(old @target, min(sample.running + 1, min(2 * old @target, @maximum)))
   }
@@ -214,39 +201,18 @@ pub fn Controller.observe(edit self, sample: Sample) -> Change? uses nothing {
   claim not @is_interval_stale
 
   is_stale = replace(edit @is_interval_stale, false)
-  @note_progress(sample)
+  @stalls.observe(sample, @target)
   if sample.overran { return @follow_overrun(sample) }
 
-  // A short queue often runs dry, even while the pool is refusing most of its jobs.
-  keeps_up = sample.waiting == 0 or (sample.ran_dry and not sample.overflowed)
-  if sample.completed > @target + sample.blocked {
-    @are_jobs_long = false
-  } else if sample.completed > 0 and @silence > 0 and not keeps_up {
-    @are_jobs_long = true
-  }
-
   // A pool that keeps up finishes jobs as fast as they come, which says nothing about its size.
-  if keeps_up {
-    @silence = 0
+  if sample.keeps_up() { return none }
 
-    // If it forgot that the jobs are long, each burst of them would be a stall and add a thread.
-    if not @are_jobs_long { @patience = least_patience }
-    return none
-  }
-
-  if sample.completed == 0 { @silence += 1 } else { @silence = 0 }
   has_room = max(@target, sample.running) + sample.blocked < @maximum
-  if has_room and @is_stalled(sample) { return @relieve_stall(sample) }
+  if has_room and @stalls.is_stalled(sample) { return @relieve_stall(sample) }
   if is_stale { return none }
 
   change = try @climb(try @measure(sample))
-
-  // A hold that's already under way keeps the limit that it began with.
-  if change.to < change.from and @held == 0 {
-    were_jobs_quick = not @are_jobs_long or @streak >= least_patience
-    @descent = Descent { from: change.from, were_jobs_quick }
-  }
-
+  if change.to < change.from { @stalls.begin_descent(change.from) }
   change
 }
 
@@ -263,40 +229,18 @@ fn Controller.climb(edit self, latest: Measurement) -> Change? {
   @begin_trial(latest, stride: max(@target / first_stride_divisor, 1), reason: :probing(latest))
 }
 
-// Keeps track of whether jobs are finishing, and whether the target is letting any start.
-fn Controller.note_progress(edit self, sample: Sample) {
-  if sample.completed > 0 { @streak += 1 } else { @streak = 0 }
-  under_way = sample.running + sample.blocked
-  has_started = sample.completed + under_way > @under_way
-  @under_way = under_way
-  if has_started or sample.running < @target or sample.waiting == 0 {
-    @held = 0
-    @descent = none
-  } else if @held > 0 or sample.running > @target {
-    @held += 1
-  }
-}
-
-fn Controller.is_stalled(self, sample: Sample) -> Bool {
-  descent = @descent else return @silence >= @patience or @held >= longest_hold
-
-  // The jobs that are left must be the long ones, whatever patience earlier jobs have taught.
-  if descent.were_jobs_quick { return @silence >= least_patience or @held >= longest_hold }
-  @silence >= @patience or (@held >= longest_descent and sample.running < descent.from)
-}
-
-// Raises the target until a job can start, since no measurement will end while every worker is
-// stuck. The jobs may only be long, so it waits twice as long before the next.
+// Raises the target until a job can start, and takes back a trial of fewer threads.
 fn Controller.relieve_stall(edit self, sample: Sample) -> Change {
   proved require max(@target, sample.running) < @maximum
 
   from = @target
   var to = min(max(from, sample.running) + 1, 2 * from)
-  if @baseline.take() is some(before) { to = max(to, before.target) }
+  if @baseline is some(before) { to = max(to, before.target) }
+  @abandon_trial()
 
   // Fewer threads would only stall it again, so it tries more. That can wait for a rest if it has
   // just come down from them.
-  if @descent is not none and @direction is :down {
+  if @stalls.is_descending() and @direction is :down {
     @turn_around()
   } else {
     @direction = :up
@@ -304,26 +248,14 @@ fn Controller.relieve_stall(edit self, sample: Sample) -> Change {
   }
 
   @target = to
-  @window = Window {}
-  @descent = none
-  if to > sample.running {
-    (@silence, @held) = (0, 0)
-    @patience = doubled(@patience)
-  } else {
-    // No sample more than doubles the target, so the next one carries on.
-    @held = longest_hold
-  }
-
+  @stalls.note_relief(has_room: to > sample.running)
   Change { from, to, reason: :stalled }
 }
 
 // More jobs ran than the target allows, so the sample doesn't measure it. But it shows how many had
 // to run, and the target makes room for one more.
 fn Controller.follow_overrun(edit self, sample: Sample) -> Change? {
-  @baseline = none
-  @window = Window {}
-  @silence = 0
-
+  @abandon_trial()
   from = @target
   to = min(sample.running + 1, min(2 * from, @maximum))
   if sample.waiting == 0 or to <= from { return none }
@@ -331,20 +263,17 @@ fn Controller.follow_overrun(edit self, sample: Sample) -> Change? {
   Change { from, to, reason: :overrun(sample.running) }
 }
 
-// A number of samples that's too large to count is as good as forever.
-fn doubled(samples: Size) -> Size { samples.plus_capped(samples) }
-
 // Adds a sample to the window, and returns a measurement once that holds enough jobs.
 fn Controller.measure(edit self, sample: Sample) -> Measurement? {
   elapsed = @window.elapsed + sample.elapsed
   completed = @window.completed + sample.completed
   if completed < jobs_per_thread * (@target + sample.blocked) {
-    @window = Window { elapsed, completed, longest_silence: max(@window.longest_silence, @silence) }
+    longest_silence = max(@window.longest_silence, @stalls.silence)
+    @window = Window { elapsed, completed, longest_silence }
     return none
   }
 
-  // Long jobs leave long gaps between completions, and those aren't stalls.
-  @patience = max(doubled(@window.longest_silence), least_patience)
+  @stalls.learn_patience(@window.longest_silence)
   @window = Window {}
   Measurement { target: @target, jobs_per_second: F64(completed) / elapsed.float_seconds() }
 }
