@@ -57,7 +57,7 @@ pub type Backlog<Job: Owned> {
   // The room of emptied batches is used again. Otherwise one thread would be freeing what another
   // had allocated, which the allocator is slow to reuse.
   spare_room: List<List<Queued<Job>>>,
-  // How many of those haven't been used since `free_unused_room`. They're at the start.
+  // How many of those haven't been used since `trim_to_recent_use`. They're at the start.
   unused_rooms: Size = 0,
   // The most jobs that `oldest` has had since it was last shrunk. It trades rooms with `newest`, so
   // this is about the room that each has.
@@ -265,7 +265,7 @@ pub fn Backlog.hand_back(edit self) -> List<Job> {
 
   @in_batches = 0
   append_jobs(edit jobs, replace(edit @newest, []))
-  @free_spare_room()
+  @free_all_spare_room()
   jobs
 }
 
@@ -276,21 +276,30 @@ fn append_jobs<Job: Owned>(edit jobs: List<Job>, take batch: List<Queued<Job>>) 
   for queued in take batch { jobs.push(take queued.job) }
 }
 
-// Frees the room that holds no jobs, which may be what's making memory short.
-pub fn Backlog.free_spare_room(edit self) {
+// Frees all the spare room, however lately it was used, since it may be what's making memory short.
+pub fn Backlog.free_all_spare_room(edit self) {
   claim identical(@waiting(), (old self).waiting()) and @spare_room.size == 0
 
-  @unused_rooms = @spare_room.size
-  @free_unused_room()
+  @free_rooms(@spare_room.size)
 }
 
 // Frees the room that a burst of jobs took up, and that hasn't been needed since the last call.
-pub fn Backlog.free_unused_room(edit self) {
+pub fn Backlog.trim_to_recent_use(edit self) {
   claim identical(@waiting(), (old self).waiting())
   claim @unused_rooms == @spare_room.size == old @spare_room.size - old @unused_rooms
 
-  if @unused_rooms > 0 {
-    @spare_room.remove_range(0, @unused_rooms)
+  @free_rooms(@unused_rooms)
+}
+
+// Frees the `count` spare rooms that have gone unused for longest, and shrinks the lists that are
+// in use if they have few jobs. The rooms that are left count as unused from now on.
+fn Backlog.free_rooms(edit self, count: Size) {
+  proved require count <= @spare_room.size
+  claim identical(@waiting(), (old self).waiting())
+  claim @unused_rooms == @spare_room.size == old @spare_room.size - count
+
+  if count > 0 {
+    @spare_room.remove_range(0, count)
     @spare_room.shrink_to_fit()
   }
 

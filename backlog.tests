@@ -24,8 +24,8 @@ type Step =
   | put_back(which: List<u8>)
   | close
   | hand_back
-  | free_spare_room
-  | free_unused_room
+  | free_all_spare_room
+  | trim_to_recent_use
 
 // The model is the plain version: one list of the waiting jobs, and a count of each step.
 test "a backlog agrees with a plain list" (
@@ -86,8 +86,8 @@ test "a backlog agrees with a plain list" (
         backlog.close()
         is_open = false
       }
-      :free_spare_room => backlog.free_spare_room()
-      :free_unused_room => backlog.free_unused_room()
+      :free_all_spare_room => backlog.free_all_spare_room()
+      :trim_to_recent_use => backlog.trim_to_recent_use()
       :hand_back => {
         expect backlog.hand_back() == model
         handed_back += model.size

@@ -14,6 +14,10 @@ const thread_size = 144 << 10
 
 // Whether to refuse jobs. Waiting jobs count, as does the one that's being submitted. What handlers
 // have allocated doesn't, since it's freed when they end.
+//
+// This isn't on the Memory port, because it's `submit` that asks. That's called from the user's
+// code, so each program would have to provide the port, which `run` does only for the pool's own
+// code. A test sets the answer with `runtime.simulate_memory_shortage`.
 pub fn is_short() -> Bool uses tasks {
   // The exact figure takes a microsecond with 64 threads, so it's only read when it could matter.
   // The quick one may be 10 ms old, which is why this leaves a margin.
@@ -44,7 +48,8 @@ fn workers_within(limit: Int, room: Int) -> ThreadCount {
   (min(limit / 6, room / 2) / thread_size).clamp(1, most_threads)
 }
 
-// It's a port so that a test can say when memory runs out, which a simulation can't.
+// What the workers and the supervisor ask. It's a port so that a test can say when memory runs out,
+// which a simulation can't.
 pub port Memory {
   // Whether a job that started now would have room to run.
   can_start_job() -> Bool

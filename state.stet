@@ -234,9 +234,11 @@ pub fn Pool.submit(edit self, take job: Job) fails Refused<Job> uses Clock, task
   // Only a full queue is a reason to add threads.
   claim @overflowed == (old @overflowed or fails backlog.Refused { reason: :full, .. })
 
+  // The queue's own spare room may be what's making memory short, as it is after a flood of small
+  // jobs. So a job is refused only if it's still short without that.
   var is_short = memory.is_short()
   if is_short {
-    @backlog.free_spare_room()
+    @backlog.free_all_spare_room()
     is_short = memory.is_short()
   }
 
@@ -635,7 +637,7 @@ internal fn Pool.next_job(
   if not @backlog.is_open or @is_parked(id) or @roster.has_surplus() { return :stop }
   if @roster.running < @controller.target or @backlog.late_wait(now) is not none {
     if not has_memory and not @backlog.is_empty() {
-      @backlog.free_spare_room()
+      @backlog.free_all_spare_room()
       return :wait_for_memory
     }
 
@@ -940,7 +942,7 @@ internal fn Pool.take_sample(edit self, elapsed: Period, has_memory: Bool) uses 
   claim if @backlog.is_open { Pool.wake_called_workers called }
 
   // However busy the pool is, it frees the room that a past burst took.
-  claim if @backlog.is_open { Backlog.free_unused_room called }
+  claim if @backlog.is_open { Backlog.trim_to_recent_use called }
 
   if not @backlog.is_open { return }
   @wake_called_workers()
@@ -956,7 +958,7 @@ internal fn Pool.take_sample(edit self, elapsed: Period, has_memory: Bool) uses 
   }
 
   @begin_interval()
-  @backlog.free_unused_room()
+  @backlog.trim_to_recent_use()
 
   // Jobs that are waiting for memory would look like a stall, and no thread would help them.
   if not has_memory { return }
