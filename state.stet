@@ -5,6 +5,17 @@ part of pool
 
 const jobs_per_batch = 256
 
+// What the next sample needs to know of the time since the last one.
+data Interval {
+  // How many jobs had ended when it began.
+  ended_before: Size = 0,
+  // Whether the backlog has been empty in it, or too full for a job.
+  ran_dry: Bool = true,
+  overflowed: Bool = false,
+  // Whether a late job has started beyond the target in it.
+  overran: Bool = false,
+}
+
 pub port type Pool<Job: Owned> {
   settings: Settings,
   backlog: Backlog<Job>,
@@ -12,13 +23,7 @@ pub port type Pool<Job: Owned> {
   controller: Controller,
   resizes: History,
   panicked: Size = 0,
-  // These four are for the next sample. They say how many jobs had ended at the last one, whether
-  // the backlog has been empty since, or too full for a job, and whether a late job has started
-  // beyond the target.
-  ended_at_sample: Size = 0,
-  ran_dry: Bool = true,
-  overflowed: Bool = false,
-  overran: Bool = false,
+  interval: Interval = Interval {},
   // Each thread has its own, so that waking one leaves the others asleep.
   worker_signals: List<Notify>,
   supervisor_signal: Notify,
@@ -45,7 +50,7 @@ pub port type Pool<Job: Owned> {
   claim @resizes.limit == @settings.history_limit
 
   // Each job that has left the backlog to be run is with a worker, or has ended.
-  claim @completed() >= 0 and @ended_at_sample <= @completed() + @panicked
+  claim @completed() >= 0 and @interval.ended_before <= @completed() + @panicked
   claim every method { @settings == old @settings }
 
   // Most of the counts are worked out from others. So these tie each to the steps that it's meant
@@ -89,15 +94,16 @@ pub port type Pool<Job: Owned> {
 
   // Nothing that the next sample needs is forgotten before it's taken.
   claim every method except [open, take_sample, begin_interval] {
-    @ended_at_sample == old @ended_at_sample and (@ran_dry or not old @ran_dry)
+    @interval.ended_before == old @interval.ended_before
+      and (@interval.ran_dry or not old @interval.ran_dry)
   }
 
   claim every method except [submit, open, take_sample, begin_interval] {
-    @overflowed == old @overflowed
+    @interval.overflowed == old @interval.overflowed
   }
 
   claim every method except [next_job, open, take_sample, begin_interval] {
-    @overran == old @overran
+    @interval.overran == old @interval.overran
   }
 
   // The supervisor is told of each alarm that it didn't set itself.
@@ -220,7 +226,8 @@ pub fn Pool.submit(edit self, take job: Job) fails Refused<Job> uses Clock, task
       )
       and @backlog.accepted() == (old self).backlog.accepted() + 1
   } else {
-    identical(self, Pool { ..old self, overflowed: @overflowed, backlog: @backlog })
+    identical(self, Pool { ..old self, interval: @interval, backlog: @backlog })
+      and @interval == Interval { ..old @interval, overflowed: @interval.overflowed }
       and identical(@backlog.waiting(), (old self).backlog.waiting())
       and @backlog.accepted() == (old self).backlog.accepted()
   }
@@ -232,7 +239,8 @@ pub fn Pool.submit(edit self, take job: Job) fails Refused<Job> uses Clock, task
   }
 
   // Only a full queue is a reason to add threads.
-  claim @overflowed == (old @overflowed or fails backlog.Refused { reason: :full, .. })
+  claim @interval.overflowed
+    == (old @interval.overflowed or fails backlog.Refused { reason: :full, .. })
 
   // The queue's own spare room may be what's making memory short, as it is after a flood of small
   // jobs. So a job is refused only if it's still short without that.
@@ -243,7 +251,7 @@ pub fn Pool.submit(edit self, take job: Job) fails Refused<Job> uses Clock, task
   }
 
   @backlog.add(job, is_short) catch refused {
-    if refused.reason is :full { @overflowed = true }
+    if refused.reason is :full { @interval.overflowed = true }
     fail refused
   }
 
@@ -606,7 +614,7 @@ internal fn Pool.next_job(
     @settings.late_after is some(limit) and now - taken.accepted_at >= limit
   }
 
-  claim @overran == (old @overran or (result is :job(_) and not has_room))
+  claim @interval.overran == (old @interval.overran or (result is :job(_) and not has_room))
   claim result is :job(_) or @roster.activities[id] is :looking | :parked
   claim every other: ThreadId { other == id or @roster.is_undisturbed(old @roster, other) }
 
@@ -629,7 +637,7 @@ internal fn Pool.next_job(
       and @roster.running <= @controller.target
       and not @roster.has_surplus()
       and @backlog.is_open {
-    if take_job(edit @backlog, edit @ran_dry, now) is some(taken) { return :job(taken) }
+    if take_job(edit @backlog, edit @interval.ran_dry, now) is some(taken) { return :job(taken) }
   }
 
   if @roster.activities[id] is :absent { out_of_turn("next_job") }
@@ -641,9 +649,9 @@ internal fn Pool.next_job(
       return :wait_for_memory
     }
 
-    if take_job(edit @backlog, edit @ran_dry, now) is some(taken) {
+    if take_job(edit @backlog, edit @interval.ran_dry, now) is some(taken) {
       @roster.begin_job(id)
-      if @roster.running > @controller.target { @overran = true }
+      if @roster.running > @controller.target { @interval.overran = true }
       @dispatch()
       return :job(taken)
     }
@@ -922,21 +930,21 @@ internal fn Pool.take_sample(edit self, elapsed: Period, has_memory: Bool) uses 
   claim has_memory or @controller.target == old @controller.target
   claim before Controller.observe(_, sample) {
     sample.elapsed == elapsed
-      and sample.completed == (old self).completed() + old @panicked - old @ended_at_sample
+      and sample.completed == (old self).completed() + old @panicked - old @interval.ended_before
       and sample.waiting == (old self).backlog.size()
       and sample.blocked == old @roster.blocked
       and sample.running == old @roster.running
-      and sample.overran == old @overran
-      and sample.ran_dry == old @ran_dry
-      and sample.overflowed == old @overflowed
+      and sample.overran == old @interval.overran
+      and sample.ran_dry == old @interval.ran_dry
+      and sample.overflowed == old @interval.overflowed
   }
 
   // The next sample starts from here.
   claim if @backlog.is_open {
-    @ended_at_sample == @completed() + @panicked
-      and @ran_dry == (@backlog.size() == 0)
-      and not @overflowed
-      and not @overran
+    @interval.ended_before == @completed() + @panicked
+      and @interval.ran_dry == (@backlog.size() == 0)
+      and not @interval.overflowed
+      and not @interval.overran
   }
 
   claim if @backlog.is_open { Pool.wake_called_workers called }
@@ -948,13 +956,13 @@ internal fn Pool.take_sample(edit self, elapsed: Period, has_memory: Bool) uses 
   @wake_called_workers()
   sample = Sample {
     elapsed,
-    completed: @completed() + @panicked - @ended_at_sample,
+    completed: @completed() + @panicked - @interval.ended_before,
     waiting: @backlog.size(),
     blocked: @roster.blocked,
     running: @roster.running,
-    ran_dry: @ran_dry,
-    overflowed: @overflowed,
-    overran: @overran,
+    ran_dry: @interval.ran_dry,
+    overflowed: @interval.overflowed,
+    overran: @interval.overran,
   }
 
   @begin_interval()
@@ -968,8 +976,5 @@ internal fn Pool.take_sample(edit self, elapsed: Period, has_memory: Bool) uses 
 }
 
 fn Pool.begin_interval(edit self) {
-  @ended_at_sample = @completed() + @panicked
-  @ran_dry = @backlog.size() == 0
-  @overflowed = false
-  @overran = false
+  @interval = Interval { ended_before: @completed() + @panicked, ran_dry: @backlog.size() == 0 }
 }
