@@ -23,7 +23,7 @@ import ./backlog { Backlog, BatchSize, Queued, Taken }
 import ./controller { Controller, Sample }
 import ./history { History }
 import ./memory { Memory, ProcessMemory }
-import ./roster { Roster, ThreadId }
+import ./roster { Roster, ThreadId, thread_id_count }
 import ./settings
 
 pub const most_threads: Int = settings.most_threads

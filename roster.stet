@@ -8,6 +8,9 @@
 // The number that the runtime gives a thread. It's used again after a worker has left.
 pub type ThreadId = u8
 
+// How many values a ThreadId has, which is the size of a table that has an item for each.
+pub const thread_id_count = 256
+
 // A worker that's `looking` has no job, and is about to ask for one. A job's blocking calls may
 // nest or overlap, so `blocked` holds how many there are.
 pub type Activity = absent | looking | running | blocked(Size) | parked
@@ -17,7 +20,7 @@ pub type Roster {
   // The ceiling that was last set. If there were more workers than that, `ceiling` is held at their
   // number, and comes down to this as they go.
   pub readonly wanted_ceiling: Size,
-  pub readonly activities: [Activity; 256] = [Activity.absent; 256],
+  pub readonly activities: [Activity; thread_id_count] = [Activity.absent; thread_id_count],
   // A worker counts from the moment that it's decided on, before its thread has arrived.
   pub readonly starting: Size = 0,
   pub readonly looking: Size = 0,

@@ -34,7 +34,7 @@ pub port type Pool<Job: Owned> {
   alarm: MonotonicTime? = none,
   went_idle: Notify,
   // The runtime keeps the threads of retired workers for the next ones, until the pool shuts down.
-  retired_threads: [Bool; 256] = [false; 256],
+  retired_threads: [Bool; thread_id_count] = [false; thread_id_count],
 }
   // The workers and the target keep to the limits that the user set.
   claim @roster.ceiling <= @settings.max_threads and @backlog.limit == @settings.max_waiting
@@ -118,7 +118,7 @@ pub port type Pool<Job: Owned> {
   claim not @roster.has_surplus() or @roster.parked.size == 0
 
   // Each thread goes on waiting on the signal that it was given.
-  claim @worker_signals.size == 256
+  claim @worker_signals.size == thread_id_count
   claim every method {
     @worker_signals == old @worker_signals
       and @supervisor_signal == old @supervisor_signal
@@ -206,7 +206,7 @@ fn new_pool<Job: Owned>(settings: Settings, batch_size: BatchSize) -> Pool<Job> 
     roster: Roster.new(settings.max_threads),
     controller: Controller.new(settings.min_threads, settings.max_threads, settings.first_target()),
     resizes: History.new(settings.history_limit),
-    worker_signals: List.filled_by(256, _ => Notify.new()),
+    worker_signals: List.filled_by(thread_id_count, _ => Notify.new()),
     supervisor_signal: Notify.new(),
     went_idle: Notify.new(),
   }
@@ -536,7 +536,7 @@ internal fn Pool.open(edit self) uses tasks {
   claim @backlog.is_open
 
   @backlog.open()
-  @retired_threads = [false; 256]
+  @retired_threads = [false; thread_id_count]
   @begin_interval()
   @dispatch()
 }

@@ -2,14 +2,14 @@
 // keeps its own in order. proved.stet has the claims about that order. Nothing here is ever run.
 import ./backlog { Taken }
 import ./pool { Period, Pool, Settings, ThreadCount }
-import ./roster { ThreadId }
+import ./roster { ThreadId, thread_id_count }
 
 // How far a worker has got, judging only by its own steps. One that's `leaving` had no job when it
 // saw that the pool had closed.
 pub type Stage = outside | free | in_job | leaving
 
 // `due` counts the workers that have been reserved, and have neither arrived nor been refused.
-pub data Progress { due: Size, stages: [Stage; 256] }
+pub data Progress { due: Size, stages: [Stage; thread_id_count] }
 
 pub type PoolStep = open | close | submit | set_ceiling(Int) | take_unstarted
 pub type SupervisorStep = take_sample(Period, Bool) | reserve_worker(ThreadCount) | unreserve_worker
@@ -29,7 +29,7 @@ pub spec fn agrees(state: Pool<Int>, progress: Progress) -> Bool {
 }
 
 pub fn start(settings: Settings) -> Pool<Int> {
-  claim agrees(result, Progress { due: 0, stages: [Stage.outside; 256] })
+  claim agrees(result, Progress { due: 0, stages: [Stage.outside; thread_id_count] })
 
   Pool.new(settings)
 }
