@@ -23,6 +23,7 @@ import ./backlog { Backlog, BatchSize, Queued, Taken }
 import ./controller { Controller, Sample }
 import ./history { History }
 import ./memory { Memory, ProcessMemory }
+import ./pager { Pager }
 import ./roster { Roster, ThreadId, thread_id_count }
 import ./settings
 

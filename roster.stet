@@ -47,7 +47,7 @@ pub type Roster {
   }
 
   // A parked worker is asleep, so it can only be put to work by a step that says whom to wake.
-  claim every pub method except [call, unpark_all] {
+  claim every pub method except [call, unpark_latest, unpark_all] {
     every id: ThreadId {
       if old @activities[id] is :parked { @activities[id] is :parked | :absent }
     }
@@ -99,17 +99,17 @@ pub fn Roster.is_staffed(self, target: Size) -> Bool {
 
 // Whether a job could run now, and none of the workers that we have can take it.
 pub fn Roster.needs_worker(self, waiting: Int, target: Size) -> Bool {
+  claim if waiting == 0 { not result }
+
   @running + @spare() < target and waiting > @spare() and @size() < @ceiling
 }
 
-// Counts a new worker if one is needed, and then returns true. The caller starts its thread.
-pub fn Roster.reserve(edit self, waiting: Size, target: Size) -> Bool {
-  claim @size() == (old self).size() + Int(result)
-  claim if waiting == 0 { not result }
+// Counts a new worker, whose thread the caller starts.
+pub fn Roster.reserve(edit self) {
+  require @size() < @ceiling
+  claim @size() == (old self).size() + 1
 
-  if not @needs_worker(waiting, target) { return false }
   @starting += 1
-  true
 }
 
 // Forgets a reserved worker whose thread couldn't be started.
@@ -205,7 +205,8 @@ pub fn Roster.unpark_all(edit self) {
   while @unpark_latest() is not none {}
 }
 
-fn Roster.unpark_latest(edit self) -> ThreadId? {
+// Returns a parked worker for the caller to wake, whatever the target is.
+pub fn Roster.unpark_latest(edit self) -> ThreadId? {
   id = try @parked.pop()
   @looking += 1
   @activities[id] = :looking

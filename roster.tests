@@ -1,8 +1,14 @@
+fn Roster.reserve_if_needed(edit self, waiting: Size, target: Size) -> Bool {
+  is_needed = @needs_worker(waiting, target)
+  if is_needed { @reserve() }
+  is_needed
+}
+
 // Returns a roster whose workers 1 to `count` are each running a job.
 fn busy_roster(count: ThreadId, ceiling: Size) -> Roster {
   var roster = Roster.new(ceiling)
   for id in 1..=count {
-    if not roster.reserve(waiting: 1, target: ceiling) { panic("there's no room for worker {id}") }
+    roster.reserve()
     roster.arrive(id)
     roster.begin_job(id)
   }
@@ -19,13 +25,13 @@ test "it reserves a worker for each waiting job, up to the target and the ceilin
   waiting = each(0..5)
   target = each(1..5)
   var roster = Roster.new(3)
-  while roster.reserve(waiting, target) {}
+  while roster.reserve_if_needed(waiting, target) {}
   expect roster.size() == min(waiting, min(target, 3))
 }
 
 test "a thread that couldn't start gives up its place" {
   var roster = Roster.new(1)
-  expect roster.reserve(waiting: 1, target: 1)
+  expect roster.reserve_if_needed(waiting: 1, target: 1)
   roster.unreserve()
   expect roster.size() == 0 and roster.needs_worker(waiting: 1, target: 1)
 }
@@ -66,8 +72,8 @@ test "a blocked worker makes room for a stand-in, but not above the ceiling" {
   roster.block(1)
   roster.block(2)
   expect not roster.needs_worker(waiting: 0, target: 2)
-  expect roster.reserve(waiting: 9, target: 2)
-  expect not roster.reserve(waiting: 9, target: 2)
+  expect roster.reserve_if_needed(waiting: 9, target: 2)
+  expect not roster.reserve_if_needed(waiting: 9, target: 2)
 }
 
 test "a worker is blocked until its last blocking call ends" {
@@ -85,17 +91,17 @@ test "a new ceiling that the workers fit under applies at once" {
   var roster = busy_roster(2, ceiling: 4)
   roster.set_ceiling(ceiling)
   expect roster.ceiling == ceiling and not roster.has_surplus()
-  while roster.reserve(waiting: 9, target: 9) {}
+  while roster.reserve_if_needed(waiting: 9, target: 9) {}
   expect roster.size() == ceiling
 }
 
 test "a ceiling below the workers comes down as they go, however they go" {
   var roster = busy_roster(4, ceiling: 8)
-  expect roster.reserve(waiting: 1, target: 8)
+  expect roster.reserve_if_needed(waiting: 1, target: 8)
   roster.set_ceiling(2)
   expect roster.ceiling == 5 and roster.has_surplus()
   roster.unreserve()
-  expect roster.ceiling == 4 and not roster.reserve(waiting: 9, target: 8)
+  expect roster.ceiling == 4 and not roster.reserve_if_needed(waiting: 9, target: 8)
   roster.finish_and_park(4)
   expect roster.retire(4, minimum: 1) and roster.ceiling == 3
   for id in [u8(3), 2] {

@@ -27,11 +27,7 @@ pub port type Pool<Job: Owned> {
   // Each thread has its own, so that waking one leaves the others asleep.
   worker_signals: List<Notify>,
   supervisor_signal: Notify,
-  // While this is true the supervisor is going to look at the roster, so it needs no second wake.
-  is_supervisor_called: Bool = false,
-  // When the supervisor is to look for a late job. It stays set after the job that it was for has
-  // started, since it's early enough for the younger ones, whose submitters then wake nobody.
-  alarm: MonotonicTime? = none,
+  pager: Pager,
   went_idle: Notify,
   // The runtime keeps the threads of retired workers for the next ones, until the pool shuts down.
   retired_threads: [Bool; thread_id_count] = [false; thread_id_count],
@@ -108,7 +104,7 @@ pub port type Pool<Job: Owned> {
 
   // The supervisor is told of each alarm that it didn't set itself.
   claim every method except [reserve_worker, attend_to_late_job] {
-    @alarm is none or @alarm == old @alarm or @is_supervisor_called
+    @pager.alarm is none or @pager.alarm == old @pager.alarm or @pager.is_called
   }
 
   // Nobody would wake a worker that slept in a closed pool.
@@ -127,7 +123,14 @@ pub port type Pool<Job: Owned> {
 
 // `is_dispatched` counts on the workers that have been called, so each has to be woken. Only these
 // steps call one, and each has a claim about its wake.
-claim never uses Roster.call except [Pool.dispatch, Pool.block, Pool.attend_to_late_job]
+claim never uses Roster.call except [Pool.dispatch, Pool.block]
+
+claim never uses Roster.unpark_latest except [
+  Roster.call,
+  Roster.unpark_all,
+  Pool.attend_to_late_job,
+]
+
 claim never uses Roster.unpark_all except [Pool.close, Pool.set_ceiling]
 
 // A view of the pool at one moment.
@@ -208,6 +211,7 @@ fn new_pool<Job: Owned>(settings: Settings, batch_size: BatchSize) -> Pool<Job> 
     resizes: History.new(settings.history_limit),
     worker_signals: List.filled_by(thread_id_count, _ => Notify.new()),
     supervisor_signal: Notify.new(),
+    pager: Pager.new(),
     went_idle: Notify.new(),
   }
 }
@@ -378,9 +382,7 @@ fn Pool.dispatch(edit self) {
     }
   }
 
-  claim if @is_supervisor_called and not old @is_supervisor_called {
-    wake(old @supervisor_signal) called
-  }
+  claim if @pager.is_called and not old @pager.is_called { wake(old @supervisor_signal) called }
 
   @set_alarm()
 
@@ -388,8 +390,8 @@ fn Pool.dispatch(edit self) {
   if @roster.is_staffed(@controller.target) { return }
   if @roster.call(@backlog.size(), @controller.target) is some(id) { wake(@worker_signals[id]) }
 
-  if not @is_supervisor_called and @roster.needs_worker(@backlog.size(), @controller.target) {
-    @is_supervisor_called = true
+  if not @pager.is_called and @roster.needs_worker(@backlog.size(), @controller.target) {
+    @pager.call()
     wake(@supervisor_signal)
   }
 }
@@ -405,18 +407,17 @@ fn Pool.is_holding_back(self) -> Bool {
 // Has the supervisor look when the oldest job becomes late, unless something else will.
 fn Pool.set_alarm(edit self) {
   claim @is_watched()
-  claim if @alarm != old @alarm {
-    @is_supervisor_called and wake(old @supervisor_signal) called and @is_alarm_for_oldest()
+  claim if @pager.alarm != old @pager.alarm {
+    @pager.is_called and wake(old @supervisor_signal) called and @is_alarm_for_oldest()
   }
 
-  if @settings.late_after is none or @alarm is not none or not @is_holding_back() { return }
+  if @settings.late_after is none or @pager.alarm is not none or not @is_holding_back() { return }
 
   // The supervisor may be pausing after a refused thread, which only an idle worker should cut
   // short.
-  if @is_supervisor_called and @roster.parked.size == 0 { return }
-  @alarm = @backlog.late_at()
-  if @alarm is none { return }
-  @is_supervisor_called = true
+  if @pager.is_called and @roster.parked.size == 0 { return }
+  due = @backlog.late_at() else return
+  @pager.call_with_alarm(due)
   wake(@supervisor_signal)
 }
 
@@ -429,7 +430,7 @@ spec fn Pool.is_dispatched(self) -> Bool {
       and @roster.running < @controller.target {
     @roster.looking > 0
       or @roster.starting > 0
-      or @is_supervisor_called
+      or @pager.is_called
       or @roster.running + @roster.blocked == @roster.ceiling
   }
 
@@ -440,23 +441,22 @@ spec fn Pool.is_dispatched(self) -> Bool {
       and @settings.late_after is not none {
     @roster.looking > 0
       or @roster.starting > 0
-      or @is_supervisor_called
-      or @alarm is not none
+      or @pager.is_called
+      or @pager.alarm is not none
       or @roster.running + @roster.blocked == @roster.ceiling
   }
 
   waiting = @backlog.size()
   can_run = waiting > 0 and @roster.running < @controller.target
   is_worker_called = not can_run or @roster.looking > 0 or @roster.parked.size == 0
-  is_start_requested =
-    @is_supervisor_called or not @roster.needs_worker(waiting, @controller.target)
+  is_start_requested = @pager.is_called or not @roster.needs_worker(waiting, @controller.target)
   not @backlog.is_open or (is_worker_called and is_start_requested and @is_watched())
 }
 
 // Whether the supervisor is going to look at a job that's held back, if that can become late.
 spec fn Pool.is_watched(self) -> Bool {
   needs_alarm = @settings.late_after is not none and @backlog.size() > 0 and @is_holding_back()
-  not needs_alarm or @alarm is not none or @is_supervisor_called
+  not needs_alarm or @pager.alarm is not none or @pager.is_called
 }
 
 // A claim can't name `wake_all`, so every wake goes through this.
@@ -524,7 +524,7 @@ spec fn Pool.has_late_job(self, now: MonotonicTime) -> Bool {
 spec fn Pool.is_alarm_for_oldest(self) -> Bool {
   @backlog.size() > 0
     and @settings.late_after is some(limit)
-    and @alarm == @backlog.waiting()[0].accepted_at + limit
+    and @pager.alarm == @backlog.waiting()[0].accepted_at + limit
 }
 
 // A step can't assume what its thread did before, since other threads' steps come in between.
@@ -716,9 +716,7 @@ internal fn Pool.put_back(edit self, id: ThreadId, take taken: Taken<Job>) uses 
 
   if not @roster.end_job(id) { out_of_turn("put_back") }
   @backlog.put_back(taken)
-
-  // It may have been set for a younger job.
-  @alarm = none
+  @pager.cancel_alarm()
   @dispatch()
 }
 
@@ -815,9 +813,9 @@ internal fn Pool.leave(edit self, id: ThreadId) uses Clock {
 
 internal fn Pool.supervisor_signal(self) -> Notify { @supervisor_signal }
 
-internal fn Pool.needs_supervisor(self) -> Bool { @is_supervisor_called or not @backlog.is_open }
+internal fn Pool.needs_supervisor(self) -> Bool { @pager.is_called or not @backlog.is_open }
 
-internal fn Pool.alarm(self) -> MonotonicTime? { @alarm }
+internal fn Pool.alarm(self) -> MonotonicTime? { @pager.alarm }
 
 // Says whether the supervisor is to start a worker, given how many there's memory for. It has to
 // ask again until the answer is `done`, and then by the time of the alarm.
@@ -838,36 +836,38 @@ internal fn Pool.reserve_worker(edit self, most_workers: ThreadCount) -> Staffin
   claim @roster.starting == old @roster.starting + Int(result is :reserved)
   claim every id: ThreadId { @roster.is_undisturbed(old @roster, id) }
 
-  has_memory = @roster.size() < most_workers
+  can_add_thread = @roster.size() < most_workers
   if not @backlog.is_open or not @roster.needs_worker(@backlog.size(), @controller.target) {
-    @is_supervisor_called = @attend_to_late_job(has_memory, Clock.monotonic())
-    return if @is_supervisor_called { :reserved } else { :done }
+    return if @attend_to_late_job(can_add_thread, Clock.monotonic()) { :reserved } else { :done }
   }
 
-  // The supervisor will be back either way, so no submit has to wake it.
-  @is_supervisor_called = true
-  if has_memory and @roster.reserve(@backlog.size(), @controller.target) {
-    cause: Cause = if @roster.size() > @controller.target { :stand_in } else { :started }
-    @resizes.add(@entry_for(cause))
-    return :reserved
+  if not can_add_thread {
+    @pager.expect_return()
+    return :no_memory
   }
 
-  // No job is waiting for the target, and an alarm would cut the supervisor's pause short.
-  @alarm = none
-  :no_memory
+  // The supervisor is about to ask again, so no submit has to wake it.
+  @pager.call()
+  @roster.reserve()
+  cause: Cause = if @roster.size() > @controller.target { :stand_in } else { :started }
+  @resizes.add(@entry_for(cause))
+  :reserved
 }
 
 // Finds a worker for the oldest job if it's late, and returns true if that's a new one. Otherwise
-// it sets the alarm for when to look again.
+// the supervisor can rest, with an alarm for when to look again.
 //
 // Only one worker is on its way at a time, so a late job can't add two. Once that one has its job,
 // it sets the alarm for the next.
-fn Pool.attend_to_late_job(edit self, has_memory: Bool, now: MonotonicTime) -> Bool {
+fn Pool.attend_to_late_job(edit self, can_add_thread: Bool, now: MonotonicTime) -> Bool {
+  proved require not @backlog.is_open
+    or not @roster.needs_worker(@backlog.size(), @controller.target)
+
   spec is_due = (old self).is_holding_back() and (old self).has_late_job(now)
   spec has_idle_worker = old @roster.parked.size > 0
 
   // A late job gets an idle worker if there is one, and otherwise a new one if there's memory.
-  claim result == (is_due and not has_idle_worker and has_memory)
+  claim result == (is_due and not has_idle_worker and can_add_thread)
   claim @roster.starting == old @roster.starting + Int(result)
   claim @roster.looking == old @roster.looking + Int(is_due and has_idle_worker)
   claim every id: ThreadId { @roster.is_undisturbed(old @roster, id) }
@@ -886,33 +886,37 @@ fn Pool.attend_to_late_job(edit self, has_memory: Bool, now: MonotonicTime) -> B
   // If the job is still held back, the supervisor looks again as it becomes late, or soon for
   // memory.
   claim if @is_holding_back() and @backlog.size() > 0 and @settings.late_after is not none {
-    if is_due { @alarm == now + 10ms } else { @is_alarm_for_oldest() }
+    if is_due { @pager.alarm == now + 10ms } else { @is_alarm_for_oldest() }
   }
 
   // An alarm that has gone off doesn't stay set, which would make the supervisor spin.
-  claim if @alarm is some(due) { due > now or due == MonotonicTime.distant_future() }
+  claim if @pager.alarm is some(due) { due > now or due == MonotonicTime.distant_future() }
 
-  if @alarm is some(due) and due <= now { @alarm = none }
-  if not @is_holding_back() { return false }
+  if not @is_holding_back() {
+    @pager.rest(alarm: @pager.pending_alarm(now))
+    return false
+  }
+
   waited = @backlog.late_wait(now) else {
-    if @backlog.late_at() is some(due) { @alarm = due }
+    @pager.rest(alarm: @backlog.late_at() else @pager.pending_alarm(now))
     return false
   }
 
-  // For this one job, the ceiling takes the place of the target.
-  @alarm = none
-  if @roster.call(waiting: 1, target: @roster.ceiling) is some(id) {
+  if @roster.unpark_latest() is some(id) {
     wake(@worker_signals[id])
+    @pager.rest(alarm: none)
     return false
   }
 
-  if has_memory and @roster.reserve(waiting: 1, target: @roster.ceiling) {
-    @resizes.add(@entry_for(:late_job(waited)))
-    return true
+  if not can_add_thread {
+    @pager.rest(alarm: now + retry_delay)
+    return false
   }
 
-  @alarm = now + retry_delay
-  false
+  @pager.expect_return()
+  @roster.reserve()
+  @resizes.add(@entry_for(:late_job(waited)))
+  true
 }
 
 internal fn Pool.has_retired_thread(self) -> Bool { @retired_threads.has(true) }
@@ -920,8 +924,7 @@ internal fn Pool.has_retired_thread(self) -> Bool { @retired_threads.has(true) }
 internal fn Pool.unreserve_worker(edit self) uses Clock {
   if @roster.starting == 0 { out_of_turn("unreserve_worker") }
   @roster.unreserve()
-  @alarm = none
-  @is_supervisor_called = true
+  @pager.expect_return()
   @resizes.add(@entry_for(:start_refused))
 }
 
