@@ -14,6 +14,10 @@ pub module
 must only panic explicitly
 
 part state, threads
+part steps/submitting
+part steps/ceiling
+part steps/stats
+part steps/resizes
 
 import cores
 import net { ThisCore }

@@ -133,60 +133,6 @@ claim never uses Roster.unpark_latest except [
 
 claim never uses Roster.unpark_all except [Pool.close, Pool.set_ceiling]
 
-// A view of the pool at one moment.
-pub data Stats {
-  // How many jobs the pool lets run at once, not counting blocked ones. Late jobs may exceed it.
-  target: Int,
-  // All the workers, whatever they're doing, stand-ins included.
-  threads: Int,
-  // Each accepted job is counted in exactly one of the six fields that follow this one.
-  accepted: Int,
-  waiting: Int,
-  running: Int,
-  blocked: Int,
-  completed: Int,
-  // Their handler was called, and was stopped by a panic or for lack of memory.
-  panicked: Int,
-  handed_back: Int,
-  // How long the oldest waiting job has waited, or zero if there's none.
-  oldest_wait: Duration,
-  // The jobs that have started, by their wait: under 1 ms, 10 ms, 100 ms, 1 s, 10 s, and the rest.
-  waits: [Size; 6],
-  // How many of those were late.
-  started_late: Int,
-  // The most workers that there may be. It's what was last set, or `threads` while that's more.
-  ceiling: Int,
-}
-
-// Another package can't print a record by its parts if one is an array, so this spells them out.
-// It's a LogLine, since a log would put a Text in quotes.
-Stats is Shown {
-  fn text(self) -> LogLine {
-    // With no `..`, this won't compile if a field is left out.
-    Stats {
-      target,
-      threads,
-      accepted,
-      waiting,
-      running,
-      blocked,
-      completed,
-      panicked,
-      handed_back,
-      oldest_wait,
-      waits,
-      started_late,
-      ceiling,
-    } = self
-
-    size: LogLine = "target: {target}, threads: {threads}"
-    live: LogLine = "waiting: {waiting}, running: {running}, blocked: {blocked}"
-    ended: LogLine = "completed: {completed}, panicked: {panicked}, handed_back: {handed_back}"
-    timing: LogLine = "oldest_wait: {oldest_wait}, waits: {waits}, started_late: {started_late}"
-    "Stats \{ {size}, accepted: {accepted}, {live}, {ended}, {timing}, ceiling: {ceiling} }"
-  }
-}
-
 // The answer to a worker that asks for a job. After `stop`, it's parked, or the pool has closed or
 // has too many workers.
 internal type Next<Job> = job(Taken<Job>) | ask_again | wait_for_memory | stop
@@ -216,148 +162,9 @@ fn new_pool<Job: Owned>(settings: Settings, batch_size: BatchSize) -> Pool<Job> 
   }
 }
 
-// Accepts a job, or fails and gives it back if the pool isn't running, memory is short or the queue
-// is full. It never waits.
-pub fn Pool.submit(edit self, take job: Job) fails Refused<Job> uses Clock, tasks {
-  spec has_room = (old @settings).max_waiting is not some(most) or (old self).backlog.size() < most
-
-  claim succeeds == (old @backlog.is_open and last memory.is_short returned false and has_room)
-  claim if succeeds {
-    last Clock.monotonic returned accepted_at
-      and identical(
-        @backlog.waiting(),
-        (old self).backlog.waiting() + [Queued { job: old job, accepted_at }],
-      )
-      and @backlog.accepted() == (old self).backlog.accepted() + 1
-  } else {
-    identical(self, Pool { ..old self, interval: @interval, backlog: @backlog })
-      and @interval == Interval { ..old @interval, overflowed: @interval.overflowed }
-      and identical(@backlog.waiting(), (old self).backlog.waiting())
-      and @backlog.accepted() == (old self).backlog.accepted()
-  }
-
-  claim if fails backlog.Refused { job: returned, .. } { identical(returned, old job) }
-  claim if fails backlog.Refused { reason, .. } {
-    (reason is :closed) == not @backlog.is_open
-      and (reason is :low_memory) == (@backlog.is_open and last memory.is_short returned true)
-  }
-
-  // Only a full queue is a reason to add threads.
-  claim @interval.overflowed
-    == (old @interval.overflowed or fails backlog.Refused { reason: :full, .. })
-
-  // The queue's own spare room may be what's making memory short, as it is after a flood of small
-  // jobs. So a job is refused only if it's still short without that.
-  var is_short = memory.is_short()
-  if is_short {
-    @backlog.free_all_spare_room()
-    is_short = memory.is_short()
-  }
-
-  @backlog.add(job, is_short) catch refused {
-    if refused.reason is :full { @interval.overflowed = true }
-    fail refused
-  }
-
-  @dispatch()
-}
-
-// Sets the ceiling on workers, or fails if it isn't from `min_threads` to `max_threads`. It never
-// waits. If there are more workers than that, the ceiling comes down as they leave.
-pub fn Pool.set_ceiling(edit self, ceiling: Int) fails BadCeiling uses Clock, tasks {
-  spec is_new = ceiling != old @roster.wanted_ceiling
-
-  claim succeeds == (@settings.min_threads <= ceiling <= @settings.max_threads)
-  claim if succeeds and is_new {
-    @roster.wanted_ceiling == ceiling
-      and @controller.target == min(old @controller.target, ceiling)
-      and Controller.set_maximum called
-  } else {
-    identical(self, old self)
-  }
-
-  claim every id: ThreadId { @roster.is_undisturbed(old @roster, id) }
-  claim every id: ThreadId {
-    if (old self).is_parked(id) and not @is_parked(id) {
-      wake((old self).worker_signals[id]) called
-    }
-  }
-
-  Settings { min_threads, max_threads, .. } = @settings
-  if ceiling < min_threads or ceiling > max_threads {
-    fail BadCeiling { ceiling, min_threads, max_threads }
-  }
-
-  from = @roster.wanted_ceiling
-  if ceiling == from { return }
-  @roster.set_ceiling(ceiling)
-  @controller.set_maximum(ceiling)
-  if @roster.has_surplus() { @roster.unpark_all() }
-  @resizes.add(@entry_for(:ceiling_set(from, ceiling)))
-  if @roster.has_surplus() { @wake_called_workers() }
-  @dispatch()
-}
-
-pub fn Pool.stats(self) -> Stats uses Clock {
-  claim result.threads <= result.ceiling <= @settings.max_threads
-  claim @settings.min_threads <= result.target <= result.ceiling
-  claim result.ceiling == max(@roster.wanted_ceiling, result.threads)
-  claim result.accepted
-    == result.waiting
-      + result.running
-      + result.blocked
-      + result.completed
-      + result.panicked
-      + result.handed_back
-
-  claim result.accepted == @backlog.accepted() and result.handed_back == @backlog.handed_back
-  claim result.completed == @completed() and result.panicked == @panicked
-  claim result.waiting == @backlog.waiting().size
-  claim result.running == @roster.running and result.blocked == @roster.blocked
-  claim result.threads == @roster.size() and result.target == @controller.target
-  claim result.waits.sum() == result.running + result.blocked + result.completed + result.panicked
-  claim result.started_late <= result.waits.sum()
-  claim @settings.late_after is not none or result.started_late == 0
-  claim if result.waiting == 0 {
-    result.oldest_wait == 0s
-  } else {
-    last Clock.monotonic returned now
-      and result.oldest_wait == now - @backlog.waiting()[0].accepted_at
-  }
-
-  Stats {
-    target: @controller.target,
-    threads: @roster.size(),
-    accepted: @backlog.accepted(),
-    waiting: @backlog.size(),
-    running: @roster.running,
-    blocked: @roster.blocked,
-    completed: @completed(),
-    panicked: @panicked,
-    handed_back: @backlog.handed_back,
-    oldest_wait: if @backlog.waiting_since() is some(since) {
-      Clock.monotonic() - since
-    } else {
-      0s
-    },
-    waits: @backlog.waits.counts(@backlog.started()),
-    started_late: @backlog.waits.late_count(@backlog.started()),
-    ceiling: @roster.ceiling,
-  }
-}
-
 // This isn't stored, so that going from one job to the next changes nothing but the backlog.
 fn Pool.completed(self) -> Int {
   @backlog.started() - @roster.running - @roster.blocked - @panicked
-}
-
-// Returns the changes in the pool's size and ceiling, oldest first, from the entry whose number is
-// `since`. Only the latest `history_limit` are kept.
-pub fn Pool.history(self, since: Size) -> List<Resize> {
-  claim result.size == max(min(@resizes.count - since, @settings.history_limit), 0)
-  claim every at, entry in result { entry.number == @resizes.count - result.size + at }
-
-  @resizes.since(since)
 }
 
 // Whether no job is waiting, running or blocked.
@@ -461,58 +268,6 @@ spec fn Pool.is_watched(self) -> Bool {
 
 // A claim can't name `wake_all`, so every wake goes through this.
 fn wake(signal: Notify) { signal.wake_all() }
-
-// Whether an entry has the numbers that a step left, and a cause that fits what the step did.
-spec fn explains<Job: Owned>(entry: Resize, before: Pool<Job>, after: Pool<Job>) -> Bool {
-  added = after.roster.size() - before.roster.size()
-  is_cause_right = match entry.cause {
-    :retargeted(change) => added == 0
-      and change.from == before.controller.target
-      and change.to == after.controller.target
-    :started => added == 1 and entry.threads <= entry.target
-    :stand_in => added == 1 and entry.target < entry.threads <= entry.target + entry.blocked
-    :late_job(waited) => added == 1
-      and before.roster.running >= entry.target
-      and before.roster.size() == before.roster.running + before.roster.blocked
-      and after.settings.late_after is some(limit)
-      and waited >= limit
-    :start_refused => added == -1 and after.roster.starting < before.roster.starting
-    :retired => added == -1
-      and after.roster.parked.size < before.roster.parked.size
-      and entry.threads >= after.settings.min_threads
-    :dismissed => added == -1
-      and after.roster.ceiling == before.roster.ceiling - 1
-      and entry.threads >= after.roster.wanted_ceiling
-    :shut_down => added == -1 and not after.backlog.is_open
-    :ceiling_set(from, to) => added == 0
-      and from == before.roster.wanted_ceiling
-      and to == after.roster.wanted_ceiling
-      and entry.target == min(before.controller.target, to)
-  }
-
-  is_cause_right
-    and (entry.cause is :retargeted(_) | :ceiling_set(_, _)
-      or after.controller.target == before.controller.target)
-    and (entry.cause is :ceiling_set(_, _)
-      or after.roster.wanted_ceiling == before.roster.wanted_ceiling)
-    and entry.threads == after.roster.size()
-    and entry.target == after.controller.target
-    and entry.blocked == after.roster.blocked
-    and entry.waiting == after.backlog.size()
-}
-
-// Returns the history's next entry, for a change that has just been made.
-fn Pool.entry_for(self, cause: Cause) -> Resize {
-  Resize {
-    number: @resizes.count,
-    at: Clock.now(),
-    cause,
-    threads: @roster.size(),
-    target: @controller.target,
-    blocked: @roster.blocked,
-    waiting: @backlog.size(),
-  }
-}
 
 // Whether a job is waiting that has waited `late_after` or longer.
 spec fn Pool.has_late_job(self, now: MonotonicTime) -> Bool {
@@ -778,27 +533,6 @@ internal fn Pool.retire(edit self, id: ThreadId) -> Bool uses Clock, tasks {
   if not @roster.retire(id, @settings.min_threads) { return false }
   @retired_threads[id] = true
   @resizes.add(@entry_for(:retired))
-  @dispatch()
-  true
-}
-
-// Returns true if the worker is no longer in the pool, which had too many. It stays if others have
-// left first, or the ceiling has been raised again.
-internal fn Pool.dismiss(edit self, id: ThreadId) -> Bool uses Clock, tasks {
-  spec is_free = old @roster.activities[id] is :looking | :parked
-
-  claim result == (is_free and (old self).roster.size() > old @roster.wanted_ceiling)
-  claim @roster.ceiling == old @roster.ceiling - Int(result)
-  claim if result { @roster.activities[id] is :absent } else { identical(self, old self) }
-  claim every other: ThreadId { other == id or @roster.is_undisturbed(old @roster, other) }
-
-  if not @roster.has_surplus() or @roster.activities[id] is not :looking { return false }
-  @roster.leave(id)
-  @retired_threads[id] = true
-
-  // Its last job says nothing about the target that the pool is coming down to.
-  @controller.drop_measurement()
-  @resizes.add(@entry_for(:dismissed))
   @dispatch()
   true
 }

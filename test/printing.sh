@@ -7,7 +7,7 @@ source test/new_program.bash
 # Lists the public types of a module and its parts, so that one that's added later is tried too.
 # Only the Controller, and the Pool, which is a port, aren't for reading.
 readable_types() {
-  (cd "$package" && cat "$1.stet" $(grep -lx "part of $1" *.stet)) |
+  (cd "$package" && cat "$1.stet" $(grep -lx "part of $1" *.stet steps/*.stet)) |
     sed -nE 's/^pub (data|type) ([[:alnum:]<>]+).*/\2/p' | grep -vx Controller
 }
 
