@@ -18,6 +18,8 @@ part steps/submitting
 part steps/ceiling
 part steps/stats
 part steps/resizes
+part steps/dispatch
+part steps/lateness
 
 import cores
 import net { ThisCore }

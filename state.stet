@@ -121,10 +121,6 @@ pub port type Pool<Job: Owned> {
       and @went_idle == old @went_idle
   }
 
-// `is_dispatched` counts on the workers that have been called, so each has to be woken. Only these
-// steps call one, and each has a claim about its wake.
-claim never uses Roster.call except [Pool.dispatch, Pool.block]
-
 claim never uses Roster.unpark_latest except [
   Roster.call,
   Roster.unpark_all,
@@ -177,110 +173,6 @@ pub fn Pool.is_idle(self) -> Bool {
 internal fn Pool.idle_signal(self) -> Notify { @went_idle }
 
 internal fn Pool.settings(self) -> Settings { @settings }
-
-// Finds a worker for a job that could run now. Each method that may leave such a job ends with
-// this.
-fn Pool.dispatch(edit self) {
-  claim @is_dispatched()
-  claim every id: ThreadId { @roster.is_undisturbed(old @roster, id) }
-  claim every id: ThreadId {
-    if (old self).is_parked(id) and not @is_parked(id) {
-      wake((old self).worker_signals[id]) called
-    }
-  }
-
-  claim if @pager.is_called and not old @pager.is_called { wake(old @supervisor_signal) called }
-
-  @set_alarm()
-
-  // Counting the waiting jobs costs cache misses, so it's only done if the count could matter.
-  if @roster.is_staffed(@controller.target) { return }
-  if @roster.call(@backlog.size(), @controller.target) is some(id) { wake(@worker_signals[id]) }
-
-  if not @pager.is_called and @roster.needs_worker(@backlog.size(), @controller.target) {
-    @pager.call()
-    wake(@supervisor_signal)
-  }
-}
-
-// Whether only the target would keep a waiting job from starting, with no worker about to ask.
-fn Pool.is_holding_back(self) -> Bool {
-  @backlog.is_open
-    and @roster.running >= @controller.target
-    and @roster.running + @roster.blocked < @roster.ceiling
-    and @roster.looking + @roster.starting == 0
-}
-
-// Has the supervisor look when the oldest job becomes late, unless something else will.
-fn Pool.set_alarm(edit self) {
-  claim @is_watched()
-  claim if @pager.alarm != old @pager.alarm {
-    @pager.is_called and wake(old @supervisor_signal) called and @is_alarm_for_oldest()
-  }
-
-  if @settings.late_after is none or @pager.alarm is not none or not @is_holding_back() { return }
-
-  // The supervisor may be pausing after a refused thread, which only an idle worker should cut
-  // short.
-  if @pager.is_called and @roster.parked.size == 0 { return }
-  due = @backlog.late_at() else return
-  @pager.call_with_alarm(due)
-  wake(@supervisor_signal)
-}
-
-// Whether all that `dispatch` does has been done.
-spec fn Pool.is_dispatched(self) -> Bool {
-  // The harm that this rules out is a job that could run, with no thread on its way to it.
-  claim if result
-      and @backlog.is_open
-      and @backlog.size() > 0
-      and @roster.running < @controller.target {
-    @roster.looking > 0
-      or @roster.starting > 0
-      or @pager.is_called
-      or @roster.running + @roster.blocked == @roster.ceiling
-  }
-
-  // Or a job that could become late, with no thread on its way and none due to look.
-  claim if result
-      and @backlog.is_open
-      and @backlog.size() > 0
-      and @settings.late_after is not none {
-    @roster.looking > 0
-      or @roster.starting > 0
-      or @pager.is_called
-      or @pager.alarm is not none
-      or @roster.running + @roster.blocked == @roster.ceiling
-  }
-
-  waiting = @backlog.size()
-  can_run = waiting > 0 and @roster.running < @controller.target
-  is_worker_called = not can_run or @roster.looking > 0 or @roster.parked.size == 0
-  is_start_requested = @pager.is_called or not @roster.needs_worker(waiting, @controller.target)
-  not @backlog.is_open or (is_worker_called and is_start_requested and @is_watched())
-}
-
-// Whether the supervisor is going to look at a job that's held back, if that can become late.
-spec fn Pool.is_watched(self) -> Bool {
-  needs_alarm = @settings.late_after is not none and @backlog.size() > 0 and @is_holding_back()
-  not needs_alarm or @pager.alarm is not none or @pager.is_called
-}
-
-// A claim can't name `wake_all`, so every wake goes through this.
-fn wake(signal: Notify) { signal.wake_all() }
-
-// Whether a job is waiting that has waited `late_after` or longer.
-spec fn Pool.has_late_job(self, now: MonotonicTime) -> Bool {
-  @backlog.size() > 0
-    and @settings.late_after is some(limit)
-    and now - @backlog.waiting()[0].accepted_at >= limit
-}
-
-spec fn Pool.is_alarm_for_oldest(self) -> Bool {
-  @backlog.size() > 0
-    and @settings.late_after is some(limit)
-    and @pager.alarm == @backlog.waiting()[0].accepted_at + limit
-}
 
 // A step can't assume what its thread did before, since other threads' steps come in between.
 fn out_of_turn(step: Str) -> never { panic("one of the pool's threads called {step} out of turn") }
@@ -502,18 +394,6 @@ internal fn Pool.block(edit self, id: ThreadId) -> Notify? uses tasks {
   @worker_signals[try stand_in]
 }
 
-// Makes up for a job that was stopped just after `block`, before it could wake its stand-in.
-fn Pool.wake_called_workers(self) {
-  claim every id: ThreadId {
-    if @roster.activities[id] is :looking { wake(@worker_signals[id]) called }
-  }
-
-  if @roster.looking == 0 { return }
-  for id, activity in @roster.activities {
-    if activity is :looking { wake(@worker_signals[id]) }
-  }
-}
-
 internal fn Pool.unblock(edit self, id: ThreadId) uses tasks {
   // A job counts toward the target again when its last blocking call ends, and not before.
   claim if (old self).roster.has_job(id) {
@@ -548,8 +428,6 @@ internal fn Pool.leave(edit self, id: ThreadId) uses Clock {
 internal fn Pool.supervisor_signal(self) -> Notify { @supervisor_signal }
 
 internal fn Pool.needs_supervisor(self) -> Bool { @pager.is_called or not @backlog.is_open }
-
-internal fn Pool.alarm(self) -> MonotonicTime? { @pager.alarm }
 
 // Says whether the supervisor is to start a worker, given how many there's memory for. It has to
 // ask again until the answer is `done`, and then by the time of the alarm.
@@ -586,71 +464,6 @@ internal fn Pool.reserve_worker(edit self, most_workers: ThreadCount) -> Staffin
   cause: Cause = if @roster.size() > @controller.target { :stand_in } else { :started }
   @resizes.add(@entry_for(cause))
   :reserved
-}
-
-// Finds a worker for the oldest job if it's late, and returns true if that's a new one. Otherwise
-// the supervisor can rest, with an alarm for when to look again.
-//
-// Only one worker is on its way at a time, so a late job can't add two. Once that one has its job,
-// it sets the alarm for the next.
-fn Pool.attend_to_late_job(edit self, can_add_thread: Bool, now: MonotonicTime) -> Bool {
-  proved require not @backlog.is_open
-    or not @roster.needs_worker(@backlog.size(), @controller.target)
-
-  spec is_due = (old self).is_holding_back() and (old self).has_late_job(now)
-  spec has_idle_worker = old @roster.parked.size > 0
-
-  // A late job gets an idle worker if there is one, and otherwise a new one if there's memory.
-  claim result == (is_due and not has_idle_worker and can_add_thread)
-  claim @roster.starting == old @roster.starting + Int(result)
-  claim @roster.looking == old @roster.looking + Int(is_due and has_idle_worker)
-  claim every id: ThreadId { @roster.is_undisturbed(old @roster, id) }
-  claim every id: ThreadId {
-    if (old self).is_parked(id) and not @is_parked(id) {
-      wake((old self).worker_signals[id]) called
-    }
-  }
-
-  claim if result {
-    @resizes.latest() is some(entry)
-      and entry.cause is :late_job(waited)
-      and waited == now - @backlog.waiting()[0].accepted_at
-  }
-
-  // If the job is still held back, the supervisor looks again as it becomes late, or soon for
-  // memory.
-  claim if @is_holding_back() and @backlog.size() > 0 and @settings.late_after is not none {
-    if is_due { @pager.alarm == now + 10ms } else { @is_alarm_for_oldest() }
-  }
-
-  // An alarm that has gone off doesn't stay set, which would make the supervisor spin.
-  claim if @pager.alarm is some(due) { due > now or due == MonotonicTime.distant_future() }
-
-  if not @is_holding_back() {
-    @pager.rest(alarm: @pager.pending_alarm(now))
-    return false
-  }
-
-  waited = @backlog.late_wait(now) else {
-    @pager.rest(alarm: @backlog.late_at() else @pager.pending_alarm(now))
-    return false
-  }
-
-  if @roster.unpark_latest() is some(id) {
-    wake(@worker_signals[id])
-    @pager.rest(alarm: none)
-    return false
-  }
-
-  if not can_add_thread {
-    @pager.rest(alarm: now + retry_delay)
-    return false
-  }
-
-  @pager.expect_return()
-  @roster.reserve()
-  @resizes.add(@entry_for(:late_job(waited)))
-  true
 }
 
 internal fn Pool.has_retired_thread(self) -> Bool { @retired_threads.has(true) }
