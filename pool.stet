@@ -20,6 +20,8 @@ part steps/stats
 part steps/resizes
 part steps/dispatch
 part steps/lateness
+part steps/jobs
+part steps/blocking
 
 import cores
 import net { ThisCore }
