@@ -13,15 +13,11 @@ pub module
 
 must only panic explicitly
 
+// state.stet has what the threads share, and steps/ has its methods, by topic. threads.stet has
+// what each thread does with them.
 part state, threads
-part steps/submitting
-part steps/ceiling
-part steps/stats
-part steps/resizes
-part steps/dispatch
-part steps/lateness
-part steps/jobs
-part steps/blocking
+part steps/lifecycle, steps/submitting, steps/jobs, steps/blocking, steps/workers, steps/dispatch
+part steps/lateness, steps/ceiling, steps/sampling, steps/stats, steps/resizes
 
 import cores
 import net { ThisCore }

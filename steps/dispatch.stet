@@ -6,6 +6,14 @@ part of pool
 // steps call one, and each has a claim about its wake.
 claim never uses Roster.call except [Pool.dispatch, Pool.block]
 
+claim never uses Roster.unpark_latest except [
+  Roster.call,
+  Roster.unpark_all,
+  Pool.attend_to_late_job,
+]
+
+claim never uses Roster.unpark_all except [Pool.close, Pool.set_ceiling]
+
 // Finds a worker for a job that could run now. Each method that may leave such a job ends with
 // this.
 fn Pool.dispatch(edit self) {

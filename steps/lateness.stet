@@ -68,6 +68,7 @@ fn Pool.attend_to_late_job(edit self, can_add_thread: Bool, now: MonotonicTime) 
   // An alarm that has gone off doesn't stay set, which would make the supervisor spin.
   claim if @pager.alarm is some(due) { due > now or due == MonotonicTime.distant_future() }
 
+  // An alarm that's still to come is kept, so that the next submit needn't set one.
   if not @is_holding_back() {
     @pager.rest(alarm: @pager.pending_alarm(now))
     return false
