@@ -25,7 +25,7 @@ fn Pool.entry_for(self, cause: Cause) -> Resize {
 }
 
 // Whether an entry has the numbers that a step left, and a cause that fits what the step did.
-spec fn explains<Job: Owned>(entry: Resize, before: Pool<Job>, after: Pool<Job>) -> Bool {
+internal spec fn explains<Job: Owned>(entry: Resize, before: Pool<Job>, after: Pool<Job>) -> Bool {
   added = after.roster.size() - before.roster.size()
   is_cause_right = match entry.cause {
     :retargeted(change) => added == 0
