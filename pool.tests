@@ -38,14 +38,28 @@ locked port Seen = Observations { accept, begin, exit, end, take_back, all }
 
 with Seen = Observations {}, Memory = ProcessMemory {}
 
+// Returns a pool whose target can't move, since it's both the least and the most.
 fn fixed_pool(size: ThreadCount) -> Pool<Job> {
   Pool.new(Settings { min_threads: size, max_threads: size })
 }
 
-// Returns a pool that has room above its target for stand-ins. It isn't sampled within a test's
-// time, so the target stays put.
-fn pool_of(target: ThreadCount, ceiling: ThreadCount) -> Pool<Job> {
-  Pool.new(Settings { initial_threads: target, max_threads: ceiling, sample_interval: 1h })
+// Returns a pool that has room above its target for stand-ins and late jobs. It isn't sampled
+// within a test's time, so the target stays put. With a small `batch_size`, a few jobs fill several
+// batches.
+fn pool_of(
+  target: ThreadCount,
+  ceiling: ThreadCount,
+  late_after: WaitLimit? = none,
+  batch_size: BatchSize = jobs_per_batch,
+) -> Pool<Job> {
+  settings = Settings {
+    initial_threads: target,
+    max_threads: ceiling,
+    sample_interval: 1h,
+    late_after,
+  }
+
+  new_pool(settings, batch_size)
 }
 
 // Notes that a job is no longer under way, even if a simulation stops it.
@@ -513,16 +527,8 @@ test "after a cancel, there's still time to save what's handed back" with Jobs =
   expect Seen.all().handed_back == [1, 2]
 }
 
-// Returns a pool like `pool_of`'s, in which a few jobs are enough to fill several batches.
-fn pool_of_small_batches(target: ThreadCount, ceiling: ThreadCount) -> Pool<Job> {
-  new_pool(
-    Settings { initial_threads: target, max_threads: ceiling, sample_interval: 1h },
-    batch_size: 3,
-  )
-}
-
 test "jobs keep their order through blocks and panics"
-    with Jobs = pool_of_small_batches(1, ceiling: 4) {
+    with Jobs = pool_of(1, ceiling: 4, batch_size: 3) {
   sim.allow_panics(10)
   run_jobs(() => {
     for id in 0..70 {
@@ -537,7 +543,7 @@ test "jobs keep their order through blocks and panics"
 }
 
 test "workers that race with each other and a shutdown leave just the newest jobs" {
-  with Jobs = pool_of_small_batches(2, ceiling: 4) {
+  with Jobs = pool_of(2, ceiling: 4, batch_size: 3) {
     simulate(() => run_jobs(() => {
       for id in 0..12 { submit(Job { id, takes: 1ms, blocks: id % 4 == 1 }) }
       _ = wait_until_idle(Jobs, 3ms * Sim.below(10))
@@ -551,7 +557,7 @@ test "workers that race with each other and a shutdown leave just the newest job
 }
 
 test "jobs that wait for each other get through with no thread to spare" {
-  with Jobs = pool_of_small_batches(2, ceiling: 2) {
+  with Jobs = pool_of(2, ceiling: 2, batch_size: 3) {
     run(
       Jobs,
       // Each even job waits for the next one to begin.
@@ -923,7 +929,7 @@ test "a job that outlives a panic in its wait is blocked until it ends, and no l
 }
 
 test "wherever a worker is stopped, a job whose handler returns counts as completed" {
-  with Jobs = pool_of_small_batches(2, ceiling: 2) {
+  with Jobs = pool_of(2, ceiling: 2, batch_size: 3) {
     simulate(
       () => run(
         Jobs,
@@ -942,24 +948,30 @@ test "wherever a worker is stopped, a job whose handler returns counts as comple
   }
 }
 
-// There's no memory to start a job between two times.
-data Shortage { from: MonotonicTime, until: MonotonicTime }
+// Between two times, there's memory for only so many workers, and perhaps none to start a job.
+data Shortage { from: MonotonicTime, until: MonotonicTime, stops_jobs: Bool, workers: ThreadCount }
+
+fn Shortage.is_on(self) -> Bool { @from <= now() < @until }
 
 Shortage is Memory {
-  fn can_start_job(self) -> Bool { not (@from <= Clock.monotonic() < @until) }
+  fn can_start_job(self) -> Bool { not (@stops_jobs and @is_on()) }
 
   fn most_workers(self) -> ThreadCount {
-    if @can_start_job() { most_threads } else { 1 }
+    if @is_on() { @workers } else { most_threads }
   }
 }
 
-fn shortage(from: Duration, until: Duration) -> Shortage {
-  Shortage { from: Clock.monotonic() + from, until: Clock.monotonic() + until }
+fn no_memory(from: Duration, until: Duration) -> Shortage {
+  Shortage { from: now() + from, until: now() + until, stops_jobs: true, workers: 1 }
+}
+
+fn memory_for(workers: ThreadCount, until: Duration) -> Shortage {
+  Shortage { from: now(), until: now() + until, stops_jobs: false, workers }
 }
 
 test "jobs wait for memory in their order, and their worker looks every 10 ms" {
   sim.set_max_delay(0ms)
-  with Jobs = fixed_pool(1), Memory = shortage(from: 5ms, until: 1s) {
+  with Jobs = fixed_pool(1), Memory = no_memory(from: 5ms, until: 1s) {
     Jobs.open()
     submit_jobs(3, takes: 10ms)
     expect Jobs.reserve_worker(most_threads) is :reserved
@@ -986,7 +998,7 @@ test "a worker with no job to wait for sleeps, even without memory" {
 test "jobs that wait for memory aren't a stall" {
   sim.set_max_delay(0ms)
   settings = Settings { initial_threads: 1 }
-  with Jobs = Pool<Job>.new(settings), Crew = cores.Crew<Role>.new(), Memory = shortage(0s, 1h) {
+  with Jobs = Pool<Job>.new(settings), Crew = cores.Crew<Role>.new(), Memory = no_memory(0s, 1h) {
     Jobs.open()
     submit_jobs(2, takes: 0s)
     expect Jobs.reserve_worker(most_threads) is :reserved
@@ -1143,22 +1155,12 @@ test "a job that's put back keeps its first time, and is counted by its last sta
   expect state.stats().waits == [0, 0, 1, 0, 0, 0]
 }
 
-// Returns a pool like `pool_of`'s, whose jobs can be late.
-fn punctual_pool(target: ThreadCount, ceiling: ThreadCount, late_after: WaitLimit) -> Pool<Job> {
-  Pool.new(Settings {
-    initial_threads: target,
-    max_threads: ceiling,
-    sample_interval: 1h,
-    late_after,
-  })
-}
-
 test "a late_after under 1 ms is ruled out" {
   expect WaitLimit.of(999us) is none and WaitLimit.of(1ms) == 1ms
 }
 
 test "started_late counts the jobs that waited late_after or longer, over all runs"
-    with Jobs = punctual_pool(1, ceiling: 1, late_after: 20ms) {
+    with Jobs = pool_of(1, ceiling: 1, late_after: 20ms) {
   sim.set_max_delay(0ms)
   for runs in 1..=2 {
     run_jobs(() => {
@@ -1181,8 +1183,7 @@ fn workers_started() -> Int {
   causes().count(cause => cause is :started | :stand_in | :late_job(_))
 }
 
-test "late jobs start beyond the target"
-    with Jobs = punctual_pool(2, ceiling: 8, late_after: 20ms) {
+test "late jobs start beyond the target" with Jobs = pool_of(2, ceiling: 8, late_after: 20ms) {
   sim.set_max_delay(0ms)
   start = now()
   run_jobs(() => {
@@ -1209,7 +1210,7 @@ test "without late_after, jobs wait for room under the target" with Jobs = pool_
   expect Jobs.stats() is Stats { waits: [2, 0, 0, 3, 0, 0], started_late: 0, .. }
 }
 
-test "late jobs stop at the ceiling" with Jobs = punctual_pool(2, ceiling: 3, late_after: 20ms) {
+test "late jobs stop at the ceiling" with Jobs = pool_of(2, ceiling: 3, late_after: 20ms) {
   sim.set_max_delay(0ms)
   start = now()
   run_jobs(() => {
@@ -1222,7 +1223,7 @@ test "late jobs stop at the ceiling" with Jobs = punctual_pool(2, ceiling: 3, la
 }
 
 test "late jobs are handed back with the rest"
-    with Jobs = punctual_pool(2, ceiling: 3, late_after: 20ms) {
+    with Jobs = pool_of(2, ceiling: 3, late_after: 20ms) {
   sim.set_max_delay(0ms)
   run_jobs(() => {
     submit_jobs(5, takes: 300ms)
@@ -1234,7 +1235,7 @@ test "late jobs are handed back with the rest"
 }
 
 test "a worker beyond the target takes no job until it's late"
-    with Jobs = punctual_pool(1, ceiling: 8, late_after: 50ms) {
+    with Jobs = pool_of(1, ceiling: 8, late_after: 50ms) {
   sim.set_max_delay(0ms)
   start = now()
   run_jobs(() => {
@@ -1291,7 +1292,7 @@ fn run_jobs_on(most_workers: ThreadCount, body: concurrent fn() fails Refused<Jo
 test "late jobs add no worker until there's memory to start them" {
   sim.set_max_delay(0ms)
   start = now()
-  with Jobs = punctual_pool(1, ceiling: 8, late_after: 20ms), Memory = shortage(5ms, until: 200ms) {
+  with Jobs = pool_of(1, ceiling: 8, late_after: 20ms), Memory = no_memory(5ms, until: 200ms) {
     run_jobs_on(most_workers: 8, () => {
       submit(Job { id: 0, takes: 1s })
       pause(6ms)
@@ -1335,7 +1336,7 @@ test "a steady stream of long jobs raises the target until none is late" {
 
 test "a start beyond the target is reported in one sample, which needs memory to count" {
   (has_memory, target) = each((true, 3), (false, 2))
-  var state = punctual_pool(2, ceiling: 8, late_after: 20ms)
+  var state = pool_of(2, ceiling: 8, late_after: 20ms)
   state.open()
   for id in 0..5 { state.submit(Job { id }) }
   pause(20ms)
@@ -1357,7 +1358,7 @@ test "a start beyond the target is reported in one sample, which needs memory to
 }
 
 test "a late job gets an idle worker at once, even just after a thread was refused"
-    with Jobs = punctual_pool(1, ceiling: 8, late_after: 20ms) {
+    with Jobs = pool_of(1, ceiling: 8, late_after: 20ms) {
   sim.set_max_delay(0ms)
   (start, began) = (now(), Clock.now())
   run_jobs_on(most_workers: 2, () => {
@@ -1474,7 +1475,7 @@ test "late jobs that race with blocks, retirements, samples and a shutdown break
 }
 
 test "however its threads race, the pool misses no late job"
-    with Jobs = punctual_pool(1, ceiling: 4, late_after: 2ms) {
+    with Jobs = pool_of(1, ceiling: 4, late_after: 2ms) {
   simulate(only: [], () => run_jobs(() => {
     submit(Job { id: 0, takes: 1m })
     for id in 1..=6 {
@@ -1489,7 +1490,7 @@ test "however its threads race, the pool misses no late job"
 
 test "a job is held back by one that resumes before its worker has come" {
   sim.set_max_delay(0ms)
-  var state = punctual_pool(1, ceiling: 2, late_after: 20ms)
+  var state = pool_of(1, ceiling: 2, late_after: 20ms)
   state.open()
   for id in [u8(1), 2] {
     state.submit(Job { id })
@@ -1510,7 +1511,7 @@ test "a late job that's put back adds no second worker, and is counted once" {
   sim.set_max_delay(0ms)
   sim.allow_panics(3)
   start = now()
-  with Jobs = punctual_pool(1, ceiling: 8, late_after: 20ms) {
+  with Jobs = pool_of(1, ceiling: 8, late_after: 20ms) {
     run(
       Jobs,
       handle: job => {
@@ -1532,7 +1533,7 @@ test "a late job that's put back adds no second worker, and is counted once" {
 test "the supervisor sleeps while the pool is idle or at its ceiling, or no job is late yet" {
   sim.set_max_delay(0ms)
   (jobs, late_after) = each((1, 1ms), (5, 1ms), (5, 1m), (5, forever))
-  with Jobs = punctual_pool(1, ceiling: 2, late_after) {
+  with Jobs = pool_of(1, ceiling: 2, late_after) {
     run_jobs(() => {
       submit_jobs(jobs, takes: if jobs == 1 { 0s } else { 1m })
       pause(10ms)
@@ -1545,7 +1546,7 @@ test "the supervisor sleeps while the pool is idle or at its ceiling, or no job 
 
 test "submits wake the supervisor about once in each late_after, however many there are" {
   sim.set_max_delay(0ms)
-  with Jobs = punctual_pool(1, ceiling: 8, late_after: 150ms) {
+  with Jobs = pool_of(1, ceiling: 8, late_after: 150ms) {
     run_jobs(
       () => for round in 0..100 {
         // The second of these has to wait, and the queue then empties.
@@ -1593,7 +1594,7 @@ test "stand-ins stop at a lower ceiling, and start when it's raised"
 }
 
 test "late jobs stop at a lower ceiling, and start when it's raised"
-    with Jobs = punctual_pool(1, ceiling: 8, late_after: 20ms) {
+    with Jobs = pool_of(1, ceiling: 8, late_after: 20ms) {
   sim.set_max_delay(0ms)
   start = now()
   run_jobs(() => {
@@ -1706,7 +1707,7 @@ test "a ceiling below the jobs under way cuts none short, and comes down as they
 }
 
 test "blocked jobs count toward a lower ceiling, even if the next job is late or under the target"
-    with Jobs = punctual_pool(1, ceiling: 8, late_after: each(20ms, forever)) {
+    with Jobs = pool_of(1, ceiling: 8, late_after: each(20ms, forever)) {
   sim.set_max_delay(0ms)
   start = now()
   run_jobs(() => {
@@ -1936,22 +1937,11 @@ test "however its threads race, the pool comes down to its ceiling and strands n
   expect causes().all(cause => cause is not :start_refused)
 }
 
-// There's memory for only so many workers, until a time.
-data ThreadShortage { most: ThreadCount, until: MonotonicTime }
-
-ThreadShortage is Memory {
-  fn can_start_job(self) -> Bool { true }
-
-  fn most_workers(self) -> ThreadCount {
-    if now() < @until { @most } else { most_threads }
-  }
-}
-
 test "no worker is added beyond those there's memory for, and the rest come once there's more" {
   sim.set_max_delay(0ms)
   (target, blocks, late_after) = each((8, false, forever), (1, true, 5ms), (1, false, 5ms))
-  with Jobs = punctual_pool(target, ceiling: 8, late_after),
-      Memory = ThreadShortage { most: 3, until: now() + 200ms } {
+  with Jobs = pool_of(target, ceiling: 8, late_after),
+      Memory = memory_for(workers: 3, until: 200ms) {
     run_jobs_on(most_workers: 8, () => {
       for id in 0..99 {
         submit(Job { id, takes: 1s, blocks })
@@ -1976,7 +1966,7 @@ test "jobs that race for the few workers that there's memory for are all run" {
     late_after: 2ms,
   }
 
-  with Jobs = Pool<Job>.new(settings), Memory = ThreadShortage { most: 2, until: now() + 1h } {
+  with Jobs = Pool<Job>.new(settings), Memory = memory_for(workers: 2, until: 1h) {
     simulate(only: [], () => run_jobs_on(most_workers: 64, () => {
       for id in 0..6 {
         submit(Job { id, takes: 3ms, blocks: id % 2 == 0 })
