@@ -86,6 +86,18 @@ fn submit_jobs(count: Int, takes: Duration) {
   for id in 0..count { submit(Job { id, takes }) }
 }
 
+// These three take the threads' steps by hand, for a test that opens the pool without running it.
+fn reserve_worker() { expect Jobs.reserve_worker(most_threads) is :reserved }
+
+fn add_worker(id: ThreadId) {
+  reserve_worker()
+  _ = Jobs.arrive(id)
+}
+
+fn ask_for_job(id: ThreadId, may_linger: Bool = false, has_memory: Bool = true) -> Next<Job> {
+  Jobs.next_job(id, may_linger, has_memory, now())
+}
+
 fn now() -> MonotonicTime { Clock.monotonic() }
 
 fn pause(time: Duration) { _ = tasks.sleep(time) }
@@ -197,7 +209,7 @@ test "a worker that's the first to see a cancel starts no more jobs" with Jobs =
   // There's no supervisor here to close the pool.
   Jobs.open()
   submit_jobs(2, takes: 10s)
-  expect Jobs.reserve_worker(most_threads) is :reserved
+  reserve_worker()
   tasks.limit_waits(1s, () => work(Jobs, do_job))
   expect Jobs.stats() is Stats { completed: 1, waiting: 1, threads: 0, .. } and not Jobs.is_open()
 }
@@ -486,28 +498,22 @@ test "the history says why each worker came and went" with Jobs = pool_of(1, cei
   expect Jobs.history(3).map(entry => entry.number) == [3]
 }
 
-test "only the last worker that's awake lingers" {
-  var state = fixed_pool(2)
-  state.open()
+test "only the last worker that's awake lingers" with Jobs = fixed_pool(2) {
+  Jobs.open()
   for id in [u8(1), 2] {
-    state.submit(Job { id })
-    expect state.reserve_worker(most_threads) is :reserved
-    _ = state.arrive(id)
-    expect state.next_job(id, may_linger: true, has_memory: true, now: now()) is :job(taken)
-      and taken.job.id == id
+    Jobs.submit(Job { id })
+    add_worker(id)
+    expect ask_for_job(id, may_linger: true) is :job(taken) and taken.job.id == id
   }
 
-  expect state.next_job(1, may_linger: true, has_memory: true, now: now()) == :ask_again
-  expect state.next_job(2, may_linger: true, has_memory: true, now: now()) == :stop
-    and state.is_parked(2)
+  expect ask_for_job(1, may_linger: true) == :ask_again
+  expect ask_for_job(2, may_linger: true) == :stop and Jobs.is_parked(2)
 
   // It's there to take the next job, so nobody is woken for that.
-  state.submit(Job { id: 3 })
-  expect state.is_parked(2)
-  expect state.next_job(1, may_linger: true, has_memory: true, now: now()) is :job(taken)
-    and taken.job.id == 3
-  expect state.next_job(1, may_linger: false, has_memory: true, now: now()) == :stop
-    and state.is_parked(1)
+  Jobs.submit(Job { id: 3 })
+  expect Jobs.is_parked(2)
+  expect ask_for_job(1, may_linger: true) is :job(taken) and taken.job.id == 3
+  expect ask_for_job(1) == :stop and Jobs.is_parked(1)
 }
 
 test "after a cancel, there's still time to save what's handed back" with Jobs = fixed_pool(1) {
@@ -649,8 +655,7 @@ test "the last worker spins for 250 µs, or as long as was set, however slow its
   with Clock = SlowClock { start }, Jobs = Pool<Job>.new(settings) {
     Jobs.open()
     submit(Job { id: 0 })
-    expect Jobs.reserve_worker(most_threads) is :reserved
-    _ = Jobs.arrive(1)
+    add_worker(1)
 
     // The job takes 1 ms, which mustn't count. Nor must the readings that time waits, of which
     // there's one to submit the job, one to take it, and one in the step that parks the worker.
@@ -753,7 +758,7 @@ test "a worker that's stopped before the handler tries again every 10 ms, and lo
   with Jobs = fixed_pool(1) {
     Jobs.open()
     submit_jobs(2, takes: 0s)
-    expect Jobs.reserve_worker(most_threads) is :reserved
+    reserve_worker()
     tasks.limit_waits(10ms * tries + 1ms, () => work(Jobs, job => {
       if Clock.monotonic() < mended_at { stop_before_handler() }
       do_job(job)
@@ -854,28 +859,26 @@ test "the history keeps as many entries as was set" {
   }
 }
 
-test "the supervisor stops counting on a retired worker's thread once it's used again or gone" {
-  var state = pool_of(2, ceiling: 2)
-  state.open()
+test "the supervisor stops counting on a retired worker's thread once it's used again or gone"
+    with Jobs = pool_of(2, ceiling: 2) {
+  Jobs.open()
   for id in [u8(1), 2] {
-    state.submit(Job { id })
-    expect state.reserve_worker(most_threads) is :reserved
-    _ = state.arrive(id)
-    expect state.next_job(id, may_linger: false, has_memory: true, now: now()) is :job(_)
+    Jobs.submit(Job { id })
+    add_worker(id)
+    expect ask_for_job(id) is :job(_)
   }
 
-  expect state.next_job(2, may_linger: false, has_memory: true, now: now()) == :stop
-  expect state.retire(2) and state.has_retired_thread()
+  expect ask_for_job(2) == :stop
+  expect Jobs.retire(2) and Jobs.has_retired_thread()
   if each(true, false) {
-    state.submit(Job { id: 3 })
-    expect state.reserve_worker(most_threads) is :reserved
-    _ = state.arrive(2)
+    Jobs.submit(Job { id: 3 })
+    add_worker(2)
   } else {
-    state.close()
-    state.open()
+    Jobs.close()
+    Jobs.open()
   }
 
-  expect not state.has_retired_thread()
+  expect not Jobs.has_retired_thread()
 }
 
 test "a stall starts a job even if resumed ones keep the pool over its target" {
@@ -974,8 +977,7 @@ test "jobs wait for memory in their order, and their worker looks every 10 ms" {
   with Jobs = fixed_pool(1), Memory = no_memory(from: 5ms, until: 1s) {
     Jobs.open()
     submit_jobs(3, takes: 10ms)
-    expect Jobs.reserve_worker(most_threads) is :reserved
-    _ = Jobs.arrive(1)
+    add_worker(1)
     tasks.limit_waits(995ms, () => run_until_parked(Jobs, 1, do_job))
     expect Jobs.stats() is Stats { completed: 1, waiting: 2, running: 0, .. }
     expect Memory.can_start_job.calls.size == 100
@@ -984,15 +986,12 @@ test "jobs wait for memory in their order, and their worker looks every 10 ms" {
   }
 }
 
-test "a worker with no job to wait for sleeps, even without memory" {
-  var state = fixed_pool(1)
-  state.open()
-  state.submit(Job { id: 0 })
-  expect state.reserve_worker(most_threads) is :reserved
-  _ = state.arrive(1)
-  expect state.next_job(1, may_linger: false, has_memory: true, now: now()) is :job(_)
-  expect state.next_job(1, may_linger: false, has_memory: false, now: now()) == :stop
-    and state.is_idle()
+test "a worker with no job to wait for sleeps, even without memory" with Jobs = fixed_pool(1) {
+  Jobs.open()
+  Jobs.submit(Job { id: 0 })
+  add_worker(1)
+  expect ask_for_job(1) is :job(_)
+  expect ask_for_job(1, has_memory: false) == :stop and Jobs.is_idle()
 }
 
 test "jobs that wait for memory aren't a stall" {
@@ -1001,7 +1000,7 @@ test "jobs that wait for memory aren't a stall" {
   with Jobs = Pool<Job>.new(settings), Crew = cores.Crew<Role>.new(), Memory = no_memory(0s, 1h) {
     Jobs.open()
     submit_jobs(2, takes: 0s)
-    expect Jobs.reserve_worker(most_threads) is :reserved
+    reserve_worker()
     tasks.limit_waits(5s, () => supervise(Jobs))
     expect Jobs.stats().target == 1
   }
@@ -1021,23 +1020,22 @@ test "jobs are refused while memory is short, and the accepted ones run" with Jo
   expect Seen.all().ended == [0, 1, 3]
 }
 
-test "a refusal for memory is no reason to add threads, even if the queue is full too" {
+test "a refusal for memory is no reason to add threads, even if the queue is full too"
+    with Jobs = Pool<Job>.new(Settings { initial_threads: 1, max_waiting: 1 }) {
   (is_short, target) = each((true, 1), (false, 2))
-  var state = Pool<Job>.new(Settings { initial_threads: 1, max_waiting: 1 })
-  state.open()
-  state.submit(Job { id: 0 })
-  expect state.reserve_worker(most_threads) is :reserved
-  _ = state.arrive(1)
+  Jobs.open()
+  Jobs.submit(Job { id: 0 })
+  add_worker(1)
   for id in 1..20 {
-    expect state.next_job(1, may_linger: false, has_memory: true, now: now()) is :job(_)
-    state.submit(Job { id })
+    expect ask_for_job(1) is :job(_)
+    Jobs.submit(Job { id })
   }
 
   runtime.simulate_memory_shortage(is_short)
-  expect state.submit(Job { id: 20 }) fails Refused { reason, .. }
+  expect Jobs.submit(Job { id: 20 }) fails Refused { reason, .. }
     and (reason is :low_memory) == is_short
-  state.take_sample(100ms, has_memory: true)
-  expect state.stats().target == target
+  Jobs.take_sample(100ms, has_memory: true)
+  expect Jobs.stats().target == target
 }
 
 test "wait_until_idle waits as long as it's told" with Jobs = pool_of(1, ceiling: 1) {
@@ -1137,22 +1135,20 @@ test "waits counts each job that has started, and a second run adds to it"
   }
 }
 
-test "a job that's put back keeps its first time, and is counted by its last start" {
+test "a job that's put back keeps its first time, and is counted by its last start"
+    with Jobs = fixed_pool(1) {
   sim.set_max_delay(0ms)
-  var state = fixed_pool(1)
-  state.open()
-  state.submit(Job { id: 0 })
-  expect state.reserve_worker(most_threads) is :reserved
-  _ = state.arrive(1)
+  Jobs.open()
+  Jobs.submit(Job { id: 0 })
+  add_worker(1)
   pause(6ms)
-  :job(taken) =
-    state.next_job(1, may_linger: false, has_memory: true, now: now()) else panic("there's no job")
-  expect state.stats().waits == [0, 1, 0, 0, 0, 0]
-  state.put_back(1, taken)
+  :job(taken) = ask_for_job(1) else panic("there's no job")
+  expect Jobs.stats().waits == [0, 1, 0, 0, 0, 0]
+  Jobs.put_back(1, taken)
   pause(6ms)
-  expect state.stats().waits == [0; 6] and state.stats().oldest_wait == 12ms
-  expect state.next_job(1, may_linger: false, has_memory: true, now: now()) is :job(_)
-  expect state.stats().waits == [0, 0, 1, 0, 0, 0]
+  expect Jobs.stats().waits == [0; 6] and Jobs.stats().oldest_wait == 12ms
+  expect ask_for_job(1) is :job(_)
+  expect Jobs.stats().waits == [0, 0, 1, 0, 0, 0]
 }
 
 test "a late_after under 1 ms is ruled out" {
@@ -1334,27 +1330,27 @@ test "a steady stream of long jobs raises the target until none is late" {
   }
 }
 
-test "a start beyond the target is reported in one sample, which needs memory to count" {
+test "a start beyond the target is reported in one sample, which needs memory to count"
+    with Jobs = pool_of(2, ceiling: 8, late_after: 20ms) {
   (has_memory, target) = each((true, 3), (false, 2))
-  var state = pool_of(2, ceiling: 8, late_after: 20ms)
-  state.open()
-  for id in 0..5 { state.submit(Job { id }) }
+  Jobs.open()
+  for id in 0..5 { Jobs.submit(Job { id }) }
   pause(20ms)
   for id in [u8(1), 2, 3] {
     // Jobs that are late but have room under the target don't count.
-    state.take_sample(100ms, has_memory: true)
-    expect state.stats().target == 2 and state.reserve_worker(most_threads) is :reserved
-    _ = state.arrive(id)
-    expect state.next_job(id, may_linger: false, has_memory: true, now: now()) is :job(_)
+    Jobs.take_sample(100ms, has_memory: true)
+    expect Jobs.stats().target == 2
+    add_worker(id)
+    expect ask_for_job(id) is :job(_)
   }
 
   // Nor does a blocked job count as running.
-  _ = state.block(1)
-  state.take_sample(100ms, has_memory)
-  expect state.stats().target == target
-  state.unblock(1)
-  state.take_sample(100ms, has_memory: true)
-  expect state.stats().target == target
+  _ = Jobs.block(1)
+  Jobs.take_sample(100ms, has_memory)
+  expect Jobs.stats().target == target
+  Jobs.unblock(1)
+  Jobs.take_sample(100ms, has_memory: true)
+  expect Jobs.stats().target == target
 }
 
 test "a late job gets an idle worker at once, even just after a thread was refused"
@@ -1488,23 +1484,22 @@ test "however its threads race, the pool misses no late job"
   }))
 }
 
-test "a job is held back by one that resumes before its worker has come" {
+test "a job is held back by one that resumes before its worker has come"
+    with Jobs = pool_of(1, ceiling: 2, late_after: 20ms) {
   sim.set_max_delay(0ms)
-  var state = pool_of(1, ceiling: 2, late_after: 20ms)
-  state.open()
+  Jobs.open()
   for id in [u8(1), 2] {
-    state.submit(Job { id })
-    expect state.reserve_worker(most_threads) is :reserved
-    _ = state.arrive(id)
+    Jobs.submit(Job { id })
+    add_worker(id)
     if id == 2 { break }
-    expect state.next_job(id, may_linger: false, has_memory: true, now: now()) is :job(_)
-    _ = state.block(id)
+    expect ask_for_job(id) is :job(_)
+    _ = Jobs.block(id)
   }
 
-  expect state.reserve_worker(most_threads) is :done
-  state.unblock(1)
-  expect state.next_job(2, may_linger: false, has_memory: true, now: now()) == :stop
-  expect state.alarm() == now() + 20ms and state.needs_supervisor()
+  expect Jobs.reserve_worker(most_threads) is :done
+  Jobs.unblock(1)
+  expect ask_for_job(2) == :stop
+  expect Jobs.alarm() == now() + 20ms and Jobs.needs_supervisor()
 }
 
 test "a late job that's put back adds no second worker, and is counted once" {
@@ -1752,20 +1747,17 @@ test "a ceiling that's held can be set back" with Jobs = pool_of(4, ceiling: 4) 
   })
 }
 
-test "a worker that was told to stop goes on if the ceiling is raised before it has left" {
-  var state = pool_of(2, ceiling: 2)
-  state.open()
-  for id in 0..3 { state.submit(Job { id }) }
-  for id in [u8(1), 2] {
-    expect state.reserve_worker(most_threads) is :reserved
-    _ = state.arrive(id)
-  }
+test "a worker that was told to stop goes on if the ceiling is raised before it has left"
+    with Jobs = pool_of(2, ceiling: 2) {
+  Jobs.open()
+  for id in 0..3 { Jobs.submit(Job { id }) }
+  for id in [u8(1), 2] { add_worker(id) }
 
-  state.set_ceiling(1)
-  expect state.next_job(1, may_linger: true, has_memory: true, now: now()) == :stop
-  state.set_ceiling(2)
-  expect not state.dismiss(1) and not state.is_parked(1)
-  expect state.next_job(1, may_linger: true, has_memory: true, now: now()) is :job(_)
+  Jobs.set_ceiling(1)
+  expect ask_for_job(1, may_linger: true) == :stop
+  Jobs.set_ceiling(2)
+  expect not Jobs.dismiss(1) and not Jobs.is_parked(1)
+  expect ask_for_job(1, may_linger: true) is :job(_)
 }
 
 test "the jobs of workers that leave for a lower ceiling aren't measured" {
