@@ -1,7 +1,16 @@
 import runtime
 import sim
 
-data Job { id: Int, takes: Duration = 0s, blocks: Bool = false, panics: Bool = false }
+// A job sleeps, and says that it's blocked only if it `blocks`. One that `computes` shares four
+// cores with the others that do, so it takes longer if more than four are running when it starts.
+data Job {
+  id: Int,
+  takes: Duration = 0s,
+  blocks: Bool = false,
+  computes: Bool = false,
+  panics: Bool = false,
+}
+
 data Broken {}
 
 locked port Jobs = Pool<Job>
@@ -36,7 +45,16 @@ fn Observations.all(self) -> Observations { self }
 
 locked port Seen = Observations { accept, begin, exit, end, take_back, all }
 
-with Seen = Observations {}, Memory = ProcessMemory {}
+type Load { computing: Int = 0 }
+
+fn Load.add(edit self, jobs: Int) -> Int {
+  @computing += jobs
+  @computing
+}
+
+locked port Cores = Load { add }
+
+with Seen = Observations {}, Cores = Load {}, Memory = ProcessMemory {}
 
 // Returns a pool whose target can't move, since it's both the least and the most.
 fn fixed_pool(size: ThreadCount) -> Pool<Job> {
@@ -68,13 +86,26 @@ unique type UnderWay { id: Int } cleanup Seen.exit(id)
 fn do_job(job: Job) {
   _under_way = UnderWay { id: job.id }
   Seen.begin(job.id, now())
-  if job.blocks { blocking(Jobs, () => pause(job.takes)) } else { pause(job.takes) }
+  if job.blocks {
+    blocking(Jobs, () => pause(job.takes))
+  } else if job.computes {
+    pause(job.takes * max(Cores.add(1), 4) / 4)
+    _ = Cores.add(-1)
+  } else {
+    pause(job.takes)
+  }
+
   Seen.end(job.id)
   if job.panics { panic("job {job.id} is broken") }
 }
 
 fn run_jobs<E: Copy>(body: concurrent fn() fails E) fails NoThreads | E {
-  run(Jobs, handle: do_job, hand_back: jobs => Seen.take_back(jobs), body: body)
+  run_jobs_with(handle: do_job, body: body)
+}
+
+fn run_jobs_with<E: Copy>(handle: concurrent fn(Job), body: concurrent fn() fails E)
+    fails NoThreads | E {
+  run(Jobs, handle: handle, hand_back: jobs => Seen.take_back(jobs), body: body)
 }
 
 fn submit(job: Job) {
@@ -82,8 +113,8 @@ fn submit(job: Job) {
   Seen.accept(job.id)
 }
 
-fn submit_jobs(count: Int, takes: Duration) {
-  for id in 0..count { submit(Job { id, takes }) }
+fn submit_jobs(count: Int, takes: Duration, computes: Bool = false) {
+  for id in 0..count { submit(Job { id, takes, computes }) }
 }
 
 // These three take the threads' steps by hand, for a test that opens the pool without running it.
@@ -251,8 +282,7 @@ test "a full pool refuses a job"
 
 test "jobs that submit more as the pool shuts down lose none" with Jobs = pool_of(2, ceiling: 3) {
   simulate(
-    () => run(
-      Jobs,
+    () => run_jobs_with(
       handle: job => {
         for child in 1..=2 {
           submit(Job { id: job.id * 2 + child, takes: 2ms, blocks: child == 1 }) catch _ {}
@@ -260,7 +290,6 @@ test "jobs that submit more as the pool shuts down lose none" with Jobs = pool_o
 
         do_job(job)
       },
-      hand_back: jobs => Seen.take_back(jobs),
       body: () => {
         submit(Job { id: 0 })
         pause(1ms * Sim.below(20))
@@ -409,8 +438,7 @@ test "once nothing is blocked, the stand-ins take no more jobs" with Jobs = pool
 
 test "a job is unblocked however its wait ends" with Jobs = pool_of(1, ceiling: 2) {
   sim.allow_panics(1)
-  run(
-    Jobs,
+  run_jobs_with(
     handle: job => {
       expect blocking(Jobs, () => blocking(Jobs, () => Jobs.stats().blocked)) == 1
       blocking(Jobs, () => {
@@ -422,7 +450,6 @@ test "a job is unblocked however its wait ends" with Jobs = pool_of(1, ceiling: 
         if job.panics { panic("the wait is broken") }
       })
     },
-    hand_back: jobs => Seen.take_back(jobs),
     body: () => {
       expect blocking(Jobs, () => Jobs.stats().blocked) == 0
       submit(Job { id: 0, panics: true })
@@ -448,11 +475,9 @@ test "a pool of jobs that wait climbs to its ceiling" {
 test "a pool of jobs that get in each other's way climbs down" {
   with Jobs = Pool<Job>.new(Settings { initial_threads: 12, sample_interval: 500ms }) {
     sim.set_max_delay(0ms)
-    run(
-      Jobs,
+    run_jobs_with(
       // It's as if they shared two processors.
       handle: _ => pause(5ms * max(Jobs.stats().running, 2)),
-      hand_back: _ => {},
       body: () => {
         submit_jobs(2000, takes: 0s)
         pause(6s)
@@ -564,14 +589,12 @@ test "workers that race with each other and a shutdown leave just the newest job
 
 test "jobs that wait for each other get through with no thread to spare" {
   with Jobs = pool_of(2, ceiling: 2, batch_size: 3) {
-    run(
-      Jobs,
+    run_jobs_with(
       // Each even job waits for the next one to begin.
       handle: job => {
         do_job(job)
         while not Seen.all().began.has(job.id | 1) { pause(10ms) }
       },
-      hand_back: _ => {},
       body: () => {
         submit_jobs(60, takes: 1ms)
         expect wait_until_idle(Jobs, 1m)
@@ -583,8 +606,7 @@ test "jobs that wait for each other get through with no thread to spare" {
 test "a stand-in is woken even if the job that called it is stopped first" {
   with Jobs = pool_of(1, ceiling: 2) {
     sim.allow_panics(1)
-    run(
-      Jobs,
+    run_jobs_with(
       handle: job => {
         if job.panics {
           expect Jobs.block(this_thread()) is not none
@@ -593,7 +615,6 @@ test "a stand-in is woken even if the job that called it is stopped first" {
 
         do_job(job)
       },
-      hand_back: _ => {},
       body: () => {
         // These leave two workers parked.
         for id in 0..2 { submit(Job { id, takes: 100ms, blocks: true }) }
@@ -773,13 +794,11 @@ test "jobs that workers race to put back are handed back oldest first" with Jobs
   sim.allow_panics(100)
   simulate(
     only: [],
-    () => run(
-      Jobs,
+    () => run_jobs_with(
       handle: _ => {
         pause(1ms * Sim.below(4))
         stop_before_handler()
       },
-      hand_back: jobs => Seen.take_back(jobs),
       body: () => {
         submit_jobs(5, takes: 0s)
         pause(1ms * Sim.below(30))
@@ -884,13 +903,11 @@ test "the supervisor stops counting on a retired worker's thread once it's used 
 test "a stall starts a job even if resumed ones keep the pool over its target" {
   sim.set_max_delay(0ms)
   with Jobs = Pool<Job>.new(Settings { initial_threads: 1 }) {
-    run(
-      Jobs,
+    run_jobs_with(
       handle: job => {
         if job.blocks { blocking(Jobs, () => pause(10ms)) }
         pause(job.takes)
       },
-      hand_back: _ => {},
       body: () => {
         for id in 0..3 { submit(Job { id, takes: 1m, blocks: true }) }
         pause(50ms)
@@ -911,8 +928,7 @@ test "a stall starts a job even if resumed ones keep the pool over its target" {
 test "a job that outlives a panic in its wait is blocked until it ends, and no longer" {
   sim.allow_panics(1)
   with Jobs = fixed_pool(1) {
-    run(
-      Jobs,
+    run_jobs_with(
       handle: job => {
         tasks.isolated(() => blocking(Jobs, () => {
           if job.panics { panic("the wait is broken") }
@@ -920,7 +936,6 @@ test "a job that outlives a panic in its wait is blocked until it ends, and no l
 
         expect Jobs.stats().blocked == Int(job.panics)
       },
-      hand_back: _ => {},
       body: () => {
         for id in 0..2 { submit(Job { id, panics: id == 0 }) }
         expect wait_until_idle(Jobs)
@@ -934,11 +949,9 @@ test "a job that outlives a panic in its wait is blocked until it ends, and no l
 test "wherever a worker is stopped, a job whose handler returns counts as completed" {
   with Jobs = pool_of(2, ceiling: 2, batch_size: 3) {
     simulate(
-      () => run(
-        Jobs,
+      () => run_jobs_with(
         // It makes no call at which it could be stopped.
         handle: _ => {},
-        hand_back: jobs => Seen.take_back(jobs),
         body: () => {
           submit_jobs(5, takes: 0s)
           _ = wait_until_idle(Jobs, 5ms * Sim.below(5))
@@ -1249,13 +1262,11 @@ test "a late job gets past resumed ones that are waiting for it" {
   sim.set_max_delay(0ms)
   start = now()
   with Jobs = Pool<Job>.new(Settings { initial_threads: 4, late_after: 20ms }) {
-    run(
-      Jobs,
+    run_jobs_with(
       handle: job => {
         do_job(job)
         while not Seen.all().ended.has(8) { pause(10ms) }
       },
-      hand_back: _ => {},
       body: () => {
         for id in 0..8 { submit(Job { id, takes: 200ms, blocks: true }) }
         pause(250ms)
@@ -1507,13 +1518,11 @@ test "a late job that's put back adds no second worker, and is counted once" {
   sim.allow_panics(3)
   start = now()
   with Jobs = pool_of(1, ceiling: 8, late_after: 20ms) {
-    run(
-      Jobs,
+    run_jobs_with(
       handle: job => {
         if job.id == 1 and now() < start + 50ms { stop_before_handler() }
         do_job(job)
       },
-      hand_back: _ => {},
       body: () => {
         submit_jobs(2, takes: 1s)
         expect wait_until_idle(Jobs)
@@ -1619,7 +1628,7 @@ test "a ceiling that's out of range, or no different, changes nothing" {
 
 test "a job can set the ceiling, and a pool that's run again keeps it"
     with Jobs = pool_of(2, ceiling: 8) {
-  run(Jobs, handle: _ => Jobs.set_ceiling(3) catch _ {}, hand_back: _ => {}, body: () => {
+  run_jobs_with(handle: _ => Jobs.set_ceiling(3) catch _ {}, body: () => {
     submit(Job { id: 0 })
     expect wait_until_idle(Jobs)
   })
@@ -1886,13 +1895,11 @@ test "ceilings that jobs and the body race to set, up to a shutdown, break no ru
 
   with Jobs = Pool<Job>.new(settings) {
     simulate(
-      () => run(
-        Jobs,
+      () => run_jobs_with(
         handle: job => {
           if job.id % 3 == 2 { set_any_ceiling() }
           do_job(job)
         },
-        hand_back: jobs => Seen.take_back(jobs),
         body: () => {
           for id in 0..8 { submit(Job { id, takes: 4ms, blocks: id % 3 == 1 }) }
           for _ in 0..3 {
@@ -2075,4 +2082,79 @@ test "hand_back is called even with no jobs, and its failure outranks the body's
   }
 
   expect sizes == [0]
+}
+
+fn empties_within(limit: Duration) -> Bool {
+  deadline = Clock.monotonic() + limit
+  while Jobs.stats().waiting > 0 {
+    if Clock.monotonic() >= deadline { return false }
+    pause(100ms)
+  }
+
+  true
+}
+
+test "a climb down that passes the long jobs doesn't stop the short ones"
+    with Jobs = Pool<Job>.new(Settings { initial_threads: 4 }) {
+  sim.set_max_delay(0ms)
+  run_jobs(() => {
+    submit_jobs(5000, takes: 10ms)
+    submit_jobs(30, takes: 1h)
+    submit_jobs(20_000, takes: 2ms, computes: true)
+    expect empties_within(40s)
+  })
+}
+
+test "the two threads that long jobs leave free are kept busy"
+    with Jobs = Pool<Job>.new(Settings { initial_threads: 64 }) {
+  sim.set_max_delay(0ms)
+  run_jobs(() => {
+    submit_jobs(62, takes: 1h)
+    submit_jobs(20_000, takes: 10ms)
+    expect empties_within(150s)
+  })
+}
+
+test "a job starts soon after a dip in the ceiling has left the target below the long ones"
+    with Jobs = Pool<Job>.new(Settings { initial_threads: 16 }) {
+  sim.set_max_delay(0ms)
+  run_jobs(() => {
+    submit_jobs(16, takes: 1h)
+    for ceiling in [3, 64] {
+      pause(1s)
+      Jobs.set_ceiling(ceiling)
+    }
+
+    submit_jobs(1, takes: 10ms)
+    expect empties_within(5s)
+  })
+}
+
+test "a pool that has been used before climbs after a stall"
+    with Jobs = Pool<Job>.new(Settings { initial_threads: 4 }) {
+  sim.set_max_delay(0ms)
+  run_jobs(() => {
+    submit_jobs(100, takes: 10ms)
+    submit_jobs(100, takes: 20ms)
+    expect wait_until_idle(Jobs)
+    submit_jobs(4, takes: 10m)
+    submit_jobs(20_000, takes: 10ms)
+    expect empties_within(15s)
+  })
+}
+
+test "a job starts soon after a dip, even if earlier stalls have made the pool patient"
+    with Jobs = Pool<Job>.new(Settings { initial_threads: 4 }) {
+  sim.set_max_delay(0ms)
+  run_jobs(() => {
+    submit_jobs(12, takes: 10m)
+    expect empties_within(3m)
+    submit_jobs(1, takes: 10ms)
+    for ceiling in [3, 64] {
+      pause(1s)
+      Jobs.set_ceiling(ceiling)
+    }
+
+    expect empties_within(1s)
+  })
 }
