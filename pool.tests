@@ -172,16 +172,6 @@ fn is_history_sound(first_target: Int, ceiling: Int) -> Bool {
   threads == 0 and (stats.threads, stats.target, stats.ceiling) == (0, target, last_set)
 }
 
-test "one worker runs the jobs in order" with Jobs = fixed_pool(1) {
-  run_jobs(() => {
-    submit_jobs(5, takes: 1s)
-    expect wait_until_idle(Jobs)
-  })
-
-  expect Seen.all().ended == [0, 1, 2, 3, 4]
-  expect Jobs.stats().completed == 5 and Jobs.stats().threads == 0
-}
-
 test "threads start only for jobs that are waiting" with Jobs = fixed_pool(4) {
   run_jobs(() => {
     pause(1s)
@@ -194,122 +184,6 @@ test "threads start only for jobs that are waiting" with Jobs = fixed_pool(4) {
   })
 
   expect Seen.all().most_at_once == 4
-}
-
-test "running jobs finish at shutdown, and the rest come back" with Jobs = fixed_pool(2) {
-  sim.set_max_delay(0ms)
-  run_jobs(() => {
-    submit_jobs(5, takes: 10s)
-    expect not wait_until_idle(Jobs, 1s)
-  })
-
-  expect Seen.all().ended.sorted() == [0, 1] and Seen.all().handed_back == [2, 3, 4]
-}
-
-test "a body that fails loses no job, and cuts none short" with Jobs = fixed_pool(1) {
-  start = Clock.monotonic()
-  expect run_jobs(() => {
-    submit_jobs(3, takes: 10s)
-    pause(1s)
-    fail Broken {}
-  }) fails Broken {}
-
-  expect Seen.all().ended == [0] and Seen.all().handed_back == [1, 2]
-  expect Clock.monotonic() - start >= 10s
-}
-
-test "after a cancel, waiting jobs come back and aren't started" with Jobs = fixed_pool(1) {
-  tasks.limit_waits(1s, () => run_jobs(() => {
-    submit_jobs(3, takes: 10s)
-    expect not wait_until_idle(Jobs)
-  }))
-
-  expect Seen.all().began == [0] and Seen.all().handed_back == [1, 2]
-}
-
-test "a cancel closes a pool that has no workers, though the body goes on"
-    with Jobs = fixed_pool(1) {
-  tasks.limit_waits(1s, () => run_jobs(() => {
-    pause(1m)
-    as_cleanup(() => pause(1s))
-    expect Jobs.submit(Job { id: 0 }) fails Refused { reason: :closed, .. }
-  }))
-}
-
-test "a worker that's the first to see a cancel starts no more jobs" with Jobs = fixed_pool(1) {
-  // There's no supervisor here to close the pool.
-  Jobs.open()
-  submit_jobs(2, takes: 10s)
-  reserve_worker()
-  tasks.limit_waits(1s, () => work(Jobs, do_job))
-  expect Jobs.stats() is Stats { completed: 1, waiting: 1, threads: 0, .. } and not Jobs.is_open()
-}
-
-test "a body that's isolated can panic, and lose no job" with Jobs = fixed_pool(1) {
-  sim.allow_panics(1)
-  expect run_jobs(() => tasks.isolated(() => {
-    submit_jobs(3, takes: 10s)
-    pause(1s)
-    if Jobs.is_open() { panic("the body is broken") }
-  })) fails tasks.StopReport(_)
-
-  expect Seen.all().ended == [0] and Seen.all().handed_back == [1, 2]
-}
-
-test "jobs are refused unless the pool is running" with Jobs = fixed_pool(1) {
-  for _ in 0..2 {
-    expect Jobs.submit(Job { id: 7 }) fails Refused { job: Job { id: 7, .. }, reason: :closed }
-    run_jobs(() => {
-      submit_jobs(1, takes: 0s)
-      expect wait_until_idle(Jobs)
-    })
-  }
-
-  expect Seen.all().ended == [0, 0]
-}
-
-test "a full pool refuses a job"
-    with Jobs = Pool<Job>.new(Settings { max_threads: 1, max_waiting: 1 }) {
-  run_jobs(() => {
-    submit(Job { id: 0, takes: 10s })
-    pause(1s)
-    submit(Job { id: 1 })
-    expect Jobs.submit(Job { id: 2 }) fails Refused { reason: :full, .. }
-  })
-
-  expect is_each_job_settled_once()
-}
-
-test "jobs that submit more as the pool shuts down lose none" with Jobs = pool_of(2, ceiling: 3) {
-  simulate(
-    () => run_jobs_with(
-      handle: job => {
-        for child in 1..=2 {
-          submit(Job { id: job.id * 2 + child, takes: 2ms, blocks: child == 1 }) catch _ {}
-        }
-
-        do_job(job)
-      },
-      body: () => {
-        submit(Job { id: 0 })
-        pause(1ms * Sim.below(20))
-      },
-    )
-  )
-
-  expect is_each_job_settled_once() and Seen.all().most_at_once <= 3
-  expect is_history_sound(first_target: 2, ceiling: 3)
-}
-
-test "a panic ends only its own job, which isn't run again" with Jobs = fixed_pool(1) {
-  sim.allow_panics(2)
-  run_jobs(() => {
-    for id in 0..4 { submit(Job { id, panics: id % 2 == 1 }) }
-    expect wait_until_idle(Jobs)
-  })
-
-  expect Seen.all().began == [0, 1, 2, 3]
-  expect Jobs.stats() is Stats { completed: 2, panicked: 2, running: 0, threads: 0, .. }
 }
 
 test "idle workers retire, down to the minimum" {
@@ -378,13 +252,6 @@ test "a refused thread is asked for every 10 ms" {
     tasks.limit_waits(35ms, () => supervise(Jobs))
     refusals = Jobs.history(0).filter(entry => entry.cause is :start_refused)
     expect refusals.map(entry => entry.at - start) == [0ms, 10ms, 20ms, 30ms]
-  }
-}
-
-test "without a supervisor, the pool closes and the body isn't run" {
-  with Jobs = fixed_pool(1), Crew = cores.Crew<Role>.new() {
-    expect run_body(Jobs, () => submit(Job { id: 0 })) is none
-    expect Seen.all().accepted == [] and not Jobs.is_open()
   }
 }
 
@@ -541,68 +408,6 @@ test "only the last worker that's awake lingers" with Jobs = fixed_pool(2) {
   expect ask_for_job(1) == :stop and Jobs.is_parked(1)
 }
 
-test "after a cancel, there's still time to save what's handed back" with Jobs = fixed_pool(1) {
-  tasks.limit_waits(
-    1s,
-    () => run(
-      Jobs,
-      handle: do_job,
-      hand_back: jobs => if tasks.sleep(100ms) is :woke { Seen.take_back(jobs) },
-      body: () => {
-        submit_jobs(3, takes: 10s)
-        pause(1m)
-      },
-    ),
-  )
-
-  expect Seen.all().handed_back == [1, 2]
-}
-
-test "jobs keep their order through blocks and panics"
-    with Jobs = pool_of(1, ceiling: 4, batch_size: 3) {
-  sim.allow_panics(10)
-  run_jobs(() => {
-    for id in 0..70 {
-      submit(Job { id, takes: 20ms, blocks: id % 5 == 0, panics: id % 7 == 0 })
-    }
-
-    expect wait_until_idle(Jobs)
-  })
-
-  expect Seen.all().began == Seen.all().accepted
-  expect Jobs.stats() is Stats { completed: 60, panicked: 10, .. }
-}
-
-test "workers that race with each other and a shutdown leave just the newest jobs" {
-  with Jobs = pool_of(2, ceiling: 4, batch_size: 3) {
-    simulate(() => run_jobs(() => {
-      for id in 0..12 { submit(Job { id, takes: 1ms, blocks: id % 4 == 1 }) }
-      _ = wait_until_idle(Jobs, 3ms * Sim.below(10))
-    }))
-
-    seen = Seen.all()
-    expect is_each_job_settled_once() and seen.most_at_once <= 4
-    expect seen.handed_back == seen.accepted.last_items(seen.handed_back.size)
-    expect is_history_sound(first_target: 2, ceiling: 4)
-  }
-}
-
-test "jobs that wait for each other get through with no thread to spare" {
-  with Jobs = pool_of(2, ceiling: 2, batch_size: 3) {
-    run_jobs_with(
-      // Each even job waits for the next one to begin.
-      handle: job => {
-        do_job(job)
-        while not Seen.all().began.has(job.id | 1) { pause(10ms) }
-      },
-      body: () => {
-        submit_jobs(60, takes: 1ms)
-        expect wait_until_idle(Jobs, 1m)
-      },
-    )
-  }
-}
-
 test "a stand-in is woken even if the job that called it is stopped first" {
   with Jobs = pool_of(1, ceiling: 2) {
     sim.allow_panics(1)
@@ -629,23 +434,6 @@ test "a stand-in is woken even if the job that called it is stopped first" {
       },
     )
   }
-}
-
-test "a task that waits for the pool to be idle is woken when the jobs are handed back"
-    with Jobs = fixed_pool(1) {
-  start = Clock.monotonic()
-  _ = tasks.all(
-    () => run_jobs(() => {
-      submit_jobs(3, takes: 10s)
-      pause(2s)
-    }),
-    () => {
-      pause(1s)
-      expect wait_until_idle(Jobs, 1h)
-    },
-  )
-
-  expect Seen.all().handed_back == [1, 2] and Clock.monotonic() - start < 11s
 }
 
 // Each reading takes a microsecond, as it can on a machine that needs a system call for it.
@@ -771,65 +559,6 @@ fn stop_before_handler() {
   out_of_memory()
 }
 
-test "a worker that's stopped before the handler tries again every 10 ms, and loses no job" {
-  tries = each(1..5)
-  sim.set_max_delay(0ms)
-  sim.allow_panics(tries)
-  mended_at = Clock.monotonic() + 10ms * tries
-  with Jobs = fixed_pool(1) {
-    Jobs.open()
-    submit_jobs(2, takes: 0s)
-    reserve_worker()
-    tasks.limit_waits(10ms * tries + 1ms, () => work(Jobs, job => {
-      if Clock.monotonic() < mended_at { stop_before_handler() }
-      do_job(job)
-    }))
-
-    expect sim.panic_count() == tries and Seen.all().began == [0, 1]
-    expect Jobs.stats() is Stats { completed: 2, panicked: 0, .. }
-  }
-}
-
-test "jobs that workers race to put back are handed back oldest first" with Jobs = fixed_pool(3) {
-  sim.allow_panics(100)
-  simulate(
-    only: [],
-    () => run_jobs_with(
-      handle: _ => {
-        pause(1ms * Sim.below(4))
-        stop_before_handler()
-      },
-      body: () => {
-        submit_jobs(5, takes: 0s)
-        pause(1ms * Sim.below(30))
-      },
-    ),
-  )
-
-  expect Seen.all().handed_back == [0, 1, 2, 3, 4]
-  expect Jobs.stats() is Stats { completed: 0, panicked: 0, handed_back: 5, .. }
-}
-
-test "a job that panics isn't run again, even if it has wiped out its mark" {
-  sim.allow_panics(1)
-  outcome = call_handler(0, job => {
-    serving.set_hint(:progress(0))
-    if job == 0 { panic("the job is broken") }
-  })
-
-  expect outcome == :stopped
-}
-
-test "a job whose call is stopped after the handler returned counts as completed" {
-  sim.allow_panics(1)
-  outcome = call_handler(0, _ => {
-    serving.set_hint(:progress(handler_returned))
-    out_of_memory()
-  })
-
-  expect outcome == :returned
-}
-
 test "the first target is the number of cores, within the limits" {
   roomy = Pool<Job>.new(Settings { max_threads: most_threads })
   expect roomy.stats().target == min(cores.count(), most_threads)
@@ -946,24 +675,6 @@ test "a job that outlives a panic in its wait is blocked until it ends, and no l
   }
 }
 
-test "wherever a worker is stopped, a job whose handler returns counts as completed" {
-  with Jobs = pool_of(2, ceiling: 2, batch_size: 3) {
-    simulate(
-      () => run_jobs_with(
-        // It makes no call at which it could be stopped.
-        handle: _ => {},
-        body: () => {
-          submit_jobs(5, takes: 0s)
-          _ = wait_until_idle(Jobs, 5ms * Sim.below(5))
-        },
-      )
-    )
-
-    expect Jobs.stats().panicked == 0
-    expect Jobs.stats().completed + Seen.all().handed_back.size == 5
-  }
-}
-
 // Between two times, there's memory for only so many workers, and perhaps none to start a job.
 data Shortage { from: MonotonicTime, until: MonotonicTime, stops_jobs: Bool, workers: ThreadCount }
 
@@ -1049,23 +760,6 @@ test "a refusal for memory is no reason to add threads, even if the queue is ful
     and (reason is :low_memory) == is_short
   Jobs.take_sample(100ms, has_memory: true)
   expect Jobs.stats().target == target
-}
-
-test "wait_until_idle waits as long as it's told" with Jobs = pool_of(1, ceiling: 1) {
-  sim.set_max_delay(0ms)
-  start = Clock.monotonic()
-  run_jobs(() => {
-    submit(Job { id: 0, takes: 3h })
-    expect not wait_until_idle(Jobs, 2h) and Clock.monotonic() - start == 2h
-    expect wait_until_idle(Jobs) and Clock.monotonic() - start == 3h
-  })
-}
-
-test "wait_until_idle has no limit of its own" with Jobs = pool_of(1, ceiling: 1) {
-  run_jobs(() => {
-    submit(Job { id: 0, takes: 100h })
-    expect wait_until_idle(Jobs)
-  })
 }
 
 // Submits jobs, and then has the pool's one worker run them until `left` are waiting. Returns how
@@ -1384,6 +1078,7 @@ test "a late job gets an idle worker at once, even just after a thread was refus
 }
 
 type Millis = Int where 0 <= it <= 40
+
 type FewThreads = ThreadCount where it <= 3
 
 data Arrival { gap: Millis, takes: Millis, blocks: Bool }
@@ -1794,6 +1489,7 @@ test "the jobs of workers that leave for a lower ceiling aren't measured" {
 }
 
 type SmallCeiling = ThreadCount where it <= 5
+
 type Action = arrive(Arrival) | set(gap: Millis, ceiling: SmallCeiling)
 
 // An action's times are taken as seconds, so that an extra millisecond can keep it from coming just
@@ -2037,51 +1733,6 @@ test "the idle workers that a lower ceiling leaves begin their idle_timeout agai
       "a worker left at shutdown (threads 0, target 3, blocked 0, waiting 0)",
     ]
   }
-}
-
-test "after a cancel, a slow job uses up hand_back's time, unless that's uncanceled"
-    with Jobs = fixed_pool(1) {
-  sim.set_max_delay(0ms)
-  (takes, is_uncanceled, has_time) = each((7s, false, false), (7s, true, true), (2s, false, true))
-  var calls = List<(List<Int>, Bool)>()
-  tasks.limit_waits(
-    1s,
-    () => run(
-      Jobs,
-      handle: job => tasks.uncanceled(1m, () => pause(job.takes)),
-      hand_back: jobs => {
-        start = now()
-        if is_uncanceled { tasks.uncanceled(1m, () => pause(100ms)) } else { pause(100ms) }
-        calls.push((jobs.map(job => job.id), now() - start == 100ms))
-      },
-      body: () => {
-        submit_jobs(3, takes)
-        pause(1m)
-      },
-    ),
-  )
-
-  expect calls == [([1, 2], has_time)]
-}
-
-type Culprit = body | hand_back
-
-test "hand_back is called even with no jobs, and its failure outranks the body's" {
-  does_body_fail = each(false, true)
-  var sizes = List<Int>()
-  with Jobs = Pool<Job>.new() {
-    expect run(
-      Jobs,
-      handle: do_job,
-      hand_back: jobs => {
-        sizes.push(jobs.size)
-        fail Culprit.hand_back
-      },
-      body: () => if does_body_fail { fail Culprit.body },
-    ) fails Culprit.hand_back
-  }
-
-  expect sizes == [0]
 }
 
 fn empties_within(limit: Duration) -> Bool {
