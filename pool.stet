@@ -17,7 +17,7 @@ must only panic explicitly
 // what each thread does with them.
 part state, threads
 part steps/lifecycle, steps/submitting, steps/jobs, steps/blocking, steps/workers, steps/dispatch
-part steps/lateness, steps/ceiling, steps/sampling, steps/stats, steps/resizes
+part steps/lateness, steps/ceiling, steps/low_memory, steps/sampling, steps/stats, steps/resizes
 
 import cores
 import net { ThisCore }

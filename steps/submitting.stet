@@ -32,14 +32,7 @@ pub fn Pool.submit(edit self, take job: Job) fails Refused<Job> uses Clock, task
   claim @interval.overflowed
     == (old @interval.overflowed or fails backlog.Refused { reason: :full, .. })
 
-  // The queue's own spare room may be what's making memory short, as it is after a flood of small
-  // jobs. So a job is refused only if it's still short without that.
-  var is_short = memory.is_short()
-  if is_short {
-    @backlog.free_all_spare_room()
-    is_short = memory.is_short()
-  }
-
+  is_short = is_memory_short(edit @backlog)
   @backlog.add(job, is_short) catch refused {
     if refused.reason is :full { @interval.overflowed = true }
     fail refused
