@@ -261,7 +261,6 @@ test "the jobs of workers that leave for a lower ceiling aren't measured" {
 // Against a plain version, and in races
 
 type SmallCeiling = ThreadCount where it <= 5
-
 type Action = arrive(Arrival) | set(gap: Millis, ceiling: SmallCeiling)
 
 // An action's times are taken as seconds, so that an extra millisecond can keep it from coming just
@@ -273,8 +272,8 @@ fn Action.gap(self) -> Duration {
   }
 }
 
-// This is like `plain_starts`, but the ceiling begins at 5 and changes. A job goes by the one that
-// was last set, and the target is no higher than any that has been.
+// This is like `plain_starts` in lateness.tests, but the ceiling begins at 5 and changes. A job
+// goes by the one that was last set, and the target is no higher than any that has been.
 fn plain_starts_under(
   actions: [Action],
   first_target: Int,

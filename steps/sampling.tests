@@ -1,5 +1,4 @@
-// Tests of how a whole pool sizes itself. controller.tests and stalls.tests try the controller
-// alone.
+// Tests of how a whole pool sizes itself.
 import sim
 
 with Seen = Observations {}, Cores = Load {}
