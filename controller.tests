@@ -184,20 +184,32 @@ test "a pool that has caught up is quick to notice the next stall" {
   expect stalls_in(edit controller, 5, _ => busy_second(0)) == [5]
 }
 
-// Runs a burst of jobs that share four cores, and that each need `length` samples of one core's
-// time. It ends with a sample in which nothing is waiting.
+// Jobs that share four cores. Each has the work that it still needs, in samples of one core's time.
+type FourCores { work_left: List<F64> = [] }
+
+fn FourCores.running(self) -> Size { @work_left.size }
+
+fn FourCores.start(edit self, work: F64) { @work_left.push(work) }
+
+// Lets one sample's time pass, and returns how many jobs finished.
+fn FourCores.compute(edit self) -> Size {
+  before = @running()
+  for edit work in @work_left { work -= min(4.0 / F64(before), 1.0) }
+  @work_left.retain(work => work > 0.0)
+  before - @running()
+}
+
+// Runs a burst of jobs that each need `length` samples of one core's time. It ends with a sample in
+// which nothing is waiting.
 fn compute_burst(edit controller: Controller, jobs: Size, length: Int) {
-  var waiting = jobs, work_left = List<F64>()
-  while waiting > 0 or not work_left.is_empty() {
-    while waiting > 0 and work_left.size < controller.target {
-      work_left.push(F64(length))
+  var waiting = jobs, cores = FourCores {}
+  while waiting > 0 or cores.running() > 0 {
+    while waiting > 0 and cores.running() < controller.target {
+      cores.start(F64(length))
       waiting -= 1
     }
 
-    started = work_left.size
-    for edit work in work_left { work -= min(4.0 / F64(started), 1.0) }
-    work_left.retain(work => work > 0.0)
-    _ = controller.observe(Sample { elapsed: 100ms, completed: started - work_left.size, waiting })
+    _ = controller.observe(Sample { elapsed: 100ms, completed: cores.compute(), waiting })
   }
 }
 
@@ -437,7 +449,9 @@ data Ordeal {
   dip: (Lesson, Target)? = none,
 }
 
-fn expect_brief_holds(ordeal: Ordeal) {
+// Expects a quick job to start within 40 samples, whatever has left the target below the long ones.
+// The limit is 610 if the controller lowered it while it could still take the jobs to be slow.
+fn expect_brief_jams(ordeal: Ordeal) {
   Ordeal { target, lesson, long, ending, cores, rate, dip } = ordeal
   var controller = Controller.new(1, 254, target), without_start = 0, with_start = 0, limit = 40
   teach_patience(edit controller, lesson)
@@ -468,14 +482,14 @@ fn expect_brief_holds(ordeal: Ordeal) {
   }
 }
 
-test "whatever leaves the target below the long jobs, the others start within 40 samples" (
+test "below the long jobs, the others start within 40 samples, or 610 while they still look slow" (
   ordeal: Ordeal,
 ) {
-  expect_brief_holds(ordeal)
+  expect_brief_jams(ordeal)
 }
 
-test "long jobs that end one by one don't make a hold longer" {
-  expect_brief_holds(
+test "long jobs that end one by one don't make a jam longer" {
+  expect_brief_jams(
     each(
       // They break the streak of quick ones, fall to just the target, or end a measurement.
       Ordeal { target: 1, lesson: 0, long: 12, ending: 55, cores: 2, rate: 17 },
@@ -513,7 +527,7 @@ test "whatever it has been through, it climbs after a stall as fast as a new one
 }
 
 test "quick jobs on one free thread outweigh the patience that slow ones taught" {
-  expect_brief_holds(Ordeal { target: 41, lesson: 1636, long: 50, ending: 3, cores: 1, rate: 2 })
+  expect_brief_jams(Ordeal { target: 41, lesson: 1636, long: 50, ending: 3, cores: 1, rate: 2 })
 }
 
 test "a dip in the maximum to just the long jobs is followed by a stall at once" {
@@ -559,20 +573,17 @@ test "stalls that each start a long job come further and further apart" {
   expect stalls == [5, 15, 35, 75, 155] and running == first + 5
 }
 
-// Keeps the controller supplied with jobs that share four cores, and that each need about `length`
-// samples of one core's time. Returns its mean target over the second half of the samples.
+// Keeps the controller supplied with jobs that each need about `length` samples of one core's time.
+// Returns its mean target over the second half of the samples.
 fn compute_steadily(edit controller: Controller, length: Int, spread: F64, samples: Int) -> Int {
-  var rng = random.new(1), work_left = List<F64>(), total = 0
+  var rng = random.new(1), cores = FourCores {}, total = 0
   for number in 0..samples {
-    before = work_left.size
-    for edit work in work_left { work -= min(4.0 / F64(before), 1.0) }
-    work_left.retain(work => work > 0.0)
-    completed = before - work_left.size
-    while work_left.size < controller.target {
-      work_left.push(F64(length) * (1.0 + spread * (rng.float() - 0.5)))
+    completed = cores.compute()
+    while cores.running() < controller.target {
+      cores.start(F64(length) * (1.0 + spread * (rng.float() - 0.5)))
     }
 
-    _ = controller.observe(Sample { ..busy_second(completed), running: work_left.size })
+    _ = controller.observe(Sample { ..busy_second(completed), running: cores.running() })
     if number >= samples / 2 { total += controller.target }
   }
 
