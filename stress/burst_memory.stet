@@ -3,22 +3,13 @@
 import pool { Settings }
 import runtime
 import tasks
+import ./rules { check }
 
 const mb = 1 << 20
 
 data Job { id: Int = 0, millis: Int = 0, allocates: Int = 0, items: List<Int> = [] }
 
 locked port Jobs = pool.Pool<Job>
-
-type BrokenRule { rule: Text }
-
-BrokenRule is Shown {
-  fn text(self) -> Text { "it's false that {@rule}" }
-}
-
-fn check(rule: Str, holds: Bool) {
-  if not holds { fail BrokenRule { rule } }
-}
 
 fn pause(time: Duration) { _ = tasks.sleep(time) }
 

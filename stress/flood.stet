@@ -3,6 +3,7 @@
 // It's meant to run with STET_MEMORY=100M.
 import pool { Pool, Settings }
 import tasks
+import ./rules { check }
 
 const flood_size = 150 << 20
 
@@ -30,16 +31,6 @@ fn Tally.settle(edit self, count: Int) { @settled += count }
 fn Tally.all(self) -> Tally { self }
 
 locked port Count = Tally { start, end_flood, settle, all }
-
-type BrokenRule { rule: Text }
-
-BrokenRule is Shown {
-  fn text(self) -> Text { "it's false that {@rule}" }
-}
-
-fn check(rule: Str, holds: Bool) {
-  if not holds { fail BrokenRule { rule } }
-}
 
 fn offer<Job: Owned + Copy>(jobs: port Pool<Job>, job: Job) -> Bool {
   jobs.submit(job) catch _ { return false }

@@ -3,40 +3,23 @@
 // In some rounds, jobs also keep setting the ceiling.
 import pool { Settings }
 import tasks
+import ./ledger { Book, Ledger }
+import ./rules { check }
 
 const ceiling = 12
 
 // It can't be copied, and it owns memory that has to get from thread to thread.
 unique type Job { id: Int, label: Text }
 
-// Counts how each job was settled. Every id that's given out has to be settled exactly once.
-type Ledger { settled: List<Int> = [], has_bad_ceiling: Bool = false }
+// A handler can't fail, so it notes here that a ceiling was refused, or wasn't kept to.
+type Faults { count: Int = 0 }
 
-fn Ledger.new_id(edit self) -> Int {
-  @settled.push(0)
-  @settled.size - 1
-}
+fn Faults.add(edit self) { @count += 1 }
 
-fn Ledger.settle(edit self, id: Int) { @settled[id] += 1 }
+fn Faults.is_empty(self) -> Bool { @count == 0 }
 
-fn Ledger.mistakes(self) -> Int { @settled.count(times => times != 1) }
-
-fn Ledger.spoil(edit self) { @has_bad_ceiling = true }
-
-fn Ledger.is_spoiled(self) -> Bool { @has_bad_ceiling }
-
-locked port Book = Ledger { new_id, settle, mistakes, spoil, is_spoiled }
+locked port CeilingFaults = Faults { add, is_empty }
 locked port Jobs = pool.Pool<Job>
-
-type BrokenRule { rule: Text }
-
-BrokenRule is Shown {
-  fn text(self) -> Text { "it's false that {@rule}" }
-}
-
-fn check(rule: Str, holds: Bool) {
-  if not holds { fail BrokenRule { rule } }
-}
 
 // A job whose label was damaged is left unsettled.
 fn settle(job: Job) {
@@ -56,9 +39,9 @@ fn handle(job: Job) {
 }
 
 fn set_any_ceiling() {
-  Jobs.set_ceiling(1 + Random.below(ceiling)) catch _ { Book.spoil() }
+  Jobs.set_ceiling(1 + Random.below(ceiling)) catch _ { CeilingFaults.add() }
   stats = Jobs.stats()
-  if stats.threads > stats.ceiling or stats.target > stats.ceiling { Book.spoil() }
+  if stats.threads > stats.ceiling or stats.target > stats.ceiling { CeilingFaults.add() }
 }
 
 fn submit_in_bursts(bursts: Int) {
@@ -80,7 +63,7 @@ fn run_round(bursts: Int, late_after: pool.WaitLimit?, moves_ceiling: Bool = fal
     late_after,
   }
 
-  with Book = Ledger {}, Jobs = pool.Pool<Job>.new(settings) {
+  with Book = Ledger.new(), CeilingFaults = Faults {}, Jobs = pool.Pool<Job>.new(settings) {
     first_target = Jobs.stats().target
     pool.run(
       Jobs,
@@ -93,7 +76,7 @@ fn run_round(bursts: Int, late_after: pool.WaitLimit?, moves_ceiling: Bool = fal
     )
 
     check("each job is run, refused or handed back exactly once", Book.mistakes() == 0)
-    check("each ceiling is accepted and kept to", not Book.is_spoiled())
+    check("each ceiling is accepted and kept to", CeilingFaults.is_empty())
     check_history(first_target)
     stats = Jobs.stats()
     check("each job's wait is counted once", stats.waits.sum() == stats.completed + stats.panicked)

@@ -4,6 +4,8 @@ import net { ProcessCounters }
 import pool { Settings }
 import serving
 import tasks
+import ./ledger { Book, Ledger }
+import ./rules { BrokenRule, check }
 
 const mb = 1 << 20
 
@@ -11,36 +13,12 @@ data Job { id: Int, bytes: List<u8>, is_slow: Bool }
 
 locked port Jobs = pool.Pool<Job>
 
-// Counts how each job was settled. Every id that's given out has to be settled exactly once.
-type Ledger { settled: List<Int> = [] }
-
-fn Ledger.new_id(edit self) -> Int {
-  @settled.push(0)
-  @settled.size - 1
-}
-
-fn Ledger.settle(edit self, id: Int) { @settled[id] += 1 }
-
-fn Ledger.mistakes(self) -> Int { @settled.count(times => times != 1) }
-
-locked port Book = Ledger { new_id, settle, mistakes }
-
 // Memory that's still held after `body` has ended.
 type Hoard { bytes: List<u8> = [] }
 
 fn Hoard.keep(edit self, take bytes: List<u8>) { @bytes = bytes }
 
 locked port Ballast = Hoard { keep }
-
-type BrokenRule { rule: Text }
-
-BrokenRule is Shown {
-  fn text(self) -> Text { "it's false that {@rule}" }
-}
-
-fn check(rule: Str, holds: Bool) {
-  if not holds { fail BrokenRule { rule } }
-}
 
 // The runtime may stop a job at any call of a locked port, but not as it adds to one of these.
 const counters = serving.Counters.new(2)
@@ -169,7 +147,7 @@ fn flood_behind_slow_jobs() {
 fn number(arg: Str) -> Int { arg.to_int() else panic("that isn't a number") }
 
 fn main() {
-  with Book = Ledger {},
+  with Book = Ledger.new(),
       Ballast = Hoard {},
       Jobs = pool.Pool<Job>.new(Settings { initial_threads: 4 }) {
     match Env.args().map(arg => arg.text()) {

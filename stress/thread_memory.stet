@@ -6,6 +6,7 @@
 import pool { Settings, most_threads }
 import runtime
 import tasks
+import ./rules { BrokenRule, check }
 
 // The ballast is in pieces, since the runtime would round one large list up by megabytes.
 const piece_size = 16 << 10
@@ -16,16 +17,6 @@ locked port Jobs = pool.Pool<Job>
 
 // Why the pool wants more workers.
 type Growth = stand_ins | target | lateness
-
-type BrokenRule { rule: Text }
-
-BrokenRule is Shown {
-  fn text(self) -> Text { "it's false that {@rule}" }
-}
-
-fn check(rule: Str, holds: Bool) {
-  if not holds { fail BrokenRule { rule } }
-}
 
 fn pause(time: Duration) { _ = tasks.sleep(time) }
 

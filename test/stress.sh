@@ -3,6 +3,7 @@
 set -e
 source test/new_program.bash
 copy_in stress/main.stet src/main.stet
+cp "$package"/stress/{ledger,rules}.stet src
 stet build -o stress
 
 fail() { echo "$1" >&2; tail -n 20 log >&2; exit 1; }
