@@ -270,7 +270,7 @@ The proofs are checked for the job types in this folder's programs, and those in
 - That a job starts as it becomes late: that the supervisor wakes at its alarm, and that an alarm which was set for an older job is early enough. The tests compare generated jobs with a plain version. Also that a late job adds one worker at most, and that an idle pool doesn't wake for the setting.
 - That each job ends up in the right one of `waits`, and in `started_late`. The steps that add a wait and take one away are proved, but that they're given the right wait is only tested.
 - All other timing: that a worker retires only after `idle_timeout`, that a thread that's refused, or has no memory, is asked for every 10 ms, and that the last worker's spin ends after `max_spin`.
-- How memory is measured, and that no job is lost or miscounted when it's short. Under a real limit, test/short_of_memory.sh takes the process to between 60% and 115% of it, test/flood.sh floods the pool with jobs of six shapes, and test/memory.sh checks that nothing spins.
+- How memory is measured, and that no job is lost or miscounted when it's short. Under a real limit, test/short_of_memory.sh takes the process to between 60% and 115% of it, test/flood.sh floods the pool with jobs of six shapes, and test/no_spinning.sh checks that nothing spins.
 - That the pool's threads leave room for its jobs. test/thread_memory.sh has it grow in three ways, under limits from 16 MB, while the rest of the program holds up to 80%. A handler that needs a deep stack, or many sizes of allocation, can leave its thread larger than 144 KB.
 - That jobs which are put back wait oldest first, and that their worker pauses for 10 ms. We've never seen the runtime stop a call before its handler, so the tests imitate that.
 - That a burst's memory is freed under a light load, which test/burst_memory.sh measures, and that `wait_until_idle` waits as long as it's told.

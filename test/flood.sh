@@ -1,11 +1,8 @@
 #!/bin/bash
 # Runs stress/flood.stet under a real memory limit, with each shape of job, from `body` and from a
 # job. A number is the size of the memory that each job owns.
-set -e
-work=$(mktemp -d)
-trap 'rm -rf "$work"' EXIT
-stet build stress/flood.stet -o "$work/flood"
-cd "$work"
+source test/common.bash
+build_stress flood
 
 failures=0
 for shape in small large huge 200 10000 1000000; do

@@ -1,8 +1,8 @@
 #!/bin/bash
 # Prints and logs the pool's values from a program that has added the package. The compiler lets
 # this project print types that such a program can't, so no test in here would notice.
-set -e
-source test/new_program.bash
+source test/common.bash
+new_program
 
 # Lists the public types of a module and its parts, so that one that's added later is tried too.
 # Only the Controller, and the Pool, which is a port, aren't for reading.

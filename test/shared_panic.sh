@@ -1,12 +1,10 @@
 #!/bin/bash
 # Checks what README.md says of a job that panics while it changes shared state, from a program that
 # has added the package.
-set -e
-source test/new_program.bash
+source test/common.bash
+new_program
 copy_in stress/shared_panic.stet src/main.stet
 stet build -o shared_panic
-
-fail() { echo "$1" >&2; tail -n 20 log >&2; exit 1; }
 
 for way in in_a_draft beforehand; do
   out=$(./shared_panic $way 2> log) || fail "$way: the program didn't end normally"

@@ -1,10 +1,7 @@
 #!/bin/bash
 # Runs each case of stress/short_of_memory.stet under a real memory limit.
-set -e
-work=$(mktemp -d)
-trap 'rm -rf "$work"' EXIT
-stet build stress/short_of_memory.stet -o "$work/short_of_memory"
-cd "$work"
+source test/common.bash
+build_stress short_of_memory
 
 failures=0
 try() {

@@ -1,12 +1,10 @@
 #!/bin/bash
 # Adds the package to a new program, as a user would, and runs stress/main.stet on real threads.
-set -e
-source test/new_program.bash
+source test/common.bash
+new_program
 copy_in stress/main.stet src/main.stet
 cp "$package"/stress/{ledger,rules}.stet src
 stet build -o stress
-
-fail() { echo "$1" >&2; tail -n 20 log >&2; exit 1; }
 
 # By the system's own count, there are at most 15 threads: 12 workers, the supervisor, main, and one
 # that the runtime starts in any program that isolates panics.

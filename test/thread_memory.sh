@@ -1,10 +1,7 @@
 #!/bin/bash
 # Runs stress/thread_memory.stet under real memory limits that 254 threads wouldn't fit in.
-set -e
-work=$(mktemp -d)
-trap 'rm -rf "$work"' EXIT
-stet build stress/thread_memory.stet -o "$work/thread_memory"
-cd "$work"
+source test/common.bash
+build_stress thread_memory
 
 touch failures
 try() {

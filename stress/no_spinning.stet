@@ -1,5 +1,6 @@
 // Has a job waiting while the process is over its memory limit, where the runtime would stop any
 // handler. It exits with a failure unless the job runs once there's memory again.
+// test/no_spinning.sh checks that the pool uses little processor time meanwhile.
 import pool
 import tasks
 
